@@ -1,0 +1,133 @@
+// One hollow in the ground, and how much it holds before it spills.
+import ./surface { Height, Patch, Surface, Volume }
+
+// A place where water could leave a basin, by stepping from one patch to the next.
+pub data Rim { height: Height, inside: Patch, outside: Patch }
+
+// `patches` is all the ground that drains into the basin, wet or dry.
+pub type Basin {
+  pub readonly surface: Frozen<Surface>,
+  pub readonly patches: Frozen<Set<Patch>>,
+  pub readonly rim: Rim,
+  pub readonly capacity: Volume,
+  pub readonly held: Volume = 0,
+  pub readonly spilled: Volume = 0,
+}
+  claim are_on_plot(@surface, @patches)
+  // No basin holds more than its lowest rim allows.
+  claim is_lowest_rim(@surface, @patches, @rim)
+  claim @capacity == room_below(@surface, @patches, @rim.height)
+  claim 0 <= @held <= @capacity
+  // Water only goes over the rim once it has risen to it.
+  claim @spilled == 0 or (@spilled > 0 and @held == @capacity)
+
+pub spec fn are_on_plot(surface: Surface, patches: Set<Patch>) -> Bool {
+  every patch in patches { surface.is_on_plot(patch) }
+}
+
+spec fn is_rim(surface: Surface, patches: Set<Patch>, rim: Rim) -> Bool {
+  patches.has(rim.inside)
+    and not patches.has(rim.outside)
+    and surface.touches(rim.inside, rim.outside)
+    and rim.height == max(surface.heights[rim.inside], surface.heights[rim.outside])
+}
+
+// No way out of the basin from this patch is lower than `lowest`.
+spec fn is_sealed(surface: Surface, patches: Set<Patch>, inside: Patch, lowest: Rim?) -> Bool {
+  every outside in surface.neighbours(inside) {
+    sill = max(surface.heights[inside], surface.heights[outside])
+    patches.has(outside) or (lowest is some(rim) and sill >= rim.height)
+  }
+}
+
+spec fn is_lowest_rim(surface: Surface, patches: Set<Patch>, rim: Rim) -> Bool {
+  is_rim(surface, patches, rim)
+    and every inside in patches { is_sealed(surface, patches, inside, rim) }
+}
+
+spec fn room_below(surface: Surface, patches: Set<Patch>, level: Height) -> Int {
+  patches.keys().sum(patch => max(0, level - surface.heights[patch]))
+}
+
+// An empty basin.
+pub fn Basin.new(take surface: Frozen<Surface>, take patches: Set<Patch>) -> Basin {
+  proved require are_on_plot(surface, patches)
+  claim result.held == 0 and result.spilled == 0
+  claim identical(result.surface, surface) and identical(result.patches, Frozen.of(patches))
+
+  rim = lowest_rim(surface, patches) else panic("the ground off the plot is in no basin")
+  capacity = patches.keys().sum(patch => max(0, rim.height - surface.heights[patch]))
+  Basin { surface, patches: Frozen.of(patches), rim, capacity }
+}
+
+pub fn Basin.is_full(self) -> Bool { @held == @capacity }
+
+// Keeps what there's room for, and returns the rest, which has gone over the rim.
+pub fn Basin.fill(edit self, water: Volume) -> Volume {
+  require water >= 0
+  claim @held == min(old @held + water, @capacity) and result == old @held + water - @held
+  claim identical(self, Basin { ..old self, held: @held, spilled: old @spilled + result })
+
+  kept = min(water, @capacity - @held)
+  @held += kept
+  @spilled += water - kept
+  water - kept
+}
+
+// The height of the water's surface, rounded down.
+pub fn Basin.level(self) -> Height {
+  claim result <= @rim.height
+  claim if @is_full() { result == @rim.height }
+
+  if @is_full() { return @rim.height }
+  bed = @patches.map(patch => @surface.heights[patch]).filter(height => height < @rim.height)
+  var low = bed.min() else @rim.height, high = @rim.height
+  while high - low > 1 {
+    middle = low + (high - low) / 2
+    if bed.sum(height => max(0, middle - height)) <= @held { low = middle } else { high = middle }
+  }
+
+  low
+}
+
+fn lowest_rim(surface: Surface, patches: Set<Patch>) -> Rim? {
+  proved require are_on_plot(surface, patches)
+  claim if result is some(rim) { is_lowest_rim(surface, patches, rim) }
+
+  var lowest: Rim? = none
+  for inside in patches {
+    invariant if lowest is some(rim) { is_rim(surface, patches, rim) }
+    invariant every done in patches { _rest.has(done) or is_sealed(surface, patches, done, lowest) }
+
+    lowest = lower_rim_at(surface, patches, inside, lowest)
+  }
+
+  lowest
+}
+
+// Returns the lowest way out from one patch, or `so_far` if there's none lower than that.
+fn lower_rim_at(surface: Surface, patches: Set<Patch>, inside: Patch, so_far: Rim?) -> Rim? {
+  proved require patches.has(inside) and surface.is_on_plot(inside)
+  claim is_sealed(surface, patches, inside, result)
+  claim result == so_far or (result is some(rim) and is_rim(surface, patches, rim))
+  claim if so_far is some(before) { result is some(rim) and rim.height <= before.height }
+
+  if so_far is some(rim) and surface.heights[inside] > rim.height { return so_far }
+  var lowest = so_far
+  for outside in surface.neighbours(inside) {
+    rim = Rim { height: max(surface.heights[inside], surface.heights[outside]), inside, outside }
+    if is_lower(rim, lowest) and not patches.has(outside) { lowest = rim }
+  }
+
+  lowest
+}
+
+// A tie is settled in the same way from both sides of a rim. Otherwise, three full basins at one
+// level could pass their overflow round and round.
+fn is_lower(rim: Rim, than: Rim?) -> Bool {
+  other = than else return true
+  if rim.height != other.height { return rim.height < other.height }
+  rim.place() < other.place()
+}
+
+fn Rim.place(self) -> (Patch, Patch) { (min(@inside, @outside), max(@inside, @outside)) }
