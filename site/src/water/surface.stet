@@ -21,6 +21,10 @@ pub fn Surface.is_on_plot(self, patch: Patch) -> Bool {
   @columns < patch < @heights.size - @columns - 1 and 0 < @column(patch) < @columns - 1
 }
 
+pub fn Surface.plot_patches(self) -> List<Patch> {
+  List.filled_by(@heights.size, patch => patch).filter(patch => @is_on_plot(patch))
+}
+
 // The eight patches round one that's on the plot: first the four at its sides, then the corners.
 pub fn Surface.neighbours(self, patch: Patch) -> [Patch; 8] {
   (above, below) = (patch - @columns, patch + @columns)
