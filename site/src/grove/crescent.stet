@@ -1,0 +1,79 @@
+// The shape of one crescent: half a circle of earth, with its tree inside the curve.
+import json { Json }
+import math { pi }
+import vectors { vec2 }
+import ./plot { Metres, Point, Spot, to_float }
+
+// A bank has a flat top this many metres wide, and sides that slope at 45 degrees.
+pub const top_width = 0.25
+
+pub type Id = Int where 1 <= it <= 999_999
+pub type Radius = Metres where 1.5 <= it <= 6, "Give a radius from 1.5 to 6 m."
+pub type BankCm = Int where 10 <= it <= 60, "Give a height from 10 to 60 cm."
+
+// Degrees clockwise from north.
+pub type Bearing = Int where 0 <= it < 360
+
+// `facing` is the way that the belly points, which should be downhill. The tree stays where it is
+// when its bank is turned or resized, since it may have stood there for a century.
+pub data Crescent is Json {
+  key id: Id,
+  tree: Spot,
+  facing: Bearing,
+  radius: Radius,
+  bank_cm: BankCm,
+}
+
+pub fn bearing_of(direction: Point) -> Bearing {
+  direction.x.atan2(-direction.y).to_degrees().round().to_int_clamped(-180, 180).floor_mod(360)
+}
+
+pub fn direction_of(degrees: F64) -> Point {
+  vec2(degrees.to_radians().sin(), -degrees.to_radians().cos())
+}
+
+pub fn Crescent.reach(self) -> F64 { to_float(@radius) }
+
+pub fn Crescent.bank_height(self) -> F64 { F64(@bank_cm) / 100.0 }
+
+pub fn Crescent.base_width(self) -> F64 { top_width + 2.0 * @bank_height() }
+
+pub fn Crescent.mean_width(self) -> F64 { top_width + @bank_height() }
+
+pub fn Crescent.forward(self) -> Point { direction_of(F64(@facing)) }
+
+// The peg that the curve is drawn round. The tree is halfway from there to the belly.
+pub fn Crescent.centre(self) -> Point { @tree.point() - @forward() * (@reach() / 2.0) }
+
+// A point on the bank's top, from -90 degrees at the left tip to 90 at the right. Left and right
+// are for someone who stands at the centre and looks at the belly.
+pub fn Crescent.on_bank(self, degrees: F64) -> Point {
+  @centre() + direction_of(F64(@facing) + degrees) * @reach()
+}
+
+pub fn Crescent.left_tip(self) -> Point { @on_bank(-90.0) }
+
+pub fn Crescent.belly(self) -> Point { @on_bank(0.0) }
+
+pub fn Crescent.right_tip(self) -> Point { @on_bank(90.0) }
+
+// Points along the bank, close enough together to stand for the whole curve.
+pub fn Crescent.bank_points(self) -> List<Point> {
+  List.filled_by(37, step => @on_bank(F64(step * 5 - 90)))
+}
+
+// Whether a point is within the curve, and below the line between the tips.
+pub fn Crescent.encloses(self, point: Point) -> Bool {
+  offset = point - @centre()
+  offset.length() < @reach() and offset.dot(@forward()) >= 0.0
+}
+
+pub fn Crescent.overlaps(self, other: Crescent) -> Bool {
+  if (@centre() - other.centre()).length() >= @reach() + other.reach() { return false }
+  @encloses(other.tree.point())
+    or @bank_points().any(point => other.encloses(point))
+    or other.bank_points().any(point => @encloses(point))
+}
+
+// The packed earth in the bank, in cubic metres.
+pub fn Crescent.earth(self) -> F64 { pi * @reach() * @bank_height() * @mean_width() }
