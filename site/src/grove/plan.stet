@@ -1,0 +1,101 @@
+// All that the grower has entered. Everything else on the page is worked out from this.
+import json { Json }
+import ../water/storm { Soil, Storm }
+import ./crescent { Crescent, Id }
+import ./plot { Metres, Plot, Spot }
+
+// Past these, the page would be too slow to follow a drag.
+pub const max_trees = 200
+pub const max_readings = 100
+
+pub type Elevation = Metres where -500 <= it <= 5000, "Give a height from -500 to 5000 m."
+pub type Need = Int where 50 <= it <= 2000
+
+// A height that was measured on the ground.
+pub data Reading is Json { at: Spot, height: Elevation }
+
+// `need` is how many litres a tree's basin should hold once the storm is over.
+pub data Weather is Json { storm: Storm, soil: Soil, need: Need }
+
+pub type Plan {
+  pub readonly plot: Plot,
+  pub readonly readings: List<Reading>,
+  pub readonly crescents: List<Crescent>,
+  pub weather: Weather,
+}
+  claim @readings.size <= max_readings and @crescents.size <= max_trees
+  // Every tree stands on the plot, and has a number of its own.
+  claim every crescent in @crescents { @plot.has(crescent.tree) }
+  // allow(slow-guard): There are at most 200 crescents.
+  claim every later in 0..@crescents.size {
+    every earlier in 0..later { @crescents[earlier].id < @crescents[later].id }
+  }
+
+pub Plan is Json { is_saved = true }
+
+pub fn Plan.new(plot: Plot, weather: Weather) -> Plan {
+  Plan { plot, readings: [], crescents: [], weather }
+}
+
+pub fn Plan.crescent(self, id: Int) -> Crescent? { @crescents.first_where(it => it.id == id) }
+
+// Adds a crescent under the next free number, which it returns. It's none if the plan is full, or
+// the tree is off the plot.
+pub fn Plan.plant(edit self, crescent: Crescent) -> ignorable Id? {
+  claim if result is some(id) {
+    @crescents == old @crescents + [Crescent { ..crescent, id }]
+  } else {
+    identical(self, old self)
+  }
+
+  if @crescents.size == max_trees or not @plot.has(crescent.tree) { return none }
+  id = try Id.of((@crescents.last()?.id else 0) + 1)
+  @crescents.push(Crescent { ..crescent, id })
+  id
+}
+
+// Replaces the crescent that has the same number, unless that would put its tree off the plot.
+pub fn Plan.reshape(edit self, crescent: Crescent) {
+  at = @crescents.find_where(it => it.id == crescent.id) else return
+  if @plot.has(crescent.tree) { @crescents[at] = crescent }
+}
+
+pub fn Plan.uproot(edit self, id: Int) {
+  at = @crescents.find_where(it => it.id == id) else return
+  _ = @crescents.remove(at)
+}
+
+pub fn Plan.uproot_all(edit self) { @crescents.clear() }
+
+// Trees that are left outside go. Heights stay, since they still say how the ground lies.
+pub fn Plan.resize(edit self, plot: Plot) {
+  claim @crescents == (old @crescents).filter(it => plot.has(it.tree))
+
+  @crescents.retain(it => plot.has(it.tree))
+  @plot = plot
+}
+
+// Returns the reading's position in the list, or none if that's full. A second reading of a spot
+// replaces the first.
+pub fn Plan.measure(edit self, reading: Reading) -> ignorable Size? {
+  claim if result is some(at) { @readings.get(at) == reading } else { identical(self, old self) }
+
+  if @readings.find_where(it => it.at == reading.at) is some(at) {
+    @readings[at] = reading
+    return at
+  }
+
+  if @readings.size == max_readings { return none }
+  @readings.push(reading)
+  @readings.size - 1
+}
+
+pub fn Plan.correct_reading(edit self, at: Size, reading: Reading) {
+  if at < @readings.size { @readings[at] = reading }
+}
+
+pub fn Plan.forget_reading(edit self, at: Size) {
+  if at < @readings.size { _ = @readings.remove(at) }
+}
+
+pub fn Plan.forget_readings(edit self) { @readings.clear() }

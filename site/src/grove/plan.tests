@@ -1,0 +1,53 @@
+import ./slopes { crescent_at, even_slope }
+
+fn three_trees() -> Plan {
+  var plan = even_slope()
+  for crescent in [crescent_at(5, 5), crescent_at(15, 5), crescent_at(10, 15)] {
+    plan.plant(crescent)
+  }
+
+  plan
+}
+
+test "trees keep their numbers when another goes" {
+  var plan = three_trees()
+  plan.uproot(2)
+  expect plan.plant(crescent_at(1, 1)) == 4
+  expect plan.crescents.map(it => Int(it.id)) == [1, 3, 4]
+}
+
+test "a tree can't be planted or moved off the plot" {
+  var plan = three_trees()
+  expect plan.plant(crescent_at(20.01, 5)) is none
+  plan.reshape(crescent_at(5, 21))
+  expect plan == three_trees()
+}
+
+test "a smaller plot loses the trees outside it, and keeps its heights" {
+  var plan = three_trees()
+  plan.resize(Plot { width: 10, length: 20 })
+  expect plan.crescents.map(it => Int(it.id)) == [1, 3] and plan.readings.size == 3
+}
+
+test "measuring a spot again replaces its height" {
+  var plan = even_slope()
+  expect plan.measure(Reading { at: Spot { east: 20, south: 0 }, height: 7 }) == 1
+  expect plan.readings.map(it => "{it.height}") == ["2.00", "7.00", "0.00"]
+}
+
+test "a full plan takes no more" {
+  var plan = even_slope()
+  for step in 0..300 {
+    plan.plant(crescent_at(5, 5))
+    plan.measure(Reading { at: Spot { east: Metres.units(step), south: 1 }, height: 1 })
+  }
+
+  expect (plan.crescents.size, plan.readings.size) == (200, 100)
+}
+
+test "a saved plan reads back, unless it breaks the plan's rules" {
+  saved = json.encode(three_trees())
+  expect json.try_decode<Plan>(saved) == three_trees()
+  expect json.try_decode<Plan>(saved.replace(`"id":2`, `"id":1`)) is none
+  expect json.try_decode<Plan>(saved.replace(`"width":20`, `"width":10`)) is none
+}
