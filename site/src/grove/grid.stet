@@ -1,0 +1,58 @@
+// How the plot is cut into patches, and what a patch comes to in metres and litres.
+import vectors { vec2 }
+import ../water/surface { Height, Patch, Volume }
+import ./plot { Plot, Point }
+
+// Above this many square metres, patches are 50 cm wide and not 25, to keep dragging quick.
+const largest_fine_plot = 2500
+
+// Wild readings can bend the ground without limit, so it's cut off at 10 km, up or down.
+const max_height = 10_000_000_000
+
+// `columns` and `rows` include the ring of patches just off the plot.
+pub data Grid { per_metre: Int, columns: Int, rows: Int }
+
+pub fn Grid.new(plot: Plot) -> Grid {
+  per_metre = if plot.width * plot.length <= largest_fine_plot { 4 } else { 2 }
+  Grid { per_metre, columns: plot.width * per_metre + 2, rows: plot.length * per_metre + 2 }
+}
+
+pub fn Grid.size(self) -> Int { @columns * @rows }
+
+pub fn Grid.patch_width(self) -> F64 { 1.0 / F64(@per_metre) }
+
+pub fn Grid.middle_of(self, patch: Patch) -> Point {
+  vec2(F64(patch % @columns) - 0.5, F64(patch / @columns) - 0.5) * @patch_width()
+}
+
+// The patch of the plot that's nearest to a point.
+pub fn Grid.patch_at(self, point: Point) -> Patch {
+  column = (point.x * F64(@per_metre) + 1.0).to_int_clamped(1, @columns - 2)
+  row = (point.y * F64(@per_metre) + 1.0).to_int_clamped(1, @rows - 2)
+  row * @columns + column
+}
+
+// The patches of the plot in a square that extends `reach` metres each way from a point.
+pub fn Grid.patches_round(self, point: Point, reach: F64) -> List<Patch> {
+  (first, last) = (@patch_at(point - vec2(reach, reach)), @patch_at(point + vec2(reach, reach)))
+  var patches = List<Patch>()
+  for row in first / @columns..=last / @columns {
+    for column in first % @columns..=last % @columns { patches.push(row * @columns + column) }
+  }
+
+  patches
+}
+
+pub fn Grid.square_metres(self, patches: Int) -> F64 { F64(patches) / F64(@per_metre * @per_metre) }
+
+// A millimetre on a square metre is a litre. This rounds to the nearest one.
+pub fn Grid.litres(self, volume: Volume) -> Int {
+  litre = 1000 * @per_metre * @per_metre
+  (volume + litre / 2) / litre
+}
+
+pub fn to_height(metres: F64) -> Height {
+  (metres * 1_000_000.0).round().to_int_clamped(-max_height, max_height)
+}
+
+pub fn in_metres(height: Height) -> F64 { F64(height) / 1_000_000.0 }
