@@ -1,0 +1,56 @@
+import ./crescent { Bearing, Crescent }
+import ./plot { Metres }
+import ./slopes { crescent_at, even_slope }
+import ./terrain { Terrain }
+
+fn built(crescents: [Crescent]) -> Hillside {
+  Hillside(Terrain(even_slope().plot, even_slope().readings), crescents)
+}
+
+fn litres_when_full(crescent: Crescent) -> Int {
+  hillside = built([crescent])
+  hillside.grid.litres(Watering.brimful(hillside).held_at(:tree(1)))
+}
+
+test "a level crescent holds the wedge that geometry gives, wherever it falls among the patches" {
+  // A wedge of half a cylinder holds 2/3 × slope × r³, and the wall's inner face is at r = 1.75 m.
+  wedge = 1000.0 * 2.0 / 3.0 * 0.1 * 1.75.powi(3)
+  crescent = crescent_at(Metres.units(1000 + 6 * each(0..4)), Metres.units(1000 + 5 * each(0..5)))
+  expect F64(litres_when_full(crescent)).is_near(wedge, wedge * 0.1)
+}
+
+test "a crescent holds less the further it's turned, until a tip is its lowest point" {
+  facings: List<Bearing> = [180, 195, 220, 250]
+  litres = facings.map(facing => litres_when_full(Crescent { ..crescent_at(10, 10), facing }))
+  expect every i in 1..litres.size { litres[i] < litres[i - 1] }
+  expect litres.last() == 0 and litres_when_full(Crescent { ..crescent_at(10, 10), facing: 0 }) == 0
+}
+
+test "overflow goes round the lower tip, to the tree below that" {
+  // Turned to the south-west, the upper crescent has its east tip lower.
+  hillside = built([
+    Crescent { ..crescent_at(10, 10), facing: 190 },
+    Crescent { ..crescent_at(7.5, 15), id: 2 },
+    Crescent { ..crescent_at(12.5, 15), id: 3 },
+  ])
+  watering = Watering(hillside, Flood(hillside.drainage, 14_000))
+  expect watering.spills_from(1).map(it => it.to) == [:tree(3)]
+  expect watering.spills_from(3).map(it => it.to) == [:off_plot]
+}
+
+test "all the water that's held is held somewhere, however the banks are heaped" (
+  heap: [(u8, u8, Bearing); 4],
+  mm: u8,
+) {
+  hillside = built(List.filled_by(4, i => {
+    (east, south, facing) = heap[i]
+    Crescent {
+      ..crescent_at(Metres.units(2 * Int(east)), Metres.units(900 + Int(south))),
+      id: i + 1,
+      facing,
+    }
+  }))
+
+  flood = Flood(hillside.drainage, 100 * Int(mm))
+  expect Watering(hillside, flood).held.values().sum() == flood.held()
+}
