@@ -1,0 +1,94 @@
+// What a storm leaves each tree, in litres, and whether that's enough.
+import ../water/storm { Ledger }
+import ../water/surface { Height }
+import ./crescent { Id }
+import ./grid { Grid }
+import ./grove { Grove, Tree }
+import ./hillside { Place }
+import ./plan { Weather }
+import ./watering { Watering }
+
+pub table Verdict | label: Str {
+  watered         | "Watered"
+  starved         | "Starved from above"
+  thirsty         | "Too little runoff"
+  shallow         | "Basin too small"
+}
+
+// `caught` came from the tree's own ground, and `received` overflowed from somewhere else.
+pub data Share { caught: Int, received: Int, held: Int, spilled: Int }
+
+pub data Outcome { key id: Id, share: Share, spills_to: Place?, verdict: Verdict }
+
+// The ledger in litres.
+pub data Account { rain: Int, soaked: Int, at_trees: Int, in_hollows: Int, ran_off: Int }
+
+// `outcomes` is in the same order as the grove's trees.
+pub data Harvest { watering: Watering, outcomes: List<Outcome>, account: Account }
+
+pub fn Harvest.new(grove: Grove, weather: Weather, minute: Int) -> Harvest {
+  grid = grove.hillside.grid
+  after = weather.storm.fall_on(grove.hillside.drainage, weather.soil, minute)
+  watering = Watering(grove.hillside, after.flood)
+  outcomes = grove.trees.map(tree => {
+    id = tree.crescent.id
+    spills = watering.spills_from(id)
+    caught = after.runoff * tree.catchment.size
+    share = to_share(grid, caught, watering.held_at(:tree(id)), spills.sum(it => it.volume))
+    verdict = judge(
+      share.held,
+      grid.litres(tree.capacity),
+      lost_to_rivals(grid, tree, after.runoff, share),
+      weather.need,
+    )
+    Outcome { id, share, spills_to: spills.first()?.to, verdict }
+  })
+
+  Harvest { account: to_account(grid, after.ledger, watering.held_at(:hollow)), watering, outcomes }
+}
+
+pub fn Harvest.count(self, verdict: Verdict) -> Int { @outcomes.count(it => it.verdict == verdict) }
+
+// What the trees above took from this one, less what they've passed back down to it.
+fn lost_to_rivals(grid: Grid, tree: Tree, runoff: Height, share: Share) -> Int {
+  grid.litres(runoff * tree.rivals.sum(it => it.patches)) - share.received
+}
+
+fn judge(held: Int, capacity: Int, lost: Int, need: Int) -> Verdict {
+  claim (result == :watered) == (held >= need)
+
+  // The trees above are blamed only if what they kept would have been enough, and would have
+  // fitted.
+  claim (result == :starved) == (held < need <= min(held + lost, capacity))
+
+  if held >= need { return :watered }
+  if capacity < need { return :shallow }
+  if held + lost >= need { :starved } else { :thirsty }
+}
+
+// Trees that share a pond pass water to each other over no rim, so what came in or went out is
+// whatever makes the books balance.
+fn to_share(grid: Grid, caught: Int, held: Int, over_rims: Int) -> Share {
+  claim result.caught + result.received == result.held + result.spilled
+
+  total = grid.litres(max(caught, held + over_rims))
+  (own, kept) = (grid.litres(caught), grid.litres(held))
+  Share { caught: own, received: total - own, held: kept, spilled: total - kept }
+}
+
+// Rounding the running totals, and not each part, makes the litres add up as the volumes do.
+fn to_account(grid: Grid, ledger: Ledger, in_hollows: Int) -> Account {
+  claim result.rain == result.soaked + result.at_trees + result.in_hollows + result.ran_off
+
+  soaked = grid.litres(ledger.soaked)
+  with_trees = grid.litres(ledger.soaked + ledger.held - in_hollows)
+  stayed = grid.litres(ledger.soaked + ledger.held)
+  all = grid.litres(ledger.soaked + ledger.held + ledger.ran_off)
+  Account {
+    rain: grid.litres(ledger.rain),
+    soaked,
+    at_trees: with_trees - soaked,
+    in_hollows: stayed - with_trees,
+    ran_off: all - stayed,
+  }
+}

@@ -1,0 +1,53 @@
+import ./crescent { Crescent }
+import ./plan { Plan, Reading }
+import ./plot { Spot }
+import ./slopes { crescent_at, even_slope }
+import ./terrain { Terrain }
+
+fn harvest(take plan: Plan, crescents: [Crescent]) -> Harvest {
+  for crescent in crescents { plan.plant(crescent) }
+
+  Harvest(Grove(Terrain(plan.plot, plan.readings), plan.crescents), plan.weather, 60)
+}
+
+test "a bare slope keeps only what soaks in" {
+  expect harvest(even_slope(), []).account
+    == Account { rain: 12_000, soaked: 6_400, at_trees: 0, in_hollows: 0, ran_off: 5_600 }
+}
+
+test "a tree fills its basin from its own ground, and spills the rest" {
+  result = harvest(even_slope(), [crescent_at(10, 11)])
+  share = result.outcomes[0].share
+
+  // 14 mm run off 46.3 m², and the basin is a wedge of 357 litres.
+  expect (share.caught - 648).abs() < 10 and (share.held - 357).abs() < 10 and share.received == 0
+  expect result.outcomes[0].spills_to == :off_plot
+  expect (result.account.at_trees, result.account.ran_off) == (share.held, 5_600 - share.held)
+}
+
+test "what one tree spills, the next receives" {
+  result =
+    harvest(even_slope(), [Crescent { ..crescent_at(10, 10), facing: 190 }, crescent_at(12.5, 15)])
+  expect result.outcomes[0].share.spilled > 300
+  expect (result.outcomes[0].share.spilled - result.outcomes[1].share.received).abs() <= 1
+}
+
+test "a tree is starved by a wide crescent above it, and watered once that has gone" {
+  wide = Crescent { ..crescent_at(10, 10), radius: 4, bank_cm: 50 }
+  expect harvest(even_slope(), [wide, crescent_at(10, 15)]).outcomes[1].verdict == :starved
+  expect harvest(even_slope(), [crescent_at(10, 15)]).outcomes[0].verdict == :watered
+}
+
+test "nobody is blamed for a tree at the top of the plot, or for one that's badly turned" {
+  result =
+    harvest(even_slope(), [crescent_at(5, 2), Crescent { ..crescent_at(15, 15), facing: 220 }])
+  expect result.outcomes.map(it => it.verdict) == [:thirsty, :shallow]
+}
+
+test "a natural hollow holds water that no tree gets" {
+  var plan = even_slope(percent: 0)
+  plan.measure(Reading { at: Spot { east: 20, south: 20 }, height: 0 })
+  plan.measure(Reading { at: Spot { east: 10, south: 10 }, height: -1 })
+  expect harvest(plan, []).account
+    == Account { rain: 12_000, soaked: 6_400, at_trees: 0, in_hollows: 5_600, ran_off: 0 }
+}
