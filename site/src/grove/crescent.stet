@@ -2,7 +2,7 @@
 import json { Json }
 import math { pi }
 import vectors { vec2 }
-import ./plot { Metres, Point, Spot, to_float }
+import ./plot { Metres, Plot, Point, Spot, to_float }
 
 // A bank has a flat top this many metres wide, and sides that slope at 45 degrees.
 pub const top_width = 0.25
@@ -67,6 +67,8 @@ pub fn Crescent.encloses(self, point: Point) -> Bool {
   offset = point - @centre()
   offset.length() < @reach() and offset.dot(@forward()) >= 0.0
 }
+
+pub fn Crescent.is_within(self, plot: Plot) -> Bool { @bank_points().all(it => plot.covers(it)) }
 
 pub fn Crescent.overlaps(self, other: Crescent) -> Bool {
   if (@centre() - other.centre()).length() >= @reach() + other.reach() { return false }

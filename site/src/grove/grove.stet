@@ -41,7 +41,7 @@ pub fn Grove.new(terrain: Terrain, crescents: [Crescent]) -> Grove {
     overlaps: crescents
       .filter(it => it.id != crescent.id and it.overlaps(crescent))
       .map(it => it.id),
-    crosses_edge: not crescent.bank_points().all(point => terrain.plot.covers(point)),
+    crosses_edge: not crescent.is_within(terrain.plot),
   })
 
   Grove { hillside, trees }
