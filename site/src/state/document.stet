@@ -1,0 +1,4 @@
+// The plan that's open.
+import ../grove/samples
+
+pub var plan = samples.example()
