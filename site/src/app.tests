@@ -1,11 +1,26 @@
 import test_tabs { css, open_tab }
-import ./map/shapes { encloses }
+import ./pages { ledger_of, number_in }
 
 with test_tabs
 
-test "the 2 m contour parts the heights above it from those below" {
+test "the ledger accounts for all the rain, and agrees with the trees' labels" {
   tab = open_tab("/")
-  path = tab.attribute(css(`.contour[data-level="2000"]`), "d") else ""
-  expect encloses(path, 1.0, 12.0) and encloses(path, 12.0, 12.0) and encloses(path, 25.0, 1.0)
-  expect not encloses(path, 24.0, 12.0) and not encloses(path, 37.0, 12.0)
+  [rain, soaked, at_trees, in_hollows, ran_off] = ledger_of(tab) else panic("it has five figures")
+
+  // Of the 30 mm that fall on 44 m by 28 m, 16 soak in.
+  expect (rain, soaked) == (30 * 44 * 28, 16 * 44 * 28)
+  expect soaked + at_trees + in_hollows + ran_off == rain and in_hollows < 10
+
+  // Each of the 14 labels is rounded by up to half a litre.
+  expect (tab.texts(css(".tree-label")).sum(it => number_in(it)) - at_trees).abs() <= 7
+}
+
+test "the tally and the list agree with the map" {
+  tab = open_tab("/")
+  expect tab.texts(css(".tally > *"))
+    == ["11 of 14 trees watered", "2 starved by the trees above", "1 with too shallow a basin"]
+
+  // Tree 4 has a strip 5 m wide and 6.25 m long, which widens a little uphill, and its own 9.8 m².
+  expect tab.texts(css(".tree-list tbody tr")).has("4 44 m² 618 L Watered")
+  expect tab.texts(css(".tree-label"))[3] == "618 L"
 }

@@ -42,6 +42,10 @@ pub fn Crescent.mean_width(self) -> F64 { top_width + @bank_height() }
 
 pub fn Crescent.forward(self) -> Point { direction_of(F64(@facing)) }
 
+pub fn Crescent.turned(self, degrees: Int) -> Crescent {
+  Crescent { ..self, facing: (@facing + degrees).floor_mod(360) }
+}
+
 // The peg that the curve is drawn round. The tree is halfway from there to the belly.
 pub fn Crescent.centre(self) -> Point { @tree.point() - @forward() * (@reach() / 2.0) }
 

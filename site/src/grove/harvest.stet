@@ -8,12 +8,7 @@ import ./hillside { Place }
 import ./plan { Weather }
 import ./watering { Watering }
 
-pub table Verdict | label: Str {
-  watered         | "Watered"
-  starved         | "Starved from above"
-  thirsty         | "Too little runoff"
-  shallow         | "Basin too small"
-}
+pub type Verdict = watered | starved | thirsty | shallow
 
 // `caught` came from the tree's own ground, and `received` overflowed from somewhere else.
 pub data Share { caught: Int, received: Int, held: Int, spilled: Int }

@@ -18,10 +18,10 @@ pub fn tilt(terrain: Terrain, crescent: Crescent) -> F64 {
 pub fn levelled(terrain: Terrain, crescent: Crescent) -> Crescent {
   fall = terrain.spline.fall(crescent.tree.point())
   if fall.length() < 0.0001 { return crescent }
-  var best = Crescent { ..crescent, facing: bearing_of(fall) }
-  var least_tilt = tilt(terrain, best).abs()
+  downhill = Crescent { ..crescent, facing: bearing_of(fall) }
+  var best = downhill, least_tilt = tilt(terrain, downhill).abs()
   for turn in -30..=30 {
-    turned = Crescent { ..crescent, facing: (bearing_of(fall) + turn).floor_mod(360) }
+    turned = downhill.turned(turn)
     its_tilt = tilt(terrain, turned).abs()
     if its_tilt < least_tilt { (best, least_tilt) = (turned, its_tilt) }
   }

@@ -1,9 +1,15 @@
 // What follows from the plan. Each stage reads only its own part of it, so moving a crescent
 // doesn't fit the ground again, and changing the storm doesn't rebuild the banks.
+import ../grove/grove { Grove }
+import ../grove/harvest { Harvest }
 import ../grove/terrain { Terrain }
 import ./document
 
 pub live plot = document.plan.plot
+pub live weather = document.plan.weather
 live readings = document.plan.readings
+live crescents = document.plan.crescents
 
 pub live terrain = Terrain(@plot, @readings)
+pub live grove = Grove(@terrain, @crescents)
+pub live harvest = Harvest(@grove, @weather, @weather.storm.minutes)

@@ -1,0 +1,59 @@
+header {
+  display: flex;
+  align-items: center;
+  gap: 0.75rem;
+  padding: 0.55rem 1rem;
+  border-bottom: 1px solid var(--border);
+}
+
+header hgroup { flex: 1; gap: 0; }
+h1 { font-size: 1.3rem; line-height: 1.15; }
+header p { margin: 0; font-size: 0.82rem; }
+
+main {
+  display: flex;
+  flex-direction: column;
+  min-width: 0;
+  background: light-dark(#f7f0e3, #211d18);
+}
+
+.stage { padding: 0.5rem; }
+
+footer {
+  padding: 0.75rem 1.25rem;
+  border-block: 1px solid var(--border);
+  background: var(--background);
+}
+
+.panel {
+  display: flex;
+  flex-direction: column;
+  gap: 1rem;
+  padding: 1rem;
+}
+
+/* On a wide screen the page fills the window, and only the side panel scrolls. */
+@media screen and (min-width: 56rem) {
+  .app {
+    display: grid;
+    grid-template: "header header" auto "side main" minmax(0, 1fr) / 23rem minmax(0, 1fr);
+    height: 100dvh;
+  }
+
+  header { grid-area: header; }
+  main { grid-area: main; overflow-y: auto; }
+  .stage { flex: 1; min-height: 0; }
+  .panel { flex: 1; min-height: 0; overflow-y: auto; }
+
+  aside {
+    grid-area: side;
+    display: flex;
+    flex-direction: column;
+    border-inline-end: 1px solid var(--border);
+  }
+}
+
+@media (max-width: 40rem) {
+  h1 { font-size: 1rem; }
+  header p { display: none; }
+}

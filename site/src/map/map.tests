@@ -1,0 +1,39 @@
+import test_tabs { css, open_tab }
+import ../pages { drawn }
+import ./shapes { encloses, rings_of }
+
+with test_tabs
+
+test "the 2 m contour parts the heights above it from those below" {
+  path = drawn(open_tab("/"), `.contour[data-level="2000"]`)
+  expect encloses(path, 1.5, 13.0) and encloses(path, 42.5, 13.0) and encloses(path, 29.0, 1.5)
+  expect not encloses(path, 28.0, 13.0) and not encloses(path, 13.0, 27.0)
+}
+
+test "a tree has its bank below it, its pond round it and its catchment above it" {
+  // Tree 4 is at 30, 7.5 and faces south.
+  tab = open_tab("/")
+  bank = drawn(tab, `[data-tree="4"] .bank`)
+  expect encloses(bank, 30.0, 8.75) and not encloses(bank, 30.0, 7.5)
+  ponds = drawn(tab, ".pond")
+  expect encloses(ponds, 30.0, 7.5)
+    and not encloses(ponds, 30.0, 5.5)
+    and not encloses(ponds, 30.0, 9.5)
+  catchment = drawn(tab, `.catchment[data-tree="4"]`)
+  expect encloses(catchment, 30.0, 1.0) and not encloses(catchment, 30.0, 10.0)
+}
+
+test "the example's mistakes are marked" {
+  tab = open_tab("/")
+  expect tab.texts(css(`.tree[data-verdict="starved"]`)) == ["6", "9"]
+  expect tab.texts(css(`.tree[data-verdict="shallow"]`)) == ["11"]
+}
+
+test "overflow is drawn from a tip to the next tree's pond, and from there off the plot" {
+  tab = open_tab("/")
+  course = rings_of(drawn(tab, `.stream[data-from="11"]`))[0]
+  (start, end) = (course[0], course[course.size - 1])
+  expect start.x.is_near(14.2, 0.5) and start.y.is_near(19.4, 0.6)
+  expect end.x.is_near(18.8, 0.6) and end.y.is_near(24.4, 0.3)
+  expect (rings_of(drawn(tab, `.stream[data-from="12"]`))[0].last()?.y else 0.0) > 28.0
+}

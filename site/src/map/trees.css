@@ -1,0 +1,27 @@
+.shadow { fill: rgb(70 35 10 / 0.25); }
+.bank { fill: #8f4f28; }
+.inner-face { fill: #bd7a45; }
+
+.shade { fill: rgb(10 30 40 / 0.25); }
+.heart { fill: var(--verdict); }
+.leaf { fill: #8f7f48; }
+.leaf.silver { fill: #e2d5a4; }
+[data-verdict="watered"] .leaf { fill: #5d8030; }
+[data-verdict="watered"] .leaf.silver { fill: #bfd09a; }
+
+text {
+  text-anchor: middle;
+  font-size: 11.5px;
+  font-weight: 700;
+}
+
+.tree-number { fill: white; }
+
+.tree-label text {
+  fill: color-mix(in srgb, var(--verdict) 75%, black);
+  stroke: rgb(255 248 235 / 0.9);
+  stroke-width: 3.5px;
+  stroke-linejoin: round;
+  paint-order: stroke;
+  pointer-events: none;
+}

@@ -1,0 +1,24 @@
+.catchment {
+  fill: var(--verdict);
+  fill-opacity: 0.17;
+  stroke: rgb(255 255 255 / 0.7);
+  stroke-width: 1px;
+  vector-effect: non-scaling-stroke;
+}
+
+/* A yellower green than the tree's, which would turn muddy over the earth. */
+.catchment[data-verdict="watered"] { fill: #7fb01e; }
+
+.stream {
+  fill: none;
+  stroke: var(--running);
+  stroke-linecap: round;
+  stroke-linejoin: round;
+}
+
+.pond {
+  fill: var(--standing);
+  stroke: var(--standing);
+  stroke-opacity: 0.55;
+  stroke-width: 0.24px;
+}

@@ -1,0 +1,37 @@
+// The ground that drains to each tree, and the water that runs and stands on it.
+import ../grove/watering { Watering }
+import ../state/results
+import ./outline
+
+pub view Catchments() {
+  for i, tree in results.grove.trees key tree.crescent.id {
+    <path
+      class="catchment"
+      data-tree={tree.crescent.id}
+      data-verdict={results.harvest.outcomes[i].verdict.name}
+      d={outline.round_patches(results.terrain.grid, tree.catchment)}
+    />
+  }
+}
+
+pub view Water(watering: Watering) {
+  hillside = results.grove.hillside
+
+  for spill in watering.spills key spill.rim.inside {
+    litres = hillside.grid.litres(spill.volume)
+    if litres == 0 { continue }
+    course = [spill.rim.inside] + hillside.drainage.path(spill.rim.outside)
+    <path
+      class="stream"
+      data-from={spill.from.first()}
+      d={outline.along_patches(hillside.grid, course)}
+      stroke-width={stream_width(litres)}
+    />
+  }
+  for i, pond in watering.ponds key i {
+    <path class="pond" d={outline.round_patches(hillside.grid, pond.patches)}/>
+  }
+}
+
+// In metres. A trickle still shows, and a torrent doesn't hide the trees.
+fn stream_width(litres: Int) -> F64 { min(0.05 + 0.007 * F64(litres).sqrt(), 0.6).round_to(2) }

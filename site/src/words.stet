@@ -1,0 +1,26 @@
+// How quantities and verdicts are written on the page.
+import ./grove/harvest { Verdict }
+
+pub fn litres(amount: Int) -> Text { "{amount.with_commas()} L" }
+
+pub fn area(square_metres: F64) -> Text {
+  "{square_metres.round().to_int_clamped().with_commas()} m²"
+}
+
+pub fn earth(cubic_metres: F64) -> Text { "{cubic_metres.to_fixed(2)} m³" }
+
+pub table verdict(given: Verdict) -> Str {
+  :watered => "Watered"
+  :starved => "Starved"
+  :thirsty => "Thirsty"
+  :shallow => "Shallow"
+}
+
+// "tree 4", "trees 4 and 2" or "trees 4, 2 and 7".
+pub fn trees(ids: [Int]) -> Text {
+  names = ids.map(id => "{id}")
+  last = names.last() else return "no tree"
+  if ids.size == 1 { "tree {last}" } else { "trees {names[..ids.size - 1].join(", ")} and {last}" }
+}
+
+expect trees([4]) == "tree 4" and trees([4, 2, 7]) == "trees 4, 2 and 7"
