@@ -10,6 +10,17 @@
 
 h2 { font-family: var(--font-heading); font-size: 1.45rem; }
 
+.sliders { display: grid; gap: 0.3rem; }
+
+.side-by-side {
+  display: grid;
+  grid-auto-columns: minmax(0, 1fr);
+  grid-auto-flow: column;
+  gap: 0.5rem;
+}
+
+input:user-invalid { border-color: var(--destructive); }
+
 [data-verdict="watered"] { --verdict: #4d7022; }
 [data-verdict="starved"] { --verdict: #c0301c; }
 [data-verdict="thirsty"] { --verdict: #a86800; }

@@ -1,7 +1,11 @@
 // The page's frame: a header, a side panel, and the map with the rain's ledger below it.
+import icons { Icon }
+import widgets/toasts
+import widgets/tooltips
 import ./map/map { PlotMap }
 import ./panels/ledger { RainLedger }
-import ./panels/tree_list { Tally, TreeList }
+import ./panels/trees_panel { TreesPanel }
+import ./state/document
 import ./state/results
 
 view Page() {
@@ -12,13 +16,38 @@ view Page() {
         <h1>"Rain Basins for Olive Trees"</h1>
         <p>"Place a crescent of earth below each tree, and see where the storm goes."</p>
       </hgroup>
+      <button
+        class="ghost icon"
+        aria-label="Undo"
+        data-tip="Undo"
+        disabled={not document.can_undo}
+        on.click={document.step_back()}
+      >
+        <Icon name={icons.undo_2}/>
+      </button>
+      <button
+        class="ghost icon"
+        aria-label="Redo"
+        data-tip="Redo"
+        disabled={not document.can_redo}
+        on.click={document.step_forward()}
+      >
+        <Icon name={icons.redo_2}/>
+      </button>
     </header>
     <main>
+      if document.is_unreadable {
+        <p class="alert warning" role="alert">
+          "The saved plan couldn't be read, so this is the example."
+        </p>
+      }
       <div class="stage"><PlotMap/></div>
       <footer><RainLedger account={results.harvest.account}/></footer>
     </main>
     <aside>
-      <div class="panel"><Tally/><TreeList/></div>
+      <div class="panel" tabindex="-1"><TreesPanel/></div>
     </aside>
+    <toasts.ToastList/>
+    <tooltips.Tooltips/>
   </div>
 }

@@ -1,5 +1,9 @@
 // Helpers for the page tests.
-import test_tabs { BrowserTab, css }
+import json
+import test_tabs { BrowserTab, css, open_blank_tab }
+import ./grove/crescent { Crescent }
+import ./grove/plan { Plan }
+import ./grove/slopes { even_slope }
 
 // The path data of every shape that matches, as one path.
 pub fn drawn(tab: BrowserTab, selector: Str) -> Text {
@@ -19,4 +23,19 @@ pub fn number_in(text: Str) -> Int {
 // The rain, and then what soaked in, is held at trees, is held in hollows and ran off.
 pub fn ledger_of(tab: BrowserTab) -> List<Int> {
   tab.texts(css(".ledger dd")).map(it => number_in(it))
+}
+
+// Opens the page on an even slope (grove/slopes.tests) that has these crescents.
+pub fn open_slope(crescents: [Crescent], percent: Int = 10) -> BrowserTab {
+  var plan = even_slope(percent)
+  for crescent in crescents { plan.plant(crescent) }
+
+  tab = open_blank_tab()
+  tab.store(:local, "plan", json.encode(plan))
+  tab.visit("/")
+  tab
+}
+
+pub fn saved_plan(tab: BrowserTab) -> Plan {
+  json.try_decode<Plan>(tab.stored(:local, "plan") else "") else panic("no plan is saved")
 }

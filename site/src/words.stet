@@ -9,6 +9,13 @@ pub fn area(square_metres: F64) -> Text {
 
 pub fn earth(cubic_metres: F64) -> Text { "{cubic_metres.to_fixed(2)} m³" }
 
+pub fn bearing(degrees: Int) -> Text {
+  points = ["N", "NE", "E", "SE", "S", "SW", "W", "NW"]
+  "{degrees}° {points[(degrees + 22) / 45 % 8]}"
+}
+
+expect bearing(350) == "350° N" and bearing(203) == "203° SW"
+
 pub table verdict(given: Verdict) -> Str {
   :watered => "Watered"
   :starved => "Starved"

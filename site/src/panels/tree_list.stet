@@ -2,6 +2,7 @@
 import fields
 import extra/data_table
 import ../grove/harvest { Verdict }
+import ../state/editor
 import ../state/results
 import ../words
 
@@ -26,7 +27,13 @@ pub view TreeList() {
   <data_table.Table table={@table} label="Trees" cards={false} class="tree-list">
     view cell(row, field) {
       match field {
-        "id" => "{row.id}"
+        "id" => <button
+          class="link row-link"
+          aria-label="Open tree {row.id}"
+          on.click={editor.choose_tree(row.id)}
+        >
+          "{row.id}"
+        </button>
         "ground" => "{words.area(row.ground)}"
         "held" => "{words.litres(row.held)}"
         else => <VerdictBadge verdict={row.verdict}/>

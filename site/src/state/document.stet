@@ -1,4 +1,57 @@
-// The plan that's open.
+// The plan that's open, which is saved in the browser, and its history for Undo.
+import storage
+import extra/undo { History }
+import ../grove/plan { Plan }
 import ../grove/samples
 
-pub var plan = samples.example()
+pub const example = samples.example()
+
+live saved = storage.slot("plan", example, on.outside_change: start_afresh())
+var history = History<Plan>.new(max_steps: 200)
+
+// The plan in the middle of a drag. It's shown, but isn't saved until the drag ends.
+var draft: Plan? = none
+
+pub live current = @draft else @saved.value
+pub live can_undo = @history.can_undo()
+pub live can_redo = @history.can_redo()
+pub live is_unreadable = @saved.is_unreadable
+
+// Makes a change as one step of the history.
+pub fn change(make_change: fn(edit Plan)) {
+  preview(make_change)
+  keep_preview()
+}
+
+pub fn preview(make_change: fn(edit Plan)) {
+  var changed = @current
+  make_change(edit changed)
+  @draft = changed
+}
+
+pub fn keep_preview() {
+  changed = @draft.take() else return
+  if changed == @saved.value { return }
+  @history.record(@saved.value)
+  @saved.set(changed)
+}
+
+pub fn drop_preview() { @draft = none }
+
+pub fn step_back() {
+  drop_preview()
+  var earlier = copy @saved.value
+  if @history.undo(edit earlier) { @saved.set(earlier) }
+}
+
+pub fn step_forward() {
+  drop_preview()
+  var later = copy @saved.value
+  if @history.redo(edit later) { @saved.set(later) }
+}
+
+// Another tab has changed the plan, and Undo here mustn't erase its work.
+fn start_afresh() {
+  drop_preview()
+  @history.clear()
+}

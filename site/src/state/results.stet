@@ -5,10 +5,10 @@ import ../grove/harvest { Harvest }
 import ../grove/terrain { Terrain }
 import ./document
 
-pub live plot = document.plan.plot
-pub live weather = document.plan.weather
-live readings = document.plan.readings
-live crescents = document.plan.crescents
+pub live plot = document.current.plot
+pub live weather = document.current.weather
+live readings = document.current.readings
+live crescents = document.current.crescents
 
 pub live terrain = Terrain(@plot, @readings)
 pub live grove = Grove(@terrain, @crescents)

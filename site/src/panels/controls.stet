@@ -1,0 +1,44 @@
+// Labelled fields that the panels share.
+import ../grove/plot { Distance, Spot }
+import ../state/document
+
+// `on.slide` should preview its change, which is kept as one step when the slider is let go.
+pub view Slider(
+  label: Str,
+  amount: Int,
+  shown: Str,
+  low: Int,
+  high: Int,
+  step: Int = 1,
+  on.slide: Int,
+) {
+  <label class="slider">
+    <span>{label}</span>
+    <input
+      type="range"
+      aria-label={label}
+      aria-valuetext={shown}
+      min={low}
+      max={high}
+      step={step}
+      value={amount}
+      on.input={on.slide(value)}
+      on.change={document.keep_preview()}
+    />
+    <b>{shown}</b>
+  </label>
+}
+
+pub view SpotFields(spot: Spot, on.move: Spot) {
+  east: Distance = spot.east
+  south: Distance = spot.south
+
+  <label>
+    "East (m)"
+    <input inputmode="decimal" value={east} on.change={on.move(Spot { east: value, south })}/>
+  </label>
+  <label>
+    "South (m)"
+    <input inputmode="decimal" value={south} on.change={on.move(Spot { east, south: value })}/>
+  </label>
+}

@@ -1,0 +1,58 @@
+// The fields that move, turn and size the chosen crescent.
+import icons { Icon }
+import widgets/toasts
+import ../grove/crescent { Crescent }
+import ../grove/plot { Metres, Spot }
+import ../state/editor
+import ../state/results
+import ../words
+import ./controls { Slider, SpotFields }
+
+pub view CrescentForm(shape: Crescent) {
+  fn move_to(tree: Spot) {
+    if results.plot.has(tree) {
+      editor.reshape(Crescent { ..shape, tree })
+    } else {
+      toasts.show(
+        "That's off the plot, which is {results.plot.width} m by {results.plot.length} m.",
+        kind: :warning,
+      )
+    }
+  }
+
+  <div class="sliders">
+    <Slider
+      label="Facing"
+      amount={shape.facing}
+      shown={words.bearing(shape.facing)}
+      low={0}
+      high={359}
+      on.slide={editor.try_shape(Crescent { ..shape, facing: value })}
+    />
+    <Slider
+      label="Radius"
+      amount={shape.radius.units}
+      shown="{shape.reach().to_fixed(1)} m"
+      low={150}
+      high={600}
+      step={10}
+      on.slide={editor.try_shape(Crescent { ..shape, radius: Metres.units(value) })}
+    />
+    <Slider
+      label="Bank height"
+      amount={shape.bank_cm}
+      shown="{shape.bank_cm} cm"
+      low={10}
+      high={60}
+      step={5}
+      on.slide={editor.try_shape(Crescent { ..shape, bank_cm: value })}
+    />
+  </div>
+  <div class="row">
+    <button on.click={editor.level_chosen()}><Icon name={icons.compass}/>"Level the tips"</button>
+    <button class="ghost end" on.click={editor.remove_chosen()}>
+      <Icon name={icons.trash_2}/>"Remove"
+    </button>
+  </div>
+  <div class="side-by-side"><SpotFields spot={shape.tree} on.move={move_to(value)}/></div>
+}

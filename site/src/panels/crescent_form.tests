@@ -1,0 +1,43 @@
+import test_tabs { css }
+import ../grove/slopes { crescent_at }
+import ../pages { open_slope, saved_plan }
+
+with test_tabs
+
+test "each field changes the chosen crescent, and no other" {
+  tab = open_slope([crescent_at(5, 5), crescent_at(10, 11)])
+  tab.click("Open tree 2")
+  tab.type("Facing", "200")
+  tab.type("Radius", "310")
+  tab.type("Bank height", "40")
+  tab.type("East (m)", "12.25")
+  tab.type("South (m)", "14")
+  tab.press("enter")
+  expect tab.texts(css(".slider b")) == ["200° S", "3.1 m", "40 cm"]
+  changed = Crescent {
+    id: 2,
+    tree: Spot { east: 12.25, south: 14 },
+    facing: 200,
+    radius: 3.1,
+    bank_cm: 40,
+  }
+
+  expect saved_plan(tab).crescents == [crescent_at(5, 5), changed]
+}
+
+test "levelling the tips mends a crooked crescent" {
+  tab = open_slope([Crescent { ..crescent_at(10, 11), facing: 215 }])
+  tab.click("Open tree 1")
+  expect tab.texts(css(".verdict")) == ["Shallow"]
+  tab.click("Level the tips")
+  expect tab.texts(css(".verdict")) == ["Watered"] and tab.value("Facing") == "180"
+}
+
+test "a position off the plot is turned down, with the reason" {
+  tab = open_slope([crescent_at(10, 11)])
+  tab.click("Open tree 1")
+  tab.type("East (m)", "25")
+  tab.press("enter")
+  expect tab.is_visible("That's off the plot, which is 20 m by 20 m.")
+  expect tab.value("East (m)") == "10.00" and tab.is_disabled("Undo")
+}
