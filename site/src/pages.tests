@@ -39,3 +39,17 @@ pub fn open_slope(crescents: [Crescent], percent: Int = 10) -> BrowserTab {
 pub fn saved_plan(tab: BrowserTab) -> Plan {
   json.try_decode<Plan>(tab.stored(:local, "plan") else "") else panic("no plan is saved")
 }
+
+pub fn click_at(tab: BrowserTab, east: F64, south: F64) {
+  tab.point_at(css("#map"), east, south)
+  tab.pointer_down()
+  tab.pointer_up()
+}
+
+// Presses at one point and moves to another, without letting go.
+pub fn pull(tab: BrowserTab, from: (F64, F64), to: (F64, F64)) {
+  tab.point_at(css("#map"), from.0, from.1)
+  tab.pointer_down()
+  tab.point_at(css("#map"), (from.0 + to.0) / 2.0, (from.1 + to.1) / 2.0)
+  tab.point_at(css("#map"), to.0, to.1)
+}

@@ -1,28 +1,54 @@
 // The map of the plot, seen from above with north at the top.
+import extra/zoomable { Zoomable }
+import ../state/editor
 import ../state/results
 import ./frame { Frame }
 import ./ground { Ground, Rulers }
-import ./trees { PlantedTree, TreeLabel }
+import ./pointer
+import ./trees { Knob, PlantedTree, Sapling, TreeLabel }
 import ./water { Catchments, Water }
 
-pub view PlotMap() {
-  live box = Frame(results.plot)
+live box = Frame(results.plot)
 
+pub view PlotMap() {
+  <div
+    class="sheet"
+    style.aspect-ratio={max(@box.width / @box.height, 0.8)}
+    on.pointermove={pointer.follow(event)}
+    on.pointerup={pointer.finish(event)}
+    on.pointercancel={pointer.cancel()}
+    on.pointerleave={pointer.leave()}
+  >
+    <Zoomable label="Map" fills={true}><Drawing/></Zoomable>
+  </div>
+}
+
+view Drawing() {
   <svg
     id="map"
+    class.placing={editor.is_placing}
     viewBox="{@box.left} {@box.top} {@box.width} {@box.height}"
     role="group"
     aria-label="The plot"
+    on.pointerdown={pointer.begin(event, :ground)}
   >
     <Ground/>
     <Rulers frame={@box}/>
     <Catchments/>
     <Water watering={results.harvest.watering}/>
-    for i, tree in results.grove.trees key tree.crescent.id {
-      <PlantedTree shape={tree.crescent} outcome={results.harvest.outcomes[i]} unit={@box.unit}/>
-    }
-    for i, tree in results.grove.trees key tree.crescent.id {
-      <TreeLabel shape={tree.crescent} outcome={results.harvest.outcomes[i]} unit={@box.unit}/>
-    }
+    <Trees/>
   </svg>
+}
+
+view Trees() {
+  for i, tree in results.grove.trees key tree.crescent.id {
+    <PlantedTree shape={tree.crescent} outcome={results.harvest.outcomes[i]} unit={@box.unit}/>
+  }
+  for i, tree in results.grove.trees key tree.crescent.id {
+    <TreeLabel shape={tree.crescent} outcome={results.harvest.outcomes[i]} unit={@box.unit}/>
+  }
+  if editor.chosen is some(shape) { <Knob shape={shape} unit={@box.unit}/> }
+  if editor.is_placing and pointer.hover is some(point) {
+    <Sapling shape={editor.sapling_at(point)} unit={@box.unit}/>
+  }
 }

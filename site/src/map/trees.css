@@ -25,3 +25,27 @@ text {
   paint-order: stroke;
   pointer-events: none;
 }
+
+.tree,
+.knob {
+  cursor: grab;
+  outline: none;
+}
+
+.tree:hover .bank { fill: #6f3a1a; }
+.floor { fill: transparent; }
+.sapling { opacity: 0.55; pointer-events: none; }
+
+.chosen,
+.string {
+  fill: none;
+  stroke: #2b2118;
+  stroke-width: 1.6px;
+  vector-effect: non-scaling-stroke;
+  pointer-events: none;
+}
+
+.string { stroke-width: 1px; stroke-dasharray: 3 3; }
+.knob { fill: white; stroke: #2b2118; stroke-width: 1.5px; stroke-linecap: round; }
+.knob .grip { fill: transparent; stroke: none; }
+.knob path { fill: none; }

@@ -2,8 +2,12 @@
 import ../grove/crescent { Crescent }
 import ../grove/harvest { Outcome, Verdict }
 import ../grove/plot { Point }
+import ../state/editor
 import ../words
 import ./outline
+import ./pointer
+
+const leaves_in_ring = 10
 
 pub view Bank(shape: Crescent) {
   foot = shape.base_width() / 2.0
@@ -26,29 +30,70 @@ fn bank_edge(shape: Crescent, distance: F64) -> List<Point> {
   })
 }
 
-// An olive's crown from above, about 32 units across.
-pub view Crown() {
-  <circle class="shade" cx="2" cy="4" r="14"/>
-  for turn in 0..22 {
-    <path
-      class="leaf"
-      class.silver={turn < 11}
-      d="M0 -5q6 -6 1 -13q-7 6 -1 13"
-      transform="rotate({turn * 360 / 11 + turn / 11 * 16})"
-    />
-  }
-  <circle class="heart" r="10"/>
+// An olive's crown from above. It's drawn small enough to leave the pond in view.
+view Crown(shape: Crescent, unit: F64, children: view()) {
+  at = shape.tree.point()
+
+  <g transform="translate({at.x} {at.y}) scale({min(unit, shape.reach() / 46.0)})">
+    <circle class="shade" cx="2" cy="4" r="14"/>
+    for leaf in 0..2 * leaves_in_ring {
+      is_under = leaf < leaves_in_ring
+      turn = leaf * 360 / leaves_in_ring + if is_under { 180 / leaves_in_ring } else { 0 }
+      <path
+        class="leaf"
+        class.silver={is_under}
+        d="M0 -5q6 -6 1 -13q-7 6 -1 13"
+        transform="rotate({turn})"
+      />
+    }
+    <circle class="heart" r="10"/>
+    children()
+  </g>
 }
 
 pub view PlantedTree(shape: Crescent, outcome: Outcome, unit: F64) {
-  at = shape.tree.point()
-
-  <g class="tree" data-tree={shape.id} data-verdict={outcome.verdict.name}>
+  <g
+    class="tree"
+    data-tree={shape.id}
+    data-verdict={outcome.verdict.name}
+    role="button"
+    tabindex="0"
+    aria-label="Tree {shape.id}, {outcome.verdict.name}"
+    on.focus={editor.choose_tree(shape.id)}
+    on.keydown={pointer.nudge(event, :tree(shape))}
+    on.pointerdown={pointer.begin(event, :tree(shape))}
+    on.pointermove={}
+  >
+    <path class="floor" d={outline.polyline(shape.bank_points())}/>
     <Bank shape={shape}/>
-    <g transform="translate({at.x} {at.y}) scale({min(unit, shape.reach() / 46.0)})">
-      <Crown/>
-      <text class="tree-number" y="4">"{shape.id}"</text>
-    </g>
+    <Crown shape={shape} unit={unit}><text class="tree-number" y="4">"{shape.id}"</text></Crown>
+  </g>
+}
+
+// The crescent that a click would plant.
+pub view Sapling(shape: Crescent, unit: F64) {
+  <g class="sapling" data-verdict="watered">
+    <Bank shape={shape}/><Crown shape={shape} unit={unit}/>
+  </g>
+}
+
+// Marks the chosen crescent, and gives it a knob on its uphill side to turn it by.
+pub view Knob(shape: Crescent, unit: F64) {
+  (centre, foot) = (shape.centre(), shape.base_width() / 2.0)
+  at = centre - shape.forward() * (34.0 * unit)
+
+  <path class="chosen" d={sliver(shape, -foot, foot)}/>
+  <path class="string" d={outline.polyline([shape.left_tip(), at, shape.right_tip()])}/>
+  <g
+    class="knob"
+    transform="translate({at.x} {at.y}) scale({unit})"
+    on.pointerdown={pointer.begin(event, :knob(shape))}
+    on.pointermove={}
+  >
+    <title>"Drag to turn"</title>
+    <circle class="grip" r="26"/>
+    <circle r="11"/>
+    <path d="M5 1.5a5.2 5.2 0 1 1 -1.2 -5l1.7 1.7m0 -4v4h-4"/>
   </g>
 }
 

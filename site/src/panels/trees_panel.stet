@@ -1,4 +1,5 @@
 // The side panel for the trees, which shows either all of them or the chosen one.
+import icons { Icon }
 import ../state/editor
 import ../state/results
 import ./tree_card { TreeCard }
@@ -10,6 +11,15 @@ pub view TreesPanel() {
     <TreeCard key={outcome.id} tree={results.grove.trees[at]} outcome={outcome}/>
   } else {
     <Tally/>
+    <div class="side-by-side">
+      <button class="primary" on.click={editor.set_placing(not editor.is_placing)}>
+        if editor.is_placing {
+          <Icon name={icons.check}/>"Done planting"
+        } else {
+          <Icon name={icons.sprout}/>"Plant trees"
+        }
+      </button>
+    </div>
     if not results.grove.trees.is_empty() { <TreeList/> }
   }
 }

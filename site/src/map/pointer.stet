@@ -1,0 +1,110 @@
+// What presses, drags and taps on the map do.
+import page
+import vectors { vec2 }
+import ../grove/crescent { Crescent, bearing_of }
+import ../grove/plot { Point }
+import ../state/document
+import ../state/editor
+import ../state/results
+import ./frame { Frame }
+
+// A press that strays less than this many pixels is a tap.
+const slack = 4.0
+
+// What was pressed, as it was then.
+pub type Handle = ground | tree(Crescent) | knob(Crescent)
+
+data Press {
+  handle: Handle,
+  pointer_id: Int,
+  on_screen: Point,
+  on_plot: Point,
+  has_moved: Bool = false,
+}
+
+var press: Press? = none
+
+// Where the mouse is resting on the plot.
+pub var hover: Point? = none
+
+pub fn begin(event: PointerEvent, handle: Handle) {
+  if event.button != 0 { return }
+
+  // A press on the ground goes on to the zoomable frame, which pans by it.
+  if handle != :ground { event.stop_propagation() }
+  is_pinch = event.touch and @press is not none
+  cancel()
+  if is_pinch { return }
+  on_plot = locate(event) else return
+  @press = Press { handle, pointer_id: event.id, on_screen: on_screen(event), on_plot }
+  if handle is :tree(shape) { editor.choose_tree(shape.id) }
+}
+
+pub fn follow(event: PointerEvent) {
+  point = locate(event) else return
+  @hover = if @press is none and not event.touch and results.plot.covers(point) {
+    point
+  } else {
+    none
+  }
+
+  held = @press else return
+  if held.pointer_id != event.id { return }
+  if not held.has_moved and (on_screen(event) - held.on_screen).length() < slack { return }
+  @press = Press { ..held, has_moved: true }
+  if held.handle is :knob(shape) {
+    editor.try_shape(Crescent { ..shape, facing: bearing_of(shape.tree.point() - point) })
+  } else {
+    slide(held.handle, point - held.on_plot)
+  }
+}
+
+pub fn finish(event: PointerEvent) {
+  held = @press else return
+  if held.pointer_id != event.id { return }
+  @press = none
+  document.keep_preview()
+  if held.handle == :ground and not held.has_moved { editor.tap_ground(held.on_plot) }
+}
+
+// Puts back whatever was being dragged. Returns false if nothing was.
+pub fn cancel() -> ignorable Bool {
+  if @press.take() is none { return false }
+  document.drop_preview()
+  true
+}
+
+pub fn leave() { @hover = none }
+
+fn slide(handle: Handle, moved: Point) {
+  match handle {
+    :ground | :knob(_) => {}
+    :tree(shape) => editor.try_shape(Crescent {
+      ..shape,
+      tree: results.plot.nearest_spot(shape.tree.point() + moved),
+    })
+  }
+}
+
+// The arrow keys move a piece by 10 cm, or by a metre with Shift.
+pub fn nudge(event: KeyEvent, handle: Handle) {
+  direction = match event.key {
+    "ArrowLeft" => vec2(-1.0, 0.0)
+    "ArrowRight" => vec2(1.0, 0.0)
+    "ArrowUp" => vec2(0.0, -1.0)
+    "ArrowDown" => vec2(0.0, 1.0)
+    else => return
+  }
+
+  event.prevent_default()
+  slide(handle, direction * if event.shift { 1.0 } else { 0.1 })
+  document.keep_preview()
+}
+
+fn on_screen(event: PointerEvent) -> Point { vec2(event.client_x, event.client_y) }
+
+// The map's box is measured afresh, since zooming moves it.
+fn locate(event: PointerEvent) -> Point? {
+  box = try page.rect("#map")
+  Frame(results.plot).point_at(on_screen(event) - vec2(box.x, box.y), vec2(box.width, box.height))
+}
