@@ -23,7 +23,7 @@ pub data Harvest { watering: Watering, outcomes: List<Outcome>, account: Account
 
 pub fn Harvest.new(grove: Grove, weather: Weather, minute: Int) -> Harvest {
   grid = grove.hillside.grid
-  after = weather.storm.fall_on(grove.hillside.drainage, weather.soil, minute)
+  after = weather.storm.fall_on(grove.hillside.dry, weather.soil, minute)
   watering = Watering(grove.hillside, after.flood)
   outcomes = grove.trees.map(tree => {
     id = tree.crescent.id

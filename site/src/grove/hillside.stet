@@ -1,5 +1,6 @@
 // The hillside with its banks built, and the ground that drains to each tree.
 import ../water/drainage { Drainage }
+import ../water/flood { Flood }
 import ../water/surface { Height, Patch, Surface }
 import ./crescent { Crescent, Id }
 import ./grid { Grid, to_height }
@@ -9,7 +10,8 @@ import ./terrain { Terrain }
 // Somewhere that water can end up. A hollow is a pit that isn't inside any crescent.
 pub type Place = tree(Id) | hollow | off_plot
 
-pub data Hillside { grid: Grid, drainage: Drainage, tree_at_pit: Map<Patch, Id> }
+// `dry` has the empty basins, which every storm starts from.
+pub data Hillside { grid: Grid, drainage: Drainage, dry: Flood, tree_at_pit: Map<Patch, Id> }
 
 pub fn Hillside.new(terrain: Terrain, crescents: [Crescent]) -> Hillside {
   grid = terrain.grid
@@ -23,7 +25,12 @@ pub fn Hillside.new(terrain: Terrain, crescents: [Crescent]) -> Hillside {
   }
 
   drainage = Drainage(Surface { columns: grid.columns, heights })
-  Hillside { grid, tree_at_pit: claim_pits(grid, drainage, crescents), drainage }
+  Hillside {
+    grid,
+    tree_at_pit: claim_pits(grid, drainage, crescents),
+    dry: Flood.dry(drainage),
+    drainage,
+  }
 }
 
 // Where a patch's rain goes first.

@@ -40,7 +40,7 @@ pub fn Watering.new(hillside: Hillside, flood: Flood) -> Watering {
 // What there would be after rain enough to fill every basin.
 pub fn Watering.brimful(hillside: Hillside) -> Watering {
   heights = hillside.drainage.surface.heights
-  Watering(hillside, Flood(hillside.drainage, (heights.max() else 0) - (heights.min() else 0) + 1))
+  Watering(hillside, hillside.dry.after((heights.max() else 0) - (heights.min() else 0) + 1))
 }
 
 pub fn Watering.held_at(self, place: Place) -> Volume { @held.get(place) else 0 }

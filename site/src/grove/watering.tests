@@ -33,7 +33,7 @@ test "overflow goes round the lower tip, to the tree below that" {
     Crescent { ..crescent_at(7.5, 15), id: 2 },
     Crescent { ..crescent_at(12.5, 15), id: 3 },
   ])
-  watering = Watering(hillside, Flood(hillside.drainage, 14_000))
+  watering = Watering(hillside, hillside.dry.after(14_000))
   expect watering.spills_from(1).map(it => it.to) == [:tree(3)]
   expect watering.spills_from(3).map(it => it.to) == [:off_plot]
 }
@@ -51,6 +51,6 @@ test "all the water that's held is held somewhere, however the banks are heaped"
     }
   }))
 
-  flood = Flood(hillside.drainage, 100 * Int(mm))
+  flood = hillside.dry.after(100 * Int(mm))
   expect Watering(hillside, flood).held.values().sum() == flood.held()
 }

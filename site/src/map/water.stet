@@ -1,17 +1,25 @@
 // The ground that drains to each tree, and the water that runs and stands on it.
 import ../grove/watering { Watering }
 import ../state/results
+import ../water/surface { Patch }
 import ./outline
 
 pub view Catchments() {
   for i, tree in results.grove.trees key tree.crescent.id {
-    <path
+    <Region
+      patches={tree.catchment}
       class="catchment"
       data-tree={tree.crescent.id}
       data-verdict={results.harvest.outcomes[i].verdict.name}
-      d={outline.round_patches(results.terrain.grid, tree.catchment)}
     />
   }
+}
+
+view Region(patches: List<Patch>, ...path) {
+  // A live value that comes out the same goes no further, so an unchanged outline isn't traced again.
+  live shown = patches
+
+  <path d={outline.round_patches(results.terrain.grid, @shown)} .../>
 }
 
 pub view Water(watering: Watering) {
@@ -29,7 +37,7 @@ pub view Water(watering: Watering) {
     />
   }
   for i, pond in watering.ponds key i {
-    <path class="pond" d={outline.round_patches(hillside.grid, pond.patches)}/>
+    <Region patches={pond.patches} class="pond"/>
   }
 }
 

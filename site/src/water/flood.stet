@@ -17,21 +17,26 @@ pub type Flood {
     every patch in basin.patches { @basin_of[patch] == pit }
   }
 
-// Where the water ends up once every patch of the plot has shed `runoff`.
-pub fn Flood.new(drainage: Drainage, runoff: Height) -> Flood {
-  require runoff >= 0
+// The basins before any rain.
+pub fn Flood.dry(drainage: Drainage) -> Flood {
   claim identical(result.surface, drainage.surface)
-  claim held_in(result.basins) + result.ran_off == runoff * drainage.surface.plot_patches().size
+  claim held_in(result.basins) == 0 and result.ran_off == 0
 
-  var flood = Flood {
-    surface: drainage.surface,
-    basins: empty_basins(drainage),
-    basin_of: drainage.end,
-  }
+  Flood { surface: drainage.surface, basins: empty_basins(drainage), basin_of: drainage.end }
+}
 
-  arriving = runoff_by_end(drainage, runoff)
+// Where the water ends up once every patch of the plot has shed `runoff` more.
+pub fn Flood.after(self, runoff: Height) -> Flood {
+  require runoff >= 0
+  claim identical(result.surface, @surface)
+  claim held_in(result.basins) + result.ran_off
+    == held_in(@basins) + @ran_off + runoff * @surface.plot_patches().size
+
+  var flood = self
+  arriving = @runoff_by_end(runoff)
   for end, water in arriving {
-    invariant held_in(flood.basins) + flood.ran_off == arriving[..end].sum()
+    invariant held_in(flood.basins) + flood.ran_off
+      == held_in(@basins) + @ran_off + arriving[..end].sum()
 
     flood.pour(end, water)
   }
@@ -134,14 +139,14 @@ fn catchments(drainage: Drainage) -> Map<Patch, Set<Patch>> {
   found
 }
 
-fn runoff_by_end(drainage: Drainage, runoff: Height) -> List<Volume> {
-  claim result.sum() == runoff * drainage.surface.plot_patches().size
+fn Flood.runoff_by_end(self, runoff: Height) -> List<Volume> {
+  claim result.sum() == runoff * @surface.plot_patches().size
 
-  var water = List.filled(drainage.end.size, 0)
-  for done, patch in drainage.surface.plot_patches() {
+  var water = List.filled(@basin_of.size, 0)
+  for done, patch in @surface.plot_patches() {
     invariant water.sum() == runoff * done
 
-    water[drainage.end[patch]] += runoff
+    water[@basin_of[patch]] += runoff
   }
 
   water

@@ -2,7 +2,7 @@ import ./grounds { Bump, bumpy, gully }
 
 // Pours water on one patch of a dry gully, and returns the depth along it and what ran off.
 fn poured(profile: [Int], at: Int, water: Volume) -> (List<Int>, Volume) {
-  var flood = Flood(Drainage(gully(profile)), 0)
+  var flood = Flood.dry(Drainage(gully(profile)))
   flood.pour(profile.size + at, water)
   (List.filled_by(profile.size, i => depth(flood, profile.size + i)), flood.ran_off)
 }
@@ -29,7 +29,7 @@ test "two pits in one hollow share water only once it tops the ridge between the
 }
 
 test "level ground holds nothing" {
-  flood = Flood(Drainage(bumpy([])), 3)
+  flood = Flood.dry(Drainage(bumpy([]))).after(3)
   expect (flood.held(), flood.ran_off) == (0, 60)
 }
 
@@ -50,7 +50,7 @@ fn drained_levels(surface: Surface) -> List<Int> {
 
 test "a deluge leaves just the water that can't drain away" (bumps: [Bump; 42]) {
   surface = bumpy(bumps)
-  flood = Flood(Drainage(surface), 100)
+  flood = Flood.dry(Drainage(surface)).after(100)
   levels = drained_levels(surface)
   depths = surface.plot_patches().map(patch => levels[patch] - surface.heights[patch])
   expect surface.plot_patches().map(patch => depth(flood, patch)) == depths
@@ -62,7 +62,7 @@ test "water is never left standing above the ground or water beside it" (
   runoff: Bump,
 ) {
   surface = bumpy(bumps)
-  flood = Flood(Drainage(surface), runoff)
+  flood = Flood.dry(Drainage(surface)).after(runoff)
   for patch in surface.plot_patches() {
     if depth(flood, patch) == 0 { continue }
     for other in surface.neighbours(patch) {
@@ -74,8 +74,8 @@ test "water is never left standing above the ground or water beside it" (
 
 test "it doesn't matter which patch's rain arrives first" (bumps: [Bump; 42], runoff: Bump) {
   drainage = Drainage(bumpy(bumps))
-  flood = Flood(drainage, runoff)
-  var backward = Flood(drainage, 0)
+  flood = Flood.dry(drainage).after(runoff)
+  var backward = Flood.dry(drainage)
   for patch in drainage.surface.plot_patches().reversed() { backward.pour(patch, runoff) }
   expect backward.ran_off == flood.ran_off
   for patch in 0..42 { expect depth(backward, patch) == depth(flood, patch) }

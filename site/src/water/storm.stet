@@ -1,6 +1,5 @@
 // How much of a storm soaks in, and where the rest of it ends up.
 import json { Json }
-import ./drainage { Drainage }
 import ./flood { Flood, held_in }
 import ./surface { Height, Volume }
 
@@ -49,16 +48,17 @@ pub type Ledger {
 pub data Aftermath { runoff: Height, flood: Flood, ledger: Ledger }
 
 // Where the rain is, `minute` minutes into the storm.
-pub fn Storm.fall_on(self, drainage: Drainage, soil: Soil, minute: Int) -> Aftermath {
-  spec patches = drainage.surface.plot_patches().size
+pub fn Storm.fall_on(self, dry: Flood, soil: Soil, minute: Int) -> Aftermath {
+  require dry.held() == 0 and dry.ran_off == 0
+  spec patches = dry.surface.plot_patches().size
   claim result.ledger.rain == @rain(minute) * patches
   claim result.ledger.soaked == @soaked(soil, minute) * patches
   claim result.ledger.held == held_in(result.flood.basins)
   claim result.ledger.ran_off == result.flood.ran_off
 
-  area = drainage.surface.plot_patches().size
+  area = dry.surface.plot_patches().size
   (rain, soaked) = (@rain(minute), @soaked(soil, minute))
-  flood = Flood(drainage, rain - soaked)
+  flood = dry.after(rain - soaked)
   ledger = Ledger {
     rain: rain * area,
     soaked: soaked * area,

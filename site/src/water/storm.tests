@@ -1,3 +1,4 @@
+import ./drainage { Drainage }
 import ./grounds { gully }
 
 const hour_of_rain = Storm { mm: 30, minutes: 60 }
@@ -13,6 +14,6 @@ test "nothing more falls or soaks in once the storm is over" {
 }
 
 test "the ledger has the rain on the plot, and none from round it" {
-  ledger = hour_of_rain.fall_on(Drainage(gully([999, 100, 600, 0])), :loam, 60).ledger
+  ledger = hour_of_rain.fall_on(Flood.dry(Drainage(gully([999, 100, 600, 0]))), :loam, 60).ledger
   expect ledger == Ledger { rain: 60_000, soaked: 32_000, held: 500, ran_off: 27_500 }
 }
