@@ -1,5 +1,7 @@
 // How quantities and verdicts are written on the page.
+import ./grove/crescent { Id }
 import ./grove/harvest { Verdict }
+import ./grove/hillside { Place }
 
 pub fn litres(amount: Int) -> Text { "{amount.with_commas()} L" }
 
@@ -23,8 +25,16 @@ pub table verdict(given: Verdict) -> Str {
   :shallow => "Shallow"
 }
 
+pub fn toward(place: Place) -> Text {
+  match place {
+    :tree(id) => "to tree {id}"
+    :hollow => "into a hollow"
+    :off_plot => "off the plot"
+  }
+}
+
 // "tree 4", "trees 4 and 2" or "trees 4, 2 and 7".
-pub fn trees(ids: [Int]) -> Text {
+pub fn trees(ids: [Id]) -> Text {
   names = ids.map(id => "{id}")
   last = names.last() else return "no tree"
   if ids.size == 1 { "tree {last}" } else { "trees {names[..ids.size - 1].join(", ")} and {last}" }

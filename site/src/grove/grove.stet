@@ -9,8 +9,8 @@ import ./plot { Point }
 import ./terrain { Terrain }
 import ./watering { Watering }
 
-// A tree higher up, and how many patches it takes that would otherwise drain to this one.
-pub data Rival { id: Id, patches: Int }
+// A tree higher up, and the patches it takes that would otherwise drain to this one.
+pub data Rival { id: Id, patches: List<Patch> }
 
 // Where a full basin spills. `part` is none if that isn't on its own bank, as in a natural hollow.
 pub data Outlet { height: Height, part: BankPart? }
@@ -47,6 +47,8 @@ pub fn Grove.new(terrain: Terrain, crescents: [Crescent]) -> Grove {
   Grove { hillside, trees }
 }
 
+pub fn Tree.lost_ground(self) -> List<Patch> { @rivals.flat_map(it => it.patches) }
+
 // Water that pours over the top of an earth bank soon cuts through it.
 pub fn Tree.may_breach(self) -> Bool { @outlet?.part == :wall }
 
@@ -69,14 +71,14 @@ fn part_near(grid: Grid, crescent: Crescent, point: Point) -> BankPart? {
 fn rivals_of(terrain: Terrain, hillside: Hillside, crescent: Crescent) -> List<Rival> {
   bare = terrain.drainage.surface.heights
   own_height = bare[terrain.grid.patch_at(crescent.tree.point())]
-  var taken = Map<Id, Int>()
+  var taken = Map<Id, List<Patch>>()
   for patch in natural_catchment(terrain, crescent) {
     :tree(id) = hillside.place_of(patch) else continue
     is_above = bare[hillside.drainage.end[patch]] > own_height
-    if id != crescent.id and is_above { taken.get_or_insert(id, 0) += 1 }
+    if id != crescent.id and is_above { taken.get_or_insert(id, []).push(patch) }
   }
 
-  taken.map((id, patches) => Rival { id, patches }).sorted_by(it => (-it.patches, it.id))
+  taken.map((id, patches) => Rival { id, patches }).sorted_by(it => (-it.patches.size, it.id))
 }
 
 // The patches above a crescent whose rain would reach its floor, if there were no banks at all.

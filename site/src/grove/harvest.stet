@@ -46,7 +46,7 @@ pub fn Harvest.count(self, verdict: Verdict) -> Int { @outcomes.count(it => it.v
 
 // What the trees above took from this one, less what they've passed back down to it.
 fn lost_to_rivals(grid: Grid, tree: Tree, runoff: Height, share: Share) -> Int {
-  grid.litres(runoff * tree.rivals.sum(it => it.patches)) - share.received
+  grid.litres(runoff * tree.rivals.sum(it => it.patches.size)) - share.received
 }
 
 fn judge(held: Int, capacity: Int, lost: Int, need: Int) -> Verdict {

@@ -6,7 +6,7 @@ import ./frame { Frame }
 import ./ground { Ground, Rulers }
 import ./pointer
 import ./trees { Knob, PlantedTree, Sapling, TreeLabel }
-import ./water { Catchments, Water }
+import ./water { Catchments, LostGround, Water }
 
 live box = Frame(results.plot)
 
@@ -35,6 +35,7 @@ view Drawing() {
     <Ground/>
     <Rulers frame={@box}/>
     <Catchments/>
+    <LostGround unit={@box.unit}/>
     <Water watering={results.harvest.watering}/>
     <Trees/>
   </svg>

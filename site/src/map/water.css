@@ -9,6 +9,9 @@
 /* A yellower green than the tree's, which would turn muddy over the earth. */
 .catchment[data-verdict="watered"] { fill: #7fb01e; }
 
+.catchment.chosen { fill-opacity: 0.42; stroke: white; stroke-width: 2px; }
+.lost { fill: url(#hatching); opacity: 0.55; }
+
 .stream {
   fill: none;
   stroke: var(--running);

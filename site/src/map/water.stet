@@ -1,5 +1,6 @@
 // The ground that drains to each tree, and the water that runs and stands on it.
 import ../grove/watering { Watering }
+import ../state/editor
 import ../state/results
 import ../water/surface { Patch }
 import ./outline
@@ -9,14 +10,32 @@ pub view Catchments() {
     <Region
       patches={tree.catchment}
       class="catchment"
+      class.chosen={tree.crescent == editor.chosen}
       data-tree={tree.crescent.id}
       data-verdict={results.harvest.outcomes[i].verdict.name}
     />
   }
 }
 
+// Hatches the ground that the trees above have taken from the chosen one.
+pub view LostGround(unit: F64) {
+  tree = results.grove.trees.first_where(it => it.crescent == editor.chosen) else return
+
+  <pattern
+    id="hatching"
+    width="7"
+    height="7"
+    patternUnits="userSpaceOnUse"
+    patternTransform="rotate(45) scale({unit})"
+  >
+    <rect width="1.6" height="7" fill="#c0301c"/>
+  </pattern>
+  <Region patches={tree.lost_ground()} class="lost"/>
+}
+
 view Region(patches: List<Patch>, ...path) {
-  // A live value that comes out the same goes no further, so an unchanged outline isn't traced again.
+  // A live value that comes out the same goes no further, so an unchanged outline isn't traced
+  // again.
   live shown = patches
 
   <path d={outline.round_patches(results.terrain.grid, @shown)} .../>

@@ -1,4 +1,5 @@
 .slider {
+  display: grid;
   grid-template-columns: 5.2rem minmax(0, 1fr) 4.6rem;
   align-items: center;
 }

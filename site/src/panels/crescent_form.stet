@@ -8,7 +8,7 @@ import ../state/results
 import ../words
 import ./controls { Slider, SpotFields }
 
-pub view CrescentForm(shape: Crescent) {
+pub view CrescentForm(shape: Crescent, children: view()) {
   fn move_to(tree: Spot) {
     if results.plot.has(tree) {
       editor.reshape(Crescent { ..shape, tree })
@@ -54,5 +54,6 @@ pub view CrescentForm(shape: Crescent) {
       <Icon name={icons.trash_2}/>"Remove"
     </button>
   </div>
+  children()
   <div class="side-by-side"><SpotFields spot={shape.tree} on.move={move_to(value)}/></div>
 }

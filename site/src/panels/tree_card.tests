@@ -1,0 +1,88 @@
+import test_tabs { BrowserTab, css }
+import ../grove/crescent { Crescent }
+import ../grove/slopes { crescent_at }
+import ../map/shapes { encloses }
+import ../pages { drawn, number_in, open_slope }
+
+with test_tabs
+
+fn advice_for(tab: BrowserTab, id: Int) -> List<Text> {
+  tab.focus(css(`.tree[data-tree="` + "{id}" + `"]`))
+  tab.texts(css(".advice, .panel .alert"))
+}
+
+// Runoff, overflow from above, held and spilled.
+fn litres_on_card(tab: BrowserTab) -> List<Int> {
+  tab.texts(css(".figures dd"))[..4].map(it => number_in(it))
+}
+
+test "a lone tree's figures are those worked out by hand" {
+  tab = open_slope([crescent_at(10, 11)])
+  expect advice_for(tab, 1) == ["It has the 300 L that it needs."]
+  [caught, received, held, spilled] = litres_on_card(tab) else panic("it has four figures")
+
+  // 14 mm run off 46.3 m², and the basin is a wedge of 357 litres.
+  expect (caught - 648).abs() < 10
+    and received == 0
+    and (held - 357).abs() < 10
+    and spilled == caught - held
+  expect tab.texts(css(".figures dt")) == [
+    "Runoff from its 46 m²",
+    "Overflow from above",
+    "Held, of {held} L at most",
+    "Spilled off the plot",
+    "Earth to move",
+  ]
+  expect tab.texts(css(".figures dd")).last() == "0.79 m³"
+}
+
+test "one tree's spill is the next one's overflow from above" {
+  tab = open_slope([crescent_at(10, 10).turned(15), crescent_at(12.5, 15)])
+
+  // The tips are 4 m apart, and so 4 × sin 15° apart down a slope of one in ten.
+  expect advice_for(tab, 1)[0].ends_with("One tip is 10 cm below the other, so level them.")
+  expect tab.is_visible("Spilled to tree 2")
+  spilled = litres_on_card(tab)[3]
+  _ = advice_for(tab, 2)
+  expect (litres_on_card(tab)[1] - spilled).abs() <= 1 and spilled > 400
+}
+
+test "a starved tree names the one above, and the ground that it takes is hatched" {
+  tab = open_slope([
+    Crescent { ..crescent_at(10, 10), radius: 4, bank_cm: 50 },
+    crescent_at(10, 15),
+  ])
+  said = advice_for(tab, 2)
+
+  // The strip is 4 m wide, and ends at the upper bank, on average 11.8 m down.
+  short = 300 - litres_on_card(tab)[2]
+  expect said == [
+    "It's {short} L short, since the hatched 47 m² above it drain to tree 1. Move it below a gap.",
+  ]
+  lost = drawn(tab, ".lost")
+  expect encloses(lost, 10.0, 3.0)
+    and not encloses(lost, 7.0, 3.0)
+    and not encloses(lost, 10.0, 13.5)
+}
+
+test "the card warns of a bank that's overtopped, overlapped or over the edge" {
+  tab = open_slope(
+    [crescent_at(3, 10), crescent_at(6, 8), crescent_at(19, 10).turned(180)],
+    percent: 20,
+  )
+  expect advice_for(tab, 1)[1..]
+    == ["When it's full, it spills over the bank and may cut through it. Raise the bank."]
+  expect advice_for(tab, 3) == [
+    "It's 300 L short, and its basin can only hold 0 L. It faces uphill, so turn it round.",
+    "Its bank crosses the edge of the plot.",
+  ]
+  tab.type("East (m)", "2.5")
+  tab.press("enter")
+  expect tab.is_visible("It overlaps the crescent of tree 1.")
+}
+
+test "on level ground, the card says why nothing is held" {
+  tab = open_slope([crescent_at(10, 10)], percent: 0)
+  expect advice_for(tab, 1)[0]
+    .ends_with("The ground is level here, so water runs out between the tips.")
+}
