@@ -34,11 +34,10 @@ pub view LostGround(unit: F64) {
 }
 
 view Region(patches: List<Patch>, ...path) {
-  // A live value that comes out the same goes no further, so an unchanged outline isn't traced
-  // again.
-  live shown = patches
+  // As a live value, the outline is only traced again when its patches change.
+  live traced = outline.round_patches(results.terrain.grid, patches)
 
-  <path d={outline.round_patches(results.terrain.grid, @shown)} .../>
+  <path d={@traced} .../>
 }
 
 pub view Water(watering: Watering) {
