@@ -19,6 +19,10 @@ h2 { font-family: var(--font-heading); font-size: 1.45rem; }
   gap: 0.5rem;
 }
 
+/* A table in the side panel. */
+.compact { min-height: 12rem; max-height: 100vh; }
+.compact :is(td, th) { height: 2.1rem; padding: 0 0.5rem; }
+
 input:user-invalid { border-color: var(--destructive); }
 
 [data-verdict="watered"] { --verdict: #4d7022; }

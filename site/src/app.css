@@ -25,10 +25,20 @@ footer {
   background: var(--background);
 }
 
+.steps { flex: none; justify-content: space-between; padding-inline: 1rem; counter-reset: step; }
+
+.steps :global([role="tab"])::before {
+  content: counter(step) / "";
+  counter-increment: step;
+  opacity: 0.6;
+  font-size: 0.8em;
+}
+
 .panel {
   display: flex;
   flex-direction: column;
-  gap: 1rem;
+  gap: 0.8rem;
+  margin: 0;
   padding: 1rem;
 }
 

@@ -1,11 +1,14 @@
 // The page's frame: a header, a side panel, and the map with the rain's ledger below it.
 import icons { Icon }
+import widgets/tabs
 import widgets/toasts
 import widgets/tooltips
 import ./map/map { PlotMap }
+import ./panels/ground_panel { GroundPanel }
 import ./panels/ledger { RainLedger }
 import ./panels/trees_panel { TreesPanel }
 import ./state/document
+import ./state/editor { Step }
 import ./state/results
 
 view Page() {
@@ -45,7 +48,22 @@ view Page() {
       <footer><RainLedger account={results.harvest.account}/></footer>
     </main>
     <aside>
-      <div class="panel" tabindex="-1"><TreesPanel/></div>
+      <tabs.Tabs
+        id="steps"
+        class="steps"
+        aria-label="Steps"
+        items={Step.all}
+        selected={editor.step}
+        on.select={editor.go_to(value)}
+      >
+        view label(step) { {step.label} }
+      </tabs.Tabs>
+      <tabs.Panel id="steps" class="panel">
+        match editor.step {
+          :ground => <GroundPanel/>
+          :trees => <TreesPanel/>
+        }
+      </tabs.Panel>
     </aside>
     <toasts.ToastList/>
     <tooltips.Tooltips/>

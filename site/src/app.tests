@@ -21,6 +21,6 @@ test "the tally and the list agree with the map" {
     == ["11 of 14 trees watered", "2 starved by the trees above", "1 with too shallow a basin"]
 
   // Tree 4 has a strip 5 m wide and 6.25 m long, which widens a little uphill, and its own 9.8 m².
-  expect tab.texts(css(".tree-list tbody tr")).has("4 44 m² 618 L Watered")
+  expect tab.texts(css("tbody tr")).has("4 44 m² 618 L Watered")
   expect tab.texts(css(".tree-label"))[3] == "618 L"
 }

@@ -94,8 +94,8 @@ pub fn Plan.correct_reading(edit self, at: Size, reading: Reading) {
   if at < @readings.size { @readings[at] = reading }
 }
 
-pub fn Plan.forget_reading(edit self, at: Size) {
-  if at < @readings.size { _ = @readings.remove(at) }
+pub fn Plan.forget_reading(edit self, reading: Reading) {
+  if @readings.find(reading) is some(at) { _ = @readings.remove(at) }
 }
 
 pub fn Plan.forget_readings(edit self) { @readings.clear() }

@@ -5,7 +5,8 @@ import ../state/results
 import ./frame { Frame }
 import ./ground { Ground, Rulers }
 import ./pointer
-import ./trees { Knob, PlantedTree, Sapling, TreeLabel }
+import ./readings { Readings }
+import ./trees { Bank, Knob, PlantedTree, Sapling, TreeLabel }
 import ./water { Catchments, LostGround, Water }
 
 live box = Frame(results.plot)
@@ -26,7 +27,7 @@ pub view PlotMap() {
 view Drawing() {
   <svg
     id="map"
-    class.placing={editor.is_placing}
+    class.placing={editor.is_placing or editor.step == :ground}
     viewBox="{@box.left} {@box.top} {@box.width} {@box.height}"
     role="group"
     aria-label="The plot"
@@ -34,10 +35,17 @@ view Drawing() {
   >
     <Ground/>
     <Rulers frame={@box}/>
-    <Catchments/>
-    <LostGround unit={@box.unit}/>
-    <Water watering={results.harvest.watering}/>
-    <Trees/>
+    if editor.step == :ground {
+      <g opacity="0.3">
+        for shape in results.crescents { <Bank shape={shape}/> }
+      </g>
+      <Readings unit={@box.unit}/>
+    } else {
+      <Catchments/>
+      <LostGround unit={@box.unit}/>
+      <Water watering={results.harvest.watering}/>
+      <Trees/>
+    }
   </svg>
 }
 

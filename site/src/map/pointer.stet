@@ -2,7 +2,8 @@
 import page
 import vectors { vec2 }
 import ../grove/crescent { Crescent, bearing_of }
-import ../grove/plot { Point }
+import ../grove/plan { Reading }
+import ../grove/plot { Point, Spot }
 import ../state/document
 import ../state/editor
 import ../state/results
@@ -12,7 +13,7 @@ import ./frame { Frame }
 const slack = 4.0
 
 // What was pressed, as it was then.
-pub type Handle = ground | tree(Crescent) | knob(Crescent)
+pub type Handle = ground | tree(Crescent) | knob(Crescent) | peg(Size, Reading)
 
 data Press {
   handle: Handle,
@@ -64,7 +65,9 @@ pub fn finish(event: PointerEvent) {
   if held.pointer_id != event.id { return }
   @press = none
   document.keep_preview()
-  if held.handle == :ground and not held.has_moved { editor.tap_ground(held.on_plot) }
+  if held.has_moved { return }
+  if held.handle == :ground { editor.tap_ground(held.on_plot) }
+  if held.handle is :peg(_, reading) { editor.ask_height(:reading(reading)) }
 }
 
 // Puts back whatever was being dragged. Returns false if nothing was.
@@ -76,15 +79,15 @@ pub fn cancel() -> ignorable Bool {
 
 pub fn leave() { @hover = none }
 
-fn slide(handle: Handle, moved: Point) {
+fn slide(handle: Handle, by: Point) {
   match handle {
     :ground | :knob(_) => {}
-    :tree(shape) => editor.try_shape(Crescent {
-      ..shape,
-      tree: results.plot.nearest_spot(shape.tree.point() + moved),
-    })
+    :tree(shape) => editor.try_shape(Crescent { ..shape, tree: shifted(shape.tree, by) })
+    :peg(at, reading) => editor.try_reading(at, Reading { ..reading, at: shifted(reading.at, by) })
   }
 }
+
+fn shifted(spot: Spot, by: Point) -> Spot { results.plot.nearest_spot(spot.point() + by) }
 
 // The arrow keys move a piece by 10 cm, or by a metre with Shift.
 pub fn nudge(event: KeyEvent, handle: Handle) {

@@ -24,6 +24,3 @@
   border-radius: 50%;
   background: var(--verdict);
 }
-
-.tree-list { min-height: 12rem; }
-.tree-list :global(:is(td, th)) { height: 2.1rem; padding: 0 0.5rem; }

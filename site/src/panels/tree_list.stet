@@ -18,13 +18,13 @@ pub view TreeList() {
 
   live columns = [
     data_table.column("id", "Tree", width: 56),
-    data_table.column("ground", "Ground", width: 84),
+    data_table.column("ground", "Area", width: 84),
     data_table.column("held", "Holds", width: 84),
     data_table.column("verdict", "Result", width: 92),
   ]
   live table = data_table.table(@rows, row => "{row.id}", @columns, is_paged: false)
 
-  <data_table.Table table={@table} label="Trees" cards={false} class="tree-list">
+  <data_table.Table table={@table} label="Trees" cards={false} class="compact">
     view cell(row, field) {
       match field {
         "id" => <button

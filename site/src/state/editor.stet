@@ -2,32 +2,50 @@
 import widgets/toasts
 import ../grove/crescent { Crescent, Id }
 import ../grove/layout
-import ../grove/plan { max_trees }
-import ../grove/plot { Point }
+import ../grove/plan { Reading, max_trees }
+import ../grove/plot { Point, Spot }
 import ../grove/samples { usual_crescent }
 import ./document
 import ./results
 
-var chosen_id: Id? = none
+pub table Step | label: Str {
+  ground       | "Ground"
+  trees        | "Trees"
+}
 
-// Whether a tap on the ground puts something there.
+// A spot is a place on the map whose height is about to be entered.
+pub type Choice = nothing | tree(Id) | reading(Reading) | spot(Spot)
+
+pub fn Choice.measured(self) -> Reading? {
+  if self is :reading(reading) { reading } else { none }
+}
+
+pub fn Choice.peg_spot(self) -> Spot? {
+  if self is :spot(spot) { spot } else { @measured()?.at }
+}
+
+pub var step = Step.trees
+pub var choice = Choice.nothing
+
+// Whether a tap on the ground plants a tree there.
 pub var is_placing = false
 
 // It's none if Undo has taken that tree away.
-pub live chosen: Crescent? = if @chosen_id is some(id) {
-  document.current.crescent(id)
-} else {
-  none
-}
+pub live chosen: Crescent? = if @choice is :tree(id) { document.current.crescent(id) } else { none }
 
 pub live pattern = document.current.crescents.last() else usual_crescent
 
-pub fn choose_tree(id: Id) {
-  @chosen_id = id
-  @is_placing = false
+pub fn go_to(next: Step) {
+  @step = next
+  set_placing(false)
 }
 
-pub fn choose_nothing() { @chosen_id = none }
+pub fn choose_tree(id: Id) {
+  go_to(:trees)
+  @choice = :tree(id)
+}
+
+pub fn choose_nothing() { @choice = :nothing }
 
 pub fn set_placing(is_on: Bool) {
   @is_placing = is_on
@@ -36,7 +54,24 @@ pub fn set_placing(is_on: Bool) {
 
 pub fn tap_ground(point: Point) {
   choose_nothing()
-  if @is_placing and results.plot.covers(point) { plant(sapling_at(point)) }
+  if not results.plot.covers(point) { return }
+  if @step == :ground { ask_height(:spot(results.plot.nearest_spot(point))) }
+  if @is_placing { plant(sapling_at(point)) }
+}
+
+pub fn ask_height(peg: Choice) {
+  @choice = peg
+  Window.focus("peg-height")
+}
+
+pub fn forget(reading: Reading) {
+  document.change(it => it.forget_reading(reading))
+  if @choice == :reading(reading) { choose_nothing() }
+}
+
+pub fn try_reading(at: Size, reading: Reading) {
+  choose_nothing()
+  document.preview(it => it.correct_reading(at, reading))
 }
 
 // A new crescent is the size of the newest one, and faces downhill.

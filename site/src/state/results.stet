@@ -8,7 +8,7 @@ import ./document
 pub live plot = document.current.plot
 pub live weather = document.current.weather
 live readings = document.current.readings
-live crescents = document.current.crescents
+pub live crescents = document.current.crescents
 
 pub live terrain = Terrain(@plot, @readings)
 pub live grove = Grove(@terrain, @crescents)

@@ -1,0 +1,64 @@
+import test_tabs { BrowserTab, css }
+import ../grove/slopes { crescent_at }
+import ../map/shapes { encloses }
+import ../pages { click_at, drawn, ledger_of, open_slope, pull, saved_plan }
+
+with test_tabs
+
+fn open_ground() -> BrowserTab {
+  tab = open_slope([crescent_at(5, 11), crescent_at(16, 11)])
+  tab.click("Ground")
+  tab
+}
+
+fn listed(tab: BrowserTab) -> List<Text> {
+  tab.texts(css("tbody tr")).filter(row => not row.is_empty())
+}
+
+test "a click on the map and a typed height raise a knoll there" {
+  tab = open_ground()
+  expect tab.is_visible("It falls 10.0% toward 180° S.")
+  click_at(tab, 12.0, 14.0)
+  expect tab.is_focused("Height (m)")
+  tab.type("Height (m)", "3.2")
+  tab.press("enter")
+  expect listed(tab) == ["0.00 0.00 2.00", "20.00 0.00 2.00", "12.00 14.00 3.20", "0.00 20.00 0.00"]
+  contour = drawn(tab, `.contour[data-level="3000"]`)
+  expect encloses(contour, 12.0, 14.0) and not encloses(contour, 1.0, 1.0)
+  expect tab.value("Height (m)") == ""
+}
+
+test "a form that's half filled, or has no number in it, adds nothing" {
+  tab = open_ground()
+  tab.type("East (m)", "4")
+  tab.type("Height (m)", "2")
+  tab.click("Add")
+  tab.type("South (m)", "far")
+  tab.click("Add")
+  expect listed(tab).size == 3 and tab.is_disabled("Undo")
+}
+
+test "a height can be corrected, dragged and removed" {
+  tab = open_ground()
+  click_at(tab, 0.0, 20.0)
+  tab.type("Height (m)", "1")
+  tab.type("East (m)", "3")
+  tab.click("Save")
+  expect listed(tab)[2..] == ["3.00 20.00 1.00"] and tab.is_visible("It falls 5.0% toward 180° S.")
+  pull(tab, (3.0, 20.0), (6.0, 5.0))
+  tab.pointer_up()
+  expect listed(tab)[2..] == ["6.00 5.00 1.00"] and tab.is_visible("It falls 20.0% toward 180° S.")
+  expect tab.count(css(".panel .alert")) == 0
+  tab.click("Remove the height at 6.00, 5.00")
+  expect tab.is_visible("On the whole, it's level.") and tab.count(css(".panel .alert")) == 1
+}
+
+test "a smaller plot gets less rain and says what it has lost, which Undo brings back" {
+  tab = open_ground()
+  tab.type("West to east (m)", "12")
+  tab.press("enter")
+  expect tab.is_visible("The smaller plot has lost 1 tree. You can undo that.")
+  expect ledger_of(tab)[0] == 30 * 12 * 20
+  tab.click("Undo")
+  expect saved_plan(tab).crescents.size == 2 and tab.value("West to east (m)") == "20"
+}
