@@ -25,6 +25,7 @@ h2 { font-family: var(--font-heading); font-size: 1.45rem; }
 
 input:user-invalid { border-color: var(--destructive); }
 
+[data-verdict="waiting"] { --verdict: #7a6c58; }
 [data-verdict="watered"] { --verdict: #4d7022; }
 [data-verdict="starved"] { --verdict: #c0301c; }
 [data-verdict="thirsty"] { --verdict: #a86800; }

@@ -6,10 +6,12 @@ import widgets/tooltips
 import ./map/map { PlotMap }
 import ./panels/ground_panel { GroundPanel }
 import ./panels/ledger { RainLedger }
+import ./panels/player { Player }
+import ./panels/storm_panel { StormPanel }
 import ./panels/trees_panel { TreesPanel }
 import ./state/document
 import ./state/editor { Step }
-import ./state/results
+import ./state/playback
 
 view Page() {
   <div class="app">
@@ -45,7 +47,7 @@ view Page() {
         </p>
       }
       <div class="stage"><PlotMap/></div>
-      <footer><RainLedger account={results.harvest.account}/></footer>
+      <footer><Player/><RainLedger account={playback.now.account}/></footer>
     </main>
     <aside>
       <tabs.Tabs
@@ -62,6 +64,7 @@ view Page() {
         match editor.step {
           :ground => <GroundPanel/>
           :trees => <TreesPanel/>
+          :storm => <StormPanel/>
         }
       </tabs.Panel>
     </aside>

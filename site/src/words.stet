@@ -11,6 +11,11 @@ pub fn area(square_metres: F64) -> Text {
 
 pub fn earth(cubic_metres: F64) -> Text { "{cubic_metres.to_fixed(2)} m³" }
 
+pub fn minutes(total: Int) -> Text {
+  if total < 60 { return "{total} min" }
+  if total % 60 == 0 { "{total / 60} h" } else { "{total / 60} h {(total % 60).zero_pad(2)}" }
+}
+
 pub fn bearing(degrees: Int) -> Text {
   points = ["N", "NE", "E", "SE", "S", "SW", "W", "NW"]
   "{degrees}° {points[(degrees + 22) / 45 % 8]}"

@@ -8,8 +8,25 @@
 
 #map.placing { cursor: crosshair; }
 
-.sheet { width: 100%; }
+.sheet { position: relative; width: 100%; }
 .sheet :global(.zoomable-frame) { background: none; }
+
+.rain {
+  position: absolute;
+  inset: 0;
+  border-radius: var(--radius);
+  background: url(/rain.svg) rgb(40 60 90 / 0.1);
+  pointer-events: none;
+  animation: fall 0.9s linear infinite;
+}
+
+@keyframes fall {
+  to { background-position: -120px 600px; }
+}
+
+@media (prefers-reduced-motion: reduce) {
+  .rain { animation: none; }
+}
 
 @media screen and (min-width: 56rem) {
   .sheet { height: 100%; }

@@ -1,13 +1,14 @@
 // The map of the plot, seen from above with north at the top.
 import extra/zoomable { Zoomable }
 import ../state/editor
+import ../state/playback
 import ../state/results
 import ./frame { Frame }
 import ./ground { Ground, Rulers }
 import ./pointer
 import ./readings { Readings }
 import ./trees { Bank, Knob, PlantedTree, Sapling, TreeLabel }
-import ./water { Catchments, LostGround, Water }
+import ./water { Catchments, LostGround, Runoff, Water }
 
 live box = Frame(results.plot)
 
@@ -21,6 +22,7 @@ pub view PlotMap() {
     on.pointerleave={pointer.leave()}
   >
     <Zoomable label="Map" fills={true}><Drawing/></Zoomable>
+    if playback.is_playing { <div class="rain"></div> }
   </div>
 }
 
@@ -43,7 +45,8 @@ view Drawing() {
     } else {
       <Catchments/>
       <LostGround unit={@box.unit}/>
-      <Water watering={results.harvest.watering}/>
+      <Runoff/>
+      <Water watering={playback.now.watering}/>
       <Trees/>
     }
   </svg>
@@ -51,10 +54,10 @@ view Drawing() {
 
 view Trees() {
   for i, tree in results.grove.trees key tree.crescent.id {
-    <PlantedTree shape={tree.crescent} outcome={results.harvest.outcomes[i]} unit={@box.unit}/>
+    <PlantedTree shape={tree.crescent} outcome={playback.now.outcomes[i]} unit={@box.unit}/>
   }
   for i, tree in results.grove.trees key tree.crescent.id {
-    <TreeLabel shape={tree.crescent} outcome={results.harvest.outcomes[i]} unit={@box.unit}/>
+    <TreeLabel shape={tree.crescent} outcome={playback.now.outcomes[i]} unit={@box.unit}/>
   }
   if editor.chosen is some(shape) { <Knob shape={shape} unit={@box.unit}/> }
   if editor.is_placing and pointer.hover is some(point) {

@@ -3,6 +3,7 @@ import ../grove/crescent { Crescent }
 import ../grove/harvest { Outcome, Verdict }
 import ../grove/plot { Point }
 import ../state/editor
+import ../state/playback
 import ../words
 import ./outline
 import ./pointer
@@ -55,10 +56,10 @@ pub view PlantedTree(shape: Crescent, outcome: Outcome, unit: F64) {
   <g
     class="tree"
     data-tree={shape.id}
-    data-verdict={outcome.verdict.name}
+    data-verdict={playback.state_of(outcome)}
     role="button"
     tabindex="0"
-    aria-label="Tree {shape.id}, {outcome.verdict.name}"
+    aria-label="Tree {shape.id}, {playback.state_of(outcome)}"
     on.focus={editor.choose_tree(shape.id)}
     on.keydown={pointer.nudge(event, :tree(shape))}
     on.pointerdown={pointer.begin(event, :tree(shape))}
@@ -104,17 +105,14 @@ pub view TreeLabel(shape: Crescent, outcome: Outcome, unit: F64) {
 
   <g
     class="tree-label"
-    data-verdict={outcome.verdict.name}
+    data-verdict={playback.state_of(outcome)}
     transform="translate({shape.tree.point().x} {foot + shape.base_width() / 2.0}) scale({size})"
   >
-    <text y="14">"{words.litres(outcome.share.held)}{tag(outcome.verdict)}"</text>
+    <text y="14">"{words.litres(outcome.share.held)}{tag(playback.verdict_so_far(outcome))}"</text>
   </g>
 }
 
 // The verdict is written out too, for those who can't tell the colours apart.
-table tag(verdict: Verdict) -> Str {
-  :watered => ""
-  :starved => ", starved"
-  :thirsty => ", thirsty"
-  :shallow => ", shallow"
+fn tag(verdict: Verdict?) -> Text {
+  if verdict is some(known) and known != :watered { ", {known.name}" } else { "" }
 }

@@ -25,3 +25,22 @@
   stroke-opacity: 0.55;
   stroke-width: 0.24px;
 }
+
+.streak {
+  fill: none;
+  stroke: var(--running);
+  stroke-opacity: 0.55;
+  stroke-width: 0.08px;
+  stroke-linecap: round;
+  stroke-dasharray: 2.5 12;
+  animation: run 1s linear infinite;
+}
+
+@keyframes run {
+  from { stroke-dashoffset: 2.5; }
+  to { stroke-dashoffset: -10; }
+}
+
+@media (prefers-reduced-motion: reduce) {
+  .streak { animation: none; }
+}

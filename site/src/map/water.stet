@@ -1,9 +1,16 @@
 // The ground that drains to each tree, and the water that runs and stands on it.
+import vectors { vec2 }
+import ../grove/hillside { Hillside }
+import ../grove/plot { Plot }
 import ../grove/watering { Watering }
 import ../state/editor
+import ../state/playback
 import ../state/results
 import ../water/surface { Patch }
 import ./outline
+
+const streak_count = 300
+const streak_patches = 16
 
 pub view Catchments() {
   for i, tree in results.grove.trees key tree.crescent.id {
@@ -12,7 +19,7 @@ pub view Catchments() {
       class="catchment"
       class.chosen={tree.crescent == editor.chosen}
       data-tree={tree.crescent.id}
-      data-verdict={results.harvest.outcomes[i].verdict.name}
+      data-verdict={playback.state_of(playback.now.outcomes[i])}
     />
   }
 }
@@ -38,6 +45,25 @@ view Region(patches: List<Patch>, ...path) {
   live traced = outline.round_patches(results.terrain.grid, patches)
 
   <path d={@traced} .../>
+}
+
+// Streaks that show which way the rain runs, once it's falling faster than it soaks in.
+pub view Runoff() {
+  live is_running = playback.is_playing and playback.now.account.rain > playback.now.account.soaked
+  live courses = if @is_running { streaks(results.grove.hillside, results.plot) } else { [] }
+
+  for i, course in @courses key i {
+    <path class="streak" d={course} pathLength="10" style.animation-delay="{-(i * 137 % 1000)}ms"/>
+  }
+}
+
+// Steps of these two sizes scatter the starts evenly, with no rows or columns to be seen.
+fn streaks(land: Hillside, size: Plot) -> List<Text> {
+  List.filled_by(streak_count, i => {
+    start = vec2((F64(i) * 0.7549).floor_mod(1.0) * F64(size.width), (F64(i) * 0.5698).floor_mod(1.0) * F64(size.length))
+    course = land.drainage.path(land.grid.patch_at(start))
+    outline.along_patches(land.grid, course[..min(course.size, streak_patches)])
+  })
 }
 
 pub view Water(watering: Watering) {

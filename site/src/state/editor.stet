@@ -11,6 +11,7 @@ import ./results
 pub table Step | label: Str {
   ground       | "Ground"
   trees        | "Trees"
+  storm | "Storm"
 }
 
 // A spot is a place on the map whose height is about to be entered.
