@@ -67,3 +67,9 @@ footer {
   h1 { font-size: 1rem; }
   header p { display: none; }
 }
+
+@media print {
+  header,
+  aside { display: none; }
+  main { display: block; background: none; }
+}

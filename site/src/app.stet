@@ -7,11 +7,21 @@ import ./map/map { PlotMap }
 import ./panels/ground_panel { GroundPanel }
 import ./panels/ledger { RainLedger }
 import ./panels/player { Player }
+import ./panels/stakes_panel { StakesPanel }
 import ./panels/storm_panel { StormPanel }
 import ./panels/trees_panel { TreesPanel }
+import ./sheet/sheet { StakingSheet }
 import ./state/document
 import ./state/editor { Step }
 import ./state/playback
+
+// The browser's own Print gives the staking sheet too, from any step.
+task print_the_sheet {
+  loop {
+    await Window.wait_for(["beforeprint"])
+    editor.go_to(:stakes)
+  }
+}
 
 view Page() {
   <div class="app">
@@ -46,8 +56,12 @@ view Page() {
           "The saved plan couldn't be read, so this is the example."
         </p>
       }
-      <div class="stage"><PlotMap/></div>
-      <footer><Player/><RainLedger account={playback.now.account}/></footer>
+      if editor.step == :stakes {
+        <StakingSheet/>
+      } else {
+        <div class="stage"><PlotMap/></div>
+        <footer><Player/><RainLedger account={playback.now.account}/></footer>
+      }
     </main>
     <aside>
       <tabs.Tabs
@@ -65,6 +79,7 @@ view Page() {
           :ground => <GroundPanel/>
           :trees => <TreesPanel/>
           :storm => <StormPanel/>
+          :stakes => <StakesPanel/>
         }
       </tabs.Panel>
     </aside>

@@ -12,6 +12,7 @@ pub table Step | label: Str {
   ground       | "Ground"
   trees        | "Trees"
   storm | "Storm"
+  stakes | "Stakes"
 }
 
 // A spot is a place on the map whose height is about to be entered.

@@ -1,0 +1,128 @@
+// The sheet that's printed and taken up the hill.
+import extra/data_table
+import ../grove/stakes { Staking }
+import ../map/frame { Frame }
+import ../map/ground { Ground, Rulers }
+import ../map/outline
+import ../panels/advice
+import ../state/results
+
+pub view StakingSheet() {
+  count = results.crescents.size
+
+  <article class="paper">
+    <hgroup>
+      <h2>"Staking sheet"</h2>
+      <p>
+        "The plot is {results.plot.width} m by {results.plot.length} m. Each position is metres east, then south, of its north-west corner."
+      </p>
+    </hgroup>
+    <PegPlan/>
+    <PegTable/>
+    <p class="total">
+      "Earth to move for {count.with_noun("crescent", "crescents")}: "
+      <b>"{stakes.total_earth(results.crescents)} m³"</b>
+    </p>
+    for tree in results.grove.trees key tree.crescent.id {
+      warnings = advice.warnings(tree)
+      if not warnings.is_empty() {
+        <p class="caution"><b>"Tree {tree.crescent.id}. "</b>{warnings.join(" ")}</p>
+      }
+    }
+    <div class="on-paper"><Method/></div>
+  </article>
+}
+
+pub view Method() {
+  <ol>
+    <li>"Drive the centre peg, and tie a string to it as long as the radius."</li>
+    <li>
+      "Peg the two tips and the belly. Left and right are as you see them from the centre, facing the belly."
+    </li>
+    <li>"Swing the string from tip to tip, and scratch the line of the bank."</li>
+    <li>
+      "Dig from below that line, and pack the bank 25 cm wide on top, with sides that slope at 45°."
+    </li>
+    <li>"Lay stones round the tips, where the overflow runs."</li>
+  </ol>
+}
+
+view PegPlan() {
+  box = Frame(results.plot)
+
+  <svg
+    class="peg-plan"
+    viewBox="{box.left} {box.top} {box.width} {box.height}"
+    role="img"
+    aria-label="Where the pegs go"
+  >
+    <Ground/>
+    <Rulers frame={box}/>
+    for shape in results.crescents {
+      (tree, centre) = (shape.tree.point(), shape.centre())
+      unit = min(box.unit, shape.reach() / 30.0)
+      <path class="line" d={outline.polyline(shape.bank_points())} stroke-width={2.0 * unit}/>
+      <circle
+        class="centre"
+        cx={centre.x.round_to(2)}
+        cy={centre.y.round_to(2)}
+        r={3.0 * unit}
+        stroke-width={1.5 * unit}
+      />
+      for i, peg in [shape.left_tip(), shape.belly(), shape.right_tip()] key i {
+        <circle cx={peg.x} cy={peg.y} r={3.0 * unit}/>
+      }
+      <text transform="translate({tree.x} {tree.y}) scale({unit})" y="5">"{shape.id}"</text>
+    }
+  </svg>
+}
+
+view PegTable() {
+  live rows = results.crescents.map(it => Staking(it))
+  live columns = [
+    data_table.column("id", "No.", width: 48),
+    peg_column("tree", "Tree"),
+    peg_column("centre", "Centre peg"),
+    peg_column("left_tip", "Left tip"),
+    peg_column("belly", "Belly"),
+    peg_column("right_tip", "Right tip"),
+    data_table.column("radius", "Radius", sortable: false, width: 56),
+    data_table.column("bank_cm", "Bank", sortable: false, width: 52),
+    data_table.column("earth", "Earth", sortable: false, width: 62),
+  ]
+  live table = data_table.table(@rows, row => "{row.id}", @columns, is_paged: false)
+
+  <data_table.Table
+    table={@table}
+    label="Pegs"
+    empty="Plant some trees, and their pegs will be listed here."
+    cards={false}
+    class="pegs"
+  >
+    // Left to itself, the table draws only the rows in view, and a printout could miss the rest.
+    view body() {
+      for index, position in @table.positions key position {
+        row = @table.row_at(position) else continue
+        <data_table.TableRow table={@table} index={index} row={row} cell={PegCell}/>
+      }
+    }
+  </data_table.Table>
+}
+
+fn peg_column(field: Str, label: Str) -> data_table.Column {
+  data_table.column(field, label, width: 94, numeric: true, has_data: false)
+}
+
+view PegCell(row: Staking, field: Text) {
+  match field {
+    "id" => "{row.id}"
+    "tree" => "{row.tree.text()}"
+    "centre" => "{row.centre.text()}"
+    "left_tip" => "{row.left_tip.text()}"
+    "belly" => "{row.belly.text()}"
+    "right_tip" => "{row.right_tip.text()}"
+    "radius" => "{row.radius} m"
+    "bank_cm" => "{row.bank_cm} cm"
+    else => "{row.earth} m³"
+  }
+}
