@@ -11,6 +11,7 @@
 h2 { font-family: var(--font-heading); font-size: 1.45rem; }
 
 .panel > :is(h2, h3, p), .panel hgroup p { margin: 0; }
+.panel > button { flex: none; }
 .sliders { display: grid; gap: 0.3rem; }
 
 .side-by-side {

@@ -41,3 +41,9 @@ test "a position off the plot is turned down, with the reason" {
   expect tab.is_visible("That's off the plot, which is 20 m by 20 m.")
   expect tab.value("East (m)") == "10.00" and tab.is_disabled("Undo")
 }
+
+test "every crescent can be levelled at once" {
+  tab = open_slope([crescent_at(5, 11).turned(40), crescent_at(15, 11).turned(170)])
+  tab.click("Level every crescent")
+  expect tab.is_visible("2 of 2 trees watered")
+}

@@ -97,6 +97,13 @@ pub fn level_chosen() {
   reshape(layout.levelled(results.terrain, @chosen else return))
 }
 
+pub fn level_all() {
+  levelled = results.crescents.map(shape => layout.levelled(results.terrain, shape))
+  document.change(it => {
+    for shape in levelled { it.reshape(shape) }
+  })
+}
+
 pub fn remove_chosen() {
   if @chosen is some(shape) { document.change(it => it.uproot(shape.id)) }
   choose_nothing()
