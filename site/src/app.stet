@@ -10,6 +10,7 @@ import ./panels/player { Player }
 import ./panels/stakes_panel { StakesPanel }
 import ./panels/storm_panel { StormPanel }
 import ./panels/trees_panel { TreesPanel }
+import ./plan_menu { PlanMenu }
 import ./sheet/sheet { StakingSheet }
 import ./state/document
 import ./state/editor { Step }
@@ -49,6 +50,7 @@ view Page() {
       >
         <Icon name={icons.redo_2}/>
       </button>
+      <PlanMenu/>
     </header>
     <main>
       if document.is_unreadable {

@@ -2,7 +2,7 @@
 import widgets/toasts
 import ../grove/crescent { Crescent, Id }
 import ../grove/layout
-import ../grove/plan { Reading, max_trees }
+import ../grove/plan { Plan, Reading, max_trees }
 import ../grove/plot { Point, Spot }
 import ../grove/samples { usual_crescent }
 import ./document
@@ -40,6 +40,11 @@ pub live pattern = document.current.crescents.last() else usual_crescent
 pub fn go_to(next: Step) {
   @step = next
   set_placing(false)
+}
+
+pub fn open(opened: Plan, at: Step) {
+  document.change(it => it = opened)
+  go_to(at)
 }
 
 pub fn choose_tree(id: Id) {

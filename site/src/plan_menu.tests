@@ -1,0 +1,44 @@
+import test_tabs { BrowserTab, css, open_tab }
+import ./grove/slopes { crescent_at }
+import ./pages { ledger_of, open_slope, saved_plan }
+
+with test_tabs
+
+fn choose_file(tab: BrowserTab, name: Str, contents: [u8]) {
+  tab.add_file(name, "application/json", contents)
+  tab.click("Plan")
+  tab.type(css(`input[type="file"]`), name)
+}
+
+test "a new plot slopes as its corners say, even with one left out" {
+  tab = open_slope([crescent_at(10, 11)])
+  tab.click("Plan")
+  tab.click("New plot…")
+  tab.type("Width, west to east (m)", "25")
+  tab.type("North-west", "0")
+  tab.type("South-east", "")
+  tab.click("Replace this plan")
+  expect tab.is_visible("It falls 8.0% toward 270° W.")
+  expect tab.texts(css(".peg")) == ["0.00", "2.00", "0.00"]
+  expect saved_plan(tab).crescents.is_empty() and ledger_of(tab)[0] == 30 * 25 * 20
+}
+
+test "a plan that's saved as a file opens again" {
+  tab = open_slope([crescent_at(10, 11)])
+  mine = saved_plan(tab)
+  tab.click("Plan")
+  tab.click("Save as a file")
+  tab.click("Plan")
+  tab.click("Open the example")
+  expect tab.count(css(".tree")) == 14
+  choose_file(tab, "mine.json", tab.downloads()[0].body)
+  expect tab.count(css(".tree")) == 1 and saved_plan(tab) == mine
+  tab.click("Undo")
+  expect tab.count(css(".tree")) == 14
+}
+
+test "a file that isn't a plan changes nothing" {
+  tab = open_slope([])
+  choose_file(tab, "notes.json", "[1, 2]".bytes)
+  expect tab.is_visible("notes.json isn't a plan from this page.") and tab.is_disabled("Undo")
+}
