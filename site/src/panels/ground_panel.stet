@@ -1,5 +1,7 @@
 // The side panel for the plot's size and its measured heights.
+import icons { Icon }
 import widgets/toasts
+import ../dialogs/paste_heights { PasteHeightsDialog }
 import ../grove/crescent { bearing_of }
 import ../grove/plot { Plot, Side }
 import ../grove/spline { fixes_a_slope }
@@ -10,6 +12,8 @@ import ../words
 import ./heights { HeightForm, HeightList }
 
 pub view GroundPanel() {
+  var is_pasting = false
+
   <hgroup>
     <h2>"The ground"</h2>
     <p class="slope">{describe_slope()}</p>
@@ -22,6 +26,10 @@ pub view GroundPanel() {
     </p>
   }
   <HeightList/>
+  <button class="ghost" on.click={@is_pasting = true}>
+    <Icon name={icons.clipboard_paste}/>"Paste a survey…"
+  </button>
+  if @is_pasting { <PasteHeightsDialog on.close={@is_pasting = false}/> }
 }
 
 view PlotSize(width: Side, length: Side) {

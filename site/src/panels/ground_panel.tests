@@ -62,3 +62,18 @@ test "a smaller plot gets less rain and says what it has lost, which Undo brings
   tab.click("Undo")
   expect saved_plan(tab).crescents.size == 2 and tab.value("West to east (m)") == "20"
 }
+
+test "a pasted survey replaces the heights, but only once all of it reads" {
+  tab = open_ground()
+  tab.click("Paste a survey…")
+  tab.click("Replace the heights")
+  expect tab.is_visible("There are no heights there.")
+  tab.type("East, south and height", "0 0 1\n10 0\n0 10 1")
+  tab.click("Replace the heights")
+  expect tab.has_text(css("dialog .alert"), "Line 2 needs")
+    and tab.count(css(".peg"), showing: "2.00") == 2
+  tab.type("East, south and height", "0 0 1\n10 0 0,4\n0 10 1")
+  tab.click("Replace the heights")
+  expect listed(tab) == ["0.00 0.00 1.00", "10.00 0.00 0.40", "0.00 10.00 1.00"]
+  expect tab.is_visible("It falls 6.0% toward 90° E.")
+}
