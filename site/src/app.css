@@ -52,7 +52,7 @@ footer {
 
   header { grid-area: header; }
   main { grid-area: main; overflow-y: auto; }
-  .stage { flex: 1; min-height: 0; }
+  .stage { display: flex; flex: 1; flex-direction: column; min-height: 0; }
   .panel { flex: 1; min-height: 0; overflow-y: auto; }
 
   aside {

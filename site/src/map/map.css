@@ -10,6 +10,7 @@
 
 .sheet { position: relative; width: 100%; }
 .sheet :global(.zoomable-frame) { background: none; }
+.sheet :global(.zoomable-buttons) { inset: -2.5rem 0.5rem auto auto; }
 
 .rain {
   position: absolute;
@@ -29,5 +30,5 @@
 }
 
 @media screen and (min-width: 56rem) {
-  .sheet { height: 100%; }
+  .sheet { flex: 1; min-height: 0; }
 }

@@ -6,6 +6,7 @@ import ../state/results
 import ./frame { Frame }
 import ./ground { Ground, Rulers }
 import ./pointer
+import ./probe { Caption, DropPath }
 import ./readings { Readings }
 import ./trees { Bank, Knob, PlantedTree, Sapling, TreeLabel }
 import ./water { Catchments, LostGround, Runoff, Water }
@@ -13,6 +14,7 @@ import ./water { Catchments, LostGround, Runoff, Water }
 live box = Frame(results.plot)
 
 pub view PlotMap() {
+  <Caption/>
   <div
     class="sheet"
     style.aspect-ratio={max(@box.width / @box.height, 0.8)}
@@ -47,6 +49,7 @@ view Drawing() {
       <LostGround unit={@box.unit}/>
       <Runoff/>
       <Water watering={playback.now.watering}/>
+      if pointer.hover is some(point) and not editor.is_placing { <DropPath from={point}/> }
       <Trees/>
     }
   </svg>

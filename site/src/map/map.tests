@@ -1,5 +1,6 @@
 import test_tabs { css, open_tab }
-import ../pages { drawn }
+import ../grove/slopes { crescent_at }
+import ../pages { drawn, open_slope }
 import ./shapes { encloses, rings_of }
 
 with test_tabs
@@ -36,4 +37,17 @@ test "overflow is drawn from a tip to the next tree's pond, and from there off t
   expect start.x.is_near(14.2, 0.5) and start.y.is_near(19.4, 0.6)
   expect end.x.is_near(18.8, 0.6) and end.y.is_near(24.4, 0.3)
   expect (rings_of(drawn(tab, `.stream[data-from="12"]`))[0].last()?.y else 0.0) > 28.0
+}
+
+test "pointing at the ground gives its height, and follows its rain" {
+  tab = open_slope([crescent_at(10, 11)])
+  tab.point_at(css("#map"), 9.0, 4.0)
+  expect tab.is_visible("9.0 m east, 4.0 m south, 1.60 m high. Rain here runs to tree 1.")
+  end = rings_of(drawn(tab, ".drop-path"))[0].last() else panic("a path has an end")
+  expect end.x.is_near(10.0, 0.7) and end.y.is_near(11.7, 0.2)
+  tab.point_at(css("#map"), 3.0, 15.0)
+  expect tab.is_visible("3.0 m east, 15.0 m south, 0.50 m high. Rain here runs off the plot.")
+  tab.click("Ground")
+  expect tab.is_visible("Contours are 20 cm apart, and paler ground is higher.")
+  expect tab.count(css(".contour")) == 11
 }

@@ -17,8 +17,8 @@ pub view TreeList() {
   })
 
   live columns = [
-    data_table.column("id", "Tree", width: 56),
-    data_table.column("ground", "Area", width: 84),
+    data_table.column("id", "Tree", width: 68),
+    data_table.column("ground", "Area", width: 78),
     data_table.column("held", "Holds", width: 84),
     data_table.column("verdict", "Result", width: 92),
   ]

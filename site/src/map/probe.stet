@@ -1,0 +1,42 @@
+// Follows a raindrop from under the mouse, and otherwise says what the map is for.
+import ../grove/plot { Point }
+import ../state/editor
+import ../state/results
+import ../words
+import ./ground
+import ./outline
+import ./pointer
+
+pub view DropPath(from: Point) {
+  land = results.grove.hillside
+  <path class="drop-path" d={outline.along_patches(land.grid, land.drainage.path(land.grid.patch_at(from)))}/>
+}
+
+pub view Caption() {
+  <div class="caption">
+    <p class="hint">{hint()}</p>
+    <p class="reading muted">
+      if pointer.hover is some(point) { {describe(point)} } else { {legend()} }
+    </p>
+  </div>
+}
+
+fn hint() -> Str {
+  if editor.step == :ground { return "Click where you measured a height, or drag a peg." }
+  if editor.is_placing { return "Click the ground to plant a tree." }
+  if editor.chosen is not none { return "Drag the tree to move it, or its knob to turn the bank." }
+  if results.crescents.is_empty() { return "Plant some trees to catch this rain." }
+  "Drag a tree to move it, or click it to see how it fares."
+}
+
+fn legend() -> Text {
+  if editor.step != :ground { return "Tinted ground drains to the tree below it. Blue lines are overflow." }
+  "Contours are {ground.contours.interval / 10_000} cm apart, and paler ground is higher."
+}
+
+fn describe(point: Point) -> Text {
+  land = results.grove.hillside
+  height = results.terrain.spline.height(point).round_to(2).to_fixed(2)
+  place = words.toward(land.place_of(land.grid.patch_at(point)))
+  "{point.x.abs().to_fixed(1)} m east, {point.y.abs().to_fixed(1)} m south, {height} m high. Rain here runs {place}."
+}
