@@ -3,6 +3,8 @@ import icons { Icon }
 import widgets/tabs
 import widgets/toasts
 import widgets/tooltips
+import ./dialogs/help { HelpButton }
+import ./keys
 import ./map/map { PlotMap }
 import ./panels/ground_panel { GroundPanel }
 import ./panels/ledger { RainLedger }
@@ -25,7 +27,7 @@ task print_the_sheet {
 }
 
 view Page() {
-  <div class="app">
+  <div class="app" on.keydown={keys.press(event)}>
     <header>
       <img src="/icon.svg" alt="" width="36" height="36"/>
       <hgroup>
@@ -50,6 +52,7 @@ view Page() {
       >
         <Icon name={icons.redo_2}/>
       </button>
+      <HelpButton/>
       <PlanMenu/>
     </header>
     <main>

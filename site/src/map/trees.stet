@@ -54,6 +54,7 @@ view Crown(shape: Crescent, unit: F64, children: view()) {
 
 pub view PlantedTree(shape: Crescent, outcome: Outcome, unit: F64) {
   <g
+    id="tree-{shape.id}"
     class="tree"
     data-tree={shape.id}
     data-verdict={playback.state_of(outcome)}

@@ -86,17 +86,24 @@ pub fn sapling_at(point: Point) -> Crescent {
   layout.levelled(results.terrain, Crescent { ..@pattern, tree: results.plot.nearest_spot(point) })
 }
 
-fn plant(shape: Crescent) {
-  before = document.current.crescents.size
-  document.change(it => it.plant(shape))
-  if document.current.crescents.size == before {
-    toasts.show("A plan has room for {max_trees} trees.", kind: :warning)
-  }
+pub fn plant_in_the_middle() {
+  id = plant(sapling_at(results.plot.middle())) else return
+  choose_tree(id)
+  Window.focus("tree-{id}")
+}
+
+fn plant(shape: Crescent) -> ignorable Id? {
+  var id: Id? = none
+  document.change(it => id = it.plant(shape))
+  if id is none { toasts.show("A plan has room for {max_trees} trees.", kind: :warning) }
+  id
 }
 
 pub fn reshape(shape: Crescent) { document.change(it => it.reshape(shape)) }
 
 pub fn try_shape(shape: Crescent) { document.preview(it => it.reshape(shape)) }
+
+pub fn turn_chosen(degrees: Int) { reshape(@chosen?.turned(degrees) else return) }
 
 pub fn level_chosen() {
   reshape(layout.levelled(results.terrain, @chosen else return))
