@@ -30,6 +30,10 @@ fn hint() -> Str {
 }
 
 fn legend() -> Text {
+  if editor.chosen is not none {
+    return "The deeper tint drains to it. Any hatched ground would too, but for the trees above."
+  }
+
   if editor.step != :ground { return "Tinted ground drains to the tree below it. Blue lines are overflow." }
   "Contours are {ground.contours.interval / 10_000} cm apart, and paler ground is higher."
 }

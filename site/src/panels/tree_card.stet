@@ -7,6 +7,7 @@ import ../state/results
 import ../words
 import ./advice
 import ./crescent_form { CrescentForm }
+import ./section { Section }
 import ./tree_list { VerdictBadge }
 
 // The sliders come before the words, which would push them about as they grew and shrank.
@@ -18,6 +19,7 @@ pub view TreeCard(tree: Tree, outcome: Outcome) {
       <Icon name={icons.arrow_left}/>"All trees"
     </button>
   </div>
+  <Section shape={tree.crescent}/>
   <CrescentForm shape={tree.crescent}>
     <p class="advice" data-verdict={outcome.verdict.name}>
       {advice.explain(results.terrain, tree, outcome, results.weather.need)}

@@ -1,0 +1,79 @@
+// A cut down the middle of one basin, seen from the side. Heights are stretched to show up.
+import vectors { vec2 }
+import ../grove/crescent { Crescent, top_width }
+import ../grove/grid { in_metres }
+import ../grove/plot { Point }
+import ../map/outline { polyline }
+import ../state/playback
+import ../state/results
+
+const width = 336.0
+const height = 128.0
+const sky = 62.0
+const samples = 60
+
+// Distances along a cut are metres from the centre peg toward the belly.
+data Cut { shape: Crescent, start: F64, end: F64, top: F64, pixels_a_metre: F64 }
+
+fn ground_at(shape: Crescent, along: F64) -> F64 {
+  results.terrain.spline.height(shape.centre() + shape.forward() * along)
+}
+
+fn spread(from: F64, to: F64) -> List<F64> {
+  List.filled_by(samples + 1, i => from + (to - from) * F64(i) / F64(samples))
+}
+
+fn cut_through(shape: Crescent) -> Cut {
+  (start, end) = (-0.4 * shape.reach(), 1.15 * shape.reach() + shape.base_width() / 2.0)
+  heights = spread(start, end).map(along => ground_at(shape, along))
+  top = max(heights.max() else 0.0, ground_at(shape, shape.reach()) + shape.bank_height())
+  range = max(top - (heights.min() else 0.0), 0.4)
+  Cut { shape, start, end, top, pixels_a_metre: (height - sky - 10.0) / range }
+}
+
+fn Cut.place(self, along: F64, level: F64) -> Point {
+  vec2((along - @start) / (@end - @start) * width, sky + (@top - level) * @pixels_a_metre)
+}
+
+fn Cut.on_ground(self, along: F64) -> Point { @place(along, ground_at(@shape, along)) }
+
+fn Cut.ground_outline(self) -> List<Point> {
+  spread(@start, @end).map(along => @on_ground(along)) + [vec2(width, height), vec2(0.0, height)]
+}
+
+fn Cut.bank_outline(self) -> List<Point> {
+  (middle, foot) = (@shape.reach(), @shape.base_width() / 2.0)
+  crest = ground_at(@shape, middle) + @shape.bank_height()
+  [
+    @on_ground(middle - foot),
+    @place(middle - top_width / 2.0, crest),
+    @place(middle + top_width / 2.0, crest),
+    @on_ground(middle + foot),
+  ]
+}
+
+pub view Section(shape: Crescent) {
+  cut = cut_through(shape)
+  trunk = cut.on_ground(shape.reach() / 2.0)
+  <svg class="section" viewBox="0 0 {width} {height}" role="img" aria-label="The basin from the side">
+    <g transform="translate({trunk.x} {trunk.y})">
+      <path class="trunk" d="M-6 4q6 -18 0 -30l-8 -16l3 -2l10 13l8 -15l3 2l-7 19q-1 14 4 29z"/>
+      <path class="leaves" d="M-24 -36a11 11 0 0 1 -3 -21a15 13 0 0 1 24 -10a15 13 0 0 1 27 8a12 12 0 0 1 -2 23q-10 2 -22 -4q-12 7 -24 4z"/>
+    </g>
+    if playback.now.watering.levels.get(shape.id) is some(level) { <Pool cut={cut} level={in_metres(level)}/> }
+    <path class="bank" d={polyline(cut.bank_outline())}/>
+    <path class="soil" d={polyline(cut.ground_outline())}/>
+  </svg>
+}
+
+// The water reaches back from the bank for as long as the ground is below its level.
+view Pool(cut: Cut, level: F64) {
+  shape = cut.shape
+  face = shape.reach() - shape.mean_width() / 2.0
+  depth_cm = ((level - ground_at(shape, face)) * 100.0).round()
+  if depth_cm < 1.0 { return }
+  shore = spread(face, cut.start).first_where(along => ground_at(shape, along) >= level) else cut.start
+  (near, far) = (cut.place(shore, level), cut.place(shape.reach(), level))
+  <path class="pool" d={polyline([near, far, vec2(far.x, height), vec2(near.x, height)])}/>
+  <text x={width - 10.0} y="20">"{depth_cm} cm deep"</text>
+}
