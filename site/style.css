@@ -25,7 +25,9 @@ h2 { font-family: var(--font-heading); font-size: 1.45rem; }
 .compact { min-height: 12rem; max-height: 100vh; }
 .compact :is(td, th) { height: 2.1rem; padding: 0 0.5rem; }
 
-.plan-menu { --popover-width: 13rem; gap: 0; padding: 0.3rem; }
+dialog form > p { margin-block: 0; }
+
+.plan-menu { --popover-width: 13rem; padding: 0; }
 .plan-menu button { display: flex; justify-content: start; width: 100%; margin: 0; }
 
 input:user-invalid { border-color: var(--destructive); }

@@ -63,7 +63,16 @@ footer {
   }
 }
 
+/* On a narrow one the tabs go at the top, where they stay put whichever step is open. */
+@media screen and (width < 56rem) {
+  .app { display: flex; flex-direction: column; }
+  aside { display: contents; }
+  main { order: 1; }
+  .app:has(.stage) .panel { order: 2; }
+}
+
 @media (max-width: 40rem) {
+  header { gap: 0.3rem; padding-inline: 0.6rem; }
   h1 { font-size: 1rem; }
   header p { display: none; }
 }

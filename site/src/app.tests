@@ -24,3 +24,12 @@ test "the tally and the list agree with the map" {
   expect tab.texts(css("tbody tr")).has("4 44 m² 618 L Watered")
   expect tab.texts(css(".tree-label"))[3] == "618 L"
 }
+
+test "every step fits a phone" {
+  tab = open_tab("/")
+  tab.resize(360, 740)
+  for step in ["Ground", "Trees", "Storm", "Stakes"] {
+    tab.click(step)
+    expect not tab.overflows_horizontally(css("html"))
+  }
+}

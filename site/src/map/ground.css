@@ -14,3 +14,7 @@
   fill: var(--muted-foreground);
   font-size: 11px;
 }
+
+@media screen and (max-width: 40rem) {
+  .rulers text { font-size: 18px; }
+}

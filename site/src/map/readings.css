@@ -6,3 +6,7 @@
 .chosen rect { fill: #2b2118; }
 .chosen text { fill: white; }
 .new-peg { fill: none; stroke: #2b2118; stroke-width: 1.5px; }
+
+@media (max-width: 40rem) {
+  .peg > * { scale: 1.7; }
+}

@@ -1,5 +1,7 @@
 // The pegs where the ground's height was measured.
+import vectors { vec2 }
 import ../grove/plan { Reading }
+import ../grove/plot { Point }
 import ../state/document
 import ../state/editor
 import ./pointer
@@ -18,6 +20,7 @@ pub view Readings(unit: F64) {
 
 view Peg(at: Size, reading: Reading, unit: F64) {
   point = reading.at.point()
+  label = label_offset(point / unit, F64(document.current.plot.width) / unit)
 
   <g
     class="peg"
@@ -27,8 +30,15 @@ view Peg(at: Size, reading: Reading, unit: F64) {
     on.pointermove={}
   >
     <circle class="grip" r="20"/>
-    <rect x="-28" y="-25" width="56" height="18" rx="9"/>
-    <text y="-12">"{reading.height}"</text>
+    <rect x={label.x - 28.0} y={label.y - 9.0} width="56" height="18" rx="9"/>
+    <text x={label.x} y={label.y + 4.0}>"{reading.height}"</text>
     <circle r="4.5"/>
   </g>
+}
+
+// A label sits above its peg, but steps inward near an edge, where it would hide the rulers.
+fn label_offset(peg: Point, width: F64) -> Point {
+  near = 40.0
+  across = if peg.x < near { 30.0 } else if peg.x > width - near { -30.0 } else { 0.0 }
+  vec2(across, if peg.y < near { 16.0 } else { -16.0 })
 }

@@ -49,3 +49,8 @@ text {
 .knob { fill: white; stroke: #2b2118; stroke-width: 1.5px; stroke-linecap: round; }
 .knob .grip { fill: transparent; stroke: none; }
 .knob path { fill: none; }
+
+@media (max-width: 40rem) {
+  .tree-label text { scale: 1.6; }
+  .knob > * { scale: 1.7; }
+}

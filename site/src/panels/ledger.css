@@ -43,3 +43,8 @@ dd {
   font-weight: 600;
   font-variant-numeric: tabular-nums;
 }
+
+@media (max-width: 40rem) {
+  dl { display: grid; grid-template-columns: repeat(3, auto); }
+  .total { grid-row: span 2; }
+}

@@ -97,7 +97,7 @@ view PegTable() {
     label="Pegs"
     empty="Plant some trees, and their pegs will be listed here."
     cards={false}
-    class="pegs"
+    class="pegs pin-first"
   >
     // Left to itself, the table draws only the rows in view, and a printout could miss the rest.
     view body() {
