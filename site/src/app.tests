@@ -1,5 +1,6 @@
 import test_tabs { css, open_tab }
-import ./pages { ledger_of, number_in }
+import ./grove/slopes { fullest }
+import ./pages { ledger_of, number_in, open_plan }
 
 with test_tabs
 
@@ -32,4 +33,22 @@ test "every step fits a phone" {
     tab.click(step)
     expect not tab.overflows_horizontally(css("html"))
   }
+}
+
+test "the fullest plan opens, and says when it can take no more" {
+  set_time_limit(120s)
+  tab = open_plan(fullest(:slope))
+  expect ledger_of(tab)[..2] == [300_000, 160_000]
+  tab.press("n")
+  expect tab.is_visible("A plan has room for 200 trees.") and tab.count(css(".tree")) == 200
+  tab.click("Ground")
+  for field in ["East (m)", "South (m)", "Height (m)"] { tab.type(field, "1") }
+
+  tab.click("Add")
+  expect tab.is_visible("A plan has room for 100 heights.") and tab.value("East (m)") == "1"
+}
+
+test "the page survives being used at random" {
+  set_time_limit(180s)
+  open_tab("/").run_random_steps(120)
 }

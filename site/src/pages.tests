@@ -30,6 +30,10 @@ pub fn open_slope(crescents: [Crescent], percent: Int = 10) -> BrowserTab {
   var plan = even_slope(percent)
   for crescent in crescents { plan.plant(crescent) }
 
+  open_plan(plan)
+}
+
+pub fn open_plan(plan: Plan) -> BrowserTab {
   tab = open_blank_tab()
   tab.store(:local, "plan", json.encode(plan))
   tab.visit("/")

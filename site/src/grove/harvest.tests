@@ -1,7 +1,7 @@
-import ./crescent { Crescent }
+import ./crescent { Bearing, Crescent }
 import ./plan { Plan, Reading }
-import ./plot { Spot }
-import ./slopes { crescent_at, even_slope }
+import ./plot { Metres, Spot }
+import ./slopes { Landform, crescent_at, even_slope, fullest }
 import ./terrain { Terrain }
 
 fn harvest(take plan: Plan, crescents: [Crescent]) -> Harvest {
@@ -50,4 +50,55 @@ test "a natural hollow holds water that no tree gets" {
   plan.measure(Reading { at: Spot { east: 10, south: 10 }, height: -1 })
   expect harvest(plan, []).account
     == Account { rain: 12_000, soaked: 6_400, at_trees: 0, in_hollows: 5_600, ran_off: 0 }
+}
+
+// Checks what must be true of every tree, whatever the plan.
+fn expect_sound(plan: Plan) {
+  planted = Grove(Terrain(plan.plot, plan.readings), plan.crescents)
+  result = Harvest(planted, plan.weather, plan.weather.storm.minutes)
+  for i, outcome in result.outcomes {
+    expect 0 <= outcome.share.held <= planted.hillside.grid.litres(planted.trees[i].capacity)
+    expect outcome.share.received >= 0 and outcome.share.spilled >= 0
+  }
+
+  // Each tree's litres are rounded by up to a half, and the account's by up to one.
+  gap = (result.outcomes.sum(it => it.share.held) - result.account.at_trees).abs()
+  expect 2 * gap <= plan.crescents.size + 2
+}
+
+test "no tree holds more than it can, in the fullest plan on any kind of land" {
+  set_time_limit(120s)
+  expect_sound(fullest(each(Landform.all)))
+}
+
+type Offset = Int where 0 <= it <= 1200
+
+fn scattered(places: [(Offset, Offset, Bearing)]) -> List<Crescent> {
+  places.map(((east, south, facing)) => {
+    Crescent { ..crescent_at(Metres.units(400 + east), Metres.units(600 + south)), facing }
+  })
+}
+
+test "nor does one in a jumble, in any weather" (
+  places: [(Offset, Offset, Bearing); 6],
+  dip: u8,
+  weather: Weather,
+) {
+  var plan = even_slope()
+  plan.weather = weather
+  plan.measure(Reading { at: Spot { east: 8, south: 9 }, height: Metres.units(150 - Int(dip)) })
+  for crescent in scattered(places) { plan.plant(crescent) }
+
+  expect_sound(plan)
+}
+
+test "a tree that's called starved would be watered if it stood alone" (
+  places: [(Offset, Offset, Bearing); 6],
+) {
+  crescents = scattered(places).map(it => Crescent { ..it, facing: 178 + it.facing % 5 })
+  for i, outcome in harvest(even_slope(), crescents).outcomes {
+    if outcome.verdict == :starved {
+      expect harvest(even_slope(), [crescents[i]]).outcomes[0].verdict == :watered
+    }
+  }
 }

@@ -19,3 +19,32 @@ pub fn even_slope(percent: Int = 10) -> Plan {
 pub fn crescent_at(east: Distance, south: Distance) -> Crescent {
   Crescent { id: 1, tree: Spot { east, south }, facing: 180, radius: 2, bank_cm: 25 }
 }
+
+pub type Landform = slope | level | bowl | valley | rough | mistyped
+
+fn Landform.centimetres(self, east: Int, south: Int) -> Int {
+  match self {
+    :slope => -9 * south - 2 * east
+    :level => 0
+    :bowl => ((east - 50).pow(2) + (south - 50).pow(2)) / 10
+    :valley => (east - south).abs() * 8
+    :rough => (east * 37 + south * south * 11) % 170
+    :mistyped => if east == 45 and south == 45 { 480_000 } else { -9 * south }
+  }
+}
+
+// A plan at all of its limits: a hectare, with 100 heights and 200 trees.
+pub fn fullest(land: Landform) -> Plan {
+  var plan = Plan(Plot { width: 100, length: 100 }, even_slope().weather)
+  for i in 0..100 {
+    (east, south) = (5 + i % 10 * 10, 5 + i / 10 * 10)
+    at = Spot { east: Metres.units(east * 100), south: Metres.units(south * 100) }
+    plan.measure(Reading { at, height: Metres.units(land.centimetres(east, south)) })
+  }
+
+  for i in 0..200 {
+    plan.plant(crescent_at(Metres.units(400 + i % 15 * 650), Metres.units(600 + i / 15 * 700)))
+  }
+
+  plan
+}
