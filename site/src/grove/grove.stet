@@ -1,25 +1,22 @@
 // What can be said of each tree before any rain falls: what drains to it, what its basin can hold,
 // and which of the trees above stand in its way.
 import ../water/basin { Rim }
-import ../water/surface { Height, Patch, Volume }
+import ../water/surface { Patch, Volume }
 import ./crescent { Crescent, Id }
-import ./grid { Grid }
-import ./hillside { BankPart, Hillside, Place, floor_of, part_at }
-import ./plot { Point }
+import ./hillside { Hillside, Place, floor_of, part_at }
 import ./terrain { Terrain }
 import ./watering { Watering }
 
 // A tree higher up, and the patches it takes that would otherwise drain to this one.
 pub data Rival { id: Id, patches: List<Patch> }
 
-// Where a full basin spills. `part` is none if that isn't on its own bank, as in a natural hollow.
-pub data Outlet { height: Height, part: BankPart? }
-
+// `may_breach` says that its full basin spills over the top of the bank, which soon cuts through
+// it.
 pub data Tree {
   crescent: Crescent,
   catchment: List<Patch>,
   capacity: Volume,
-  outlet: Outlet?,
+  may_breach: Bool,
   rivals: List<Rival>,
   overlaps: List<Id>,
   crosses_edge: Bool,
@@ -34,9 +31,8 @@ pub fn Grove.new(terrain: Terrain, crescents: [Crescent]) -> Grove {
     crescent,
     catchment: catchments.get(:tree(crescent.id)) else [],
     capacity: brimful.held_at(:tree(crescent.id)),
-    outlet: brimful.spills_from(crescent.id)
-      .first()
-      .map(it => outlet_at(hillside, crescent, it.rim)),
+    may_breach: brimful.spills_from(crescent.id).first() is some(spill)
+      and is_over_the_bank(hillside, crescent, spill.rim),
     rivals: rivals_of(terrain, hillside, crescent),
     overlaps: crescents
       .filter(it => it.id != crescent.id and it.overlaps(crescent))
@@ -49,22 +45,10 @@ pub fn Grove.new(terrain: Terrain, crescents: [Crescent]) -> Grove {
 
 pub fn Tree.lost_ground(self) -> List<Patch> { @rivals.flat_map(it => it.patches) }
 
-// Water that pours over the top of an earth bank soon cuts through it.
-pub fn Tree.may_breach(self) -> Bool { @outlet?.part == :wall }
-
-fn outlet_at(hillside: Hillside, crescent: Crescent, rim: Rim) -> Outlet {
+fn is_over_the_bank(hillside: Hillside, crescent: Crescent, rim: Rim) -> Bool {
   is_inside_higher = hillside.drainage.surface.heights[rim.inside] == rim.height
   sill = hillside.grid.middle_of(if is_inside_higher { rim.inside } else { rim.outside })
-  Outlet { height: rim.height, part: part_near(hillside.grid, crescent, sill) }
-}
-
-// Water may pass a tip on the bare ground just beyond it.
-fn part_near(grid: Grid, crescent: Crescent, point: Point) -> BankPart? {
-  if part_at(grid, crescent, point) is some(part) { return part }
-  near = crescent.mean_width() + grid.patch_width()
-  if (point - crescent.left_tip()).length() < near { return :left_tip }
-  if (point - crescent.right_tip()).length() < near { return :right_tip }
-  none
+  part_at(hillside.grid, crescent, sill) == :wall
 }
 
 // The greediest comes first.

@@ -16,15 +16,14 @@ test "a tree below isn't blamed for catching what a crescent lets slip" {
   expect trees([Crescent { ..crescent_at(10, 8), facing: 0 }, crescent_at(10, 16)])[0].rivals == []
 }
 
-test "a basin spills round its lower tip" {
-  expect trees([Crescent { ..crescent_at(10, 10), facing: 190 }])[0].outlet?.part == :left_tip
-  expect trees([Crescent { ..crescent_at(10, 10), facing: 170 }])[0].outlet?.part == :right_tip
+test "a crooked basin spills round a tip, and not over its bank" {
+  expect not trees([crescent_at(10, 10).turned(each(-10, 10))])[0].may_breach
 }
 
 test "on steep ground, a low bank is overtopped before the water reaches its tips" {
   // The ground falls 40 cm from the tips to the belly.
-  expect trees([crescent_at(10, 10)], percent: 20)[0].may_breach()
-  expect not trees([Crescent { ..crescent_at(10, 10), bank_cm: 50 }], percent: 20)[0].may_breach()
+  expect trees([crescent_at(10, 10)], percent: 20)[0].may_breach
+  expect not trees([Crescent { ..crescent_at(10, 10), bank_cm: 50 }], percent: 20)[0].may_breach
 }
 
 test "banks that cross each other or the plot's edge are noticed" {

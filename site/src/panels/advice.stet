@@ -26,7 +26,7 @@ pub fn explain(terrain: Terrain, tree: Tree, outcome: Outcome, need: Int) -> Tex
 
 pub fn warnings(tree: Tree) -> List<Text> {
   var found = List<Text>()
-  if tree.may_breach() {
+  if tree.may_breach {
     found.push("When it's full, it spills over the bank and may cut through it. Raise the bank.")
   }
 
@@ -55,5 +55,5 @@ fn how_to_deepen(terrain: Terrain, tree: Tree) -> Text {
     return "One tip is {tilt_cm} cm below the other, so level them."
   }
 
-  if tree.may_breach() { "Make the bank higher." } else { "Make the crescent wider." }
+  if tree.may_breach { "Make the bank higher." } else { "Make the crescent wider." }
 }
