@@ -8,12 +8,21 @@ import ../panels/tree_list { VerdictBadge }
 pub view HelpButton() {
   var is_open = false
 
-  <button class="ghost icon" aria-label="How it works" data-tip="How it works" on.click={@is_open = true}><Icon name={icons.info}/></button>
+  <button
+    class="ghost icon"
+    aria-label="How it works"
+    data-tip="How it works"
+    on.click={@is_open = true}
+  >
+    <Icon name={icons.info}/>
+  </button>
   if @is_open {
     <dialog.Dialog aria-label="How it works" on.close={@is_open = false}>
       <div class="row">
         <h2>"How it works"</h2>
-        <button class="ghost icon end" aria-label="Close" on.click={@is_open = false}><Icon name={icons.x}/></button>
+        <button class="ghost icon end" aria-label="Close" on.click={@is_open = false}>
+          <Icon name={icons.x}/>
+        </button>
       </div>
       <Explanation/>
     </dialog.Dialog>

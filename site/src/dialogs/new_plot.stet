@@ -1,17 +1,17 @@
 // Starts a plan from a plot's size and the heights of its corners.
+import vectors { vec2 }
 import widgets/dialog
 import ../grove/plan { Elevation, Plan, Reading }
 import ../grove/plot { Plot, Side }
 import ../state/editor
 import ../state/results
-import vectors { vec2 }
 
 // `east` and `south` are shares of the plot's sides.
-table Corner | label: Str | east: F64 | south: F64 {
-  north_west | "North-west" | 0.0 | 0.0
-  north_east | "North-east" | 1.0 | 0.0
-  south_west | "South-west" | 0.0 | 1.0
-  south_east | "South-east" | 1.0 | 1.0
+table Corner | label: Str   | east: F64 | south: F64 {
+  north_west | "North-west" | 0.0       | 0.0
+  north_east | "North-east" | 1.0       | 0.0
+  south_west | "South-west" | 0.0       | 1.0
+  south_east | "South-east" | 1.0       | 1.0
 }
 
 pub view NewPlotDialog(on.close) {
@@ -35,10 +35,16 @@ pub view NewPlotDialog(on.close) {
     <h2>"New plot"</h2>
     <form on.submit={submit()}>
       <div class="side-by-side">
-        <label>"Width, west to east (m)" <input inputmode="numeric" required value={edit @width}/></label>
-        <label>"Length, north to south (m)" <input inputmode="numeric" required value={edit @length}/></label>
+        <label>
+          "Width, west to east (m)" <input inputmode="numeric" required value={edit @width}/>
+        </label>
+        <label>
+          "Length, north to south (m)" <input inputmode="numeric" required value={edit @length}/>
+        </label>
       </div>
-      <p class="muted">"Give each corner's height in metres, above any level that you like. Leave out any that you don't know."</p>
+      <p class="muted">
+        "Give each corner's height in metres, above any level that you like. Leave out any that you don't know."
+      </p>
       <div class="corners">
         for corner in Corner.all {
           <label>{corner.label} <input value={edit @heights[Int(corner)]}/></label>

@@ -20,7 +20,12 @@ pub view PasteHeightsDialog(on.close) {
     <form on.submit={submit()}>
       <label>
         "East, south and height"
-        <textarea rows="8" placeholder="0  0  3.60\n15  0  3.40" value={edit @text} on.input={@problem = ""}></textarea>
+        <textarea
+          rows="8"
+          placeholder="0  0  3.60\n15  0  3.40"
+          value={edit @text}
+          on.input={@problem = ""}
+        ></textarea>
       </label>
       <p class="muted">"Put one spot on each line, in metres from the north-west corner."</p>
       if not @problem.is_empty() { <p class="alert danger" role="alert">{@problem}</p> }
@@ -37,12 +42,14 @@ fn replace_heights(text: Str) -> Text? {
   readings = field_notes.read(text) catch bad {
     return "Line {bad.number} needs two distances from 0 to 100, and a height from -500 to 5000."
   }
+
   if readings.is_empty() { return "There are no heights there." }
   if readings.size > max_readings { return "A plan has room for {max_readings} heights." }
   document.change(it => {
     it.forget_readings()
     for reading in readings { it.measure(reading) }
   })
+
   editor.choose_nothing()
   none
 }

@@ -23,6 +23,7 @@ pub data Staking {
   bank_cm: Int,
   earth: CubicMetres,
 }
+
 pub Staking is fields.Fields
 
 pub fn Staking.new(crescent: Crescent) -> Staking {
@@ -63,7 +64,9 @@ pub fn to_csv(crescents: [Crescent]) -> Text {
 
 fn Staking.cells(self) -> List<Text> {
   var cells: List<Text> = ["{@id}"]
-  for peg in [@tree, @centre, @left_tip, @belly, @right_tip] { cells += ["{peg.east}", "{peg.south}"] }
+  for peg in [@tree, @centre, @left_tip, @belly, @right_tip] {
+    cells += ["{peg.east}", "{peg.south}"]
+  }
 
   cells + ["{@radius}", "{@bank_cm}", "{@earth}"]
 }

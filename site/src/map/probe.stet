@@ -9,7 +9,11 @@ import ./pointer
 
 pub view DropPath(from: Point) {
   land = results.grove.hillside
-  <path class="drop-path" d={outline.along_patches(land.grid, land.drainage.path(land.grid.patch_at(from)))}/>
+
+  <path
+    class="drop-path"
+    d={outline.along_patches(land.grid, land.drainage.path(land.grid.patch_at(from)))}
+  />
 }
 
 pub view Caption() {
@@ -24,7 +28,10 @@ pub view Caption() {
 fn hint() -> Str {
   if editor.step == :ground { return "Click where you measured a height, or drag a peg." }
   if editor.is_placing { return "Click the ground to plant a tree." }
-  if editor.chosen is not none { return "Drag the tree to move it, or its knob to turn the bank." }
+  if editor.chosen is not none {
+    return "Drag the tree to move it, or its knob to turn the bank."
+  }
+
   if results.crescents.is_empty() { return "Plant some trees to catch this rain." }
   "Drag a tree to move it, or click it to see how it fares."
 }
@@ -34,7 +41,10 @@ fn legend() -> Text {
     return "The deeper tint drains to it. Any hatched ground would too, but for the trees above."
   }
 
-  if editor.step != :ground { return "Tinted ground drains to the tree below it. Blue lines are overflow." }
+  if editor.step != :ground {
+    return "Tinted ground drains to the tree below it. Blue lines are overflow."
+  }
+
   "Contours are {ground.contours.interval / 10_000} cm apart, and paler ground is higher."
 }
 

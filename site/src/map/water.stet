@@ -60,7 +60,10 @@ pub view Runoff() {
 // Steps of these two sizes scatter the starts evenly, with no rows or columns to be seen.
 fn streaks(land: Hillside, size: Plot) -> List<Text> {
   List.filled_by(streak_count, i => {
-    start = vec2((F64(i) * 0.7549).floor_mod(1.0) * F64(size.width), (F64(i) * 0.5698).floor_mod(1.0) * F64(size.length))
+    start = vec2(
+      (F64(i) * 0.7549).floor_mod(1.0) * F64(size.width),
+      (F64(i) * 0.5698).floor_mod(1.0) * F64(size.length),
+    )
     course = land.drainage.path(land.grid.patch_at(start))
     outline.along_patches(land.grid, course[..min(course.size, streak_patches)])
   })

@@ -6,9 +6,14 @@ import ../words
 
 pub view Player() {
   fallen = "{(results.weather.storm.rain(playback.minute) + 500) / 1000} mm in {words.minutes(playback.minute)}"
+
   <div class="player">
     <button on.click={playback.toggle()}>
-      if playback.is_playing { <Icon name={icons.pause}/>"Pause" } else { <Icon name={icons.cloud_rain}/>"Play the storm" }
+      if playback.is_playing {
+        <Icon name={icons.pause}/>"Pause"
+      } else {
+        <Icon name={icons.cloud_rain}/>"Play the storm"
+      }
     </button>
     <input
       type="range"

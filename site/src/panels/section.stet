@@ -55,12 +55,23 @@ fn Cut.bank_outline(self) -> List<Point> {
 pub view Section(shape: Crescent) {
   cut = cut_through(shape)
   trunk = cut.on_ground(shape.reach() / 2.0)
-  <svg class="section" viewBox="0 0 {width} {height}" role="img" aria-label="The basin from the side">
+
+  <svg
+    class="section"
+    viewBox="0 0 {width} {height}"
+    role="img"
+    aria-label="The basin from the side"
+  >
     <g transform="translate({trunk.x} {trunk.y})">
       <path class="trunk" d="M-6 4q6 -18 0 -30l-8 -16l3 -2l10 13l8 -15l3 2l-7 19q-1 14 4 29z"/>
-      <path class="leaves" d="M-24 -36a11 11 0 0 1 -3 -21a15 13 0 0 1 24 -10a15 13 0 0 1 27 8a12 12 0 0 1 -2 23q-10 2 -22 -4q-12 7 -24 4z"/>
+      <path
+        class="leaves"
+        d="M-24 -36a11 11 0 0 1 -3 -21a15 13 0 0 1 24 -10a15 13 0 0 1 27 8a12 12 0 0 1 -2 23q-10 2 -22 -4q-12 7 -24 4z"
+      />
     </g>
-    if playback.now.watering.levels.get(shape.id) is some(level) { <Pool cut={cut} level={in_metres(level)}/> }
+    if playback.now.watering.levels.get(shape.id) is some(level) {
+      <Pool cut={cut} level={in_metres(level)}/>
+    }
     <path class="bank" d={polyline(cut.bank_outline())}/>
     <path class="soil" d={polyline(cut.ground_outline())}/>
   </svg>
@@ -71,9 +82,13 @@ view Pool(cut: Cut, level: F64) {
   shape = cut.shape
   face = shape.reach() - shape.mean_width() / 2.0
   depth_cm = ((level - ground_at(shape, face)) * 100.0).round()
+
   if depth_cm < 1.0 { return }
-  shore = spread(face, cut.start).first_where(along => ground_at(shape, along) >= level) else cut.start
+
+  shore =
+    spread(face, cut.start).first_where(along => ground_at(shape, along) >= level) else cut.start
   (near, far) = (cut.place(shore, level), cut.place(shape.reach(), level))
+
   <path class="pool" d={polyline([near, far, vec2(far.x, height), vec2(near.x, height)])}/>
   <text x={width - 10.0} y="20">"{depth_cm} cm deep"</text>
 }

@@ -26,7 +26,9 @@ pub view TreesPanel() {
     </div>
     if not results.crescents.is_empty() {
       <TreeList/>
-      <button class="ghost" on.click={editor.level_all()}><Icon name={icons.compass}/>"Level every crescent"</button>
+      <button class="ghost" on.click={editor.level_all()}>
+        <Icon name={icons.compass}/>"Level every crescent"
+      </button>
     }
   }
   if @is_laying_out { <RowsDialog on.close={@is_laying_out = false}/> }

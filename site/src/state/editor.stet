@@ -11,8 +11,8 @@ import ./results
 pub table Step | label: Str {
   ground       | "Ground"
   trees        | "Trees"
-  storm | "Storm"
-  stakes | "Stakes"
+  storm        | "Storm"
+  stakes       | "Stakes"
 }
 
 // A spot is a place on the map whose height is about to be entered.
@@ -95,7 +95,10 @@ pub fn plant_in_the_middle() {
 fn plant(shape: Crescent) -> ignorable Id? {
   var id: Id? = none
   document.change(it => id = it.plant(shape))
-  if id is none { toasts.show("A plan has room for {max_trees} trees.", kind: :warning) }
+  if id is none {
+    toasts.show("A plan has room for {max_trees} trees.", kind: :warning)
+  }
+
   id
 }
 
