@@ -13,15 +13,21 @@ pub type Verdict = watered | starved | thirsty | shallow
 // `caught` came from the tree's own ground, and `received` overflowed from somewhere else.
 pub data Share { caught: Int, received: Int, held: Int, spilled: Int }
 
+pub spec fn Share.adds_up(self) -> Bool { @caught + @received == @held + @spilled }
+
 pub data Outcome { key id: Id, share: Share, spills_to: Place?, verdict: Verdict }
 
 // The ledger in litres.
 pub data Account { rain: Int, soaked: Int, at_trees: Int, in_hollows: Int, ran_off: Int }
 
+pub spec fn Account.adds_up(self) -> Bool { @rain == @soaked + @at_trees + @in_hollows + @ran_off }
+
 // `outcomes` is in the same order as the grove's trees.
 pub data Harvest { watering: Watering, outcomes: List<Outcome>, account: Account }
 
 pub fn Harvest.new(grove: Grove, weather: Weather, minute: Int) -> Harvest {
+  claim result.account.adds_up() and every outcome in result.outcomes { outcome.share.adds_up() }
+
   grid = grove.hillside.grid
   after = weather.storm.fall_on(grove.hillside.dry, weather.soil, minute)
   watering = Watering(grove.hillside, after.flood)
@@ -64,7 +70,7 @@ fn judge(held: Int, capacity: Int, lost: Int, need: Int) -> Verdict {
 // Trees that share a pond pass water to each other over no rim, so what came in or went out is
 // whatever makes the books balance.
 fn to_share(grid: Grid, caught: Int, held: Int, over_rims: Int) -> Share {
-  claim result.caught + result.received == result.held + result.spilled
+  claim result.adds_up()
 
   total = grid.litres(max(caught, held + over_rims))
   (own, kept) = (grid.litres(caught), grid.litres(held))
@@ -73,7 +79,7 @@ fn to_share(grid: Grid, caught: Int, held: Int, over_rims: Int) -> Share {
 
 // Rounding the running totals, and not each part, makes the litres add up as the volumes do.
 fn to_account(grid: Grid, ledger: Ledger, in_hollows: Int) -> Account {
-  claim result.rain == result.soaked + result.at_trees + result.in_hollows + result.ran_off
+  claim result.adds_up()
 
   soaked = grid.litres(ledger.soaked)
   with_trees = grid.litres(ledger.soaked + ledger.held - in_hollows)

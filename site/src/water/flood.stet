@@ -12,6 +12,10 @@ pub type Flood {
 }
   claim @ran_off >= 0 and @basin_of.size == @surface.heights.size
   claim every _, basin in @basins { identical(basin.surface, @surface) }
+  // Only a patch that drains off the plot is in no basin.
+  claim every patch, pit in @basin_of {
+    if @surface.is_on_plot(pit) { @basins.get(pit) is some(basin) and basin.patches.has(patch) }
+  }
   // No patch is in two basins.
   claim every pit, basin in @basins {
     every patch in basin.patches { @basin_of[patch] == pit }
@@ -114,19 +118,37 @@ fn relabel(edit basin_of: [Patch], patches: Set<Patch>, pit: Patch) {
 
 fn empty_basins(drainage: Drainage) -> Map<Patch, Basin> {
   claim every _, basin in result { basin.held == 0 }
+  claim every patch, pit in drainage.end {
+    if drainage.surface.is_on_plot(pit) {
+      result.get(pit) is some(basin) and basin.patches.has(patch)
+    }
+  }
+
   claim every pit, basin in result {
     identical(basin.surface, drainage.surface)
       and every patch in basin.patches { drainage.end[patch] == pit }
   }
 
   var basins = Map<Patch, Basin>()
-  for pit, patches in take catchments(drainage) { basins[pit] = Basin(drainage.surface, patches) }
+  found = catchments(drainage)
+  for pit, patches in found {
+    invariant every done, its_patches in found {
+      _rest.has(done)
+        or (basins.get(done) is some(basin) and identical(basin.patches, Frozen.of(its_patches)))
+    }
+
+    basins[pit] = Basin(drainage.surface, copy patches)
+  }
 
   basins
 }
 
 // The patches that drain to each pit.
 fn catchments(drainage: Drainage) -> Map<Patch, Set<Patch>> {
+  claim every patch, pit in drainage.end {
+    if drainage.surface.is_on_plot(pit) { result.get(pit) is some(patches) and patches.has(patch) }
+  }
+
   claim every pit, patches in result {
     are_on_plot(drainage.surface, patches) and every patch in patches { drainage.end[patch] == pit }
   }
