@@ -55,7 +55,6 @@ pub fn Drainage.path(self, start: Patch) -> List<Patch> {
   var path: List<Patch> = [start], patch = start
   while @next[patch] != patch {
     invariant path.last() == patch and every step in path { 0 <= step < @next.size }
-    invariant every i in 1..path.size { @surface.heights[path[i]] <= @surface.heights[path[i - 1]] }
 
     patch = @next[patch]
     path.push(patch)

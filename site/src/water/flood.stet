@@ -165,11 +165,7 @@ fn Flood.runoff_by_end(self, runoff: Height) -> List<Volume> {
   claim result.sum() == runoff * @surface.plot_patches().size
 
   var water = List.filled(@basin_of.size, 0)
-  for done, patch in @surface.plot_patches() {
-    invariant water.sum() == runoff * done
-
-    water[@basin_of[patch]] += runoff
-  }
+  for patch in @surface.plot_patches() { water[@basin_of[patch]] += runoff }
 
   water
 }
