@@ -19,12 +19,15 @@ pub const commands: List<Command<Shortcut>> = [
   Command { id: :redo, label: "Redo", keys: "mod+shift+z" },
 ]
 
+// This is the key that a Mac calls Delete.
+const mac_delete = Command { id: Shortcut.remove, label: "Remove the tree", keys: "backspace" }
+
 const degrees_a_press = 2
 
 var listener = Listener()
 
 pub fn press(event: KeyEvent) {
-  shortcut = @listener.press(event, commands) else return
+  shortcut = @listener.press(event, commands + [mac_delete]) else return
 
   // In the middle of a drag, any shortcut just cancels that.
   if pointer.cancel() { return }

@@ -53,3 +53,14 @@ test "keys that are typed in a field, or over the help, leave the tree alone" {
   tab.click("Close")
   expect tab.count(css(".tree")) == 1
 }
+
+test "a tree that Escape has let go of can be chosen again with Enter" {
+  tab = open_slope([crescent_at(10, 11)])
+  click_at(tab, 10.0, 11.0)
+  tab.press("escape")
+  tab.press("backspace")
+  expect tab.count(css(".tree")) == 1
+  tab.press("enter")
+  tab.press("backspace")
+  expect tab.count(css(".tree")) == 0
+}

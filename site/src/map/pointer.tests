@@ -81,3 +81,17 @@ test "the arrow keys move the tree that has the focus" {
   tab.press("shift+down")
   expect saved_plan(tab).crescents == [crescent_at(9.9, 12)]
 }
+
+test "a press that's let go outside the map, or joined by a second finger, plants nothing" {
+  tab = open_slope([])
+  tab.click("Plant trees")
+  pull(tab, (2.0, 2.0), (-12.0, 15.0))
+  tab.pointer_up()
+  tab.point_at(css("#map"), 5.0, 5.0)
+  expect tab.count(css(".sapling")) == 1
+  tab.finger_down(css("#map"), 5.0, 5.0)
+  tab.finger_down(css("#map"), 12.0, 12.0, finger: 2)
+  tab.finger_up(finger: 2)
+  tab.finger_up()
+  expect tab.count(css(".tree")) == 0
+}

@@ -33,6 +33,7 @@ text {
 }
 
 .tree:hover .bank { fill: #6f3a1a; }
+.tree:focus-visible .heart { stroke: white; stroke-width: 2px; }
 .floor { fill: transparent; }
 .sapling { opacity: 0.55; pointer-events: none; }
 
