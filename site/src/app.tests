@@ -12,6 +12,9 @@ test "the ledger accounts for all the rain, and agrees with the trees' labels" {
   expect (rain, soaked) == (30 * 44 * 28, 16 * 44 * 28)
   expect soaked + at_trees + in_hollows + ran_off == rain and in_hollows < 10
 
+  bar = tab.bounding_box(css(".bar")).width
+  expect tab.bounding_box(css(`.bar [data-fate="soaked"]`)).width.is_near(bar * 16.0 / 30.0, 1.0)
+
   // Each of the 14 labels is rounded by up to half a litre.
   expect (tab.texts(css(".tree-label")).sum(it => number_in(it)) - at_trees).abs() <= 7
 }
@@ -24,6 +27,10 @@ test "the tally and the list agree with the map" {
   // Tree 4 has a strip 5 m wide and 6.25 m long, which widens a little uphill, and its own 9.8 m².
   expect tab.texts(css("tbody tr")).has("4 44 m² 618 L Watered")
   expect tab.texts(css(".tree-label"))[3] == "618 L"
+
+  // Tree 8 catches half as much again as it can hold.
+  held = tab.texts(css(".tree-label"))[7]
+  expect tab.texts(css("tbody tr")).has("8 95 m² {held} Watered")
 }
 
 test "every step fits a phone" {

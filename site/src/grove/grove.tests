@@ -13,7 +13,8 @@ test "a tree's rivals are those above it that take its ground, greediest first" 
 }
 
 test "a tree below isn't blamed for catching what a crescent lets slip" {
-  expect trees([Crescent { ..crescent_at(10, 8), facing: 0 }, crescent_at(10, 16)])[0].rivals == []
+  wide = Crescent { ..crescent_at(10, 16), radius: 4 }
+  expect trees([crescent_at(10, 8).turned(180), wide])[0].rivals == []
 }
 
 test "a crooked basin spills round a tip, and not over its bank" {

@@ -38,6 +38,23 @@ test "a tree is starved by a wide crescent above it, and watered once that has g
   expect harvest(even_slope(), [crescent_at(10, 15)]).outcomes[0].verdict == :watered
 }
 
+test "the tree above isn't blamed if all that it took still wouldn't be enough" {
+  // Alone, the lower tree would get 14 mm off 24.3 m², which is 340 litres.
+  pair = [crescent_at(10, 2.5), crescent_at(10, 5.5)]
+  var plan = even_slope()
+  plan.weather.need = 325
+  expect harvest(plan, pair).outcomes[1].verdict == :starved
+  plan.weather.need = 355
+  expect harvest(plan, pair).outcomes[1].verdict == :thirsty
+}
+
+test "nor is it blamed for water that it has passed on" {
+  var plan = even_slope()
+  plan.weather.storm.mm = 26
+  lower = harvest(plan, [crescent_at(9, 2.5).turned(40), crescent_at(10.5, 5.5)]).outcomes[1]
+  expect lower.share.received > 300 - lower.share.held and lower.verdict == :thirsty
+}
+
 test "nobody is blamed for a tree at the top of the plot, or for one that's badly turned" {
   result =
     harvest(even_slope(), [crescent_at(5, 2), Crescent { ..crescent_at(15, 15), facing: 220 }])

@@ -98,3 +98,15 @@ test "the side view has the pond as deep as the ground falls from the tips to th
   tab.type("Minute of the storm", "5")
   expect tab.count(css(".pool")) == 0
 }
+
+test "a basin that's half full still gives all that it could hold" {
+  tab = open_slope([crescent_at(10, 3)])
+  said = advice_for(tab, 1)
+  held = litres_on_card(tab)[2]
+  expect said
+    == ["It's {300 - held} L short. Too little runs off the ground above it in this storm."]
+
+  // 14 mm run off 14.3 m², give or take a few patches along the curve, into a wedge of 357 litres.
+  expect (held - 200).abs() <= 3 and litres_on_card(tab) == [held, 0, held, 0]
+  expect (number_in(tab.texts(css(".figures dt"))[2]) - 357).abs() < 10
+}
