@@ -58,15 +58,17 @@ The brief leaves these open, so they were decided here.
 - No water comes onto the plot from outside it. Rain is steady, and runs off at once. Every patch
   soaks up the same depth, and running water loses no more on its way.
 - A tree is *watered* if its basin ends the storm with what it needs, and *shallow* if its basin
-  never could. Otherwise it's *starved* if the runoff that higher trees take from its natural
+  is too small. Otherwise it's *starved* if the runoff that higher trees take from its natural
   slope, less any overflow that reaches it, would make up the difference, and else *thirsty*.
+- Water that stands inside a crescent is that tree's, even in a flooded hollow. The page doesn't
+  warn of too much water.
 - A bank is half a circle, 25 cm wide on top with sides at 45°. The basin's floor isn't dug out, so
   on level ground it holds nothing. Banks may overlap or cross the plot's edge, with a warning, and
   each one's earth is counted in full. An overtopped bank gets a warning, but isn't washed away.
 - All of a basin's overflow goes by its one lowest point. So with level tips, a degree's turn can
   send it to the other side. On the hill, leave the tip that you want it to use a little lower.
 - A plot is a rectangle of 10 to 100 m a side, with up to 200 trees and 100 heights. Its patches are
-  25 cm wide, or 50 cm above 2,500 m². At those limits, a change can take a second or two.
+  25 cm wide, or 50 cm above 2,500 m². At those limits, a change can take a few seconds.
 - Making a plot smaller removes the trees outside it. Heights outside it still shape the ground.
 
 ## The code
@@ -76,4 +78,5 @@ Neither has vars or views. state/ holds the open plan, and map/, panels/, dialog
 
 The page uses Stet's look, data_table, zoomable, undo, uploads, icons, dialog, toasts, tabs, menus,
 tooltips and shortcuts. It leaves data_table's editable grid, so that a height is entered in the
-same form whether it was picked on the map or in the list.
+same form whether it was picked on the map or in the list. It leaves panes too, since the side
+panel needs no more room and goes under the map on a phone.

@@ -39,7 +39,7 @@ view Explanation() {
     <li><VerdictBadge verdict={:watered}/>"Its basin ends the storm with what a tree needs."</li>
     <li><VerdictBadge verdict={:starved}/>"The runoff that trees above keep would be enough."</li>
     <li><VerdictBadge verdict={:thirsty}/>"It would be short even with that runoff."</li>
-    <li><VerdictBadge verdict={:shallow}/>"Its basin can't hold enough in any storm."</li>
+    <li><VerdictBadge verdict={:shallow}/>"Its basin spills before it holds enough."</li>
   </ul>
   <p>
     "No water is counted from outside the plot, and the soils' figures are rough. So use the page "

@@ -15,7 +15,7 @@ pub data Share { caught: Int, received: Int, held: Int, spilled: Int }
 
 pub spec fn Share.adds_up(self) -> Bool { @caught + @received == @held + @spilled }
 
-pub data Outcome { key id: Id, share: Share, spills_to: Place?, verdict: Verdict }
+pub data Outcome { key id: Id, share: Share, capacity: Int, spills_to: Place?, verdict: Verdict }
 
 // The ledger in litres.
 pub data Account { rain: Int, soaked: Int, at_trees: Int, in_hollows: Int, ran_off: Int }
@@ -31,24 +31,26 @@ pub fn Harvest.new(grove: Grove, weather: Weather, minute: Int) -> Harvest {
   grid = grove.hillside.grid
   after = weather.storm.fall_on(grove.hillside.dry, weather.soil, minute)
   watering = Watering(grove.hillside, after.flood)
-  outcomes = grove.trees.map(tree => {
-    id = tree.crescent.id
-    spills = watering.spills_from(id)
-    caught = after.runoff * tree.catchment.size
-    share = to_share(grid, caught, watering.held_at(:tree(id)), spills.sum(it => it.volume))
-    verdict = judge(
-      share.held,
-      grid.litres(tree.capacity),
-      lost_to_rivals(grid, tree, after.runoff, share),
-      weather.need,
-    )
-    Outcome { id, share, spills_to: spills.first()?.to, verdict }
-  })
-
+  outcomes = grove.trees.map(tree => outcome_of(grid, tree, watering, after.runoff, weather.need))
   Harvest { account: to_account(grid, after.ledger, watering.held_at(:hollow)), watering, outcomes }
 }
 
 pub fn Harvest.count(self, verdict: Verdict) -> Int { @outcomes.count(it => it.verdict == verdict) }
+
+fn outcome_of(grid: Grid, tree: Tree, watering: Watering, runoff: Height, need: Int) -> Outcome {
+  claim result.share.adds_up()
+
+  id = tree.crescent.id
+  spills = watering.spills_from(id)
+  caught = runoff * tree.catchment.size
+  share = to_share(grid, caught, watering.held_at(:tree(id)), spills.sum(it => it.volume))
+
+  // A pond that's spilling is full, even in a hollow that a deluge would drown more deeply.
+  is_brimming = spills.any(it => it.rim.height == watering.levels.get(id))
+  capacity = if is_brimming { share.held } else { grid.litres(tree.capacity) }
+  verdict = judge(share.held, capacity, lost_to_rivals(grid, tree, runoff, share), need)
+  Outcome { id, share, capacity, spills_to: spills.first()?.to, verdict }
+}
 
 // What the trees above took from this one, less what they've passed back down to it.
 fn lost_to_rivals(grid: Grid, tree: Tree, runoff: Height, share: Share) -> Int {

@@ -61,11 +61,25 @@ test "nobody is blamed for a tree at the top of the plot, or for one that's badl
   expect result.outcomes.map(it => it.verdict) == [:thirsty, :shallow]
 }
 
-test "a natural hollow holds water that no tree gets" {
+// A metre deep in the middle.
+fn bowl() -> Plan {
   var plan = even_slope(percent: 0)
   plan.measure(Reading { at: Spot { east: 20, south: 20 }, height: 0 })
   plan.measure(Reading { at: Spot { east: 10, south: 10 }, height: -1 })
-  expect harvest(plan, []).account
+  plan
+}
+
+test "a tree in a flooded hollow has water, even if its bank faces uphill" {
+  expect harvest(bowl(), [crescent_at(10, 11.5)]).outcomes[0].verdict == :watered
+}
+
+test "a crooked crescent on the side of a hollow is too shallow, though a deluge would drown it" {
+  outcome = harvest(bowl(), [crescent_at(10, 4).turned(30)]).outcomes[0]
+  expect outcome.verdict == :shallow and outcome.capacity == outcome.share.held
+}
+
+test "a natural hollow holds water that no tree gets" {
+  expect harvest(bowl(), []).account
     == Account { rain: 12_000, soaked: 6_400, at_trees: 0, in_hollows: 5_600, ran_off: 0 }
 }
 

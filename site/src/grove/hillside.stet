@@ -10,8 +10,9 @@ import ./terrain { Terrain }
 // Somewhere that water can end up. A hollow is a pit that isn't inside any crescent.
 pub type Place = tree(Id) | hollow | off_plot
 
-// `dry` has the empty basins, which every storm starts from.
-pub data Hillside { grid: Grid, drainage: Drainage, dry: Flood, tree_at_pit: Map<Patch, Id> }
+// `dry` has the empty basins, which every storm starts from. `floors` gives the tree for each patch
+// that's inside a crescent.
+pub data Hillside { grid: Grid, drainage: Drainage, dry: Flood, floors: Map<Patch, Id> }
 
 pub fn Hillside.new(terrain: Terrain, crescents: [Crescent]) -> Hillside {
   grid = terrain.grid
@@ -25,19 +26,20 @@ pub fn Hillside.new(terrain: Terrain, crescents: [Crescent]) -> Hillside {
   }
 
   drainage = Drainage(Surface { columns: grid.columns, heights })
-  Hillside {
-    grid,
-    tree_at_pit: claim_pits(grid, drainage, crescents),
-    dry: Flood.dry(drainage),
-    drainage,
-  }
+  Hillside { grid, floors: find_floors(grid, crescents), dry: Flood.dry(drainage), drainage }
 }
 
 // Where a patch's rain goes first.
 pub fn Hillside.place_of(self, patch: Patch) -> Place {
   end = @drainage.end[patch]
   if not @drainage.surface.is_on_plot(end) { return :off_plot }
-  if @tree_at_pit.get(end) is some(id) { :tree(id) } else { :hollow }
+  if @floors.get(end) is some(id) { :tree(id) } else { :hollow }
+}
+
+// Whose water it is that stands on a patch. Inside a crescent it's that tree's, even if it has only
+// backed up there from a flooded hollow.
+pub fn Hillside.holder_of(self, patch: Patch) -> Place {
+  if @floors.get(patch) is some(id) { :tree(id) } else { @place_of(patch) }
 }
 
 // The ground that drains first to each place.
@@ -90,14 +92,12 @@ fn bank_top(terrain: Terrain, crescent: Crescent, patch: Patch) -> Height? {
   }
 }
 
-// Where crescents overlap, a pit that's inside both goes to the newer one.
-fn claim_pits(grid: Grid, drainage: Drainage, crescents: [Crescent]) -> Map<Patch, Id> {
-  var tree_at_pit = Map<Patch, Id>()
+// Where crescents overlap, a patch that's inside both goes to the newer one.
+fn find_floors(grid: Grid, crescents: [Crescent]) -> Map<Patch, Id> {
+  var floors = Map<Patch, Id>()
   for crescent in crescents {
-    for patch in floor_of(grid, crescent) {
-      if drainage.next[patch] == patch { tree_at_pit[patch] = crescent.id }
-    }
+    for patch in floor_of(grid, crescent) { floors[patch] = crescent.id }
   }
 
-  tree_at_pit
+  floors
 }

@@ -27,7 +27,7 @@ pub fn Watering.new(hillside: Hillside, flood: Flood) -> Watering {
   // The largest come last, so a tree's level is that of its pond, and not of a puddle by its bank.
   for basin in flood.basins.values().sorted_by(it => it.held) {
     from = trees.get(flood.basin_of[basin.rim.inside]) else []
-    if basin.held > 0 { watering.add_pond(hillside, basin, from) }
+    if basin.held > 0 { watering.add_pond(hillside, basin) }
     if basin.spilled > 0 {
       to = destination(hillside, flood, trees, basin.rim.outside)
       watering.spills.push(Spill { rim: basin.rim, volume: basin.spilled, from, to })
@@ -50,8 +50,7 @@ pub fn Watering.spills_from(self, id: Id) -> List<Spill> {
   @spills.filter(it => it.from.has(id) and it.to != :tree(id)).sorted_by(it => -it.volume)
 }
 
-// The water over each patch counts for the place which that patch drains to.
-fn Watering.add_pond(edit self, hillside: Hillside, basin: Basin, trees: [Id]) {
+fn Watering.add_pond(edit self, hillside: Hillside, basin: Basin) {
   heights = basin.surface.heights
   level = basin.level()
   patches = basin.patches.keys().filter(patch => heights[patch] <= level)
@@ -59,19 +58,21 @@ fn Watering.add_pond(edit self, hillside: Hillside, basin: Basin, trees: [Id]) {
   for at, patch in patches {
     // The level was rounded down, so the last patch takes the film of water that's left over.
     share = if at == patches.size - 1 { left } else { level - heights[patch] }
-    @held.get_or_insert(hillside.place_of(patch), 0) += share
+    holder = hillside.holder_of(patch)
+    @held.get_or_insert(holder, 0) += share
+    if holder is :tree(id) { @levels[id] = level }
     left -= share
   }
-
-  for id in trees { @levels[id] = level }
 
   @ponds.push(Pond { level, patches })
 }
 
 fn trees_by_basin(hillside: Hillside, flood: Flood) -> Map<Patch, List<Id>> {
   var trees = Map<Patch, List<Id>>()
-  for pit, id in hillside.tree_at_pit {
-    edit sharing = trees.get_or_insert(flood.basin_of[pit], [])
+  for patch, id in hillside.floors {
+    is_pit = hillside.drainage.next[patch] == patch
+    if not is_pit { continue }
+    edit sharing = trees.get_or_insert(flood.basin_of[patch], [])
     if not sharing.has(id) { sharing.push(id) }
   }
 

@@ -18,7 +18,7 @@ pub fn explain(terrain: Terrain, tree: Tree, outcome: Outcome, need: Int) -> Tex
     :starved => "{short}, since {loss(terrain, tree)}. Move it below a gap."
     :thirsty => "{short}. Too little runs off the ground above it in this storm."
     :shallow => {
-      capacity = words.litres(terrain.grid.litres(tree.capacity))
+      capacity = words.litres(outcome.capacity)
       "{short}, and its basin can only hold {capacity}. {how_to_deepen(terrain, tree)}"
     }
   }

@@ -39,7 +39,7 @@ view Figures(tree: Tree, outcome: Outcome) {
     />
     <Figure label="Overflow from above" amount={words.litres(share.received)}/>
     <Figure
-      label="Held, of {words.litres(grid.litres(tree.capacity))} at most"
+      label="Held, of {words.litres(outcome.capacity)} at most"
       amount={words.litres(share.held)}
     />
     <Figure label={spill_label(outcome)} amount={words.litres(share.spilled)}/>
