@@ -45,8 +45,8 @@ These are **only tested**:
   runs off than should. It's compared with a slow model on generated ground.
 - Fitting the ground to your heights, and building the banks on it. On an even slope, a basin of
   2 m radius on 25 cm patches holds within a tenth of what geometry gives. Wider patches are rougher.
-- Which tree a pond belongs to, and so each tree's litres and its verdict. Its "overflow from above"
-  is whatever makes its figures balance.
+- Which tree a pit or a pond belongs to, and so each tree's litres and its verdict. Its "overflow
+  from above" is whatever makes its figures balance.
 - The pegs and the earth, and all that the page draws and does.
 
 ## What it assumes
@@ -57,9 +57,9 @@ The brief leaves these open, so they were decided here.
   field. Compare layouts with the page, and watch a real storm before you dig them all.
 - No water comes onto the plot from outside it. Rain is steady, and runs off at once. Every patch
   soaks up the same depth, and running water loses no more on its way.
-- A tree is *watered* if its basin ends the storm with what it needs, and *shallow* if its basin
-  is too small. Otherwise it's *starved* if the runoff that higher trees take from its natural
-  slope, less any overflow that reaches it, would make up the difference, and else *thirsty*.
+- A tree is *watered* if its basin ends the storm with what it needs, and *shallow* if its basin is
+  too small. Otherwise it's *starved* if the runoff that higher trees take from its natural slope,
+  less any overflow that reaches it, would make up the difference, and else *thirsty*.
 - Water that stands inside a crescent is that tree's, even in a flooded hollow. The page doesn't
   warn of too much water.
 - A bank is half a circle, 25 cm wide on top with sides at 45°. The basin's floor isn't dug out, so
