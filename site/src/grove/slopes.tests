@@ -1,18 +1,28 @@
 // Even slopes, on which a test's answers can be worked out by hand.
 import ../water/storm { Storm }
 import ./crescent { Crescent }
-import ./plan { Plan, Reading, Weather }
+import ./plan { Elevation, Plan, Reading, Weather }
 import ./plot { Distance, Metres, Plot, Spot }
 
-// A plot 20 m square that falls to the south. Of its storm's 30 mm, 16 soak in and 14 run.
-pub fn even_slope(percent: Int = 10) -> Plan {
-  weather = Weather { storm: Storm { mm: 30, minutes: 60 }, soil: :loam, need: 300 }
-  var plan = Plan(Plot { width: 20, length: 20 }, weather)
-  top = Metres.units(percent * 20)
-  plan.measure(Reading { at: Spot { east: 0, south: 0 }, height: top })
-  plan.measure(Reading { at: Spot { east: 20, south: 0 }, height: top })
-  plan.measure(Reading { at: Spot { east: 0, south: 20 }, height: 0 })
+// An even slope, from the heights of three corners. Of its storm's 30 mm, 16 soak in and 14 run.
+pub fn plane(
+  plot: Plot,
+  north_west: Elevation,
+  north_east: Elevation,
+  south_west: Elevation,
+) -> Plan {
+  var plan = Plan(plot, Weather { storm: Storm { mm: 30, minutes: 60 }, soil: :loam, need: 300 })
+  (east, south) = (Metres.units(plot.width * 100), Metres.units(plot.length * 100))
+  plan.measure(Reading { at: Spot { east: 0, south: 0 }, height: north_west })
+  plan.measure(Reading { at: Spot { east, south: 0 }, height: north_east })
+  plan.measure(Reading { at: Spot { east: 0, south }, height: south_west })
   plan
+}
+
+// A plot 20 m square that falls to the south.
+pub fn even_slope(percent: Int = 10) -> Plan {
+  top = Metres.units(percent * 20)
+  plane(Plot { width: 20, length: 20 }, top, top, 0)
 }
 
 // A crescent that faces down such a slope.
