@@ -1,0 +1,150 @@
+// Compares lone crescents on even slopes with a slow model of the bank on the staking sheet. The
+// model has no patches, and does all of its own geometry.
+import math { pi }
+import random { Rng }
+import vectors { vec2 }
+import ./crescent { Crescent }
+import ./grid { in_metres }
+import ./grove { Grove }
+import ./harvest { Harvest }
+import ./plot { Metres, Plot, Point, Spot, to_float, to_metres }
+import ./slopes { plane }
+import ./terrain { Terrain }
+import ./watering { Watering }
+
+// The north-west corner is at height 0.
+data Site { plot: Plot, north_east: Metres, south_west: Metres, crescent: Crescent }
+
+// The point that's `out` metres from the centre peg, and `turn` radians round from the belly.
+fn point_at(crescent: Crescent, turn: F64, out: F64) -> Point {
+  (facing, back) = (F64(crescent.facing).to_radians(), to_float(crescent.radius) / 2.0)
+  vec2(
+    to_float(crescent.tree.east) - back * facing.sin() + out * (facing + turn).sin(),
+    to_float(crescent.tree.south) + back * facing.cos() - out * (facing + turn).cos(),
+  )
+}
+
+fn Site.ground(self, turn: F64, out: F64) -> F64 {
+  point = point_at(@crescent, turn, out)
+  to_float(@north_east) * point.x / F64(@plot.width)
+    + to_float(@south_west) * point.y / F64(@plot.length)
+}
+
+data Model { lower_tip: F64, lowest_top: F64, litres: F64 }
+
+fn Site.model(self) -> Model {
+  steps = 150
+  (radius, height) = (to_float(@crescent.radius), F64(@crescent.bank_cm) / 100.0)
+  (turn_step, out_step) = (pi / F64(steps), radius / F64(steps))
+  turns = List.filled_by(steps, i => (F64(i) + 0.5) * turn_step - pi / 2.0)
+  lower_tip = min(@ground(-pi / 2.0, radius), @ground(pi / 2.0, radius))
+  var lowest_top = lower_tip + height, litres = 0.0
+  for turn in turns { lowest_top = min(lowest_top, @ground(turn, radius) + height) }
+
+  for turn in turns {
+    top = @ground(turn, radius) + height
+    for i in 0..steps {
+      out = (F64(i) + 0.5) * out_step
+      side = top - max(0.0, radius - 0.125 - out)
+      depth = min(lower_tip, lowest_top) - max(@ground(turn, out), side)
+      litres += 1000.0 * max(0.0, depth) * out * turn_step * out_step
+    }
+  }
+
+  Model { lower_tip, lowest_top, litres }
+}
+
+fn expect_as_modelled(site: Site) {
+  model = site.model()
+  plan = plane(site.plot, 0, site.north_east, site.south_west)
+  planted = Grove(Terrain(plan.plot, plan.readings), [site.crescent])
+  highest = min(model.lower_tip, model.lowest_top) + 0.005
+  margin = max(model.litres / 10.0, 20.0)
+
+  // The runoff begins in the 19th minute, when a stray puddle could be the tree's only water.
+  for minute in [19, 60] {
+    result = Harvest(planted, plan.weather, minute)
+    expect F64(result.outcomes[0].capacity).is_near(model.litres, margin)
+    expect F64(result.outcomes[0].share.held) <= model.litres + margin
+    expect result.watering.levels.values().all(level => in_metres(level) <= highest)
+  }
+
+  expect Watering.brimful(planted.hillside).levels.values().all(it => in_metres(it) <= highest)
+  if model.litres > 0.0 and (model.lowest_top - model.lower_tip).abs() > 0.02 {
+    expect planted.trees[0].may_breach == (model.lowest_top < model.lower_tip)
+  }
+}
+
+// A third of the time it's one end of the range or the other.
+fn draw(edit rng: Rng, low: Int, high: Int) -> Int {
+  match rng.below(6) {
+    0 => low
+    1 => high
+    else => low + rng.below(high - low + 1)
+  }
+}
+
+// Half of the plots have the wider patches. Most slopes are gentle and most crescents face roughly
+// down them, but some slopes are as steep as 45 degrees, and some crescents face uphill.
+fn draw_site(edit rng: Rng) -> Site {
+  (shortest, longest) = if rng.chance(0.5) { (15, 20) } else { (51, 53) }
+  plot = Plot {
+    width: draw(edit rng, shortest, longest),
+    length: draw(edit rng, shortest, longest),
+  }
+
+  slope = F64(draw(edit rng, 0, [100, 200, 400, 1000][rng.below(4)])) / 1000.0
+  downhill = if rng.chance(0.3) { 45 * rng.below(8) } else { rng.below(360) }
+  askew = [0, 20, 80, 180][rng.below(4)]
+  crescent = Crescent {
+    id: 1,
+    tree: Spot { east: 0, south: 0 },
+    facing: (downhill + draw(edit rng, -askew, askew)).floor_mod(360),
+    radius: Metres.units(draw(edit rng, 150, 600)),
+    bank_cm: draw(edit rng, 10, 60),
+  }
+
+  Site {
+    plot,
+    north_east: to_metres(-slope * F64(downhill).to_radians().sin() * F64(plot.width)),
+    south_west: to_metres(slope * F64(downhill).to_radians().cos() * F64(plot.length)),
+    crescent: Crescent { ..crescent, tree: draw_spot(edit rng, plot, crescent) },
+  }
+}
+
+// Anywhere that keeps the bank's top on the plot, for a crescent whose tree is now at 0, 0.
+fn draw_spot(edit rng: Rng, plot: Plot, crescent: Crescent) -> Spot {
+  out = to_float(crescent.radius) + 0.125
+  edge = List.filled_by(181, i => point_at(crescent, F64(i - 90).to_radians(), out))
+  Spot {
+    east: draw_distance(edit rng, plot.width, edge.map(it => to_metres(it.x).units)),
+    south: draw_distance(edit rng, plot.length, edge.map(it => to_metres(it.y).units)),
+  }
+}
+
+fn draw_distance(edit rng: Rng, side: Int, offsets_cm: [Int]) -> Metres {
+  Metres.units(draw(edit rng, -(offsets_cm.min() else 0), 100 * side - (offsets_cm.max() else 0)))
+}
+
+test "the model gives the rooms that were worked out by hand" {
+  (fall, facing, room) = each((400, 180, 352.0), (120, 180, 394.0), (200, 195, 290.0))
+  crescent = Crescent {
+    id: 1,
+    tree: Spot { east: 10, south: 15 },
+    facing,
+    radius: 2.5,
+    bank_cm: 30,
+  }
+
+  plot = Plot { width: 20, length: 20 }
+  site = Site { plot, north_east: 0, south_west: Metres.units(-fall), crescent }
+  expect site.model().litres.is_near(room, 1.0)
+}
+
+test "any lone crescent has the room, the level and the warning that its bank gives it" (
+  seed: u64,
+) {
+  set_time_limit(120s)
+  var rng = random.new(seed)
+  for _ in 0..4 { expect_as_modelled(draw_site(edit rng)) }
+}
