@@ -25,12 +25,12 @@ test "the tally and the list agree with the map" {
     == ["11 of 14 trees watered", "2 starved by the trees above", "1 with too shallow a basin"]
 
   // Tree 4 has a strip 5 m wide and 6.25 m long, which widens a little uphill, and its own 9.8 m².
-  expect tab.texts(css("tbody tr")).has("4 44 m² 618 L Watered")
-  expect tab.texts(css(".tree-label"))[3] == "618 L"
+  expect tab.texts(css("tbody tr")).has("4 43 m² 597 L Watered")
+  expect tab.texts(css(".tree-label"))[3] == "597 L"
 
   // Tree 8 catches half as much again as it can hold.
   held = tab.texts(css(".tree-label"))[7]
-  expect tab.texts(css("tbody tr")).has("8 95 m² {held} Watered")
+  expect tab.texts(css("tbody tr")).has("8 93 m² {held} Watered")
 }
 
 test "every step fits a phone" {

@@ -6,6 +6,9 @@ import ./plot { Plot, Point }
 // Above this many square metres, patches are 50 cm wide and not 25, to keep dragging quick.
 const largest_fine_plot = 2500
 
+// Points this close together give a basin's room to within a few litres.
+const samples_a_metre = 8
+
 // Wild readings can bend the ground without limit, so it's cut off at 10 km, up or down.
 const max_height = 10_000_000_000
 
@@ -23,6 +26,18 @@ pub fn Grid.patch_width(self) -> F64 { 1.0 / F64(@per_metre) }
 
 pub fn Grid.middle_of(self, patch: Patch) -> Point {
   vec2(F64(patch % @columns) - 0.5, F64(patch / @columns) - 0.5) * @patch_width()
+}
+
+// The mean of a measure that's taken at points spread evenly over a patch.
+pub fn Grid.mean_over(self, patch: Patch, measure: fn(Point) -> F64) -> F64 {
+  (count, step) = (samples_a_metre / @per_metre, 1.0 / F64(samples_a_metre))
+  first = @middle_of(patch) - vec2(step, step) * (F64(count - 1) / 2.0)
+  var total = 0.0
+  for row in 0..count {
+    for column in 0..count { total += measure(first + vec2(F64(column), F64(row)) * step) }
+  }
+
+  total / F64(count * count)
 }
 
 // The patch of the plot that's nearest to a point.

@@ -1,9 +1,9 @@
 // What can be said of each tree before any rain falls: what drains to it, what its basin can hold,
 // and which of the trees above stand in its way.
-import ../water/basin { Rim }
 import ../water/surface { Patch, Volume }
+import ./bank { Bank }
 import ./crescent { Crescent, Id }
-import ./hillside { Hillside, Place, floor_of, part_at }
+import ./hillside { Hillside, Place, floor_of }
 import ./terrain { Terrain }
 import ./watering { Watering }
 
@@ -27,29 +27,25 @@ pub data Grove { hillside: Hillside, trees: List<Tree> }
 pub fn Grove.new(terrain: Terrain, crescents: [Crescent]) -> Grove {
   hillside = Hillside(terrain, crescents)
   (catchments, brimful) = (hillside.catchments(), Watering.brimful(hillside))
-  trees = crescents.map(crescent => Tree {
-    crescent,
-    catchment: catchments.get(:tree(crescent.id)) else [],
-    capacity: brimful.held_at(:tree(crescent.id)),
-    may_breach: brimful.spills_from(crescent.id).first() is some(spill)
-      and is_over_the_bank(hillside, crescent, spill.rim),
-    rivals: rivals_of(terrain, hillside, crescent),
-    overlaps: crescents
-      .filter(it => it.id != crescent.id and it.overlaps(crescent))
-      .map(it => it.id),
-    crosses_edge: not crescent.is_within(terrain.plot),
+  trees = hillside.banks.map(bank => {
+    crescent = bank.crescent
+    Tree {
+      crescent,
+      catchment: catchments.get(:tree(crescent.id)) else [],
+      capacity: brimful.held_at(:tree(crescent.id)),
+      may_breach: bank.rim.is_top,
+      rivals: rivals_of(terrain, hillside, crescent),
+      overlaps: crescents
+        .filter(it => it.id != crescent.id and it.overlaps(crescent))
+        .map(it => it.id),
+      crosses_edge: not crescent.is_within(terrain.plot),
+    }
   })
 
   Grove { hillside, trees }
 }
 
 pub fn Tree.lost_ground(self) -> List<Patch> { @rivals.flat_map(it => it.patches) }
-
-fn is_over_the_bank(hillside: Hillside, crescent: Crescent, rim: Rim) -> Bool {
-  is_inside_higher = hillside.drainage.surface.heights[rim.inside] == rim.height
-  sill = hillside.grid.middle_of(if is_inside_higher { rim.inside } else { rim.outside })
-  part_at(hillside.grid, crescent, sill) == :wall
-}
 
 // The greediest comes first.
 fn rivals_of(terrain: Terrain, hillside: Hillside, crescent: Crescent) -> List<Rival> {

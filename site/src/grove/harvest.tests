@@ -19,8 +19,8 @@ test "a tree fills its basin from its own ground, and spills the rest" {
   result = harvest(even_slope(), [crescent_at(10, 11)])
   share = result.outcomes[0].share
 
-  // 14 mm run off 46.3 m², and the basin is a wedge of 357 litres.
-  expect (share.caught - 648).abs() < 10 and (share.held - 357).abs() < 10 and share.received == 0
+  // 14 mm run off 46.3 m², and the basin has room for 337 litres.
+  expect (share.caught - 648).abs() < 10 and (share.held - 337).abs() < 10 and share.received == 0
   expect result.outcomes[0].spills_to == :off_plot
   expect (result.account.at_trees, result.account.ran_off) == (share.held, 5_600 - share.held)
 }
@@ -39,9 +39,10 @@ test "a tree is starved by a wide crescent above it, and watered once that has g
 }
 
 test "the tree above isn't blamed if all that it took still wouldn't be enough" {
-  // Alone, the lower tree would get 14 mm off 24.3 m², which is 340 litres.
+  // Alone, the lower tree would get 14 mm off 24.3 m², which is 340 litres. On this slope, it has
+  // room for more than it needs.
   pair = [crescent_at(10, 2.5), crescent_at(10, 5.5)]
-  var plan = even_slope()
+  var plan = even_slope(percent: 12)
   plan.weather.need = 325
   expect harvest(plan, pair).outcomes[1].verdict == :starved
   plan.weather.need = 355

@@ -1,10 +1,11 @@
 // The hillside with its banks built, and the ground that drains to each tree.
 import ../water/drainage { Drainage }
 import ../water/flood { Flood }
-import ../water/surface { Height, Patch, Surface }
+import ../water/surface { Patch }
+import ./bank { Bank }
 import ./crescent { Crescent, Id }
-import ./grid { Grid, to_height }
-import ./plot { Point }
+import ./earthwork { with_banks }
+import ./grid { Grid }
 import ./terrain { Terrain }
 
 // Somewhere that water can end up. A hollow is a pit that isn't inside any crescent.
@@ -12,21 +13,19 @@ pub type Place = tree(Id) | hollow | off_plot
 
 // `dry` has the empty basins, which every storm starts from. `floors` gives the tree for each patch
 // that's inside a crescent.
-pub data Hillside { grid: Grid, drainage: Drainage, dry: Flood, floors: Map<Patch, Id> }
+pub data Hillside {
+  grid: Grid,
+  banks: List<Bank>,
+  drainage: Drainage,
+  dry: Flood,
+  floors: Map<Patch, Id>,
+}
 
 pub fn Hillside.new(terrain: Terrain, crescents: [Crescent]) -> Hillside {
   grid = terrain.grid
-  var heights = copy terrain.drainage.surface.heights
-  for crescent in crescents {
-    for patch in grid.patches_round(crescent.centre(), crescent.reach() + crescent.base_width()) {
-      if bank_top(terrain, crescent, patch) is some(top) {
-        heights[patch] = max(heights[patch], top)
-      }
-    }
-  }
-
-  drainage = Drainage(Surface { columns: grid.columns, heights })
-  Hillside { grid, floors: find_floors(grid, crescents), dry: Flood.dry(drainage), drainage }
+  banks = crescents.map(crescent => Bank(terrain, crescent))
+  drainage = Drainage(with_banks(terrain, banks))
+  Hillside { grid, banks, floors: find_floors(grid, crescents), dry: Flood.dry(drainage), drainage }
 }
 
 // Where a patch's rain goes first.
@@ -66,30 +65,6 @@ pub fn Hillside.catchments(self) -> Map<Place, List<Patch>> {
 pub fn floor_of(grid: Grid, crescent: Crescent) -> List<Patch> {
   grid.patches_round(crescent.centre(), crescent.reach())
     .filter(patch => crescent.encloses(grid.middle_of(patch)))
-}
-
-pub type BankPart = wall | left_tip | right_tip
-
-// A bank is built as a wall of its mean width. But it's always thicker than a patch's diagonal, or
-// water would slip between two corners.
-pub fn part_at(grid: Grid, crescent: Crescent, point: Point) -> BankPart? {
-  offset = point - crescent.centre()
-  thickness = max(crescent.mean_width(), 1.42 * grid.patch_width())
-  if (offset.length() - crescent.reach()).abs() > thickness / 2.0 { return none }
-  ahead = offset.dot(crescent.forward())
-  if ahead < 0.0 { return none }
-  if ahead > grid.patch_width() { return :wall }
-  if crescent.forward().cross(offset) < 0.0 { :left_tip } else { :right_tip }
-}
-
-// Each end tapers to the ground's exact height at that tip. So the level at which a basin spills
-// doesn't depend on how its tips happen to fall among the patches.
-fn bank_top(terrain: Terrain, crescent: Crescent, patch: Patch) -> Height? {
-  match try part_at(terrain.grid, crescent, terrain.grid.middle_of(patch)) {
-    :wall => terrain.drainage.surface.heights[patch] + to_height(crescent.bank_height())
-    :left_tip => to_height(terrain.spline.height(crescent.left_tip()))
-    :right_tip => to_height(terrain.spline.height(crescent.right_tip()))
-  }
 }
 
 // Where crescents overlap, a patch that's inside both goes to the newer one.

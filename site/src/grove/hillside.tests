@@ -1,5 +1,5 @@
 import vectors { vec2 }
-import ./crescent { Bearing }
+import ./crescent { Bearing, top_width }
 import ./slopes { crescent_at, even_slope }
 
 fn built(crescents: [Crescent]) -> Hillside {
@@ -30,7 +30,8 @@ test "no drop crosses a bank, whichever way that faces" (facing: Bearing) {
   crescent = Crescent { ..crescent_at(10.1, 10.3), facing, bank_cm: 10 }
   hillside = built([crescent])
   for patch in floor_of(hillside.grid, crescent) {
-    if part_at(hillside.grid, crescent, hillside.grid.middle_of(patch)) is not none { continue }
+    is_on_top = hillside.banks[0].inset(hillside.grid.middle_of(patch)) <= top_width / 2.0
+    if is_on_top { continue }
     next = hillside.grid.middle_of(hillside.drainage.next[patch])
     is_by_the_mouth = (next - crescent.centre()).dot(crescent.forward()) <= 0.25
     expect crescent.encloses(next) or is_by_the_mouth

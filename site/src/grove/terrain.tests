@@ -1,5 +1,5 @@
 import vectors { vec2 }
-import ./slopes { even_slope }
+import ./slopes { even_slope, fullest }
 
 test "the patches cover the plot exactly" {
   plot = each(Plot { width: 13, length: 10 }, Plot { width: 60, length: 45 })
@@ -14,4 +14,13 @@ test "rain runs straight down an even slope, and off the bottom" {
   terrain = Terrain(even_slope().plot, even_slope().readings)
   end = terrain.drainage.end[terrain.grid.patch_at(vec2(7.1, 3.0))]
   expect terrain.grid.middle_of(end) == vec2(7.125, 20.125)
+}
+
+test "a height between patches is the spline's to half a centimetre, on the plot or off it" {
+  plan = fullest(:bowl)
+  terrain = Terrain(Plot { width: 55, length: 60 }, plan.readings)
+  for step in 0..1000 {
+    point = vec2(F64(step * 37 % 590) / 10.0 - 2.0, F64(step * 53 % 640) / 10.0 - 2.0)
+    expect terrain.height(point).is_near(terrain.spline.height(point), 0.005)
+  }
 }

@@ -13,8 +13,8 @@ fn litres_when_full(crescent: Crescent) -> Int {
 }
 
 test "a level crescent holds the wedge that geometry gives, wherever it falls among the patches" {
-  // A wedge of half a cylinder holds 2/3 × slope × r³, and the wall's inner face is at r = 1.75 m.
-  wedge = 1000.0 * 2.0 / 3.0 * 0.1 * 1.75.powi(3)
+  // A wedge of half a cylinder holds 2/3 × slope × r³, which is 533 litres, and the bank fills 196.
+  wedge = 533.0 - 196.0
   crescent = crescent_at(Metres.units(1000 + 6 * each(0..4)), Metres.units(1000 + 5 * each(0..5)))
   expect F64(litres_when_full(crescent)).is_near(wedge, wedge * 0.1)
 }

@@ -44,7 +44,10 @@ test "pointing at the ground gives its height, and follows its rain" {
   tab.point_at(css("#map"), 9.0, 4.0)
   expect tab.is_visible("9.0 m east, 4.0 m south, 1.60 m high. Rain here runs to tree 1.")
   end = rings_of(drawn(tab, ".drop-path"))[0].last() else panic("a path has an end")
-  expect end.x.is_near(10.0, 0.7) and end.y.is_near(11.7, 0.2)
+
+  // It stops where the bank's side meets the ground, which is 1.66 m from the centre peg.
+  expect end.x.is_near(10.0, 0.7) and end.y > 11.0
+  expect (end.x - 10.0).hypot(end.y - 10.0).is_near(1.66, 0.2)
   tab.point_at(css("#map"), 3.0, 15.0)
   expect tab.is_visible("3.0 m east, 15.0 m south, 0.50 m high. Rain here runs off the plot.")
   tab.click("Ground")

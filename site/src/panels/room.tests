@@ -56,7 +56,9 @@ test "on a large plot, a basin holds the same after a small move" {
 
 test "on a large plot, a basin that lies askew to the sides has all its room" {
   tab = open_card(plane(large, 10, 7, 3), Crescent { ..usual_at(30, 30), facing: 157 })
-  expect_full(tab, 788, "watered")
+
+  // Its top is at 5.14 m, and its tips at 5.16 m.
+  expect_full(tab, 788, "watered", is_warned: true)
 }
 
 test "a basin holds less as it's turned, and the rest runs off" {

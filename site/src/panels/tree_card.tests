@@ -21,13 +21,13 @@ test "a lone tree's figures are those worked out by hand" {
   expect advice_for(tab, 1) == ["It has the 300 L that it needs."]
   [caught, received, held, spilled] = litres_on_card(tab) else panic("it has four figures")
 
-  // 14 mm run off 46.3 m², and the basin is a wedge of 357 litres.
+  // 14 mm run off 46.3 m², or 46.5 in whole patches, and the basin has room for 337 litres.
   expect (caught - 648).abs() < 10
     and received == 0
-    and (held - 357).abs() < 10
+    and (held - 337).abs() < 10
     and spilled == caught - held
   expect tab.texts(css(".figures dt")) == [
-    "Runoff from its 46 m²",
+    "Runoff from its 47 m²",
     "Overflow from above",
     "Held, of {held} L at most",
     "Spilled off the plot",
@@ -106,7 +106,7 @@ test "a basin that's half full still gives all that it could hold" {
   expect said
     == ["It's {300 - held} L short. Too little runs off the ground above it in this storm."]
 
-  // 14 mm run off 14.3 m², give or take a few patches along the curve, into a wedge of 357 litres.
+  // 14 mm run off 14.3 m², give or take a few patches along the curve, into room for 337 litres.
   expect (held - 200).abs() <= 3 and litres_on_card(tab) == [held, 0, held, 0]
-  expect (number_in(tab.texts(css(".figures dt"))[2]) - 357).abs() < 10
+  expect (number_in(tab.texts(css(".figures dt"))[2]) - 337).abs() < 10
 }

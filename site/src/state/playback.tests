@@ -10,9 +10,9 @@ test "the rain soaks in at first, then fills the basin, and only then overflows"
   expect ledger_of(tab) == [2_000, 2_000, 0, 0, 0] and tab.is_visible("5 mm in 10 min")
   expect tab.count(css(".pond")) == 0 and tab.texts(css(".tree-label")) == ["0 L"]
 
-  // By now, 4 mm have run off 46.3 m².
+  // By now, 4 mm have run off 46.3 m², or 46.5 in whole patches.
   tab.type("Minute of the storm", "30")
-  expect tab.texts(css(".tree-label")) == ["185 L"] and tab.is_visible("Tree 1, waiting")
+  expect tab.texts(css(".tree-label")) == ["186 L"] and tab.is_visible("Tree 1, waiting")
   expect tab.count(css(".pond")) == 1 and tab.count(css(".stream")) == 0
   tab.type("Minute of the storm", "50")
   expect tab.is_visible("Tree 1, watered") and tab.count(css(".stream")) == 1

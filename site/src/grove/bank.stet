@@ -1,0 +1,57 @@
+// The bank that the staking sheet has the grower build, as it stands on the ground.
+import vectors { vec2 }
+import ../water/surface { Height }
+import ./crescent { Crescent, top_width }
+import ./grid { in_metres, to_height }
+import ./plot { Point }
+import ./terrain { Terrain }
+
+// A place where a full basin could spill: the ground at a tip's peg, or the bank's top.
+pub data Sill { at: Point, height: Height, is_top: Bool }
+
+// `rim` is the lowest sill. A bank only `holds_water` if some of it stands on ground below that.
+pub data Bank { crescent: Crescent, centre: Point, forward: Point, rim: Sill, holds_water: Bool }
+
+pub fn Bank.new(terrain: Terrain, crescent: Crescent) -> Bank {
+  tips = [crescent.left_tip(), crescent.right_tip()].map(at => {
+    Sill { at, height: to_height(terrain.spline.height(at)), is_top: false }
+  })
+
+  lowest = List
+      .filled_by(89, step => crescent.on_bank(F64(2 * step - 88)))
+      .min_by(at => to_height(terrain.height(at)))
+    else panic("a bank has points")
+  ground = terrain.height(lowest)
+  top = Sill { at: lowest, height: to_height(ground + crescent.bank_height()), is_top: true }
+
+  // Of two level tips, it's the one to the north, or else to the west, that spills.
+  rim = (tips + [top]).min_by(it => (it.height, terrain.grid.patch_at(it.at)))
+    else panic("a bank has sills")
+  holds_water = to_height(ground) < rim.height
+  Bank { crescent, centre: crescent.centre(), forward: crescent.forward(), rim, holds_water }
+}
+
+// How many metres a point is inside the circle that the string draws.
+pub fn Bank.inset(self, point: Point) -> F64 { @crescent.reach() - (point - @centre).length() }
+
+// How many metres a point is from the line between the tips, toward the belly.
+pub fn Bank.ahead(self, point: Point) -> F64 { (point - @centre).dot(@forward) }
+
+// The nearest point on the bank's middle line, which is a tip for any point behind them.
+pub fn Bank.line_by(self, point: Point) -> Point {
+  offset = point - @centre
+  if @ahead(point) > 0.0 {
+    return @centre + offset * (@crescent.reach() / offset.length())
+  }
+
+  to_right = vec2(-@forward.y, @forward.x) * @crescent.reach()
+  if @forward.cross(offset) < 0.0 { @centre - to_right } else { @centre + to_right }
+}
+
+// The metres of water over the ground or the bank's side, at a point behind a bank that's brimful.
+pub fn Bank.depth_at(self, terrain: Terrain, point: Point) -> F64 {
+  from_top = @inset(point) - top_width / 2.0
+  if from_top <= 0.0 { return 0.0 }
+  side = terrain.height(@line_by(point)) + @crescent.bank_height() - from_top
+  max(0.0, in_metres(@rim.height) - max(terrain.height(point), side))
+}
