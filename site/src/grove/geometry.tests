@@ -1,9 +1,9 @@
-// Compares lone crescents on even slopes with a slow model of the bank on the staking sheet. The
+// Compares crescents on even slopes with a slow model of the bank on the staking sheet. The
 // model has no patches, and does all of its own geometry.
 import math { pi }
 import random { Rng }
 import vectors { vec2 }
-import ./crescent { Crescent }
+import ./crescent { Crescent, Id }
 import ./grid { in_metres }
 import ./grove { Grove }
 import ./harvest { Harvest }
@@ -54,10 +54,10 @@ fn Site.model(self) -> Model {
   Model { lower_tip, lowest_top, litres }
 }
 
-fn expect_as_modelled(site: Site) {
+fn expect_as_modelled(site: Site, neighbours: [Crescent] = []) {
   model = site.model()
   plan = plane(site.plot, 0, site.north_east, site.south_west)
-  planted = Grove(Terrain(plan.plot, plan.readings), [site.crescent])
+  planted = Grove(Terrain(plan.plot, plan.readings), [site.crescent] + neighbours)
   highest = min(model.lower_tip, model.lowest_top) + 0.005
   margin = max(model.litres / 10.0, 20.0)
 
@@ -66,10 +66,11 @@ fn expect_as_modelled(site: Site) {
     result = Harvest(planted, plan.weather, minute)
     expect F64(result.outcomes[0].capacity).is_near(model.litres, margin)
     expect F64(result.outcomes[0].share.held) <= model.litres + margin
-    expect result.watering.levels.values().all(level => in_metres(level) <= highest)
+    if result.watering.levels.get(1) is some(level) { expect in_metres(level) <= highest }
   }
 
-  expect Watering.brimful(planted.hillside).levels.values().all(it => in_metres(it) <= highest)
+  brimful = Watering.brimful(planted.hillside)
+  if brimful.levels.get(1) is some(level) { expect in_metres(level) <= highest }
   if model.litres > 0.0 and (model.lowest_top - model.lower_tip).abs() > 0.02 {
     expect planted.trees[0].may_breach == (model.lowest_top < model.lower_tip)
   }
@@ -126,6 +127,18 @@ fn draw_distance(edit rng: Rng, side: Int, offsets_cm: [Int]) -> Metres {
   Metres.units(draw(edit rng, -(offsets_cm.min() else 0), 100 * side - (offsets_cm.max() else 0)))
 }
 
+// A copy of a crescent off its left or right tip, with up to 40 cm between the feet of their banks.
+fn draw_neighbour(edit rng: Rng, site: Site, id: Id, degrees: Int) -> Crescent? {
+  crescent = site.crescent
+  apart_cm = 2 * (crescent.radius.units + crescent.bank_cm) + 25 + draw(edit rng, 1, 40)
+  turn = F64(degrees + draw(edit rng, -20, 20)).to_radians()
+  tree = crescent.tree.point()
+    + point_at(crescent, turn, F64(apart_cm) / 100.0)
+    - point_at(crescent, 0.0, 0.0)
+  if not site.plot.covers(tree) { return none }
+  Crescent { ..crescent, id, tree: Spot { east: to_metres(tree.x), south: to_metres(tree.y) } }
+}
+
 test "the model gives the rooms that were worked out by hand" {
   (fall, facing, room) = each((400, 180, 352.0), (120, 180, 394.0), (200, 195, 290.0))
   crescent = Crescent {
@@ -147,4 +160,34 @@ test "any lone crescent has the room, the level and the warning that its bank gi
   set_time_limit(120s)
   var rng = random.new(seed)
   for _ in 0..4 { expect_as_modelled(draw_site(edit rng)) }
+}
+
+test "on a large plot, a close neighbour doesn't dam a basin's overflow" {
+  crescent = Crescent {
+    id: 1,
+    tree: Spot { east: 11.67, south: 21.32 },
+    facing: 45,
+    radius: 2.8,
+    bank_cm: 36,
+  }
+
+  site = Site {
+    plot: Plot { width: 52, length: 53 },
+    north_east: -3.68,
+    south_west: 3.75,
+    crescent,
+  }
+
+  neighbour = Crescent { ..crescent, id: 2, tree: Spot { east: 15.2, south: 26.5 }, facing: 27 }
+  expect_as_modelled(site, neighbours: [neighbour])
+}
+
+test "nor do any neighbours whose banks are clear of its own" (seed: u64) {
+  set_time_limit(120s)
+  var rng = random.new(seed)
+  for _ in 0..4 {
+    site = draw_site(edit rng)
+    sides = [draw_neighbour(edit rng, site, 2, -90), draw_neighbour(edit rng, site, 3, 90)]
+    expect_as_modelled(site, neighbours: sides.filter_map(it => it))
+  }
 }
