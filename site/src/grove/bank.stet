@@ -9,8 +9,14 @@ import ./terrain { Terrain }
 // A place where a full basin could spill: the ground at a tip's peg, or the bank's top.
 pub data Sill { at: Point, height: Height, is_top: Bool }
 
-// `rim` is the lowest sill. A bank only `holds_water` if some of it stands on ground below that.
-pub data Bank { crescent: Crescent, centre: Point, forward: Point, rim: Sill, holds_water: Bool }
+// `rim` is the lowest sill, and `lowest_ground` is the least height under the string.
+pub data Bank {
+  crescent: Crescent,
+  centre: Point,
+  forward: Point,
+  rim: Sill,
+  lowest_ground: Height,
+}
 
 pub fn Bank.new(terrain: Terrain, crescent: Crescent) -> Bank {
   tips = [crescent.left_tip(), crescent.right_tip()].map(at => {
@@ -21,15 +27,17 @@ pub fn Bank.new(terrain: Terrain, crescent: Crescent) -> Bank {
       .filled_by(89, step => crescent.on_bank(F64(2 * step - 88)))
       .min_by(at => to_height(terrain.height(at)))
     else panic("a bank has points")
-  ground = terrain.height(lowest)
-  top = Sill { at: lowest, height: to_height(ground + crescent.bank_height()), is_top: true }
+  lowest_ground = to_height(terrain.height(lowest))
+  top = Sill { at: lowest, height: lowest_ground + to_height(crescent.bank_height()), is_top: true }
 
   // Of two level tips, it's the one to the north, or else to the west, that spills.
   rim = (tips + [top]).min_by(it => (it.height, terrain.grid.patch_at(it.at)))
     else panic("a bank has sills")
-  holds_water = to_height(ground) < rim.height
-  Bank { crescent, centre: crescent.centre(), forward: crescent.forward(), rim, holds_water }
+  Bank { crescent, centre: crescent.centre(), forward: crescent.forward(), rim, lowest_ground }
 }
+
+// It's false for a bank that faces uphill, or stands on level ground.
+pub fn Bank.holds_water(self) -> Bool { @lowest_ground < @rim.height }
 
 // How many metres a point is inside the circle that the string draws.
 pub fn Bank.inset(self, point: Point) -> F64 { @crescent.reach() - (point - @centre).length() }

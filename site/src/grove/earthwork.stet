@@ -1,5 +1,6 @@
 // Builds the banks out of patches. A patch can be wider than a bank, or even than its pond, so its
 // height isn't read off at its middle. It's chosen to give the basin the real bank's room and rim.
+import ../water/drainage { Drainage }
 import ../water/surface { Height, Patch, Surface }
 import ./bank { Bank }
 import ./grid { to_height }
@@ -10,17 +11,56 @@ const wall_inset = 1.0 / 3.0
 
 // The ground with its banks on it. Where they overlap, the higher one counts.
 pub fn with_banks(terrain: Terrain, banks: [Bank]) -> Surface {
-  var built = Map<Patch, Height>()
-  for bank in banks {
-    for patch, height in Earthwork(terrain, bank).heights {
-      built[patch] = max(height, built.get(patch) else height)
+  works = banks.map(bank => Earthwork(terrain, bank))
+  var ground = Ground { bare: terrain.drainage, heights: terrain.drainage.surface.heights }
+  var built = Set<Patch>()
+  for work in works {
+    for patch, height in work.heights {
+      if not built.has(patch) or height > ground.heights[patch] { ground.heights[patch] = height }
+      built.add(patch)
     }
+
+    for patch in work.wall { ground.walls.get_or_insert(patch, 0) += 1 }
+    for patch in work.pond { ground.ponds.add(patch) }
   }
 
-  var heights = copy terrain.drainage.surface.heights
-  for patch, height in built { heights[patch] = height }
+  for work in works { ground.cut_outlet(work) }
 
-  Surface { columns: terrain.grid.columns, heights }
+  Surface { columns: terrain.grid.columns, heights: ground.heights }
+}
+
+// All the earthworks together. `walls` counts those that have their wall on each patch.
+type Ground {
+  bare: read Drainage,
+  heights: List<Height>,
+  walls: Map<Patch, Int> = Map(),
+  ponds: Set<Patch> = Set(),
+}
+
+// Lowers a wall to its rim at one patch, as near as can be to where the real bank spills. Two walls
+// can meet where their banks don't, so it has to be a patch from which the water gets away.
+fn Ground.cut_outlet(edit self, work: Earthwork) {
+  rim = work.bank.rim
+  outlet = work.wall
+    .filter(patch => @walls.get(patch) == 1 and not work.pond_beside(patch).is_empty())
+    .sorted_by(patch => (work.terrain.grid.middle_of(patch) - rim.at).length().ordered_bits())
+    .first_where(patch => @leads_away(work, patch))
+  if outlet is some(patch) { @heights[patch] = rim.height }
+}
+
+// Whether overflow would run on to below the whole bank, off the plot, or into another basin.
+fn Ground.leads_away(self, work: Earthwork, outlet: Patch) -> Bool {
+  var patch = outlet, height = work.bank.rim.height
+  while @bare.surface.is_on_plot(patch) {
+    lower =
+      @bare.surface.neighbours(patch).filter(it => @heights[it] < height and not work.pond.has(it))
+    patch = lower.min_by(it => @heights[it]) else return false
+    height = @heights[patch]
+    is_hollow = @bare.next[patch] == patch
+    if height < work.bank.lowest_ground or @ponds.has(patch) or is_hollow { return true }
+  }
+
+  true
 }
 
 // `heights` has the patches that one bank changes, and `pond` those that its full basin covers.
@@ -30,6 +70,7 @@ type Earthwork {
   bank: Bank,
   heights: Map<Patch, Height> = Map(),
   pond: Set<Patch> = Set(),
+  wall: List<Patch> = [],
 }
 
 fn Earthwork.new(terrain: Terrain, bank: Bank) -> Earthwork {
@@ -38,14 +79,12 @@ fn Earthwork.new(terrain: Terrain, bank: Bank) -> Earthwork {
   // This takes in the patches that the line between the tips only just cuts.
   inside = terrain.grid.patches_round(bank.centre, bank.crescent.reach())
     .filter(patch => work.ahead(patch) > -1.0 and work.inset(patch) > wall_inset)
-  if bank.holds_water {
+  if bank.holds_water() {
     for patch in inside { work.shape_bed(patch) }
   }
 
-  wall = work.wall_round(inside)
-  for patch in wall { work.raise_wall(patch) }
+  for patch in work.wall_round(inside) { work.raise_wall(patch) }
 
-  work.cut_outlet(wall)
   work.fill_puddles(inside)
   work
 }
@@ -98,6 +137,7 @@ fn Earthwork.wall_round(self, inside: [Patch]) -> List<Patch> {
 }
 
 fn Earthwork.raise_wall(edit self, patch: Patch) {
+  @wall.push(patch)
   ground = max(@bare.heights[patch], @ground_at_string(patch))
   shore = @pond_beside(patch)
   if @ahead(patch) >= 0.0 {
@@ -112,20 +152,6 @@ fn Earthwork.raise_wall(edit self, patch: Patch) {
   // A wall holds no water, so any room in its patch goes to the pond beside it.
   share = @room(patch) / shore.size
   for other in shore { @heights[other] = @height(other) - share }
-}
-
-// Lowers the wall to the rim at one patch, as near as can be to where the real bank spills.
-fn Earthwork.cut_outlet(edit self, wall: [Patch]) {
-  rim = @bank.rim
-  outlet = wall
-    .filter(patch => not @pond_beside(patch).is_empty() and @leads_away(patch))
-    .min_by(patch => (@terrain.grid.middle_of(patch) - rim.at).length().ordered_bits())
-  if outlet is some(patch) { @heights[patch] = rim.height }
-}
-
-fn Earthwork.leads_away(self, patch: Patch) -> Bool {
-  not @bare.is_on_plot(patch)
-    or @bare.neighbours(patch).any(it => not @pond.has(it) and @height(it) < @bank.rim.height)
 }
 
 // Above the pond, the wall's square corners would trap puddles that a round bank doesn't. So any
