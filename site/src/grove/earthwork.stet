@@ -104,8 +104,16 @@ fn Earthwork.ground_at_string(self, patch: Patch) -> Height {
   to_height(@terrain.height(@bank.line_by(@terrain.grid.middle_of(patch))))
 }
 
-// The mean depth of the full basin over a patch.
+// The mean depth of the full basin over a patch. It only has to be sampled by the shore or the
+// bank.
 fn Earthwork.room(self, patch: Patch) -> Height {
+  if not @bare.is_on_plot(patch) { return 0 }
+  depth = @bank.rim.height - @bare.heights[patch]
+  wet_round = @bare.neighbours(patch).count(other => @bare.heights[other] < @bank.rim.height)
+  if depth <= 0 and wet_round == 0 { return 0 }
+  is_clear = @bank.inset(@terrain.grid.middle_of(patch))
+    > @bank.crescent.base_width() + @terrain.grid.patch_width() / 2.0
+  if depth > 0 and wet_round == 8 and is_clear { return depth }
   to_height(@terrain.grid.mean_over(patch, point => @bank.depth_at(@terrain, point)))
 }
 
