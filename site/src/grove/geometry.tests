@@ -1,5 +1,5 @@
-// Compares crescents on even slopes with a slow model of the bank on the staking sheet. The
-// model has no patches, and does all of its own geometry.
+// Compares basins with a slow model of the bank on the staking sheet. The model has no patches,
+// and does all of its own geometry.
 import math { pi }
 import random { Rng }
 import vectors { vec2 }
@@ -8,6 +8,7 @@ import ./grid { in_metres }
 import ./grove { Grove }
 import ./harvest { Harvest }
 import ./plot { Metres, Plot, Point, Spot, to_float, to_metres }
+import ./samples { example }
 import ./slopes { plane }
 import ./terrain { Terrain }
 import ./watering { Watering }
@@ -24,29 +25,31 @@ fn point_at(crescent: Crescent, turn: F64, out: F64) -> Point {
   )
 }
 
-fn Site.ground(self, turn: F64, out: F64) -> F64 {
-  point = point_at(@crescent, turn, out)
-  to_float(@north_east) * point.x / F64(@plot.width)
-    + to_float(@south_west) * point.y / F64(@plot.length)
-}
-
 data Model { lower_tip: F64, lowest_top: F64, litres: F64 }
 
 fn Site.model(self) -> Model {
+  rise = vec2(to_float(@north_east) / F64(@plot.width), to_float(@south_west) / F64(@plot.length))
+  model_of(@crescent, point => rise.dot(point))
+}
+
+fn model_of(crescent: Crescent, ground: fn(Point) -> F64) -> Model {
   steps = 150
-  (radius, height) = (to_float(@crescent.radius), F64(@crescent.bank_cm) / 100.0)
+  (radius, height) = (to_float(crescent.radius), F64(crescent.bank_cm) / 100.0)
   (turn_step, out_step) = (pi / F64(steps), radius / F64(steps))
   turns = List.filled_by(steps, i => (F64(i) + 0.5) * turn_step - pi / 2.0)
-  lower_tip = min(@ground(-pi / 2.0, radius), @ground(pi / 2.0, radius))
+  lower_tip =
+    min(ground(point_at(crescent, -pi / 2.0, radius)), ground(point_at(crescent, pi / 2.0, radius)))
   var lowest_top = lower_tip + height, litres = 0.0
-  for turn in turns { lowest_top = min(lowest_top, @ground(turn, radius) + height) }
+  for turn in turns {
+    lowest_top = min(lowest_top, ground(point_at(crescent, turn, radius)) + height)
+  }
 
   for turn in turns {
-    top = @ground(turn, radius) + height
+    top = ground(point_at(crescent, turn, radius)) + height
     for i in 0..steps {
       out = (F64(i) + 0.5) * out_step
       side = top - max(0.0, radius - 0.125 - out)
-      depth = min(lower_tip, lowest_top) - max(@ground(turn, out), side)
+      depth = min(lower_tip, lowest_top) - max(ground(point_at(crescent, turn, out)), side)
       litres += 1000.0 * max(0.0, depth) * out * turn_step * out_step
     }
   }
@@ -189,5 +192,18 @@ test "nor do any neighbours whose banks are clear of its own" (seed: u64) {
     site = draw_site(edit rng)
     sides = [draw_neighbour(edit rng, site, 2, -90), draw_neighbour(edit rng, site, 3, 90)]
     expect_as_modelled(site, neighbours: sides.filter_map(it => it))
+  }
+}
+
+test "the example's uneven ground gets the same bank" {
+  plan = example()
+  terrain = Terrain(plan.plot, plan.readings)
+  planted = Grove(terrain, plan.crescents)
+  levels = Watering.brimful(planted.hillside).levels
+  for tree in planted.trees {
+    model = model_of(tree.crescent, point => terrain.spline.height(point))
+    level = levels.get(tree.crescent.id) else panic("each of them holds water")
+    expect F64(terrain.grid.litres(tree.capacity)).is_near(model.litres, model.litres / 10.0)
+    expect in_metres(level).is_near(min(model.lower_tip, model.lowest_top), 0.005)
   }
 }
