@@ -32,7 +32,8 @@ for any such ground and any storm, whenever the calculation finishes:
   only stops at a pit or off the plot. A basin spills only when it's full, and a basin across its
   rim can't fill any higher than it has.
 - **No basin holds more than its lowest rim allows.** No way out of a basin is lower than its rim,
-  and it holds at most the room below that.
+  and it holds at most the room below that. That's said of the patches. That they have the real
+  bank's rim and room is only tested.
 - **Each patch drains first to exactly one place:** one tree, a hollow, or off the plot. No patch is
   in two basins, and one that drains to a pit is in that pit's basin.
 - Every tree stands on the plot, and has a number of its own.
@@ -43,11 +44,38 @@ These are **only tested**:
 
 - That the calculation finishes, and that overflow is handed to the right basin, so that no more
   runs off than should. It's compared with a slow model on generated ground.
-- Fitting the ground to your heights, and building the banks on it. On an even slope, a basin of
-  2 m radius on 25 cm patches holds within a tenth of what geometry gives. Wider patches are rougher.
+- Fitting the ground to your heights, and building the banks on it. Generated crescents and slopes
+  are compared with a slow model of the real bank, to the margins below.
 - Which tree a pit or a pond belongs to, and so each tree's litres and its verdict. Its "overflow
   from above" is whatever makes its figures balance.
 - The pegs and the earth, and all that the page draws and does.
+
+## How far the litres can be trusted
+
+The bank is the one on the staking sheet: half a circle, with the string along its middle. Its top
+is 25 cm wide, level from side to side, and the bank's height above the ground at the string. Its
+sides fall at 45° to the ground. Its *rim* is the ground at the lower tip's peg, or the lowest point
+of its top if that's lower. Its *room* is the space behind it that's below the rim.
+
+On an even slope, a crescent that's clear of the others and of the plot's edge keeps to these,
+whatever its size, facing and position, and on any size of plot:
+
+- Its litres "at most" are within a tenth of its room, or 20 L if that's more.
+- Its water stands no higher than its rim, to the centimetre.
+- It's warned of spilling over the bank just when the top is its rim, give or take 2 cm.
+
+Elsewhere the bank is the same, but no accuracy is promised.
+
+- **On uneven ground** the litres are usually as close, and they are in the example. But they're
+  only as good as your heights: a centimetre at a tip is about 60 L in a basin of the usual size.
+- **In a flooded hollow,** even one that the bank itself has dammed, water can stand above the rim.
+  Most of the earth above the rim is left out there, so the litres tend to be too high.
+- **Where crescents overlap or cross the plot's edge,** take the litres as a rough guide.
+
+Whether a basin fills depends on the ground that drains to it, whose sides are only found to about
+a patch. On an even slope that's usually within a tenth, but a small crescent on a large plot can be
+out by a third, or more where it's steep. The patches can also trap a puddle against the outside of
+a bank that faces uphill, which is counted under hollows and not for a tree.
 
 ## What it assumes
 
@@ -62,9 +90,9 @@ The brief leaves these open, so they were decided here.
   less any overflow that reaches it, would make up the difference, and else *thirsty*.
 - Water that stands inside a crescent is that tree's, even in a flooded hollow. The page doesn't
   warn of too much water.
-- A bank is half a circle, 25 cm wide on top with sides at 45°. The basin's floor isn't dug out, so
-  on level ground it holds nothing. Banks may overlap or cross the plot's edge, with a warning, and
-  each one's earth is counted in full. An overtopped bank gets a warning, but isn't washed away.
+- The basin's floor isn't dug out, so on level ground it holds nothing. Banks may overlap or cross
+  the plot's edge, with a warning, and each one's earth is counted in full. An overtopped bank gets
+  a warning, but isn't washed away.
 - All of a basin's overflow goes by its one lowest point. So with level tips, a degree's turn can
   send it to the other side. On the hill, leave the tip that you want it to use a little lower.
 - A plot is a rectangle of 10 to 100 m a side, with up to 200 trees and 100 heights. Its patches are
