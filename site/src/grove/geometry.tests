@@ -185,6 +185,20 @@ test "on a large plot, a close neighbour doesn't dam a basin's overflow" {
   expect_as_modelled(site, neighbours: [neighbour])
 }
 
+test "nor does it give a pond to a crescent that faces across the slope" {
+  crescent = Crescent {
+    id: 1,
+    tree: Spot { east: 12.19, south: 9.2 },
+    facing: 46,
+    radius: 5.91,
+    bank_cm: 10,
+  }
+
+  site = Site { plot: Plot { width: 52, length: 52 }, north_east: 0.84, south_west: 1.23, crescent }
+  neighbour = Crescent { ..crescent, id: 2, tree: Spot { east: 1.15, south: 3.82 } }
+  expect_as_modelled(site, neighbours: [neighbour])
+}
+
 test "nor do any neighbours whose banks are clear of its own" (seed: u64) {
   set_time_limit(120s)
   var rng = random.new(seed)
