@@ -95,6 +95,7 @@ The brief leaves these open, so they were decided here.
   a warning, but isn't washed away.
 - All of a basin's overflow goes by its one lowest point. So with level tips, a degree's turn can
   send it to the other side. On the hill, leave the tip that you want it to use a little lower.
+  Between two banks that nearly touch, it may be drawn leaving further along the bank.
 - A plot is a rectangle of 10 to 100 m a side, with up to 200 trees and 100 heights. Its patches are
   25 cm wide, or 50 cm above 2,500 m². At those limits, a change can take a few seconds.
 - Making a plot smaller removes the trees outside it. Heights outside it still shape the ground.

@@ -20,7 +20,10 @@ pub fn with_banks(terrain: Terrain, banks: [Bank]) -> Surface {
       built.add(patch)
     }
 
-    for patch in work.wall { ground.walls.get_or_insert(patch, 0) += 1 }
+    for patch in work.wall {
+      ground.walls.get_or_insert(patch, []).push(work.bank.rim.height)
+    }
+
     for patch in work.pond { ground.ponds.add(patch) }
   }
 
@@ -29,11 +32,11 @@ pub fn with_banks(terrain: Terrain, banks: [Bank]) -> Surface {
   Surface { columns: terrain.grid.columns, heights: ground.heights }
 }
 
-// All the earthworks together. `walls` counts those that have their wall on each patch.
+// All the earthworks together. `walls` has the rims of those whose wall is on each patch.
 type Ground {
   bare: read Drainage,
   heights: List<Height>,
-  walls: Map<Patch, Int> = Map(),
+  walls: Map<Patch, List<Height>> = Map(),
   ponds: Set<Patch> = Set(),
 }
 
@@ -41,11 +44,33 @@ type Ground {
 // can meet where their banks don't, so it has to be a patch from which the water gets away.
 fn Ground.cut_outlet(edit self, work: Earthwork) {
   rim = work.bank.rim
-  outlet = work.wall
-    .filter(patch => @walls.get(patch) == 1 and not work.pond_beside(patch).is_empty())
+  places = work.wall.keys()
+    .filter(patch => not @is_others_wall(work, patch) and not work.pond_beside(patch).is_empty())
     .sorted_by(patch => (work.terrain.grid.middle_of(patch) - rim.at).length().ordered_bits())
-    .first_where(patch => @leads_away(work, patch))
-  if outlet is some(patch) { @heights[patch] = rim.height }
+  outlet = places.first_where(patch => @leads_away(work, patch))
+  if outlet is some(patch) {
+    @heights[patch] = rim.height
+  } else {
+    if places.first() is some(nearest) { @heights[nearest] = rim.height }
+    @part_walls(work)
+  }
+}
+
+// Too small a pond may have no such patch. Then its wall makes way wherever it touches another,
+// as far as it can without draining either pond.
+fn Ground.part_walls(edit self, work: Earthwork) {
+  for patch in work.wall {
+    if not @bare.surface.neighbours(patch).any(it => @is_others_wall(work, it)) { continue }
+    if not work.pond_beside(patch).is_empty() {
+      @heights[patch] = @walls.get(patch)?.max() else panic("every wall is listed")
+    } else if not @is_others_wall(work, patch) {
+      @heights[patch] = @bare.surface.heights[patch]
+    }
+  }
+}
+
+fn Ground.is_others_wall(self, work: Earthwork, patch: Patch) -> Bool {
+  @walls.get(patch) is some(rims) and (rims.size > 1 or not work.wall.has(patch))
 }
 
 // Whether overflow would run on to below the whole bank, off the plot, or into another basin.
@@ -57,7 +82,9 @@ fn Ground.leads_away(self, work: Earthwork, outlet: Patch) -> Bool {
     patch = lower.min_by(it => @heights[it]) else return false
     height = @heights[patch]
     is_hollow = @bare.next[patch] == patch
-    if height < work.bank.lowest_ground or @ponds.has(patch) or is_hollow { return true }
+    is_below = height < work.bank.lowest_ground
+      and not @bare.surface.neighbours(patch).any(it => work.wall.has(it))
+    if is_below or @ponds.has(patch) or is_hollow { return true }
   }
 
   true
@@ -70,7 +97,7 @@ type Earthwork {
   bank: Bank,
   heights: Map<Patch, Height> = Map(),
   pond: Set<Patch> = Set(),
-  wall: List<Patch> = [],
+  wall: Set<Patch> = Set(),
 }
 
 fn Earthwork.new(terrain: Terrain, bank: Bank) -> Earthwork {
@@ -145,17 +172,16 @@ fn Earthwork.wall_round(self, inside: [Patch]) -> List<Patch> {
 }
 
 fn Earthwork.raise_wall(edit self, patch: Patch) {
-  @wall.push(patch)
   ground = max(@bare.heights[patch], @ground_at_string(patch))
   shore = @pond_beside(patch)
-  if @ahead(patch) >= 0.0 {
-    @heights[patch] = ground + to_height(@bank.crescent.bank_height())
-  }
-
-  if shore.is_empty() { return }
+  is_past_tip = @ahead(patch) < 0.0
+  if is_past_tip and shore.is_empty() { return }
 
   // Even just past a tip, the pond mustn't find a way out that's as low as its outlet.
-  @heights[patch] = max(@heights.get(patch) else ground, @bank.rim.height + 1)
+  rise = if is_past_tip { 0 } else { to_height(@bank.crescent.bank_height()) }
+  @heights[patch] = max(ground + rise, @bank.rim.height + 1)
+  @wall.add(patch)
+  if shore.is_empty() { return }
 
   // A wall holds no water, so any room in its patch goes to the pond beside it.
   share = @room(patch) / shore.size
