@@ -45,7 +45,7 @@ spec fn is_lowest_rim(surface: Surface, patches: Set<Patch>, rim: Rim) -> Bool {
     and every inside in patches { is_sealed(surface, patches, inside, rim) }
 }
 
-spec fn room_below(surface: Surface, patches: Set<Patch>, level: Height) -> Int {
+pub spec fn room_below(surface: Surface, patches: Set<Patch>, level: Height) -> Int {
   patches.keys().sum(patch => max(0, level - surface.heights[patch]))
 }
 
@@ -79,11 +79,20 @@ pub fn Basin.level(self) -> Height {
   claim result <= @rim.height
   claim if @is_full() { result == @rim.height }
 
+  // What it holds would fill it to that level, and no higher.
+  claim room_below(@surface, @patches, result) <= @held
+  claim @is_full() or @held < room_below(@surface, @patches, result + 1)
+
   if @is_full() { return @rim.height }
   bed = @patches.map(patch => @surface.heights[patch]).filter(height => height < @rim.height)
   var low = bed.min() else @rim.height, high = @rim.height
+  prove room_below(@surface, @patches, low) == 0
   while high - low > 1 {
+    invariant room_below(@surface, @patches, low) <= @held < room_below(@surface, @patches, high)
+    invariant low < high <= @rim.height
+
     middle = low + (high - low) / 2
+    proof bed_has_the_room(@surface, @patches.keys(), @rim.height, middle)
     if bed.sum(height => max(0, middle - height)) <= @held { low = middle } else { high = middle }
   }
 
@@ -131,3 +140,13 @@ fn is_lower(rim: Rim, than: Rim?) -> Bool {
 }
 
 fn Rim.place(self) -> (Patch, Patch) { (min(@inside, @outside), max(@inside, @outside)) }
+
+// Ground that's as high as the rim has no room below it.
+proof fn bed_has_the_room(surface: Surface, patches: [Patch], rim: Height, level: Height) {
+  require level <= rim, every patch in patches { 0 <= patch < surface.heights.size }
+  claim patches
+      .map(patch => surface.heights[patch])
+      .filter(height => height < rim)
+      .sum(height => max(0, level - height))
+    == patches.sum(patch => max(0, level - surface.heights[patch]))
+}
