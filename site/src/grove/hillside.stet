@@ -13,13 +13,16 @@ pub type Place = tree(Id) | hollow | off_plot
 
 // `dry` has the empty basins, which every storm starts from. `floors` gives the tree for each patch
 // that's inside a crescent.
-pub data Hillside {
-  grid: Grid,
-  banks: List<Bank>,
-  drainage: Drainage,
-  dry: Flood,
-  floors: Map<Patch, Id>,
+pub type Hillside {
+  pub readonly grid: Grid,
+  pub readonly banks: List<Bank>,
+  pub readonly drainage: Drainage,
+  pub readonly dry: Flood,
+  pub readonly floors: Map<Patch, Id>,
 }
+  // The basins are those that the patches drain to.
+  claim identical(@dry.surface, @drainage.surface) and @dry.basin_of == @drainage.end
+  claim @dry.is_dry()
 
 pub fn Hillside.new(terrain: Terrain, crescents: [Crescent]) -> Hillside {
   grid = terrain.grid

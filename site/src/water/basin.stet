@@ -74,6 +74,58 @@ pub fn Basin.fill(edit self, water: Volume) -> Volume {
   water - kept
 }
 
+pub spec fn Basin.spills_into(self, other: Basin) -> Bool {
+  @is_full() and other.patches.has(@rim.outside)
+}
+
+// Two full basins that spill into each other are one sheet of water, which goes on rising.
+pub fn Basin.joined(self, other: Basin) -> Basin {
+  proved require @spills_into(other) and other.spills_into(self)
+  proved require identical(@surface, other.surface)
+  proved require every patch in @patches { not other.patches.has(patch) }
+  claim identical(result.surface, @surface)
+  claim every patch: Patch {
+    result.patches.has(patch) == (@patches.has(patch) or other.patches.has(patch))
+  }
+
+  // It has room for the water of both, which stays at the level where it stood.
+  claim result.held == @held + other.held and result.spilled == 0
+  claim result.held == room_below(@surface, result.patches, @rim.height)
+  claim @rim.height == other.rim.height and @rim.height <= result.rim.height
+
+  var both = Basin(@surface, united(@patches, other.patches))
+  proof {
+    no_way_out_is_lower(self, other.rim.outside, other.rim.inside)
+    no_way_out_is_lower(other, @rim.outside, @rim.inside)
+    no_way_out_is_lower(self, both.rim.inside, both.rim.outside)
+    no_way_out_is_lower(other, both.rim.inside, both.rim.outside)
+  }
+
+  prove both.capacity >= room_below(@surface, both.patches, @rim.height) by {
+    room_grows(@surface, both.patches, @rim.height, both.rim.height)
+  }
+
+  prove room_below(@surface, both.patches, @rim.height) == @held + other.held
+  both.held = @held + other.held
+  both
+}
+
+fn united(first: Set<Patch>, second: Set<Patch>) -> Set<Patch> {
+  proved require every patch in first { not second.has(patch) }
+  claim result.keys() == first.keys() + second.keys()
+  claim every patch: Patch { result.has(patch) == (first.has(patch) or second.has(patch)) }
+
+  var both = first
+  more = second.keys()
+  for at, patch in more {
+    invariant both.keys() == first.keys() + more[..at]
+
+    both.add(patch)
+  }
+
+  both
+}
+
 // The height of the water's surface, rounded down.
 pub fn Basin.level(self) -> Height {
   claim result <= @rim.height
@@ -149,4 +201,22 @@ proof fn bed_has_the_room(surface: Surface, patches: [Patch], rim: Height, level
       .filter(height => height < rim)
       .sum(height => max(0, level - height))
     == patches.sum(patch => max(0, level - surface.heights[patch]))
+}
+
+proof fn room_grows(surface: Surface, patches: Set<Patch>, low: Height, high: Height) {
+  require are_on_plot(surface, patches), low <= high
+  claim room_below(surface, patches, low) <= room_below(surface, patches, high)
+}
+
+pub proof fn no_way_out_is_lower(basin: Basin, inside: Patch, outside: Patch) {
+  spec heights = basin.surface.heights
+  claim if basin.patches.has(inside)
+      and not basin.patches.has(outside)
+      and basin.surface.touches(inside, outside) {
+    max(heights[inside], heights[outside]) >= basin.rim.height
+  }
+
+  prove if basin.patches.has(inside) and basin.surface.touches(inside, outside) {
+    basin.surface.neighbours(inside).has(outside)
+  }
 }

@@ -1,7 +1,9 @@
 // Fills every basin with the runoff that drains to it, and passes the overflow downhill.
-import ./basin { Basin, are_on_plot }
+import ./basin { Basin, are_on_plot, no_way_out_is_lower }
 import ./drainage { Drainage }
 import ./surface { Height, Patch, Surface, Volume }
+
+part flood_proofs
 
 // A basin is known by one of its pits, and `basin_of` gives that for each patch that drains to it.
 pub type Flood {
@@ -11,11 +13,14 @@ pub type Flood {
   pub readonly ran_off: Volume = 0,
 }
   claim @ran_off >= 0 and @basin_of.size == @surface.heights.size
-  claim every _, basin in @basins { identical(basin.surface, @surface) }
+  claim every pit, basin in @basins {
+    identical(basin.surface, @surface) and basin.patches.has(pit)
+  }
   // Only a patch that drains off the plot is in no basin.
   claim every patch, pit in @basin_of {
     if @surface.is_on_plot(pit) { @basins.get(pit) is some(basin) and basin.patches.has(patch) }
   }
+  claim every pit in @basin_of { 0 <= pit < @basin_of.size }
   // No patch is in two basins.
   claim every pit, basin in @basins {
     every patch in basin.patches { @basin_of[patch] == pit }
@@ -25,8 +30,32 @@ pub type Flood {
 pub fn Flood.dry(drainage: Drainage) -> Flood {
   claim identical(result.surface, drainage.surface)
   claim held_in(result.basins) == 0 and result.ran_off == 0
+  claim result.basin_of == drainage.end and result.is_dry()
 
   Flood { surface: drainage.surface, basins: empty_basins(drainage), basin_of: drainage.end }
+}
+
+pub spec fn Flood.is_dry(self) -> Bool {
+  @ran_off == 0 and every _, basin in @basins { basin.held == 0 and basin.spilled == 0 }
+}
+
+// Each basin has had its own runoff, and the overflow of those whose rims lead into it, and nothing
+// else. So overflow can't go astray, or be counted as run off.
+pub spec fn Flood.is_routed(self, runoff: Height) -> Bool {
+  every _, basin in @basins {
+    basin.held + basin.spilled
+      == runoff_on(basin.patches, @surface.plot_patches(), runoff)
+        + overflow_onto(basin.patches, @basins)
+  }
+}
+
+// The runoff that starts on some ground, if each of `shedding` sheds the same depth.
+spec fn runoff_on(ground: Set<Patch>, shedding: [Patch], depth: Height) -> Int {
+  shedding.sum(patch => if ground.has(patch) { depth } else { 0 })
+}
+
+spec fn overflow_onto(ground: Set<Patch>, basins: Map<Patch, Basin>) -> Int {
+  basins.values().sum(basin => if ground.has(basin.rim.outside) { basin.spilled } else { 0 })
 }
 
 // Where the water ends up once every patch of the plot has shed `runoff` more.
@@ -35,15 +64,20 @@ pub fn Flood.after(self, runoff: Height) -> Flood {
   claim identical(result.surface, @surface)
   claim held_in(result.basins) + result.ran_off
     == held_in(@basins) + @ran_off + runoff * @surface.plot_patches().size
+  claim if @is_dry() { result.is_routed(runoff) }
 
   var flood = self
   arriving = @runoff_by_end(runoff)
   for end, water in arriving {
     invariant held_in(flood.basins) + flood.ran_off
       == held_in(@basins) + @ran_off + arriving[..end].sum()
+    invariant flood.has_taken(self, runoff, end)
 
+    proof one_more_end(self, end, runoff)
     flood.pour(end, water)
   }
+
+  proof if @is_dry() { all_is_routed(self, flood, runoff) }
 
   flood
 }
@@ -64,6 +98,10 @@ pub proof fn overflow_goes_down(flood: Flood, from: Patch, to: Patch) {
   claim if flood.basins.get(from) is some(upper) and flood.basins.get(to) is some(lower) {
     if lower.patches.has(upper.rim.outside) { lower.rim.height <= upper.rim.height }
   }
+
+  if flood.basins.get(from) is some(upper) and flood.basins.get(to) is some(lower) {
+    no_way_out_is_lower(lower, upper.rim.outside, upper.rim.inside)
+  }
 }
 
 // Follows water from `start`, through each basin that it fills, until it's all held or gone.
@@ -71,40 +109,67 @@ fn Flood.pour(edit self, start: Patch, water: Volume) {
   require water >= 0
   claim held_in(@basins) + @ran_off == held_in(old @basins) + old @ran_off + water
   claim identical(@surface, old @surface)
+  claim @has_moved(old self, water, start, 0, start)
 
   var patch = start, left = water
   while left > 0 {
     invariant held_in(@basins) + @ran_off + left == held_in(old @basins) + old @ran_off + water
+    invariant @has_moved(old self, water, start, left, patch)
 
     pit = @basin_of[patch]
-    edit basin = @basins.get(pit) else break
-    left = basin.fill(left)
-    patch = basin.rim.outside
+    if not @basins.has(pit) { break }
+    (patch, left) = @fill_at(patch, left)
     if left > 0 and @would_spill_back(pit, @basin_of[patch]) { @join(pit, @basin_of[patch]) }
   }
 
   @ran_off += left
 }
 
+// Fills the basin that a patch drains to. Returns where the overflow lands, and how much there is.
+fn Flood.fill_at(edit self, patch: Patch, water: Volume) -> (Patch, Volume) {
+  require water >= 0
+  claim identical(self, Flood { ..old self, basins: @basins })
+  claim result.1 >= 0 and held_in(@basins) + result.1 == held_in(old @basins) + water
+  claim @basin_at(patch) is some(basin)
+    and result.0 == basin.rim.outside
+    and (result.1 == 0 or basin.is_full())
+  claim @has_moved(old self, water, patch, result.1, result.0)
+
+  edit basin = @basins[@basin_of[patch]]
+  (basin.rim.outside, basin.fill(water))
+}
+
 fn Flood.would_spill_back(self, from: Patch, to: Patch) -> Bool {
   @basins.get(to) is some(basin) and basin.is_full() and @basin_of[basin.rim.outside] == from
 }
 
-// Two full basins that spill into each other are one sheet of water, which goes on rising.
+// Only two full basins that spill into each other are ever joined.
 fn Flood.join(edit self, a: Patch, b: Patch) {
   require a != b
+  proved require @would_spill_back(a, b) and @would_spill_back(b, a)
+  claim @has_moved(old self, 0, a, 0, a)
   claim held_in(@basins) == held_in(old @basins) and @ran_off == old @ran_off
   claim identical(@surface, old @surface)
 
   first = @basins.swap_remove(a) else panic("only basins are joined")
   second = @basins.swap_remove(b) else panic("only basins are joined")
-  var joined = Basin(@surface, first.patches.union(second.patches))
-  if joined.fill(first.held + second.held) > 0 { panic("a joined basin has room for both") }
-  prove every _, other in @basins {
-    every patch in other.patches { not joined.patches.has(patch) }
+  joined = first.joined(second)
+  relabel(edit @basin_of, joined.patches, a)
+  proof joining_keeps_the_books(old self, a, b, joined, @basin_of)
+  prove every pit, other in @basins {
+    pit != a and pit != b and identical((old @basins).get(pit), some(other))
   }
 
-  relabel(edit @basin_of, joined.patches, a)
+  prove every pit, other in @basins {
+    every patch in other.patches { @basin_of[patch] == pit }
+  }
+
+  prove held_in(@basins) + joined.held == held_in(old @basins)
+  prove every ground: Set<Patch> {
+    gain_of(@basins, ground)
+      == gain_of(old @basins, ground) - net_gain(first, ground) - net_gain(second, ground)
+  }
+
   @basins[a] = joined
 }
 
@@ -117,7 +182,7 @@ fn relabel(edit basin_of: [Patch], patches: Set<Patch>, pit: Patch) {
 }
 
 fn empty_basins(drainage: Drainage) -> Map<Patch, Basin> {
-  claim every _, basin in result { basin.held == 0 }
+  claim every _, basin in result { basin.held == 0 and basin.spilled == 0 }
   claim every patch, pit in drainage.end {
     if drainage.surface.is_on_plot(pit) {
       result.get(pit) is some(basin) and basin.patches.has(patch)
@@ -126,6 +191,7 @@ fn empty_basins(drainage: Drainage) -> Map<Patch, Basin> {
 
   claim every pit, basin in result {
     identical(basin.surface, drainage.surface)
+      and basin.patches.has(pit)
       and every patch in basin.patches { drainage.end[patch] == pit }
   }
 
@@ -149,12 +215,19 @@ fn catchments(drainage: Drainage) -> Map<Patch, Set<Patch>> {
     if drainage.surface.is_on_plot(pit) { result.get(pit) is some(patches) and patches.has(patch) }
   }
 
-  claim every pit, patches in result {
-    are_on_plot(drainage.surface, patches) and every patch in patches { drainage.end[patch] == pit }
-  }
+  claim every pit, patches in result { is_catchment(drainage, pit, patches) }
 
   var found = Map<Patch, Set<Patch>>()
   for patch, end in drainage.end {
+    invariant every pit, patches in found { is_catchment(drainage, pit, patches) }
+    invariant every done, pit in drainage.end[..patch] {
+      if drainage.surface.is_on_plot(pit) { found.get(pit) is some(patches) and patches.has(done) }
+    }
+
+    prove if drainage.surface.is_on_plot(end) {
+      drainage.surface.is_on_plot(patch) and drainage.end[end] == end
+    }
+
     if drainage.surface.is_on_plot(end) { found.get_or_insert(end, Set()).add(patch) }
   }
 
@@ -163,6 +236,8 @@ fn catchments(drainage: Drainage) -> Map<Patch, Set<Patch>> {
 
 fn Flood.runoff_by_end(self, runoff: Height) -> List<Volume> {
   claim result.sum() == runoff * @surface.plot_patches().size
+  claim result.size == @basin_of.size
+  claim every end, water in result { water == @runoff_to(end, @surface.plot_patches(), runoff) }
 
   var water = List.filled(@basin_of.size, 0)
   for patch in @surface.plot_patches() { water[@basin_of[patch]] += runoff }

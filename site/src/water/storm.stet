@@ -50,11 +50,14 @@ pub data Aftermath { runoff: Height, flood: Flood, ledger: Ledger }
 // Where the rain is, `minute` minutes into the storm.
 pub fn Storm.fall_on(self, dry: Flood, soil: Soil, minute: Int) -> Aftermath {
   require dry.held() == 0 and dry.ran_off == 0
+  proved require dry.is_dry()
   spec patches = dry.surface.plot_patches().size
   claim result.ledger.rain == @rain(minute) * patches
   claim result.ledger.soaked == @soaked(soil, minute) * patches
   claim result.ledger.held == held_in(result.flood.basins)
   claim result.ledger.ran_off == result.flood.ran_off
+  claim result.runoff == @rain(minute) - @soaked(soil, minute)
+  claim identical(result.flood.surface, dry.surface) and result.flood.is_routed(result.runoff)
 
   area = dry.surface.plot_patches().size
   (rain, soaked) = (@rain(minute), @soaked(soil, minute))
