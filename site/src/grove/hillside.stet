@@ -31,8 +31,27 @@ pub fn Hillside.new(terrain: Terrain, crescents: [Crescent]) -> Hillside {
   Hillside { grid, banks, floors: find_floors(grid, crescents), dry: Flood.dry(drainage), drainage }
 }
 
+pub spec fn Hillside.drains_to(self, patch: Patch, place: Place) -> Bool {
+  end = @drainage.end.get(patch) else return false
+  match place {
+    :off_plot => not @drainage.surface.is_on_plot(end)
+    :hollow => @drainage.surface.is_on_plot(end) and not @floors.has(end)
+    :tree(id) => @drainage.surface.is_on_plot(end) and @floors.get(end) == id
+  }
+}
+
+pub spec fn Hillside.is_held_by(self, patch: Patch, place: Place) -> Bool {
+  if @floors.has(patch) {
+    place is :tree(id) and @floors.get(patch) == id
+  } else {
+    @drains_to(patch, place)
+  }
+}
+
 // Where a patch's rain goes first.
 pub fn Hillside.place_of(self, patch: Patch) -> Place {
+  claim every place: Place { @drains_to(patch, place) == (place == result) }
+
   end = @drainage.end[patch]
   if not @drainage.surface.is_on_plot(end) { return :off_plot }
   if @floors.get(end) is some(id) { :tree(id) } else { :hollow }
@@ -41,6 +60,8 @@ pub fn Hillside.place_of(self, patch: Patch) -> Place {
 // Whose water it is that stands on a patch. Inside a crescent it's that tree's, even if it has only
 // backed up there from a flooded hollow.
 pub fn Hillside.holder_of(self, patch: Patch) -> Place {
+  claim every place: Place { @is_held_by(patch, place) == (place == result) }
+
   if @floors.get(patch) is some(id) { :tree(id) } else { @place_of(patch) }
 }
 

@@ -1,7 +1,7 @@
 // One moment of a storm as the grower sees it: the ponds, the spills and each tree's share.
 import ../water/basin { Basin, Rim }
-import ../water/flood { Flood }
-import ../water/surface { Height, Patch, Volume }
+import ../water/flood { Flood, held_in }
+import ../water/surface { Height, Patch, Surface, Volume }
 import ./crescent { Id }
 import ./hillside { Hillside, Place }
 
@@ -20,12 +20,45 @@ pub data Watering {
   levels: Map<Id, Height> = Map(),
 }
 
+// The places hold `total` between them. Each has the water that stands on its own ground, give or
+// take a film of one micrometre.
+pub spec fn Watering.shares_out(self, hillside: Hillside, total: Int) -> Bool {
+  @held.values().sum() == total
+    and not @held.has(:off_plot)
+    and (every _, volume in @held { volume >= 0 })
+    and every place: Place {
+      0
+        <= (@held.get(place) else 0)
+          - @ponds.sum(pond => standing(hillside, pond.patches, pond.level, place))
+        <= @ponds.sum(pond => pond.patches.size)
+    }
+}
+
+spec fn standing(hillside: Hillside, patches: [Patch], level: Height, place: Place) -> Int {
+  patches.sum(patch => if hillside.is_held_by(patch, place) {
+    depth(hillside.drainage.surface, patch, level)
+  } else {
+    0
+  })
+}
+
+spec fn depth(surface: Surface, patch: Patch, level: Height) -> Int {
+  level - (surface.heights.get(patch) else level)
+}
+
 pub fn Watering.new(hillside: Hillside, flood: Flood) -> Watering {
+  proved require identical(flood.surface, hillside.drainage.surface)
+    and flood.lies_within(hillside.drainage.end)
+  claim result.shares_out(hillside, held_in(flood.basins))
+
   trees = trees_by_basin(hillside, flood)
   var watering = Watering {}
 
   // The largest come last, so a tree's level is that of its pond, and not of a puddle by its bank.
-  for basin in flood.basins.values().sorted_by(it => it.held) {
+  basins = flood.basins.values().sorted_by(it => it.held)
+  for done, basin in basins {
+    invariant watering.shares_out(hillside, basins[..done].sum(it => it.held))
+
     from = trees.get(flood.basin_of[basin.rim.inside]) else []
     if basin.held > 0 { watering.add_pond(hillside, basin) }
     if basin.spilled > 0 {
@@ -51,11 +84,40 @@ pub fn Watering.spills_from(self, id: Id) -> List<Spill> {
 }
 
 fn Watering.add_pond(edit self, hillside: Hillside, basin: Basin) {
+  proved require identical(basin.surface, hillside.drainage.surface) and basin.held > 0
+  proved require every patch in basin.patches {
+    basin.surface.is_on_plot(hillside.drainage.end[patch])
+  }
+
+  proved require @shares_out(hillside, @held.values().sum())
+  claim @shares_out(hillside, (old @held).values().sum() + basin.held)
+  claim identical(@spills, old @spills)
+
   heights = basin.surface.heights
   level = basin.level()
   patches = basin.patches.keys().filter(patch => heights[patch] <= level)
+  proof wet_patches_have_the_room(basin.surface, basin.patches.keys(), level)
+  spec film = basin.held - patches.sum(patch => depth(basin.surface, patch, level))
+  prove 0 <= film <= patches.size and patches.size > 0
   var left = basin.held
   for at, patch in patches {
+    invariant @held.values().sum() + left == (old @held).values().sum() + basin.held
+    invariant left
+      == if at == patches.size {
+        0
+      } else {
+        film + patches[at..].sum(it => depth(basin.surface, it, level))
+      }
+
+    invariant not @held.has(:off_plot) and every _, volume in @held { volume >= 0 }
+    invariant every place: Place {
+      0
+        <= (@held.get(place) else 0)
+          - ((old @held).get(place) else 0)
+          - standing(hillside, patches[..at], level, place)
+        <= if at == patches.size { film } else { 0 }
+    }
+
     // The level was rounded down, so the last patch takes the film of water that's left over.
     share = if at == patches.size - 1 { left } else { level - heights[patch] }
     holder = hillside.holder_of(patch)
@@ -65,6 +127,15 @@ fn Watering.add_pond(edit self, hillside: Hillside, basin: Basin) {
   }
 
   @ponds.push(Pond { level, patches })
+}
+
+proof fn wet_patches_have_the_room(surface: Surface, patches: [Patch], level: Height) {
+  require every patch in patches { 0 <= patch < surface.heights.size }
+
+  spec wet = patches.filter(patch => surface.heights[patch] <= level)
+  spec room = wet.sum(patch => depth(surface, patch, level))
+  claim patches.sum(patch => max(0, level - surface.heights[patch])) == room
+  claim patches.sum(patch => max(0, level + 1 - surface.heights[patch])) == room + wet.size
 }
 
 fn trees_by_basin(hillside: Hillside, flood: Flood) -> Map<Patch, List<Id>> {

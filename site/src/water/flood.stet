@@ -39,6 +39,13 @@ pub spec fn Flood.is_dry(self) -> Bool {
   @ran_off == 0 and every _, basin in @basins { basin.held == 0 and basin.spilled == 0 }
 }
 
+// No basin has any patch whose rain would run off the plot, according to `ends`.
+pub spec fn Flood.lies_within(self, ends: [Patch]) -> Bool {
+  every _, basin in @basins {
+    every patch in basin.patches { ends.get(patch) is some(end) and @surface.is_on_plot(end) }
+  }
+}
+
 // Each basin has had its own runoff, and the overflow of those whose rims lead into it, and nothing
 // else. So overflow can't go astray, or be counted as run off.
 pub spec fn Flood.is_routed(self, runoff: Height) -> Bool {
@@ -65,6 +72,7 @@ pub fn Flood.after(self, runoff: Height) -> Flood {
   claim held_in(result.basins) + result.ran_off
     == held_in(@basins) + @ran_off + runoff * @surface.plot_patches().size
   claim if @is_dry() { result.is_routed(runoff) }
+  claim result.lies_within(@basin_of)
 
   var flood = self
   arriving = @runoff_by_end(runoff)
@@ -75,6 +83,10 @@ pub fn Flood.after(self, runoff: Height) -> Flood {
 
     proof one_more_end(self, end, runoff)
     flood.pour(end, water)
+  }
+
+  prove every pit, basin in flood.basins { @is_whole(basin.patches) } by {
+    one_is_whole(flood, pit, basin)
   }
 
   proof if @is_dry() { all_is_routed(self, flood, runoff) }
