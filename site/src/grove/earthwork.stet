@@ -11,6 +11,8 @@ const wall_inset = 1.0 / 3.0
 
 // The ground with its banks on it. Where they overlap, the higher one counts.
 pub fn with_banks(terrain: Terrain, banks: [Bank]) -> Surface {
+  claim terrain.grid.is_grid_of(result)
+
   works = banks.map(bank => Earthwork(terrain, bank))
   var ground = Ground { bare: terrain.drainage, heights: terrain.drainage.surface.heights }
   var built = Set<Patch>()

@@ -1,6 +1,6 @@
 // How the plot is cut into patches, and what a patch comes to in metres and litres.
 import vectors { vec2 }
-import ../water/surface { Height, Patch, Volume }
+import ../water/surface { Height, Patch, Surface, Volume }
 import ./plot { Plot, Point }
 
 // Above this many square metres, patches are 50 cm wide and not 25, to keep dragging quick.
@@ -13,11 +13,21 @@ const samples_a_metre = 8
 const max_height = 10_000_000_000
 
 // `columns` and `rows` include the ring of patches just off the plot.
-pub data Grid { per_metre: Int, columns: Int, rows: Int }
+pub data Grid { per_metre: Int, columns: Int, rows: Int } where per_metre == 2 or per_metre == 4
 
 pub fn Grid.new(plot: Plot) -> Grid {
+  claim result.fits(plot)
+
   per_metre = if plot.width * plot.length <= largest_fine_plot { 4 } else { 2 }
   Grid { per_metre, columns: plot.width * per_metre + 2, rows: plot.length * per_metre + 2 }
+}
+
+pub spec fn Grid.fits(self, plot: Plot) -> Bool {
+  @columns - 2 == plot.width * @per_metre and @rows - 2 == plot.length * @per_metre
+}
+
+pub spec fn Grid.is_grid_of(self, surface: Surface) -> Bool {
+  surface.columns == @columns and surface.heights.size == @rows * @columns
 }
 
 pub fn Grid.size(self) -> Int { @columns * @rows }
@@ -62,8 +72,25 @@ pub fn Grid.square_metres(self, patches: Int) -> F64 { F64(patches) / F64(@per_m
 
 // A millimetre on a square metre is a litre. This rounds to the nearest one.
 pub fn Grid.litres(self, volume: Volume) -> Int {
+  claim if volume >= 0 { result >= 0 and @is_nearest(result, volume) }
+
   litre = 1000 * @per_metre * @per_metre
   (volume + litre / 2) / litre
+}
+
+// The same again for claims: a litre would stand 16 mm deep on a patch of 25 cm, or 4 mm on one
+// of 50.
+pub spec fn Grid.in_volume(self, litres: Int) -> Int {
+  if @per_metre == 4 { litres * 16_000 } else { litres * 4_000 }
+}
+
+pub spec fn Grid.is_nearest(self, litres: Int, volume: Int) -> Bool {
+  2 * (@in_volume(litres) - volume).abs() <= @in_volume(1)
+}
+
+// It's out by less than a litre.
+pub spec fn Grid.is_near(self, litres: Int, volume: Int) -> Bool {
+  (@in_volume(litres) - volume).abs() < @in_volume(1)
 }
 
 pub fn to_height(metres: F64) -> Height {

@@ -1,10 +1,10 @@
 // What a storm leaves each tree, in litres, and whether that's enough.
 import ../water/storm { Ledger }
-import ../water/surface { Height }
+import ../water/surface { Height, plot_size_is_its_area }
 import ./crescent { Id }
 import ./grid { Grid }
 import ./grove { Grove, Tree }
-import ./hillside { Place }
+import ./hillside { Hillside, Place }
 import ./plan { Weather }
 import ./watering { Watering }
 
@@ -22,17 +22,48 @@ pub data Account { rain: Int, soaked: Int, at_trees: Int, in_hollows: Int, ran_o
 
 pub spec fn Account.adds_up(self) -> Bool { @rain == @soaked + @at_trees + @in_hollows + @ran_off }
 
+// No heading is negative, or out by as much as a litre.
+spec fn Account.stands_for(self, grid: Grid, rain: Int, soaked: Int, watering: Watering) -> Bool {
+  at_trees =
+    watering.held.entry_list().sum(entry => if entry.key is :tree(_) { entry.value } else { 0 })
+  in_hollows = watering.held.get(:hollow) else 0
+  grid.is_nearest(@rain, rain)
+    and grid.is_nearest(@soaked, soaked)
+    and grid.is_near(@at_trees, at_trees)
+    and grid.is_near(@in_hollows, in_hollows)
+    and grid.is_near(@ran_off, rain - soaked - at_trees - in_hollows)
+    and @soaked >= 0
+    and @at_trees >= 0
+    and @in_hollows >= 0
+    and @ran_off >= 0
+}
+
 // `outcomes` is in the same order as the grove's trees.
 pub data Harvest { watering: Watering, outcomes: List<Outcome>, account: Account }
 
 pub fn Harvest.new(grove: Grove, weather: Weather, minute: Int) -> Harvest {
   claim result.account.adds_up() and every outcome in result.outcomes { outcome.share.adds_up() }
 
+  spec storm = weather.storm
+  spec patches = grove.hillside.drainage.surface.plot_size()
+  claim result.account.stands_for(
+    grove.hillside.grid,
+    storm.rain(minute) * patches,
+    storm.soaked(weather.soil, minute) * patches,
+    result.watering,
+  )
+
+  // A millimetre on a square metre is a litre.
+  claim if minute >= storm.minutes {
+    result.account.rain == storm.mm * grove.hillside.plot.width * grove.hillside.plot.length
+  }
+
+  proof rain_on_the_plot(grove.hillside, storm.mm)
   grid = grove.hillside.grid
   after = weather.storm.fall_on(grove.hillside.dry, weather.soil, minute)
   watering = Watering(grove.hillside, after.flood)
   outcomes = grove.trees.map(tree => outcome_of(grid, tree, watering, after.runoff, weather.need))
-  Harvest { account: to_account(grid, after.ledger, watering.held_at(:hollow)), watering, outcomes }
+  Harvest { account: to_account(grid, after.ledger, watering), watering, outcomes }
 }
 
 pub fn Harvest.count(self, verdict: Verdict) -> Int { @outcomes.count(it => it.verdict == verdict) }
@@ -80,9 +111,12 @@ fn to_share(grid: Grid, caught: Int, held: Int, over_rims: Int) -> Share {
 }
 
 // Rounding the running totals, and not each part, makes the litres add up as the volumes do.
-fn to_account(grid: Grid, ledger: Ledger, in_hollows: Int) -> Account {
-  claim result.adds_up()
+fn to_account(grid: Grid, ledger: Ledger, watering: Watering) -> Account {
+  proved require watering.held.values().sum() == ledger.held and not watering.held.has(:off_plot)
+  proved require every _, volume in watering.held { volume >= 0 }
+  claim result.adds_up() and result.stands_for(grid, ledger.rain, ledger.soaked, watering)
 
+  in_hollows = watering.held_at(:hollow)
   soaked = grid.litres(ledger.soaked)
   with_trees = grid.litres(ledger.soaked + ledger.held - in_hollows)
   stayed = grid.litres(ledger.soaked + ledger.held)
@@ -94,4 +128,11 @@ fn to_account(grid: Grid, ledger: Ledger, in_hollows: Int) -> Account {
     in_hollows: stayed - with_trees,
     ran_off: all - stayed,
   }
+}
+
+proof fn rain_on_the_plot(hillside: Hillside, mm: Int) {
+  claim mm * 1000 * hillside.drainage.surface.plot_size()
+    == hillside.grid.in_volume(mm * hillside.plot.width * hillside.plot.length)
+
+  plot_size_is_its_area(hillside.drainage.surface, hillside.grid.rows)
 }

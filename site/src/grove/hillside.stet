@@ -6,6 +6,7 @@ import ./bank { Bank }
 import ./crescent { Crescent, Id }
 import ./earthwork { with_banks }
 import ./grid { Grid }
+import ./plot { Plot }
 import ./terrain { Terrain }
 
 // Somewhere that water can end up. A hollow is a pit that isn't inside any crescent.
@@ -14,21 +15,32 @@ pub type Place = tree(Id) | hollow | off_plot
 // `dry` has the empty basins, which every storm starts from. `floors` gives the tree for each patch
 // that's inside a crescent.
 pub type Hillside {
+  pub readonly plot: Plot,
   pub readonly grid: Grid,
   pub readonly banks: List<Bank>,
   pub readonly drainage: Drainage,
   pub readonly dry: Flood,
   pub readonly floors: Map<Patch, Id>,
 }
+  claim @grid.fits(@plot) and @grid.is_grid_of(@drainage.surface)
   // The basins are those that the patches drain to.
   claim identical(@dry.surface, @drainage.surface) and @dry.basin_of == @drainage.end
   claim @dry.is_dry()
 
 pub fn Hillside.new(terrain: Terrain, crescents: [Crescent]) -> Hillside {
+  claim result.plot == terrain.plot
+
   grid = terrain.grid
   banks = crescents.map(crescent => Bank(terrain, crescent))
   drainage = Drainage(with_banks(terrain, banks))
-  Hillside { grid, banks, floors: find_floors(grid, crescents), dry: Flood.dry(drainage), drainage }
+  Hillside {
+    plot: terrain.plot,
+    grid,
+    banks,
+    floors: find_floors(grid, crescents),
+    dry: Flood.dry(drainage),
+    drainage,
+  }
 }
 
 pub spec fn Hillside.drains_to(self, patch: Patch, place: Place) -> Bool {

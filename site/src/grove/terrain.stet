@@ -7,9 +7,17 @@ import ./plan { Reading }
 import ./plot { Plot, Point }
 import ./spline { Spline }
 
-pub data Terrain { plot: Plot, grid: Grid, spline: Spline, drainage: Drainage }
+pub type Terrain {
+  pub readonly plot: Plot,
+  pub readonly grid: Grid,
+  pub readonly spline: Spline,
+  pub readonly drainage: Drainage,
+}
+  claim @grid.fits(@plot) and @grid.is_grid_of(@drainage.surface)
 
 pub fn Terrain.new(plot: Plot, readings: [Reading]) -> Terrain {
+  claim result.plot == plot
+
   (grid, spline) = (Grid(plot), Spline(readings))
   heights = List.filled_by(grid.size(), patch => to_height(spline.height(grid.middle_of(patch))))
   Terrain { plot, grid, spline, drainage: Drainage(Surface { columns: grid.columns, heights }) }

@@ -51,7 +51,7 @@ pub data Aftermath { runoff: Height, flood: Flood, ledger: Ledger }
 pub fn Storm.fall_on(self, dry: Flood, soil: Soil, minute: Int) -> Aftermath {
   require dry.held() == 0 and dry.ran_off == 0
   proved require dry.is_dry()
-  spec patches = dry.surface.plot_patches().size
+  spec patches = dry.surface.plot_size()
   claim result.ledger.rain == @rain(minute) * patches
   claim result.ledger.soaked == @soaked(soil, minute) * patches
   claim result.ledger.held == held_in(result.flood.basins)
