@@ -25,6 +25,15 @@ pub data Tree {
 pub data Grove { hillside: Hillside, trees: List<Tree> }
 
 pub fn Grove.new(terrain: Terrain, crescents: [Crescent]) -> Grove {
+  claim result.hillside.plot == terrain.plot
+    and result.trees.map(tree => tree.crescent) == crescents
+
+  // Each tree has all the patches that drain to it, and no others.
+  claim every tree in result.trees {
+    tree.catchment == result.hillside.drainage.surface.plot_patches()
+      .filter(patch => result.hillside.place_of(patch) == :tree(tree.crescent.id))
+  }
+
   hillside = Hillside(terrain, crescents)
   (catchments, brimful) = (hillside.catchments(), Watering.brimful(hillside))
   trees = hillside.banks.map(bank => {

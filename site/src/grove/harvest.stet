@@ -10,12 +10,53 @@ import ./watering { Watering }
 
 pub type Verdict = watered | starved | thirsty | shallow
 
-// `caught` came from the tree's own ground, and `received` overflowed from somewhere else.
-pub data Share { caught: Int, received: Int, held: Int, spilled: Int }
+// `caught` came from the tree's own ground, and `received` overflowed from other trees. `pooled` is
+// any other water that it has had: a hollow's overflow, or some of a pond that it shares.
+pub data Share { caught: Int, received: Int, pooled: Int, held: Int, spilled: Int }
 
-pub spec fn Share.adds_up(self) -> Bool { @caught + @received == @held + @spilled }
+pub spec fn Share.adds_up(self) -> Bool { @caught + @received + @pooled == @held + @spilled }
+
+// No figure is negative, or out by as much as a litre.
+spec fn Share.stands_for(
+  self,
+  grid: Grid,
+  caught: Int,
+  received: Int,
+  held: Int,
+  over_rims: Int,
+) -> Bool {
+  unexplained = held + over_rims - caught - received
+  grid.is_nearest(@caught, caught)
+    and grid.is_nearest(@held, held)
+    and grid.is_near(@received, received)
+    and grid.is_near(@pooled, max(0, unexplained))
+    and grid.is_near(@spilled, over_rims + max(0, -unexplained))
+    and @caught >= 0
+    and @received >= 0
+    and @pooled >= 0
+    and @held >= 0
+    and @spilled >= 0
+}
 
 pub data Outcome { key id: Id, share: Share, capacity: Int, spills_to: Place?, verdict: Verdict }
+
+spec fn Outcome.is_true_of(
+  self,
+  tree: Tree,
+  grid: Grid,
+  watering: Watering,
+  runoff: Int,
+  need: Int,
+) -> Bool {
+  caught = runoff * tree.catchment.size
+  received = min(watering.sent_to(@id), watering.landed_in(@id))
+  held = watering.held.get(:tree(@id)) else 0
+  @id == tree.crescent.id
+    and @share.stands_for(grid, caught, received, held, watering.spilled_from(@id))
+    and (@verdict == :watered) == (@share.held >= need)
+    // There's no overflow from above unless another tree spills toward this one.
+    and (@share.received == 0 or watering.is_below_another(@id))
+}
 
 // The ledger in litres.
 pub data Account { rain: Int, soaked: Int, at_trees: Int, in_hollows: Int, ran_off: Int }
@@ -58,6 +99,13 @@ pub fn Harvest.new(grove: Grove, weather: Weather, minute: Int) -> Harvest {
     result.account.rain == storm.mm * grove.hillside.plot.width * grove.hillside.plot.length
   }
 
+  claim result.outcomes.size == grove.trees.size
+  claim every i, tree in grove.trees {
+    outcome = result.outcomes[i]
+    runoff = storm.rain(minute) - storm.soaked(weather.soil, minute)
+    outcome.is_true_of(tree, grove.hillside.grid, result.watering, runoff, weather.need)
+  }
+
   proof rain_on_the_plot(grove.hillside, storm.mm)
   grid = grove.hillside.grid
   after = weather.storm.fall_on(grove.hillside.dry, weather.soil, minute)
@@ -69,12 +117,14 @@ pub fn Harvest.new(grove: Grove, weather: Weather, minute: Int) -> Harvest {
 pub fn Harvest.count(self, verdict: Verdict) -> Int { @outcomes.count(it => it.verdict == verdict) }
 
 fn outcome_of(grid: Grid, tree: Tree, watering: Watering, runoff: Height, need: Int) -> Outcome {
-  claim result.share.adds_up()
+  proved require runoff >= 0 and every _, volume in watering.held { volume >= 0 }
+  proved require every spill in watering.spills { spill.volume > 0 }
+  claim result.share.adds_up() and result.is_true_of(tree, grid, watering, runoff, need)
 
   id = tree.crescent.id
   spills = watering.spills_from(id)
-  caught = runoff * tree.catchment.size
-  share = to_share(grid, caught, watering.held_at(:tree(id)), spills.sum(it => it.volume))
+  (caught, received) = (runoff * tree.catchment.size, watering.overflow_to(id))
+  share = to_share(grid, caught, received, watering.held_at(:tree(id)), spills.sum(it => it.volume))
 
   // A pond that's spilling is full, even in a hollow that a deluge would drown more deeply.
   is_brimming = spills.any(it => it.rim.height == watering.levels.get(id))
@@ -85,7 +135,7 @@ fn outcome_of(grid: Grid, tree: Tree, watering: Watering, runoff: Height, need: 
 
 // What the trees above took from this one, less what they've passed back down to it.
 fn lost_to_rivals(grid: Grid, tree: Tree, runoff: Height, share: Share) -> Int {
-  grid.litres(runoff * tree.rivals.sum(it => it.patches.size)) - share.received
+  grid.litres(runoff * tree.rivals.sum(it => it.patches.size)) - share.received - share.pooled
 }
 
 fn judge(held: Int, capacity: Int, lost: Int, need: Int) -> Verdict {
@@ -100,14 +150,22 @@ fn judge(held: Int, capacity: Int, lost: Int, need: Int) -> Verdict {
   if held + lost >= need { :starved } else { :thirsty }
 }
 
-// Trees that share a pond pass water to each other over no rim, so what came in or went out is
+// Trees that share a pond pass water to each other over no rim, so what else came in or went out is
 // whatever makes the books balance.
-fn to_share(grid: Grid, caught: Int, held: Int, over_rims: Int) -> Share {
-  claim result.adds_up()
+fn to_share(grid: Grid, caught: Int, received: Int, held: Int, over_rims: Int) -> Share {
+  proved require caught >= 0 and received >= 0 and held >= 0 and over_rims >= 0
+  claim result.adds_up() and result.stands_for(grid, caught, received, held, over_rims)
 
-  total = grid.litres(max(caught, held + over_rims))
-  (own, kept) = (grid.litres(caught), grid.litres(held))
-  Share { caught: own, received: total - own, held: kept, spilled: total - kept }
+  total = grid.litres(max(caught + received, held + over_rims))
+  (own, with_overflow, kept) =
+    (grid.litres(caught), grid.litres(caught + received), grid.litres(held))
+  Share {
+    caught: own,
+    received: with_overflow - own,
+    pooled: total - with_overflow,
+    held: kept,
+    spilled: total - kept,
+  }
 }
 
 // Rounding the running totals, and not each part, makes the litres add up as the volumes do.

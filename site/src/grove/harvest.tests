@@ -1,3 +1,7 @@
+import ../water/basin { Basin }
+import ../water/flood { Flood }
+import ../water/storm { RainMm }
+import ../water/surface { Patch }
 import ./crescent { Bearing, Crescent }
 import ./plan { Plan, Reading }
 import ./plot { Metres, Spot }
@@ -79,9 +83,61 @@ test "a crooked crescent on the side of a hollow is too shallow, though a deluge
   expect outcome.verdict == :shallow and outcome.capacity == outcome.share.held
 }
 
+test "trees in one pond pass water to each other, which isn't overflow from above" {
+  var plan = bowl()
+  plan.weather.storm.mm = 60
+  shares = harvest(plan, [crescent_at(10, 10.5), crescent_at(10, 12).turned(180)]).outcomes
+    .map(it => it.share)
+  expect shares.map(it => it.received) == [0, 0] and shares.any(it => it.pooled > 0)
+}
+
 test "a natural hollow holds water that no tree gets" {
   expect harvest(bowl(), []).account
     == Account { rain: 12_000, soaked: 6_400, at_trees: 0, in_hollows: 5_600, ran_off: 0 }
+}
+
+// Whether each basin's ground, and the water on it, is either all this tree's or none of it.
+fn keeps_to_itself(hillside: Hillside, flood: Flood, id: Id) -> Bool {
+  flood.basins.all((pit, basin) => {
+    is_its = hillside.place_of(pit) == :tree(id)
+    level = basin.level()
+    basin.patches.keys().all(patch => {
+      is_wet = basin.surface.heights[patch] <= level
+      (hillside.place_of(patch) == :tree(id)) == is_its
+        and (not is_wet or (hillside.holder_of(patch) == :tree(id)) == is_its)
+    })
+  })
+}
+
+// Follows a basin's overflow through any hollows that are full, and returns the basin that takes
+// it.
+fn taker_of(hillside: Hillside, flood: Flood, basin: Basin) -> Patch {
+  pit = flood.basin_of[basin.rim.outside]
+  next = flood.basins.get(pit) else return pit
+  is_hollow = next.patches.keys().all(patch => hillside.place_of(patch) == :hollow)
+  if is_hollow and next.spilled > 0 { taker_of(hillside, flood, next) } else { pit }
+}
+
+// A tree that shares no pond needs no balancing: its figures are those of its basins' rims.
+fn expect_as_the_rims_say(hillside: Hillside, flood: Flood, outcome: Outcome) {
+  tree = Place.tree(outcome.id)
+  var came = 0, from_trees = 0, went = 0
+  for pit, basin in flood.basins {
+    is_taken = hillside.place_of(taker_of(hillside, flood, basin)) == tree
+    if hillside.place_of(pit) == tree {
+      if not is_taken { went += basin.spilled }
+    } else {
+      if hillside.place_of(basin.rim.outside) == tree { came += basin.spilled }
+      is_hollow = basin.patches.keys().all(patch => hillside.place_of(patch) == :hollow)
+      if is_taken and not is_hollow { from_trees += basin.spilled }
+    }
+  }
+
+  (share, grid) = (outcome.share, hillside.grid)
+  expect (share.received - grid.litres(min(came, from_trees))).abs() <= 1
+  expect share.received + share.pooled <= grid.litres(came) + 1
+  expect share.spilled >= grid.litres(went) - 1
+  if came == from_trees and went > 0 { expect share.pooled == 0 }
 }
 
 // Checks what must be true of every tree, whatever the plan.
@@ -122,6 +178,25 @@ test "nor does one in a jumble, in any weather" (
   for crescent in scattered(places) { plan.plant(crescent) }
 
   expect_sound(plan)
+}
+
+test "a tree's overflow from above is what the rims of other trees let down to it" (
+  places: [(Offset, Offset, Bearing); 6],
+  dip: u8,
+  mm: RainMm,
+) {
+  var plan = even_slope()
+  plan.weather.storm.mm = mm
+  plan.measure(Reading { at: Spot { east: 8, south: 9 }, height: Metres.units(150 - Int(dip) / 2) })
+  for crescent in scattered(places) { plan.plant(crescent) }
+
+  planted = Grove(Terrain(plan.plot, plan.readings), plan.crescents)
+  flood = plan.weather.storm.fall_on(planted.hillside.dry, plan.weather.soil, 60).flood
+  for outcome in Harvest(planted, plan.weather, 60).outcomes {
+    if keeps_to_itself(planted.hillside, flood, outcome.id) {
+      expect_as_the_rims_say(planted.hillside, flood, outcome)
+    }
+  }
 }
 
 test "a tree that's called starved would be watered if it stood alone" (

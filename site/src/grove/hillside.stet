@@ -28,7 +28,7 @@ pub type Hillside {
   claim @dry.is_dry()
 
 pub fn Hillside.new(terrain: Terrain, crescents: [Crescent]) -> Hillside {
-  claim result.plot == terrain.plot
+  claim result.plot == terrain.plot and result.banks.map(bank => bank.crescent) == crescents
 
   grid = terrain.grid
   banks = crescents.map(crescent => Bank(terrain, crescent))

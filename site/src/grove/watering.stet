@@ -8,9 +8,9 @@ import ./hillside { Hillside, Place }
 // A sheet of standing water, and the patches that are under it.
 pub data Pond { level: Height, patches: List<Patch> }
 
-// Water that has gone over a rim. It left the trees in `from`, which may share a pond, and `to` is
-// the first place that it reaches, apart from hollows that it only runs through.
-pub data Spill { rim: Rim, volume: Volume, from: List<Id>, to: Place }
+// Water that has gone over a rim. It left the trees in `from`, which may share a pond, and
+// `lands_in` is across that rim. `to` is the same, but past any hollows that it only runs through.
+pub data Spill { rim: Rim, volume: Volume, from: List<Id>, lands_in: Place, to: Place }
 
 // `levels` has the height of the water's surface at each tree that has any.
 pub data Watering {
@@ -46,10 +46,35 @@ spec fn depth(surface: Surface, patch: Patch, level: Height) -> Int {
   level - (surface.heights.get(patch) else level)
 }
 
+// A spill is one basin's overflow. It comes from trees that have a pit in that basin, and only
+// lands in a tree that has one across the rim.
+spec fn Spill.is_real(self, hillside: Hillside, flood: Flood) -> Bool {
+  pit = flood.basin_of.get(@rim.inside) else return false
+  across = flood.basin_of.get(@rim.outside) else return false
+  basin = flood.basins.get(pit) else return false
+  @rim == basin.rim
+    and @volume == basin.spilled
+    and (every id in @from { has_pit_in(hillside, flood, id, pit) })
+    and if @lands_in is :tree(id) {
+      hillside.drains_to(@rim.outside, @lands_in) or has_pit_in(hillside, flood, id, across)
+    }
+    and (@lands_in == :hollow or @to == @lands_in)
+}
+
+spec fn has_pit_in(hillside: Hillside, flood: Flood, id: Id, basin: Patch) -> Bool {
+  any patch, owner in hillside.floors {
+    owner == id
+      and hillside.drainage.next.get(patch) == patch
+      and flood.basin_of.get(patch) == basin
+  }
+}
+
 pub fn Watering.new(hillside: Hillside, flood: Flood) -> Watering {
   proved require identical(flood.surface, hillside.drainage.surface)
     and flood.lies_within(hillside.drainage.end)
   claim result.shares_out(hillside, held_in(flood.basins))
+  claim every spill in result.spills { spill.volume > 0 and spill.is_real(hillside, flood) }
+  claim result.spills.sum(it => it.volume) == flood.basins.values().sum(it => it.spilled)
 
   trees = trees_by_basin(hillside, flood)
   var watering = Watering {}
@@ -58,12 +83,20 @@ pub fn Watering.new(hillside: Hillside, flood: Flood) -> Watering {
   basins = flood.basins.values().sorted_by(it => it.held)
   for done, basin in basins {
     invariant watering.shares_out(hillside, basins[..done].sum(it => it.held))
+    invariant every spill in watering.spills { spill.volume > 0 and spill.is_real(hillside, flood) }
+    invariant watering.spills.sum(it => it.volume) == basins[..done].sum(it => it.spilled)
 
     from = trees.get(flood.basin_of[basin.rim.inside]) else []
     if basin.held > 0 { watering.add_pond(hillside, basin) }
     if basin.spilled > 0 {
-      to = destination(hillside, flood, trees, basin.rim.outside)
-      watering.spills.push(Spill { rim: basin.rim, volume: basin.spilled, from, to })
+      lands_in = owner_of(hillside, flood, trees, basin.rim.outside)
+      to = if lands_in == :hollow {
+        destination(hillside, flood, trees, basin.rim.outside)
+      } else {
+        lands_in
+      }
+
+      watering.spills.push(Spill { rim: basin.rim, volume: basin.spilled, from, lands_in, to })
     }
   }
 
@@ -80,7 +113,44 @@ pub fn Watering.held_at(self, place: Place) -> Volume { @held.get(place) else 0 
 
 // The spills that take water away from a tree, largest first.
 pub fn Watering.spills_from(self, id: Id) -> List<Spill> {
+  claim result.sum(it => it.volume) == @spilled_from(id)
+
   @spills.filter(it => it.from.has(id) and it.to != :tree(id)).sorted_by(it => -it.volume)
+}
+
+pub spec fn Watering.spilled_from(self, id: Id) -> Int {
+  @spills.sum(it => if it.from.has(id) and it.to != :tree(id) { it.volume } else { 0 })
+}
+
+// What other trees have spilled toward a tree, as far as that much has come over its rims. Less may
+// have, if a hollow on the way has kept some.
+pub fn Watering.overflow_to(self, id: Id) -> Volume {
+  claim result == min(@sent_to(id), @landed_in(id))
+  claim result <= 0 or @is_below_another(id)
+
+  others = @spills.filter(it => not it.from.has(id))
+  min(
+    others.sum(it => if it.to == :tree(id) and not it.from.is_empty() { it.volume } else { 0 }),
+    others.sum(it => if it.lands_in == :tree(id) { it.volume } else { 0 }),
+  )
+}
+
+pub spec fn Watering.is_below_another(self, id: Id) -> Bool {
+  any spill in @spills {
+    spill.to == :tree(id) and spill.from.size > 0 and not spill.from.has(id)
+  }
+}
+
+pub spec fn Watering.sent_to(self, id: Id) -> Int {
+  @spills.sum(it => if it.from.size > 0 and not it.from.has(id) and it.to == :tree(id) {
+    it.volume
+  } else {
+    0
+  })
+}
+
+pub spec fn Watering.landed_in(self, id: Id) -> Int {
+  @spills.sum(it => if not it.from.has(id) and it.lands_in == :tree(id) { it.volume } else { 0 })
 }
 
 fn Watering.add_pond(edit self, hillside: Hillside, basin: Basin) {
@@ -139,6 +209,10 @@ proof fn wet_patches_have_the_room(surface: Surface, patches: [Patch], level: He
 }
 
 fn trees_by_basin(hillside: Hillside, flood: Flood) -> Map<Patch, List<Id>> {
+  claim every basin, ids in result {
+    every id in ids { has_pit_in(hillside, flood, id, basin) }
+  }
+
   var trees = Map<Patch, List<Id>>()
   for patch, id in hillside.floors {
     is_pit = hillside.drainage.next[patch] == patch
@@ -150,6 +224,16 @@ fn trees_by_basin(hillside: Hillside, flood: Flood) -> Map<Patch, List<Id>> {
   trees
 }
 
+// A hollow that has become one pond with a tree's basin counts as that tree's.
+fn owner_of(hillside: Hillside, flood: Flood, trees: Map<Patch, List<Id>>, patch: Patch) -> Place {
+  place = hillside.place_of(patch)
+  if place == :hollow and trees.get(flood.basin_of[patch])?.first() is some(id) {
+    :tree(id)
+  } else {
+    place
+  }
+}
+
 fn destination(
   hillside: Hillside,
   flood: Flood,
@@ -158,11 +242,9 @@ fn destination(
 ) -> Place {
   var patch = start
   loop {
-    place = hillside.place_of(patch)
+    place = owner_of(hillside, flood, trees, patch)
     basin = flood.basin_at(patch) else return place
-    if place != :hollow { return place }
-    if trees.get(flood.basin_of[patch])?.first() is some(id) { return :tree(id) }
-    if basin.spilled == 0 { return place }
+    if place != :hollow or basin.spilled == 0 { return place }
     patch = basin.rim.outside
   }
 }

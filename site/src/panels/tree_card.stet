@@ -38,6 +38,9 @@ view Figures(tree: Tree, outcome: Outcome) {
       amount={words.litres(share.caught)}
     />
     <Figure label="Overflow from above" amount={words.litres(share.received)}/>
+    if share.pooled > 0 {
+      <Figure label="From a hollow or shared pond" amount={words.litres(share.pooled)}/>
+    }
     <Figure
       label="Held, of {words.litres(outcome.capacity)} at most"
       amount={words.litres(share.held)}

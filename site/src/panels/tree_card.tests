@@ -1,8 +1,9 @@
 import test_tabs { BrowserTab, css }
 import ../grove/crescent { Crescent }
-import ../grove/slopes { crescent_at }
+import ../grove/plot { Plot }
+import ../grove/slopes { crescent_at, plane }
 import ../map/shapes { encloses }
-import ../pages { drawn, number_in, open_slope }
+import ../pages { drawn, number_in, open_plan, open_slope }
 
 with test_tabs
 
@@ -45,6 +46,18 @@ test "one tree's spill is the next one's overflow from above" {
   spilled = litres_on_card(tab)[3]
   _ = advice_for(tab, 2)
   expect (litres_on_card(tab)[1] - spilled).abs() <= 1 and spilled > 400
+}
+
+test "a lone tree has no overflow from above, even if a puddle spills into its basin" {
+  var plan = plane(Plot { width: 16, length: 17 }, 0, -0.66, 0.38)
+  plan.plant(Crescent { ..crescent_at(7.66, 13.81), facing: 142, radius: 5.06, bank_cm: 42 })
+  tab = open_plan(plan)
+  _ = advice_for(tab, 1)
+  expect tab.texts(css(".figures dt"))[1..3]
+    == ["Overflow from above", "From a hollow or shared pond"]
+  [caught, received, pooled, held, spilled] =
+    tab.texts(css(".figures dd"))[..5].map(it => number_in(it)) else panic("it has five figures")
+  expect received == 0 and pooled > 0 and caught + pooled == held + spilled
 }
 
 test "a starved tree names the one above, and the ground that it takes is hatched" {
