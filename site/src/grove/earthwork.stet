@@ -75,21 +75,30 @@ fn Ground.is_others_wall(self, work: Earthwork, patch: Patch) -> Bool {
   @walls.get(patch) is some(rims) and (rims.size > 1 or not work.wall.has(patch))
 }
 
-// Whether overflow would run on to below the whole bank, off the plot, or into another basin.
+// Whether overflow could get off the plot, or into another basin, without rising to the rim again.
+// Getting below the bank isn't enough, since a neighbour's wall may dam it there.
 fn Ground.leads_away(self, work: Earthwork, outlet: Patch) -> Bool {
-  var patch = outlet, height = work.bank.rim.height
-  while @bare.surface.is_on_plot(patch) {
-    lower =
-      @bare.surface.neighbours(patch).filter(it => @heights[it] < height and not work.pond.has(it))
-    patch = lower.min_by(it => @heights[it]) else return false
-    height = @heights[patch]
-    is_hollow = @bare.next[patch] == patch
-    is_below = height < work.bank.lowest_ground
-      and not @bare.surface.neighbours(patch).any(it => work.wall.has(it))
-    if is_below or @ponds.has(patch) or is_hollow { return true }
+  var trail: List<Patch> = [outlet], seen = Set.of([outlet])
+  while trail.last() is some(patch) {
+    if not @bare.surface.is_on_plot(patch) { return true }
+    if patch != outlet and (@ponds.has(patch) or @bare.next[patch] == patch) { return true }
+
+    // It goes by the lowest way that it hasn't tried, and turns back from a dead end.
+    var lowest = patch, height = work.bank.rim.height
+    for other in @bare.surface.neighbours(patch) {
+      is_open = @heights[other] < height and not seen.has(other) and not work.pond.has(other)
+      if is_open { (lowest, height) = (other, @heights[other]) }
+    }
+
+    if lowest == patch {
+      _ = trail.pop()
+    } else {
+      seen.add(lowest)
+      trail.push(lowest)
+    }
   }
 
-  true
+  false
 }
 
 // `heights` has the patches that one bank changes, and `pond` those that its full basin covers.

@@ -199,6 +199,49 @@ test "nor does it give a pond to a crescent that faces across the slope" {
   expect_as_modelled(site, neighbours: [neighbour])
 }
 
+// These stood 54 mm and 7 mm above their rims. The overflow got below the bank, but then into a
+// corner between two walls.
+test "nor does its wall trap the overflow just past a tip" {
+  sideways = Crescent {
+    id: 1,
+    tree: Spot { east: 30.44, south: 47 },
+    facing: 72,
+    radius: 3.51,
+    bank_cm: 20,
+  }
+
+  expect_as_modelled(
+    Site {
+      plot: Plot { width: 52, length: 51 },
+      north_east: 0.93,
+      south_west: 7.44,
+      crescent: sideways,
+    },
+    neighbours: [Crescent { ..sideways, id: 2, tree: Spot { east: 26.49, south: 40.17 } }],
+  )
+
+  steep = Crescent {
+    id: 1,
+    tree: Spot { east: 27.18, south: 13.24 },
+    facing: 327,
+    radius: 3.68,
+    bank_cm: 27,
+  }
+
+  expect_as_modelled(
+    Site {
+      plot: Plot { width: 52, length: 53 },
+      north_east: 11.06,
+      south_west: -4.78,
+      crescent: steep,
+    },
+    neighbours: [
+      Crescent { ..steep, id: 2, tree: Spot { east: 20.95, south: 18.85 } },
+      Crescent { ..steep, id: 3, tree: Spot { east: 33.34, south: 7.89 } },
+    ],
+  )
+}
+
 test "nor do any neighbours whose banks are clear of its own" (seed: u64) {
   set_time_limit(120s)
   var rng = random.new(seed)
