@@ -3,21 +3,46 @@
 import ../water/drainage { Drainage }
 import ../water/surface { Height, Patch, Surface }
 import ./bank { Bank }
-import ./grid { to_height }
+import ./grid { Grid, to_height }
 import ./terrain { Terrain }
 
 // A wall begins this many patches inside the string. On average, the rain then parts at the string.
 const wall_inset = 1.0 / 3.0
 
+// Whether a patch's middle is inside a bank's string, and less than a patch behind its tips.
+spec fn is_inside(grid: Grid, bank: Bank, patch: Patch) -> Bool {
+  bank.ahead(grid.middle_of(patch)) / grid.patch_width() > -1.0
+    and bank.inset(grid.middle_of(patch)) / grid.patch_width() > wall_inset
+}
+
+spec fn is_by(terrain: Terrain, bank: Bank, patch: Patch) -> Bool {
+  any other: Patch {
+    is_inside(terrain.grid, bank, other)
+      and (other == patch or terrain.drainage.surface.touches(other, patch))
+  }
+}
+
+// The ground is as it was fitted, except inside a crescent or one patch from there.
+pub spec fn is_bare_elsewhere(terrain: Terrain, banks: [Bank], heights: [Height]) -> Bool {
+  bare = terrain.drainage.surface.heights
+  heights.size == bare.size and every patch, height in heights {
+    height == bare[patch] or any bank in banks { is_by(terrain, bank, patch) }
+  }
+}
+
 // The ground with its banks on it. Where they overlap, the higher one counts.
 pub fn with_banks(terrain: Terrain, banks: [Bank]) -> Surface {
-  claim terrain.grid.is_grid_of(result)
+  claim terrain.grid.is_grid_of(result) and is_bare_elsewhere(terrain, banks, result.heights)
 
   works = banks.map(bank => Earthwork(terrain, bank))
   var ground = Ground { bare: terrain.drainage, heights: terrain.drainage.surface.heights }
   var built = Set<Patch>()
   for work in works {
+    invariant is_bare_elsewhere(terrain, banks, ground.heights)
+
     for patch, height in work.heights {
+      invariant is_bare_elsewhere(terrain, banks, ground.heights)
+
       if not built.has(patch) or height > ground.heights[patch] { ground.heights[patch] = height }
       built.add(patch)
     }
@@ -29,7 +54,11 @@ pub fn with_banks(terrain: Terrain, banks: [Bank]) -> Surface {
     for patch in work.pond { ground.ponds.add(patch) }
   }
 
-  for work in works { ground.cut_outlet(work) }
+  for work in works {
+    invariant is_bare_elsewhere(terrain, banks, ground.heights)
+
+    ground.cut_outlet(work)
+  }
 
   Surface { columns: terrain.grid.columns, heights: ground.heights }
 }
@@ -45,6 +74,9 @@ type Ground {
 // Lowers a wall to its rim at one patch, as near as can be to where the real bank spills. Two walls
 // can meet where their banks don't, so it has to be a patch from which the water gets away.
 fn Ground.cut_outlet(edit self, work: Earthwork) {
+  claim @heights.size == (old @heights).size
+  claim every patch, height in @heights { height == (old @heights)[patch] or work.wall.has(patch) }
+
   rim = work.bank.rim
   places = work.wall.keys()
     .filter(patch => not @is_others_wall(work, patch) and not work.pond_beside(patch).is_empty())
@@ -61,6 +93,9 @@ fn Ground.cut_outlet(edit self, work: Earthwork) {
 // Too small a pond may have no such patch. Then its wall makes way wherever it touches another,
 // as far as it can without draining either pond.
 fn Ground.part_walls(edit self, work: Earthwork) {
+  claim @heights.size == (old @heights).size
+  claim every patch, height in @heights { height == (old @heights)[patch] or work.wall.has(patch) }
+
   for patch in work.wall {
     if not @bare.surface.neighbours(patch).any(it => @is_others_wall(work, it)) { continue }
     if not work.pond_beside(patch).is_empty() {
@@ -110,8 +145,17 @@ type Earthwork {
   pond: Set<Patch> = Set(),
   wall: Set<Patch> = Set(),
 }
+  claim identical(@bare, @terrain.drainage.surface)
+  claim every patch, _ in @heights { is_by(@terrain, @bank, patch) }
+  claim every patch in @pond { is_by(@terrain, @bank, patch) }
+  claim every patch in @wall { is_by(@terrain, @bank, patch) }
+  claim every method {
+    identical(@terrain, old @terrain) and identical(@bank, old @bank)
+  }
 
 fn Earthwork.new(terrain: Terrain, bank: Bank) -> Earthwork {
+  claim identical(result.terrain, terrain) and identical(result.bank, bank)
+
   var work = Earthwork { terrain, bare: terrain.drainage.surface, bank }
 
   // This takes in the patches that the line between the tips only just cuts.
@@ -162,6 +206,8 @@ fn Earthwork.pond_beside(self, patch: Patch) -> List<Patch> {
 // Sets a patch as far below the rim as gives it its room. Where the bank's side leaves it none, it
 // still gets a film too thin to count, which joins the pond into one and leads it to the tip.
 fn Earthwork.shape_bed(edit self, patch: Patch) {
+  proved require is_by(@terrain, @bank, patch)
+
   var ground = @bare.heights[patch]
   is_by_the_wall = @inset(patch) <= wall_inset + 1.0 and @ahead(patch) > 0.0
   if is_by_the_wall { ground = min(ground, @ground_at_string(patch)) }
@@ -175,14 +221,29 @@ fn Earthwork.shape_bed(edit self, patch: Patch) {
 // The wall takes in all eight neighbours, or water would slip between two corners. It has a gap
 // wherever the string is off the plot.
 fn Earthwork.wall_round(self, inside: [Patch]) -> List<Patch> {
+  claim every patch in result {
+    any other in inside { @bare.touches(other, patch) }
+  }
+
   outermost = inside.filter(patch => @inset(patch) < wall_inset + 1.5)
-  Set.of(outermost.flat_map(patch => @bare.neighbours(patch))).keys().filter(patch => {
+  var around = Set<Patch>()
+  for patch in outermost {
+    invariant every it in around {
+      any other in inside { @bare.touches(other, it) }
+    }
+
+    for other in @bare.neighbours(patch) { around.add(other) }
+  }
+
+  around.keys().filter(patch => {
     @inset(patch) <= wall_inset
       and @terrain.plot.covers(@bank.line_by(@terrain.grid.middle_of(patch)))
   })
 }
 
 fn Earthwork.raise_wall(edit self, patch: Patch) {
+  proved require is_by(@terrain, @bank, patch)
+
   ground = max(@bare.heights[patch], @ground_at_string(patch))
   shore = @pond_beside(patch)
   is_past_tip = @ahead(patch) < 0.0
@@ -202,12 +263,18 @@ fn Earthwork.raise_wall(edit self, patch: Patch) {
 // Above the pond, the wall's square corners would trap puddles that a round bank doesn't. So any
 // pit there is filled until it drains, unless the bare ground has it too.
 fn Earthwork.fill_puddles(edit self, inside: [Patch]) {
+  proved require every patch in inside { is_by(@terrain, @bank, patch) }
+
   dry = Set.of(inside.filter(patch => {
     @height(patch) > @bank.rim.height and @terrain.drainage.next[patch] != patch
   }))
 
+  prove every patch in dry { is_by(@terrain, @bank, patch) }
   var waiting = dry.keys()
   while waiting.pop() is some(patch) {
+    invariant identical(@terrain, old @terrain) and identical(@bank, old @bank)
+    invariant every it in waiting { dry.has(it) }
+
     (height, around) = (@height(patch), @bare.neighbours(patch))
     if around.any(other => @height(other) < height) { continue }
     @heights[patch] = around.sum(other => @height(other)).floor_div(8) + 1

@@ -4,7 +4,7 @@ import ../water/flood { Flood }
 import ../water/surface { Patch }
 import ./bank { Bank }
 import ./crescent { Crescent, Id }
-import ./earthwork { with_banks }
+import ./earthwork { is_bare_elsewhere, with_banks }
 import ./grid { Grid }
 import ./plot { Plot }
 import ./terrain { Terrain }
@@ -29,6 +29,7 @@ pub type Hillside {
 
 pub fn Hillside.new(terrain: Terrain, crescents: [Crescent]) -> Hillside {
   claim result.plot == terrain.plot and result.banks.map(bank => bank.crescent) == crescents
+  claim is_bare_elsewhere(terrain, result.banks, result.drainage.surface.heights)
 
   grid = terrain.grid
   banks = crescents.map(crescent => Bank(terrain, crescent))

@@ -1,8 +1,9 @@
-// Even slopes, on which a test's answers can be worked out by hand.
+// Ground for the tests. On an even slope, their answers can be worked out by hand.
+import random { Rng }
 import ../water/storm { Storm }
 import ./crescent { Crescent }
 import ./plan { Elevation, Plan, Reading, Weather }
-import ./plot { Distance, Metres, Plot, Spot }
+import ./plot { Distance, Metres, Plot, Spot, to_metres }
 
 // An even slope, from the heights of three corners. Of its storm's 30 mm, 16 soak in and 14 run.
 pub fn plane(
@@ -28,6 +29,24 @@ pub fn even_slope(percent: Int = 10) -> Plan {
 // A crescent that faces down such a slope.
 pub fn crescent_at(east: Distance, south: Distance) -> Crescent {
   Crescent { id: 1, tree: Spot { east, south }, facing: 180, radius: 2, bank_cm: 25 }
+}
+
+// A slope that falls in any direction, measured at 25 spots. Each is up to `bump` metres higher or
+// lower than it would be on even ground.
+pub fn rolling(edit rng: Rng, plot: Plot, slope: F64, bump: F64) -> Plan {
+  var plan = Plan(plot, even_slope().weather)
+  downhill = F64(rng.below(360)).to_radians()
+  for i in 0..25 {
+    at = Spot {
+      east: Metres.units(i % 5 * plot.width * 25),
+      south: Metres.units(i / 5 * plot.length * 25),
+    }
+
+    even = slope * (at.point().y * downhill.cos() - at.point().x * downhill.sin())
+    plan.measure(Reading { at, height: to_metres(even + bump * (2.0 * rng.float() - 1.0)) })
+  }
+
+  plan
 }
 
 pub type Landform = slope | level | bowl | valley | rough | mistyped
