@@ -32,12 +32,18 @@ spec fn is_rim(surface: Surface, patches: Set<Patch>, rim: Rim) -> Bool {
     and rim.height == max(surface.heights[rim.inside], surface.heights[rim.outside])
 }
 
-// No way out of the basin from this patch is lower than `lowest`.
+// No way out of the basin from this patch is lower than `lowest`, or would win a tie with it.
 spec fn is_sealed(surface: Surface, patches: Set<Patch>, inside: Patch, lowest: Rim?) -> Bool {
   every outside in surface.neighbours(inside) {
     sill = max(surface.heights[inside], surface.heights[outside])
-    patches.has(outside) or (lowest is some(rim) and sill >= rim.height)
+    patches.has(outside) or (lowest is some(rim) and rim.is_no_later(sill, inside, outside))
   }
+}
+
+pub spec fn Rim.is_no_later(self, height: Height, a: Patch, b: Patch) -> Bool {
+  (first, last) = (min(@inside, @outside), max(@inside, @outside))
+  @height < height
+    or (@height == height and (first < min(a, b) or (first == min(a, b) and last <= max(a, b))))
 }
 
 spec fn is_lowest_rim(surface: Surface, patches: Set<Patch>, rim: Rim) -> Bool {
@@ -171,7 +177,9 @@ fn lower_rim_at(surface: Surface, patches: Set<Patch>, inside: Patch, so_far: Ri
   proved require patches.has(inside) and surface.is_on_plot(inside)
   claim is_sealed(surface, patches, inside, result)
   claim result == so_far or (result is some(rim) and is_rim(surface, patches, rim))
-  claim if so_far is some(before) { result is some(rim) and rim.height <= before.height }
+  claim if so_far is some(before) {
+    result is some(rim) and rim.is_no_later(before.height, before.inside, before.outside)
+  }
 
   if so_far is some(rim) and surface.heights[inside] > rim.height { return so_far }
   var lowest = so_far
@@ -213,7 +221,7 @@ pub proof fn no_way_out_is_lower(basin: Basin, inside: Patch, outside: Patch) {
   claim if basin.patches.has(inside)
       and not basin.patches.has(outside)
       and basin.surface.touches(inside, outside) {
-    max(heights[inside], heights[outside]) >= basin.rim.height
+    basin.rim.is_no_later(max(heights[inside], heights[outside]), inside, outside)
   }
 
   prove if basin.patches.has(inside) and basin.surface.touches(inside, outside) {

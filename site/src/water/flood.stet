@@ -73,6 +73,7 @@ pub fn Flood.after(self, runoff: Height) -> Flood {
     == held_in(@basins) + @ran_off + runoff * @surface.plot_patches().size
   claim if @is_dry() { result.is_routed(runoff) }
   claim result.lies_within(@basin_of)
+  claim terminates
 
   var flood = self
   arriving = @runoff_by_end(runoff)
@@ -123,15 +124,32 @@ fn Flood.pour(edit self, start: Patch, water: Volume) {
   claim identical(@surface, old @surface)
   claim @has_moved(old self, water, start, 0, start)
 
+  // Overflow can't go round and round.
+  claim terminates
+
   var patch = start, left = water
   while left > 0 {
     invariant held_in(@basins) + @ran_off + left == held_in(old @basins) + old @ran_off + water
     invariant @has_moved(old self, water, start, left, patch)
+    decreases (
+      min(left, 1),
+      @basins.size,
+      @rank(patch).0,
+      @rank(patch).1,
+      @rank(patch).2,
+      @rank(patch).3,
+    )
 
+    spec before = self
+    spec from = patch
     pit = @basin_of[patch]
     if not @basins.has(pit) { break }
     (patch, left) = @fill_at(patch, left)
+    proof if left > 0 { rank_falls(before, self, from, patch) }
     if left > 0 and @would_spill_back(pit, @basin_of[patch]) { @join(pit, @basin_of[patch]) }
+    prove left == 0
+      or @basins.size < before.basins.size
+      or (@basins.size == before.basins.size and is_less(@rank(patch), before.rank(from)))
   }
 
   @ran_off += left
@@ -146,6 +164,7 @@ fn Flood.fill_at(edit self, patch: Patch, water: Volume) -> (Patch, Volume) {
     and result.0 == basin.rim.outside
     and (result.1 == 0 or basin.is_full())
   claim @has_moved(old self, water, patch, result.1, result.0)
+  claim @has_only_filled(old self, @basin_of[patch])
 
   edit basin = @basins[@basin_of[patch]]
   (basin.rim.outside, basin.fill(water))
@@ -159,7 +178,7 @@ fn Flood.would_spill_back(self, from: Patch, to: Patch) -> Bool {
 fn Flood.join(edit self, a: Patch, b: Patch) {
   require a != b
   proved require @would_spill_back(a, b) and @would_spill_back(b, a)
-  claim @has_moved(old self, 0, a, 0, a)
+  claim @has_moved(old self, 0, a, 0, a) and @basins.size < (old @basins).size
   claim held_in(@basins) == held_in(old @basins) and @ran_off == old @ran_off
   claim identical(@surface, old @surface)
 

@@ -183,3 +183,52 @@ proof fn joining_keeps_the_books(
   prove basin_of[first.rim.inside] == a and basin_of[second.rim.inside] == a
   prove basin_of[first.rim.outside] == a and basin_of[second.rim.outside] == a
 }
+
+spec fn Flood.has_only_filled(self, before: Flood, filled: Patch) -> Bool {
+  @basin_of == before.basin_of and @basins.size == before.basins.size and every pit: Patch {
+    if pit == filled {
+      @basins.get(pit)?.rim == before.basins.get(pit)?.rim
+    } else {
+      identical(@basins.get(pit), before.basins.get(pit))
+    }
+  }
+}
+
+// How far water on a patch may still have to go. Each rim that it crosses is lower than the last,
+// unless it comes straight back, which it can only do once before the two basins join.
+spec fn Flood.rank(self, patch: Patch) -> (Int, Int, Int, Int) {
+  opaque
+
+  claim result.0 >= 0 and result.1 >= 0 and result.2 >= 0 and result.3 >= 0
+
+  pit = @basin_of.get(patch) else return (0, 0, 0, 0)
+  basin = @basins.get(pit) else return (0, 0, 0, 0)
+  rim = basin.rim
+  may_come_back = @basins.get(@basin_of[rim.outside]) is some(next) and next.held < next.capacity
+  (
+    rim.height - Int.min_value() + 1,
+    min(rim.inside, rim.outside),
+    max(rim.inside, rim.outside),
+    if may_come_back { 1 } else { 0 },
+  )
+}
+
+proof fn rank_falls(before: Flood, flood: Flood, from: Patch, to: Patch) {
+  require 0 <= from < flood.basin_of.size and flood.has_only_filled(before, flood.basin_of[from])
+  require flood.basins.get(flood.basin_of[from]) is some(it)
+    and it.is_full()
+    and it.rim.outside == to
+  claim flood.would_spill_back(flood.basin_of[from], flood.basin_of[to])
+    or is_less(flood.rank(to), before.rank(from))
+
+  unfold flood.rank(to)
+  unfold before.rank(from)
+  if flood.basins.get(flood.basin_of[to]) is some(lower) {
+    no_way_out_is_lower(lower, to, flood.basins[flood.basin_of[from]].rim.inside)
+  }
+}
+
+spec fn is_less(a: (Int, Int, Int, Int), b: (Int, Int, Int, Int)) -> Bool {
+  a.0 < b.0
+    or (a.0 == b.0 and (a.1 < b.1 or (a.1 == b.1 and (a.2 < b.2 or (a.2 == b.2 and a.3 < b.3)))))
+}
