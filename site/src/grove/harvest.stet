@@ -54,6 +54,7 @@ spec fn Outcome.is_true_of(
   @id == tree.crescent.id
     and @share.stands_for(grid, caught, received, held, watering.spilled_from(@id))
     and (@verdict == :watered) == (@share.held >= need)
+    and (@verdict == :shallow) == (max(@share.held, @capacity) < need)
     // There's no overflow from above unless another tree spills toward this one.
     and (@share.received == 0 or watering.is_below_another(@id))
 }
@@ -140,6 +141,7 @@ fn lost_to_rivals(grid: Grid, tree: Tree, runoff: Height, share: Share) -> Int {
 
 fn judge(held: Int, capacity: Int, lost: Int, need: Int) -> Verdict {
   claim (result == :watered) == (held >= need)
+  claim (result == :shallow) == (held < need and capacity < need)
 
   // The trees above are blamed only if what they kept would have been enough, and would have
   // fitted.
