@@ -51,10 +51,14 @@ spec fn Outcome.is_true_of(
   caught = runoff * tree.catchment.size
   received = min(watering.sent_to(@id), watering.landed_in(@id))
   held = watering.held.get(:tree(@id)) else 0
+  taken = runoff * tree.rivals.sum(it => it.patches.size)
+  to_blame = need - @share.held + @share.received + @share.pooled
   @id == tree.crescent.id
     and @share.stands_for(grid, caught, received, held, watering.spilled_from(@id))
     and (@verdict == :watered) == (@share.held >= need)
     and (@verdict == :shallow) == (max(@share.held, @capacity) < need)
+    and (if @verdict == :starved { taken > grid.in_volume(to_blame - 1) })
+    and (if @verdict == :thirsty { taken < grid.in_volume(to_blame) })
     // There's no overflow from above unless another tree spills toward this one.
     and (@share.received == 0 or watering.is_below_another(@id))
 }

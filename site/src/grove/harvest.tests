@@ -1,11 +1,12 @@
+import random
 import ../water/basin { Basin }
 import ../water/flood { Flood }
 import ../water/storm { RainMm }
 import ../water/surface { Patch }
 import ./crescent { Bearing, Crescent }
 import ./plan { Plan, Reading }
-import ./plot { Metres, Spot }
-import ./slopes { Landform, crescent_at, even_slope, fullest }
+import ./plot { Metres, Plot, Spot }
+import ./slopes { Landform, crescent_at, even_slope, fullest, rolling }
 import ./terrain { Terrain }
 
 fn harvest(take plan: Plan, crescents: [Crescent]) -> Harvest {
@@ -140,6 +141,31 @@ fn expect_as_the_rims_say(hillside: Hillside, flood: Flood, outcome: Outcome) {
   if came == from_trees and went > 0 { expect share.pooled == 0 }
 }
 
+// The card names where the largest of its spills goes, and the side view shows its largest pond.
+fn expect_the_largest(hillside: Hillside, flood: Flood, result: Harvest, outcome: Outcome) {
+  tree = Place.tree(outcome.id)
+  own = flood.basins.values().filter(it => hillside.place_of(it.rim.inside) == tree)
+  pond = own.filter(it => it.held > 0).sorted_by(it => it.held).last()
+  expect result.watering.levels.get(outcome.id) == pond?.level()
+
+  spilling =
+    own.filter(it => it.spilled > 0 and hillside.place_of(taker_of(hillside, flood, it)) != tree)
+  expect (outcome.spills_to is none) == spilling.is_empty()
+  most = spilling.map(it => it.spilled).max() else return
+  expect spilling.any(
+    it => it.spilled == most
+      and outcome.spills_to is some(place)
+      and is_name_of(hillside, flood, taker_of(hillside, flood, it), place)
+  )
+}
+
+// A basin is only called a hollow if no tree's ground drains to it.
+fn is_name_of(hillside: Hillside, flood: Flood, pit: Patch, place: Place) -> Bool {
+  basin = flood.basins.get(pit) else return place == :off_plot
+  places = basin.patches.keys().map(patch => hillside.place_of(patch))
+  if place == :hollow { places.all(it => it == :hollow) } else { places.has(place) }
+}
+
 // Checks what must be true of every tree, whatever the plan.
 fn expect_sound(plan: Plan) {
   planted = Grove(Terrain(plan.plot, plan.readings), plan.crescents)
@@ -180,6 +206,18 @@ test "nor does one in a jumble, in any weather" (
   expect_sound(plan)
 }
 
+fn expect_as_the_basins_say(plan: Plan) {
+  planted = Grove(Terrain(plan.plot, plan.readings), plan.crescents)
+  hillside = planted.hillside
+  flood = plan.weather.storm.fall_on(hillside.dry, plan.weather.soil, 60).flood
+  result = Harvest(planted, plan.weather, 60)
+  for outcome in result.outcomes {
+    if not keeps_to_itself(hillside, flood, outcome.id) { continue }
+    expect_as_the_rims_say(hillside, flood, outcome)
+    expect_the_largest(hillside, flood, result, outcome)
+  }
+}
+
 test "a tree's overflow from above is what the rims of other trees let down to it" (
   places: [(Offset, Offset, Bearing); 6],
   dip: u8,
@@ -190,13 +228,19 @@ test "a tree's overflow from above is what the rims of other trees let down to i
   plan.measure(Reading { at: Spot { east: 8, south: 9 }, height: Metres.units(150 - Int(dip) / 2) })
   for crescent in scattered(places) { plan.plant(crescent) }
 
-  planted = Grove(Terrain(plan.plot, plan.readings), plan.crescents)
-  flood = plan.weather.storm.fall_on(planted.hillside.dry, plan.weather.soil, 60).flood
-  for outcome in Harvest(planted, plan.weather, 60).outcomes {
-    if keeps_to_itself(planted.hillside, flood, outcome.id) {
-      expect_as_the_rims_say(planted.hillside, flood, outcome)
-    }
+  expect_as_the_basins_say(plan)
+}
+
+test "so it is where hollows lie between them" (seed: u64) {
+  var rng = random.new(seed)
+  var plan = rolling(edit rng, Plot { width: 20, length: 20 }, 0.06, 0.3 * rng.float())
+  plan.weather.storm.mm = 20 + rng.below(81)
+  for _ in 0..8 {
+    spot = crescent_at(Metres.units(rng.below(2001)), Metres.units(rng.below(2001)))
+    plan.plant(Crescent { ..spot, facing: rng.below(360) })
   }
+
+  expect_as_the_basins_say(plan)
 }
 
 test "a tree that's called starved would be watered if it stood alone" (

@@ -37,3 +37,10 @@ test "no drop crosses a bank, whichever way that faces" (facing: Bearing) {
     expect crescent.encloses(next) or is_by_the_mouth
   }
 }
+
+test "ground that's inside two crescents goes to the newer one" {
+  hillside = built([crescent_at(10, 10), Crescent { ..crescent_at(11, 10), id: 2 }])
+  holders =
+    [8.5, 10.5, 12.5].map(east => hillside.holder_of(hillside.grid.patch_at(vec2(east, 9.6))))
+  expect holders == [:tree(1), :tree(2), :tree(2)]
+}

@@ -46,8 +46,8 @@ spec fn depth(surface: Surface, patch: Patch, level: Height) -> Int {
   level - (surface.heights.get(patch) else level)
 }
 
-// A spill is one basin's overflow. It comes from trees that have a pit in that basin, and only
-// lands in a tree that has one across the rim.
+// A spill is one basin's overflow, and comes from just the trees that have a pit in that basin. It
+// only lands in a tree that has one across the rim, and only in a hollow if no tree has.
 spec fn Spill.is_real(self, hillside: Hillside, flood: Flood) -> Bool {
   pit = flood.basin_of.get(@rim.inside) else return false
   across = flood.basin_of.get(@rim.outside) else return false
@@ -59,6 +59,11 @@ spec fn Spill.is_real(self, hillside: Hillside, flood: Flood) -> Bool {
       hillside.drains_to(@rim.outside, @lands_in) or has_pit_in(hillside, flood, id, across)
     }
     and (@lands_in == :hollow or @to == @lands_in)
+    and every patch, id in hillside.floors {
+      is_pit = hillside.drainage.next.get(patch) == patch
+      (not is_pit or flood.basin_of.get(patch) != pit or @from.has(id))
+        and (not is_pit or flood.basin_of.get(patch) != across or @lands_in != :hollow)
+    }
 }
 
 spec fn has_pit_in(hillside: Hillside, flood: Flood, id: Id, basin: Patch) -> Bool {
@@ -209,6 +214,12 @@ proof fn wet_patches_have_the_room(surface: Surface, patches: [Patch], level: He
 }
 
 fn trees_by_basin(hillside: Hillside, flood: Flood) -> Map<Patch, List<Id>> {
+  claim every patch, id in hillside.floors {
+    if hillside.drainage.next.get(patch) == patch {
+      flood.basin_of.get(patch) is some(basin) and result.get(basin) is some(ids) and ids.has(id)
+    }
+  }
+
   claim every basin, ids in result {
     every id in ids { has_pit_in(hillside, flood, id, basin) }
   }
