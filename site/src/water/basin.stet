@@ -223,8 +223,4 @@ pub proof fn no_way_out_is_lower(basin: Basin, inside: Patch, outside: Patch) {
       and basin.surface.touches(inside, outside) {
     basin.rim.is_no_later(max(heights[inside], heights[outside]), inside, outside)
   }
-
-  prove if basin.patches.has(inside) and basin.surface.touches(inside, outside) {
-    basin.surface.neighbours(inside).has(outside)
-  }
 }

@@ -129,6 +129,7 @@ fn Flood.pour(edit self, start: Patch, water: Volume) {
 
   var patch = start, left = water
   while left > 0 {
+    // Whatever isn't held yet is still on its way.
     invariant held_in(@basins) + @ran_off + left == held_in(old @basins) + old @ran_off + water
     invariant @has_moved(old self, water, start, left, patch)
     decreases (

@@ -1,3 +1,4 @@
+// The lemmas behind flood.stet's claims, and the words that only they and its private claims use.
 part of flood
 
 // Whether some ground is made of whole basins. Unlike one basin's, its books can still be kept
@@ -178,10 +179,8 @@ proof fn joining_keeps_the_books(
     }
   }
 
-  prove every patch, pit in before { joined.patches.has(patch) == (pit == a or pit == b) }
   prove basin_of[b] == a and basin_of[joined.rim.inside] == a
   prove basin_of[first.rim.inside] == a and basin_of[second.rim.inside] == a
-  prove basin_of[first.rim.outside] == a and basin_of[second.rim.outside] == a
 }
 
 spec fn Flood.has_only_filled(self, before: Flood, filled: Patch) -> Bool {
