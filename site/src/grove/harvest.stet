@@ -1,4 +1,5 @@
 // What a storm leaves each tree, in litres, and whether that's enough.
+import ../water/flood { Flood }
 import ../water/storm { Ledger }
 import ../water/surface { Height, plot_size_is_its_area }
 import ./crescent { Id }
@@ -104,11 +105,15 @@ pub fn Harvest.new(grove: Grove, weather: Weather, minute: Int) -> Harvest {
     result.account.rain == storm.mm * grove.hillside.plot.width * grove.hillside.plot.length
   }
 
+  // The ponds and spills are those of this storm's water, once it has found its way down.
+  spec runoff = storm.rain(minute) - storm.soaked(weather.soil, minute)
+  claim any flood: Flood {
+    flood.is_routed(runoff) and result.watering.describes(grove.hillside, flood)
+  }
+
   claim result.outcomes.size == grove.trees.size
   claim every i, tree in grove.trees {
-    outcome = result.outcomes[i]
-    runoff = storm.rain(minute) - storm.soaked(weather.soil, minute)
-    outcome.is_true_of(tree, grove.hillside.grid, result.watering, runoff, weather.need)
+    result.outcomes[i].is_true_of(tree, grove.hillside.grid, result.watering, runoff, weather.need)
   }
 
   proof rain_on_the_plot(grove.hillside, storm.mm)

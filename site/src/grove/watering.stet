@@ -22,7 +22,7 @@ pub data Watering {
 
 // The places hold `total` between them. Each has the water that stands on its own ground, give or
 // take a film of one micrometre.
-pub spec fn Watering.shares_out(self, hillside: Hillside, total: Int) -> Bool {
+spec fn Watering.shares_out(self, hillside: Hillside, total: Int) -> Bool {
   @held.values().sum() == total
     and not @held.has(:off_plot)
     and (every _, volume in @held { volume >= 0 })
@@ -74,12 +74,16 @@ spec fn has_pit_in(hillside: Hillside, flood: Flood, id: Id, basin: Patch) -> Bo
   }
 }
 
+pub spec fn Watering.describes(self, hillside: Hillside, flood: Flood) -> Bool {
+  @shares_out(hillside, held_in(flood.basins))
+    and @spills.sum(it => it.volume) == flood.basins.values().sum(it => it.spilled)
+    and every spill in @spills { spill.volume > 0 and spill.is_real(hillside, flood) }
+}
+
 pub fn Watering.new(hillside: Hillside, flood: Flood) -> Watering {
   proved require identical(flood.surface, hillside.drainage.surface)
     and flood.lies_within(hillside.drainage.end)
-  claim result.shares_out(hillside, held_in(flood.basins))
-  claim every spill in result.spills { spill.volume > 0 and spill.is_real(hillside, flood) }
-  claim result.spills.sum(it => it.volume) == flood.basins.values().sum(it => it.spilled)
+  claim result.describes(hillside, flood)
 
   trees = trees_by_basin(hillside, flood)
   var watering = Watering {}
