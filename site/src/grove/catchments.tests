@@ -4,7 +4,7 @@ import random { Rng }
 import vectors { vec2 }
 import ./crescent { Crescent }
 import ./grove { Grove }
-import ./layout { levelled }
+import ./layout { Rows, in_rows, levelled }
 import ./plan { Plan }
 import ./plot { Metres, Plot, Point, to_float }
 import ./samples { example, usual_crescent }
@@ -157,4 +157,30 @@ test "nine catchments in ten are within 15%, or a quarter on a large plot" {
 
   expect 10 * trees.count(it => it.found.is_near(it.modelled, it.modelled * margin))
     >= 9 * trees.size
+}
+
+// In rows, the same error can be repeated at every tree.
+test "in rows, nine in ten are too, or eight in ten on a large plot" {
+  set_time_limit(120s)
+  (side, margin, in_ten) = each((36, 0.15, 9), (52, 0.25, 8))
+  var rng = random.new(1), trees = List<Catchment>()
+  while trees.size < 500 {
+    slope = 0.05 + 0.1 * rng.float()
+    var plan =
+      rolling(edit rng, Plot { width: side, length: side }, slope, slope * F64(side) / 20.0)
+    rows = Rows {
+      along: Metres.units(600 + rng.below(300)),
+      between: Metres.units(600 + rng.below(300)),
+      is_staggered: rng.chance(0.5),
+    }
+
+    for crescent in in_rows(Terrain(plan.plot, plan.readings), usual_crescent, rows) {
+      plan.plant(crescent)
+    }
+
+    trees += compared(plan)
+  }
+
+  expect 10 * trees.count(it => it.found.is_near(it.modelled, it.modelled * margin))
+    >= in_ten * trees.size
 }
