@@ -27,28 +27,41 @@ The ground is cut into square patches, and water is counted in whole numbers. Th
 for any such ground and any storm, whenever the calculation finishes:
 
 - **All the rain is accounted for.** What falls on the plot is exactly what soaks in, plus what's
-  held, plus what runs off. The ledger's rounded litres add up too, and so do each tree's.
-- **Water never flows uphill.** Each step is onto a neighbouring patch that's no higher, and water
-  only stops at a pit or off the plot. A basin spills only when it's full, and a basin across its
-  rim can't fill any higher than it has.
+  held, plus what runs off. The ledger's litres add up too. None is negative, each is within a litre
+  of the water that it stands for, and a whole storm's rain is its depth times the plot's area.
+- **Water never flows uphill.** Each step is onto one of the eight patches round about that's no
+  higher, and water only stops at a pit or off the plot. That's said of the ground with its banks
+  on, which is the fitted ground except inside a crescent or within a patch or two of one.
+- **Overflow goes to the basin across the rim.** A basin spills only when it's full. What it has
+  held and spilled is exactly its own runoff, plus the overflow of the basins whose rims lead into
+  it, and it can't fill any higher than they do. Two basins become one only when both are full and
+  spill into each other. Overflow never goes round in a circle.
 - **No basin holds more than its lowest rim allows.** No way out of a basin is lower than its rim,
-  and it holds at most the room below that. That's said of the patches. That they have the real
-  bank's rim and room is only tested.
+  it holds at most the room below that, and its level is that of the water that it holds. That's
+  said of the patches. That they have the real bank's rim and room is only tested.
 - **Each patch drains first to exactly one place:** one tree, a hollow, or off the plot. No patch is
   in two basins, and one that drains to a pit is in that pit's basin.
+- **A tree's figures add up,** and none is negative. To within a litre, its runoff is that of the
+  patches that drain to it, and it holds the water that stands on its ground. Its "overflow from
+  above" is what other trees spill toward it, or what has come over its rims if that's less. So it
+  has none unless another tree spills.
+- **A tree's verdict follows from its figures,** by the rules under "What it assumes".
 - Every tree stands on the plot, and has a number of its own.
 
-When two full basins join into one, it's checked on every call that it has room for both.
+A plan that's saved or opened is checked for that last rule as it's read. These are **only tested**:
 
-These are **only tested**:
-
-- That the calculation finishes, and that overflow is handed to the right basin, so that no more
-  runs off than should. It's compared with a slow model on generated ground.
-- Fitting the ground to your heights, and building the banks on it. Generated crescents and slopes
-  are compared with a slow model of the real bank, to the margins below.
-- Which tree a pit or a pond belongs to, and so each tree's litres and its verdict. Its "overflow
-  from above" is whatever makes its figures balance.
+- That the rest of the calculation finishes, and doesn't panic.
+- How much has fallen partway through a storm, and how much of it each soil takes.
+- Fitting the ground to your heights, and the height of each patch that a crescent reshapes.
+  Generated crescents and slopes are compared with a slow model of the real bank.
+- Which way down a drop takes, and so the size of each catchment. Generated groves are compared
+  with drops that are run down the smooth ground. The margins for both models are below.
+- Which patches are inside a crescent, where a spill goes once it has run into a hollow, a tree's
+  litres "at most", and which ground the trees above have taken from it.
 - The pegs and the earth, and all that the page draws and does.
+
+A card's "From a hollow or shared pond" is whatever else makes its figures balance. It's tested that
+a tree which shares no pond gets no more there than has come over its rims.
 
 ## How far the litres can be trusted
 
@@ -57,11 +70,11 @@ is 25 cm wide, level from side to side, and the bank's height above the ground a
 sides fall at 45° to the ground. Its *rim* is the ground at the lower tip's peg, or the lowest point
 of its top if that's lower. Its *room* is the space behind it that's below the rim.
 
-On an even slope, a crescent that's clear of the others and of the plot's edge keeps to these,
-whatever its size, facing and position, and on any size of plot:
+On an even slope, a crescent that's clear of the plot's edge and of the others, even by a
+centimetre, keeps to these, whatever its size, facing and position, and on any size of plot:
 
 - Its litres "at most" are within a tenth of its room, or 20 L if that's more.
-- Its water stands no higher than its rim, to the centimetre.
+- Its water stands no more than half a centimetre above its rim.
 - It's warned of spilling over the bank just when the top is its rim, give or take 2 cm.
 
 Elsewhere the bank is the same, but no accuracy is promised.
@@ -70,12 +83,31 @@ Elsewhere the bank is the same, but no accuracy is promised.
   only as good as your heights: a centimetre at a tip is about 60 L in a basin of the usual size.
 - **In a flooded hollow,** even one that the bank itself has dammed, water can stand above the rim.
   Most of the earth above the rim is left out there, so the litres tend to be too high.
+- **A dip that the bank dams above its rim** is filled in, and holds nothing.
 - **Where crescents overlap or cross the plot's edge,** take the litres as a rough guide.
 
+On any ground, a crescent only reshapes the patches inside it, up to about one beyond its string and
+two and a half behind its tips. None ends up more than 5 cm below the fitted ground round about, or
+more than a centimetre over the bank's height above it. That's the ground within a patch and a half.
+
 Whether a basin fills depends on the ground that drains to it, whose sides are only found to about
-a patch. On an even slope that's usually within a tenth, but a small crescent on a large plot can be
-out by a third, or more where it's steep. The patches can also trap a puddle against the outside of
-a bank that faces uphill, which is counted under hollows and not for a tree.
+a patch. These are for levelled crescents, 2 to 3 m in radius, on slopes of 5 to 15% that are even
+or gently uneven. The extremes were measured on thousands of groves, and aren't limits.
+
+| Against smooth ground | Up to 2,500 m² | Larger plots |
+|-|-|-|
+| Scattered trees | 9 in 10 within 15% | 9 in 10 within a quarter |
+| A scattered grove's total | within a tenth | within a tenth |
+| Rows 6 to 9 m apart | 9 in 10 within 15% | 8 in 10 within a quarter |
+| Extremes for a total of rows | 0.91 to 1.06 times the area | 0.83 to 1.08 times |
+| Extremes for one tree | 0.4 to 2 times the area | 0.14 to 5 times |
+
+A stream that passes close to a tip is either all caught or all missed. So if a tree's verdict
+changes when you move it half a metre, don't rely on it. Small crescents on a large plot, and steep
+ground, can be further out.
+
+The patches can also trap a puddle against the outside of a bank that faces uphill or sideways. It's
+counted under hollows, and if it spills into the tree's basin, that shows as coming from a hollow.
 
 ## What it assumes
 
@@ -102,8 +134,9 @@ The brief leaves these open, so they were decided here.
 
 ## The code
 
-In site/src, water/ has the proved rules, and grove/ has the plan and all that's worked out from it.
-Neither has vars or views. state/ holds the open plan, and map/, panels/, dialogs/ and sheet/ draw it.
+In site/src, water/ has the water's rules, and grove/ has the plan and all that's worked out from it.
+The proofs are in those two, which have no vars or views. state/ holds the open plan, and map/,
+panels/, dialogs/ and sheet/ draw it.
 
 The page uses Stet's look, data_table, zoomable, undo, uploads, icons, dialog, toasts, tabs, menus,
 tooltips and shortcuts. It leaves data_table's editable grid, so that a height is entered in the
