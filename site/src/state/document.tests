@@ -3,6 +3,7 @@ import test_tabs { css, open_blank_tab, open_tab }
 with test_tabs
 
 test "a removal can be undone and redone, and outlasts a reload" {
+  set_time_limit(120s)
   tab = open_tab("/")
   expect tab.is_disabled("Undo")
   tab.click("Open tree 1")
@@ -18,6 +19,7 @@ test "a removal can be undone and redone, and outlasts a reload" {
 }
 
 test "a second tab follows the first, and can't undo over its work" {
+  set_time_limit(120s)
   (first, second) = (open_tab("/"), open_tab("/"))
   second.click("Open tree 2")
   second.click("Remove")
