@@ -83,12 +83,12 @@ Elsewhere the bank is the same, but no accuracy is promised.
   only as good as your heights: a centimetre at a tip is about 60 L in a basin of the usual size.
 - **In a flooded hollow,** even one that the bank itself has dammed, water can stand above the rim.
   Most of the earth above the rim is left out there, so the litres tend to be too high.
-- **A dip that the bank dams above its rim** is filled in, and holds nothing.
+- **A dip that the bank dams above its rim** is filled in, unless the bare ground has a pit there.
 - **Where crescents overlap or cross the plot's edge,** take the litres as a rough guide.
 
-On any ground, a crescent only reshapes the patches inside it, up to about one beyond its string and
-two and a half behind its tips. None ends up more than 5 cm below the fitted ground round about, or
-more than a centimetre over the bank's height above it. That's the ground within a patch and a half.
+On uneven ground too, it's tested that a crescent only reshapes the patches inside it, up to about
+one beyond its string and two and a half behind its tips. None ends up more than 5 cm below the
+fitted ground within a patch and a half, or more than a centimetre over the bank's height above it.
 
 Whether a basin fills depends on the ground that drains to it, whose sides are only found to about
 a patch. These are for levelled crescents, 2 to 3 m in radius, on slopes of 5 to 15% that are even
