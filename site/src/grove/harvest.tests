@@ -61,6 +61,24 @@ test "nor is it blamed for water that it has passed on" {
   expect lower.share.received > 300 - lower.share.held and lower.verdict == :thirsty
 }
 
+test "a tree is starved by a bank above that turns its runoff aside, and keeps none" {
+  var plan = even_slope()
+  plan.weather.storm.mm = 24
+  backward = Crescent { ..crescent_at(10, 10), radius: 4, facing: 0 }
+  expect harvest(plan, [crescent_at(10, 15)]).outcomes[0].verdict == :watered
+  expect harvest(plan, [backward, crescent_at(10, 15)]).outcomes[1].verdict == :starved
+}
+
+test "no other tree is blamed for runoff that a tree's own bank would turn aside" {
+  var plan = even_slope()
+  plan.measure(Reading { at: Spot { east: 3, south: 13 }, height: -0.7 })
+  (plan.weather.storm.mm, plan.weather.need) = (19, 400)
+  upper = Crescent { ..crescent_at(10, 6), facing: 188, radius: 2.5, bank_cm: 30 }
+  lower = Crescent { ..crescent_at(6, 15), facing: 120, radius: 2.5, bank_cm: 30 }
+  expect harvest(plan, [lower]).outcomes[0].verdict == :thirsty
+  expect harvest(plan, [upper, lower]).outcomes[1].verdict == :thirsty
+}
+
 test "nobody is blamed for a tree at the top of the plot, or for one that's badly turned" {
   result =
     harvest(even_slope(), [crescent_at(5, 2), Crescent { ..crescent_at(15, 15), facing: 220 }])
