@@ -1,4 +1,6 @@
-import ./slopes { crescent_at, even_slope }
+import random
+import ./plot { Metres, Plot }
+import ./slopes { crescent_at, even_slope, rolling }
 
 fn trees(crescents: [Crescent], percent: Int = 10) -> List<Tree> {
   var plan = even_slope(percent)
@@ -15,6 +17,36 @@ test "a tree's rivals are those above it that take its ground, greediest first" 
 test "a tree below isn't blamed for catching what a crescent lets slip" {
   wide = Crescent { ..crescent_at(10, 16), radius: 4 }
   expect trees([crescent_at(10, 8).turned(180), wide])[0].rivals == []
+}
+
+test "a tree has lost just the ground that it would also have if it stood alone" (seed: u64) {
+  set_time_limit(120s)
+  var rng = random.new(seed)
+
+  // The longer plot has the wider patches.
+  plot = if rng.chance(0.8) {
+    Plot { width: 20, length: 20 }
+  } else {
+    Plot { width: 26, length: 100 }
+  }
+
+  var plan = rolling(edit rng, plot, 0.2 * rng.float(), [0.0, 0.1, 1.0][rng.below(3)])
+  for _ in 0..4 {
+    spot = crescent_at(Metres.units(rng.below(2001)), Metres.units(rng.below(2001)))
+    plan.plant(Crescent {
+      ..spot,
+      facing: rng.below(360),
+      radius: Metres.units(150 + rng.below(451)),
+    })
+  }
+
+  terrain = Terrain(plan.plot, plan.readings)
+  for tree in Grove(terrain, plan.crescents).trees {
+    alone = Hillside(terrain, [tree.crescent]).catchments().get(:tree(tree.crescent.id)) else []
+    kept = Set.of(tree.catchment)
+    expect tree.lost_ground().sorted() == alone.filter(patch => not kept.has(patch))
+    expect tree.rivals.all(it => it.id != tree.crescent.id)
+  }
 }
 
 test "a crooked basin spills round a tip, and not over its bank" {
