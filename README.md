@@ -118,8 +118,9 @@ The brief leaves these open, so they were decided here.
 - No water comes onto the plot from outside it. Rain is steady, and runs off at once. Every patch
   soaks up the same depth, and running water loses no more on its way.
 - A tree is *watered* if its basin ends the storm with what it needs, and *shallow* if its basin is
-  too small. Otherwise it's *starved* if the runoff that higher trees take from its natural slope,
-  less any overflow that reaches it, would make up the difference, and else *thirsty*.
+  too small. Otherwise it's *starved* if the runoff that other banks cut off, less any overflow that
+  reaches it, would make up the difference, and else *thirsty*. That runoff is from the ground that
+  would drain straight to it if it stood alone, whether the other banks keep it or turn it aside.
 - Water that stands inside a crescent is that tree's, even in a flooded hollow. The page doesn't
   warn of too much water.
 - The basin's floor isn't dug out, so on level ground it holds nothing. Banks may overlap or cross

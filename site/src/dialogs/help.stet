@@ -37,7 +37,9 @@ view Explanation() {
   </p>
   <ul class="verdicts">
     <li><VerdictBadge verdict={:watered}/>"Its basin ends the storm with what a tree needs."</li>
-    <li><VerdictBadge verdict={:starved}/>"The runoff that trees above keep would be enough."</li>
+    <li>
+      <VerdictBadge verdict={:starved}/>"The runoff that banks above cut off would be enough."
+    </li>
     <li><VerdictBadge verdict={:thirsty}/>"It would be short even with that runoff."</li>
     <li><VerdictBadge verdict={:shallow}/>"Its basin spills before it holds enough."</li>
   </ul>

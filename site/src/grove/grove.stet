@@ -1,13 +1,16 @@
 // What can be said of each tree before any rain falls: what drains to it, what its basin can hold,
 // and which of the trees above stand in its way.
+import ../water/drainage { step_down }
 import ../water/surface { Patch, Volume }
 import ./bank { Bank }
 import ./crescent { Crescent, Id }
+import ./earthwork { with_banks }
 import ./hillside { Hillside, Place, floor_of }
 import ./terrain { Terrain }
 import ./watering { Watering }
 
-// A tree higher up, and the patches it takes that would otherwise drain to this one.
+// Another tree, and the patches whose rain its bank keeps or turns aside. They would drain to this
+// one if it stood alone.
 pub data Rival { id: Id, patches: List<Patch> }
 
 // `may_breach` says that its full basin spills over the top of the bank, which soon cuts through
@@ -43,7 +46,7 @@ pub fn Grove.new(terrain: Terrain, crescents: [Crescent]) -> Grove {
       catchment: catchments.get(:tree(crescent.id)) else [],
       capacity: brimful.held_at(:tree(crescent.id)),
       may_breach: bank.rim.is_top,
-      rivals: rivals_of(terrain, hillside, crescent),
+      rivals: rivals_of(terrain, hillside, bank),
       overlaps: crescents
         .filter(it => it.id != crescent.id and it.overlaps(crescent))
         .map(it => it.id),
@@ -57,30 +60,55 @@ pub fn Grove.new(terrain: Terrain, crescents: [Crescent]) -> Grove {
 pub fn Tree.lost_ground(self) -> List<Patch> { @rivals.flat_map(it => it.patches) }
 
 // The greediest comes first.
-fn rivals_of(terrain: Terrain, hillside: Hillside, crescent: Crescent) -> List<Rival> {
-  bare = terrain.drainage.surface.heights
-  own_height = bare[terrain.grid.patch_at(crescent.tree.point())]
+fn rivals_of(terrain: Terrain, hillside: Hillside, bank: Bank) -> List<Rival> {
+  crescent = bank.crescent
+  alone = steps_if_alone(terrain, bank)
+  own_height = terrain.drainage.surface.heights[terrain.grid.patch_at(crescent.tree.point())]
   var taken = Map<Id, List<Patch>>()
-  for patch in natural_catchment(terrain, crescent) {
-    :tree(id) = hillside.place_of(patch) else continue
-    is_above = bare[hillside.drainage.end[patch]] > own_height
-    if id != crescent.id and is_above { taken.get_or_insert(id, []).push(patch) }
+
+  // This works upstream from the tree's pits. `turn` is where a patch's rain first leaves the way
+  // that it would take with no other banks, or else is the pit.
+  var waiting = floor_of(terrain.grid, crescent).filter(it => alone[it] == it).map(it => (it, it))
+  while waiting.pop() is some((patch, turn_below)) {
+    turn = if hillside.drainage.next[patch] == alone[patch] { turn_below } else { patch }
+    for other in terrain.drainage.surface.neighbours(patch) {
+      if alone[other] == patch { waiting.push((other, turn)) }
+    }
+
+    place = hillside.place_of(patch)
+    if place == :tree(crescent.id) { continue }
+    is_kept_above = terrain.drainage.surface.heights[hillside.drainage.end[patch]] > own_height
+    rival = if is_kept_above and place is :tree(id) {
+      id
+    } else {
+      bank_by(hillside, turn, crescent.id)
+    }
+
+    taken.get_or_insert(rival, []).push(patch)
   }
 
   taken.map((id, patches) => Rival { id, patches }).sorted_by(it => (-it.patches.size, it.id))
 }
 
-// The patches above a crescent whose rain would reach its floor, if there were no banks at all.
-fn natural_catchment(terrain: Terrain, crescent: Crescent) -> List<Patch> {
-  floor = Set.of(floor_of(terrain.grid, crescent))
-  var found = List<Patch>(), waiting = floor.keys()
-  while waiting.pop() is some(patch) {
-    for other in terrain.drainage.surface.neighbours(patch) {
-      if terrain.drainage.next[other] != patch or floor.has(other) { continue }
-      found.push(other)
-      waiting.push(other)
-    }
+// The patch that each one would shed its water onto, if this were the only bank.
+fn steps_if_alone(terrain: Terrain, bank: Bank) -> List<Patch> {
+  surface = with_banks(terrain, [bank])
+  var next = terrain.drainage.next
+
+  // A bank reshapes nothing two patches beyond its string, and a step only looks one patch away.
+  reach = bank.crescent.reach() + 3.0 * terrain.grid.patch_width()
+  for patch in terrain.grid.patches_round(bank.centre, reach) {
+    next[patch] = step_down(surface, patch)
   }
 
-  found
+  next
+}
+
+// The tree whose bank is nearest to a patch, apart from one.
+fn bank_by(hillside: Hillside, patch: Patch, apart_from: Id) -> Id {
+  point = hillside.grid.middle_of(patch)
+  hillside.banks
+      .filter(it => it.crescent.id != apart_from)
+      .min_by(it => (it.line_by(point) - point).length().ordered_bits())?.crescent.id
+    else panic("only another bank can take a tree's ground")
 }

@@ -14,6 +14,12 @@ test "a tree's rivals are those above it that take its ground, greediest first" 
   expect found.map(tree => tree.rivals.map(it => Int(it.id))) == [[], [], [2, 1], [3, 2, 1]]
 }
 
+test "the bank that turns runoff aside is blamed, and not the tree lower down that gets it" {
+  backward = Crescent { ..crescent_at(10, 8), radius: 4, facing: 0 }
+  found = trees([backward, crescent_at(10, 13), crescent_at(14.5, 17), crescent_at(5.5, 17)])
+  expect found[1].rivals.map(it => Int(it.id)) == [1]
+}
+
 test "a tree below isn't blamed for catching what a crescent lets slip" {
   wide = Crescent { ..crescent_at(10, 16), radius: 4 }
   expect trees([crescent_at(10, 8).turned(180), wide])[0].rivals == []

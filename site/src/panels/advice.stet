@@ -40,7 +40,7 @@ pub fn warnings(tree: Tree) -> List<Text> {
 
 fn loss(terrain: Terrain, tree: Tree) -> Text {
   area = words.area(terrain.grid.square_metres(tree.lost_ground().size))
-  "the hatched {area} above it drain to {words.trees(tree.rivals.map(it => it.id))}"
+  "the hatched {area} above it are cut off by {words.trees(tree.rivals.map(it => it.id))}"
 }
 
 fn how_to_deepen(terrain: Terrain, tree: Tree) -> Text {

@@ -67,10 +67,10 @@ test "a starved tree names the one above, and the ground that it takes is hatche
   ])
   said = advice_for(tab, 2)
 
-  // The strip is 4 m wide, and ends at the upper bank, on average 11.8 m down.
+  // Alone it would have 62.3 m², or 62.5 in whole patches, and 15 m² of that are left to it.
   short = 300 - litres_on_card(tab)[2]
   expect said == [
-    "It's {short} L short, since the hatched 47 m² above it drain to tree 1. Move it below a gap.",
+    "It's {short} L short, since the hatched 48 m² above it are cut off by tree 1. Move it below a gap.",
   ]
   lost = drawn(tab, ".lost")
   expect encloses(lost, 10.0, 3.0)

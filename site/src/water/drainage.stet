@@ -63,7 +63,7 @@ pub fn Drainage.path(self, start: Patch) -> List<Patch> {
   path
 }
 
-fn step_down(surface: Surface, patch: Patch) -> Patch {
+pub fn step_down(surface: Surface, patch: Patch) -> Patch {
   claim is_fair_step(surface, patch, result)
 
   if not surface.is_on_plot(patch) { return patch }
