@@ -20,3 +20,8 @@ test "a line that isn't a reading is named" {
   )
   expect read("1 2 3\n\n{line}") fails BadLine { number: 3 }
 }
+
+test "a line with an empty cell isn't read by cutting a number at its decimal comma" {
+  line = each("4,5\t12\t", "4;12,5;", "4;;12,5", "4,5 12", "4\t\t1 250,5")
+  expect read(line) fails BadLine { number: 1 }
+}
