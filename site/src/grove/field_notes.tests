@@ -25,3 +25,33 @@ test "a line with an empty cell isn't read by cutting a number at its decimal co
   line = each("4,5\t12\t", "4;12,5;", "4;;12,5", "4,5 12", "4\t\t1 250,5")
   expect read(line) fails BadLine { number: 1 }
 }
+
+type Centimetres = Int where 0 <= it <= 10_000
+
+// A number as it's written down, with no decimals if it's whole.
+fn written(number: Metres, mark: Str) -> Text { "{number}".replace(".00", "").replace(".", mark) }
+
+test "a line is read as it was written, or refused if any of its cells is empty" (
+  cells: [(Centimetres, Bool); 3],
+) {
+  (gap, mark) = each(
+    ("\t", "."),
+    ("\t", ","),
+    (";", "."),
+    (";", ","),
+    ("; ", ","),
+    (" ", "."),
+    (" ", ","),
+    (", ", "."),
+    (", ", ","),
+    (",", "."),
+  )
+  numbers = cells.map(((cm, is_whole)) => Metres.units(if is_whole { cm / 100 * 100 } else { cm }))
+  words = numbers.map(it => written(it, mark))
+  expect read(words.join(gap))
+    == [Reading { at: Spot { east: numbers[0], south: numbers[1] }, height: numbers[2] }]
+  for empty in 0..3 {
+    line = List.filled_by(3, i => if i == empty { "" } else { words[i] }).join(gap)
+    expect read(line) fails BadLine { number: 1 }
+  }
+}
