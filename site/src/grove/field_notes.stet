@@ -16,14 +16,19 @@ pub fn read(text: Str) -> List<Reading> {
   readings
 }
 
-// A comma is a decimal mark if spaces, tabs or semicolons already part three numbers.
+// Only the first of these that a line has can part its numbers, and any other comma is a decimal
+// mark. So a line that's a number short can't make it up by cutting another in two.
+const gaps: List<Text> = [";", ", ", " ,", " ", ","]
+
 fn read_line(line: Str) -> Reading? {
-  spaced = line.replace(";", " ").replace(", ", " ")
-  comma = if spaced.words().list().size == 3 { "." } else { " " }
-  cleaned = spaced.replace(",", comma)
-  [east, south, height] = cleaned.words().list().map(read_metres) else return none
+  plain = line.trim().replace("\t", ";")
+  gap = try gaps.first_where(it => plain.contains(it))
+  cells = plain.split_text(gap).list().filter(cell => not cell.is_blank())
+  [east, south, height] = cells.map(read_metres) else return none
   at = Spot { east: try Distance.of(try east), south: try Distance.of(try south) }
   Reading { at, height: try Elevation.of(try height) }
 }
 
-fn read_metres(word: Str) -> Metres? { Metres.from_float(try word.to_float(), :half_up) }
+fn read_metres(cell: Str) -> Metres? {
+  Metres.from_float(try cell.trim().replace(",", ".").to_float(), :half_up)
+}

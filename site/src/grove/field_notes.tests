@@ -44,6 +44,7 @@ test "a line is read as it was written, or refused if any of its cells is empty"
     (" ", ","),
     (", ", "."),
     (", ", ","),
+    (" ,", "."),
     (",", "."),
   )
   numbers = cells.map(((cm, is_whole)) => Metres.units(if is_whole { cm / 100 * 100 } else { cm }))
