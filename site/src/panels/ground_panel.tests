@@ -77,3 +77,21 @@ test "a pasted survey replaces the heights, but only once all of it reads" {
   expect listed(tab) == ["0.00 0.00 1.00", "10.00 0.00 0.40", "0.00 10.00 1.00"]
   expect tab.is_visible("It falls 6.0% toward 90° E.")
 }
+
+test "a height that's corrected onto another's spot doesn't wipe that one out" {
+  tab = open_ground()
+  before = listed(tab)
+  tab.click("Correct the height at 0.00, 20.00")
+  tab.type("South (m)", "0")
+  tab.click("Save")
+  expect listed(tab) == before
+  expect tab.is_visible("There's already a height at that spot.")
+    and tab.value("South (m)") == "0.00"
+}
+
+test "a peg that's dragged onto another stops short of it" {
+  tab = open_ground()
+  pull(tab, (0.0, 20.0), (0.0, 0.0))
+  tab.pointer_up()
+  expect listed(tab) == ["0.00 0.00 2.00", "20.00 0.00 2.00", "0.00 10.00 0.00"]
+}
