@@ -75,10 +75,19 @@ pub fn Plan.resize(edit self, plot: Plot) {
   @plot = plot
 }
 
+// This isn't a claim of the type, since a plan that was saved without it still has to open.
+spec fn Plan.has_one_height_a_spot(self) -> Bool {
+  every later in 0..@readings.size {
+    every earlier in 0..later { @readings[earlier].at != @readings[later].at }
+  }
+}
+
 // Returns the reading's position in the list, or none if that's full. A second reading of a spot
 // replaces the first.
 pub fn Plan.measure(edit self, reading: Reading) -> ignorable Size? {
   claim if result is some(at) { @readings.get(at) == reading } else { identical(self, old self) }
+  claim every at, other in old @readings { other.at == reading.at or @readings.get(at) == other }
+  claim if old @has_one_height_a_spot() { @has_one_height_a_spot() }
 
   if @readings.find_where(it => it.at == reading.at) is some(at) {
     @readings[at] = reading
@@ -91,6 +100,9 @@ pub fn Plan.measure(edit self, reading: Reading) -> ignorable Size? {
 }
 
 pub fn Plan.correct_reading(edit self, at: Size, reading: Reading) {
+  claim every i, other in old @readings { i == at or @readings.get(i) == other }
+  claim if old @has_one_height_a_spot() { @has_one_height_a_spot() }
+
   if at < @readings.size { @readings[at] = reading }
 }
 
