@@ -99,11 +99,17 @@ pub fn Plan.measure(edit self, reading: Reading) -> ignorable Size? {
   @readings.size - 1
 }
 
-pub fn Plan.correct_reading(edit self, at: Size, reading: Reading) {
+// Returns false if there's no such reading, or if it would move onto the spot of another.
+pub fn Plan.correct_reading(edit self, at: Size, reading: Reading) -> ignorable Bool {
+  claim if at < (old @readings).size and not (old @readings).any(it => it.at == reading.at) { result }
+  claim if result { @readings.get(at) == reading } else { identical(self, old self) }
   claim every i, other in old @readings { i == at or @readings.get(i) == other }
   claim if old @has_one_height_a_spot() { @has_one_height_a_spot() }
 
-  if at < @readings.size { @readings[at] = reading }
+  if at >= @readings.size { return false }
+  if @readings[at].at != reading.at and @readings.any(it => it.at == reading.at) { return false }
+  @readings[at] = reading
+  true
 }
 
 pub fn Plan.forget_reading(edit self, reading: Reading) {

@@ -35,6 +35,14 @@ test "measuring a spot again replaces its height" {
   expect plan.readings.map(it => "{it.height}") == ["2.00", "7.00", "0.00"]
 }
 
+test "a plan that was saved with two heights on one spot opens, and either can be corrected" {
+  saved = json.encode(even_slope()).replace(`"east":20.00`, `"east":0.00`)
+  var plan = json.try_decode<Plan>(saved) else panic("it opens")
+  expect plan.readings[0].at == plan.readings[1].at
+  expect plan.correct_reading(1, Reading { ..plan.readings[1], height: 7 })
+  expect plan.readings.map(it => "{it.height}") == ["2.00", "7.00", "0.00"]
+}
+
 test "a full plan takes no more" {
   var plan = even_slope()
   for step in 0..300 {

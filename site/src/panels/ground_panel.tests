@@ -85,8 +85,7 @@ test "a height that's corrected onto another's spot doesn't wipe that one out" {
   tab.type("South (m)", "0")
   tab.click("Save")
   expect listed(tab) == before
-  expect tab.is_visible("There's already a height at that spot.")
-    and tab.value("South (m)") == "0.00"
+  expect tab.is_visible("There's already a height at that spot.") and tab.value("South (m)") == "0"
 }
 
 test "a peg that's dragged onto another stops short of it" {

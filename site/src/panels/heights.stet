@@ -19,13 +19,8 @@ pub view HeightForm(choice: Choice) {
       height: @height else return,
     }
 
-    document.change(it => {
-      if choice.measured() is some(before) { it.forget_reading(before) }
-      it.measure(reading)
-    })
-
-    if not document.current.readings.has(reading) {
-      toasts.show("A plan has room for {max_readings} heights.", kind: :warning)
+    if enter(reading, choice.measured()) is some(problem) {
+      toasts.show(problem, kind: :warning)
       return
     }
 
@@ -42,6 +37,20 @@ pub view HeightForm(choice: Choice) {
       if choice is :reading(_) { "Save" } else { "Add" }
     </button>
   </form>
+}
+
+// Returns what's wrong, if anything is, and then leaves the plan alone.
+fn enter(reading: Reading, in_place_of: Reading?) -> Text? {
+  var is_entered = false
+  if document.current.readings.find_where(it => it == in_place_of) is some(at) {
+    document.change(it => is_entered = it.correct_reading(at, reading))
+    if not is_entered { return "There's already a height at that spot." }
+  } else {
+    document.change(it => is_entered = it.measure(reading) is not none)
+    if not is_entered { return "A plan has room for {max_readings} heights." }
+  }
+
+  none
 }
 
 pub data HeightRow { position: Int, east: Distance, south: Distance, height: Elevation }
