@@ -82,6 +82,13 @@ test "the arrow keys move the tree that has the focus" {
   expect saved_plan(tab).crescents == [crescent_at(9.9, 12)]
 }
 
+test "they move it by just 10 cm, even if it was measured to the centimetre" {
+  tab = open_slope([crescent_at(6.25, 11.04)])
+  tab.focus(css("#tree-1"))
+  tab.press("up")
+  expect saved_plan(tab).crescents == [crescent_at(6.25, 10.94)]
+}
+
 test "a press that's let go outside the map, or joined by a second finger, plants nothing" {
   tab = open_slope([])
   tab.click("Plant trees")
