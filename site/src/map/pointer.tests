@@ -1,5 +1,5 @@
 import test_tabs { css }
-import ../grove/plot { Distance }
+import ../grove/plot { Distance, Metres }
 import ../grove/slopes { crescent_at }
 import ../pages { click_at, open_slope, pull, saved_plan }
 
@@ -87,6 +87,32 @@ test "they move it by just 10 cm, even if it was measured to the centimetre" {
   tab.focus(css("#tree-1"))
   tab.press("up")
   expect saved_plan(tab).crescents == [crescent_at(6.25, 10.94)]
+}
+
+table Arrow | east: Int | south: Int {
+  left      | -1        | 0
+  right     | 1         | 0
+  up        | 0         | -1
+  down      | 0         | 1
+}
+
+type Centimetres = Int where 0 <= it <= 2000
+
+test "each arrow moves any tree its own way and no other, as far as the edge" (
+  east: Centimetres,
+  south: Centimetres,
+  presses: [(Arrow, Bool); 3],
+) {
+  set_time_limit(120s)
+  tab = open_slope([crescent_at(Metres.units(east), Metres.units(south))])
+  tab.focus(css("#tree-1"))
+  var x: Int = east, y: Int = south
+  for (arrow, is_shifted) in presses {
+    tab.press(if is_shifted { "shift+{arrow.name}" } else { arrow.name })
+    cm = if is_shifted { 100 } else { 10 }
+    (x, y) = ((x + arrow.east * cm).clamp(0, 2000), (y + arrow.south * cm).clamp(0, 2000))
+    expect saved_plan(tab).crescents == [crescent_at(Metres.units(x), Metres.units(y))]
+  }
 }
 
 test "a press that's let go outside the map, or joined by a second finger, plants nothing" {
