@@ -40,3 +40,13 @@ pub fn Plot.nearest_spot(self, point: Point) -> Spot {
 fn snap(metres: F64, side: Side) -> Distance {
   Metres.units((metres * 10.0).round().to_int_clamped(0, side * 10) * 10)
 }
+
+// Moves a spot by just so many centimetres, or as far as the plot's edge.
+pub fn Plot.moved(self, spot: Spot, east_cm: Int, south_cm: Int) -> Spot {
+  claim @has(result)
+
+  Spot {
+    east: Metres.units((spot.east.units + east_cm).clamp(0, @width * 100)),
+    south: Metres.units((spot.south.units + south_cm).clamp(0, @length * 100)),
+  }
+}

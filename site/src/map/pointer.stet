@@ -89,19 +89,19 @@ fn slide(handle: Handle, by: Point) {
 
 fn shifted(spot: Spot, by: Point) -> Spot { results.plot.nearest_spot(spot.point() + by) }
 
-// The arrow keys move a piece by 10 cm, or by a metre with Shift.
-pub fn nudge(event: KeyEvent, handle: Handle) {
-  direction = match event.key {
-    "ArrowLeft" => vec2(-1.0, 0.0)
-    "ArrowRight" => vec2(1.0, 0.0)
-    "ArrowUp" => vec2(0.0, -1.0)
-    "ArrowDown" => vec2(0.0, 1.0)
+// The arrow keys move a tree by 10 cm, or by a metre with Shift.
+pub fn nudge(event: KeyEvent, shape: Crescent) {
+  cm = if event.shift { 100 } else { 10 }
+  (east, south) = match event.key {
+    "ArrowLeft" => (-cm, 0)
+    "ArrowRight" => (cm, 0)
+    "ArrowUp" => (0, -cm)
+    "ArrowDown" => (0, cm)
     else => return
   }
 
   event.prevent_default()
-  slide(handle, direction * if event.shift { 1.0 } else { 0.1 })
-  document.keep_preview()
+  editor.reshape(Crescent { ..shape, tree: results.plot.moved(shape.tree, east, south) })
 }
 
 fn on_screen(event: PointerEvent) -> Point { vec2(event.client_x, event.client_y) }

@@ -1,3 +1,4 @@
+import random
 import test_tabs { css }
 import ../grove/plot { Distance, Metres }
 import ../grove/slopes { crescent_at }
@@ -96,22 +97,22 @@ table Arrow | east: Int | south: Int {
   down      | 0         | 1
 }
 
-type Centimetres = Int where 0 <= it <= 2000
-
-test "each arrow moves any tree its own way and no other, as far as the edge" (
-  east: Centimetres,
-  south: Centimetres,
-  presses: [(Arrow, Bool); 3],
-) {
+test "each arrow moves any tree its own way and no other, as far as the edge" {
   set_time_limit(120s)
-  tab = open_slope([crescent_at(Metres.units(east), Metres.units(south))])
-  tab.focus(css("#tree-1"))
-  var x: Int = east, y: Int = south
-  for (arrow, is_shifted) in presses {
-    tab.press(if is_shifted { "shift+{arrow.name}" } else { arrow.name })
-    cm = if is_shifted { 100 } else { 10 }
-    (x, y) = ((x + arrow.east * cm).clamp(0, 2000), (y + arrow.south * cm).clamp(0, 2000))
-    expect saved_plan(tab).crescents == [crescent_at(Metres.units(x), Metres.units(y))]
+  var rng = random.new(1)
+  starts =
+    [(0, 1), (1995, 2000), (42, 1937)] + List.filled_by(5, _ => (rng.below(2001), rng.below(2001)))
+  tab = open_slope(starts.map(((x, y)) => crescent_at(Metres.units(x), Metres.units(y))))
+  for i, start in starts {
+    tab.focus(css("#tree-{i + 1}"))
+    var x = start.0, y = start.1
+    for arrow in Arrow.all {
+      cm = if rng.chance(0.5) { 100 } else { 10 }
+      tab.press(if cm == 100 { "shift+{arrow.name}" } else { arrow.name })
+      (x, y) = ((x + arrow.east * cm).clamp(0, 2000), (y + arrow.south * cm).clamp(0, 2000))
+      expect saved_plan(tab).crescents[i].tree
+        == Spot { east: Metres.units(x), south: Metres.units(y) }
+    }
   }
 }
 

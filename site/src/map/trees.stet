@@ -63,7 +63,7 @@ pub view PlantedTree(shape: Crescent, outcome: Outcome, unit: F64) {
     aria-label="Tree {shape.id}, {playback.state_of(outcome)}"
     on.focus={editor.choose_tree(shape.id)}
     on.keydown.enter={editor.choose_tree(shape.id)}
-    on.keydown={pointer.nudge(event, :tree(shape))}
+    on.keydown={pointer.nudge(event, shape)}
     on.pointerdown={pointer.begin(event, :tree(shape))}
     on.pointermove={}
   >
