@@ -101,7 +101,10 @@ pub fn Plan.measure(edit self, reading: Reading) -> ignorable Size? {
 
 // Returns false if there's no such reading, or if it would move onto the spot of another.
 pub fn Plan.correct_reading(edit self, at: Size, reading: Reading) -> ignorable Bool {
-  claim if at < (old @readings).size and not (old @readings).any(it => it.at == reading.at) { result }
+  claim if at < (old @readings).size and not (old @readings).any(it => it.at == reading.at) {
+    result
+  }
+
   claim if result { @readings.get(at) == reading } else { identical(self, old self) }
   claim every i, other in old @readings { i == at or @readings.get(i) == other }
   claim if old @has_one_height_a_spot() { @has_one_height_a_spot() }

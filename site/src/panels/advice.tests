@@ -1,3 +1,7 @@
+import random
+import ../grove/hillside { Hillside }
+import ../grove/plot { Metres, Spot }
+import ../grove/watering { Watering }
 import ../grove/crescent { Crescent }
 import ../grove/grove { Grove }
 import ../grove/plan { Plan }
@@ -16,4 +20,50 @@ test "a basin that leaks over the plot's edge isn't told to be wider" {
 test "a bank that's overtopped isn't told to level tips that the water never reaches" {
   low = Crescent { ..crescent_at(10, 10), radius: 3, bank_cm: 15 }
   expect remedy(even_slope(percent: 20), low.turned(5)) == "Make the bank higher."
+}
+
+fn followed(said: Str, plan: Plan, crescent: Crescent) -> Crescent {
+  if said.ends_with("wider.") {
+    return Crescent { ..crescent, radius: crescent.radius + 0.5 }
+  }
+
+  if said.ends_with("higher.") {
+    return Crescent { ..crescent, bank_cm: crescent.bank_cm + 10 }
+  }
+
+  if said.ends_with("further in.") {
+    return Crescent { ..crescent, tree: Spot { east: 10, south: 10 } }
+  }
+
+  expect said.ends_with("level them.") or said.ends_with("turn it round.")
+  layout.levelled(Terrain(plan.plot, plan.readings), crescent)
+}
+
+// How far a full basin stands above the lowest ground under its bank, which may be off the plot,
+// and then how much it holds.
+fn when_full(plan: Plan, crescent: Crescent) -> (Int, Int) {
+  hillside = Hillside(Terrain(plan.plot, plan.readings), [crescent])
+  full = Watering.brimful(hillside)
+  level = full.levels.get(crescent.id) else return (0, 0)
+  (level - hillside.banks[0].lowest_ground, full.held_at(:tree(crescent.id)))
+}
+
+test "doing as the card says makes any basin deeper, or else larger" (seed: u64) {
+  set_time_limit(120s)
+  var rng = random.new(seed)
+  plan = even_slope(percent: 3 + rng.below(30))
+  askew = [0, 10, 40, 180][rng.below(4)]
+  crescent = Crescent {
+    ..crescent_at(Metres.units(rng.below(2001)), Metres.units(rng.below(2001))),
+    radius: Metres.units(150 + rng.below(401)),
+    bank_cm: 10 + rng.below(41),
+  }.turned(rng.below(2 * askew + 1) - askew)
+
+  said = remedy(plan, crescent)
+  mended = followed(said, plan, crescent)
+
+  // By the edge, it can take two steps, such as turning it round and then moving it in.
+  is_by_the_edge = not crescent.is_within(plan.plot) or not mended.is_within(plan.plot)
+  if is_by_the_edge and remedy(plan, mended) != said { return }
+  expect when_full(plan, mended) > when_full(plan, crescent)
 }
