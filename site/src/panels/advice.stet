@@ -1,4 +1,7 @@
 // Says in words why a tree fares as it does, and what would help.
+import ../grove/bank { Bank }
+import ../grove/crescent { Crescent }
+import ../grove/grid { in_metres }
 import ../grove/grove { Tree }
 import ../grove/harvest { Outcome }
 import ../grove/layout
@@ -10,6 +13,9 @@ const least_tilt_cm = 3
 
 // Ground that falls less than this holds next to nothing behind a crescent of any size.
 const least_fall = 0.005
+
+// A gap in the bank that's fewer metres than this below the rim lets next to nothing out.
+const least_leak = 0.01
 
 pub fn explain(terrain: Terrain, tree: Tree, outcome: Outcome, need: Int) -> Text {
   short = "It's {words.litres(need - outcome.share.held)} short"
@@ -50,10 +56,23 @@ fn how_to_deepen(terrain: Terrain, tree: Tree) -> Text {
   }
 
   if fall.dot(tree.crescent.forward()) < 0.0 { return "It faces uphill, so turn it round." }
+
+  // Only the lowest way out matters, so nothing else is worth mending until that has been.
+  if leaks_off_the_plot(terrain, tree.crescent) {
+    return "It leaks where its bank is off the plot, so move it further in."
+  }
+
+  if tree.may_breach { return "Make the bank higher." }
   tilt_cm = (layout.tilt(terrain, tree.crescent).abs() * 100.0).round().to_int_clamped()
   if tilt_cm >= least_tilt_cm {
     return "One tip is {tilt_cm} cm below the other, so level them."
   }
 
-  if tree.may_breach { "Make the bank higher." } else { "Make the crescent wider." }
+  "Make the crescent wider."
+}
+
+fn leaks_off_the_plot(terrain: Terrain, crescent: Crescent) -> Bool {
+  rim = in_metres(Bank(terrain, crescent).rim.height)
+  crescent.bank_points()
+    .any(at => not terrain.plot.covers(at) and terrain.height(at) < rim - least_leak)
 }
