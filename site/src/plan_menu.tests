@@ -42,3 +42,14 @@ test "a file that isn't a plan changes nothing" {
   choose_file(tab, "notes.json", "[1, 2]".bytes)
   expect tab.is_visible("notes.json isn't a plan from this page.") and tab.is_disabled("Undo")
 }
+
+test "a plan that the example has replaced can still be opened after a reload" {
+  tab = open_slope([crescent_at(10, 11)])
+  mine = saved_plan(tab)
+  tab.click("Plan")
+  tab.click("Open the example")
+  tab.reload()
+  tab.click("Plan")
+  tab.click("20 m by 20 m, 1 tree")
+  expect saved_plan(tab) == mine
+}
