@@ -1,5 +1,5 @@
 import test_tabs { BrowserTab, css, open_tab }
-import ./grove/slopes { crescent_at }
+import ./grove/slopes { crescent_at, even_slope }
 import ./pages { ledger_of, open_slope, saved_plan }
 
 with test_tabs
@@ -52,4 +52,27 @@ test "a plan that the example has replaced can still be opened after a reload" {
   tab.click("Plan")
   tab.click("20 m by 20 m, 1 tree")
   expect saved_plan(tab) == mine
+}
+
+type Way = example | file | new_plot
+
+fn replace_the_plan(tab: BrowserTab, way: Way) {
+  match way {
+    :file => choose_file(tab, "steep.json", json.encode(even_slope(percent: 30)).bytes)
+    :example => for label in ["Plan", "Open the example"] { tab.click(label) }
+    :new_plot => for label in ["Plan", "New plot…", "Replace this plan"] { tab.click(label) }
+  }
+}
+
+test "so can one that's replaced in any way, and then again in another tab" {
+  set_time_limit(120s)
+  first = open_slope([crescent_at(10, 11)])
+  mine = saved_plan(first)
+  replace_the_plan(first, each(Way.all))
+  second = open_tab("/")
+  replace_the_plan(second, each(Way.all))
+  second.close()
+  first.click("Plan")
+  first.click("20 m by 20 m, 1 tree")
+  expect saved_plan(first) == mine
 }
