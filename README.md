@@ -14,6 +14,7 @@ It's written in Stet, whose pages are experimental, and has only been tried in C
 ## Using it
 
 It opens on an example with three trees to rescue. For your own hill, choose Plan, then New plot.
+The same menu has the last five plans that a new plot, a file or the example has replaced.
 
 1. **Ground.** Click the map where you measured a height, or paste a whole survey.
 2. **Trees.** Plant them by clicking, or lay out rows. Drag a tree to move it, and its knob to turn

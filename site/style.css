@@ -29,6 +29,7 @@ dialog form > p { margin-block: 0; }
 
 .plan-menu { --popover-width: 13rem; padding: 0; }
 .plan-menu button { display: flex; justify-content: start; width: 100%; margin: 0; }
+.plan-menu small { display: block; padding: 0.5rem 0.75rem 0.25rem; border-top: 1px solid var(--border); }
 
 input:user-invalid { border-color: var(--destructive); }
 

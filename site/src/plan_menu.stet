@@ -39,8 +39,16 @@ pub view PlanMenu() {
     <button class="ghost" on.click={show(document.example, "the example")}>
       <Icon name={icons.trees}/>"Open the example"
     </button>
+    if not document.earlier_plans.is_empty() { <small class="muted">"Earlier plans"</small> }
+    for i, earlier in document.earlier_plans key i {
+      <button class="ghost" on.click={show(earlier, "an earlier plan")}>{describe(earlier)}</button>
+    }
   </menus.Popover>
   if @is_starting { <NewPlotDialog on.close={@is_starting = false}/> }
+}
+
+fn describe(plan: Plan) -> Text {
+  "{plan.plot.width} m by {plan.plot.length} m, {plan.crescents.size.with_noun("tree", "trees")}"
 }
 
 fn save_file() {

@@ -76,3 +76,18 @@ test "so can one that's replaced in any way, and then again in another tab" {
   first.click("20 m by 20 m, 1 tree")
   expect saved_plan(first) == mine
 }
+
+test "the menu has the last five plans that were replaced, newest first, and each just once" {
+  set_time_limit(120s)
+  tab = open_tab("/")
+  for width in [11, 12, 13, 14, 15, 16, 14, 17] {
+    tab.click("Plan")
+    tab.click("New plot…")
+    tab.type("Width, west to east (m)", "{width}")
+    tab.click("Replace this plan")
+  }
+
+  tab.click("Plan")
+  expect tab.texts(css(".plan-menu small ~ button"))
+    == [14, 16, 15, 13, 12].map(width => "{width} m by 20 m, 0 trees")
+}

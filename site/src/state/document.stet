@@ -1,4 +1,5 @@
 // The plan that's open, which is saved in the browser, and its history for Undo.
+import json { Json }
 import storage
 import extra/undo { History }
 import ../grove/plan { Plan }
@@ -9,6 +10,12 @@ pub const example = samples.example()
 live saved = storage.slot("plan", example, on.outside_change: start_afresh())
 var history = History<Plan>.new(max_steps: 200)
 
+// Undo doesn't outlast a reload, so the last few plans that others have replaced are saved too,
+// newest first.
+const max_shelved = 5
+data Shelf is Json { plans: List<Plan> = [] }
+live shelf = storage.slot("shelf", Shelf {})
+
 // The plan in the middle of a drag. It's shown, but isn't saved until the drag ends.
 var draft: Plan? = none
 
@@ -16,11 +23,24 @@ pub live current = @draft else @saved.value
 pub live can_undo = @history.can_undo()
 pub live can_redo = @history.can_redo()
 pub live is_unreadable = @saved.is_unreadable
+pub live earlier_plans = @shelf.value.plans.filter(it => it != @saved.value)
 
 // Makes a change as one step of the history.
 pub fn change(make_change: fn(edit Plan)) {
   preview(make_change)
   keep_preview()
+}
+
+pub fn replace_with(opened: Plan) {
+  before = copy @saved.value
+  if before != opened and before != example {
+    @shelf.change(it => {
+      it.plans = [before] + it.plans.filter(other => other != before)
+      it.plans.truncate(max_shelved)
+    })
+  }
+
+  change(it => it = opened)
 }
 
 pub fn preview(make_change: fn(edit Plan)) {

@@ -43,7 +43,7 @@ pub fn go_to(next: Step) {
 }
 
 pub fn open(opened: Plan, at: Step) {
-  document.change(it => it = opened)
+  document.replace_with(opened)
   go_to(at)
 }
 
