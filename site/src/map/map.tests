@@ -54,3 +54,19 @@ test "pointing at the ground gives its height, and follows its rain" {
   expect tab.is_visible("Contours are 20 cm apart, and paler ground is higher.")
   expect tab.count(css(".contour")) == 11
 }
+
+test "a raindrop can be followed with no mouse" {
+  tab = open_slope([crescent_at(10, 11)])
+  tab.click("Storm")
+  tab.type("Raindrop east (m)", "9")
+  tab.type("Raindrop south (m)", "4")
+  expect tab.texts(css(".raindrop"))
+    == ["9.0 m east, 4.0 m south, 1.60 m high. Rain here runs to tree 1."]
+  expect tab.count(css(".drop-path")) == 1
+  tab.type("Raindrop south (m)", "25")
+  expect tab.texts(css(".raindrop")) == ["That's off the plot."]
+    and tab.count(css(".drop-path")) == 0
+  tab.type("Raindrop south (m)", "4")
+  tab.click("Trees")
+  expect tab.count(css(".drop-path")) == 0
+}
