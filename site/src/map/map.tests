@@ -1,3 +1,4 @@
+import random
 import test_tabs { css, open_tab }
 import ../grove/slopes { crescent_at }
 import ../pages { drawn, open_slope }
@@ -69,4 +70,21 @@ test "a raindrop can be followed with no mouse" {
   tab.type("Raindrop south (m)", "4")
   tab.click("Trees")
   expect tab.count(css(".drop-path")) == 0
+}
+
+test "typing a spot tells all that resting the mouse on it does" {
+  set_time_limit(120s)
+  tab = open_slope([crescent_at(10, 11), crescent_at(12, 16).turned(30)])
+  tab.click("Storm")
+  var rng = random.new(1)
+  for _ in 0..8 {
+    // These are well inside a patch, so that a pixel either way makes no difference.
+    (east, south) = (F64(rng.below(20)) + 0.6, F64(rng.below(20)) + 0.6)
+    tab.point_at(css("#map"), east, south)
+    (said, path) = (tab.texts(css(".caption .reading")), drawn(tab, ".drop-path"))
+    tab.hover("How it works")
+    tab.type("Raindrop east (m)", "{east}")
+    tab.type("Raindrop south (m)", "{south}")
+    expect tab.texts(css(".raindrop")) == said and drawn(tab, ".drop-path") == path
+  }
 }
