@@ -19,7 +19,8 @@ The same menu has the last five plans that a new plot, a file or the example has
 1. **Ground.** Click the map where you measured a height, or paste a whole survey.
 2. **Trees.** Plant them by clicking, or lay out rows. Drag a tree to move it, and its knob to turn
    its bank. A tree's card says where its water came from, where it went and what would help.
-3. **Storm.** Choose the rain, the soil and the litres that a tree needs, and play the storm.
+3. **Storm.** Choose the rain, the soil and the litres that a tree needs, and play the storm. To
+   follow one raindrop, rest the mouse on the map, or type a spot here.
 4. **Stakes.** Print the pegs' positions and the earth to move, or download them.
 
 ## The rules that it keeps

@@ -49,7 +49,7 @@ view Drawing() {
       <LostGround unit={@box.unit}/>
       <Runoff/>
       <Water watering={playback.now.watering}/>
-      if pointer.hover is some(point) and not editor.is_placing { <DropPath from={point}/> }
+      if probe.drop is some(point) and not editor.is_placing { <DropPath from={point}/> }
       <Trees/>
     }
   </svg>

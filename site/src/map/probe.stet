@@ -1,11 +1,43 @@
-// Follows a raindrop from under the mouse, and otherwise says what the map is for.
-import ../grove/plot { Point }
+// Follows a raindrop from under the mouse or from a spot that's typed in, and otherwise says what
+// the map is for.
+import ../grove/plot { Distance, Point, Spot }
 import ../state/editor
 import ../state/results
 import ../words
 import ./ground
 import ./outline
 import ./pointer
+
+var east: Distance? = none
+var south: Distance? = none
+live typed = spot_at(@east, @south)
+
+// Where the raindrop that's drawn has fallen.
+pub live drop: Point? = if pointer.hover is some(point) {
+  point
+} else if editor.step == :storm and @typed is some(spot) and results.plot.has(spot) {
+  spot.point()
+} else {
+  none
+}
+
+fn spot_at(across: Distance?, down: Distance?) -> Spot? {
+  Spot { east: try across, south: try down }
+}
+
+pub view DropFields() {
+  <div class="side-by-side">
+    <label>"Raindrop east (m)" <input inputmode="decimal" value={edit @east}/></label>
+    <label>"Raindrop south (m)" <input inputmode="decimal" value={edit @south}/></label>
+  </div>
+  <p class="raindrop muted" role="status">
+    match @typed {
+      some(spot) if results.plot.has(spot) => "{describe(spot.point())}"
+      some(_) => "That's off the plot."
+      none => "Give a spot, to see where its rain runs."
+    }
+  </p>
+}
 
 pub view DropPath(from: Point) {
   land = results.grove.hillside

@@ -1,4 +1,5 @@
 // The side panel for the storm, the soil and what a tree needs.
+import ../map/probe { DropFields }
 import ../state/document
 import ../state/results
 import ../water/storm { Soil, Storm }
@@ -28,6 +29,8 @@ pub view StormPanel() {
   />
   <hr/>
   <Tally/>
+  <hr/>
+  <DropFields/>
 }
 
 view StormChoice(chosen: Storm) {
