@@ -47,3 +47,9 @@ test "every crescent can be levelled at once" {
   tab.click("Level every crescent")
   expect tab.is_visible("2 of 2 trees watered")
 }
+
+test "the card gives a radius to the centimetre, as the sheet does" {
+  tab = open_slope([Crescent { ..crescent_at(10, 11), radius: 2.55 }])
+  tab.click("Open tree 1")
+  expect tab.texts(css(".slider b"))[1] == "2.55 m"
+}
