@@ -32,7 +32,7 @@ pub view CrescentForm(shape: Crescent, children: view()) {
     <Slider
       label="Radius"
       amount={shape.radius.units}
-      shown="{shape.reach().to_fixed(1)} m"
+      shown="{shape.radius} m"
       low={150}
       high={600}
       step={10}

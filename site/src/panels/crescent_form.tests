@@ -13,7 +13,7 @@ test "each field changes the chosen crescent, and no other" {
   tab.type("East (m)", "12.25")
   tab.type("South (m)", "14")
   tab.press("enter")
-  expect tab.texts(css(".slider b")) == ["200° S", "3.1 m", "40 cm"]
+  expect tab.texts(css(".slider b")) == ["200° S", "3.10 m", "40 cm"]
   changed = Crescent {
     id: 2,
     tree: Spot { east: 12.25, south: 14 },
