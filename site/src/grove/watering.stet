@@ -47,7 +47,8 @@ spec fn depth(surface: Surface, patch: Patch, level: Height) -> Int {
 }
 
 // A spill is one basin's overflow, and comes from just the trees that have a pit in that basin. It
-// only lands in a tree that has one across the rim, and only in a hollow if no tree has.
+// only lands in a tree that has one across the rim, and only in a hollow if no tree has. It leaves
+// the plot just when the ground across the rim drains off it.
 spec fn Spill.is_real(self, hillside: Hillside, flood: Flood) -> Bool {
   pit = flood.basin_of.get(@rim.inside) else return false
   across = flood.basin_of.get(@rim.outside) else return false
@@ -58,6 +59,7 @@ spec fn Spill.is_real(self, hillside: Hillside, flood: Flood) -> Bool {
     and if @lands_in is :tree(id) {
       hillside.drains_to(@rim.outside, @lands_in) or has_pit_in(hillside, flood, id, across)
     }
+    and (@lands_in == :off_plot) == hillside.drains_to(@rim.outside, :off_plot)
     and (@lands_in == :hollow or @to == @lands_in)
     and every patch, id in hillside.floors {
       is_pit = hillside.drainage.next.get(patch) == patch
