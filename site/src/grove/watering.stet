@@ -1,5 +1,5 @@
 // One moment of a storm as the grower sees it: the ponds, the spills and each tree's share.
-import ../water/basin { Basin, Rim }
+import ../water/basin { Basin, Rim, room_below }
 import ../water/flood { Flood, held_in }
 import ../water/surface { Height, Patch, Surface, Volume }
 import ./crescent { Id }
@@ -46,6 +46,22 @@ spec fn depth(surface: Surface, patch: Patch, level: Height) -> Int {
   level - (surface.heights.get(patch) else level)
 }
 
+// A pond is one basin's water: it's no higher than the rim, and covers the ground that's under it.
+spec fn Pond.is_of(self, basin: Basin) -> Bool {
+  @level <= basin.rim.height
+    and room_below(basin.surface, basin.patches, @level) <= basin.held
+    and (basin.is_full() or basin.held < room_below(basin.surface, basin.patches, @level + 1))
+    and (@level == basin.rim.height or not basin.is_full())
+    and @patches == basin.patches.keys().filter(patch => basin.surface.heights[patch] <= @level)
+}
+
+// Each basin that has any water has one pond, and there are no others.
+spec fn Watering.has_ponds_of(self, basins: [Basin]) -> Bool {
+  @ponds.size == basins.count(it => it.held > 0) and every basin in basins {
+    basin.held <= 0 or any pond in @ponds { pond.is_of(basin) }
+  }
+}
+
 // A spill is one basin's overflow, and comes from just the trees that have a pit in that basin. It
 // only lands in a tree that has one across the rim, and only in a hollow if no tree has. It leaves
 // the plot just when the ground across the rim drains off it.
@@ -77,7 +93,9 @@ spec fn has_pit_in(hillside: Hillside, flood: Flood, id: Id, basin: Patch) -> Bo
 }
 
 pub spec fn Watering.describes(self, hillside: Hillside, flood: Flood) -> Bool {
-  @shares_out(hillside, held_in(flood.basins))
+  identical(flood.surface, hillside.drainage.surface)
+    and @has_ponds_of(flood.basins.values())
+    and @shares_out(hillside, held_in(flood.basins))
     and @spills.sum(it => it.volume) == flood.basins.values().sum(it => it.spilled)
     and every spill in @spills { spill.volume > 0 and spill.is_real(hillside, flood) }
 }
@@ -94,6 +112,7 @@ pub fn Watering.new(hillside: Hillside, flood: Flood) -> Watering {
   basins = flood.basins.values().sorted_by(it => it.held)
   for done, basin in basins {
     invariant watering.shares_out(hillside, basins[..done].sum(it => it.held))
+    invariant watering.has_ponds_of(basins[..done])
     invariant every spill in watering.spills { spill.volume > 0 and spill.is_real(hillside, flood) }
     invariant watering.spills.sum(it => it.volume) == basins[..done].sum(it => it.spilled)
 
@@ -173,6 +192,7 @@ fn Watering.add_pond(edit self, hillside: Hillside, basin: Basin) {
   proved require @shares_out(hillside, @held.values().sum())
   claim @shares_out(hillside, (old @held).values().sum() + basin.held)
   claim identical(@spills, old @spills)
+  claim @ponds.last() is some(pond) and pond.is_of(basin) and @ponds == old @ponds + [pond]
 
   heights = basin.surface.heights
   level = basin.level()
