@@ -108,7 +108,9 @@ pub fn Harvest.new(grove: Grove, weather: Weather, minute: Int) -> Harvest {
   // The ponds and spills are those of this storm's water, once it has found its way down.
   spec runoff = storm.rain(minute) - storm.soaked(weather.soil, minute)
   claim any flood: Flood {
-    flood.is_routed(runoff) and result.watering.describes(grove.hillside, flood)
+    flood.follows(grove.hillside.drainage.end)
+      and flood.is_routed(runoff)
+      and result.watering.describes(grove.hillside, flood)
   }
 
   claim result.outcomes.size == grove.trees.size

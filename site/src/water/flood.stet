@@ -46,6 +46,18 @@ pub spec fn Flood.lies_within(self, ends: [Patch]) -> Bool {
   }
 }
 
+// No basin has gone missing: a patch is in one just when `ends` has it drain to the plot.
+pub spec fn Flood.covers(self, ends: [Patch]) -> Bool {
+  @basin_of.size == ends.size and every patch, end in ends {
+    @surface.is_on_plot(@basin_of[patch]) == @surface.is_on_plot(end)
+  }
+}
+
+// Each patch that's in a basin is in the same one as its end.
+pub spec fn Flood.follows(self, ends: [Patch]) -> Bool {
+  @covers(ends) and every _, basin in @basins { is_whole(basin.patches, @surface, ends) }
+}
+
 // Each basin has had its own runoff, and the overflow of those whose rims lead into it, and nothing
 // else. So overflow can't go astray, or be counted as run off.
 pub spec fn Flood.is_routed(self, runoff: Height) -> Bool {
@@ -72,7 +84,7 @@ pub fn Flood.after(self, runoff: Height) -> Flood {
   claim held_in(result.basins) + result.ran_off
     == held_in(@basins) + @ran_off + runoff * @surface.plot_patches().size
   claim if @is_dry() { result.is_routed(runoff) }
-  claim result.lies_within(@basin_of)
+  claim result.lies_within(@basin_of) and result.follows(@basin_of)
   claim terminates
 
   var flood = self
@@ -81,6 +93,7 @@ pub fn Flood.after(self, runoff: Height) -> Flood {
     invariant held_in(flood.basins) + flood.ran_off
       == held_in(@basins) + @ran_off + arriving[..end].sum()
     invariant flood.has_taken(self, runoff, end)
+    invariant flood.covers(@basin_of)
 
     proof one_more_end(self, end, runoff)
     flood.pour(end, water)
@@ -122,7 +135,7 @@ fn Flood.pour(edit self, start: Patch, water: Volume) {
   require water >= 0
   claim held_in(@basins) + @ran_off == held_in(old @basins) + old @ran_off + water
   claim identical(@surface, old @surface)
-  claim @has_moved(old self, water, start, 0, start)
+  claim @has_moved(old self, water, start, 0, start) and @covers(old @basin_of)
 
   // Overflow can't go round and round.
   claim terminates
@@ -132,6 +145,7 @@ fn Flood.pour(edit self, start: Patch, water: Volume) {
     // Whatever isn't held yet is still on its way.
     invariant held_in(@basins) + @ran_off + left == held_in(old @basins) + old @ran_off + water
     invariant @has_moved(old self, water, start, left, patch)
+    invariant @covers(old @basin_of)
     decreases (
       min(left, 1),
       @basins.size,
@@ -180,12 +194,15 @@ fn Flood.join(edit self, a: Patch, b: Patch) {
   require a != b
   proved require @would_spill_back(a, b) and @would_spill_back(b, a)
   claim @has_moved(old self, 0, a, 0, a) and @basins.size < (old @basins).size
+  claim @covers(old @basin_of)
   claim held_in(@basins) == held_in(old @basins) and @ran_off == old @ran_off
   claim identical(@surface, old @surface)
 
   first = @basins.swap_remove(a) else panic("only basins are joined")
   second = @basins.swap_remove(b) else panic("only basins are joined")
   joined = first.joined(second)
+  prove @surface.is_on_plot(a)
+    and every patch in joined.patches { @surface.is_on_plot(@basin_of[patch]) }
   relabel(edit @basin_of, joined.patches, a)
   proof joining_keeps_the_books(old self, a, b, joined, @basin_of)
   prove every pit, other in @basins {

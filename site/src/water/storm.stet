@@ -58,7 +58,7 @@ pub fn Storm.fall_on(self, dry: Flood, soil: Soil, minute: Int) -> Aftermath {
   claim result.ledger.ran_off == result.flood.ran_off
   claim result.runoff == @rain(minute) - @soaked(soil, minute)
   claim identical(result.flood.surface, dry.surface) and result.flood.is_routed(result.runoff)
-  claim result.flood.lies_within(dry.basin_of)
+  claim result.flood.lies_within(dry.basin_of) and result.flood.follows(dry.basin_of)
 
   area = dry.surface.plot_patches().size
   (rain, soaked) = (@rain(minute), @soaked(soil, minute))
