@@ -59,3 +59,15 @@ test "a saved plan reads back, unless it breaks the plan's rules" {
   expect json.try_decode<Plan>(saved.replace(`"id":2`, `"id":1`)) is none
   expect json.try_decode<Plan>(saved.replace(`"width":20`, `"width":10`)) is none
 }
+
+test "a file that the page has written is still read, and written the same" {
+  file = `{"plot":{"width":30,"length":20},`
+    + `"readings":[{"at":{"east":0.00,"south":19.50},"height":-1.25}],`
+    + `"crescents":[{"id":7,"tree":{"east":6.25,"south":11.04},"facing":183,"radius":2.55,"bank_cm":30}],`
+    + `"weather":{"storm":{"mm":30,"minutes":60},"soil":"loam","need":450}}`
+  plan = json.decode<Plan>(file)
+  expect plan.readings == [Reading { at: Spot { east: 0, south: 19.5 }, height: -1.25 }]
+  expect plan.crescents
+    == [Crescent { ..crescent_at(6.25, 11.04), id: 7, facing: 183, radius: 2.55, bank_cm: 30 }]
+  expect json.encode(plan) == file
+}
