@@ -11,12 +11,27 @@ It's written in Stet, whose pages are experimental, and has only been tried in C
     stet prove
     stet release        # writes the site to site/dist
 
+## Questions for the owner
+
+- **Should large plots be slower and more exact?** Above 2,500 m² the patches are 50 cm wide. In
+  rows on 70 m squares, 1 tree in 20 was on the wrong side of its 450 L of runoff, against smooth
+  ground. With 25 cm patches it was 1 in 40, and each change took over twice as long.
+- **Should a tree in a natural hollow be warned that its litres are rough?** Against a model with
+  5 cm patches, 1 in 9 was over a tenth too high, and the worst nearly four times. That can call a
+  tree watered that isn't. The page gives no warning now.
+- **Should a tree be called starved if the trees above keep a hollow from overflowing to it?** It's
+  now called thirsty. On rough ground, that was under 1 in 100 of the thirsty trees.
+- **Should the warnings go by the foot of a bank?** They go by its string, as Lay out rows does. So
+  a bank's side can lie up to 72 cm over the plot's edge, or on another bank, with no warning. Going
+  by the foot would fit fewer trees.
+
 ## Using it
 
 It opens on an example with three trees to rescue. For your own hill, choose Plan, then New plot.
 The same menu has the last five plans that a new plot, a file or the example has replaced.
 
-1. **Ground.** Click the map where you measured a height, or paste a whole survey.
+1. **Ground.** Click the map where you measured a height, or paste a whole survey. A spot
+   has one height, so a second that's added or pasted there replaces the first.
 2. **Trees.** Plant them by clicking, or lay out rows. Drag a tree to move it, and its knob to turn
    its bank. A tree's card says where its water came from, where it went and what would help.
 3. **Storm.** Choose the rain, the soil and the litres that a tree needs, and play the storm. To
@@ -42,12 +57,13 @@ for any such ground and any storm, whenever the calculation finishes:
   it holds at most the room below that, and its level is that of the water that it holds. That's
   said of the patches. That they have the real bank's rim and room is only tested.
 - **Each patch drains first to exactly one place:** one tree, a hollow, or off the plot. No patch is
-  in two basins, and one that drains to a pit is in that pit's basin.
+  in two basins, and one that drains to a pit is in that pit's basin, after any storm too.
 - **A tree's figures add up,** and none is negative. To within a litre, its runoff is that of the
-  patches that drain to it, and it holds the water that stands on its ground. Its "overflow from
-  above" is what other trees spill toward it, or what has come over its rims if that's less. So it
-  has none unless another tree spills.
+  patches that drain to it, and it holds the water that stands on its ground, at each basin's level.
+  Its "overflow from above" is what other trees spill toward it, or what has come over its rims if
+  that's less. So it has none unless another tree spills.
 - **A tree's verdict follows from its figures,** by the rules under "What it assumes".
+- Adding or correcting a height leaves those at other spots alone, and never puts two on one spot.
 - Every tree stands on the plot, and has a number of its own.
 
 A plan that's saved or opened is checked for that last rule as it's read. These are **only tested**:
@@ -58,8 +74,11 @@ A plan that's saved or opened is checked for that last rule as it's read. These 
   Generated crescents and slopes are compared with a slow model of the real bank.
 - Which way down a drop takes, and so the size of each catchment. Generated groves are compared
   with drops that are run down the smooth ground. The margins for both models are below.
-- Which patches are inside a crescent, where a spill goes once it has run into a hollow, a tree's
-  litres "at most", and which ground the trees above have taken from it.
+- Which patches are inside a crescent, where a spill goes once it has run into a hollow, and a
+  tree's litres "at most".
+- Which ground other banks have cut off from a tree. It's compared with that tree standing alone.
+  Which bank is blamed for it is only tried on a few cases.
+- That a shallow basin's advice helps, which is tested on even slopes.
 - The pegs and the earth, and all that the page draws and does.
 
 A card's "From a hollow or shared pond" is whatever else makes its figures balance. It's tested that
@@ -83,8 +102,11 @@ Elsewhere the bank is the same, but no accuracy is promised.
 
 - **On uneven ground** the litres are usually as close, and they are in the example. But they're
   only as good as your heights: a centimetre at a tip is about 60 L in a basin of the usual size.
+  Against a model with 5 cm patches, 1 basin in 8 was over a tenth too low on gentle bumps, and 1
+  in 3 on rough ground, where the worst had a fifth of the room.
 - **In a flooded hollow,** even one that the bank itself has dammed, water can stand above the rim.
-  Most of the earth above the rim is left out there, so the litres tend to be too high.
+  Most of the earth above the rim is left out there, so the litres can be far too high. A basin
+  that spills into a hollow gives its litres "at most" for this storm, and a larger may drown it.
 - **A dip that the bank dams above its rim** is filled in, unless the bare ground has a pit there.
 - **Where crescents overlap or cross the plot's edge,** take the litres as a rough guide.
 
@@ -126,13 +148,15 @@ The brief leaves these open, so they were decided here.
 - Water that stands inside a crescent is that tree's, even in a flooded hollow. The page doesn't
   warn of too much water.
 - The basin's floor isn't dug out, so on level ground it holds nothing. Banks may overlap or cross
-  the plot's edge, with a warning, and each one's earth is counted in full. An overtopped bank gets
-  a warning, but isn't washed away.
+  the plot's edge, with a warning if their strings do, and each one's earth is counted in full. An
+  overtopped bank gets a warning, but isn't washed away.
 - All of a basin's overflow goes by its one lowest point. So with level tips, a degree's turn can
   send it to the other side. On the hill, leave the tip that you want it to use a little lower.
   Between two banks that nearly touch, it may be drawn leaving further along the bank.
 - A plot is a rectangle of 10 to 100 m a side, with up to 200 trees and 100 heights. Its patches are
   25 cm wide, or 50 cm above 2,500 m². At those limits, a change can take a few seconds.
+- Level the tips turns a crescent up to 30° from straight downhill, which on rough ground may not be
+  enough.
 - Making a plot smaller removes the trees outside it. Heights outside it still shape the ground.
 
 ## The code
