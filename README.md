@@ -150,7 +150,8 @@ The brief leaves these open, so they were decided here.
 - The basin's floor isn't dug out, so on level ground it holds nothing. Banks may overlap or cross
   the plot's edge, with a warning if their strings do, and each one's earth is counted in full. An
   overtopped bank gets a warning, but isn't washed away.
-- All of a basin's overflow goes by its one lowest point. So with level tips, a degree's turn can
+- All of a basin's overflow goes by its one lowest point. Of two exactly level tips, the northern
+  one spills, or else the western, if they're in the same row of patches. So a degree's turn can
   send it to the other side. On the hill, leave the tip that you want it to use a little lower.
   Between two banks that nearly touch, it may be drawn leaving further along the bank.
 - A plot is a rectangle of 10 to 100 m a side, with up to 200 trees and 100 heights. Its patches are

@@ -4,6 +4,7 @@ import ../water/storm { Storm }
 import ./crescent { Crescent }
 import ./plan { Elevation, Plan, Reading, Weather }
 import ./plot { Distance, Metres, Plot, Spot, to_metres }
+import ./samples { usual_crescent }
 
 // An even slope, from the heights of three corners. Of its storm's 30 mm, 16 soak in and 14 run.
 pub fn plane(
@@ -29,6 +30,18 @@ pub fn even_slope(percent: Int = 10) -> Plan {
 // A crescent that faces down such a slope.
 pub fn crescent_at(east: Distance, south: Distance) -> Crescent {
   Crescent { id: 1, tree: Spot { east, south }, facing: 180, radius: 2, bank_cm: 25 }
+}
+
+// A plot 20 m square that's measured at all four corners, whose trees need 450 litres.
+pub fn four_corners(north: Elevation = 2, south: Elevation = 0) -> Plan {
+  var plan = plane(Plot { width: 20, length: 20 }, north, north, south)
+  plan.measure(Reading { at: Spot { east: 20, south: 20 }, height: south })
+  plan.weather.need = 450
+  plan
+}
+
+pub fn usual_at(east: Distance, south: Distance) -> Crescent {
+  Crescent { ..usual_crescent, tree: Spot { east, south } }
 }
 
 // A slope that falls in any direction, measured at 25 spots. Each is up to `bump` metres higher or

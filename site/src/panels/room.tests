@@ -2,19 +2,14 @@
 import test_tabs { BrowserTab, css }
 import ../grove/crescent { Crescent }
 import ../grove/plan { Plan }
-import ../grove/plot { Distance, Plot, Spot }
-import ../grove/samples { usual_crescent }
-import ../grove/slopes { even_slope, plane }
+import ../grove/plot { Plot }
+import ../grove/slopes { even_slope, plane, usual_at }
 import ../map/shapes { rings_of }
 import ../pages { drawn, ledger_of, number_in, open_plan }
 
 with test_tabs
 
 const large = Plot { width: 60, length: 60 }
-
-fn usual_at(east: Distance, south: Distance) -> Crescent {
-  Crescent { ..usual_crescent, tree: Spot { east, south } }
-}
 
 fn open_card(take plan: Plan, crescent: Crescent) -> BrowserTab {
   plan.weather.need = 450
