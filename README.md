@@ -16,9 +16,6 @@ It's written in Stet, whose pages are experimental, and has only been tried in C
 - **Should large plots be slower and more exact?** Above 2,500 m² the patches are 50 cm wide. In
   rows on 70 m squares, 1 tree in 20 was on the wrong side of its 450 L of runoff, against smooth
   ground. With 25 cm patches it was 1 in 40, and each change took over twice as long.
-- **Should a tree in a natural hollow be warned that its litres are rough?** Against a model with
-  5 cm patches, 1 in 9 was over a tenth too high, and the worst nearly four times. That can call a
-  tree watered that isn't. The page gives no warning now.
 - **Should a tree be called starved if the trees above keep a hollow from overflowing to it?** It's
   now called thirsty. On rough ground, that was under 1 in 100 of the thirsty trees.
 - **Should the warnings go by the foot of a bank?** They go by its string, as Lay out rows does. So
@@ -78,6 +75,8 @@ A plan that's saved or opened is checked for that last rule as it's read. These 
   tree's litres "at most".
 - Which ground other banks have cut off from a tree. It's compared with that tree standing alone.
   Which bank is blamed for it is only tried on a few cases.
+- Which trees can be flooded. Generated groves are compared with a slow model of the deepest that
+  water could stand on their patches.
 - That a shallow basin's advice helps, which is tested on even slopes.
 - The pegs and the earth, and all that the page draws and does.
 
@@ -105,8 +104,10 @@ Elsewhere the bank is the same, but no accuracy is promised.
   Against a model with 5 cm patches, 1 basin in 8 was over a tenth too low on gentle bumps, and 1
   in 3 on rough ground, where the worst had a fifth of the room.
 - **In a flooded hollow,** even one that the bank itself has dammed, water can stand above the rim.
-  Most of the earth above the rim is left out there, so the litres can be far too high. A basin
-  that spills into a hollow gives its litres "at most" for this storm, and a larger may drown it.
+  Most of the earth above the rim is left out there, so the litres can be far too high: against a
+  model with 5 cm patches, 1 in 9 was over a tenth too high, and the worst nearly four times. Such a
+  tree is warned of flooding. A basin that spills into a hollow gives its litres "at most" for this
+  storm, and a larger may drown it.
 - **A dip that the bank dams above its rim** is filled in, unless the bare ground has a pit there.
 - **Where crescents overlap or cross the plot's edge,** take the litres as a rough guide.
 
@@ -145,8 +146,11 @@ The brief leaves these open, so they were decided here.
   too small. Otherwise it's *starved* if the runoff that other banks cut off, less any overflow that
   reaches it, would make up the difference, and else *thirsty*. That runoff is from the ground that
   would drain straight to it if it stood alone, whether the other banks keep it or turn it aside.
-- Water that stands inside a crescent is that tree's, even in a flooded hollow. The page doesn't
-  warn of too much water.
+- Water that stands inside a crescent is that tree's, even in a flooded hollow. Where two crescents
+  overlap, it's the newer one's.
+- A tree is warned of flooding if any storm, however large, would leave some of its water more than
+  a centimetre above its rim. The warning is on its card and the staking sheet whatever storm is
+  chosen, and doesn't change its litres or its verdict.
 - The basin's floor isn't dug out, so on level ground it holds nothing. Banks may overlap or cross
   the plot's edge, with a warning if their strings do, and each one's earth is counted in full. An
   overtopped bank gets a warning, but isn't washed away.

@@ -74,6 +74,7 @@ fn expect_as_modelled(site: Site, neighbours: [Crescent] = []) {
 
   brimful = Watering.brimful(planted.hillside)
   if brimful.levels.get(1) is some(level) { expect in_metres(level) <= highest }
+  expect not planted.trees[0].may_flood
   if model.litres > 0.0 and (model.lowest_top - model.lower_tip).abs() > 0.02 {
     expect planted.trees[0].may_breach == (model.lowest_top < model.lower_tip)
   }

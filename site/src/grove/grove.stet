@@ -1,7 +1,7 @@
 // What can be said of each tree before any rain falls: what drains to it, what its basin can hold,
 // and which of the trees above stand in its way.
 import ../water/drainage { step_down }
-import ../water/surface { Patch, Volume }
+import ../water/surface { Height, Patch, Volume }
 import ./bank { Bank }
 import ./crescent { Crescent, Id }
 import ./earthwork { with_banks }
@@ -9,17 +9,21 @@ import ./hillside { Hillside, Place, floor_of }
 import ./terrain { Terrain }
 import ./watering { Watering }
 
+// A basin isn't flooded until its water is a centimetre above its rim.
+const flood_margin: Height = 10_000
+
 // Another tree, and the patches whose rain its bank keeps or turns aside. They would drain to this
 // one if it stood alone.
 pub data Rival { id: Id, patches: List<Patch> }
 
 // `may_breach` says that its full basin spills over the top of the bank, which soon cuts through
-// it.
+// it. `may_flood` says that a large enough storm leaves its water above its rim.
 pub data Tree {
   crescent: Crescent,
   catchment: List<Patch>,
   capacity: Volume,
   may_breach: Bool,
+  may_flood: Bool,
   rivals: List<Rival>,
   overlaps: List<Id>,
   crosses_edge: Bool,
@@ -39,6 +43,7 @@ pub fn Grove.new(terrain: Terrain, crescents: [Crescent]) -> Grove {
 
   hillside = Hillside(terrain, crescents)
   (catchments, brimful) = (hillside.catchments(), Watering.brimful(hillside))
+  high_water = brimful.high_water(hillside)
   trees = hillside.banks.map(bank => {
     crescent = bank.crescent
     Tree {
@@ -46,6 +51,8 @@ pub fn Grove.new(terrain: Terrain, crescents: [Crescent]) -> Grove {
       catchment: catchments.get(:tree(crescent.id)) else [],
       capacity: brimful.held_at(:tree(crescent.id)),
       may_breach: bank.rim.is_top,
+      may_flood: high_water.get(crescent.id) is some(level)
+        and level > bank.rim.height + flood_margin,
       rivals: rivals_of(terrain, hillside, bank),
       overlaps: crescents
         .filter(it => it.id != crescent.id and it.overlaps(crescent))

@@ -141,6 +141,21 @@ pub fn Watering.brimful(hillside: Hillside) -> Watering {
 
 pub fn Watering.held_at(self, place: Place) -> Volume { @held.get(place) else 0 }
 
+// The highest that each tree's water stands, in any of its ponds. `levels` only has the largest.
+pub fn Watering.high_water(self, hillside: Hillside) -> Map<Id, Height> {
+  var highest = Map<Id, Height>()
+  for pond in @ponds {
+    for patch in pond.patches {
+      is_wet = hillside.drainage.surface.heights[patch] < pond.level
+      if is_wet and hillside.holder_of(patch) is :tree(id) {
+        highest[id] = max(pond.level, highest.get(id) else pond.level)
+      }
+    }
+  }
+
+  highest
+}
+
 // The spills that take water away from a tree, largest first.
 pub fn Watering.spills_from(self, id: Id) -> List<Spill> {
   claim result.sum(it => it.volume) == @spilled_from(id)

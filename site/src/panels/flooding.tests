@@ -82,7 +82,7 @@ test "a tree is warned just when some storm could leave its water above its rim"
 test "so is one whose largest pond is at its rim, if a higher one reaches into its crescent" {
   var plan = four_corners()
   plan.plant(usual_at(10, 10))
-  plan.plant(usual_at(10, 12))
+  plan.plant(Crescent { ..usual_at(10, 12), radius: 4, bank_cm: 50 })
   expect expect_as_modelled(plan) == [2]
 }
 
