@@ -1,14 +1,15 @@
 // The warnings on a tree's card and on the staking sheet.
-import test_tabs { BrowserTab, css }
+import test_tabs { BrowserTab, css, open_tab }
 import ../grove/crescent { Crescent }
 import ../grove/plan { Plan, Reading }
 import ../grove/plot { Spot }
 import ../grove/slopes { four_corners, usual_at }
-import ../pages { open_plan }
+import ../pages { open_plan, saved_plan }
 
 with test_tabs
 
 const flooded = "The tree can be flooded, and its litres may be far too high."
+const over_the_edge = "Its bank crosses the edge of the plot."
 
 fn open_with(take plan: Plan, crescents: [Crescent]) -> BrowserTab {
   for crescent in crescents { plan.plant(crescent) }
@@ -45,5 +46,51 @@ test "a tree on an even slope has no warning, even in the largest storm" {
 
   tab = open_with(plan, [usual_at(10, 15)])
   expect on_card(tab, 1) == [] and tab.is_visible("Tree 1")
+  expect on_sheet(tab) == []
+}
+
+test "the example has no warning of flooding, of the edge or of an overlap" {
+  expect on_sheet(open_tab("/")).all(
+    it => not it.contains("flooded") and not it.contains("edge") and not it.contains("overlaps")
+  )
+}
+
+test "a bank whose pegs are on the plot is warned if its foot isn't" {
+  tab = open_with(four_corners(), [usual_at(2.7, 15)])
+  expect tab.texts(css(".tree-label")) == ["698 L"]
+  expect on_card(tab, 1) == [over_the_edge]
+  expect on_sheet(tab) == ["Tree 1. {over_the_edge}"]
+}
+
+test "the foot runs as far past the belly as past a tip" {
+  expect on_sheet(open_with(four_corners(), [
+    usual_at(3, 15), usual_at(10, 18.2), usual_at(16, 18.6),
+  ])) == ["Tree 3. {over_the_edge}"]
+}
+
+test "two banks whose strings are apart are both warned if their feet overlap" {
+  both: List<Text> = [
+    "Tree 1. It overlaps the crescent of tree 2.",
+    "Tree 2. It overlaps the crescent of tree 1.",
+  ]
+  (second, warned) = each(
+    (usual_at(12.5, 15), both),
+    (usual_at(13, 15), List<Text>()),
+    (Crescent { ..usual_at(13, 15), bank_cm: 50 }, both),
+  )
+  expect on_sheet(open_with(four_corners(), [usual_at(7, 15), second])) == warned
+}
+
+test "rows leave out the crescents whose feet would be off the plot" {
+  (along, columns) = each(("7.3", 1), ("7", 3))
+  tab = open_plan(four_corners())
+  tab.click("Lay out rows")
+  tab.type("Between trees (m)", along)
+  tab.type("Between rows (m)", "7")
+  tab.click("Put each tree below a gap")
+  tab.click("Plant them")
+  spots = saved_plan(tab).crescents.map(it => it.tree)
+  expect spots.size == 3 * columns
+  expect spots.filter(it => it.east == 10).map(it => "{it.south}") == ["3.00", "10.00", "17.00"]
   expect on_sheet(tab) == []
 }
