@@ -18,9 +18,6 @@ It's written in Stet, whose pages are experimental, and has only been tried in C
   ground. With 25 cm patches it was 1 in 40, and each change took over twice as long.
 - **Should a tree be called starved if the trees above keep a hollow from overflowing to it?** It's
   now called thirsty. On rough ground, that was under 1 in 100 of the thirsty trees.
-- **Should the warnings go by the foot of a bank?** They go by its string, as Lay out rows does. So
-  a bank's side can lie up to 72 cm over the plot's edge, or on another bank, with no warning. Going
-  by the foot would fit fewer trees.
 
 ## Using it
 
@@ -77,6 +74,8 @@ A plan that's saved or opened is checked for that last rule as it's read. These 
   Which bank is blamed for it is only tried on a few cases.
 - Which trees can be flooded. Generated groves are compared with a slow model of the deepest that
   water could stand on their patches.
+- The warnings of the edge and of overlaps, and that rows get neither. Generated crescents are
+  compared with a slow model of their feet, to within 2 cm.
 - That a shallow basin's advice helps, which is tested on even slopes.
 - The pegs and the earth, and all that the page draws and does.
 
@@ -151,9 +150,13 @@ The brief leaves these open, so they were decided here.
 - A tree is warned of flooding if any storm, however large, would leave some of its water more than
   a centimetre above its rim. The warning is on its card and the staking sheet whatever storm is
   chosen, and doesn't change its litres or its verdict.
-- The basin's floor isn't dug out, so on level ground it holds nothing. Banks may overlap or cross
-  the plot's edge, with a warning if their strings do, and each one's earth is counted in full. An
-  overtopped bank gets a warning, but isn't washed away.
+- The basin's floor isn't dug out, so on level ground it holds nothing. An overtopped bank gets a
+  warning, but isn't washed away.
+- A crescent covers a half disc about its centre peg, on the belly's side of its tips. Its radius is
+  the crescent's, plus 12.5 cm, plus the bank's height. **That's the bank's foot on level ground,
+  and on a slope the downhill side runs further.** A tree is warned if its half disc is off the plot
+  or on another's, by more than about half a centimetre. Lay out rows plants no such crescent, but
+  you can place one by hand, and its earth is counted in full.
 - All of a basin's overflow goes by its one lowest point. Of two exactly level tips, the northern
   one spills, or else the western, if they're in the same row of patches. So a degree's turn can
   send it to the other side. On the hill, leave the tip that you want it to use a little lower.

@@ -8,7 +8,7 @@ import ./layout { Rows, in_rows, levelled }
 import ./plan { Plan }
 import ./plot { Metres, Plot, Point, to_float }
 import ./samples { example, usual_crescent }
-import ./slopes { crescent_at, plane, rolling }
+import ./slopes { crescent_at, has_string_on, plane, rolling }
 import ./terrain { Terrain }
 
 const drops_a_square_metre = 4
@@ -110,7 +110,7 @@ fn draw_grove(edit rng: Rng, side: Int, is_even: Bool) -> Plan {
     is_clear = plan.crescents.all(
       it => (it.centre() - crescent.centre()).length() > it.reach() + crescent.reach() + 1.0
     )
-    if is_clear and crescent.is_within(plan.plot) { plan.plant(crescent) }
+    if is_clear and has_string_on(plan.plot, crescent) { plan.plant(crescent) }
   }
 
   plan

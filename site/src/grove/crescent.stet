@@ -7,6 +7,9 @@ import ./plot { Metres, Plot, Point, Spot, to_float }
 // A bank has a flat top this many metres wide, and sides that slope at 45 degrees.
 pub const top_width = 0.25
 
+// Feet that overlap by no more than this many metres only touch.
+const touching = 0.005
+
 pub type Id = Int where 1 <= it <= 999_999
 pub type Radius = Metres where 1.5 <= it <= 6, "Give a radius from 1.5 to 6 m."
 pub type BankCm = Int where 10 <= it <= 60, "Give a height from 10 to 60 cm."
@@ -72,13 +75,32 @@ pub fn Crescent.encloses(self, point: Point) -> Bool {
   offset.length() < @reach() and offset.dot(@forward()) >= 0.0
 }
 
-pub fn Crescent.is_within(self, plot: Plot) -> Bool { @bank_points().all(it => plot.covers(it)) }
+// A crescent covers a half disc about its centre peg, out to its bank's foot on level ground.
+fn Crescent.foot_radius(self) -> F64 { @reach() + @base_width() / 2.0 }
 
+// How far that half disc gets in one direction, from the plot's north-west corner.
+fn Crescent.extent(self, way: Point) -> F64 {
+  share = if way.dot(@forward()) >= 0.0 { 1.0 } else { way.cross(@forward()).abs() }
+  @centre().dot(way) + share * @foot_radius()
+}
+
+fn Crescent.centre_and_corners(self) -> [Point; 3] {
+  to_corner = direction_of(F64(@facing + 90)) * @foot_radius()
+  [@centre(), @centre() - to_corner, @centre() + to_corner]
+}
+
+pub fn Crescent.is_within(self, plot: Plot) -> Bool {
+  plot.covers(vec2(-@extent(vec2(-1.0, 0.0)), -@extent(vec2(0.0, -1.0))))
+    and plot.covers(vec2(@extent(vec2(1.0, 0.0)), @extent(vec2(0.0, 1.0))))
+}
+
+// Two half discs are apart if, in some direction, one ends before the other begins. The shortest
+// way between them is square to a straight side, or else in line with a centre or corner of each.
 pub fn Crescent.overlaps(self, other: Crescent) -> Bool {
-  if (@centre() - other.centre()).length() >= @reach() + other.reach() { return false }
-  @encloses(other.tree.point())
-    or @bank_points().any(point => other.encloses(point))
-    or other.bank_points().any(point => @encloses(point))
+  if (@centre() - other.centre()).length() >= @foot_radius() + other.foot_radius() { return false }
+  ways = @centre_and_corners()
+    .flat_map(from => other.centre_and_corners().filter_map(to => (to - from).normalize()))
+  (ways + [-@forward(), other.forward()]).all(way => @extent(way) + other.extent(-way) > touching)
 }
 
 // The packed earth in the bank, in cubic metres.

@@ -28,11 +28,12 @@ test "the earth is the bank's length times its section" {
 }
 
 test "crescents overlap only if one reaches into the other" {
+  // Each foot is 2.425 m from its centre peg.
   expect facing_south.overlaps(facing_south)
-  expect facing_south.overlaps(Crescent { ..facing_south, tree: Spot { east: 13.5, south: 10 } })
+  expect facing_south.overlaps(Crescent { ..facing_south, tree: Spot { east: 14.8, south: 10 } })
   expect not facing_south.overlaps(Crescent {
     ..facing_south,
-    tree: Spot { east: 14.1, south: 10 },
+    tree: Spot { east: 14.9, south: 10 },
   })
 
   expect not facing_south.overlaps(Crescent {

@@ -66,7 +66,7 @@ test "on steep ground, a low bank is overtopped before the water reaches its tip
 }
 
 test "banks that cross each other or the plot's edge are noticed" {
-  found = trees([crescent_at(1, 10), crescent_at(4, 10), crescent_at(18, 10)])
+  found = trees([crescent_at(1, 10), crescent_at(4, 10), crescent_at(17.6, 10)])
   expect found.map(it => it.crosses_edge) == [true, false, false]
   expect found.map(tree => tree.overlaps.map(id => Int(id))) == [[2], [1], []]
 }

@@ -44,6 +44,11 @@ pub fn usual_at(east: Distance, south: Distance) -> Crescent {
   Crescent { ..usual_crescent, tree: Spot { east, south } }
 }
 
+// Its foot may still be over the edge.
+pub fn has_string_on(plot: Plot, crescent: Crescent) -> Bool {
+  crescent.bank_points().all(it => plot.covers(it))
+}
+
 // A slope that falls in any direction, measured at 25 spots. Each is up to `bump` metres higher or
 // lower than it would be on even ground.
 pub fn rolling(edit rng: Rng, plot: Plot, slope: F64, bump: F64) -> Plan {

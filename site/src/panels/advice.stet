@@ -32,7 +32,10 @@ pub fn explain(terrain: Terrain, tree: Tree, outcome: Outcome, need: Int) -> Tex
 
 pub fn warnings(tree: Tree) -> List<Text> {
   var found = List<Text>()
-  if tree.may_flood { found.push("The tree can be flooded, and its litres may be far too high.") }
+  if tree.may_flood {
+    found.push("The tree can be flooded, and its litres may be far too high.")
+  }
+
   if tree.may_breach {
     found.push("When it's full, it spills over the bank and may cut through it. Raise the bank.")
   }

@@ -5,7 +5,7 @@ import ../grove/watering { Watering }
 import ../grove/crescent { Crescent }
 import ../grove/grove { Grove }
 import ../grove/plan { Plan }
-import ../grove/slopes { crescent_at, even_slope }
+import ../grove/slopes { crescent_at, even_slope, has_string_on }
 
 fn remedy(plan: Plan, crescent: Crescent) -> Text {
   terrain = Terrain(plan.plot, plan.readings)
@@ -63,7 +63,7 @@ test "doing as the card says makes any basin deeper, or else larger" (seed: u64)
   mended = followed(said, plan, crescent)
 
   // By the edge, it can take two steps, such as turning it round and then moving it in.
-  is_by_the_edge = not crescent.is_within(plan.plot) or not mended.is_within(plan.plot)
+  is_by_the_edge = not has_string_on(plan.plot, crescent) or not has_string_on(plan.plot, mended)
   if is_by_the_edge and remedy(plan, mended) != said { return }
   expect when_full(plan, mended) > when_full(plan, crescent)
 }

@@ -80,7 +80,7 @@ test "a starved tree names the one above, and the ground that it takes is hatche
 
 test "the card warns of a bank that's overtopped, overlapped or over the edge" {
   tab = open_slope(
-    [crescent_at(3, 10), crescent_at(6, 8), crescent_at(19, 10).turned(180)],
+    [crescent_at(3, 10), crescent_at(6, 7), crescent_at(19, 10).turned(180)],
     percent: 20,
   )
   expect advice_for(tab, 1)[1..]
