@@ -40,6 +40,14 @@ pub fn four_corners(north: Elevation = 2, south: Elevation = 0) -> Plan {
   plan
 }
 
+// The same plot with more heights, each given as east, south and height.
+pub fn bumpy(heights: [(Distance, Distance, Elevation)]) -> Plan {
+  var plan = four_corners()
+  for (east, south, height) in heights { plan.measure(Reading { at: Spot { east, south }, height }) }
+
+  plan
+}
+
 pub fn usual_at(east: Distance, south: Distance) -> Crescent {
   Crescent { ..usual_crescent, tree: Spot { east, south } }
 }

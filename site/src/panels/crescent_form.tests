@@ -1,6 +1,6 @@
 import test_tabs { css }
-import ../grove/slopes { crescent_at }
-import ../pages { open_slope, saved_plan }
+import ../grove/slopes { bumpy, crescent_at, usual_at }
+import ../pages { click_at, open_plan, open_slope, saved_plan }
 
 with test_tabs
 
@@ -31,6 +31,45 @@ test "levelling the tips mends a crooked crescent" {
   expect tab.texts(css(".verdict")) == ["Shallow"]
   tab.click("Level the tips")
   expect tab.texts(css(".verdict")) == ["Watered"] and tab.value("Facing") == "180"
+}
+
+// Straight downhill from 9, 10 is about 110 degrees, and the tips are level at 161.
+const by_a_dip = bumpy([(10, 10, 0.6), (10, 13, 0.7)])
+
+test "on rough ground, levelling the tips turns a crescent as far as it takes" {
+  var plan = by_a_dip
+  plan.plant(usual_at(9, 10))
+  tab = open_plan(plan)
+  tab.click("Open tree 1")
+  for facing in ["140", "161", "0"] {
+    tab.type("Facing", facing)
+    tab.click("Level the tips")
+    expect tab.value("Facing") == "161" and tab.texts(css(".verdict")) == ["Watered"]
+  }
+}
+
+test "so do planting it, and levelling every crescent" {
+  var plan = by_a_dip
+  plan.plant(usual_at(9, 10))
+  tab = open_plan(plan)
+  tab.click("Level every crescent")
+  expect saved_plan(tab).crescents.map(it => Int(it.facing)) == [161]
+  tab.click("Open tree 1")
+  tab.click("Remove")
+  tab.click("Plant trees")
+  click_at(tab, 9.0, 10.0)
+  expect saved_plan(tab).crescents == [Crescent { ..usual_at(9, 10), facing: 161 }]
+}
+
+test "where no facing levels the tips, the card says so" {
+  var plan = bumpy([(8, 13, 1), (9, 11, 0.7)])
+  plan.plant(usual_at(7, 13))
+  tab = open_plan(plan)
+  tab.click("Open tree 1")
+  tab.click("Level the tips")
+  expect tab.value("Facing") == "355" and tab.texts(css(".verdict")) == ["Shallow"]
+  expect tab.texts(css(".advice"))[0]
+    .ends_with(" L. Its tips can't be levelled here, so try another spot.")
 }
 
 test "a position off the plot is turned down, with the reason" {
