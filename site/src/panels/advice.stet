@@ -54,6 +54,11 @@ fn loss(terrain: Terrain, tree: Tree) -> Text {
 }
 
 fn how_to_deepen(terrain: Terrain, tree: Tree) -> Text {
+  // He's never told to level the tips when Level the tips would change nothing.
+  claim if result.ends_with("level them.") {
+    layout.levelled(terrain, tree.crescent) != tree.crescent
+  }
+
   fall = terrain.spline.fall(tree.crescent.tree.point())
   if fall.length() < least_fall {
     return "The ground is level here, so water runs out between the tips."

@@ -4,6 +4,7 @@ import ../grove/plot { Metres, Spot }
 import ../grove/watering { Watering }
 import ../grove/crescent { Crescent }
 import ../grove/grove { Grove }
+import ../grove/levelling { Choices, draw_rough_grove, rise_at }
 import ../grove/plan { Plan }
 import ../grove/slopes { crescent_at, even_slope, has_string_on }
 
@@ -66,4 +67,27 @@ test "doing as the card says makes any basin deeper, or else larger" (seed: u64)
   is_by_the_edge = not has_string_on(plan.plot, crescent) or not has_string_on(plan.plot, mended)
   if is_by_the_edge and remedy(plan, mended) != said { return }
   expect when_full(plan, mended) > when_full(plan, crescent)
+}
+
+test "on any ground, a card only asks for a turn that Level the tips would make" (seed: u64) {
+  set_time_limit(120s)
+  var rng = random.new(seed)
+  var plan = draw_rough_grove(edit rng)
+  terrain = Terrain(plan.plot, plan.readings)
+  for crescent in copy plan.crescents {
+    if rng.chance(0.8) { plan.reshape(layout.levelled(terrain, crescent)) }
+  }
+
+  for tree in Grove(terrain, plan.crescents).trees {
+    (said, crescent) = (how_to_deepen(terrain, tree), tree.crescent)
+    if said.contains("level them") or said.contains("turn it round") {
+      expect layout.levelled(terrain, crescent) != crescent
+    }
+
+    // Level ground has no downhill to turn from.
+    if terrain.spline.fall(crescent.tree.point()).length() < 0.0001 { continue }
+    is_out_of_level = rise_at(terrain, crescent, F64(crescent.facing)).abs() > 0.02
+    expect said.contains("can't be levelled")
+      == (is_out_of_level and Choices(terrain, crescent).has_none())
+  }
 }
