@@ -57,6 +57,7 @@ for any such ground and any storm, whenever the calculation finishes:
   Its "overflow from above" is what other trees spill toward it, or what has come over its rims if
   that's less. So it has none unless another tree spills.
 - **A tree's verdict follows from its figures,** by the rules under "What it assumes".
+- A card's advice to level the tips is only given when Level the tips would turn that crescent.
 - Adding or correcting a height leaves those at other spots alone, and never puts two on one spot.
 - Every tree stands on the plot, and has a number of its own.
 
@@ -76,6 +77,8 @@ A plan that's saved or opened is checked for that last rule as it's read. These 
   water could stand on their patches.
 - The warnings of the edge and of overlaps, and that rows get neither. Generated crescents are
   compared with a slow model of their feet, to within 2 cm.
+- The facing that Level the tips chooses, and when a card says that there's none. Generated
+  crescents on rough ground are compared with a slow model.
 - That a shallow basin's advice helps, which is tested on even slopes.
 - The pegs and the earth, and all that the page draws and does.
 
@@ -163,8 +166,12 @@ The brief leaves these open, so they were decided here.
   Between two banks that nearly touch, it may be drawn leaving further along the bank.
 - A plot is a rectangle of 10 to 100 m a side, with up to 200 trees and 100 heights. Its patches are
   25 cm wide, or 50 cm above 2,500 m². At those limits, a change can take a few seconds.
-- Level the tips turns a crescent up to 30° from straight downhill, which on rough ground may not be
-  enough.
+- Level the tips turns a crescent to its most level facing within 30° of straight downhill, if that
+  brings the tips within 2 cm. Otherwise it takes the facing nearest to downhill, up to 90° either
+  way, at which they pass through level, to the nearest degree. If there's none, it keeps to the
+  best within 30°, and a shallow basin's card says that its tips can't be levelled there, unless
+  you've turned them to within 2 cm by hand. Planting, Lay out rows and Level every crescent turn a
+  crescent in the same way.
 - Making a plot smaller removes the trees outside it. Heights outside it still shape the ground.
 
 ## The code

@@ -4,6 +4,9 @@ import ./crescent { Crescent, bearing_of }
 import ./plot { Metres, to_float }
 import ./terrain { Terrain }
 
+// Tips that differ by no more than this many metres are level enough.
+pub const level_enough = 0.02
+
 pub type Spacing = Metres where 3 <= it <= 30, "Give a distance from 3 to 30 m."
 
 // `along` is the distance between the trees of a row, and `between` that between rows.
@@ -14,10 +17,13 @@ pub fn tilt(terrain: Terrain, crescent: Crescent) -> F64 {
   terrain.spline.height(crescent.left_tip()) - terrain.spline.height(crescent.right_tip())
 }
 
-// Turns a crescent to face downhill, with both of its tips on one contour.
-pub fn levelled(terrain: Terrain, crescent: Crescent) -> Crescent {
+// A crescent that's been turned as Level the tips turns it. `is_stuck` says that no facing would
+// level them.
+pub data Levelling { crescent: Crescent, is_stuck: Bool = false }
+
+pub fn Levelling.new(terrain: Terrain, crescent: Crescent) -> Levelling {
   fall = terrain.spline.fall(crescent.tree.point())
-  if fall.length() < 0.0001 { return crescent }
+  if fall.length() < 0.0001 { return Levelling { crescent } }
   downhill = Crescent { ..crescent, facing: bearing_of(fall) }
   var best = downhill, least_tilt = tilt(terrain, downhill).abs()
   for turn in -30..=30 {
@@ -26,7 +32,30 @@ pub fn levelled(terrain: Terrain, crescent: Crescent) -> Crescent {
     if its_tilt < least_tilt { (best, least_tilt) = (turned, its_tilt) }
   }
 
-  best
+  if least_tilt <= level_enough { return Levelling { crescent: best } }
+  nearest = level_facings(terrain, downhill).max_by(it => it.forward().dot(fall).ordered_bits())
+  Levelling { crescent: nearest else best, is_stuck: nearest is none }
+}
+
+// Each turn of up to 90 degrees that levels the tips to the nearest degree: they pass through level
+// on the way to the next degree, and are no closer there.
+fn level_facings(terrain: Terrain, downhill: Crescent) -> List<Crescent> {
+  turned = List.filled_by(183, i => downhill.turned(i - 91))
+  tilts = turned.map(it => tilt(terrain, it))
+  var found = List<Crescent>()
+  for i in 1..turned.size - 1 {
+    is_level = [tilts[i - 1], tilts[i + 1]].any(
+      next => tilts[i] * next <= 0.0 and tilts[i].abs() <= next.abs()
+    )
+    if is_level { found.push(turned[i]) }
+  }
+
+  found
+}
+
+// Turns a crescent to face downhill, with both of its tips on one contour if they can be.
+pub fn levelled(terrain: Terrain, crescent: Crescent) -> Crescent {
+  Levelling(terrain, crescent).crescent
 }
 
 // Copies of `model` in rows across the slope, from the top down, wherever there's room for one.

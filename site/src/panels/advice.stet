@@ -4,7 +4,7 @@ import ../grove/crescent { Crescent }
 import ../grove/grid { in_metres }
 import ../grove/grove { Tree }
 import ../grove/harvest { Outcome }
-import ../grove/layout
+import ../grove/layout { Levelling }
 import ../grove/terrain { Terrain }
 import ../words
 
@@ -59,25 +59,41 @@ fn how_to_deepen(terrain: Terrain, tree: Tree) -> Text {
     layout.levelled(terrain, tree.crescent) != tree.crescent
   }
 
+  best = Levelling(terrain, tree.crescent)
+  would_turn = best.crescent != tree.crescent
+  tilt = layout.tilt(terrain, tree.crescent).abs()
+  first = before_the_tips(terrain, tree, would_turn)
+  if best.is_stuck and tilt > layout.level_enough {
+    stuck = "Its tips can't be levelled here, so try another spot."
+    return if first is some(step) { "{step} {stuck}" } else { stuck }
+  }
+
+  if first is some(step) { return step }
+  tilt_cm = (tilt * 100.0).round().to_int_clamped()
+  if would_turn and tilt_cm >= least_tilt_cm {
+    return "One tip is {tilt_cm} cm below the other, so level them."
+  }
+
+  "Make the crescent wider."
+}
+
+// Only the lowest way out matters, so nothing else is worth mending until that has been.
+fn before_the_tips(terrain: Terrain, tree: Tree, would_turn: Bool) -> Text? {
   fall = terrain.spline.fall(tree.crescent.tree.point())
   if fall.length() < least_fall {
     return "The ground is level here, so water runs out between the tips."
   }
 
-  if fall.dot(tree.crescent.forward()) < 0.0 { return "It faces uphill, so turn it round." }
+  // A levelled crescent can face a shade uphill, if it was turned the full 90 degrees.
+  if would_turn and fall.dot(tree.crescent.forward()) < 0.0 {
+    return "It faces uphill, so turn it round."
+  }
 
-  // Only the lowest way out matters, so nothing else is worth mending until that has been.
   if leaks_off_the_plot(terrain, tree.crescent) {
     return "It leaks where its bank is off the plot, so move it further in."
   }
 
-  if tree.may_breach { return "Make the bank higher." }
-  tilt_cm = (layout.tilt(terrain, tree.crescent).abs() * 100.0).round().to_int_clamped()
-  if tilt_cm >= least_tilt_cm {
-    return "One tip is {tilt_cm} cm below the other, so level them."
-  }
-
-  "Make the crescent wider."
+  if tree.may_breach { "Make the bank higher." } else { none }
 }
 
 fn leaks_off_the_plot(terrain: Terrain, crescent: Crescent) -> Bool {
