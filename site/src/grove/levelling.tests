@@ -71,16 +71,16 @@ fn expect_levelled(terrain: Terrain, crescent: Crescent) {
   }
 
   // One of the whole degrees on either side of a level turn, whichever leaves the tips closer.
-  level = choices.level_turns.first_where(it => (it - turn).abs() < 1.0)
-    else panic("the tips aren't level")
-  beside = F64(crescent.facing) + if level < turn { -1.0 } else { 1.0 }
-  expect rise_at(terrain, crescent, F64(crescent.facing)).abs()
-    <= rise_at(terrain, crescent, beside).abs() + 1e-9
+  rise = rise_at(terrain, crescent, F64(crescent.facing)).abs()
+  expect choices.level_turns.any(level => {
+    beside = F64(crescent.facing) + if level < turn { -1.0 } else { 1.0 }
+    (level - turn).abs() < 1.0 and rise <= rise_at(terrain, crescent, beside).abs() + 1e-9
+  })
+
   expect choices.level_turns.all(it => it.abs() > turn.abs() - 1.0)
 }
 
-test "a crescent is turned to the level facing that's nearest to downhill, if need be" (seed: u64) {
-  set_time_limit(120s)
+fn expect_a_grove_levelled(seed: u64) {
   var rng = random.new(seed)
   plan = draw_rough_grove(edit rng)
   terrain = Terrain(plan.plot, plan.readings)
@@ -89,6 +89,15 @@ test "a crescent is turned to the level facing that's nearest to downhill, if ne
     expect Crescent { ..turned, facing: crescent.facing } == crescent
     expect_levelled(terrain, turned)
   }
+}
+
+test "a crescent is turned to the level facing that's nearest to downhill, if need be" (seed: u64) {
+  set_time_limit(120s)
+  expect_a_grove_levelled(seed)
+}
+
+test "so is one whose tips pass through level twice, within a degree either side of it" {
+  expect_a_grove_levelled(15832639482751712301)
 }
 
 test "so is each one in rows" (seed: u64) {

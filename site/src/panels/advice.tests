@@ -69,8 +69,7 @@ test "doing as the card says makes any basin deeper, or else larger" (seed: u64)
   expect when_full(plan, mended) > when_full(plan, crescent)
 }
 
-test "on any ground, a card only asks for a turn that Level the tips would make" (seed: u64) {
-  set_time_limit(120s)
+fn expect_only_turns_that_can_be_made(seed: u64) {
   var rng = random.new(seed)
   var plan = draw_rough_grove(edit rng)
   terrain = Terrain(plan.plot, plan.readings)
@@ -90,4 +89,13 @@ test "on any ground, a card only asks for a turn that Level the tips would make"
     expect said.contains("can't be levelled")
       == (is_out_of_level and Choices(terrain, crescent).has_none())
   }
+}
+
+test "on any ground, a card only asks for a turn that Level the tips would make" (seed: u64) {
+  set_time_limit(120s)
+  expect_only_turns_that_can_be_made(seed)
+}
+
+test "so one that it has turned the full 90 degrees isn't said to face uphill" {
+  expect_only_turns_that_can_be_made(12947521471049199418)
 }
