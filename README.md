@@ -11,14 +11,6 @@ It's written in Stet, whose pages are experimental, and has only been tried in C
     stet prove
     stet release        # writes the site to site/dist
 
-## Questions for the owner
-
-- **Should large plots be slower and more exact?** Above 2,500 m² the patches are 50 cm wide. In
-  rows on 70 m squares, 1 tree in 20 was on the wrong side of its 450 L of runoff, against smooth
-  ground. With 25 cm patches it was 1 in 40, and each change took over twice as long.
-- **Should a tree be called starved if the trees above keep a hollow from overflowing to it?** It's
-  now called thirsty. On rough ground, that was under 1 in 100 of the thirsty trees.
-
 ## Using it
 
 It opens on an example with three trees to rescue. For your own hill, choose Plan, then New plot.
@@ -30,7 +22,8 @@ The same menu has the last five plans that a new plot, a file or the example has
    its bank. A tree's card says where its water came from, where it went and what would help.
 3. **Storm.** Choose the rain, the soil and the litres that a tree needs, and play the storm. To
    follow one raindrop, rest the mouse on the map, or type a spot here.
-4. **Stakes.** Print the pegs' positions and the earth to move, or download them.
+4. **Stakes.** Print the pegs' positions and the earth to move, or download them. The sheet has each
+   tree's warnings, and the download has only the figures.
 
 ## The rules that it keeps
 
@@ -106,10 +99,10 @@ Elsewhere the bank is the same, but no accuracy is promised.
   Against a model with 5 cm patches, 1 basin in 8 was over a tenth too low on gentle bumps, and 1
   in 3 on rough ground, where the worst had a fifth of the room.
 - **In a flooded hollow,** even one that the bank itself has dammed, water can stand above the rim.
-  Most of the earth above the rim is left out there, so the litres can be far too high: against a
-  model with 5 cm patches, 1 in 9 was over a tenth too high, and the worst nearly four times. Such a
-  tree is warned of flooding. A basin that spills into a hollow gives its litres "at most" for this
-  storm, and a larger may drown it.
+  Most of the earth above the rim is left out there, so the litres can be far too high, and the
+  tree is warned. Against a model with 5 cm patches, 1 in 9 of the trees in natural hollows was over
+  a tenth too high, and the worst nearly four times. A basin that spills into a hollow gives its
+  litres "at most" for this storm, and a larger may drown it.
 - **A dip that the bank dams above its rim** is filled in, unless the bare ground has a pit there.
 - **Where crescents overlap or cross the plot's edge,** take the litres as a rough guide.
 
@@ -133,6 +126,10 @@ A stream that passes close to a tip is either all caught or all missed. So if a 
 changes when you move it half a metre, don't rely on it. Small crescents on a large plot, and steep
 ground, can be further out.
 
+Plots over 2,500 m² have 50 cm patches, to keep each change quick. In rows on 70 m squares, that put
+1 tree in 20 on the wrong side of its 450 L of runoff. With 25 cm patches it was 1 in 40, and each
+change took over twice as long.
+
 The patches can also trap a puddle against the outside of a bank that faces uphill or sideways. It's
 counted under hollows, and if it spills into the tree's basin, that shows as coming from a hollow.
 
@@ -148,6 +145,8 @@ The brief leaves these open, so they were decided here.
   too small. Otherwise it's *starved* if the runoff that other banks cut off, less any overflow that
   reaches it, would make up the difference, and else *thirsty*. That runoff is from the ground that
   would drain straight to it if it stood alone, whether the other banks keep it or turn it aside.
+  So a tree that's only kept from a hollow's overflow by the trees above is thirsty, and not
+  starved. On rough ground, that was under 1 in 100 of the thirsty trees.
 - Water that stands inside a crescent is that tree's, even in a flooded hollow. Where two crescents
   overlap, it's the newer one's.
 - A tree is warned of flooding if any storm, however large, would leave some of its water more than
@@ -177,8 +176,8 @@ The brief leaves these open, so they were decided here.
 ## The code
 
 In site/src, water/ has the water's rules, and grove/ has the plan and all that's worked out from it.
-The proofs are in those two, which have no vars or views. state/ holds the open plan, and map/,
-panels/, dialogs/ and sheet/ draw it.
+The proofs are in those two, which have no vars or views, and in panels/advice.stet. state/ holds
+the open plan, and map/, panels/, dialogs/ and sheet/ draw it.
 
 The page uses Stet's look, data_table, zoomable, undo, uploads, icons, dialog, toasts, tabs, menus,
 tooltips and shortcuts. It leaves data_table's editable grid, so that a height is entered in the
