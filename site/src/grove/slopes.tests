@@ -43,7 +43,9 @@ pub fn four_corners(north: Elevation = 2, south: Elevation = 0) -> Plan {
 // The same plot with more heights, each given as east, south and height.
 pub fn bumpy(heights: [(Distance, Distance, Elevation)]) -> Plan {
   var plan = four_corners()
-  for (east, south, height) in heights { plan.measure(Reading { at: Spot { east, south }, height }) }
+  for (east, south, height) in heights {
+    plan.measure(Reading { at: Spot { east, south }, height })
+  }
 
   plan
 }

@@ -55,7 +55,7 @@ fn loss(terrain: Terrain, tree: Tree) -> Text {
 
 fn how_to_deepen(terrain: Terrain, tree: Tree) -> Text {
   // He's never told to level the tips when Level the tips would change nothing.
-  claim if result.ends_with("level them.") {
+  claim if result.contains("level them") {
     layout.levelled(terrain, tree.crescent) != tree.crescent
   }
 

@@ -50,9 +50,7 @@ test "a tree on an even slope has no warning, even in the largest storm" {
 }
 
 test "the example has no warning of flooding, of the edge or of an overlap" {
-  expect on_sheet(open_tab("/")).all(
-    it => not it.contains("flooded") and not it.contains("edge") and not it.contains("overlaps")
-  )
+  expect on_sheet(open_tab("/")) == []
 }
 
 test "a bank whose pegs are on the plot is warned if its foot isn't" {
