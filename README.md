@@ -173,6 +173,26 @@ The brief leaves these open, so they were decided here.
   crescent in the same way.
 - Making a plot smaller removes the trees outside it. Heights outside it still shape the ground.
 
+## Spillways
+
+A spillway is a stone-lined notch in a bank, which sends a basin's surplus down to the trees below.
+
+- A crescent has one at most. Its peg is on the string, from 80° left of the belly to 80° right, in
+  steps of 10°. Its sill is in whole centimetres above the ground at that peg, from 0 to 5 cm below
+  the bank's height. A file that breaks these limits is refused.
+- A new one is at the belly, with the highest sill. It keeps its settings when the crescent is moved,
+  turned or resized, but lowering the bank lowers the sill as far as it must. New trees and rows have
+  none, and nor has any plan that was saved before there were spillways.
+- If the sill is lower than the rim would otherwise be, it's the rim, and all the overflow leaves
+  there. The notch adds no room, and doesn't change the earth to move. Otherwise the spillway is
+  idle: it changes no figure, and the card and the sheet warn that it's too high to run.
+- **Share water,** on a starved tree's card, adds a spillway to one of the trees that cut it off and
+  have none. Its choices are each position on each of those, with the lowest sill at which that
+  basin can still hold what a tree needs. A choice works if, after the chosen storm, the starved
+  tree is watered, every tree that was watered still is, and no tree has a new warning. It takes the
+  working choice whose peg is nearest the starved tree, then the lower-numbered tree, and then the
+  position further left. If none works, it changes nothing.
+
 ## The code
 
 In site/src, water/ has the water's rules, and grove/ has the plan and all that's worked out from it.
