@@ -17,6 +17,18 @@ pub type BankCm = Int where 10 <= it <= 60, "Give a height from 10 to 60 cm."
 // Degrees clockwise from north.
 pub type Bearing = Int where 0 <= it < 360
 
+// Degrees to the right of the belly, so that those to its left are negative.
+pub type Position = Int where -80 <= it <= 80 and it % 10 == 0
+
+// Centimetres above the ground at a spillway's peg.
+pub type SillCm = Int where 0 <= it <= 55
+
+// A sill is at least this many centimetres below the top of its bank.
+const least_notch_cm = 5
+
+// A notch in the bank, which lets a basin's surplus out.
+pub data Spillway is Json { position: Position, sill_cm: SillCm }
+
 // `facing` is the way that the belly points, which should be downhill. The tree stays where it is
 // when its bank is turned or resized, since it may have stood there for a century.
 pub data Crescent is Json {
@@ -25,7 +37,8 @@ pub data Crescent is Json {
   facing: Bearing,
   radius: Radius,
   bank_cm: BankCm,
-}
+  spillway: Spillway? = none,
+} where spillway is not some(notch) or notch.sill_cm <= bank_cm - least_notch_cm
 
 pub fn bearing_of(direction: Point) -> Bearing {
   direction.x.atan2(-direction.y).to_degrees().round().to_int_clamped(-180, 180).floor_mod(360)
@@ -49,6 +62,24 @@ pub fn Crescent.turned(self, degrees: Int) -> Crescent {
   Crescent { ..self, facing: (@facing + degrees).floor_mod(360) }
 }
 
+pub fn Crescent.highest_sill(self) -> SillCm { @bank_cm - least_notch_cm }
+
+pub fn Crescent.with_new_spillway(self) -> Crescent {
+  Crescent { ..self, spillway: Spillway { position: 0, sill_cm: @highest_sill() } }
+}
+
+pub fn Crescent.with_bank(self, bank_cm: BankCm) -> Crescent {
+  claim result.bank_cm == bank_cm and result.spillway?.position == @spillway?.position
+  claim (result.id, result.tree, result.facing, result.radius) == (@id, @tree, @facing, @radius)
+
+  // A sill is lowered as far as it must be, and no further.
+  claim if @spillway is some(notch) { result.spillway?.sill_cm == min(notch.sill_cm, bank_cm - 5) }
+
+  spillway =
+    @spillway.map(it => Spillway { ..it, sill_cm: min(it.sill_cm, bank_cm - least_notch_cm) })
+  Crescent { ..self, bank_cm, spillway }
+}
+
 // The peg that the curve is drawn round. The tree is halfway from there to the belly.
 pub fn Crescent.centre(self) -> Point { @tree.point() - @forward() * (@reach() / 2.0) }
 
@@ -63,6 +94,8 @@ pub fn Crescent.left_tip(self) -> Point { @on_bank(-90.0) }
 pub fn Crescent.belly(self) -> Point { @on_bank(0.0) }
 
 pub fn Crescent.right_tip(self) -> Point { @on_bank(90.0) }
+
+pub fn Crescent.spillway_peg(self) -> Point? { @spillway.map(it => @on_bank(F64(it.position))) }
 
 // Points along the bank, close enough together to stand for the whole curve.
 pub fn Crescent.bank_points(self) -> List<Point> {

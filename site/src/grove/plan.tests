@@ -1,4 +1,4 @@
-import ./slopes { crescent_at, even_slope }
+import ./slopes { crescent_at, even_slope, notched, usual_at }
 
 fn three_trees() -> Plan {
   var plan = even_slope()
@@ -70,4 +70,26 @@ test "a file that the page has written is still read, and written the same" {
   expect plan.crescents
     == [Crescent { ..crescent_at(6.25, 11.04), id: 7, facing: 183, radius: 2.55, bank_cm: 30 }]
   expect json.encode(plan) == file
+}
+
+// The crescent's bank is 30 cm high.
+fn opens_with(spillway: Str) -> Bool {
+  var plan = even_slope()
+  plan.plant(notched(usual_at(10, 15), -60, 10))
+  (saved, written) = (json.encode(plan), `"spillway":{"position":-60,"sill_cm":10}`)
+  expect saved.contains(written) and json.try_decode<Plan>(saved) == plan
+  json.try_decode<Plan>(saved.replace(written, `"spillway":` + spillway)) is not none
+}
+
+// A file is refused if its spillway breaks the limits.
+test opens_with {
+  `{"position":-80,"sill_cm":0}` => true
+  `{"position":80,"sill_cm":25}` => true
+  `{"position":-90,"sill_cm":0}` => false
+  `{"position":90,"sill_cm":0}`  => false
+  `{"position":-15,"sill_cm":0}` => false
+  `{"position":0,"sill_cm":26}`  => false
+  `{"position":0,"sill_cm":-1}`  => false
+  `{"position":0,"sill_cm":2.5}` => false
+  `{"position":0}`               => false
 }

@@ -1,7 +1,7 @@
 // Ground for the tests. On an even slope, their answers can be worked out by hand.
 import random { Rng }
 import ../water/storm { Storm }
-import ./crescent { Crescent }
+import ./crescent { Crescent, Position, SillCm, Spillway }
 import ./plan { Elevation, Plan, Reading, Weather }
 import ./plot { Distance, Metres, Plot, Spot, to_metres }
 import ./samples { usual_crescent }
@@ -52,6 +52,10 @@ pub fn bumpy(heights: [(Distance, Distance, Elevation)]) -> Plan {
 
 pub fn usual_at(east: Distance, south: Distance) -> Crescent {
   Crescent { ..usual_crescent, tree: Spot { east, south } }
+}
+
+pub fn notched(crescent: Crescent, position: Position, sill_cm: SillCm) -> Crescent {
+  Crescent { ..crescent, spillway: Spillway { position, sill_cm } }
 }
 
 // Its foot may still be over the edge.

@@ -45,7 +45,7 @@ pub view CrescentForm(shape: Crescent, children: view()) {
       low={10}
       high={60}
       step={5}
-      on.slide={editor.try_shape(Crescent { ..shape, bank_cm: value })}
+      on.slide={editor.try_bank(value)}
     />
   </div>
   <div class="row">

@@ -1,6 +1,6 @@
 // What the grower is working on, and the changes that he can make to it.
 import widgets/toasts
-import ../grove/crescent { Crescent, Id }
+import ../grove/crescent { BankCm, Crescent, Id }
 import ../grove/layout
 import ../grove/plan { Plan, Reading, max_trees }
 import ../grove/plot { Point, Spot }
@@ -35,7 +35,11 @@ pub var is_placing = false
 // It's none if Undo has taken that tree away.
 pub live chosen: Crescent? = if @choice is :tree(id) { document.current.crescent(id) } else { none }
 
-pub live pattern = document.current.crescents.last() else usual_crescent
+// New trees take after the newest, but have no spillway.
+pub live pattern = Crescent {
+  ..(document.current.crescents.last() else usual_crescent),
+  spillway: none,
+}
 
 pub fn go_to(next: Step) {
   @step = next
@@ -105,6 +109,12 @@ fn plant(shape: Crescent) -> ignorable Id? {
 pub fn reshape(shape: Crescent) { document.change(it => it.reshape(shape)) }
 
 pub fn try_shape(shape: Crescent) { document.preview(it => it.reshape(shape)) }
+
+// It starts afresh each time, so a slider that's dragged down and back up leaves the sill alone.
+pub fn try_bank(bank_cm: BankCm) {
+  document.drop_preview()
+  try_shape(@chosen?.with_bank(bank_cm) else return)
+}
 
 pub fn turn_chosen(degrees: Int) { reshape(@chosen?.turned(degrees) else return) }
 
