@@ -6,21 +6,24 @@ import ./grid { in_metres, to_height }
 import ./plot { Point }
 import ./terrain { Terrain }
 
-// A place where a full basin could spill: the ground at a tip's peg, or the bank's top.
-pub data Sill { at: Point, height: Height, is_top: Bool }
+// A full basin could spill over the ground at a tip's peg, over the bank's top, or by a spillway.
+pub type Way = tip | top | spillway
+pub data Sill { at: Point, height: Height, way: Way }
 
-// `rim` is the lowest sill, and `lowest_ground` is the least height under the string.
+// `rim` is the lowest sill, and `uncut_rim` is the height that it would have with no spillway.
+// `lowest_ground` is the least height under the string.
 pub data Bank {
   crescent: Crescent,
   centre: Point,
   forward: Point,
   rim: Sill,
+  uncut_rim: Height,
   lowest_ground: Height,
 }
 
 pub fn Bank.new(terrain: Terrain, crescent: Crescent) -> Bank {
   tips = [crescent.left_tip(), crescent.right_tip()].map(at => {
-    Sill { at, height: to_height(terrain.spline.height(at)), is_top: false }
+    Sill { at, height: to_height(terrain.spline.height(at)), way: :tip }
   })
 
   lowest = List
@@ -28,16 +31,30 @@ pub fn Bank.new(terrain: Terrain, crescent: Crescent) -> Bank {
       .min_by(at => to_height(terrain.height(at)))
     else panic("a bank has points")
   lowest_ground = to_height(terrain.height(lowest))
-  top = Sill { at: lowest, height: lowest_ground + to_height(crescent.bank_height()), is_top: true }
+  top = Sill { at: lowest, height: lowest_ground + to_height(crescent.bank_height()), way: :top }
 
   // Of two level tips, it's the one to the north, or else to the west, that spills.
-  rim = (tips + [top]).min_by(it => (it.height, terrain.grid.patch_at(it.at)))
+  var rim = (tips + [top]).min_by(it => (it.height, terrain.grid.patch_at(it.at)))
     else panic("a bank has sills")
-  Bank { crescent, centre: crescent.centre(), forward: crescent.forward(), rim, lowest_ground }
+  uncut_rim = rim.height
+  if spillway_sill(terrain, crescent) is some(sill) and sill.height < uncut_rim { rim = sill }
+  Bank {
+    crescent,
+    centre: crescent.centre(),
+    forward: crescent.forward(),
+    rim,
+    uncut_rim,
+    lowest_ground,
+  }
+}
+
+pub fn spillway_sill(terrain: Terrain, crescent: Crescent) -> Sill? {
+  (at, sill_cm) = (try crescent.spillway_peg(), try crescent.spillway?.sill_cm)
+  Sill { at, height: to_height(terrain.spline.height(at)) + sill_cm * 10_000, way: :spillway }
 }
 
 // It's false for a bank that faces uphill, or stands on level ground.
-pub fn Bank.holds_water(self) -> Bool { @lowest_ground < @rim.height }
+pub fn Bank.holds_water(self) -> Bool { @lowest_ground < @uncut_rim }
 
 // How many metres a point is inside the circle that the string draws.
 pub fn Bank.inset(self, point: Point) -> F64 { @crescent.reach() - (point - @centre).length() }
@@ -56,10 +73,10 @@ pub fn Bank.line_by(self, point: Point) -> Point {
   if @forward.cross(offset) < 0.0 { @centre - to_right } else { @centre + to_right }
 }
 
-// The metres of water over the ground or the bank's side, at a point behind a bank that's brimful.
-pub fn Bank.depth_at(self, terrain: Terrain, point: Point) -> F64 {
+// The metres of water over the ground or the bank's side, behind a bank that's full to `level`.
+pub fn Bank.depth_at(self, terrain: Terrain, point: Point, level: Height) -> F64 {
   from_top = @inset(point) - top_width / 2.0
   if from_top <= 0.0 { return 0.0 }
   side = terrain.height(@line_by(point)) + @crescent.bank_height() - from_top
-  max(0.0, in_metres(@rim.height) - max(terrain.height(point), side))
+  max(0.0, in_metres(level) - max(terrain.height(point), side))
 }

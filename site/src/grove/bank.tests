@@ -1,8 +1,10 @@
 import ./grove { Grove }
+import ./crescent { Position, SillCm }
 import ./harvest { Harvest }
-import ./plan { Elevation }
+import ./hillside { Place }
+import ./plan { Elevation, Plan }
 import ./plot { Plot }
-import ./slopes { four_corners, plane, usual_at }
+import ./slopes { four_corners, notched, plane, usual_at }
 
 // The crescent faces straight down a slope that has 0 at its north-west corner.
 fn spills_by(facing: Int, north_east: Elevation, south_west: Elevation) -> Text {
@@ -35,4 +37,50 @@ test "the overflow from level tips goes to the tree below the western one" {
   outcomes = Harvest(grove, plan.weather, 60).outcomes
   expect outcomes[0].spills_to == :tree(2)
   expect outcomes.map(it => it.share.received) == [0, 310, 0]
+}
+
+fn harvest(take plan: Plan, crescents: [Crescent]) -> Harvest {
+  for crescent in crescents { plan.plant(crescent) }
+
+  Harvest(Grove(Terrain(plan.plot, plan.readings), plan.crescents), plan.weather, 60)
+}
+
+test "a basin holds only the room below its spillway's sill, and spills the rest" {
+  (position, sill_cm, room) = each((0, 23, 551), (0, 15, 149), (-60, 10, 517))
+  outcome = harvest(four_corners(), [notched(usual_at(10, 15), position, sill_cm)]).outcomes[0]
+  expect (outcome.share.held - room).abs() <= 5 and outcome.capacity == outcome.share.held
+  expect outcome.share.caught == 1104 and outcome.share.spilled == 1104 - outcome.share.held
+  expect outcome.verdict == if room < 450 { :shallow } else { :watered }
+}
+
+test "with a sill on the ground at its belly, it holds nothing" {
+  result = harvest(four_corners(), [notched(usual_at(10, 15), 0, 0)])
+  expect (result.outcomes[0].capacity, result.account.ran_off) == (0, 5_600)
+}
+
+// The tips are 25 cm above the belly, and 12.5 cm above a peg that's 60 degrees round.
+test "a sill that's no lower than the tips changes nothing" {
+  (position, sill_cm) = each((0, 25), (-60, 15))
+  idle = harvest(four_corners(), [notched(usual_at(10, 15), position, sill_cm)])
+  expect idle == harvest(four_corners(), [usual_at(10, 15)]) and idle.outcomes[0].share.held == 699
+}
+
+fn overflow_goes(position: Position, sill_cm: SillCm) -> Place? {
+  var plan = four_corners()
+  plan.weather.soil = :crusted
+  upper = notched(usual_at(10, 8), position, sill_cm)
+  outcomes = harvest(plan, [upper, usual_at(6.5, 15), usual_at(13.5, 15)]).outcomes
+  for lower in outcomes[1..] {
+    sent = if outcomes[0].spills_to == :tree(lower.id) { outcomes[0].share.spilled } else { 0 }
+    expect (lower.share.received - sent).abs() <= 1
+  }
+
+  outcomes[0].spills_to
+}
+
+// All of it leaves by the spillway. Tree 2 is below to the west, and tree 3 to the east.
+test overflow_goes {
+  -60, 10 => :tree(3)
+  60, 10  => :tree(2)
+  0, 22   => :off_plot
 }

@@ -80,7 +80,7 @@ fn Ground.cut_outlet(edit self, work: Earthwork) {
   rim = work.bank.rim
   places = work.wall.keys()
     .filter(patch => not @is_others_wall(work, patch) and not work.pond_beside(patch).is_empty())
-    .sorted_by(patch => (work.terrain.grid.middle_of(patch) - rim.at).length().ordered_bits())
+    .sorted_by(patch => work.from_rim(patch).ordered_bits())
   outlet = places.first_where(patch => @leads_away(work, patch))
   if outlet is some(patch) {
     @heights[patch] = rim.height
@@ -165,13 +165,14 @@ fn Earthwork.new(terrain: Terrain, bank: Bank) -> Earthwork {
     for patch in inside { work.shape_bed(patch) }
   }
 
+  if bank.rim.way == :spillway { work.lead_to_spillway(inside) }
   for patch in work.wall_round(inside) { work.raise_wall(patch) }
 
   work.fill_puddles(inside)
   work
 }
 
-// These two are counted in patches.
+// These three are counted in patches.
 fn Earthwork.inset(self, patch: Patch) -> F64 {
   @bank.inset(@terrain.grid.middle_of(patch)) / @terrain.grid.patch_width()
 }
@@ -180,23 +181,27 @@ fn Earthwork.ahead(self, patch: Patch) -> F64 {
   @bank.ahead(@terrain.grid.middle_of(patch)) / @terrain.grid.patch_width()
 }
 
+fn Earthwork.from_rim(self, patch: Patch) -> F64 {
+  (@terrain.grid.middle_of(patch) - @bank.rim.at).length() / @terrain.grid.patch_width()
+}
+
 fn Earthwork.height(self, patch: Patch) -> Height { @heights.get(patch) else @bare.heights[patch] }
 
 fn Earthwork.ground_at_string(self, patch: Patch) -> Height {
   to_height(@terrain.height(@bank.line_by(@terrain.grid.middle_of(patch))))
 }
 
-// The mean depth of the full basin over a patch. It only has to be sampled by the shore or the
-// bank.
-fn Earthwork.room(self, patch: Patch) -> Height {
+// The mean depth of water over a patch, in a basin that's full to `level`. It only has to be
+// sampled by the shore or the bank.
+fn Earthwork.room(self, patch: Patch, level: Height) -> Height {
   if not @bare.is_on_plot(patch) { return 0 }
-  depth = @bank.rim.height - @bare.heights[patch]
-  wet_round = @bare.neighbours(patch).count(other => @bare.heights[other] < @bank.rim.height)
+  depth = level - @bare.heights[patch]
+  wet_round = @bare.neighbours(patch).count(other => @bare.heights[other] < level)
   if depth <= 0 and wet_round == 0 { return 0 }
   is_clear = @bank.inset(@terrain.grid.middle_of(patch))
     > @bank.crescent.base_width() + @terrain.grid.patch_width() / 2.0
   if depth > 0 and wet_round == 8 and is_clear { return depth }
-  to_height(@terrain.grid.mean_over(patch, point => @bank.depth_at(@terrain, point)))
+  to_height(@terrain.grid.mean_over(patch, point => @bank.depth_at(@terrain, point, level)))
 }
 
 fn Earthwork.pond_beside(self, patch: Patch) -> List<Patch> {
@@ -211,11 +216,34 @@ fn Earthwork.shape_bed(edit self, patch: Patch) {
   var ground = @bare.heights[patch]
   is_by_the_wall = @inset(patch) <= wall_inset + 1.0 and @ahead(patch) > 0.0
   if is_by_the_wall { ground = min(ground, @ground_at_string(patch)) }
-  film = (@bank.rim.height - ground).ceil_div(1000)
-  depth = max(@room(patch), film)
-  if depth == 0 { return }
-  @heights[patch] = @bank.rim.height - depth
-  @pond.add(patch)
+  depth = @depth_below(patch, ground, @bank.rim.height)
+  if depth > 0 {
+    @heights[patch] = @bank.rim.height - depth
+    @pond.add(patch)
+  } else if @bank.rim.way == :spillway {
+    // What a spillway leaves dry keeps its shape, so that the rain still parts there as it did.
+    drained = @depth_below(patch, ground, @bank.uncut_rim)
+    if drained > 0 {
+      @heights[patch] = max(@bank.uncut_rim - drained, @bank.rim.height + 1)
+    }
+  }
+}
+
+fn Earthwork.depth_below(self, patch: Patch, ground: Height, level: Height) -> Height {
+  film = (level - ground).ceil_div(1000)
+  max(@room(patch, level), film)
+}
+
+// A low sill may leave no pond by its notch, or none at all. An outlet is only cut beside a pond,
+// so the nearest patch then gets a film.
+fn Earthwork.lead_to_spillway(edit self, inside: [Patch]) {
+  proved require every patch in inside { is_by(@terrain, @bank, patch) }
+
+  has_pond_by = @pond.keys().any(patch => @from_rim(patch) < 3.0)
+  if has_pond_by or not @terrain.plot.covers(@bank.rim.at) { return }
+  nearest = inside.min_by(patch => @from_rim(patch).ordered_bits()) else return
+  @heights[nearest] = @bank.rim.height - 1
+  @pond.add(nearest)
 }
 
 // The wall takes in all eight neighbours, or water would slip between two corners. It has a gap
@@ -247,7 +275,9 @@ fn Earthwork.raise_wall(edit self, patch: Patch) {
   ground = max(@bare.heights[patch], @ground_at_string(patch))
   shore = @pond_beside(patch)
   is_past_tip = @ahead(patch) < 0.0
-  if is_past_tip and shore.is_empty() { return }
+
+  // Behind a low sill, a puddle left just past a tip would stand far above the rim.
+  if is_past_tip and shore.is_empty() and @bank.rim.way != :spillway { return }
 
   // Even just past a tip, the pond mustn't find a way out that's as low as its outlet.
   rise = if is_past_tip { 0 } else { to_height(@bank.crescent.bank_height()) }
@@ -256,7 +286,7 @@ fn Earthwork.raise_wall(edit self, patch: Patch) {
   if shore.is_empty() { return }
 
   // A wall holds no water, so any room in its patch goes to the pond beside it.
-  share = @room(patch) / shore.size
+  share = @room(patch, @bank.rim.height) / shore.size
   for other in shore { @heights[other] = @height(other) - share }
 }
 

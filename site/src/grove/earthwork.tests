@@ -5,7 +5,7 @@ import vectors { vec2 }
 import ./crescent { Crescent }
 import ./grid { in_metres }
 import ./plot { Metres, Plot, Point, Spot, to_float }
-import ./slopes { rolling }
+import ./slopes { notched, rolling }
 
 // How many metres a point is outside a crescent's string, and behind the line between its tips.
 fn position(crescent: Crescent, point: Point) -> (F64, F64) {
@@ -56,6 +56,13 @@ fn draw_crescents(edit rng: Rng) -> List<Crescent> {
       radius: Metres.units(150 + rng.below(451)),
       bank_cm: 10 + rng.below(51),
     })
+  }
+
+  for edit crescent in crescents {
+    sill_cm = rng.below(if rng.chance(0.5) { 3 } else { crescent.bank_cm - 4 })
+    if rng.chance(0.4) {
+      crescent = notched(crescent, 10 * rng.below(17) - 80, sill_cm)
+    }
   }
 
   crescents

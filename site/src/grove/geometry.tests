@@ -3,13 +3,13 @@
 import math { pi }
 import random { Rng }
 import vectors { vec2 }
-import ./crescent { Crescent, Id }
+import ./crescent { Crescent, Id, Spillway }
 import ./grid { in_metres }
 import ./grove { Grove }
 import ./harvest { Harvest }
 import ./plot { Metres, Plot, Point, Spot, to_float, to_metres }
 import ./samples { example }
-import ./slopes { plane }
+import ./slopes { notched, plane, usual_at }
 import ./terrain { Terrain }
 import ./watering { Watering }
 
@@ -25,7 +25,14 @@ fn point_at(crescent: Crescent, turn: F64, out: F64) -> Point {
   )
 }
 
-data Model { lower_tip: F64, lowest_top: F64, litres: F64 }
+// `sill` is none unless there's a spillway.
+data Model { lower_tip: F64, lowest_top: F64, sill: F64?, litres: F64 = 0.0 }
+
+fn Model.rim(self) -> F64 { min(min(@lower_tip, @lowest_top), @sill else @lower_tip) }
+
+fn peg_of(crescent: Crescent, spillway: Spillway) -> Point {
+  point_at(crescent, F64(spillway.position).to_radians(), to_float(crescent.radius))
+}
 
 fn Site.model(self) -> Model {
   rise = vec2(to_float(@north_east) / F64(@plot.width), to_float(@south_west) / F64(@plot.length))
@@ -39,29 +46,31 @@ fn model_of(crescent: Crescent, ground: fn(Point) -> F64) -> Model {
   turns = List.filled_by(steps, i => (F64(i) + 0.5) * turn_step - pi / 2.0)
   lower_tip =
     min(ground(point_at(crescent, -pi / 2.0, radius)), ground(point_at(crescent, pi / 2.0, radius)))
-  var lowest_top = lower_tip + height, litres = 0.0
+  var lowest_top = lower_tip + height
   for turn in turns {
     lowest_top = min(lowest_top, ground(point_at(crescent, turn, radius)) + height)
   }
 
+  sill = crescent.spillway.map(it => ground(peg_of(crescent, it)) + F64(it.sill_cm) / 100.0)
+  var model = Model { lower_tip, lowest_top, sill }
   for turn in turns {
     top = ground(point_at(crescent, turn, radius)) + height
     for i in 0..steps {
       out = (F64(i) + 0.5) * out_step
       side = top - max(0.0, radius - 0.125 - out)
-      depth = min(lower_tip, lowest_top) - max(ground(point_at(crescent, turn, out)), side)
-      litres += 1000.0 * max(0.0, depth) * out * turn_step * out_step
+      depth = model.rim() - max(ground(point_at(crescent, turn, out)), side)
+      model.litres += 1000.0 * max(0.0, depth) * out * turn_step * out_step
     }
   }
 
-  Model { lower_tip, lowest_top, litres }
+  model
 }
 
 fn expect_as_modelled(site: Site, neighbours: [Crescent] = []) {
   model = site.model()
   plan = plane(site.plot, 0, site.north_east, site.south_west)
   planted = Grove(Terrain(plan.plot, plan.readings), [site.crescent] + neighbours)
-  highest = min(model.lower_tip, model.lowest_top) + 0.005
+  highest = model.rim() + 0.005
   margin = max(model.litres / 10.0, 20.0)
 
   // The runoff begins in the 19th minute, when a stray puddle could be the tree's only water.
@@ -75,8 +84,22 @@ fn expect_as_modelled(site: Site, neighbours: [Crescent] = []) {
   brimful = Watering.brimful(planted.hillside)
   if brimful.levels.get(1) is some(level) { expect in_metres(level) <= highest }
   expect not planted.trees[0].may_flood
-  if model.litres > 0.0 and (model.lowest_top - model.lower_tip).abs() > 0.02 {
+  if model.sill is some(sill) and sill < min(model.lower_tip, model.lowest_top) + 0.001 {
+    if sill > min(model.lower_tip, model.lowest_top) - 0.001 { return }
+    expect not planted.trees[0].may_breach
+    if neighbours.is_empty() { expect_spills_at_the_peg(planted, brimful) }
+  } else if model.litres > 0.0 and (model.lowest_top - model.lower_tip).abs() > 0.02 {
     expect planted.trees[0].may_breach == (model.lowest_top < model.lower_tip)
+  }
+}
+
+fn expect_spills_at_the_peg(planted: Grove, brimful: Watering) {
+  (crescent, grid) = (planted.trees[0].crescent, planted.hillside.grid)
+  peg = peg_of(crescent, crescent.spillway else panic("it has a spillway"))
+  for spill in brimful.spills_from(1) {
+    expect [spill.rim.inside, spill.rim.outside].any(patch => {
+      (grid.middle_of(patch) - peg).length() <= 2.0 * grid.patch_width()
+    })
   }
 }
 
@@ -251,6 +274,63 @@ test "nor do any neighbours whose banks are clear of its own" (seed: u64) {
     sides = [draw_neighbour(edit rng, site, 2, -90), draw_neighbour(edit rng, site, 3, 90)]
     expect_as_modelled(site, neighbours: sides.filter_map(it => it))
   }
+}
+
+// Most sills are low, since a high one is usually idle.
+fn draw_spillway(edit rng: Rng, crescent: Crescent) -> Crescent {
+  highest = if rng.chance(0.5) { 5 } else { crescent.bank_cm - 5 }
+  notched(crescent, 10 * draw(edit rng, -8, 8), draw(edit rng, 0, highest))
+}
+
+test "a spillway that's lower than the rim becomes the rim, and the overflow leaves there" (
+  seed: u64,
+) {
+  set_time_limit(120s)
+  var rng = random.new(seed)
+  for _ in 0..4 {
+    var site = draw_site(edit rng)
+    site.crescent = draw_spillway(edit rng, site.crescent)
+    expect_as_modelled(site)
+  }
+}
+
+test "it's still the rim between close neighbours" (seed: u64) {
+  set_time_limit(120s)
+  var rng = random.new(seed)
+  for _ in 0..4 {
+    var site = draw_site(edit rng)
+    site.crescent = draw_spillway(edit rng, site.crescent)
+    sides = [draw_neighbour(edit rng, site, 2, -90), draw_neighbour(edit rng, site, 3, 90)]
+    expect_as_modelled(site, neighbours: sides.filter_map(it => it))
+  }
+}
+
+// These had a second pond by the notch, which the real one had to rise to reach.
+test "a sill on the ground leaves one pond, which stands no higher" {
+  (plot, north_east, south_west, crescent) = each(
+    (
+      Plot { width: 16, length: 18 },
+      Metres.units(194),
+      Metres.units(177),
+      notched(Crescent { ..usual_at(13.12, 14.9), facing: 309, radius: 2.75, bank_cm: 54 }, 80, 0),
+    ),
+    (
+      Plot { width: 18, length: 20 },
+      Metres.units(681),
+      Metres.units(260),
+      notched(Crescent { ..usual_at(3.83, 8.52), facing: 289, radius: 2.4, bank_cm: 60 }, 10, 0),
+    ),
+  )
+  expect_as_modelled(Site { plot, north_east, south_west, crescent })
+}
+
+test "nor is a puddle left between its tip and a neighbour's" {
+  crescent =
+    notched(Crescent { ..usual_at(6.11, 45.69), facing: 277, radius: 4.92, bank_cm: 10 }, 20, 0)
+  expect_as_modelled(
+    Site { plot: Plot { width: 53, length: 51 }, north_east: 2.87, south_west: 2.86, crescent },
+    neighbours: [Crescent { ..crescent, id: 2, tree: Spot { east: 8.87, south: 35.37 } }],
+  )
 }
 
 test "the example's uneven ground gets the same bank" {

@@ -50,7 +50,7 @@ pub fn Grove.new(terrain: Terrain, crescents: [Crescent]) -> Grove {
       crescent,
       catchment: catchments.get(:tree(crescent.id)) else [],
       capacity: brimful.held_at(:tree(crescent.id)),
-      may_breach: bank.rim.is_top,
+      may_breach: bank.rim.way == :top,
       may_flood: high_water.get(crescent.id) is some(level)
         and level > bank.rim.height + flood_margin,
       rivals: rivals_of(terrain, hillside, bank),
