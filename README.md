@@ -186,6 +186,8 @@ A spillway is a stone-lined notch in a bank, which sends a basin's surplus down 
 - If the sill is lower than the rim would otherwise be, it's the rim, and all the overflow leaves
   there. The notch adds no room, and doesn't change the earth to move. Otherwise the spillway is
   idle: it changes no figure, and the card and the sheet warn that it's too high to run.
+- On rough ground a basin can have another way out that's as low as its sill, such as a saddle
+  behind its tips. It's then warned that some of its overflow can miss the spillway.
 - **Share water,** on a starved tree's card, adds a spillway to one of the trees that cut it off and
   have none. Its choices are each position on each of those, with the lowest sill at which that
   basin can still hold what a tree needs. A choice works if, after the chosen storm, the starved

@@ -12,6 +12,13 @@ import ./watering { Watering }
 // A basin isn't flooded until its water is a centimetre above its rim.
 const flood_margin: Height = 10_000
 
+// An outlet is cut within this many patches of its spillway's peg, unless something's in the way.
+const notch_reach = 2.5
+
+// A spillway is idle unless its sill is the rim. It's bypassed if it is, but some storm could still
+// send the tree's water out by another way, such as a saddle behind the tips.
+pub type Outflow = no_spillway | idle | running | bypassed
+
 // Another tree, and the patches whose rain its bank keeps or turns aside. They would drain to this
 // one if it stood alone.
 pub data Rival { id: Id, patches: List<Patch> }
@@ -24,10 +31,13 @@ pub data Tree {
   capacity: Volume,
   may_breach: Bool,
   may_flood: Bool,
+  outflow: Outflow,
   rivals: List<Rival>,
   overlaps: List<Id>,
   crosses_edge: Bool,
 }
+
+pub type Warning = flood | breach | idle_spillway | bypassed_spillway | overlap(List<Id>) | edge
 
 pub data Grove { hillside: Hillside, trees: List<Tree> }
 
@@ -46,13 +56,21 @@ pub fn Grove.new(terrain: Terrain, crescents: [Crescent]) -> Grove {
   high_water = brimful.high_water(hillside)
   trees = hillside.banks.map(bank => {
     crescent = bank.crescent
+    catchment = catchments.get(:tree(crescent.id)) else []
+    level = max(bank.rim.height, high_water.get(crescent.id) else bank.rim.height)
+    may_flood = level > bank.rim.height + flood_margin
     Tree {
       crescent,
-      catchment: catchments.get(:tree(crescent.id)) else [],
+      outflow: outflow_of(
+        hillside,
+        bank,
+        catchment,
+        if may_flood { bank.rim.height } else { level },
+      ),
+      catchment,
       capacity: brimful.held_at(:tree(crescent.id)),
       may_breach: bank.rim.way == :top,
-      may_flood: high_water.get(crescent.id) is some(level)
-        and level > bank.rim.height + flood_margin,
+      may_flood,
       rivals: rivals_of(terrain, hillside, bank),
       overlaps: crescents
         .filter(it => it.id != crescent.id and it.overlaps(crescent))
@@ -65,6 +83,33 @@ pub fn Grove.new(terrain: Terrain, crescents: [Crescent]) -> Grove {
 }
 
 pub fn Tree.lost_ground(self) -> List<Patch> { @rivals.flat_map(it => it.patches) }
+
+pub fn Tree.warnings(self) -> List<Warning> {
+  var found = List<Warning>()
+  if @may_flood { found.push(:flood) }
+  if @may_breach { found.push(:breach) }
+  if @outflow == :idle { found.push(:idle_spillway) }
+  if @outflow == :bypassed { found.push(:bypassed_spillway) }
+  if not @overlaps.is_empty() { found.push(:overlap(@overlaps)) }
+  if @crosses_edge { found.push(:edge) }
+  found
+}
+
+fn outflow_of(hillside: Hillside, bank: Bank, catchment: [Patch], level: Height) -> Outflow {
+  if bank.crescent.spillway is none { return :no_spillway }
+  if bank.rim.way != :spillway { return :idle }
+  (surface, grid) = (hillside.drainage.surface, hillside.grid)
+  for patch in catchment {
+    is_at_notch = (grid.middle_of(patch) - bank.rim.at).length() <= notch_reach * grid.patch_width()
+    if surface.heights[patch] > level or is_at_notch { continue }
+    for other in surface.neighbours(patch) {
+      is_out = hillside.place_of(other) != :tree(bank.crescent.id)
+      if is_out and surface.heights[other] <= level { return :bypassed }
+    }
+  }
+
+  :running
+}
 
 // The greediest comes first.
 fn rivals_of(terrain: Terrain, hillside: Hillside, bank: Bank) -> List<Rival> {

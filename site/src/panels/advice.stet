@@ -31,21 +31,14 @@ pub fn explain(terrain: Terrain, tree: Tree, outcome: Outcome, need: Int) -> Tex
 }
 
 pub fn warnings(tree: Tree) -> List<Text> {
-  var found = List<Text>()
-  if tree.may_flood {
-    found.push("The tree can be flooded, and its litres may be far too high.")
-  }
-
-  if tree.may_breach {
-    found.push("When it's full, it spills over the bank and may cut through it. Raise the bank.")
-  }
-
-  if not tree.overlaps.is_empty() {
-    found.push("It overlaps the crescent of {words.trees(tree.overlaps)}.")
-  }
-
-  if tree.crosses_edge { found.push("Its bank crosses the edge of the plot.") }
-  found
+  tree.warnings().map(warning => match warning {
+    :flood => "The tree can be flooded, and its litres may be far too high."
+    :breach => "When it's full, it spills over the bank and may cut through it. Raise the bank."
+    :idle_spillway => "Its spillway is too high to run."
+    :bypassed_spillway => "Some of its overflow can miss the spillway, and leave by another way."
+    :overlap(ids) => "It overlaps the crescent of {words.trees(ids)}."
+    :edge => "Its bank crosses the edge of the plot."
+  })
 }
 
 fn loss(terrain: Terrain, tree: Tree) -> Text {
@@ -59,6 +52,7 @@ fn how_to_deepen(terrain: Terrain, tree: Tree) -> Text {
     layout.levelled(terrain, tree.crescent) != tree.crescent
   }
 
+  if tree.outflow is :running | :bypassed { return "Raise the sill, or remove the spillway." }
   best = Levelling(terrain, tree.crescent)
   would_turn = best.crescent != tree.crescent
   tilt = layout.tilt(terrain, tree.crescent).abs()

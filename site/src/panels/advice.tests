@@ -6,7 +6,7 @@ import ../grove/crescent { Crescent }
 import ../grove/grove { Grove }
 import ../grove/levelling { Choices, draw_rough_grove, rise_at }
 import ../grove/plan { Plan }
-import ../grove/slopes { crescent_at, even_slope, has_string_on }
+import ../grove/slopes { crescent_at, even_slope, has_string_on, notched, usual_at }
 
 fn remedy(plan: Plan, crescent: Crescent) -> Text {
   terrain = Terrain(plan.plot, plan.readings)
@@ -21,6 +21,12 @@ test "a basin that leaks over the plot's edge isn't told to be wider" {
 test "a bank that's overtopped isn't told to level tips that the water never reaches" {
   low = Crescent { ..crescent_at(10, 10), radius: 3, bank_cm: 15 }
   expect remedy(even_slope(percent: 20), low.turned(5)) == "Make the bank higher."
+}
+
+test "a basin is only told to raise its sill if that's its rim" {
+  expect remedy(even_slope(), notched(usual_at(10, 15), 0, 15))
+    == "Raise the sill, or remove the spillway."
+  expect remedy(even_slope(), notched(usual_at(10, 15), 0, 25)) == "Make the crescent wider."
 }
 
 fn followed(said: Str, plan: Plan, crescent: Crescent) -> Crescent {

@@ -1,13 +1,15 @@
 // Compares the warning of flooding with a slow model of the deepest that water could ever stand.
 // The model has no basins and no storm.
-import random
+import random { Rng }
 import ../grove/crescent { Crescent }
+import ../grove/grid { to_height }
 import ../grove/grove { Grove }
+import ../grove/harvest { Harvest }
 import ../grove/layout { levelled }
 import ../grove/plan { Plan }
 import ../grove/plot { Metres, Plot }
 import ../grove/samples { example }
-import ../grove/slopes { four_corners, rolling, usual_at }
+import ../grove/slopes { four_corners, notched, rolling, usual_at }
 import ../grove/terrain { Terrain }
 import ../water/surface { Height, Surface }
 import ./advice
@@ -33,15 +35,25 @@ fn deluge(surface: Surface) -> List<Height> {
   levels
 }
 
+fn sill_of(terrain: Terrain, crescent: Crescent) -> Height? {
+  spillway = try crescent.spillway
+  ground = terrain.spline.height(crescent.on_bank(F64(spillway.position)))
+  to_height(ground + F64(spillway.sill_cm) / 100.0)
+}
+
 // Returns the trees that are warned.
 fn expect_as_modelled(plan: Plan) -> ignorable List<Int> {
-  grove = Grove(Terrain(plan.plot, plan.readings), plan.crescents)
+  terrain = Terrain(plan.plot, plan.readings)
+  grove = Grove(terrain, plan.crescents)
   surface = grove.hillside.drainage.surface
   levels = deluge(surface)
   wet = surface.plot_patches().filter(patch => levels[patch] > surface.heights[patch])
   var warned = List<Int>()
   for i, tree in grove.trees {
-    rim = grove.hillside.banks[i].rim.height
+    rim = min(
+      grove.hillside.banks[i].uncut_rim,
+      sill_of(terrain, tree.crescent) else Int.max_value(),
+    )
     own = wet.filter(patch => grove.hillside.holder_of(patch) == :tree(tree.crescent.id))
     is_warned = advice.warnings(tree).any(it => it.contains("flooded"))
     if own.any(patch => levels[patch] > rim + 20_000) { expect is_warned }
@@ -52,10 +64,7 @@ fn expect_as_modelled(plan: Plan) -> ignorable List<Int> {
   warned
 }
 
-test "a tree is warned just when some storm could leave its water above its rim" (seed: u64) {
-  set_time_limit(120s)
-  var rng = random.new(seed)
-
+fn draw_grove(edit rng: Rng) -> Plan {
   // The longer plot has the wider patches.
   plot = if rng.chance(0.8) {
     Plot { width: 20, length: 20 }
@@ -76,7 +85,73 @@ test "a tree is warned just when some storm could leave its water above its rim"
     plan.plant(if rng.chance(0.5) { levelled(terrain, crescent) } else { crescent })
   }
 
-  expect_as_modelled(plan)
+  plan
+}
+
+fn with_spillways(edit rng: Rng, take plan: Plan) -> Plan {
+  for crescent in copy plan.crescents {
+    sill_cm = rng.below(if rng.chance(0.5) { 6 } else { crescent.bank_cm - 4 })
+    if rng.chance(0.7) {
+      plan.reshape(notched(crescent, 10 * rng.below(17) - 80, sill_cm))
+    }
+  }
+
+  plan
+}
+
+test "a tree is warned just when some storm could leave its water above its rim" (seed: u64) {
+  set_time_limit(120s)
+  var rng = random.new(seed)
+  expect_as_modelled(draw_grove(edit rng))
+}
+
+test "where a spillway runs, that goes by its sill" (seed: u64) {
+  set_time_limit(120s)
+  var rng = random.new(seed)
+  plan = draw_grove(edit rng)
+  expect_as_modelled(with_spillways(edit rng, plan))
+}
+
+test "a crescent with a spillway and no warning fills to its sill, and spills nowhere else" (
+  seed: u64,
+) {
+  set_time_limit(120s)
+  var rng = random.new(seed)
+  uncut = draw_grove(edit rng)
+  var plan = with_spillways(edit rng, uncut)
+  terrain = Terrain(plan.plot, plan.readings)
+  (grove, grid) = (Grove(terrain, plan.crescents), terrain.grid)
+  for mm in [18, 22, 35, 100] {
+    plan.weather.storm.mm = mm
+    watering = Harvest(grove, plan.weather, 60).watering
+    for tree in grove.trees {
+      (id, peg) = (tree.crescent.id, tree.crescent.spillway_peg() else continue)
+      if not advice.warnings(tree).is_empty() { continue }
+      sill = sill_of(terrain, tree.crescent) else panic("it has a spillway")
+      expect (watering.high_water(grove.hillside).get(id) else sill) <= sill + 10_000
+
+      // A pond that it shares beyond its notch has an outlet of its own.
+      for spill in watering.spills_from(id) {
+        if grove.hillside.place_of(spill.rim.inside) != :tree(id) { continue }
+        expect (grid.middle_of(spill.rim.inside) - peg).length() <= 2.5 * grid.patch_width()
+      }
+    }
+  }
+}
+
+test "on any ground, an idle spillway changes no figure" (seed: u64) {
+  set_time_limit(120s)
+  var rng = random.new(seed)
+  uncut = draw_grove(edit rng)
+  plan = with_spillways(edit rng, uncut)
+  terrain = Terrain(plan.plot, plan.readings)
+  grove = Grove(terrain, plan.crescents)
+  without = grove.trees.map(tree => {
+    is_idle = advice.warnings(tree).any(it => it.contains("too high to run"))
+    if is_idle { Crescent { ..tree.crescent, spillway: none } } else { tree.crescent }
+  })
+
+  expect Harvest(grove, plan.weather, 60) == Harvest(Grove(terrain, without), plan.weather, 60)
 }
 
 test "so is one whose largest pond is at its rim, if a higher one reaches into its crescent" {

@@ -3,12 +3,13 @@ import test_tabs { BrowserTab, css, open_tab }
 import ../grove/crescent { Crescent }
 import ../grove/plan { Plan, Reading }
 import ../grove/plot { Spot }
-import ../grove/slopes { four_corners, usual_at }
+import ../grove/slopes { bumpy, four_corners, notched, usual_at }
 import ../pages { open_plan, saved_plan }
 
 with test_tabs
 
 const flooded = "The tree can be flooded, and its litres may be far too high."
+const too_high = "Its spillway is too high to run."
 const over_the_edge = "Its bank crosses the edge of the plot."
 
 fn open_with(take plan: Plan, crescents: [Crescent]) -> BrowserTab {
@@ -91,4 +92,27 @@ test "rows leave out the crescents whose feet would be off the plot" {
   expect spots.size == 3 * columns
   expect spots.filter(it => it.east == 10).map(it => "{it.south}") == ["3.00", "10.00", "17.00"]
   expect on_sheet(tab) == []
+}
+
+test "a spillway that's no lower than the tips is warned of, and one that runs isn't" {
+  (position, sill_cm, label, warned) =
+    each((-60, 15, "699 L", true), (0, 25, "699 L", true), (-60, 10, "517 L", false))
+  tab = open_with(four_corners(), [notched(usual_at(10, 15), position, sill_cm)])
+  expect tab.texts(css(".tree-label")) == [label]
+  expect on_card(tab, 1).join("") == if warned { too_high } else { "" }
+  expect on_sheet(tab).join("") == if warned { "Tree 1. {too_high}" } else { "" }
+}
+
+test "a spillway that runs keeps the water off the bank's top, and an idle one doesn't" {
+  steep = Crescent { ..usual_at(10, 15), bank_cm: 40 }
+  expect on_sheet(open_with(four_corners(north: 4), [notched(steep, 0, 35)])) == []
+  expect on_card(open_with(four_corners(north: 4), [notched(steep, 60, 35)]), 1)
+    == ["When it's full, it spills over the bank and may cut through it. Raise the bank.", too_high]
+}
+
+test "on rough ground, a basin with a way out as low as its sill is warned of that" {
+  rough = bumpy([(8, 13, 1), (9, 11, 0.7), (12, 10, 1)])
+  tab = open_with(rough, [notched(Crescent { ..usual_at(9, 12), facing: 0 }, -40, 5)])
+  expect on_card(tab, 1)
+    == ["Some of its overflow can miss the spillway, and leave by another way."]
 }
