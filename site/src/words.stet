@@ -1,5 +1,5 @@
 // How quantities and verdicts are written on the page.
-import ./grove/crescent { Id }
+import ./grove/crescent { Id, Position }
 import ./grove/harvest { Verdict }
 import ./grove/hillside { Place }
 
@@ -22,6 +22,11 @@ pub fn bearing(degrees: Int) -> Text {
 }
 
 expect bearing(350) == "350° N" and bearing(203) == "203° SW"
+
+pub fn position(degrees: Position) -> Text {
+  if degrees == 0 { return "Belly" }
+  "{degrees.abs()}° {if degrees < 0 { "left" } else { "right" }}"
+}
 
 pub table verdict(given: Verdict) -> Str {
   :watered => "Watered"

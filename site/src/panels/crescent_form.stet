@@ -7,6 +7,7 @@ import ../state/editor
 import ../state/results
 import ../words
 import ./controls { Slider, SpotFields }
+import ./spillway_form { SpillwayForm }
 
 pub view CrescentForm(shape: Crescent, children: view()) {
   fn move_to(tree: Spot) {
@@ -54,6 +55,7 @@ pub view CrescentForm(shape: Crescent, children: view()) {
       <Icon name={icons.trash_2}/>"Remove"
     </button>
   </div>
+  <SpillwayForm shape={shape}/>
   children()
   <div class="side-by-side"><SpotFields spot={shape.tree} on.move={move_to(value)}/></div>
 }

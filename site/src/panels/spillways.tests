@@ -1,9 +1,55 @@
-import test_tabs { css }
+import test_tabs { BrowserTab, css }
 import ../grove/crescent { Crescent }
-import ../grove/slopes { notched, usual_at }
-import ../pages { click_at, open_slope, pull, saved_plan }
+import ../grove/plan { Elevation }
+import ../grove/slopes { four_corners, notched, usual_at }
+import ../pages { click_at, open_plan, open_slope, pull, saved_plan }
 
 with test_tabs
+
+fn open_card(crescent: Crescent, north: Elevation = 2) -> BrowserTab {
+  var plan = four_corners(north: north)
+  plan.plant(crescent)
+  tab = open_plan(plan)
+  tab.click("Open tree 1")
+  tab
+}
+
+test "a spillway is added, changed and removed on the card, each as one step" {
+  tab = open_card(usual_at(10, 15))
+  tab.click("Add a spillway")
+  expect tab.texts(css(".slider b"))[3..] == ["Belly", "25 cm"]
+  tab.type("Sill", "23")
+  expect tab.texts(css(".figures dd")) == ["1,104 L", "0 L", "550 L", "554 L", "1.30 m³"]
+  tab.type("Sill", "15")
+  expect tab.texts(css(".verdict, .advice")) == [
+    "Shallow",
+    "It's 301 L short, and its basin can only hold 149 L. Raise the sill, or remove the spillway.",
+  ]
+  tab.type("Position", "-60")
+  expect tab.texts(css(".slider b"))[3..] == ["60° left", "15 cm"]
+  tab.click("Remove the spillway")
+  expect saved_plan(tab).crescents == [usual_at(10, 15)] and tab.count(css(".slider")) == 3
+  tab.click("Undo")
+  expect saved_plan(tab).crescents == [notched(usual_at(10, 15), -60, 15)]
+}
+
+test "a new spillway saves a steep basin's bank, follows that down, and outlasts a reload" {
+  tab = open_card(Crescent { ..usual_at(10, 15), bank_cm: 40 }, north: 4)
+  expect tab.texts(css(".tree-label")) == ["732 L"] and tab.count(css(".panel .alert")) == 1
+  tab.click("Add a spillway")
+  expect tab.texts(css(".slider b"))[3..] == ["Belly", "35 cm"]
+
+  // The real bank has room for 478 litres.
+  expect tab.texts(css(".tree-label")) == ["479 L"] and tab.count(css(".panel .alert")) == 0
+  tab.type("Bank height", "30")
+  expect tab.value("Sill") == "25" and tab.attribute("Sill", "max") == "25"
+  tab.click("Undo")
+  expect tab.value("Sill") == "35"
+  tab.click("Redo")
+  tab.reload()
+  tab.click("Open tree 1")
+  expect tab.texts(css(".slider b"))[2..] == ["30 cm", "Belly", "25 cm"]
+}
 
 test "a spillway keeps its settings when its crescent is moved, turned or resized" {
   tab = open_slope([notched(usual_at(10, 15), -60, 18)])
