@@ -7,6 +7,9 @@ import ./plot { Metres, Plot, Point, Spot, to_float }
 // A bank has a flat top this many metres wide, and sides that slope at 45 degrees.
 pub const top_width = 0.25
 
+// A spillway's notch is drawn, and cut, this many metres wide.
+pub const notch_width = 0.5
+
 // Feet that overlap by no more than this many metres only touch.
 const touching = 0.005
 

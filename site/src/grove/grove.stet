@@ -5,6 +5,7 @@ import ../water/surface { Height, Patch, Volume }
 import ./bank { Bank }
 import ./crescent { Crescent, Id }
 import ./earthwork { with_banks }
+import ./grid { Grid }
 import ./hillside { Hillside, Place, floor_of }
 import ./terrain { Terrain }
 import ./watering { Watering }
@@ -95,13 +96,17 @@ pub fn Tree.warnings(self) -> List<Warning> {
   found
 }
 
+pub fn is_at_notch(grid: Grid, bank: Bank, patch: Patch) -> Bool {
+  bank.rim.way == :spillway
+    and (grid.middle_of(patch) - bank.rim.at).length() <= notch_reach * grid.patch_width()
+}
+
 fn outflow_of(hillside: Hillside, bank: Bank, catchment: [Patch], level: Height) -> Outflow {
   if bank.crescent.spillway is none { return :no_spillway }
   if bank.rim.way != :spillway { return :idle }
-  (surface, grid) = (hillside.drainage.surface, hillside.grid)
+  surface = hillside.drainage.surface
   for patch in catchment {
-    is_at_notch = (grid.middle_of(patch) - bank.rim.at).length() <= notch_reach * grid.patch_width()
-    if surface.heights[patch] > level or is_at_notch { continue }
+    if surface.heights[patch] > level or is_at_notch(hillside.grid, bank, patch) { continue }
     for other in surface.neighbours(patch) {
       is_out = hillside.place_of(other) != :tree(bank.crescent.id)
       if is_out and surface.heights[other] <= level { return :bypassed }

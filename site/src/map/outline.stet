@@ -81,7 +81,7 @@ fn next_edge(grid: Grid, edge: Edge, depth: fn(Patch) -> F64) -> Edge {
 }
 
 // Draws each point toward its neighbours a few times. The ends of an open line stay put.
-fn smoothed(line: [Point], is_ring: Bool) -> List<Point> {
+pub fn smoothed(line: [Point], is_ring: Bool) -> List<Point> {
   size = line.size
   var points: List<Point> = line
   for _ in 0..3 {

@@ -1,6 +1,7 @@
 .shadow { fill: rgb(70 35 10 / 0.25); }
 .bank { fill: #8f4f28; }
 .inner-face { fill: #bd7a45; }
+.stones { fill: #d8d4cb; stroke: #57524a; stroke-width: 0.03px; }
 
 .shade { fill: rgb(10 30 40 / 0.25); }
 .heart { fill: var(--verdict); }

@@ -1,5 +1,5 @@
 // The crescents and their trees.
-import ../grove/crescent { Crescent }
+import ../grove/crescent { Crescent, Spillway, direction_of, notch_width }
 import ../grove/harvest { Outcome, Verdict }
 import ../grove/plot { Point }
 import ../state/editor
@@ -16,19 +16,42 @@ pub view Bank(shape: Crescent) {
   <path class="shadow" d={sliver(shape, -foot, foot)} transform="translate(0.08 0.14)"/>
   <path class="bank" d={sliver(shape, -foot, foot)}/>
   <path class="inner-face" d={sliver(shape, -foot, 0.0)}/>
+  if shape.spillway is some(spillway) {
+    <g class="stones">
+      for i, side in notch_sides(shape, spillway) key i {
+        for step in -1..=1 {
+          at = bank_edge(shape, side, F64(step) * 0.7 * foot)
+          <circle cx={at.x.round_to(2)} cy={at.y.round_to(2)} r="0.11"/>
+        }
+      }
+    </g>
+  }
 }
 
-// The strip between two distances from the bank's top, tapering toward the tips.
+// In degrees from the belly.
+fn notch_sides(shape: Crescent, spillway: Spillway) -> [F64; 2] {
+  half = (notch_width / 2.0 / shape.reach()).to_degrees()
+  [F64(spillway.position) - half, F64(spillway.position) + half]
+}
+
+// The strip between two distances from the bank's top, with a gap for any spillway.
 fn sliver(shape: Crescent, inner: F64, outer: F64) -> Text {
-  outline.polyline(bank_edge(shape, outer) + bank_edge(shape, inner).reversed()) + "Z"
+  spillway = shape.spillway else return strip(shape, -90.0, 90.0, inner, outer)
+  [left, right] = notch_sides(shape, spillway)
+  strip(shape, -90.0, left, inner, outer) + strip(shape, right, 90.0, inner, outer)
 }
 
-fn bank_edge(shape: Crescent, distance: F64) -> List<Point> {
-  (centre, forward) = (shape.centre(), shape.forward())
-  shape.bank_points().map(point => {
-    outward = (point - centre) / shape.reach()
-    point + outward * (distance * (0.15 + 0.85 * outward.dot(forward).abs().sqrt()))
-  })
+fn strip(shape: Crescent, from: F64, to: F64, inner: F64, outer: F64) -> Text {
+  turns = List.filled_by(37, step => from + (to - from) * F64(step) / 36.0)
+  (outside, inside) =
+    (turns.map(it => bank_edge(shape, it, outer)), turns.map(it => bank_edge(shape, it, inner)))
+  outline.polyline(outside + inside.reversed()) + "Z"
+}
+
+// The bank is drawn tapering toward its tips.
+fn bank_edge(shape: Crescent, degrees: F64, distance: F64) -> Point {
+  taper = 0.15 + 0.85 * degrees.to_radians().cos().abs().sqrt()
+  shape.on_bank(degrees) + direction_of(F64(shape.facing) + degrees) * (distance * taper)
 }
 
 // An olive's crown from above. It's drawn small enough to leave the pond in view.

@@ -1,8 +1,9 @@
 // The ground that drains to each tree, and the water that runs and stands on it.
 import vectors { vec2 }
+import ../grove/grove { is_at_notch }
 import ../grove/hillside { Hillside }
 import ../grove/plot { Plot }
-import ../grove/watering { Watering }
+import ../grove/watering { Spill, Watering }
 import ../state/editor
 import ../state/playback
 import ../state/results
@@ -75,17 +76,34 @@ pub view Water(watering: Watering) {
   for spill in watering.spills key spill.rim.inside {
     litres = hillside.grid.litres(spill.volume)
     if litres == 0 { continue }
-    course = [spill.rim.inside] + hillside.drainage.path(spill.rim.outside)
     <path
       class="stream"
       data-from={spill.from.first()}
-      d={outline.along_patches(hillside.grid, course)}
+      d={stream(hillside, spill)}
       stroke-width={stream_width(litres)}
     />
   }
   for i, pond in watering.ponds key i {
     <Region patches={pond.patches} class="pond"/>
   }
+}
+
+// A spillway's outlet can be a patch or two from its peg, but its stream is drawn through the
+// notch.
+fn stream(land: Hillside, spill: Spill) -> Text {
+  course = [spill.rim.inside] + land.drainage.path(spill.rim.outside)
+  bank = land.banks.first_where(
+    it => spill.from.has(it.crescent.id) and is_at_notch(land.grid, it, spill.rim.inside)
+  ) else return outline.along_patches(land.grid, course)
+  (peg, foot) = (bank.rim.at, bank.crescent.base_width() / 2.0)
+  outward = (peg - bank.centre) * (foot / bank.crescent.reach())
+  points = course.map(patch => land.grid.middle_of(patch))
+  clear = points.find_where(
+    point => (point - peg).length() > 2.0 * foot and bank.inset(point) < 0.0
+  ) else points.size
+  outline.polyline(
+    [peg - outward, peg] + outline.smoothed([peg + outward] + points[clear..], is_ring: false)
+  )
 }
 
 // In metres. A trickle still shows, and a torrent doesn't hide the trees.

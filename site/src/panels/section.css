@@ -11,4 +11,5 @@
 .pool { fill: var(--standing); opacity: 0.85; }
 .bank { fill: #a9652f; stroke: #a9652f; stroke-width: 2px; stroke-linejoin: round; }
 .soil { fill: #dfba8c; }
+.sill { fill: none; stroke: var(--foreground); stroke-dasharray: 5 3; }
 text { fill: var(--foreground); font-size: 12px; font-weight: 600; text-anchor: end; }

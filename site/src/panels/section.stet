@@ -1,5 +1,6 @@
 // A cut down the middle of one basin, seen from the side. Heights are stretched to show up.
 import vectors { vec2 }
+import ../grove/bank { spillway_sill }
 import ../grove/crescent { Crescent, top_width }
 import ../grove/grid { in_metres }
 import ../grove/plot { Point }
@@ -19,13 +20,18 @@ fn ground_at(shape: Crescent, along: F64) -> F64 {
   results.terrain.spline.height(shape.centre() + shape.forward() * along)
 }
 
+fn sill_level(shape: Crescent) -> F64? {
+  spillway_sill(results.terrain, shape).map(it => in_metres(it.height))
+}
+
 fn spread(from: F64, to: F64) -> List<F64> {
   List.filled_by(samples + 1, i => from + (to - from) * F64(i) / F64(samples))
 }
 
 fn cut_through(shape: Crescent) -> Cut {
   (start, end) = (-0.4 * shape.reach(), 1.15 * shape.reach() + shape.base_width() / 2.0)
-  heights = spread(start, end).map(along => ground_at(shape, along))
+  var heights = spread(start, end).map(along => ground_at(shape, along))
+  if sill_level(shape) is some(level) { heights.push(level) }
   top = max(heights.max() else 0.0, ground_at(shape, shape.reach()) + shape.bank_height())
   range = max(top - (heights.min() else 0.0), 0.4)
   Cut { shape, start, end, top, pixels_a_metre: (height - sky - 10.0) / range }
@@ -74,6 +80,11 @@ pub view Section(shape: Crescent) {
     }
     <path class="bank" d={polyline(cut.bank_outline())}/>
     <path class="soil" d={polyline(cut.ground_outline())}/>
+    if sill_level(shape) is some(level) {
+      (from, to) = (cut.place(0.0, level), cut.place(cut.end, level))
+      <path class="sill" d={polyline([from, to])}/>
+      <text class="sill-label" x={from.x - 4.0} y={from.y + 4.0}>"Sill"</text>
+    }
   </svg>
 }
 

@@ -1,8 +1,11 @@
 import test_tabs { BrowserTab, css }
+import vectors { vec2 }
 import ../grove/crescent { Crescent }
 import ../grove/plan { Elevation }
-import ../grove/slopes { four_corners, notched, usual_at }
-import ../pages { click_at, open_plan, open_slope, pull, saved_plan }
+import ../grove/plot { Plot }
+import ../grove/slopes { four_corners, notched, plane, usual_at }
+import ../map/shapes { encloses, rings_of }
+import ../pages { click_at, drawn, open_plan, open_slope, pull, saved_plan }
 
 with test_tabs
 
@@ -98,4 +101,35 @@ test "new trees and rows have no spillway" {
   tab.click("Plant them")
   rows = saved_plan(tab).crescents
   expect rows.size > 1 and rows.all(it => it.spillway is none)
+}
+
+// The peg that's 60 degrees to the left is at 12.17, 15, and the one to the right at 7.83, 15.
+test "the map has a notch at the peg, and the overflow leaves through it" {
+  var plan = each(four_corners(), plane(Plot { width: 60, length: 60 }, 6, 6, 0))
+  plan.plant(notched(usual_at(10, 15), -60, 10))
+  tab = open_plan(plan)
+  bank = drawn(tab, ".tree .bank")
+  expect not encloses(bank, 12.17, 15.0)
+    and encloses(bank, 7.83, 15.0)
+    and encloses(bank, 10.0, 16.25)
+  [course] = rings_of(drawn(tab, ".stream")) else panic("there's one stream")
+  expect course[1] == vec2(12.17, 15.0) and course[course.size - 1].y > F64(plan.plot.length)
+}
+
+test "an idle spillway has its notch too, but the overflow leaves by the western tip" {
+  tab = open_card(notched(usual_at(10, 15), -60, 15))
+  expect not encloses(drawn(tab, ".tree .bank"), 12.17, 15.0)
+  expect (rings_of(drawn(tab, ".stream"))[0][0] - vec2(7.5, 13.75)).length() < 0.5
+}
+
+test "the side view marks the sill's level, which a full pond stands at unless it's idle" {
+  tab = open_card(notched(usual_at(10, 15), -60, 10))
+  expect rings_of(drawn(tab, ".sill"))[0][0].y == rings_of(drawn(tab, ".pool"))[0][0].y
+
+  // The bank's top is 30 cm above the belly, and this sill is 37.5 cm above it.
+  tab.type("Sill", "25")
+  sill = rings_of(drawn(tab, ".sill"))[0][0].y
+  expect 0.0 < sill < rings_of(drawn(tab, ".section .bank"))[0][1].y
+  tab.click("Remove the spillway")
+  expect tab.count(css(".sill")) == 0
 }
