@@ -1,7 +1,7 @@
 // The positions to peg out for each crescent, and the earth that it takes.
 import csv
 import fields
-import ./crescent { Crescent }
+import ./crescent { Crescent, Position, Spillway }
 import ./plot { Metres, Point, to_metres }
 
 pub const barrow_litres = 60
@@ -40,6 +40,15 @@ pub fn Staking.new(crescent: Crescent) -> Staking {
   }
 }
 
+// A spillway, as it's staked.
+pub data Notch { id: Int, position: Position, peg: Peg, sill_cm: Int }
+pub Notch is fields.Fields
+
+pub fn notch_of(crescent: Crescent) -> Notch? {
+  Spillway { position, sill_cm } = try crescent.spillway
+  Notch { id: crescent.id, position, peg: peg_at(try crescent.spillway_peg()), sill_cm }
+}
+
 fn peg_at(point: Point) -> Peg { Peg { east: to_metres(point.x), south: to_metres(point.y) } }
 
 pub fn Peg.text(self) -> Text { "{@east}, {@south}" }
@@ -56,8 +65,9 @@ pub fn to_csv(crescents: [Crescent]) -> Text {
     header += ["{peg} east (m)", "{peg} south (m)"]
   }
 
-  out.write_row(header + ["Radius (m)", "Bank height (cm)", "Earth (m3)"])
-  for crescent in crescents { out.write_row(Staking(crescent).cells()) }
+  header += ["Radius (m)", "Bank height (cm)", "Earth (m3)"]
+  out.write_row(header + ["Spillway east (m)", "Spillway south (m)", "Sill (cm)"])
+  for crescent in crescents { out.write_row(Staking(crescent).cells() + notch_cells(crescent)) }
 
   out.take_text()
 }
@@ -69,4 +79,9 @@ fn Staking.cells(self) -> List<Text> {
   }
 
   cells + ["{@radius}", "{@bank_cm}", "{@earth}"]
+}
+
+fn notch_cells(crescent: Crescent) -> List<Text> {
+  notch = notch_of(crescent) else return ["", "", ""]
+  ["{notch.peg.east}", "{notch.peg.south}", "{notch.sill_cm}"]
 }

@@ -1,11 +1,16 @@
 // The sheet that's printed and taken up the hill.
+import vectors { vec2 }
 import extra/data_table
-import ../grove/stakes { Staking }
+import ../grove/crescent { notch_width }
+import ../grove/stakes { Notch, Staking }
 import ../map/frame { Frame }
 import ../map/ground { Ground, Rulers }
 import ../map/outline
 import ../panels/advice
 import ../state/results
+import ../words
+
+live notches = results.crescents.filter_map(it => stakes.notch_of(it))
 
 pub view StakingSheet() {
   count = results.crescents.size
@@ -23,6 +28,7 @@ pub view StakingSheet() {
       "Earth to move for {count.with_noun("crescent", "crescents")}: "
       <b>"{stakes.total_earth(results.crescents)} m³"</b>
     </p>
+    if not @notches.is_empty() { <SpillwayTable/> }
     for tree in results.grove.trees key tree.crescent.id {
       warnings = advice.warnings(tree)
       if not warnings.is_empty() {
@@ -40,10 +46,20 @@ pub view Method() {
       "Peg the two tips and the belly. Left and right are as you see them from the centre, facing the belly."
     </li>
     <li>"Swing the string from tip to tip, and scratch the line of the bank."</li>
+    if not @notches.is_empty() {
+      <li>
+        "Peg each spillway on that line. Measure its sill up from the ground, and mark it on the peg."
+      </li>
+    }
     <li>
       "Dig from below that line, and pack the bank 25 cm wide on top, with sides that slope at 45°."
     </li>
     <li>"Lay stones round the tips, where the overflow runs."</li>
+    if not @notches.is_empty() {
+      <li>
+        "Cut a level notch {notch_width} m wide through the bank at each spillway's peg. Line its floor and sides with stones, on down to the foot of the bank. The tops of the floor's stones go at the mark."
+      </li>
+    }
   </ol>
 }
 
@@ -71,6 +87,14 @@ view PegPlan() {
       />
       for i, peg in [shape.left_tip(), shape.belly(), shape.right_tip()] key i {
         <circle cx={peg.x} cy={peg.y} r={3.0 * unit}/>
+      }
+      if shape.spillway_peg() is some(peg) {
+        outward = (peg - centre) * (unit / shape.reach())
+        across = vec2(-outward.y, outward.x) * 4.5
+        <path
+          class="spillway"
+          d={outline.polyline([peg + across, peg + outward * 12.0, peg - across]) + "Z"}
+        />
       }
       <text transform="translate({tree.x} {tree.y}) scale({unit})" y="5">"{shape.id}"</text>
     }
@@ -124,5 +148,38 @@ view PegCell(row: Staking, field: Text) {
     "radius" => "{row.radius} m"
     "bank_cm" => "{row.bank_cm} cm"
     else => "{row.earth} m³"
+  }
+}
+
+// Spillways have a table to themselves, since the pegs' one fills the width of the paper.
+view SpillwayTable() {
+  live columns = [
+    data_table.column("id", "No.", width: 48),
+    data_table.column("position", "Position", sortable: false, width: 94),
+    peg_column("peg", "Spillway peg"),
+    data_table.column("sill_cm", "Sill", sortable: false, width: 62),
+  ]
+  live table = data_table.table(@notches, row => "{row.id}", @columns, is_paged: false)
+
+  <h3>"Spillways"</h3>
+  <p class="key">
+    "Each is a triangle on the plan. Its sill is measured from the ground at its peg."
+  </p>
+  <data_table.Table table={@table} label="Spillways" cards={false} class="pegs spillways">
+    view body() {
+      for index, position in @table.positions key position {
+        row = @table.row_at(position) else continue
+        <data_table.TableRow table={@table} index={index} row={row} cell={NotchCell}/>
+      }
+    }
+  </data_table.Table>
+}
+
+view NotchCell(row: Notch, field: Text) {
+  match field {
+    "id" => "{row.id}"
+    "position" => "{words.position(row.position)}"
+    "peg" => "{row.peg.text()}"
+    else => "{row.sill_cm} cm"
   }
 }

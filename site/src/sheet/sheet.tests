@@ -1,8 +1,9 @@
 import test_tabs { css }
 import ../grove/crescent { Crescent }
 import ../grove/plot { Metres }
-import ../grove/slopes { crescent_at }
-import ../pages { open_slope }
+import ../grove/slopes { crescent_at, notched, usual_at }
+import ../map/shapes { encloses }
+import ../pages { drawn, open_slope }
 
 with test_tabs
 
@@ -32,8 +33,10 @@ test "the download has the same figures" {
   tab.click("Download CSV")
   lines = tab.downloads()[0].text().lines()
   expect lines[0].starts_with("Tree,Tree east (m),Tree south (m),Centre east (m),")
-  expect lines[0].ends_with(",Right tip south (m),Radius (m),Bank height (cm),Earth (m3)")
-  expect lines[2] == "2,14.00,2.00,12.50,2.00,12.50,-1.00,15.50,2.00,12.50,5.00,3.00,40,2.45"
+  expect lines[0].ends_with(
+    ",Right tip south (m),Radius (m),Bank height (cm),Earth (m3),Spillway east (m),Spillway south (m),Sill (cm)"
+  )
+  expect lines[2] == "2,14.00,2.00,12.50,2.00,12.50,-1.00,15.50,2.00,12.50,5.00,3.00,40,2.45,,,"
 }
 
 test "printing from any step gives the whole sheet, and nothing else" {
@@ -53,4 +56,47 @@ test "a plan with no trees has an empty sheet that says so" {
   tab.click("Stakes")
   expect tab.is_visible("Plant some trees, and their pegs will be listed here.")
   expect tab.is_visible("0.00 m³ of earth to move")
+}
+
+const with_spillways = [
+  notched(usual_at(10, 15), -60, 10), usual_at(4, 6), notched(usual_at(15, 6), 0, 23),
+]
+
+test "the sheet has each spillway's peg and sill, marks it, and says how to cut it" {
+  tab = open_slope(with_spillways)
+  tab.click("Stakes")
+  expect tab.texts(css(".spillways tbody tr")).filter(row => not row.is_empty())
+    == ["1 60° left 12.17, 15.00 10 cm", "3 Belly 15.00, 7.25 23 cm"]
+  expect tab.texts(css(".total")) == ["Earth to move for 3 crescents: 3.90 m³"]
+  marks = drawn(tab, ".spillway")
+  expect tab.count(css(".spillway")) == 2
+    and encloses(marks, 12.25, 15.05)
+    and encloses(marks, 15.0, 7.35)
+  expect tab.has_text(css(".panel ol"), "Line its floor and sides with stones")
+  tab.click("Download CSV")
+  lines = tab.downloads()[0].text().lines()
+  expect lines[1].ends_with(",30,1.30,12.17,15.00,10") and lines[2].ends_with(",30,1.30,,,")
+}
+
+test "a plan with no spillways has no table of them, and no steps for them" {
+  tab = open_slope(two)
+  tab.click("Stakes")
+  expect tab.count(css(".spillways, .spillway")) == 0 and tab.count(css(".panel li")) == 5
+}
+
+test "every column and every spillway is printed, on the width of A4" {
+  tab = open_slope(
+    List.filled_by(
+      90,
+      i => notched(crescent_at(Metres.units(i % 10 * 200), Metres.units(i / 10 * 200)), 80, 17),
+    )
+  )
+  tab.resize(718, 1000)
+  tab.set_printing(true)
+  expect tab.count(css(".spillways tbody tr"), showing: "17 cm") == 90
+  expect tab.has_text(css(".paper ol"), "Cut a level notch 0.5 m wide")
+  for heading in ["Earth", "Sill"] {
+    box = tab.bounding_box(css("th", text: heading))
+    expect box.x + box.width <= 718.0
+  }
 }
