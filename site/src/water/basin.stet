@@ -193,7 +193,7 @@ fn lower_rim_at(surface: Surface, patches: Set<Patch>, inside: Patch, so_far: Ri
 
 // A tie is settled in the same way from both sides of a rim. Otherwise, three full basins at one
 // level could pass their overflow round and round.
-fn is_lower(rim: Rim, than: Rim?) -> Bool {
+pub fn is_lower(rim: Rim, than: Rim?) -> Bool {
   other = than else return true
   if rim.height != other.height { return rim.height < other.height }
   rim.place() < other.place()
