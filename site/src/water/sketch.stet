@@ -11,6 +11,7 @@ data Pool {
   rims: Frozen<List<Rim>>,
   capacity: Volume,
   held: Volume = 0,
+  has_spilled: Bool = false,
 }
 
 // A pool is known by one of its pits. `joined` leads there from the others.
@@ -42,26 +43,30 @@ pub fn Sketch.after(self, changes: [(Patch, Height)], runoff: Height) -> Sketch 
   sketch
 }
 
-// The water that stands on some ground, and on the rest of the patches that drain to its pits,
-// leaving out any that `is_others`.
-pub fn Sketch.water_at(self, ground: Set<Patch>, is_others: fn(Patch) -> Bool) -> Volume {
-  var water = 0
+// `at_most` is what would stand there if each basin were filled to its rim. It's just what's held
+// if water from the ground's own pits is already spilling away.
+pub data Store { held: Volume = 0, at_most: Volume = 0 }
+
+// The water on some ground, and on the rest of the patches that drain to its pits, leaving out any
+// that `is_others`.
+pub fn Sketch.store_at(self, ground: Set<Patch>, is_others: fn(Patch) -> Bool) -> Store {
+  var store = Store {}, is_spilling = false
   for pit in Set.of(ground.map(patch => @pool_of(patch))) {
     pool = @pools.get(pit) else continue
-    (level, wet) = @pond_of(pool)
-    for patch in wet {
-      is_counted = ground.has(patch) or (ground.has(@end[patch]) and not is_others(patch))
-      if is_counted { water += level - @surface.heights[patch] }
-    }
+    (rim, level) = (pool.rims[0], @level_of(pool))
+    bed = pool.patches.filter(patch => {
+      @surface.heights[patch] <= rim.height
+        and (ground.has(patch) or (ground.has(@end[patch]) and not is_others(patch)))
+    })
+
+    store.held += bed.sum(patch => max(0, level - @surface.heights[patch]))
+    store.at_most += bed.sum(patch => rim.height - @surface.heights[patch])
+    has_pit = bed.any(patch => @next[patch] == patch)
+    if has_pit and pool.has_spilled and not ground.has(@end[rim.outside]) { is_spilling = true }
   }
 
-  water
-}
-
-// How much more the basins could take whose pits are on some ground.
-pub fn Sketch.room_left_at(self, ground: Set<Patch>) -> Volume {
-  pits = ground.keys().filter(patch => @next[patch] == patch)
-  Set.of(pits.map(pit => @pool_of(pit))).keys().sum(pit => @pools[pit].capacity - @pools[pit].held)
+  if is_spilling { store.at_most = store.held }
+  store
 }
 
 fn Sketch.pool_of(self, patch: Patch) -> Patch {
@@ -71,18 +76,17 @@ fn Sketch.pool_of(self, patch: Patch) -> Patch {
   pit
 }
 
-// A pool's level, and the patches that are under it. Spread over too many, the water stands too
-// high, so those that are still above it are left out until there are none.
-fn Sketch.pond_of(self, pool: Pool) -> (Height, List<Patch>) {
-  heights = @surface.heights
-  var wet = pool.patches.filter(patch => heights[patch] < pool.rims[0].height)
-  while not wet.is_empty() {
-    level = (pool.held + wet.sum(patch => heights[patch])).floor_div(wet.size)
-    if wet.all(patch => heights[patch] <= level) { return (level, wet) }
-    wet.retain(patch => heights[patch] <= level)
+// Spread over too many patches, a pool's water stands too high. So those that are still above it
+// are left out, until there are none.
+fn Sketch.level_of(self, pool: Pool) -> Height {
+  rim = pool.rims[0].height
+  if pool.held == pool.capacity { return rim }
+  var bed = pool.patches.map(patch => @surface.heights[patch]).filter(height => height < rim)
+  loop {
+    level = (pool.held + bed.sum()).floor_div(bed.size)
+    if bed.all(height => height <= level) { return level }
+    bed.retain(height => height <= level)
   }
-
-  (pool.rims[0].height, wet)
 }
 
 fn Sketch.reshape(edit self, changes: [(Patch, Height)]) {
@@ -160,6 +164,7 @@ fn Sketch.pour(edit self, start: Patch, water: Volume) {
     pool.held += kept
     left -= kept
     if left == 0 { return }
+    pool.has_spilled = true
     outside = pool.rims[0].outside
     below = @pool_of(outside)
     if @would_spill_back(pit, below) { @join(pit, below) }

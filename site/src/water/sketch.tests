@@ -22,17 +22,18 @@ test "after any change, a sketch has the same water on each patch as the flood" 
   expect sketch.end == drainage.end
   for patch in changed.plot_patches() {
     level = flood.basin_at(patch)?.level() else changed.heights[patch]
-    expect sketch.water_at(Set.of([patch]), _ => true) == max(0, level - changed.heights[patch])
+    rim = flood.basin_at(patch)?.rim.height else changed.heights[patch]
+    expect sketch.store_at(Set.of([patch]), _ => true) == Store {
+      held: max(0, level - changed.heights[patch]),
+      at_most: max(0, rim - changed.heights[patch]),
+    }
   }
-
-  room = flood.basins.values().sum(basin => basin.capacity - basin.held)
-  expect sketch.room_left_at(Set.of(changed.plot_patches())) == room
 }
 
 test "a pit's water includes what stands on the ground that drains to it, unless that's another's" {
   // The pit is patch 8, and the pond stands at 50.
   sketch = Sketch(Drainage(gully([99, 30, 10, 40, 50, 0]))).after([], 100)
-  expect sketch.water_at(Set.of([8]), _ => false) == 20 + 40 + 10
-  expect sketch.water_at(Set.of([8]), patch => patch == 7) == 40 + 10
-  expect sketch.water_at(Set.of([7]), _ => false) == 20
+  expect sketch.store_at(Set.of([8]), _ => false).held == 20 + 40 + 10
+  expect sketch.store_at(Set.of([8]), patch => patch == 7).held == 40 + 10
+  expect sketch.store_at(Set.of([7]), _ => false).held == 20
 }
