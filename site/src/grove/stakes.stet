@@ -67,7 +67,9 @@ pub fn to_csv(crescents: [Crescent]) -> Text {
 
   header += ["Radius (m)", "Bank height (cm)", "Earth (m3)"]
   out.write_row(header + ["Spillway east (m)", "Spillway south (m)", "Sill (cm)"])
-  for crescent in crescents { out.write_row(Staking(crescent).cells() + notch_cells(crescent)) }
+  for crescent in crescents {
+    out.write_row(Staking(crescent).cells() + notch_cells(crescent))
+  }
 
   out.take_text()
 }

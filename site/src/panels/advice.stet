@@ -21,7 +21,7 @@ pub fn explain(terrain: Terrain, tree: Tree, outcome: Outcome, need: Int) -> Tex
   short = "It's {words.litres(need - outcome.share.held)} short"
   match outcome.verdict {
     :watered => "It has the {words.litres(need)} that it needs."
-    :starved => "{short}, since {loss(terrain, tree)}. Move it below a gap."
+    :starved => "{short}, since {loss(terrain, tree)}. Try Share water, or move it below a gap."
     :thirsty => "{short}. Too little runs off the ground above it in this storm."
     :shallow => {
       capacity = words.litres(outcome.capacity)

@@ -24,6 +24,11 @@ pub view TreeCard(tree: Tree, outcome: Outcome) {
     <p class="advice" data-verdict={outcome.verdict.name}>
       {advice.explain(results.terrain, tree, outcome, results.weather.need)}
     </p>
+    if outcome.verdict == :starved {
+      <button class="primary" on.click={editor.share_water(outcome.id)}>
+        <Icon name={icons.droplets}/>"Share water"
+      </button>
+    }
     for warning in advice.warnings(tree) { <p class="alert warning">{warning}</p> }
     <Figures tree={tree} outcome={outcome}/>
   </CrescentForm>

@@ -70,7 +70,7 @@ test "a starved tree names the one above, and the ground that it takes is hatche
   // Alone it would have 62.3 m², or 62.5 in whole patches, and 15 m² of that are left to it.
   short = 300 - litres_on_card(tab)[2]
   expect said == [
-    "It's {short} L short, since the hatched 48 m² above it are cut off by tree 1. Move it below a gap.",
+    "It's {short} L short, since the hatched 48 m² above it are cut off by tree 1. Try Share water, or move it below a gap.",
   ]
   lost = drawn(tab, ".lost")
   expect encloses(lost, 10.0, 3.0)

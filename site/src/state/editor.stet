@@ -5,6 +5,7 @@ import ../grove/layout
 import ../grove/plan { Plan, Reading, max_trees }
 import ../grove/plot { Point, Spot }
 import ../grove/samples { usual_crescent }
+import ../grove/sharing
 import ./document
 import ./results
 
@@ -127,6 +128,18 @@ pub fn level_all() {
   document.change(it => {
     for shape in levelled { it.reshape(shape) }
   })
+}
+
+pub fn share_water(starved: Id) {
+  if sharing.share_water(results.terrain, document.current, starved) is some(shared) {
+    document.change(it => it = shared.plan)
+    toasts.show(
+      "Tree {shared.giver} now has a spillway, and tree {starved} is watered.",
+      kind: :success,
+    )
+  } else {
+    toasts.show("No one spillway would be enough to water tree {starved}.", kind: :warning)
+  }
 }
 
 pub fn remove_chosen() {

@@ -1,0 +1,54 @@
+// The Share water button.
+import test_tabs { BrowserTab, css, open_tab }
+import ../grove/crescent { Crescent }
+import ../grove/samples { example }
+import ../grove/slopes { four_corners, notched, usual_at }
+import ../pages { open_plan, saved_plan }
+
+with test_tabs
+
+fn open_lower(upper: Crescent, lower: Crescent) -> BrowserTab {
+  var plan = four_corners()
+  for crescent in [upper, lower] { plan.plant(crescent) }
+
+  tab = open_plan(plan)
+  tab.click("Open tree 2")
+  tab
+}
+
+test "Share water says which tree got the spillway, and one Undo takes it back" {
+  tab = open_lower(usual_at(10, 9), usual_at(10, 14))
+  expect tab.texts(css(".tree-label")) == ["684 L", "343 L, starved"]
+  tab.click("Share water")
+  expect tab.is_visible("Tree 1 now has a spillway, and tree 2 is watered.")
+  expect saved_plan(tab).crescents[0] == notched(usual_at(10, 9), 0, 22)
+  expect tab.texts(css(".tree-label")) == ["484 L", "544 L"] and not tab.is_visible("Share water")
+  tab.click("Undo")
+  expect saved_plan(tab).crescents[0] == usual_at(10, 9) and tab.is_disabled("Undo")
+}
+
+test "if no spillway would do, it says so and changes nothing" {
+  tab = open_lower(usual_at(10, 6), usual_at(10, 10.5))
+  tab.click("Share water")
+  expect tab.is_visible("No one spillway would be enough to water tree 2.")
+    and tab.is_disabled("Undo")
+  expect tab.texts(css(".tree-label")) == ["474 L", "308 L, starved"]
+}
+
+test "it rescues the example's two starved trees where they stand, and isn't offered to others" {
+  set_time_limit(120s)
+  tab = open_tab("/")
+  tab.click("Open tree 11")
+  expect not tab.is_visible("Share water")
+  for (starved, giver) in [(9, 5), (6, 1)] {
+    tab.focus(css("#tree-{starved}"))
+    tab.click("Share water")
+    expect tab.is_visible("Tree {giver} now has a spillway, and tree {starved} is watered.")
+  }
+
+  tab.click("All trees")
+  expect tab.is_visible("13 of 14 trees watered")
+  expect saved_plan(tab).crescents.map(it => it.tree) == example().crescents.map(it => it.tree)
+  tab.click("Stakes")
+  expect tab.count(css(".spillway")) == 2 and tab.count(css(".caution")) == 0
+}
