@@ -36,22 +36,10 @@ pub fn with_banks(terrain: Terrain, banks: [Bank]) -> Surface {
 
   works = banks.map(bank => Earthwork(terrain, bank))
   var ground = Ground { bare: terrain.drainage, heights: terrain.drainage.surface.heights }
-  var built = Set<Patch>()
   for work in works {
     invariant is_bare_elsewhere(terrain, banks, ground.heights)
 
-    for patch, height in work.heights {
-      invariant is_bare_elsewhere(terrain, banks, ground.heights)
-
-      if not built.has(patch) or height > ground.heights[patch] { ground.heights[patch] = height }
-      built.add(patch)
-    }
-
-    for patch in work.wall {
-      ground.walls.get_or_insert(patch, []).push(work.bank.rim.height)
-    }
-
-    for patch in work.pond { ground.ponds.add(patch) }
+    ground.lay(work)
   }
 
   for work in works {
@@ -63,12 +51,52 @@ pub fn with_banks(terrain: Terrain, banks: [Bank]) -> Surface {
   Surface { columns: terrain.grid.columns, heights: ground.heights }
 }
 
+// The ground where one bank is to be tried in many forms, with its neighbours laid just once.
+pub type Site { terrain: read Terrain, ground: Ground }
+
+pub fn Site.new(terrain: Terrain, works: [Earthwork], is_neighbour: fn(Bank) -> Bool) -> Site {
+  from terrain
+
+  var ground = Ground { bare: terrain.drainage, heights: terrain.drainage.surface.heights }
+  for work in works {
+    if is_neighbour(work.bank) { ground.lay(work) }
+  }
+
+  Site { terrain, ground }
+}
+
+// The neighbours' outlets aren't cut, so this is only good for comparing one form with another.
+pub fn Site.heights_with(self, bank: Bank) -> List<Height> {
+  work = Earthwork(@terrain, bank)
+  var ground = @ground
+  ground.lay(work)
+  ground.cut_outlet(work)
+  take ground.heights
+}
+
 // All the earthworks together. `walls` has the rims of those whose wall is on each patch.
 type Ground {
   bare: read Drainage,
   heights: List<Height>,
   walls: Map<Patch, List<Height>> = Map(),
   ponds: Set<Patch> = Set(),
+  built: Set<Patch> = Set(),
+}
+
+fn Ground.lay(edit self, work: Earthwork) {
+  claim @heights.size == (old @heights).size
+  claim every patch, height in @heights {
+    height == (old @heights)[patch] or work.heights.has(patch)
+  }
+
+  for patch, height in work.heights {
+    if not @built.has(patch) or height > @heights[patch] { @heights[patch] = height }
+    @built.add(patch)
+  }
+
+  for patch in work.wall { @walls.get_or_insert(patch, []).push(work.bank.rim.height) }
+
+  for patch in work.pond { @ponds.add(patch) }
 }
 
 // Lowers a wall to its rim at one patch, as near as can be to where the real bank spills. Two walls
@@ -137,7 +165,7 @@ fn Ground.leads_away(self, work: Earthwork, outlet: Patch) -> Bool {
 }
 
 // `heights` has the patches that one bank changes, and `pond` those that its full basin covers.
-type Earthwork {
+pub type Earthwork {
   terrain: read Terrain,
   bare: Frozen<Surface>,
   bank: Bank,
@@ -153,7 +181,7 @@ type Earthwork {
     identical(@terrain, old @terrain) and identical(@bank, old @bank)
   }
 
-fn Earthwork.new(terrain: Terrain, bank: Bank) -> Earthwork {
+pub fn Earthwork.new(terrain: Terrain, bank: Bank) -> Earthwork {
   claim identical(result.terrain, terrain) and identical(result.bank, bank)
 
   var work = Earthwork { terrain, bare: terrain.drainage.surface, bank }

@@ -78,6 +78,8 @@ pub fn Grid.litres(self, volume: Volume) -> Int {
   (volume + litre / 2) / litre
 }
 
+pub fn Grid.volume(self, litres: Int) -> Volume { litres * 1000 * @per_metre * @per_metre }
+
 // The same again for claims: a litre would stand 16 mm deep on a patch of 25 cm, or 4 mm on one
 // of 50.
 pub spec fn Grid.in_volume(self, litres: Int) -> Int {

@@ -11,7 +11,7 @@ import ./terrain { Terrain }
 import ./watering { Watering }
 
 // A basin isn't flooded until its water is a centimetre above its rim.
-const flood_margin: Height = 10_000
+pub const flood_margin: Height = 10_000
 
 // An outlet is cut within this many patches of its spillway's peg, unless something's in the way.
 const notch_reach = 2.5

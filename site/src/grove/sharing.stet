@@ -5,9 +5,9 @@ import ../water/sketch { Sketch, Store }
 import ../water/surface { Height, Patch }
 import ./bank { Bank, spillway_sill }
 import ./crescent { Crescent, Id, Position, Spillway }
-import ./earthwork { with_banks }
+import ./earthwork { Earthwork, Site }
 import ./grid { to_height }
-import ./grove { Grove }
+import ./grove { Grove, flood_margin, is_at_notch }
 import ./harvest { Harvest }
 import ./hillside { Hillside }
 import ./plan { Plan, Weather }
@@ -63,16 +63,15 @@ pub fn share_water(terrain: Terrain, plan: Plan, starved: Id) -> Shared? {
   }
 
   before = Forecast(terrain, plan)
-  var search = Search(terrain, before.grove.hillside, plan)
-  watered = before.harvest.outcomes.filter(it => it.verdict == :watered).map(it => it.id)
-  for (id, position) in choices(before, starved) {
+  search = Search(terrain, before.grove.hillside, plan.weather)
+  wanted = [starved] + before.harvest.outcomes.filter(it => it.verdict == :watered).map(it => it.id)
+  var givers = search.givers(before, starved)
+  for (id, position) in choices(plan, givers.keys(), starved) {
     giver = plan.crescent(id) else panic("a rival is in the plan")
     if giver.spillway is not none { continue }
-    trial = search.lowest_sill(giver, position) else continue
-    if not search.may_water(trial, starved) or not watered.all(it => search.may_water(trial, it)) {
-      continue
-    }
-
+    trial = search.lowest_sill(edit givers[id], position) else continue
+    if not wanted.all(it => search.may_water(trial.water, it)) { continue }
+    if search.is_sure_to_warn(givers[id], trial) { continue }
     var shared = plan
     shared.reshape(Crescent { ..giver, spillway: trial.spillway })
     after = Forecast(terrain, shared)
@@ -95,25 +94,23 @@ fn does_no_harm(before: Forecast, after: Forecast) -> Bool {
   true
 }
 
-// Each position on each tree that cuts the starved one off, with the nearest peg first. Distances
-// are rounded to a micrometre, so that mirror images tie.
-fn choices(before: Forecast, starved: Id) -> List<(Id, Position)> {
-  tree = before.grove.trees.first_where(it => it.crescent.id == starved) else return []
+// Each position on each giver, with the nearest peg to the starved tree first. Distances are
+// rounded to a micrometre, so that mirror images tie.
+fn choices(plan: Plan, givers: [Id], starved: Id) -> List<(Id, Position)> {
+  tree = plan.crescent(starved)?.tree.point() else return []
   var found = List<(Int, Id, Position)>()
-  for other in before.grove.trees {
-    crescent = other.crescent
-    if not tree.rivals.any(it => it.id == crescent.id) { continue }
+  for crescent in plan.crescents {
+    if not givers.has(crescent.id) { continue }
     for position in -80..=80 by 10 {
-      away = crescent.on_bank(F64(position)) - tree.crescent.tree.point()
-      found.push((to_height(away.length()), crescent.id, position))
+      away = (crescent.on_bank(F64(position)) - tree).length()
+      found.push((to_height(away), crescent.id, position))
     }
   }
 
   found.sorted().map(((_, id, position)) => (id, position))
 }
 
-// `floors` has the patches inside each crescent. `levels` has the lowest rim so far at which each
-// basin holds enough, which is a close guess for its next position.
+// `floors` has the patches inside each crescent.
 type Search {
   terrain: read Terrain,
   hillside: read Hillside,
@@ -121,77 +118,116 @@ type Search {
   runoff: Height,
   need: Int,
   floors: Map<Id, Set<Patch>>,
-  levels: Map<Id, Height> = Map(),
 }
 
-// A spillway, and the water that the storm would leave if it were cut.
-data Trial { spillway: Spillway, water: Sketch }
+// A tree that could be given a spillway. `uncut` has its site's heights without one. `level` is the
+// lowest rim so far at which it holds enough, which is a close guess for its next position.
+type Giver { bank: Bank, may_flood: Bool, site: Site, uncut: List<Height>, level: Height }
 
-fn Search.new(terrain: Terrain, hillside: Hillside, plan: Plan) -> Search {
-  Weather { storm, soil, need } = plan.weather
-  runoff = storm.rain(storm.minutes) - storm.soaked(soil, storm.minutes)
-  var floors = Map.of(plan.crescents, it => (it.id, Set<Patch>()))
+// A spillway, and the water that the storm would leave if it were cut.
+data Trial { spillway: Spillway, bank: Bank, water: Sketch }
+
+fn Search.new(terrain: Terrain, hillside: Hillside, weather: Weather) -> Search {
+  storm = weather.storm
+  runoff = storm.rain(storm.minutes) - storm.soaked(weather.soil, storm.minutes)
+  var floors = Map.of(hillside.banks, it => (it.crescent.id, Set<Patch>()))
   for patch, id in hillside.floors { floors[id].add(patch) }
 
-  Search { terrain, hillside, dry: Sketch(hillside.drainage), runoff, need, floors }
+  Search { terrain, hillside, dry: Sketch(hillside.drainage), runoff, need: weather.need, floors }
+}
+
+// The trees that cut the starved one off, apart from those with no chance: it
+// would still be short if every basin round them were given all the water that they get.
+fn Search.givers(self, before: Forecast, starved: Id) -> Map<Id, Giver> {
+  var givers = Map<Id, Giver>()
+  rivals =
+    before.grove.trees.first_where(it => it.crescent.id == starved)?.rivals else return givers
+  (grid, wet) = (@terrain.grid, @dry.after([], @runoff))
+  works = @hillside.banks.map(bank => Earthwork(@terrain, bank))
+  for i, tree in before.grove.trees {
+    (id, bank) = (tree.crescent.id, @hillside.banks[i])
+    if not rivals.any(it => it.id == id) { continue }
+
+    // A notch can also let out the pond of a crescent that overlaps this one.
+    litres = before.harvest.outcomes
+      .filter(it => it.id == id or tree.overlaps.has(it.id))
+      .sum(it => it.share.held + it.share.spilled)
+    reach = tree.crescent.reach() + 4.0 * grid.patch_width()
+    if not @may_water(
+      wet.with_more(grid.patches_round(bank.centre, reach), grid.volume(litres)),
+      starved,
+    ) {
+      continue
+    }
+
+    site = Site(
+      @terrain,
+      works,
+      it => it.crescent.id != id
+        and (it.centre - bank.centre).length() < it.crescent.reach() + reach,
+    )
+    givers[id] = Giver {
+      bank,
+      may_flood: tree.may_flood,
+      uncut: site.heights_with(bank),
+      site,
+      level: bank.rim.height,
+    }
+  }
+
+  givers
 }
 
 // The lowest sill at which a basin can still hold what a tree needs. It's none if that would be
 // idle, since an idle spillway brings a warning.
-fn Search.lowest_sill(edit self, giver: Crescent, position: Position) -> Trial? {
-  on_the_ground = Crescent { ..giver, spillway: Spillway { position, sill_cm: 0 } }
+fn Search.lowest_sill(self, edit giver: Giver, position: Position) -> Trial? {
+  crescent = giver.bank.crescent
+  on_the_ground = Crescent { ..crescent, spillway: Spillway { position, sill_cm: 0 } }
   ground = try spillway_sill(@terrain, on_the_ground)?.height
-  rim = Bank(@terrain, giver).rim.height
-  var too_low = -1, enough = min(giver.highest_sill() + 1, (rim - ground).ceil_div(centimetre))
+  first_idle = (giver.bank.rim.height - ground).ceil_div(centimetre)
+  var too_low = -1, enough = min(crescent.highest_sill() + 1, first_idle)
   if enough <= 0 { return none }
 
   // It tries the guess and the sill next to that, and only then searches by halves.
-  guess = ((@levels.get(giver.id) else rim) - ground).floor_div(centimetre).clamp(0, enough - 1)
+  guess = (giver.level - ground).floor_div(centimetre).clamp(0, enough - 1)
   var sill_cm = guess, lowest: Trial? = none
   while enough - too_low > 1 {
     trial = @try_out(giver, Spillway { position, sill_cm })
-    if @has_room(trial, giver.id) { (enough, lowest) = (sill_cm, trial) } else { too_low = sill_cm }
-    sill_cm = if sill_cm == guess {
-      (guess + if enough == guess { -1 } else { 1 })
-    } else {
-      (too_low + enough) / 2
-    }
+    has_room = @terrain.grid.litres(@store(trial.water, crescent.id).at_most) >= @need
+    if has_room { (enough, lowest) = (sill_cm, trial) } else { too_low = sill_cm }
+    step = if has_room { -1 } else { 1 }
+    sill_cm = if sill_cm == guess { guess + step } else { (too_low + enough) / 2 }
   }
 
-  if lowest is not none {
-    @levels[giver.id] = min(ground + enough * centimetre, @levels.get(giver.id) else rim)
-  }
-
+  if lowest is not none { giver.level = min(giver.level, ground + enough * centimetre) }
   lowest
 }
 
-// Only the banks whose walls could meet the giver's are built again, with and without its spillway.
-fn Search.try_out(self, giver: Crescent, spillway: Spillway) -> Trial {
-  margin = 4.0 * @terrain.grid.patch_width()
-  near = @hillside.banks.filter(
-    it => (it.centre - giver.centre()).length() < it.crescent.reach() + giver.reach() + margin
-  )
-  cut = Bank(@terrain, Crescent { ..giver, spillway })
-  before = with_banks(@terrain, near).heights
-  after =
-    with_banks(@terrain, near.map(it => if it.crescent.id == giver.id { cut } else { it })).heights
+fn Search.try_out(self, giver: Giver, spillway: Spillway) -> Trial {
+  bank = Bank(@terrain, Crescent { ..giver.bank.crescent, spillway })
   var changes = List<(Patch, Height)>()
-  for patch, height in after {
-    if height != before[patch] { changes.push((patch, height)) }
+  for patch, height in giver.site.heights_with(bank) {
+    if height != giver.uncut[patch] { changes.push((patch, height)) }
   }
 
-  Trial { spillway, water: @dry.after(changes, @runoff) }
+  Trial { spillway, bank, water: @dry.after(changes, @runoff) }
 }
 
-fn Search.store(self, trial: Trial, id: Id) -> Store {
-  trial.water.store_at(@floors[id], patch => @hillside.floors.has(patch))
+// Where crescents overlap, dozens of choices can flood the giver or be bypassed, which would take
+// too long to find out in full.
+fn Search.is_sure_to_warn(self, giver: Giver, trial: Trial) -> Bool {
+  (id, sill) = (giver.bank.crescent.id, trial.bank.rim.height)
+  is_flooded = @store(trial.water, id).highest is some(level) and level > sill + flood_margin
+  (is_flooded and not giver.may_flood)
+    or trial.water.ways_out(@floors[id], sill)
+      .any(it => not is_at_notch(@terrain.grid, trial.bank, it))
 }
 
-fn Search.has_room(self, trial: Trial, id: Id) -> Bool {
-  @terrain.grid.litres(@store(trial, id).at_most) >= @need
+fn Search.store(self, water: Sketch, id: Id) -> Store {
+  water.store_at(@floors[id], patch => @hillside.floors.has(patch))
 }
 
 // A sketch leaves out the film on top of a pond, which could round the litres up.
-fn Search.may_water(self, trial: Trial, id: Id) -> Bool {
-  @terrain.grid.litres(@store(trial, id).held) + 1 >= @need
+fn Search.may_water(self, water: Sketch, id: Id) -> Bool {
+  @terrain.grid.litres(@store(water, id).held) + 1 >= @need
 }

@@ -50,7 +50,7 @@ test "of two pegs that are as near, the lower-numbered tree's is cut" {
 }
 
 test "of two on one tree, the one further left is tried first" {
-  found = choices(forecast(planted([usual_at(10.1, 9.3), usual_at(10.1, 14)])), 2)
+  found = choices(planted([usual_at(10.1, 9.3), usual_at(10.1, 14)]), [1], 2)
   expect found.map(it => Int(it.1))
     == [0, -10, 10, -20, 20, -30, 30, -40, 40, -50, 50, -60, 60, -70, 70, -80, 80]
 }

@@ -1,8 +1,10 @@
 // The Share water button.
 import test_tabs { BrowserTab, css, open_tab }
 import ../grove/crescent { Crescent }
+import ../grove/layout { levelled }
 import ../grove/samples { example }
-import ../grove/slopes { four_corners, notched, usual_at }
+import ../grove/slopes { four_corners, fullest, notched, usual_at }
+import ../grove/terrain { Terrain }
 import ../pages { open_plan, saved_plan }
 
 with test_tabs
@@ -51,4 +53,20 @@ test "it rescues the example's two starved trees where they stand, and isn't off
   expect saved_plan(tab).crescents.map(it => it.tree) == example().crescents.map(it => it.tree)
   tab.click("Stakes")
   expect tab.count(css(".spillway")) == 2 and tab.count(css(".caution")) == 0
+}
+
+test "it answers on the fullest plan, for a tree at the bottom of a bowl that dozens cut off" {
+  set_time_limit(120s)
+  var plan = fullest(:bowl)
+  terrain = Terrain(plan.plot, plan.readings)
+  for crescent in copy plan.crescents {
+    plan.reshape(levelled(terrain, Crescent { ..crescent, radius: 2.5, bank_cm: 30 }))
+  }
+
+  (plan.weather.storm.mm, plan.weather.need) = (17, 200)
+  tab = open_plan(plan)
+  tab.focus(css("#tree-98"))
+  expect tab.texts(css(".advice"))[0].split(',').list().size > 30
+  tab.click("Share water")
+  expect tab.is_visible("No one spillway would be enough to water tree 98.")
 }

@@ -43,9 +43,18 @@ pub fn Sketch.after(self, changes: [(Patch, Height)], runoff: Height) -> Sketch 
   sketch
 }
 
+// Where the water ends up if each basin that some ground drains to is given `extra` more.
+pub fn Sketch.with_more(self, ground: [Patch], extra: Volume) -> Sketch {
+  var sketch = self
+  for pit in Set.of(ground.map(patch => @pool_of(patch))) { sketch.pour(pit, extra) }
+
+  sketch
+}
+
 // `at_most` is what would stand there if each basin were filled to its rim. It's just what's held
 // if water from the ground's own pits is already spilling away.
-pub data Store { held: Volume = 0, at_most: Volume = 0 }
+// `highest` is the highest of those rims that has any room below it.
+pub data Store { held: Volume = 0, at_most: Volume = 0, highest: Height? = none }
 
 // The water on some ground, and on the rest of the patches that drain to its pits, leaving out any
 // that `is_others`.
@@ -60,13 +69,33 @@ pub fn Sketch.store_at(self, ground: Set<Patch>, is_others: fn(Patch) -> Bool) -
     })
 
     store.held += bed.sum(patch => max(0, level - @surface.heights[patch]))
-    store.at_most += bed.sum(patch => rim.height - @surface.heights[patch])
+    room = bed.sum(patch => rim.height - @surface.heights[patch])
+    store.at_most += room
+    if room > 0 {
+      store.highest = max(rim.height, store.highest else rim.height)
+    }
+
     has_pit = bed.any(patch => @next[patch] == patch)
     if has_pit and pool.has_spilled and not ground.has(@end[rim.outside]) { is_spilling = true }
   }
 
   if is_spilling { store.at_most = store.held }
   store
+}
+
+// The patches that drain to some ground's pits, and from which water at `level` could leave them.
+pub fn Sketch.ways_out(self, ground: Set<Patch>, level: Height) -> List<Patch> {
+  var found = List<Patch>()
+  for pit in Set.of(ground.map(patch => @pool_of(patch))) {
+    for patch in @pools.get(pit)?.patches else continue {
+      if @surface.heights[patch] > level or not ground.has(@end[patch]) { continue }
+      is_open = @surface.neighbours(patch)
+        .any(it => @surface.heights[it] <= level and not ground.has(@end[it]))
+      if is_open { found.push(patch) }
+    }
+  }
+
+  found
 }
 
 fn Sketch.pool_of(self, patch: Patch) -> Patch {

@@ -23,10 +23,9 @@ test "after any change, a sketch has the same water on each patch as the flood" 
   for patch in changed.plot_patches() {
     level = flood.basin_at(patch)?.level() else changed.heights[patch]
     rim = flood.basin_at(patch)?.rim.height else changed.heights[patch]
-    expect sketch.store_at(Set.of([patch]), _ => true) == Store {
-      held: max(0, level - changed.heights[patch]),
-      at_most: max(0, rim - changed.heights[patch]),
-    }
+    (store, bed) = (sketch.store_at(Set.of([patch]), _ => true), changed.heights[patch])
+    expect (store.held, store.at_most) == (max(0, level - bed), max(0, rim - bed))
+    expect store.highest == if rim > bed { rim } else { none }
   }
 }
 
@@ -36,4 +35,10 @@ test "a pit's water includes what stands on the ground that drains to it, unless
   expect sketch.store_at(Set.of([8]), _ => false).held == 20 + 40 + 10
   expect sketch.store_at(Set.of([8]), patch => patch == 7).held == 40 + 10
   expect sketch.store_at(Set.of([7]), _ => false).held == 20
+}
+
+test "a pond's way out is over its lowest rim, and a higher one once it has risen to that" {
+  // The pit is patch 8, between rims of 60 and 50.
+  sketch = Sketch(Drainage(gully([0, 60, 10, 40, 50, 0]))).after([], 1)
+  expect [49, 50, 60].map(level => sketch.ways_out(Set.of([8]), level).size) == [0, 1, 2]
 }
