@@ -22,6 +22,15 @@ pub data Bank {
 }
 
 pub fn Bank.new(terrain: Terrain, crescent: Crescent) -> Bank {
+  claim result.crescent == crescent
+
+  // A spillway is the rim just when it's the lowest way out, so a rim is never above a sill.
+  claim match spillway_sill(terrain, crescent) {
+    some(sill) => result.rim.height == min(sill.height, result.uncut_rim)
+      and (result.rim.way == :spillway) == (sill.height < result.uncut_rim)
+    none => result.rim.height == result.uncut_rim and result.rim.way != :spillway
+  }
+
   tips = [crescent.left_tip(), crescent.right_tip()].map(at => {
     Sill { at, height: to_height(terrain.spline.height(at)), way: :tip }
   })

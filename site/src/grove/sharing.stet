@@ -67,15 +67,14 @@ pub fn share_water(terrain: Terrain, plan: Plan, starved: Id) -> Shared? {
   wanted = [starved] + before.harvest.outcomes.filter(it => it.verdict == :watered).map(it => it.id)
   var givers = search.givers(before, starved)
   for (id, position) in choices(plan, givers.keys(), starved) {
-    giver = plan.crescent(id) else panic("a rival is in the plan")
+    giver = plan.crescent(id) else panic("a giver is in the plan")
     if giver.spillway is not none { continue }
     trial = search.lowest_sill(edit givers[id], position) else continue
     if not wanted.all(it => search.may_water(trial.water, it)) { continue }
     if search.is_sure_to_warn(givers[id], trial) { continue }
-    var shared = plan
-    shared.reshape(Crescent { ..giver, spillway: trial.spillway })
+    shared = with_spillway(plan, id, trial.spillway)
     after = Forecast(terrain, shared)
-    if after.waters(starved) and does_no_harm(before, after) {
+    if after.waters(starved) and does_no_harm(before, after, plan.weather.need) {
       return Shared { plan: shared, giver: id }
     }
   }
@@ -83,12 +82,26 @@ pub fn share_water(terrain: Terrain, plan: Plan, starved: Id) -> Shared? {
   none
 }
 
-fn does_no_harm(before: Forecast, after: Forecast) -> Bool {
+fn with_spillway(plan: Plan, id: Id, spillway: Spillway) -> Plan {
+  proved require plan.crescent(id) is some(giver) and giver.spillway is none
+  claim only_adds_a_spillway(plan, result, id)
+
+  giver = plan.crescent(id) else panic("a giver is in the plan")
+  var shared = plan
+  shared.reshape(Crescent { ..giver, spillway })
+  shared
+}
+
+fn does_no_harm(before: Forecast, after: Forecast, need: Int) -> Bool {
+  claim if result { is_harmless(before, after, need) }
+
+  for i, outcome in before.harvest.outcomes {
+    if outcome.verdict == :watered and after.harvest.outcomes[i].share.held < need { return false }
+  }
+
   for i, tree in after.grove.trees {
-    is_left_short = before.harvest.outcomes[i].verdict == :watered
-      and after.harvest.outcomes[i].verdict != :watered
     had = before.grove.trees[i].warnings()
-    if is_left_short or not tree.warnings().all(it => had.has(it)) { return false }
+    if not tree.warnings().all(it => had.has(it)) { return false }
   }
 
   true
