@@ -25,7 +25,10 @@ test "Share water says which tree got the spillway, and one Undo takes it back" 
   expect tab.is_visible("Tree 1 now has a spillway, and tree 2 is watered.")
   expect saved_plan(tab).crescents[0] == notched(usual_at(10, 9), 0, 22)
   expect tab.texts(css(".tree-label")) == ["484 L", "544 L"] and not tab.is_visible("Share water")
-  tab.click("Undo")
+
+  // The button has gone, but the keyboard still works.
+  expect tab.is_focused(css("#tree-2"))
+  tab.press("ctrl+z")
   expect saved_plan(tab).crescents[0] == usual_at(10, 9) and tab.is_disabled("Undo")
 }
 

@@ -133,6 +133,7 @@ pub fn level_all() {
 pub fn share_water(starved: Id) {
   if sharing.share_water(results.terrain, document.current, starved) is some(shared) {
     document.change(it => it = shared.plan)
+    Window.focus("tree-{starved}")
     toasts.show(
       "Tree {shared.giver} now has a spillway, and tree {starved} is watered.",
       kind: :success,
