@@ -20,10 +20,11 @@ The same menu has the last five plans that a new plot, a file or the example has
    has one height, so a second that's added or pasted there replaces the first.
 2. **Trees.** Plant them by clicking, or lay out rows. Drag a tree to move it, and its knob to turn
    its bank. A tree's card says where its water came from, where it went and what would help.
+   There you can give its bank a spillway, or have a tree above share water with a starved one.
 3. **Storm.** Choose the rain, the soil and the litres that a tree needs, and play the storm. To
    follow one raindrop, rest the mouse on the map, or type a spot here.
-4. **Stakes.** Print the pegs' positions and the earth to move, or download them. The sheet has each
-   tree's warnings, and the download has only the figures.
+4. **Stakes.** Print the pegs' positions, the spillways and the earth to move, or download them. The
+   sheet has each tree's warnings, and the download has only the figures.
 
 ## The rules that it keeps
 
@@ -51,10 +52,18 @@ for any such ground and any storm, whenever the calculation finishes:
   that's less. So it has none unless another tree spills.
 - **A tree's verdict follows from its figures,** by the rules under "What it assumes".
 - A card's advice to level the tips is only given when Level the tips would turn that crescent.
+- **Share water does no harm.** If it changes the plan, it only adds a spillway to one tree that had
+  none. The starved tree is then watered, so is every tree that was, and none has a new warning.
+  That's checked on every press, by working out the new plan in full, and it's the check that's
+  proved. That it finds a spillway when there is one, and the right one, is only tested.
+- A spillway is its bank's rim just when its sill is lower than the rim would otherwise be. That the
+  patches then have that rim is only tested.
+- Lowering a bank lowers its sill as far as it must, and no further.
 - Adding or correcting a height leaves those at other spots alone, and never puts two on one spot.
 - Every tree stands on the plot, and has a number of its own.
 
-A plan that's saved or opened is checked for that last rule as it's read. These are **only tested**:
+A plan that's saved or opened is checked as it's read, for that last rule and for its spillways'
+limits. These are **only tested**:
 
 - That the rest of the calculation finishes, and doesn't panic.
 - How much has fallen partway through a storm, and how much of it each soil takes.
@@ -68,6 +77,11 @@ A plan that's saved or opened is checked for that last rule as it's read. These 
   Which bank is blamed for it is only tried on a few cases.
 - Which trees can be flooded. Generated groves are compared with a slow model of the deepest that
   water could stand on their patches.
+- That a crescent with a spillway and no warning holds no water over a centimetre above its sill, and
+  overflows only within two and a half patches of its peg. That an idle one changes no figure. Both
+  are tried on generated groves, on rough ground too.
+- Which spillway Share water chooses. Generated groves are compared with a slow model that works out
+  every sill and position in full. They agreed in all 2,400 whose crescents didn't overlap.
 - The warnings of the edge and of overlaps, and that rows get neither. Generated crescents are
   compared with a slow model of their feet, to within 2 cm.
 - The facing that Level the tips chooses, and when a card says that there's none. Generated
@@ -82,8 +96,8 @@ a tree which shares no pond gets no more there than has come over its rims.
 
 The bank is the one on the staking sheet: half a circle, with the string along its middle. Its top
 is 25 cm wide, level from side to side, and the bank's height above the ground at the string. Its
-sides fall at 45° to the ground. Its *rim* is the ground at the lower tip's peg, or the lowest point
-of its top if that's lower. Its *room* is the space behind it that's below the rim.
+sides fall at 45° to the ground. Its *rim* is the lowest of the ground at its tips' pegs, its top
+and any spillway's sill. Its *room* is the space behind it that's below the rim.
 
 On an even slope, a crescent that's clear of the plot's edge and of the others, even by a
 centimetre, keeps to these, whatever its size, facing and position, and on any size of plot:
@@ -91,6 +105,10 @@ centimetre, keeps to these, whatever its size, facing and position, and on any s
 - Its litres "at most" are within a tenth of its room, or 20 L if that's more.
 - Its water stands no more than half a centimetre above its rim.
 - It's warned of spilling over the bank just when the top is its rim, give or take 2 cm.
+
+There's one known exception, for a sill of a centimetre or less beside a bank that nearly touches.
+About 1 in 25,000 of the spillways that were tried between close neighbours had a puddle trapped by
+a tip, above the sill. That can bring a needless warning of flooding.
 
 Elsewhere the bank is the same, but no accuracy is promised.
 
@@ -180,26 +198,38 @@ A spillway is a stone-lined notch in a bank, which sends a basin's surplus down 
 - A crescent has one at most. Its peg is on the string, from 80° left of the belly to 80° right, in
   steps of 10°. Its sill is in whole centimetres above the ground at that peg, from 0 to 5 cm below
   the bank's height. A file that breaks these limits is refused.
-- A new one is at the belly, with the highest sill. It keeps its settings when the crescent is moved,
-  turned or resized, but lowering the bank lowers the sill as far as it must. New trees and rows have
-  none, and nor has any plan that was saved before there were spillways.
+- A new one is at the belly, with the highest sill. It keeps its settings when the crescent is
+  moved, turned or resized, but lowering the bank lowers the sill as far as it must. New trees and
+  rows have none, and nor has any plan that was saved before there were spillways.
 - If the sill is lower than the rim would otherwise be, it's the rim, and all the overflow leaves
   there. The notch adds no room, and doesn't change the earth to move. Otherwise the spillway is
-  idle: it changes no figure, and the card and the sheet warn that it's too high to run.
+  idle: it changes no figure, and the card and the sheet warn that it's too high to run. A sill
+  that's exactly level with the rim is idle.
+- The sheet says to cut the notch 0.5 m wide. **That's a guess,** and no figure depends on it.
 - On rough ground a basin can have another way out that's as low as its sill, such as a saddle
-  behind its tips. It's then warned that some of its overflow can miss the spillway.
+  behind its tips. It's then warned that some of its overflow can miss the spillway. So, rarely, is
+  one whose notch is hard against another bank.
+- Cutting a spillway can move the sides of a catchment by a patch. On even slopes, that changed its
+  area by under 1% on average.
 - **Share water,** on a starved tree's card, adds a spillway to one of the trees that cut it off and
   have none. Its choices are each position on each of those, with the lowest sill at which that
   basin can still hold what a tree needs. A choice works if, after the chosen storm, the starved
   tree is watered, every tree that was watered still is, and no tree has a new warning. It takes the
   working choice whose peg is nearest the starved tree, then the lower-numbered tree, and then the
   position further left. If none works, it changes nothing.
+- Where crescents overlap, a basin's litres "at most" can include a neighbour's pond. So Share water
+  takes a basin that spills in the chosen storm to be full. Its choice there is as safe, but differed
+  from the slow model's in 3 of 2,000 groves.
+- The page waits while Share water looks. On the fullest plans that took a second or two, and up to
+  eight where all 200 crescents overlapped.
 
 ## The code
 
 In site/src, water/ has the water's rules, and grove/ has the plan and all that's worked out from it.
 The proofs are in those two, which have no vars or views, and in panels/advice.stet. state/ holds
-the open plan, and map/, panels/, dialogs/ and sheet/ draw it.
+the open plan, and map/, panels/, dialogs/ and sheet/ draw it. water/sketch.stet is a quick,
+unproved copy of the flood, on which grove/sharing.stet tries its choices. It's tested against the
+proved one, and no figure that's shown comes from it.
 
 The page uses Stet's look, data_table, zoomable, undo, uploads, icons, dialog, toasts, tabs, menus,
 tooltips and shortcuts. It leaves data_table's editable grid, so that a height is entered in the
