@@ -77,9 +77,9 @@ limits. These are **only tested**:
   Which bank is blamed for it is only tried on a few cases.
 - Which trees can be flooded. Generated groves are compared with a slow model of the deepest that
   water could stand on their patches.
-- That a crescent with a spillway and no warning holds no water over a centimetre above its sill, and
-  overflows only within two and a half patches of its peg. That an idle one changes no figure. Both
-  are tried on generated groves, on rough ground too.
+- That a crescent with a spillway and no warning holds no water over a centimetre above its sill,
+  and that its overflow only leaves its ground within two and a half patches of the peg. That an
+  idle one changes no figure. Both are tried on generated groves, on rough ground too.
 - Which spillway Share water chooses. Generated groves are compared with a slow model that works out
   every sill and position in full. They agreed in all 2,400 whose crescents didn't overlap.
 - The warnings of the edge and of overlaps, and that rows get neither. Generated crescents are

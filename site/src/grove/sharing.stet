@@ -149,8 +149,8 @@ fn Search.new(terrain: Terrain, hillside: Hillside, weather: Weather) -> Search 
   Search { terrain, hillside, dry: Sketch(hillside.drainage), runoff, need: weather.need, floors }
 }
 
-// The trees that cut the starved one off, apart from those with no chance: it
-// would still be short if every basin round them were given all the water that they get.
+// The trees that cut the starved one off, apart from those with no chance: it would still be short
+// if every basin round them were given all the water that they get.
 fn Search.givers(self, before: Forecast, starved: Id) -> Map<Id, Giver> {
   var givers = Map<Id, Giver>()
   rivals =
@@ -166,13 +166,8 @@ fn Search.givers(self, before: Forecast, starved: Id) -> Map<Id, Giver> {
       .filter(it => it.id == id or tree.overlaps.has(it.id))
       .sum(it => it.share.held + it.share.spilled)
     reach = tree.crescent.reach() + 4.0 * grid.patch_width()
-    if not @may_water(
-      wet.with_more(grid.patches_round(bank.centre, reach), grid.volume(litres)),
-      starved,
-    ) {
-      continue
-    }
-
+    at_best = wet.with_more(grid.patches_round(bank.centre, reach), grid.volume(litres))
+    if not @may_water(at_best, starved) { continue }
     site = Site(
       @terrain,
       works,
