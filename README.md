@@ -170,7 +170,7 @@ The brief leaves these open, so they were decided here.
 - A tree is warned of flooding if any storm, however large, would leave some of its water more than
   a centimetre above its rim. The warning is on its card and the staking sheet whatever storm is
   chosen, and doesn't change its litres or its verdict.
-- The basin's floor isn't dug out, so on level ground it holds nothing. An overtopped bank gets a
+- On level ground a basin holds nothing, unless its floor is dug. An overtopped bank gets a
   warning, but isn't washed away.
 - A crescent covers a half disc about its centre peg, on the belly's side of its tips. Its radius is
   the crescent's, plus 12.5 cm, plus the bank's height. **That's the bank's foot on level ground,
@@ -205,7 +205,7 @@ A spillway is a stone-lined notch in a bank, which sends a basin's surplus down 
   there. The notch adds no room, and doesn't change the earth to move. Otherwise the spillway is
   idle: it changes no figure, and the card and the sheet warn that it's too high to run. A sill
   that's exactly level with the rim is idle.
-- The sheet says to cut the notch 0.5 m wide. **That's a guess,** and no figure depends on it.
+- The sheet says to cut the notch 0.5 m wide. No figure depends on that.
 - On rough ground a basin can have another way out that's as low as its sill, such as a saddle
   behind its tips. It's then warned that some of its overflow can miss the spillway. So, rarely, is
   one whose notch is hard against another bank.
@@ -222,6 +222,26 @@ A spillway is a stone-lined notch in a bank, which sends a basin's surplus down 
   from the slow model's in 3 of 2,000 groves.
 - The page waits while Share water looks. On the fullest plans that took a second or two, and up to
   eight where all 200 crescents overlapped.
+
+## Dug floors
+
+The earth for a bank can come from inside its curve, which leaves more room for water.
+
+- **Dig the floor,** on a tree's card, is in whole centimetres from 0 to 20. A file with any other
+  depth is refused. The example, and any plan that was saved before floors were dug, opens undug.
+- The floor is the ground inside the bank, up to the line between the tips. All of it is lowered by
+  that much, so it keeps its slope. The bank's inner side runs on down at 45° to meet it, and the
+  cut between the tips is upright.
+- Digging moves no peg, and leaves the rim where it was. On an even slope, digging deeper never
+  gives a basin less room.
+- The dug earth goes into the bank. So a crescent's earth to move is its bank's or its hole's,
+  whichever is more, both taken as on level ground.
+- The depth stays when a crescent is moved, turned or resized. New trees and rows take the newest
+  crescent's depth.
+- Where a shallow basin's card says to widen the crescent, or that the ground is level, it also says
+  to dig the floor, unless that's already at 20 cm.
+- The side view shows the dug floor. The sheet gives each dug floor's depth, and says to build the
+  bank from that earth first. The CSV's last column has the depth, which is 0 for an undug floor.
 
 ## The code
 
