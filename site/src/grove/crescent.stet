@@ -17,6 +17,10 @@ pub type Id = Int where 1 <= it <= 999_999
 pub type Radius = Metres where 1.5 <= it <= 6, "Give a radius from 1.5 to 6 m."
 pub type BankCm = Int where 10 <= it <= 60, "Give a height from 10 to 60 cm."
 
+// How far the floor inside a bank is dug below the ground.
+pub const deepest_dig_cm = 20
+pub type DugCm = Int where 0 <= it <= deepest_dig_cm
+
 // Degrees clockwise from north.
 pub type Bearing = Int where 0 <= it < 360
 
@@ -34,14 +38,17 @@ pub data Spillway is Json { position: Position, sill_cm: SillCm }
 
 // `facing` is the way that the belly points, which should be downhill. The tree stays where it is
 // when its bank is turned or resized, since it may have stood there for a century.
-pub data Crescent is Json {
+pub data Crescent {
   key id: Id,
   tree: Spot,
   facing: Bearing,
   radius: Radius,
   bank_cm: BankCm,
   spillway: Spillway? = none,
+  dug_cm: DugCm = 0,
 } where spillway is not some(notch) or notch.sill_cm <= bank_cm - least_notch_cm
+
+pub Crescent is Json { omits_defaults = true }
 
 pub fn bearing_of(direction: Point) -> Bearing {
   direction.x.atan2(-direction.y).to_degrees().round().to_int_clamped(-180, 180).floor_mod(360)
@@ -54,6 +61,10 @@ pub fn direction_of(degrees: F64) -> Point {
 pub fn Crescent.reach(self) -> F64 { to_float(@radius) }
 
 pub fn Crescent.bank_height(self) -> F64 { F64(@bank_cm) / 100.0 }
+
+pub fn Crescent.is_dug(self) -> Bool { @dug_cm > 0 }
+
+pub fn Crescent.dug_depth(self) -> F64 { F64(@dug_cm) / 100.0 }
 
 pub fn Crescent.base_width(self) -> F64 { top_width + 2.0 * @bank_height() }
 
@@ -74,6 +85,7 @@ pub fn Crescent.with_new_spillway(self) -> Crescent {
 pub fn Crescent.with_bank(self, bank_cm: BankCm) -> Crescent {
   claim result.bank_cm == bank_cm and result.spillway?.position == @spillway?.position
   claim (result.id, result.tree, result.facing, result.radius) == (@id, @tree, @facing, @radius)
+  claim result.dug_cm == @dug_cm
 
   // A sill is lowered as far as it must be, and no further.
   claim if @spillway is some(notch) { result.spillway?.sill_cm == min(notch.sill_cm, bank_cm - 5) }
@@ -139,5 +151,16 @@ pub fn Crescent.overlaps(self, other: Crescent) -> Bool {
   (ways + [-@forward(), other.forward()]).all(way => @extent(way) + other.extent(-way) > touching)
 }
 
-// The packed earth in the bank, in cubic metres.
-pub fn Crescent.earth(self) -> F64 { pi * @reach() * @bank_height() * @mean_width() }
+// How far it is from the centre peg to the bank's inner foot, on level ground.
+pub fn Crescent.floor_radius(self) -> F64 { @reach() - @base_width() / 2.0 }
+
+// The earth to move, in cubic metres. What's dug from the floor goes into the bank.
+pub fn Crescent.earth(self) -> F64 { max(@bank_earth(), @hole_earth()) }
+
+fn Crescent.bank_earth(self) -> F64 { pi * @reach() * @bank_height() * @mean_width() }
+
+// The hole is a slice of half a cone, whose side slopes at 45 degrees.
+fn Crescent.hole_earth(self) -> F64 {
+  (top, bottom) = (@floor_radius(), @floor_radius() - @dug_depth())
+  pi / 6.0 * (top * top * top - bottom * bottom * bottom)
+}

@@ -27,6 +27,31 @@ test "the earth is the bank's length times its section" {
   expect facing_south.earth().is_near(6.283 * 0.3 * (0.25 + 0.85) / 2.0, 0.001)
 }
 
+fn earth_of(radius: Radius, bank_cm: BankCm, dug_cm: DugCm) -> Text {
+  Crescent { ..facing_south, radius, bank_cm, dug_cm }.earth().to_fixed(2)
+}
+
+// It's the bank's or the hole's, whichever is more.
+test earth_of {
+  2.5, 30, 0  => "1.30"
+  2.5, 30, 5  => "1.30"
+  2.5, 30, 10 => "1.30"
+  4, 20, 5    => "1.13"
+  4, 20, 10   => "2.06"
+}
+
+test "the hole's earth is that of its layers, each a millimetre thick" (
+  radius: Radius,
+  bank_cm: BankCm,
+  dug_cm: DugCm,
+) {
+  foot = to_float(radius) - 0.125 - F64(bank_cm) / 100.0
+  layers = List.filled_by(10 * dug_cm, i => foot - (F64(i) + 0.5) / 1000.0)
+  hole = layers.sum(out => pi * out * out / 2.0 / 1000.0)
+  undug = Crescent { ..facing_south, radius, bank_cm }
+  expect Crescent { ..undug, dug_cm }.earth().is_near(max(undug.earth(), hole), 0.0001)
+}
+
 test "crescents overlap only if one reaches into the other" {
   // Each foot is 2.425 m from its centre peg.
   expect facing_south.overlaps(facing_south)

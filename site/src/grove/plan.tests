@@ -1,4 +1,4 @@
-import ./slopes { crescent_at, even_slope, notched, usual_at }
+import ./slopes { crescent_at, dug, even_slope, notched, usual_at }
 
 fn three_trees() -> Plan {
   var plan = even_slope()
@@ -92,4 +92,23 @@ test opens_with {
   `{"position":0,"sill_cm":-1}`  => false
   `{"position":0,"sill_cm":2.5}` => false
   `{"position":0}`               => false
+}
+
+fn opens_dug(depth: Str) -> Int? {
+  var plan = even_slope()
+  plan.plant(dug(usual_at(10, 15), 8))
+  (saved, written) = (json.encode(plan), `"dug_cm":8`)
+  expect saved.contains(written) and json.try_decode<Plan>(saved) == plan
+  opened = try json.try_decode<Plan>(saved.replace(written, `"dug_cm":` + depth))
+  Int(opened.crescents[0].dug_cm)
+}
+
+// A file is refused if a floor's depth breaks the limits.
+test opens_dug {
+  "0"    => 0
+  "20"   => 20
+  "21"   => none
+  "-1"   => none
+  "2.5"  => none
+  "null" => none
 }

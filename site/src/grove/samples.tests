@@ -13,5 +13,6 @@ test "the example opens with the facings, litres, verdicts and earth that it has
     == [549, 530, 646, 597, 679, 410, 729, 855, 319, 669, 142, 751, 909, 797]
   expect outcomes.filter(it => it.verdict != :watered).map(it => "{it.id} {it.verdict.name}")
     == ["6 starved", "9 starved", "11 shallow"]
+  expect plan.crescents.all(it => it.dug_cm == 0)
   expect stakes.total_earth(plan.crescents) == 18.20
 }

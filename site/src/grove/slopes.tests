@@ -1,7 +1,7 @@
 // Ground for the tests. On an even slope, their answers can be worked out by hand.
 import random { Rng }
 import ../water/storm { Storm }
-import ./crescent { Crescent, Position, SillCm, Spillway }
+import ./crescent { Crescent, DugCm, Position, SillCm, Spillway }
 import ./plan { Elevation, Plan, Reading, Weather }
 import ./plot { Distance, Metres, Plot, Spot, to_metres }
 import ./samples { usual_crescent }
@@ -57,6 +57,8 @@ pub fn usual_at(east: Distance, south: Distance) -> Crescent {
 pub fn notched(crescent: Crescent, position: Position, sill_cm: SillCm) -> Crescent {
   Crescent { ..crescent, spillway: Spillway { position, sill_cm } }
 }
+
+pub fn dug(crescent: Crescent, dug_cm: DugCm) -> Crescent { Crescent { ..crescent, dug_cm } }
 
 // Its foot may still be over the edge.
 pub fn has_string_on(plot: Plot, crescent: Crescent) -> Bool {
