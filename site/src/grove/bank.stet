@@ -62,7 +62,7 @@ pub fn spillway_sill(terrain: Terrain, crescent: Crescent) -> Sill? {
   Sill { at, height: to_height(terrain.spline.height(at)) + sill_cm * 10_000, way: :spillway }
 }
 
-// It's false for a bank that faces uphill, or stands on level ground.
+// Whether the bank alone holds any. It's false if that faces uphill, or stands on level ground.
 pub fn Bank.holds_water(self) -> Bool { @lowest_ground < @uncut_rim }
 
 // How many metres a point is inside the circle that the string draws.
@@ -82,10 +82,16 @@ pub fn Bank.line_by(self, point: Point) -> Point {
   if @forward.cross(offset) < 0.0 { @centre - to_right } else { @centre + to_right }
 }
 
-// The metres of water over the ground or the bank's side, behind a bank that's full to `level`.
+// The nearest point on the line between the tips, where a dug floor ends in an upright cut.
+pub fn Bank.cut_by(self, point: Point) -> Point {
+  (to_right, reach) = (vec2(-@forward.y, @forward.x), @crescent.reach())
+  @centre + to_right * (point - @centre).dot(to_right).clamp(-reach, reach)
+}
+
+// The metres of water over the floor or the bank's side, behind a bank that's full to `level`.
 pub fn Bank.depth_at(self, terrain: Terrain, point: Point, level: Height) -> F64 {
   from_top = @inset(point) - top_width / 2.0
   if from_top <= 0.0 { return 0.0 }
   side = terrain.height(@line_by(point)) + @crescent.bank_height() - from_top
-  max(0.0, in_metres(level) - max(terrain.height(point), side))
+  max(0.0, in_metres(level) - max(terrain.height(point) - @crescent.dug_depth(), side))
 }

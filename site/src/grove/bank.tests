@@ -4,7 +4,7 @@ import ./harvest { Harvest }
 import ./hillside { Place }
 import ./plan { Elevation, Plan }
 import ./plot { Plot }
-import ./slopes { four_corners, notched, plane, usual_at }
+import ./slopes { dug, four_corners, notched, plane, usual_at }
 
 // The crescent faces straight down a slope that has 0 at its north-west corner.
 fn spills_by(facing: Int, north_east: Elevation, south_west: Elevation) -> Text {
@@ -83,4 +83,25 @@ test overflow_goes {
   -60, 10 => :tree(3)
   60, 10  => :tree(2)
   0, 22   => :off_plot
+}
+
+test "a dug floor keeps the water that its tree would have spilled to the one below" {
+  var plan = four_corners()
+  plan.weather.soil = :crusted
+  lower = [usual_at(6.5, 15), usual_at(13.5, 15)]
+  undug = harvest(plan, [usual_at(10, 8)] + lower).outcomes
+  expect (undug[0].share.held, undug[0].share.spilled, undug[0].spills_to)
+    == (699, 310, some(:tree(2)))
+  outcomes = harvest(plan, [dug(usual_at(10, 8), 10)] + lower).outcomes
+  expect (outcomes[0].capacity - 1360).abs() <= 10 and (outcomes[0].share.held - 1009).abs() <= 10
+  expect outcomes[0].share.spilled == 0 and outcomes[1].share.received == 0
+}
+
+// 14 mm run off the 9.8 m² inside its string, and off no more than the 3.3 m² that are a patch
+// round that.
+test "on level ground, only a dug floor holds anything, whichever way it faces" {
+  crescent = usual_at(10, 15).turned(each(0, 45, 90, 180, 250))
+  expect harvest(four_corners(north: 0), [crescent]).outcomes[0].capacity == 0
+  outcome = harvest(four_corners(north: 0), [dug(crescent, 10)]).outcomes[0]
+  expect (outcome.capacity - 644).abs() <= 5 and 137 <= outcome.share.held <= 184
 }

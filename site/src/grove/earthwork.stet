@@ -3,7 +3,8 @@
 import ../water/drainage { Drainage }
 import ../water/surface { Height, Patch, Surface }
 import ./bank { Bank }
-import ./grid { Grid, to_height }
+import ./crescent { Crescent }
+import ./grid { Grid, share_past, to_height }
 import ./terrain { Terrain }
 
 // A wall begins this many patches inside the string. On average, the rain then parts at the string.
@@ -189,12 +190,22 @@ pub fn Earthwork.new(terrain: Terrain, bank: Bank) -> Earthwork {
   // This takes in the patches that the line between the tips only just cuts.
   inside = terrain.grid.patches_round(bank.centre, bank.crescent.reach())
     .filter(patch => work.ahead(patch) > -1.0 and work.inset(patch) > wall_inset)
-  if bank.holds_water() {
-    for patch in inside { work.shape_bed(patch) }
+
+  // A dug floor stops at that line, so that its deepest patch is one that's inside the crescent.
+  is_dug = bank.crescent.is_dug()
+  bed = inside.filter(patch => not is_dug or work.ahead(patch) >= 0.0)
+  if is_dug or bank.holds_water() {
+    for patch in bed { work.shape_bed(patch) }
   }
 
-  if bank.rim.way == :spillway { work.lead_to_spillway(inside) }
+  if bank.rim.way == :spillway { work.lead_to_spillway(bed) }
   for patch in work.wall_round(inside) { work.raise_wall(patch) }
+
+  if is_dug {
+    for patch in work.lip_behind(bed) { work.raise_lip(patch) }
+
+    if not bank.crescent.is_within(terrain.plot) { work.raise_gaps(bed) }
+  }
 
   work.fill_puddles(inside)
   work
@@ -219,15 +230,28 @@ fn Earthwork.ground_at_string(self, patch: Patch) -> Height {
   to_height(@terrain.height(@bank.line_by(@terrain.grid.middle_of(patch))))
 }
 
+fn Earthwork.ground_at_cut(self, patch: Patch) -> Height {
+  to_height(@terrain.height(@bank.cut_by(@terrain.grid.middle_of(patch))))
+}
+
+fn Earthwork.dug(self) -> Height { @bank.crescent.dug_cm * 10_000 }
+
 // The mean depth of water over a patch, in a basin that's full to `level`. It only has to be
-// sampled by the shore or the bank.
+// sampled by the shore, the bank or a dug floor's cut.
 fn Earthwork.room(self, patch: Patch, level: Height) -> Height {
   if not @bare.is_on_plot(patch) { return 0 }
-  depth = level - @bare.heights[patch]
-  wet_round = @bare.neighbours(patch).count(other => @bare.heights[other] < level)
+  depth = level - (@bare.heights[patch] - @dug())
+  wet_round = @bare.neighbours(patch).count(other => @bare.heights[other] - @dug() < level)
   if depth <= 0 and wet_round == 0 { return 0 }
-  is_clear = @bank.inset(@terrain.grid.middle_of(patch))
-    > @bank.crescent.base_width() + @terrain.grid.patch_width() / 2.0
+  if @bank.crescent.is_dug() and @ahead(patch) < 1.0 {
+    return to_height(@terrain.grid.mean_over(patch, point => {
+      share_past(@bank.ahead(point)) * @bank.depth_at(@terrain, point, level)
+    }))
+  }
+
+  side_width = @bank.crescent.base_width() + 2.0 * @bank.crescent.dug_depth()
+  is_clear =
+    @bank.inset(@terrain.grid.middle_of(patch)) > side_width + @terrain.grid.patch_width() / 2.0
   if depth > 0 and wet_round == 8 and is_clear { return depth }
   to_height(@terrain.grid.mean_over(patch, point => @bank.depth_at(@terrain, point, level)))
 }
@@ -244,16 +268,27 @@ fn Earthwork.shape_bed(edit self, patch: Patch) {
   var ground = @bare.heights[patch]
   is_by_the_wall = @inset(patch) <= wall_inset + 1.0 and @ahead(patch) > 0.0
   if is_by_the_wall { ground = min(ground, @ground_at_string(patch)) }
+  is_by_the_cut = @bank.crescent.is_dug() and @ahead(patch) < 1.0
+  if is_by_the_cut { ground = min(ground, @ground_at_cut(patch)) }
+  ground -= @dug()
   depth = @depth_below(patch, ground, @bank.rim.height)
   if depth > 0 {
     @heights[patch] = @bank.rim.height - depth
     @pond.add(patch)
-  } else if @bank.rim.way == :spillway {
-    // What a spillway leaves dry keeps its shape, so that the rain still parts there as it did.
-    drained = @depth_below(patch, ground, @bank.uncut_rim)
-    if drained > 0 {
-      @heights[patch] = max(@bank.uncut_rim - drained, @bank.rim.height + 1)
-    }
+    return
+  }
+
+  // What a spillway leaves dry keeps its shape, so that the rain still parts there as it did.
+  drained = if @bank.rim.way == :spillway {
+    @depth_below(patch, ground, @bank.uncut_rim)
+  } else {
+    0
+  }
+
+  if drained > 0 {
+    @heights[patch] = max(@bank.uncut_rim - drained, @bank.rim.height + 1)
+  } else if @bank.crescent.is_dug() {
+    @heights[patch] = max(@bare.heights[patch] - @dug(), @bank.rim.height + 1)
   }
 }
 
@@ -301,19 +336,60 @@ fn Earthwork.raise_wall(edit self, patch: Patch) {
   proved require is_by(@terrain, @bank, patch)
 
   ground = max(@bare.heights[patch], @ground_at_string(patch))
-  shore = @pond_beside(patch)
   is_past_tip = @ahead(patch) < 0.0
 
   // Behind a low sill, a puddle left just past a tip would stand far above the rim.
-  if is_past_tip and shore.is_empty() and @bank.rim.way != :spillway { return }
+  if is_past_tip and @pond_beside(patch).is_empty() and @bank.rim.way != :spillway { return }
 
   // Even just past a tip, the pond mustn't find a way out that's as low as its outlet.
   rise = if is_past_tip { 0 } else { to_height(@bank.crescent.bank_height()) }
   @heights[patch] = max(ground + rise, @bank.rim.height + 1)
   @wall.add(patch)
-  if shore.is_empty() { return }
+  @give_room_to_pond(patch)
+}
 
-  // A wall holds no water, so any room in its patch goes to the pond beside it.
+// The patches just behind a dug floor's cut. They have a gap wherever that's off the plot.
+fn Earthwork.lip_behind(self, bed: [Patch]) -> List<Patch> {
+  around = bed.filter(patch => @ahead(patch) < 1.5).flat_map(patch => @bare.neighbours(patch))
+  Set.of(around).keys().filter(patch => {
+    @ahead(patch) < 0.0
+      and @inset(patch) > wall_inset
+      and @terrain.plot.covers(@bank.cut_by(@terrain.grid.middle_of(patch)))
+  })
+}
+
+// Where the ground falls away behind the cut, it's the top of the cut that holds the water in.
+fn Earthwork.raise_lip(edit self, patch: Patch) {
+  proved require is_by(@terrain, @bank, patch)
+
+  top = @ground_at_cut(patch) + 1
+  if top > @bare.heights[patch] { @heights[patch] = top }
+  @give_room_to_pond(patch)
+}
+
+// Nothing is dug off the plot. So water that leaks through a gap at the edge has to rise as far as
+// it did before, unless the rim is out there and lower still.
+fn Earthwork.raise_gaps(edit self, bed: [Patch]) {
+  proved require every patch in bed { is_inside(@terrain.grid, @bank, patch) }
+
+  undug = Earthwork(@terrain, Bank { ..@bank, crescent: Crescent { ..@bank.crescent, dug_cm: 0 } })
+  floor = Set.of(bed)
+  for patch in Set.of(bed.flat_map(it => @bare.neighbours(it))) {
+    if floor.has(patch) or @wall.has(patch) { continue }
+    ways_in = @bare.neighbours(patch).filter(it => floor.has(it))
+    sill = ways_in.map(it => undug.height(it)).min() else panic("it's beside the bed")
+    if sill > @height(patch) { @heights[patch] = sill }
+    is_open = not @bare.is_on_plot(patch) and not @terrain.plot.covers(@bank.rim.at)
+    if is_open and not @pond_beside(patch).is_empty() {
+      @heights[patch] = min(@height(patch), @bank.rim.height)
+    }
+  }
+}
+
+// A wall or a lip holds no water, so any room in its patch goes to the pond beside it.
+fn Earthwork.give_room_to_pond(edit self, patch: Patch) {
+  shore = @pond_beside(patch)
+  if shore.is_empty() { return }
   share = @room(patch, @bank.rim.height) / shore.size
   for other in shore { @heights[other] = @height(other) - share }
 }

@@ -24,6 +24,14 @@ fn earth_on(crescent: Crescent, middle: Point, patch_width: F64, may_be_puddle: 
   if is_floor and not may_be_puddle { 0.0 } else { height }
 }
 
+// How many metres a dug floor may lower a patch. One by the cut has the room of those behind it
+// too. A floor also runs on into the ring of patches just off the plot.
+fn dug_at(terrain: Terrain, crescents: [Crescent], middle: Point) -> F64 {
+  reach = if terrain.plot.covers(middle) { 1e-9 } else { 1.5 * terrain.grid.patch_width() }
+  over = crescents.filter(it => max(position(it, middle).0, position(it, middle).1) <= reach)
+  2.0 * F64(over.map(it => it.dug_cm).max() else 0) / 100.0
+}
+
 fn expect_only_the_banks(terrain: Terrain, crescents: [Crescent], is_even: Bool) {
   banks = crescents.map(it => Bank(terrain, it))
   width = terrain.grid.patch_width()
@@ -40,7 +48,9 @@ fn expect_only_the_banks(terrain: Terrain, crescents: [Crescent], is_even: Bool)
     })
 
     expect not earth.is_empty()
-    expect around.any(ground => in_metres(height) >= ground - 0.05)
+    expect around.any(
+      ground => in_metres(height) >= ground - 0.05 - dug_at(terrain, crescents, middle)
+    )
     expect around.any(ground => earth.any(bank => in_metres(height) <= ground + bank + 0.01))
   }
 }
@@ -68,12 +78,20 @@ fn draw_crescents(edit rng: Rng) -> List<Crescent> {
   crescents
 }
 
-test "the ground is only reshaped by a crescent, and by no more than its bank" (seed: u64) {
+test "the ground is only reshaped by a crescent, and by no more than its bank or its hole" (
+  seed: u64,
+  is_dug: Bool,
+) {
   set_time_limit(120s)
   var rng = random.new(seed)
   side = if rng.chance(0.5) { 16 } else { 51 }
   slope = rng.float() * [0.02, 0.1, 0.3, 1.0][rng.below(4)]
   bump = rng.float() * F64(side) * [0.0, 0.005, 0.03][rng.below(3)]
   plan = rolling(edit rng, Plot { width: side, length: side }, slope, bump)
-  expect_only_the_banks(Terrain(plan.plot, plan.readings), draw_crescents(edit rng), bump == 0.0)
+  var crescents = draw_crescents(edit rng)
+  if is_dug {
+    for edit crescent in crescents { crescent.dug_cm = rng.below(21) }
+  }
+
+  expect_only_the_banks(Terrain(plan.plot, plan.readings), crescents, bump == 0.0)
 }

@@ -9,7 +9,7 @@ import ./grove { Grove }
 import ./harvest { Harvest }
 import ./plot { Metres, Plot, Point, Spot, to_float, to_metres }
 import ./samples { example }
-import ./slopes { notched, plane, usual_at }
+import ./slopes { dug, notched, plane, usual_at }
 import ./terrain { Terrain }
 import ./watering { Watering }
 
@@ -58,7 +58,8 @@ fn model_of(crescent: Crescent, ground: fn(Point) -> F64) -> Model {
     for i in 0..steps {
       out = (F64(i) + 0.5) * out_step
       side = top - max(0.0, radius - 0.125 - out)
-      depth = model.rim() - max(ground(point_at(crescent, turn, out)), side)
+      floor = ground(point_at(crescent, turn, out)) - F64(crescent.dug_cm) / 100.0
+      depth = model.rim() - max(floor, side)
       model.litres += 1000.0 * max(0.0, depth) * out * turn_step * out_step
     }
   }
@@ -344,4 +345,97 @@ test "the example's uneven ground gets the same bank" {
     expect F64(terrain.grid.litres(tree.capacity)).is_near(model.litres, model.litres / 10.0)
     expect in_metres(level).is_near(min(model.lower_tip, model.lowest_top), 0.005)
   }
+}
+
+// Some have a spillway too.
+fn draw_dug_site(edit rng: Rng) -> Site {
+  var site = draw_site(edit rng)
+  if rng.chance(0.3) { site.crescent = draw_spillway(edit rng, site.crescent) }
+  site.crescent.dug_cm = draw(edit rng, 1, 20)
+  site
+}
+
+fn draw_neighbours(edit rng: Rng, site: Site) -> List<Crescent> {
+  [draw_neighbour(edit rng, site, 2, -90), draw_neighbour(edit rng, site, 3, 90)].filter_map(
+    it => it
+  )
+}
+
+test "the model gives the ticket's rooms for dug floors" {
+  (fall, radius_cm, bank_cm, dug_cm, room) = each(
+    (80, 250, 30, 5, 588.0),
+    (80, 250, 30, 10, 906.0),
+    (80, 400, 20, 5, 2450.0),
+    (80, 400, 20, 10, 3470.0),
+    (0, 250, 30, 10, 644.0),
+  )
+  crescent = Crescent { ..usual_at(10, 15), radius: Metres.units(radius_cm), bank_cm, dug_cm }
+  plot = Plot { width: 20, length: 20 }
+  site = Site { plot, north_east: 0, south_west: Metres.units(-fall), crescent }
+  expect site.model().litres.is_near(room, room / 200.0)
+  expect_as_modelled(site)
+}
+
+test "a dug floor adds its room, and leaves the rim where it was" (seed: u64) {
+  set_time_limit(120s)
+  var rng = random.new(seed)
+  for _ in 0..4 { expect_as_modelled(draw_dug_site(edit rng)) }
+}
+
+test "so it does between close neighbours" (seed: u64) {
+  set_time_limit(120s)
+  var rng = random.new(seed)
+  for _ in 0..4 {
+    site = draw_dug_site(edit rng)
+    expect_as_modelled(site, neighbours: draw_neighbours(edit rng, site))
+  }
+}
+
+// The litres "at most" of a site's crescent, at each depth from 0 to 20 cm.
+fn rooms_by_depth(site: Site, older: [Crescent] = [], newer: [Crescent] = []) -> List<Int> {
+  plan = plane(site.plot, 0, site.north_east, site.south_west)
+  terrain = Terrain(plan.plot, plan.readings)
+  List.filled_by(21, dug_cm => {
+    planted = Grove(terrain, older + [dug(site.crescent, dug_cm)] + newer)
+    Harvest(planted, plan.weather, 60).outcomes[older.size].capacity
+  })
+}
+
+test "on an even slope, digging deeper never gives a basin less room" (seed: u64, is_alone: Bool) {
+  set_time_limit(120s)
+  var rng = random.new(seed)
+  site = draw_dug_site(edit rng)
+  rooms = rooms_by_depth(site, newer: if is_alone { [] } else { draw_neighbours(edit rng, site) })
+  expect rooms == rooms.sorted()
+}
+
+// The sites are fixed, since README.md has a rare exception here, of a litre or two. In the first,
+// digging let the water out sooner.
+test "nor does it where the crescent crosses the plot's edge" {
+  set_time_limit(120s)
+  var rng = random.new(each([9151314438422265857] + List.filled_by(60, seed => u64(seed))))
+  var site = draw_dug_site(edit rng)
+  site.crescent.tree.east = Metres.units(rng.below(200))
+  rooms = rooms_by_depth(site)
+  expect rooms == rooms.sorted()
+}
+
+// These had 239 L and 946 L at one depth, which stood far above the rim, and much less at the next.
+test "a dug floor holds nothing above a rim that's off the plot" {
+  (plot, north_east, south_west, crescent) = each(
+    (
+      Plot { width: 20, length: 15 },
+      Metres.units(139),
+      Metres.units(-15),
+      Crescent { ..usual_at(1.97, 6.69), facing: 186, radius: 4.19, bank_cm: 60 },
+    ),
+    (
+      Plot { width: 53, length: 51 },
+      Metres.units(422),
+      Metres.units(43),
+      notched(Crescent { ..usual_at(0.87, 7.36), facing: 256, radius: 6, bank_cm: 60 }, 0, 1),
+    ),
+  )
+  rooms = rooms_by_depth(Site { plot, north_east, south_west, crescent })
+  expect rooms == rooms.sorted()
 }

@@ -50,6 +50,10 @@ pub fn Grid.mean_over(self, patch: Patch, measure: fn(Point) -> F64) -> F64 {
   total / F64(count * count)
 }
 
+// Each of those points stands for a small square. This is the share of that which is past a line,
+// if the point is so many metres past it.
+pub fn share_past(metres: F64) -> F64 { (0.5 + metres * F64(samples_a_metre)).clamp(0.0, 1.0) }
+
 // The patch of the plot that's nearest to a point.
 pub fn Grid.patch_at(self, point: Point) -> Patch {
   column = (point.x * F64(@per_metre) + 1.0).to_int_clamped(1, @columns - 2)
