@@ -31,7 +31,8 @@ pub spec fn is_bare_elsewhere(terrain: Terrain, banks: [Bank], heights: [Height]
   }
 }
 
-// The ground with its banks on it. Where they overlap, the higher one counts.
+// The ground with its banks on it. Where they overlap, the higher one counts, except that a dug
+// floor goes through all but a wall.
 pub fn with_banks(terrain: Terrain, banks: [Bank]) -> Surface {
   claim terrain.grid.is_grid_of(result) and is_bare_elsewhere(terrain, banks, result.heights)
 
@@ -75,13 +76,15 @@ pub fn Site.heights_with(self, bank: Bank) -> List<Height> {
   take ground.heights
 }
 
-// All the earthworks together. `walls` has the rims of those whose wall is on each patch.
+// All the earthworks together. `walls` has the rims of those whose wall is on each patch, and
+// `dug` has the lowest floor that's dug there.
 type Ground {
   bare: read Drainage,
   heights: List<Height>,
   walls: Map<Patch, List<Height>> = Map(),
   ponds: Set<Patch> = Set(),
   built: Set<Patch> = Set(),
+  dug: Map<Patch, Height> = Map(),
 }
 
 fn Ground.lay(edit self, work: Earthwork) {
@@ -98,6 +101,11 @@ fn Ground.lay(edit self, work: Earthwork) {
   for patch in work.wall { @walls.get_or_insert(patch, []).push(work.bank.rim.height) }
 
   for patch in work.pond { @ponds.add(patch) }
+
+  for patch, height in work.heights {
+    if work.is_dug(patch) { @dug[patch] = min(height, @dug.get(patch) else height) }
+    if @dug.get(patch) is some(floor) and not @walls.has(patch) { @heights[patch] = floor }
+  }
 }
 
 // Lowers a wall to its rim at one patch, as near as can be to where the real bank spills. Two walls
@@ -232,6 +240,13 @@ fn Earthwork.ground_at_string(self, patch: Patch) -> Height {
 
 fn Earthwork.ground_at_cut(self, patch: Patch) -> Height {
   to_height(@terrain.height(@bank.cut_by(@terrain.grid.middle_of(patch))))
+}
+
+fn Earthwork.is_dug(self, patch: Patch) -> Bool {
+  @bank.crescent.is_dug()
+    and @bare.is_on_plot(patch)
+    and @ahead(patch) >= 0.0
+    and @inset(patch) > wall_inset
 }
 
 fn Earthwork.dug(self) -> Height { @bank.crescent.dug_cm * 10_000 }

@@ -439,3 +439,11 @@ test "a dug floor holds nothing above a rim that's off the plot" {
   rooms = rooms_by_depth(Site { plot, north_east, south_west, crescent })
   expect rooms == rooms.sorted()
 }
+
+test "where floors overlap, the deeper one counts, so digging the other doesn't fill it in" {
+  other = Crescent { ..dug(usual_at(11, 14), each(0, 17)), id: 2 }
+  plot = Plot { width: 20, length: 20 }
+  site = Site { plot, north_east: 0, south_west: each(0, -0.8), crescent: usual_at(10, 15) }
+  rooms = rooms_by_depth(site, older: [other])
+  expect rooms == rooms.sorted() and rooms[20] > rooms[0] + 500
+}
