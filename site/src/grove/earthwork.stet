@@ -4,7 +4,7 @@ import ../water/drainage { Drainage }
 import ../water/surface { Height, Patch, Surface }
 import ./bank { Bank }
 import ./crescent { Crescent }
-import ./grid { Grid, share_past, to_height }
+import ./grid { Grid, to_height }
 import ./terrain { Terrain }
 
 // A wall begins this many patches inside the string. On average, the rain then parts at the string.
@@ -259,8 +259,8 @@ fn Earthwork.room(self, patch: Patch, level: Height) -> Height {
   wet_round = @bare.neighbours(patch).count(other => @bare.heights[other] - @dug() < level)
   if depth <= 0 and wet_round == 0 { return 0 }
   if @bank.crescent.is_dug() and @ahead(patch) < 1.0 {
-    return to_height(@terrain.grid.mean_over(patch, point => {
-      share_past(@bank.ahead(point)) * @bank.depth_at(@terrain, point, level)
+    return to_height(@terrain.grid.mean_past(patch, @bank.centre, @bank.forward, point => {
+      @bank.depth_at(@terrain, point, level)
     }))
   }
 
@@ -303,7 +303,7 @@ fn Earthwork.shape_bed(edit self, patch: Patch) {
   if drained > 0 {
     @heights[patch] = max(@bank.uncut_rim - drained, @bank.rim.height + 1)
   } else if @bank.crescent.is_dug() {
-    @heights[patch] = max(@bare.heights[patch] - @dug(), @bank.rim.height + 1)
+    @heights[patch] = max(ground, @bank.rim.height + 1)
   }
 }
 
@@ -377,8 +377,11 @@ fn Earthwork.lip_behind(self, bed: [Patch]) -> List<Patch> {
 fn Earthwork.raise_lip(edit self, patch: Patch) {
   proved require is_by(@terrain, @bank, patch)
 
-  top = @ground_at_cut(patch) + 1
-  if top > @bare.heights[patch] { @heights[patch] = top }
+  (ground, top) = (@bare.heights[patch], @ground_at_cut(patch))
+  if top >= ground { @heights[patch] = top + 1 }
+
+  // A pond there may not reach the bank, so its outlet can be cut in the lip.
+  if top > ground and top >= @bank.rim.height { @wall.add(patch) }
   @give_room_to_pond(patch)
 }
 

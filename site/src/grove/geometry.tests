@@ -409,7 +409,7 @@ test "on an even slope, digging deeper never gives a basin less room" (seed: u64
   expect rooms == rooms.sorted()
 }
 
-// The sites are fixed, since README.md has a rare exception here, of a litre or two. In the first,
+// The sites are fixed, since README.md has a rare exception here, of a few litres. In the first,
 // digging let the water out sooner.
 test "nor does it where the crescent crosses the plot's edge" {
   set_time_limit(120s)
@@ -446,4 +446,40 @@ test "where floors overlap, the deeper one counts, so digging the other doesn't 
   site = Site { plot, north_east: 0, south_west: each(0, -0.8), crescent: usual_at(10, 15) }
   rooms = rooms_by_depth(site, older: [other])
   expect rooms == rooms.sorted() and rooms[20] > rooms[0] + 500
+}
+
+// These had a pond that didn't reach the bank, or a second one further along the cut. With no
+// outlet, it stood above the rim at one depth and not at the next.
+test "a floor that faces up a steep slope has one pond along its cut, which spills at the rim" {
+  (width, length, north_east, south_west, crescent) = each(
+    (17, 18, -655, -122, Crescent { ..usual_at(12.89, 5.55), facing: 281, radius: 6, bank_cm: 10 }),
+    (20, 20, 593, 329, Crescent { ..usual_at(7.9, 5.6), facing: 121, radius: 4.93, bank_cm: 25 }),
+    (
+      20,
+      15,
+      -147,
+      -1257,
+      Crescent { ..usual_at(15.39, 2.32), facing: 357, radius: 4.38, bank_cm: 58 },
+    ),
+    (
+      53,
+      52,
+      215,
+      -3019,
+      Crescent { ..usual_at(2.24, 50.86), facing: 3, radius: 2.06, bank_cm: 10 },
+    ),
+    (53, 52, 0, -5200, Crescent { ..usual_at(25.32, 19.34), facing: 0, radius: 5.96, bank_cm: 38 }),
+  )
+  site = Site {
+    plot: Plot { width, length },
+    north_east: Metres.units(north_east),
+    south_west: Metres.units(south_west),
+    crescent,
+  }
+
+  rooms = rooms_by_depth(site)
+  expect rooms == rooms.sorted()
+  for dug_cm in [1, 19, 20] {
+    expect_as_modelled(Site { ..site, crescent: dug(crescent, dug_cm) })
+  }
 }

@@ -50,9 +50,15 @@ pub fn Grid.mean_over(self, patch: Patch, measure: fn(Point) -> F64) -> F64 {
   total / F64(count * count)
 }
 
-// Each of those points stands for a small square. This is the share of that which is past a line,
-// if the point is so many metres past it.
-pub fn share_past(metres: F64) -> F64 { (0.5 + metres * F64(samples_a_metre)).clamp(0.0, 1.0) }
+// The same for a measure that's 0 behind a line, which runs through `from` and faces `way`. Each
+// point stands for a small square, so one that the line cuts is measured in the part that's past it.
+pub fn Grid.mean_past(self, patch: Patch, from: Point, way: Point, measure: fn(Point) -> F64) -> F64 {
+  step = 1.0 / F64(samples_a_metre)
+  @mean_over(patch, point => {
+    share = (0.5 + (point - from).dot(way) / step).clamp(0.0, 1.0)
+    share * measure(point + way * ((1.0 - share) * step / 2.0))
+  })
+}
 
 // The patch of the plot that's nearest to a point.
 pub fn Grid.patch_at(self, point: Point) -> Patch {
