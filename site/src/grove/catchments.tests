@@ -8,7 +8,7 @@ import ./layout { Rows, in_rows, levelled }
 import ./plan { Plan }
 import ./plot { Metres, Plot, Point, to_float }
 import ./samples { example, usual_crescent }
-import ./slopes { crescent_at, has_string_on, plane, rolling }
+import ./slopes { crescent_at, has_string_on, plane, rolling, with_dug_floors }
 import ./terrain { Terrain }
 
 const drops_a_square_metre = 4
@@ -151,9 +151,12 @@ test "a grove catches the ground that it should, and shares it out nearly as it 
 test "nine catchments in ten are within 15%, or a quarter on a large plot" {
   set_time_limit(120s)
   (side, margin) = each((36, 0.15), (52, 0.25))
-  is_even = each(true, false)
+  (is_even, is_dug) = (each(true, false), each(false, true))
   var rng = random.new(1), trees = List<Catchment>()
-  while trees.size < 300 { trees += compared(draw_grove(edit rng, side, is_even)) }
+  while trees.size < 300 {
+    plan = draw_grove(edit rng, side, is_even)
+    trees += compared(if is_dug { with_dug_floors(edit rng, plan) } else { plan })
+  }
 
   expect 10 * trees.count(it => it.found.is_near(it.modelled, it.modelled * margin))
     >= 9 * trees.size

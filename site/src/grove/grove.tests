@@ -1,6 +1,6 @@
 import random
 import ./plot { Metres, Plot }
-import ./slopes { crescent_at, even_slope, rolling }
+import ./slopes { crescent_at, even_slope, rolling, with_dug_floors }
 
 fn trees(crescents: [Crescent], percent: Int = 10) -> List<Tree> {
   var plan = even_slope(percent)
@@ -46,6 +46,7 @@ test "a tree has lost just the ground that it would also have if it stood alone"
     })
   }
 
+  if each(false, true) { plan = with_dug_floors(edit rng, plan) }
   terrain = Terrain(plan.plot, plan.readings)
   for tree in Grove(terrain, plan.crescents).trees {
     alone = Hillside(terrain, [tree.crescent]).catchments().get(:tree(tree.crescent.id)) else []

@@ -6,7 +6,7 @@ import ../water/surface { Patch }
 import ./crescent { Bearing, Crescent }
 import ./plan { Plan, Reading }
 import ./plot { Metres, Plot, Spot }
-import ./slopes { Landform, crescent_at, even_slope, fullest, rolling }
+import ./slopes { Landform, crescent_at, even_slope, fullest, rolling, with_dug_floors }
 import ./terrain { Terrain }
 
 fn harvest(take plan: Plan, crescents: [Crescent]) -> Harvest {
@@ -201,6 +201,12 @@ fn expect_sound(plan: Plan) {
 test "no tree holds more than it can, in the fullest plan on any kind of land" {
   set_time_limit(120s)
   expect_sound(fullest(each(Landform.all)))
+}
+
+test "nor does one whose floor is dug" {
+  set_time_limit(120s)
+  var rng = random.new(1)
+  expect_sound(with_dug_floors(edit rng, fullest(each(Landform.all))))
 }
 
 type Offset = Int where 0 <= it <= 1200

@@ -4,7 +4,7 @@ import ./layout { levelled }
 import ./plan { Reading }
 import ./plot { Metres, Plot }
 import ./samples { example }
-import ./slopes { four_corners, notched, rolling, usual_at }
+import ./slopes { dug, four_corners, notched, rolling, usual_at, with_dug_floors }
 
 fn planted(crescents: [Crescent]) -> Plan {
   var plan = four_corners()
@@ -29,6 +29,11 @@ test "the tree above gets the lowest sill that leaves it enough" {
 
   // The real bank has room for 485 litres, which leaves 542.
   expect forecast(plan).harvest.outcomes.map(it => it.share.held) == [484, 544]
+}
+
+test "a giver's dug floor stays dug, and lets its sill be that much lower" {
+  var plan = planted([dug(usual_at(10, 9), 5), usual_at(10, 14)])
+  expect share(edit plan, 2) == 1 and plan.crescents[0] == notched(dug(usual_at(10, 9), 5), 0, 17)
 }
 
 test "nothing changes if the tree above has too little to spare" {
@@ -109,7 +114,7 @@ fn slow_share(plan: Plan, starved: Id) -> Crescent? {
 }
 
 // Two trees above and two below, on a slope of one in ten that may be rough. One is starved.
-fn draw_grove(edit rng: Rng, may_overlap: Bool) -> (Plan, Id) {
+fn draw_grove(edit rng: Rng, may_overlap: Bool, is_dug: Bool) -> (Plan, Id) {
   loop {
     var plan =
       rolling(edit rng, Plot { width: 13, length: 17 }, 0.0, [0.0, 0.03, 0.15, 0.3][rng.below(4)])
@@ -134,6 +139,7 @@ fn draw_grove(edit rng: Rng, may_overlap: Bool) -> (Plan, Id) {
       }
     }
 
+    if is_dug { plan = with_dug_floors(edit rng, plan) }
     (plan.weather.storm.mm, plan.weather.need) = (20 + rng.below(12), 100 + rng.below(150))
     starved = forecast(plan).harvest.outcomes.first_where(it => it.verdict == :starved)
     if starved is some(outcome) { return (plan, outcome.id) }
@@ -144,7 +150,7 @@ fn draw_grove(edit rng: Rng, may_overlap: Bool) -> (Plan, Id) {
 test "among crescents that don't overlap, it makes the same choice as trying every one in full" {
   set_time_limit(120s)
   var rng = random.new(u64(each(0..40)))
-  (plan, starved) = draw_grove(edit rng, false)
+  (plan, starved) = draw_grove(edit rng, false, each(false, true))
   shared = share_water(Terrain(plan.plot, plan.readings), plan, starved)
   expect shared.map(it => it.plan.crescents[it.giver - 1]) == slow_share(plan, starved)
 }
@@ -152,7 +158,7 @@ test "among crescents that don't overlap, it makes the same choice as trying eve
 test "in any grove, it leaves no watered tree short, and brings no warning" (seed: u64) {
   set_time_limit(120s)
   var rng = random.new(seed)
-  (plan, starved) = draw_grove(edit rng, true)
+  (plan, starved) = draw_grove(edit rng, true, each(false, true))
   shared = share_water(Terrain(plan.plot, plan.readings), plan, starved) else return
   (was, now) = (forecast(plan), forecast(shared.plan))
   expect was.grove.trees[starved - 1].rivals.any(it => it.id == shared.giver)

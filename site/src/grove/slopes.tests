@@ -60,6 +60,15 @@ pub fn notched(crescent: Crescent, position: Position, sill_cm: SillCm) -> Cresc
 
 pub fn dug(crescent: Crescent, dug_cm: DugCm) -> Crescent { Crescent { ..crescent, dug_cm } }
 
+// Most of its floors are dug, each to a depth of its own.
+pub fn with_dug_floors(edit rng: Rng, take plan: Plan) -> Plan {
+  for crescent in copy plan.crescents {
+    if rng.chance(0.7) { plan.reshape(dug(crescent, 1 + rng.below(20))) }
+  }
+
+  plan
+}
+
 // Its foot may still be over the edge.
 pub fn has_string_on(plot: Plot, crescent: Crescent) -> Bool {
   crescent.bank_points().all(it => plot.covers(it))

@@ -9,7 +9,7 @@ import ../grove/layout { levelled }
 import ../grove/plan { Plan }
 import ../grove/plot { Metres, Plot }
 import ../grove/samples { example }
-import ../grove/slopes { four_corners, notched, rolling, usual_at }
+import ../grove/slopes { four_corners, notched, rolling, usual_at, with_dug_floors }
 import ../grove/terrain { Terrain }
 import ../water/surface { Height, Surface }
 import ./advice
@@ -64,7 +64,7 @@ fn expect_as_modelled(plan: Plan) -> ignorable List<Int> {
   warned
 }
 
-fn draw_grove(edit rng: Rng) -> Plan {
+fn draw_grove(edit rng: Rng, is_dug: Bool) -> Plan {
   // The longer plot has the wider patches.
   plot = if rng.chance(0.8) {
     Plot { width: 20, length: 20 }
@@ -85,7 +85,7 @@ fn draw_grove(edit rng: Rng) -> Plan {
     plan.plant(if rng.chance(0.5) { levelled(terrain, crescent) } else { crescent })
   }
 
-  plan
+  if is_dug { with_dug_floors(edit rng, plan) } else { plan }
 }
 
 fn with_spillways(edit rng: Rng, take plan: Plan) -> Plan {
@@ -102,13 +102,13 @@ fn with_spillways(edit rng: Rng, take plan: Plan) -> Plan {
 test "a tree is warned just when some storm could leave its water above its rim" (seed: u64) {
   set_time_limit(120s)
   var rng = random.new(seed)
-  expect_as_modelled(draw_grove(edit rng))
+  expect_as_modelled(draw_grove(edit rng, each(false, true)))
 }
 
 test "where a spillway runs, that goes by its sill" (seed: u64) {
   set_time_limit(120s)
   var rng = random.new(seed)
-  plan = draw_grove(edit rng)
+  plan = draw_grove(edit rng, each(false, true))
   expect_as_modelled(with_spillways(edit rng, plan))
 }
 
@@ -117,7 +117,7 @@ test "a crescent with a spillway and no warning fills to its sill, and spills no
 ) {
   set_time_limit(120s)
   var rng = random.new(seed)
-  uncut = draw_grove(edit rng)
+  uncut = draw_grove(edit rng, each(false, true))
   var plan = with_spillways(edit rng, uncut)
   terrain = Terrain(plan.plot, plan.readings)
   (grove, grid) = (Grove(terrain, plan.crescents), terrain.grid)
@@ -142,7 +142,7 @@ test "a crescent with a spillway and no warning fills to its sill, and spills no
 test "on any ground, an idle spillway changes no figure" (seed: u64) {
   set_time_limit(120s)
   var rng = random.new(seed)
-  uncut = draw_grove(edit rng)
+  uncut = draw_grove(edit rng, each(false, true))
   plan = with_spillways(edit rng, uncut)
   terrain = Terrain(plan.plot, plan.readings)
   grove = Grove(terrain, plan.crescents)
