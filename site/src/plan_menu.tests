@@ -1,5 +1,5 @@
 import test_tabs { BrowserTab, css, open_tab }
-import ./grove/slopes { crescent_at, even_slope }
+import ./grove/slopes { crescent_at, dug, even_slope }
 import ./pages { ledger_of, open_slope, saved_plan }
 
 with test_tabs
@@ -41,6 +41,20 @@ test "a file that isn't a plan changes nothing" {
   tab = open_slope([])
   choose_file(tab, "notes.json", "[1, 2]".bytes)
   expect tab.is_visible("notes.json isn't a plan from this page.") and tab.is_disabled("Undo")
+}
+
+test "a file keeps a dug floor, and one that's dug 21 cm is refused" {
+  set_time_limit(120s)
+  tab = open_slope([dug(crescent_at(10, 11), 8)])
+  tab.click("Plan")
+  tab.click("Save as a file")
+  file = tab.downloads()[0].text()
+  tab.click("Plan")
+  tab.click("Open the example")
+  choose_file(tab, "mine.json", file.bytes)
+  choose_file(tab, "deep.json", file.replace(`"dug_cm":8`, `"dug_cm":21`).bytes)
+  expect tab.is_visible("deep.json isn't a plan from this page.")
+  expect saved_plan(tab).crescents == [dug(crescent_at(10, 11), 8)]
 }
 
 test "a plan that the example has replaced can still be opened after a reload" {

@@ -34,7 +34,8 @@ view Explanation() {
     "A smooth slope is drawn through your heights, and cut into small patches. Whatever rain the "
     "soil can't take runs downhill from patch to patch. A basin fills to the lowest point of its "
     "rim, and the rest spills there and runs on. A spillway is a notch in a bank, which lowers that rim "
-    "and sends the surplus where you choose."
+    "and sends the surplus where you choose. Digging a basin's floor gives it more room, and the earth "
+    "goes into its bank."
   </p>
   <ul class="verdicts">
     <li><VerdictBadge verdict={:watered}/>"Its basin ends the storm with what a tree needs."</li>

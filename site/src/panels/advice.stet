@@ -1,6 +1,6 @@
 // Says in words why a tree fares as it does, and what would help.
 import ../grove/bank { Bank }
-import ../grove/crescent { Crescent }
+import ../grove/crescent { Crescent, deepest_dig_cm }
 import ../grove/grid { in_metres }
 import ../grove/grove { Tree }
 import ../grove/harvest { Outcome }
@@ -68,14 +68,21 @@ fn how_to_deepen(terrain: Terrain, tree: Tree) -> Text {
     return "One tip is {tilt_cm} cm below the other, so level them."
   }
 
+  if digging(tree.crescent) is some(dig) { return "Make the crescent wider, or {dig}." }
   "Make the crescent wider."
+}
+
+fn digging(crescent: Crescent) -> Str? {
+  if crescent.dug_cm == deepest_dig_cm { return none }
+  if crescent.is_dug() { "dig the floor deeper" } else { "dig the floor" }
 }
 
 // Only the lowest way out matters, so nothing else is worth mending until that has been.
 fn before_the_tips(terrain: Terrain, tree: Tree, would_turn: Bool) -> Text? {
   fall = terrain.spline.fall(tree.crescent.tree.point())
   if fall.length() < least_fall {
-    return "The ground is level here, so water runs out between the tips."
+    level = "The ground is level here, so water runs out between the tips."
+    return if digging(tree.crescent) is some(dig) { "{level} To hold more, {dig}." } else { level }
   }
 
   // A levelled crescent can face a shade uphill, if it was turned the full 90 degrees.

@@ -2,11 +2,11 @@ import random
 import ../grove/hillside { Hillside }
 import ../grove/plot { Metres, Spot }
 import ../grove/watering { Watering }
-import ../grove/crescent { Crescent }
+import ../grove/crescent { Crescent, DugCm }
 import ../grove/grove { Grove }
 import ../grove/levelling { Choices, draw_rough_grove, rise_at }
 import ../grove/plan { Plan }
-import ../grove/slopes { crescent_at, even_slope, has_string_on, notched, usual_at }
+import ../grove/slopes { crescent_at, dug, even_slope, has_string_on, notched, usual_at }
 
 fn remedy(plan: Plan, crescent: Crescent) -> Text {
   terrain = Terrain(plan.plot, plan.readings)
@@ -26,11 +26,27 @@ test "a bank that's overtopped isn't told to level tips that the water never rea
 test "a basin is only told to raise its sill if that's its rim" {
   expect remedy(even_slope(), notched(usual_at(10, 15), 0, 15))
     == "Raise the sill, or remove the spillway."
-  expect remedy(even_slope(), notched(usual_at(10, 15), 0, 25)) == "Make the crescent wider."
+  expect remedy(even_slope(), notched(usual_at(10, 15), 0, 25))
+    == "Make the crescent wider, or dig the floor."
+}
+
+fn remedy_at(percent: Int, dug_cm: DugCm) -> Text {
+  remedy(even_slope(percent), dug(usual_at(10, 15), dug_cm))
+    .replace("The ground is level here, so water runs out between the tips.", "Level.")
+}
+
+// A card says to dig the floor until that's as deep as it goes.
+test remedy_at {
+  4, 0  => "Make the crescent wider, or dig the floor."
+  4, 19 => "Make the crescent wider, or dig the floor deeper."
+  4, 20 => "Make the crescent wider."
+  0, 0  => "Level. To hold more, dig the floor."
+  0, 19 => "Level. To hold more, dig the floor deeper."
+  0, 20 => "Level."
 }
 
 fn followed(said: Str, plan: Plan, crescent: Crescent) -> Crescent {
-  if said.ends_with("wider.") {
+  if said.starts_with("Make the crescent wider") {
     return Crescent { ..crescent, radius: crescent.radius + 0.5 }
   }
 
@@ -73,6 +89,21 @@ test "doing as the card says makes any basin deeper, or else larger" (seed: u64)
   is_by_the_edge = not has_string_on(plan.plot, crescent) or not has_string_on(plan.plot, mended)
   if is_by_the_edge and remedy(plan, mended) != said { return }
   expect when_full(plan, mended) > when_full(plan, crescent)
+}
+
+test "where it says to dig the floor, each centimetre makes the basin larger" (seed: u64) {
+  set_time_limit(120s)
+  var rng = random.new(seed)
+  plan = even_slope(percent: [0, 2, 4, 10][rng.below(4)])
+  crescent = Crescent {
+    ..crescent_at(Metres.units(700 + rng.below(601)), Metres.units(700 + rng.below(601))),
+    radius: Metres.units(150 + rng.below(401)),
+    bank_cm: 10 + rng.below(51),
+    dug_cm: rng.below(21),
+  }
+
+  if not remedy(plan, crescent).contains("dig the floor") { return }
+  expect when_full(plan, dug(crescent, crescent.dug_cm + 1)).1 > when_full(plan, crescent).1
 }
 
 fn expect_only_turns_that_can_be_made(seed: u64) {

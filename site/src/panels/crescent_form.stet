@@ -1,7 +1,7 @@
-// The fields that move, turn and size the chosen crescent.
+// The fields that move, turn, size and dig the chosen crescent.
 import icons { Icon }
 import widgets/toasts
-import ../grove/crescent { Crescent }
+import ../grove/crescent { Crescent, deepest_dig_cm }
 import ../grove/plot { Metres, Spot }
 import ../state/editor
 import ../state/results
@@ -47,6 +47,14 @@ pub view CrescentForm(shape: Crescent, children: view()) {
       high={60}
       step={5}
       on.slide={editor.try_bank(value)}
+    />
+    <Slider
+      label="Dig the floor"
+      amount={shape.dug_cm}
+      shown="{shape.dug_cm} cm"
+      low={0}
+      high={deepest_dig_cm}
+      on.slide={editor.try_shape(Crescent { ..shape, dug_cm: value })}
     />
   </div>
   <div class="row">

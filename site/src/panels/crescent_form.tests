@@ -10,16 +10,18 @@ test "each field changes the chosen crescent, and no other" {
   tab.type("Facing", "200")
   tab.type("Radius", "310")
   tab.type("Bank height", "40")
+  tab.type("Dig the floor", "7")
   tab.type("East (m)", "12.25")
   tab.type("South (m)", "14")
   tab.press("enter")
-  expect tab.texts(css(".slider b")) == ["200° S", "3.10 m", "40 cm"]
+  expect tab.texts(css(".slider b")) == ["200° S", "3.10 m", "40 cm", "7 cm"]
   changed = Crescent {
     id: 2,
     tree: Spot { east: 12.25, south: 14 },
     facing: 200,
     radius: 3.1,
     bank_cm: 40,
+    dug_cm: 7,
   }
 
   expect saved_plan(tab).crescents == [crescent_at(5, 5), changed]

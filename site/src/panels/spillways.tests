@@ -20,7 +20,7 @@ fn open_card(crescent: Crescent, north: Elevation = 2) -> BrowserTab {
 test "a spillway is added, changed and removed on the card, each as one step" {
   tab = open_card(usual_at(10, 15))
   tab.click("Add a spillway")
-  expect tab.texts(css(".slider b"))[3..] == ["Belly", "25 cm"]
+  expect tab.texts(css(".slider b"))[4..] == ["Belly", "25 cm"]
   tab.type("Sill", "23")
   expect tab.texts(css(".figures dd")) == ["1,104 L", "0 L", "550 L", "554 L", "1.30 m³"]
   tab.type("Sill", "15")
@@ -29,9 +29,9 @@ test "a spillway is added, changed and removed on the card, each as one step" {
     "It's 301 L short, and its basin can only hold 149 L. Raise the sill, or remove the spillway.",
   ]
   tab.type("Position", "-60")
-  expect tab.texts(css(".slider b"))[3..] == ["60° left", "15 cm"]
+  expect tab.texts(css(".slider b"))[4..] == ["60° left", "15 cm"]
   tab.click("Remove the spillway")
-  expect saved_plan(tab).crescents == [usual_at(10, 15)] and tab.count(css(".slider")) == 3
+  expect saved_plan(tab).crescents == [usual_at(10, 15)] and tab.count(css(".slider")) == 4
   tab.click("Undo")
   expect saved_plan(tab).crescents == [notched(usual_at(10, 15), -60, 15)]
 }
@@ -40,7 +40,7 @@ test "a new spillway saves a steep basin's bank, follows that down, and outlasts
   tab = open_card(Crescent { ..usual_at(10, 15), bank_cm: 40 }, north: 4)
   expect tab.texts(css(".tree-label")) == ["732 L"] and tab.count(css(".panel .alert")) == 1
   tab.click("Add a spillway")
-  expect tab.texts(css(".slider b"))[3..] == ["Belly", "35 cm"]
+  expect tab.texts(css(".slider b"))[4..] == ["Belly", "35 cm"]
 
   // The real bank has room for 478 litres.
   expect tab.texts(css(".tree-label")) == ["479 L"] and tab.count(css(".panel .alert")) == 0
@@ -51,7 +51,7 @@ test "a new spillway saves a steep basin's bank, follows that down, and outlasts
   tab.click("Redo")
   tab.reload()
   tab.click("Open tree 1")
-  expect tab.texts(css(".slider b"))[2..] == ["30 cm", "Belly", "25 cm"]
+  expect tab.texts(css(".slider b"))[2..] == ["30 cm", "0 cm", "Belly", "25 cm"]
 }
 
 test "a spillway keeps its settings when its crescent is moved, turned or resized" {

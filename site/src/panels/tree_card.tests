@@ -96,8 +96,9 @@ test "the card warns of a bank that's overtopped, overlapped or over the edge" {
 
 test "on level ground, the card says why nothing is held" {
   tab = open_slope([crescent_at(10, 10)], percent: 0)
-  expect advice_for(tab, 1)[0]
-    .ends_with("The ground is level here, so water runs out between the tips.")
+  expect advice_for(tab, 1)[0].ends_with(
+    "The ground is level here, so water runs out between the tips. To hold more, dig the floor."
+  )
 }
 
 test "the side view has the pond as deep as the ground falls from the tips to the bank" {

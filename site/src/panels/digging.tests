@@ -1,0 +1,87 @@
+import test_tabs { BrowserTab, css }
+import ../grove/crescent { Crescent }
+import ../grove/plan { Elevation }
+import ../grove/slopes { dug, four_corners, usual_at }
+import ../pages { click_at, number_in, open_plan, pull, saved_plan }
+
+with test_tabs
+
+fn open_card(crescent: Crescent, north: Elevation = 0.8) -> BrowserTab {
+  var plan = four_corners(north: north)
+  plan.plant(crescent)
+  tab = open_plan(plan)
+  tab.click("Open tree 1")
+  tab
+}
+
+// The litres held, the litres at most, and the earth to move.
+fn figures(tab: BrowserTab) -> (Int, Int, Text) {
+  amounts = tab.texts(css(".figures dd"))
+  (number_in(amounts[2]), number_in(tab.texts(css(".figures dt"))[2]), amounts[4])
+}
+
+test "digging the floor waters a shallow basin's tree, with no more earth to move" {
+  tab = open_card(usual_at(10, 15))
+  expect (tab.attribute("Dig the floor", "min"), tab.attribute("Dig the floor", "max"))
+    == (some("0"), some("20"))
+  expect figures(tab) == (254, 254, "1.30 m³")
+    and tab.texts(css(".verdict, .advice")) == [
+      "Shallow",
+      "It's 196 L short, and its basin can only hold 254 L. Make the crescent wider, or dig the floor.",
+    ]
+  for (depth, room) in [("5", 588), ("10", 906)] {
+    tab.type("Dig the floor", depth)
+    (held, at_most, earth) = figures(tab)
+    expect (held - room).abs() <= 5 and at_most == held and earth == "1.30 m³"
+    expect tab.texts(css(".verdict")) == ["Watered"]
+  }
+}
+
+test "a wide crescent's hole comes to more earth than its bank" {
+  tab = open_card(Crescent { ..usual_at(10, 15), radius: 4, bank_cm: 20 })
+  for (depth, room, earth) in [("5", 2450, "1.13 m³"), ("10", 3470, "2.06 m³")] {
+    tab.type("Dig the floor", depth)
+    expect (figures(tab).1 - room).abs() <= 15 and figures(tab).2 == earth
+  }
+}
+
+test "on level ground, a basin can hold just what's dug out" {
+  tab = open_card(usual_at(10, 15), north: 0)
+  expect figures(tab).1 == 0
+  tab.type("Dig the floor", "10")
+  expect (figures(tab).1 - 644).abs() <= 5 and tab.count(css(".panel .alert")) == 0
+}
+
+test "the depth outlasts any change and a reload, goes to the next tree, and is one step" {
+  set_time_limit(120s)
+  tab = open_card(usual_at(10, 15))
+  tab.type("Dig the floor", "8")
+  pull(tab, (10.0, 15.0), (12.0, 14.0))
+  tab.pointer_up()
+  tab.type("Radius", "300")
+  tab.type("Facing", "200")
+  tab.click("Level the tips")
+  tab.type("Bank height", "25")
+  tab.reload()
+  expect saved_plan(tab).crescents
+    == [dug(Crescent { ..usual_at(12, 14), radius: 3, bank_cm: 25 }, 8)]
+  tab.click("Plant trees")
+  click_at(tab, 5.0, 5.0)
+  tab.focus(css(`.tree[data-tree="2"]`))
+  expect tab.value("Dig the floor") == "8"
+  tab.type("Dig the floor", "3")
+  expect saved_plan(tab).crescents.map(it => Int(it.dug_cm)) == [8, 3]
+  tab.click("Undo")
+  expect tab.value("Dig the floor") == "8"
+}
+
+test "rows take the newest crescent's depth" {
+  var plan = four_corners()
+  for crescent in [dug(usual_at(5, 15), 12), dug(usual_at(15, 15), 8)] { plan.plant(crescent) }
+
+  tab = open_plan(plan)
+  tab.click("Lay out rows")
+  tab.click("Plant them")
+  rows = saved_plan(tab).crescents
+  expect rows.size > 2 and rows.all(it => it.dug_cm == 8)
+}
