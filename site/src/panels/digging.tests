@@ -2,7 +2,8 @@ import test_tabs { BrowserTab, css }
 import ../grove/crescent { Crescent }
 import ../grove/plan { Elevation }
 import ../grove/slopes { dug, four_corners, usual_at }
-import ../pages { click_at, number_in, open_plan, pull, saved_plan }
+import ../map/shapes { encloses, rings_of }
+import ../pages { click_at, drawn, number_in, open_plan, pull, saved_plan }
 
 with test_tabs
 
@@ -84,4 +85,31 @@ test "rows take the newest crescent's depth" {
   tab.click("Plant them")
   rows = saved_plan(tab).crescents
   expect rows.size > 2 and rows.all(it => it.dug_cm == 8)
+}
+
+// The view runs from 1 m above the tips to 3.3 m below, and 40 cm of height take 56 pixels. So the
+// cut is 78 pixels in, the bank's foot is at 240, and 10 cm lower its side meets the floor at 232.
+test "the side view has the dug floor, with an upright cut and the bank's side running down to it" {
+  tab = open_card(dug(usual_at(10, 15), 10), north: 0)
+  soil = rings_of(drawn(tab, ".soil"))[0]
+  (ground, floor) = (soil[0].y, soil[0].y + 14.0)
+  sunk = soil.filter(it => ground < it.y < 128.0)
+  expect sunk.all(it => it.y.is_near(floor, 0.02))
+  expect sunk[0].x.is_near(78.1, 0.1) and sunk[sunk.size - 1].x.is_near(232.5, 0.1)
+  rim = soil.filter(it => it.y == ground and 78.0 < it.x < 240.4).map(it => it.x)
+  expect rim.size == 2 and rim[0] == sunk[0].x and rim[1].is_near(240.3, 0.1)
+  tab.type("Dig the floor", "0")
+  expect rings_of(drawn(tab, ".soil"))[0].all(it => it.y == ground or it.y == 128.0)
+}
+
+test "its pond is as much deeper, and reaches the cut even if it faces uphill" {
+  tab = open_card(usual_at(10, 15))
+  expect tab.texts(css(".section text")) == ["9 cm deep"]
+  tab.type("Dig the floor", "5")
+  expect tab.texts(css(".section text")) == ["14 cm deep"]
+  tab.type("Facing", "0")
+  expect tab.texts(css(".section text")) == ["5 cm deep"]
+  shore = rings_of(drawn(tab, ".pool"))[0][0]
+  expect shore.x.is_near(78.1, 0.1)
+    and not encloses(drawn(tab, ".soil"), shore.x + 5.0, shore.y + 3.0)
 }

@@ -13,12 +13,24 @@ const height = 128.0
 const sky = 62.0
 const samples = 60
 
+// Water that's fewer metres than this over the top of a dug floor's cut is only level with it.
+const least_depth = 0.005
+
 // Distances along a cut are metres from the centre peg toward the belly.
 data Cut { shape: Crescent, start: F64, end: F64, top: F64, pixels_a_metre: F64 }
 
 fn ground_at(shape: Crescent, along: F64) -> F64 {
   results.terrain.spline.height(shape.centre() + shape.forward() * along)
 }
+
+// The ground once it's dug, from the cut between the tips to where the bank's side runs down to it.
+fn floor_at(shape: Crescent, along: F64) -> F64 {
+  if along < 0.0 { return ground_at(shape, along) }
+  ground_at(shape, along) - (shape.floor_radius() - along).clamp(0.0, shape.dug_depth())
+}
+
+// Where the bank's side meets the floor.
+fn toe_of(shape: Crescent) -> F64 { shape.floor_radius() - shape.dug_depth() }
 
 fn sill_level(shape: Crescent) -> F64? {
   spillway_sill(results.terrain, shape).map(it => in_metres(it.height))
@@ -31,6 +43,7 @@ fn spread(from: F64, to: F64) -> List<F64> {
 fn cut_through(shape: Crescent) -> Cut {
   (start, end) = (-0.4 * shape.reach(), 1.15 * shape.reach() + shape.base_width() / 2.0)
   var heights = spread(start, end).map(along => ground_at(shape, along))
+  if shape.is_dug() { heights += spread(0.0, toe_of(shape)).map(along => floor_at(shape, along)) }
   if sill_level(shape) is some(level) { heights.push(level) }
   top = max(heights.max() else 0.0, ground_at(shape, shape.reach()) + shape.bank_height())
   range = max(top - (heights.min() else 0.0), 0.4)
@@ -43,8 +56,18 @@ fn Cut.place(self, along: F64, level: F64) -> Point {
 
 fn Cut.on_ground(self, along: F64) -> Point { @place(along, ground_at(@shape, along)) }
 
+fn Cut.on_floor(self, along: F64) -> Point { @place(along, floor_at(@shape, along)) }
+
 fn Cut.ground_outline(self) -> List<Point> {
-  spread(@start, @end).map(along => @on_ground(along)) + [vec2(width, height), vec2(0.0, height)]
+  surface = if @shape.is_dug() {
+    spread(@start, 0.0).map(along => @on_ground(along))
+      + spread(0.0, toe_of(@shape)).map(along => @on_floor(along))
+      + spread(@shape.floor_radius(), @end).map(along => @on_ground(along))
+  } else {
+    spread(@start, @end).map(along => @on_ground(along))
+  }
+
+  surface + [vec2(width, height), vec2(0.0, height)]
 }
 
 fn Cut.bank_outline(self) -> List<Point> {
@@ -60,7 +83,7 @@ fn Cut.bank_outline(self) -> List<Point> {
 
 pub view Section(shape: Crescent) {
   cut = cut_through(shape)
-  trunk = cut.on_ground(shape.reach() / 2.0)
+  trunk = cut.on_floor(shape.reach() / 2.0)
 
   <svg
     class="section"
@@ -88,16 +111,28 @@ pub view Section(shape: Crescent) {
   </svg>
 }
 
-// The water reaches back from the bank for as long as the ground is below its level.
+// The water reaches back from the bank for as long as the ground is below its level. A dug floor
+// can be deepest at its cut, so there it's drawn all the way, behind the soil.
 view Pool(cut: Cut, level: F64) {
   shape = cut.shape
   face = shape.reach() - shape.mean_width() / 2.0
-  depth_cm = ((level - ground_at(shape, face)) * 100.0).round()
+  bed = if shape.is_dug() {
+    min(ground_at(shape, face) - shape.dug_depth(), floor_at(shape, 0.0))
+  } else {
+    ground_at(shape, face)
+  }
+
+  depth_cm = ((level - bed) * 100.0).round()
 
   if depth_cm < 1.0 { return }
 
-  shore =
-    spread(face, cut.start).first_where(along => ground_at(shape, along) >= level) else cut.start
+  from = if shape.is_dug() { 0.0 } else { face }
+  shore = if shape.is_dug() and level < ground_at(shape, 0.0) + least_depth {
+    0.0
+  } else {
+    spread(from, cut.start).first_where(along => ground_at(shape, along) >= level) else cut.start
+  }
+
   (near, far) = (cut.place(shore, level), cut.place(shape.reach(), level))
 
   <path class="pool" d={polyline([near, far, vec2(far.x, height), vec2(near.x, height)])}/>
