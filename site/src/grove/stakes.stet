@@ -21,6 +21,7 @@ pub data Staking {
   right_tip: Peg,
   radius: Metres,
   bank_cm: Int,
+  dug_cm: Int,
   earth: CubicMetres,
 }
 
@@ -36,6 +37,7 @@ pub fn Staking.new(crescent: Crescent) -> Staking {
     right_tip: peg_at(crescent.right_tip()),
     radius: crescent.radius,
     bank_cm: crescent.bank_cm,
+    dug_cm: crescent.dug_cm,
     earth: CubicMetres.from_float(crescent.earth(), :half_up) else panic("a bank is small"),
   }
 }
@@ -66,9 +68,9 @@ pub fn to_csv(crescents: [Crescent]) -> Text {
   }
 
   header += ["Radius (m)", "Bank height (cm)", "Earth (m3)"]
-  out.write_row(header + ["Spillway east (m)", "Spillway south (m)", "Sill (cm)"])
+  out.write_row(header + ["Spillway east (m)", "Spillway south (m)", "Sill (cm)", "Floor dug (cm)"])
   for crescent in crescents {
-    out.write_row(Staking(crescent).cells() + notch_cells(crescent))
+    out.write_row(Staking(crescent).cells() + notch_cells(crescent) + ["{crescent.dug_cm}"])
   }
 
   out.take_text()

@@ -9,7 +9,8 @@
 .centre { fill: none; stroke: currentColor; }
 
 .pegs :global(:is(td, th)) { height: 1.9rem; padding: 0 0.25rem; font-size: 0.78rem; }
-.spillways { max-width: 24rem; min-height: 0; margin-block-end: 0.75rem; }
+.spillways, .floors { max-width: 24rem; min-height: 0; margin-block-end: 0.75rem; }
+.floors { max-width: 12rem; }
 h3, .key { margin-block: 0.25rem; max-width: none; break-after: avoid; }
 .total { max-width: none; margin-block: 0.75rem; text-align: end; }
 .caution { margin-block: 0.25rem; max-width: none; }

@@ -11,6 +11,7 @@ import ../state/results
 import ../words
 
 live notches = results.crescents.filter_map(it => stakes.notch_of(it))
+live dug_floors = results.crescents.filter(it => it.is_dug()).map(it => Staking(it))
 
 pub view StakingSheet() {
   count = results.crescents.size
@@ -28,6 +29,7 @@ pub view StakingSheet() {
       "Earth to move for {count.with_noun("crescent", "crescents")}: "
       <b>"{stakes.total_earth(results.crescents)} m³"</b>
     </p>
+    if not @dug_floors.is_empty() { <FloorTable/> }
     if not @notches.is_empty() { <SpillwayTable/> }
     for tree in results.grove.trees key tree.crescent.id {
       warnings = advice.warnings(tree)
@@ -51,9 +53,18 @@ pub view Method() {
         "Peg each spillway on that line. Measure its sill up from the ground, and mark it on the peg."
       </li>
     }
-    <li>
-      "Dig from below that line, and pack the bank 25 cm wide on top, with sides that slope at 45°."
-    </li>
+    if @dug_floors.is_empty() {
+      <li>
+        "Dig from below that line, and pack the bank 25 cm wide on top, with sides that slope at 45°."
+      </li>
+    } else {
+      <li>
+        "Where a floor is dug, lower all the ground inside the bank by its depth, so that it keeps its slope. Cut straight down between the tips, and at 45° from the bank's inner foot, which is its height and 12.5 cm inside the line."
+      </li>
+      <li>
+        "Build the bank from that earth first, and dig any more from below its line. Pack it 25 cm wide on top, with sides that slope at 45°."
+      </li>
+    }
     <li>"Lay stones round the tips, where the overflow runs."</li>
     if not @notches.is_empty() {
       <li>
@@ -147,11 +158,31 @@ view PegCell(row: Staking, field: Text) {
     "right_tip" => "{row.right_tip.text()}"
     "radius" => "{row.radius} m"
     "bank_cm" => "{row.bank_cm} cm"
+    "dug_cm" => "{row.dug_cm} cm"
     else => "{row.earth} m³"
   }
 }
 
-// Spillways have a table to themselves, since the pegs' one fills the width of the paper.
+// Floors and spillways have tables to themselves, since the pegs' one fills the width of the paper.
+view FloorTable() {
+  live columns = [
+    data_table.column("id", "No.", width: 48),
+    data_table.column("dug_cm", "Floor dug", sortable: false, width: 94),
+  ]
+  live table = data_table.table(@dug_floors, row => "{row.id}", @columns, is_paged: false)
+
+  <h3>"Dug floors"</h3>
+  <p class="key">"Each depth is measured down from the ground as it was."</p>
+  <data_table.Table table={@table} label="Dug floors" cards={false} class="pegs floors">
+    view body() {
+      for index, position in @table.positions key position {
+        row = @table.row_at(position) else continue
+        <data_table.TableRow table={@table} index={index} row={row} cell={PegCell}/>
+      }
+    }
+  </data_table.Table>
+}
+
 view SpillwayTable() {
   live columns = [
     data_table.column("id", "No.", width: 48),

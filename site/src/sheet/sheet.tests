@@ -1,7 +1,7 @@
-import test_tabs { css }
+import test_tabs { css, open_tab }
 import ../grove/crescent { Crescent }
 import ../grove/plot { Metres }
-import ../grove/slopes { crescent_at, notched, usual_at }
+import ../grove/slopes { crescent_at, dug, notched, usual_at }
 import ../map/shapes { encloses }
 import ../pages { drawn, open_slope }
 
@@ -34,9 +34,9 @@ test "the download has the same figures" {
   lines = tab.downloads()[0].text().lines()
   expect lines[0].starts_with("Tree,Tree east (m),Tree south (m),Centre east (m),")
   expect lines[0].ends_with(
-    ",Right tip south (m),Radius (m),Bank height (cm),Earth (m3),Spillway east (m),Spillway south (m),Sill (cm)"
+    ",Right tip south (m),Radius (m),Bank height (cm),Earth (m3),Spillway east (m),Spillway south (m),Sill (cm),Floor dug (cm)"
   )
-  expect lines[2] == "2,14.00,2.00,12.50,2.00,12.50,-1.00,15.50,2.00,12.50,5.00,3.00,40,2.45,,,"
+  expect lines[2] == "2,14.00,2.00,12.50,2.00,12.50,-1.00,15.50,2.00,12.50,5.00,3.00,40,2.45,,,,0"
 }
 
 test "printing from any step gives the whole sheet, and nothing else" {
@@ -75,7 +75,7 @@ test "the sheet has each spillway's peg and sill, marks it, and says how to cut 
   expect tab.has_text(css(".panel ol"), "Line its floor and sides with stones")
   tab.click("Download CSV")
   lines = tab.downloads()[0].text().lines()
-  expect lines[1].ends_with(",30,1.30,12.17,15.00,10") and lines[2].ends_with(",30,1.30,,,")
+  expect lines[1].ends_with(",30,1.30,12.17,15.00,10,0") and lines[2].ends_with(",30,1.30,,,,0")
 }
 
 test "a plan with no spillways has no table of them, and no steps for them" {
@@ -84,19 +84,58 @@ test "a plan with no spillways has no table of them, and no steps for them" {
   expect tab.count(css(".spillways, .spillway")) == 0 and tab.count(css(".panel li")) == 5
 }
 
-test "every column and every spillway is printed, on the width of A4" {
+test "every column, spillway and dug floor is printed, on the width of A4" {
+  set_time_limit(120s)
   tab = open_slope(
     List.filled_by(
       90,
-      i => notched(crescent_at(Metres.units(i % 10 * 200), Metres.units(i / 10 * 200)), 80, 17),
+      i => notched(
+        dug(crescent_at(Metres.units(i % 10 * 200), Metres.units(i / 10 * 200)), 12),
+        80,
+        17,
+      ),
     )
   )
   tab.resize(718, 1000)
   tab.set_printing(true)
   expect tab.count(css(".spillways tbody tr"), showing: "17 cm") == 90
+  expect tab.count(css(".floors tbody tr"), showing: "12 cm") == 90
+  expect tab.has_text(css(".paper ol"), "Build the bank from that earth first")
   expect tab.has_text(css(".paper ol"), "Cut a level notch 0.5 m wide")
-  for heading in ["Earth", "Sill"] {
+  for heading in ["Earth", "Sill", "Floor dug"] {
     box = tab.bounding_box(css("th", text: heading))
     expect box.x + box.width <= 718.0
   }
+}
+
+test "the sheet has each dug floor's depth, and the hole's earth where that's more" {
+  tab = open_slope([dug(Crescent { ..usual_at(10, 15), radius: 4, bank_cm: 20 }, 10)], percent: 4)
+  tab.click("Stakes")
+  expect tab.texts(css("tbody tr")).filter(row => not row.is_empty()) == [
+    "1 10.00, 15.00 10.00, 13.00 14.00, 13.00 10.00, 17.00 6.00, 13.00 4.00 m 20 cm 2.06 m³",
+    "1 10 cm",
+  ]
+  expect tab.texts(css(".total")) == ["Earth to move for 1 crescent: 2.06 m³"]
+  expect tab.has_text(css(".panel ol"), "Build the bank from that earth first")
+  tab.click("Download CSV")
+  expect tab.downloads()[0].text().lines()[1].ends_with(",20,2.06,,,,10")
+}
+
+test "it lists only the dug floors, whose pegs are where they were" {
+  pegs = open_slope(with_spillways)
+  pegs.click("Stakes")
+  undug = pegs.texts(css(".pin-first tbody tr, .spillways tbody tr"))
+  pegs.close()
+  tab = open_slope([dug(with_spillways[0], 5), with_spillways[1], dug(with_spillways[2], 10)])
+  tab.click("Stakes")
+  expect tab.texts(css(".pin-first tbody tr, .spillways tbody tr")) == undug and undug.size >= 5
+  expect tab.texts(css(".floors tbody tr")).filter(row => not row.is_empty())
+    == ["1 5 cm", "3 10 cm"]
+}
+
+test "the example's sheet says nothing of digging floors" {
+  tab = open_tab("/")
+  tab.click("Stakes")
+  expect tab.is_visible("18.20 m³ of earth to move")
+  expect not ["floor", "dug"].any(word => tab.screen().lower_ascii().contains(word))
 }
