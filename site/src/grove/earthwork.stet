@@ -324,24 +324,31 @@ fn Earthwork.lead_to_spillway(edit self, inside: [Patch]) {
   @pond.add(nearest)
 }
 
-// The wall takes in all eight neighbours, or water would slip between two corners. It has a gap
-// wherever the string is off the plot.
+// It takes in all eight neighbours of each patch, or water would slip between two corners.
+fn Earthwork.around(self, patches: [Patch]) -> List<Patch> {
+  claim every patch in result {
+    any other in patches { @bare.touches(other, patch) }
+  }
+
+  var found = Set<Patch>()
+  for patch in patches {
+    invariant every it in found {
+      any other in patches { @bare.touches(other, it) }
+    }
+
+    for other in @bare.neighbours(patch) { found.add(other) }
+  }
+
+  found.keys()
+}
+
+// The wall has a gap wherever the string is off the plot.
 fn Earthwork.wall_round(self, inside: [Patch]) -> List<Patch> {
   claim every patch in result {
     any other in inside { @bare.touches(other, patch) }
   }
 
-  outermost = inside.filter(patch => @inset(patch) < wall_inset + 1.5)
-  var around = Set<Patch>()
-  for patch in outermost {
-    invariant every it in around {
-      any other in inside { @bare.touches(other, it) }
-    }
-
-    for other in @bare.neighbours(patch) { around.add(other) }
-  }
-
-  around.keys().filter(patch => {
+  @around(inside.filter(patch => @inset(patch) < wall_inset + 1.5)).filter(patch => {
     @inset(patch) <= wall_inset
       and @terrain.plot.covers(@bank.line_by(@terrain.grid.middle_of(patch)))
   })
@@ -365,8 +372,11 @@ fn Earthwork.raise_wall(edit self, patch: Patch) {
 
 // The patches just behind a dug floor's cut. They have a gap wherever that's off the plot.
 fn Earthwork.lip_behind(self, bed: [Patch]) -> List<Patch> {
-  around = bed.filter(patch => @ahead(patch) < 1.5).flat_map(patch => @bare.neighbours(patch))
-  Set.of(around).keys().filter(patch => {
+  claim every patch in result {
+    any other in bed { @bare.touches(other, patch) }
+  }
+
+  @around(bed.filter(patch => @ahead(patch) < 1.5)).filter(patch => {
     @ahead(patch) < 0.0
       and @inset(patch) > wall_inset
       and @terrain.plot.covers(@bank.cut_by(@terrain.grid.middle_of(patch)))
@@ -392,7 +402,7 @@ fn Earthwork.raise_gaps(edit self, bed: [Patch]) {
 
   undug = Earthwork(@terrain, Bank { ..@bank, crescent: Crescent { ..@bank.crescent, dug_cm: 0 } })
   floor = Set.of(bed)
-  for patch in Set.of(bed.flat_map(it => @bare.neighbours(it))) {
+  for patch in @around(bed) {
     if floor.has(patch) or @wall.has(patch) { continue }
     ways_in = @bare.neighbours(patch).filter(it => floor.has(it))
     sill = ways_in.map(it => undug.height(it)).min() else panic("it's beside the bed")

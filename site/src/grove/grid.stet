@@ -51,8 +51,15 @@ pub fn Grid.mean_over(self, patch: Patch, measure: fn(Point) -> F64) -> F64 {
 }
 
 // The same for a measure that's 0 behind a line, which runs through `from` and faces `way`. Each
-// point stands for a small square, so one that the line cuts is measured in the part that's past it.
-pub fn Grid.mean_past(self, patch: Patch, from: Point, way: Point, measure: fn(Point) -> F64) -> F64 {
+// point stands for a small square, so one that the line cuts is measured in the part that's past
+// it.
+pub fn Grid.mean_past(
+  self,
+  patch: Patch,
+  from: Point,
+  way: Point,
+  measure: fn(Point) -> F64,
+) -> F64 {
   step = 1.0 / F64(samples_a_metre)
   @mean_over(patch, point => {
     share = (0.5 + (point - from).dot(way) / step).clamp(0.0, 1.0)

@@ -1,7 +1,7 @@
 // The positions to peg out for each crescent, and the earth that it takes.
 import csv
 import fields
-import ./crescent { Crescent, Position, Spillway }
+import ./crescent { Crescent, DugCm, Position, Spillway }
 import ./plot { Metres, Point, to_metres }
 
 pub const barrow_litres = 60
@@ -49,6 +49,16 @@ pub Notch is fields.Fields
 pub fn notch_of(crescent: Crescent) -> Notch? {
   Spillway { position, sill_cm } = try crescent.spillway
   Notch { id: crescent.id, position, peg: peg_at(try crescent.spillway_peg()), sill_cm }
+}
+
+// All that a depth changes in a crescent's staking is itself and the earth.
+pub proof fn digging_moves_no_peg(crescent: Crescent, dug_cm: DugCm) {
+  spec dug = Crescent { ..crescent, dug_cm }
+  claim if Staking.new(crescent) returns was and Staking.new(dug) returns now {
+    now == Staking { ..was, dug_cm, earth: now.earth }
+  }
+
+  claim notch_of(dug) == notch_of(crescent)
 }
 
 fn peg_at(point: Point) -> Peg { Peg { east: to_metres(point.x), south: to_metres(point.y) } }

@@ -52,6 +52,12 @@ fn how_to_deepen(terrain: Terrain, tree: Tree) -> Text {
     layout.levelled(terrain, tree.crescent) != tree.crescent
   }
 
+  // Advice to widen it, or that the ground is level, comes with advice to dig while he still can.
+  claim if result.starts_with("Make the crescent wider")
+      or result.starts_with("The ground is level") {
+    result.contains("dig the floor") == (tree.crescent.dug_cm < 20)
+  }
+
   if tree.outflow is :running | :bypassed { return "Raise the sill, or remove the spillway." }
   best = Levelling(terrain, tree.crescent)
   would_turn = best.crescent != tree.crescent
@@ -68,13 +74,11 @@ fn how_to_deepen(terrain: Terrain, tree: Tree) -> Text {
     return "One tip is {tilt_cm} cm below the other, so level them."
   }
 
-  if digging(tree.crescent) is some(dig) { return "Make the crescent wider, or {dig}." }
-  "Make the crescent wider."
-}
-
-fn digging(crescent: Crescent) -> Str? {
-  if crescent.dug_cm == deepest_dig_cm { return none }
-  if crescent.is_dug() { "dig the floor deeper" } else { "dig the floor" }
+  match tree.crescent.dug_cm {
+    0 => "Make the crescent wider, or dig the floor."
+    crescent.deepest_dig_cm => "Make the crescent wider."
+    else => "Make the crescent wider, or dig the floor deeper."
+  }
 }
 
 // Only the lowest way out matters, so nothing else is worth mending until that has been.
@@ -82,7 +86,11 @@ fn before_the_tips(terrain: Terrain, tree: Tree, would_turn: Bool) -> Text? {
   fall = terrain.spline.fall(tree.crescent.tree.point())
   if fall.length() < least_fall {
     level = "The ground is level here, so water runs out between the tips."
-    return if digging(tree.crescent) is some(dig) { "{level} To hold more, {dig}." } else { level }
+    return match tree.crescent.dug_cm {
+      0 => "{level} To hold more, dig the floor."
+      crescent.deepest_dig_cm => level
+      else => "{level} To hold more, dig the floor deeper."
+    }
   }
 
   // A levelled crescent can face a shade uphill, if it was turned the full 90 degrees.

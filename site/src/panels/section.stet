@@ -43,7 +43,10 @@ fn spread(from: F64, to: F64) -> List<F64> {
 fn cut_through(shape: Crescent) -> Cut {
   (start, end) = (-0.4 * shape.reach(), 1.15 * shape.reach() + shape.base_width() / 2.0)
   var heights = spread(start, end).map(along => ground_at(shape, along))
-  if shape.is_dug() { heights += spread(0.0, toe_of(shape)).map(along => floor_at(shape, along)) }
+  if shape.is_dug() {
+    heights += spread(0.0, toe_of(shape)).map(along => floor_at(shape, along))
+  }
+
   if sill_level(shape) is some(level) { heights.push(level) }
   top = max(heights.max() else 0.0, ground_at(shape, shape.reach()) + shape.bank_height())
   range = max(top - (heights.min() else 0.0), 0.4)
