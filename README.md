@@ -20,11 +20,12 @@ The same menu has the last five plans that a new plot, a file or the example has
    has one height, so a second that's added or pasted there replaces the first.
 2. **Trees.** Plant them by clicking, or lay out rows. Drag a tree to move it, and its knob to turn
    its bank. A tree's card says where its water came from, where it went and what would help.
-   There you can give its bank a spillway, or have a tree above share water with a starved one.
+   There you can dig its floor, give its bank a spillway, or have a tree above share water with a
+   starved one.
 3. **Storm.** Choose the rain, the soil and the litres that a tree needs, and play the storm. To
    follow one raindrop, rest the mouse on the map, or type a spot here.
-4. **Stakes.** Print the pegs' positions, the spillways and the earth to move, or download them. The
-   sheet has each tree's warnings, and the download has only the figures.
+4. **Stakes.** Print the pegs' positions, the dug floors, the spillways and the earth to move, or
+   download them. The sheet has each tree's warnings, and the download has only the figures.
 
 ## The rules that it keeps
 
@@ -58,17 +59,22 @@ for any such ground and any storm, whenever the calculation finishes:
   proved. That it finds a spillway when there is one, and the right one, is only tested.
 - A spillway is its bank's rim just when its sill is lower than the rim would otherwise be. That the
   patches then have that rim is only tested.
-- Lowering a bank lowers its sill as far as it must, and no further.
+- Lowering a bank lowers its sill as far as it must, and no further. It leaves the floor's depth.
+- **Digging a floor moves no peg,** a spillway's included. That the sheet prints them is only tested.
+- Advice to widen a crescent, or that the ground is level, comes with advice to dig the floor just
+  when that's less than 20 cm deep.
 - Adding or correcting a height leaves those at other spots alone, and never puts two on one spot.
 - Every tree stands on the plot, and has a number of its own.
 
-A plan that's saved or opened is checked as it's read, for that last rule and for its spillways'
-limits. These are **only tested**:
+A plan that's saved or opened is checked as it's read, for that last rule and for the limits of
+its spillways and floors. These are **only tested**:
 
 - That the rest of the calculation finishes, and doesn't panic.
 - How much has fallen partway through a storm, and how much of it each soil takes.
 - Fitting the ground to your heights, and the height of each patch that a crescent reshapes.
   Generated crescents and slopes are compared with a slow model of the real bank.
+- That on an even slope, digging deeper never gives a basin less room. Generated crescents are tried
+  at every depth. The exceptions are under "Dug floors".
 - Which way down a drop takes, and so the size of each catchment. Generated groves are compared
   with drops that are run down the smooth ground. The margins for both models are below.
 - Which patches are inside a crescent, where a spill goes once it has run into a hollow, and a
@@ -97,10 +103,11 @@ a tree which shares no pond gets no more there than has come over its rims.
 The bank is the one on the staking sheet: half a circle, with the string along its middle. Its top
 is 25 cm wide, level from side to side, and the bank's height above the ground at the string. Its
 sides fall at 45° to the ground. Its *rim* is the lowest of the ground at its tips' pegs, its top
-and any spillway's sill. Its *room* is the space behind it that's below the rim.
+and any spillway's sill. Its *room* is the space behind it, and over any dug floor, that's below the
+rim.
 
 On an even slope, a crescent that's clear of the plot's edge and of the others, even by a
-centimetre, keeps to these, whatever its size, facing and position, and on any size of plot:
+centimetre, keeps to these, whatever its size, facing, depth and position, and on any size of plot:
 
 - Its litres "at most" are within a tenth of its room, or 20 L if that's more.
 - Its water stands no more than half a centimetre above its rim.
@@ -127,6 +134,8 @@ Elsewhere the bank is the same, but no accuracy is promised.
 On uneven ground too, it's tested that a crescent only reshapes the patches inside it, up to about
 one beyond its string and two and a half behind its tips. None ends up more than 5 cm below the
 fitted ground within a patch and a half, or more than a centimetre over the bank's height above it.
+A dug floor's patches can be lower by up to twice its depth, since those by the cut are given the
+room of those behind it.
 
 Whether a basin fills depends on the ground that drains to it, whose sides are only found to about
 a patch. These are for levelled crescents, 2 to 3 m in radius, on slopes of 5 to 15% that are even
@@ -232,16 +241,26 @@ The earth for a bank can come from inside its curve, which leaves more room for 
 - The floor is the ground inside the bank, up to the line between the tips. All of it is lowered by
   that much, so it keeps its slope. The bank's inner side runs on down at 45° to meet it, and the
   cut between the tips is upright.
-- Digging moves no peg, and leaves the rim where it was. On an even slope, digging deeper never
-  gives a basin less room.
+- Digging moves no peg, and leaves the rim where it was. So where a tip's peg is lower than the
+  hole's edge, the water is only counted up to that peg, and the real hole may hold a little more.
+- On an even slope, digging deeper never gives a basin less room, so long as its crescent is clear
+  of the others and of the plot's edge. In 60,000 that were tried, one lost a litre, from a puddle
+  that a close neighbour had trapped by its tip.
+- **That isn't so for every crescent that's warned of an overlap or the edge.** Where floors overlap
+  the deeper one counts, and digging can open a way out of a pond that the two share. About 1 in 25
+  of those lost room at some depth, and a few lost hundreds of litres. Over the edge, nothing is dug
+  off the plot, and about 1 in 3,000 lost up to 13 L.
+- On level ground, only the rain that falls inside a crescent, or about a patch from it, runs into
+  its hole. So a dug basin there is usually thirsty. On rough ground a hole can hold water above the
+  rim, which brings the warning of flooding.
 - The dug earth goes into the bank. So a crescent's earth to move is its bank's or its hole's,
-  whichever is more, both taken as on level ground.
+  whichever is more, both taken as on level ground. The sheet doesn't say where any surplus goes.
 - The depth stays when a crescent is moved, turned or resized. New trees and rows take the newest
   crescent's depth.
 - Where a shallow basin's card says to widen the crescent, or that the ground is level, it also says
   to dig the floor, unless that's already at 20 cm.
-- The side view shows the dug floor. The sheet gives each dug floor's depth, and says to build the
-  bank from that earth first. The CSV's last column has the depth, which is 0 for an undug floor.
+- The side view shows the dug floor. The sheet has a table of the dug floors' depths, and says to
+  build the bank from that earth first. The CSV's last column has the depth, or 0 if it's undug.
 
 ## The code
 
