@@ -29,47 +29,56 @@ The same menu has the last five plans that a new plot, a file or the example has
 
 ## The rules that it keeps
 
-The ground is cut into square patches, and water is counted in whole numbers. These are **proved**
-for any such ground and any storm, whenever the calculation finishes:
+The page builds the banks on the ground that it has fitted to your heights, and cuts that into
+square *patches*. A basin's *rim* is the lowest place where water can leave it. A *pit* is a patch
+with no way down, and a *hollow* is a pit outside any crescent.
+
+These rules for the water are **proved** for any patches and any storm, whenever the calculation
+finishes. That the patches match your hill and its real banks and holes is only tested.
 
 - **All the rain is accounted for.** What falls on the plot is exactly what soaks in, plus what's
-  held, plus what runs off. The ledger's litres add up too. None is negative, each is within a litre
-  of the water that it stands for, and a whole storm's rain is its depth times the plot's area.
-- **Water never flows uphill.** Each step is onto one of the eight patches round about that's no
-  higher, and water only stops at a pit or off the plot. That's said of the ground with its banks
-  on, which is the fitted ground except inside a crescent or within a patch or two of one.
-- **Overflow goes to the basin across the rim.** A basin spills only when it's full. What it has
-  held and spilled is exactly its own runoff, plus the overflow of the basins whose rims lead into
-  it, and it can't fill any higher than they do. Two basins become one only when both are full and
-  spill into each other. Overflow never goes round in a circle.
-- **No basin holds more than its lowest rim allows.** No way out of a basin is lower than its rim,
-  it holds at most the room below that, and its level is that of the water that it holds. That's
-  said of the patches. That they have the real bank's rim and room is only tested.
+  held, plus what runs off. The litres under the map add up too, none is negative, and each is right
+  to within a litre. A whole storm's rain is its depth times the plot's area.
+- **Water never flows uphill.** Each step is onto a neighbouring patch that's no higher, and water
+  only stops at a pit or off the plot. A crescent changes no ground more than a patch or two from
+  it. Which way water goes, down a slope or across level ground, isn't proved.
+- **Overflow goes to the basin across the rim.** A basin spills only when it's full. What it holds
+  and spills is exactly its own runoff, plus the overflow of the basins that spill into it, and it
+  can't fill any higher than they do. Two basins become one pond only when both are full and spill
+  into each other. Overflow never goes round in a circle.
+- **No basin holds more than its lowest rim allows.** No way out is lower than its rim, it holds at
+  most the room below that, and its level matches the water that it holds. In a flooded hollow this
+  is the whole pond's rim, which can be above a tree's own bank.
 - **Each patch drains first to exactly one place:** one tree, a hollow, or off the plot. No patch is
-  in two basins, and one that drains to a pit is in that pit's basin, after any storm too.
+  ever in two basins.
 - **A tree's figures add up,** and none is negative. To within a litre, its runoff is that of the
-  patches that drain to it, and it holds the water that stands on its ground, at each basin's level.
-  Its "overflow from above" is what other trees spill toward it, or what has come over its rims if
-  that's less. So it has none unless another tree spills.
-- **A tree's verdict follows from its figures,** by the rules under "What it assumes".
-- A card's advice to level the tips is only given when Level the tips would turn that crescent.
-- **Share water does no harm.** If it changes the plan, it only adds a spillway to one tree that had
-  none. The starved tree is then watered, so is every tree that was, and none has a new warning.
-  That's checked on every press, by working out the new plan in full, and it's the check that's
-  proved. That it finds a spillway when there is one, and the right one, is only tested.
-- A spillway is its bank's rim just when its sill is lower than the rim would otherwise be. That the
-  patches then have that rim is only tested.
-- Lowering a bank lowers its sill as far as it must, and no further. It leaves the floor's depth.
-- **Digging a floor moves no peg,** a spillway's included. That the sheet prints them is only tested.
-- Advice to widen a crescent, or that the ground is level, comes with advice to dig the floor just
-  when that's less than 20 cm deep.
+  patches that drain to it, and it holds the water that stands on its ground. Its "Overflow from
+  above" is what other trees spill toward it, or what gets there if that's less. The rest is made to
+  balance: any other gain shows as "From a hollow or shared pond", and any other loss as "Spilled".
+- **A tree's verdict follows from its figures,** by the rules under "What it assumes". Two of those
+  figures are only tested: its litres "at most", and the runoff that other banks cut off.
+
+These are **proved** of the plan and of the page's advice:
+
+- **Share water leaves every watered tree watered, in the chosen storm.** If it changes the plan, it
+  only adds a spillway to one tree that had none. The starved tree is then watered, and no tree has
+  a new warning. That's checked on every press, and it's the check that's proved. A tree that was
+  already short can lose water, and other storms aren't checked.
+- **Digging a floor moves no peg,** a spillway's included.
+- A spillway is its bank's rim just when its sill is lower than the rim would be without it. Finding
+  that other rim is only tested.
+- Lowering a bank lowers its sill as far as it must, and no further. The floor's depth stays.
+- A card only says to level the tips when Level the tips would turn that crescent.
+- When a card says to widen a crescent, or that the ground is level, it also says to dig the floor,
+  unless that's already 20 cm deep.
 - Adding or correcting a height leaves those at other spots alone, and never puts two on one spot.
-- Every tree stands on the plot, and has a number of its own.
+  Pasting a survey replaces them all.
+- Every tree stands on the plot, and has a number of its own. A saved plan or a file is checked for
+  that as it's read, and for the limits of its spillways and floors.
 
-A plan that's saved or opened is checked as it's read, for that last rule and for the limits of
-its spillways and floors. These are **only tested**:
+These are **only tested**:
 
-- That the rest of the calculation finishes, and doesn't panic.
+- That the whole calculation finishes, and doesn't panic.
 - How much has fallen partway through a storm, and how much of it each soil takes.
 - Fitting the ground to your heights, and the height of each patch that a crescent reshapes.
   Generated crescents and slopes are compared with a slow model of the real bank.
@@ -86,17 +95,17 @@ its spillways and floors. These are **only tested**:
 - That a crescent with a spillway and no warning holds no water over a centimetre above its sill,
   and that its overflow only leaves its ground within two and a half patches of the peg. That an
   idle one changes no figure. Both are tried on generated groves, on rough ground too.
-- Which spillway Share water chooses. Generated groves are compared with a slow model that works out
-  every sill and position in full. They agreed in all 2,400 whose crescents didn't overlap.
+- That Share water finds a spillway when there is one, and the right one. Generated groves are
+  compared with a slow model that works out every sill and position in full. They agreed in all
+  2,400 whose crescents didn't overlap.
 - The warnings of the edge and of overlaps, and that rows get neither. Generated crescents are
   compared with a slow model of their feet, to within 2 cm.
 - The facing that Level the tips chooses, and when a card says that there's none. Generated
   crescents on rough ground are compared with a slow model.
 - That a shallow basin's advice helps, which is tested on even slopes.
-- The pegs and the earth, and all that the page draws and does.
-
-A card's "From a hollow or shared pond" is whatever else makes its figures balance. It's tested that
-a tree which shares no pond gets no more there than has come over its rims.
+- That a tree which shares no pond gets no more "From a hollow or shared pond" than has run into its
+  basin.
+- Where the pegs go, the earth to move, and all that the page draws, prints and does.
 
 ## How far the litres can be trusted
 
