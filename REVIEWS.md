@@ -76,3 +76,80 @@ README.md allows each of these, but they could hurt a grower.
   hole. 299 were within a tenth or 20 L, and none was too high.
 - Share water on 107 starved trees in groves with dug floors. Each of its 72 refusals was right by
   README.md's rules, against every position and sill.
+
+## 2027-01-08, again, at de70551
+
+The code is the same as above, so those two bugs are still open. The defaults are the same too.
+
+### Bugs, worst first
+
+All three were seen in the released page, in Chromium.
+
+**1. Two heights that are close together bend the whole hillside, and can call a shallow basin
+Watered.**
+
+- Input: the north corners are at 0.8 m, and a tree is at 10, 15. Add a height of 0.40 at 10, 10,
+  which is on the slope. The tree is Shallow, with 254 L. Now add 0.35 at 10, 10.1, as if he'd
+  measured again beside a stone.
+- Right: about 254 L and Shallow, or a warning about those heights. A step of 5 cm is no reason for
+  the ground 5 m away to drop by 40 cm, to below all that he measured.
+- Seen: **Watered**, with 736 L and no warning. The ground at the tree goes from 0.20 to -0.20 m,
+  and the plot "falls 6.7%" between corners that fall 4%.
+- Correct heights do it too. With the north corners at 2 m, measure a terrace wall at 0, 10 and 20 m
+  east: 1.25 at 10 m south, and 0.75 at 10.5. The ground at 10, 16 is then -0.87 m, though no height
+  is below 0, and 1,255 L is "Held in hollows". With just 1.00 at 10, 10 and 0.70 at 10, 10.1, the
+  ground runs from -2.03 to 3.68 m.
+
+**2. A slider's change can be shown, and put on the staking sheet, but not saved.**
+
+- Input: the north corners are at 1.7 m. Lay out rows with a radius of 2.25 m, and open tree 3. In
+  one drag, take Radius up to 2.60 m and back to 2.30 m, and let go.
+- Right: 2.30 m is saved, as one step to undo. README.md says that the page keeps your plan.
+- Seen: the card has 2.30 m and 430 L, and the sheet has its pegs at 2.30 m. After a reload it's
+  2.25 m and 397 L again, with no warning. Changing Bank height also puts the radius back. One Undo
+  takes away all five trees, and Redo brings them back at 2.25 m.
+- The same happens to a bank of 33 cm that's dragged up and back to 35. A slider whose touch is
+  cancelled partway is left unsaved too: it showed 3.00 m, and 4.00 m was saved.
+
+**3. "Make the bank higher" can leave a shallow basin with less water, at every higher bank.**
+
+- Input: the north corners are at 4.8 m. A tree at 10, 14 has a radius of 1.5 m and a bank of 35 cm,
+  and is dug 10 cm. Its card says "It's 25 L short, and its basin can only hold 425 L. Make the bank
+  higher."
+- Right: advice that gives it more room, such as to widen it or dig. README.md says that a shallow
+  basin's advice helps on even slopes, and the card has a separate warning about the bank's top.
+- Seen: banks of 40, 45, 50, 55 and 60 cm hold 405, 364, 324, 289 and 257 L.
+- It's uncommon: the next step up lost room in 9 of the 1,039 such cards that I tried on even
+  slopes. But it needs no digging or steep hill. With the north corners at 2.05 m, a radius of 2 m
+  and a bank of 20 cm at 10, 15, the advice takes 352 L to 346 L at best.
+
+### For the owner to decide
+
+- **Lay out rows can double the spacing without saying so.** On a plot of 40 by 30 m with the north
+  corners at 3 m, asking for 5 m between trees plants them 10 m apart, since the usual crescents
+  would overlap. The dialog only says "That's 10 trees", and at 6 m it's 17.
+- **Only the Ground step says that the slope is a guess.** With heights of just 2 at 10, 0, and 1.1
+  at 10.3, 10, and 0 at 10, 20, the plot falls toward 219°. A tree at 10, 15 is told that one tip is
+  41 cm below the other, and neither its card nor the sheet has the warning.
+- **A survey's headings are accepted, but not read.** Under "South, East, Height", a slope to the
+  south comes in as a slope to the east.
+- **Some advice can't be followed.** With the north corners at 3 m, a crescent at 10, 14 with a
+  radius of 4.5 m is told to "Raise the bank" at 60 cm, on the sheet too. With them at 0.12 m and a
+  need of 1,000 L, one of 6 m is told to be wider.
+- **On a hectare, the printed plan's tree numbers are about 3.5 points high** on A4.
+
+### What I tried
+
+- In Chromium: numbers typed in French, Spanish and Moroccan Arabic browsers, blocked storage, drags
+  at six window sizes and by touch, a typed position followed by a click on another tree, and
+  printing from the Trees step, in dark mode, from a phone and with a dialog open. The storm played
+  in under 10 s on four plans with 200 overlapping crescents and 100 heights.
+- Through a caller that isn't committed, 6,500 groves, compared where no crescent overlapped or
+  crossed the edge. Raising every height by 1,234.56 m, or reversing the trees and the heights,
+  moved no tree's water by over 2 L, and more rain never gave a tree less. Mirroring changed a
+  catchment by over a quarter in 25 groves, which README.md allows.
+- 4,452 starved or thirsty trees, each against itself standing alone. One verdict was out, by 5 L.
+- The catchments of 4,000 lone crescents against their exact areas. The worst were within
+  README.md's exceptions for steep ground and small crescents.
+- 8,000 more, following the advice of each that was Shallow. Apart from bug 3, eight lost over 10 L,
+  most of them because an idle spillway then began to run.
