@@ -13,7 +13,19 @@ data Bend { at: Point, weight: F64 }
 // A plane through `origin`, bent a little at each reading.
 pub type Spline { origin: Point, level: F64, tilt: Point, bends: List<Bend> }
 
+// A small step between two close readings would be a steep slope, which bends the ground far away.
+spec fn are_a_metre_apart(readings: [Reading]) -> Bool {
+  every later, a in readings {
+    every earlier, b in readings {
+      (east, south) = (a.at.east.units - b.at.east.units, a.at.south.units - b.at.south.units)
+      earlier >= later or east * east + south * south >= 100 * 100
+    }
+  }
+}
+
 pub fn Spline.new(readings: [Reading]) -> Spline {
+  proved require are_a_metre_apart(readings)
+
   nowhere = vec2(0.0, 0.0)
   if readings.is_empty() {
     return Spline { origin: nowhere, level: 0.0, tilt: nowhere, bends: [] }
