@@ -209,6 +209,20 @@ The brief leaves these open, so they were decided here.
   crescent in the same way.
 - Making a plot smaller removes the trees outside it. Heights outside it still shape the ground.
 
+## Heights that are close together
+
+Heights that are under a metre apart can't say how the ground lies further off. So **the page can't
+follow a sharp step, such as a terrace wall,** and draws a smooth slope through it.
+
+- The heights are taken in the order in which they were entered or pasted. One that's less than 1 m
+  from an earlier one that's in use is *set aside*, and has no say in the ground or its slope.
+- It stays in the plan, and counts toward the 100 heights. It's in use again once nothing sets it
+  aside, as when the earlier one is removed.
+- A height that's corrected or dragged keeps its place in the order. So does one that's replaced by
+  a second on the very same spot.
+- The rule holds for saved plans and files too. If one of those already has two heights on one spot,
+  both stay, and the later is set aside.
+
 ## Spillways
 
 A spillway is a stone-lined notch in a bank, which sends a basin's surplus down to the trees below.

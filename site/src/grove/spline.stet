@@ -4,8 +4,8 @@ import vectors { vec2 }
 import ./plan { Reading }
 import ./plot { Point, to_float }
 
-// This trace of slack gives an answer where the readings alone don't: two on one spot are averaged,
-// and ground that was measured along one line doesn't tilt across it.
+// This trace of slack gives an answer where the readings alone don't: ground that was measured
+// along one line doesn't tilt across it.
 const slack = 0.001
 
 data Bend { at: Point, weight: F64 }
@@ -13,8 +13,7 @@ data Bend { at: Point, weight: F64 }
 // A plane through `origin`, bent a little at each reading.
 pub type Spline { origin: Point, level: F64, tilt: Point, bends: List<Bend> }
 
-// A small step between two close readings would be a steep slope, which bends the ground far away.
-spec fn are_a_metre_apart(readings: [Reading]) -> Bool {
+pub spec fn are_a_metre_apart(readings: [Reading]) -> Bool {
   every later, a in readings {
     every earlier, b in readings {
       (east, south) = (a.at.east.units - b.at.east.units, a.at.south.units - b.at.south.units)

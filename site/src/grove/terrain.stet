@@ -6,6 +6,7 @@ import ./grid { Grid, in_metres, to_height }
 import ./plan { Reading }
 import ./plot { Plot, Point }
 import ./spline { Spline }
+import ./survey { Survey }
 
 pub type Terrain {
   pub readonly plot: Plot,
@@ -18,7 +19,7 @@ pub type Terrain {
 pub fn Terrain.new(plot: Plot, readings: [Reading]) -> Terrain {
   claim result.plot == plot
 
-  (grid, spline) = (Grid(plot), Spline(readings))
+  (grid, spline) = (Grid(plot), Spline(Survey(readings).in_use))
   heights = List.filled_by(grid.size(), patch => to_height(spline.height(grid.middle_of(patch))))
   Terrain { plot, grid, spline, drainage: Drainage(Surface { columns: grid.columns, heights }) }
 }

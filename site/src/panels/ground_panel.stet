@@ -20,7 +20,7 @@ pub view GroundPanel() {
   </hgroup>
   <PlotSize width={results.plot.width} length={results.plot.length}/>
   <HeightForm key={editor.choice} choice={editor.choice}/>
-  if not fixes_a_slope(document.current.readings) {
+  if not fixes_a_slope(results.survey.in_use) {
     <p class="alert warning">
       "The slope is a guess until there are three heights that aren't in a line."
     </p>

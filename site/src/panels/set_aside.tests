@@ -1,7 +1,7 @@
 // Heights that are too close to say how the ground lies.
 import test_tabs { BrowserTab, css }
 import ../grove/plan { Elevation }
-import ../grove/slopes { four_corners, usual_at }
+import ../grove/slopes { even_slope, four_corners, usual_at }
 import ../pages { ledger_of, number_in, open_plan }
 
 with test_tabs
@@ -57,4 +57,15 @@ test "a terrace wall that's measured at its top and its foot makes up no hollow"
   }
 
   expect ledger_of(tab)[3] == 0 and card(tab).1 == 821
+}
+
+test "a height that's set aside doesn't stop the slope from being a guess" {
+  tab = open_plan(even_slope())
+  tab.click("Ground")
+  tab.click("Remove the height at 20.00, 0.00")
+  guess = "The slope is a guess until there are three heights that aren't in a line."
+  add_height(tab, "0.9", "0", "2")
+  expect tab.is_visible(guess)
+  add_height(tab, "1", "0", "2")
+  expect not tab.is_visible(guess)
 }
