@@ -17,7 +17,8 @@ It opens on an example with three trees to rescue. For your own hill, choose Pla
 The same menu has the last five plans that a new plot, a file or the example has replaced.
 
 1. **Ground.** Click the map where you measured a height, or paste a whole survey. A spot
-   has one height, so a second that's added or pasted there replaces the first.
+   has one height, so a second that's added or pasted there replaces the first. One that's under
+   a metre from an earlier one is set aside.
 2. **Trees.** Plant them by clicking, or lay out rows. Drag a tree to move it, and its knob to turn
    its bank. A tree's card says where its water came from, where it went and what would help.
    There you can dig its floor, give its bank a spillway, or have a tree above share water with a
@@ -216,8 +217,9 @@ follow a sharp step, such as a terrace wall,** and draws a smooth slope through 
 
 - The heights are taken in the order in which they were entered or pasted. One that's less than 1 m
   from an earlier one that's in use is *set aside*, and has no say in the ground or its slope.
-- It stays in the plan, and counts toward the 100 heights. It's in use again once nothing sets it
-  aside, as when the earlier one is removed.
+- It stays in the plan, and counts toward the 100 heights. It's marked in the list and struck out on
+  the map, and the Ground step says why. It's in use once nothing sets it aside, as when the earlier
+  one is removed.
 - A height that's corrected or dragged keeps its place in the order. So does one that's replaced by
   a second on the very same spot.
 - The rule holds for saved plans and files too. If one of those already has two heights on one spot,

@@ -3,6 +3,7 @@
 .peg .grip { fill: transparent; stroke: none; }
 .peg rect { fill: white; stroke: #2b2118; }
 .peg text { font-size: 12px; font-weight: 700; text-anchor: middle; }
+.set-aside text { font-weight: 400; text-decoration: line-through; }
 .chosen rect { fill: #2b2118; }
 .chosen text { fill: white; }
 .new-peg { fill: none; stroke: #2b2118; stroke-width: 1.5px; }

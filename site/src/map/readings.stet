@@ -4,6 +4,7 @@ import ../grove/plan { Reading }
 import ../grove/plot { Point }
 import ../state/document
 import ../state/editor
+import ../state/results
 import ./pointer
 
 pub view Readings(unit: F64) {
@@ -24,6 +25,7 @@ view Peg(at: Size, reading: Reading, unit: F64) {
 
   <g
     class="peg"
+    class.set-aside={results.survey.is_set_aside.get(at) == true}
     class.chosen={editor.choice == :reading(reading)}
     transform="translate({point.x} {point.y}) scale({unit})"
     on.pointerdown={pointer.begin(event, :peg(at, reading))}

@@ -25,11 +25,21 @@ pub view GroundPanel() {
       "The slope is a guess until there are three heights that aren't in a line."
     </p>
   }
+  <SetAside count={results.survey.is_set_aside.count(it => it)}/>
   <HeightList/>
   <button class="ghost" on.click={@is_pasting = true}>
     <Icon name={icons.clipboard_paste}/>"Paste a survey…"
   </button>
   if @is_pasting { <PasteHeightsDialog on.close={@is_pasting = false}/> }
+}
+
+view SetAside(count: Int) {
+  if count == 0 { return }
+
+  <p class="alert warning" role="status">
+    "{count.with_noun("height is", "heights are")} set aside, for being less than 1 m from an earlier one. "
+    "Heights that close can't say how the ground lies further off, so only the earlier one is used."
+  </p>
 }
 
 view PlotSize(width: Side, length: Side) {

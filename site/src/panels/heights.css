@@ -8,3 +8,4 @@
 }
 
 .height-form button { align-self: end; width: 100%; }
+.set-aside { display: block; }

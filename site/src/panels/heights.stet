@@ -7,6 +7,7 @@ import ../grove/plan { Elevation, Reading, max_readings }
 import ../grove/plot { Distance, Spot }
 import ../state/document
 import ../state/editor { Choice }
+import ../state/results
 
 pub view HeightForm(choice: Choice) {
   var east: Distance? = choice.peg_spot()?.east
@@ -53,14 +54,15 @@ fn enter(reading: Reading, in_place_of: Reading?) -> Text? {
   none
 }
 
-pub data HeightRow { position: Int, east: Distance, south: Distance, height: Elevation }
+pub data HeightRow { position: Int, east: Distance, south: Distance, height: Elevation, is_set_aside: Bool }
 pub HeightRow is fields.Fields
 
 pub view HeightList() {
   live readings = document.current.readings
   live rows = List.filled_by(@readings.size, position => {
     Reading { at, height } = @readings[position]
-    HeightRow { position, east: at.east, south: at.south, height }
+    is_set_aside = results.survey.is_set_aside[position]
+    HeightRow { position, east: at.east, south: at.south, height, is_set_aside }
   })
 
   live columns = [
@@ -87,6 +89,7 @@ pub view HeightList() {
     view cell(row, field) {
       at = Spot { east: row.east, south: row.south }
       <HeightCell reading={Reading { at, height: row.height }} field={field}/>
+      if field == "height" and row.is_set_aside { <small class="set-aside muted">"Set aside"</small> }
     }
   </data_table.Table>
 }

@@ -2,7 +2,7 @@
 import test_tabs { BrowserTab, css }
 import ../grove/plan { Elevation }
 import ../grove/slopes { even_slope, four_corners, usual_at }
-import ../pages { ledger_of, number_in, open_plan }
+import ../pages { ledger_of, number_in, open_plan, saved_plan }
 
 with test_tabs
 
@@ -19,6 +19,11 @@ fn add_height(tab: BrowserTab, east: Str, south: Str, height: Str) {
   tab.type("South (m)", south)
   tab.type("Height (m)", height)
   tab.click("Add")
+}
+
+// The rows of the list that are marked as set aside.
+fn marked(tab: BrowserTab) -> List<Text> {
+  tab.texts(css("tbody tr")).filter_map(row => row.strip_suffix(" Set aside").map(it => "{it}"))
 }
 
 // The tree's verdict, and its litres at most, which it holds in this storm.
@@ -38,15 +43,23 @@ test "measuring again 10 cm from a height doesn't bend the hillside" {
   add_height(tab, "10", "10", "0.40")
   add_height(tab, "10", "10.1", "0.35")
   expect card(tab) == ("Shallow", 254) and tab.is_visible("It falls 4.0% toward 180° S.")
+  tab.reload()
+  tab.click("Ground")
+  expect marked(tab) == ["10.00 10.10 0.35"] and tab.texts(css(".peg.set-aside")) == ["0.35"]
+  expect tab.texts(css(".panel .alert")) == [
+    "1 height is set aside, for being less than 1 m from an earlier one. "
+      + "Heights that close can't say how the ground lies further off, so only the earlier one is used.",
+  ]
   tab.click("Remove the height at 10.00, 10.00")
-  expect card(tab) == ("Shallow", 247)
+  expect card(tab) == ("Shallow", 247) and marked(tab).is_empty()
+  expect tab.count(css(".panel .alert")) == 0
 }
 
 test "heights that are a whole metre apart both shape it" {
   tab = open_ground(north: 0.8)
   add_height(tab, "10", "10", "0.40")
   add_height(tab, "10", "11", "0.31")
-  expect card(tab) == ("Shallow", 355)
+  expect card(tab) == ("Shallow", 355) and marked(tab).is_empty()
 }
 
 test "a terrace wall that's measured at its top and its foot makes up no hollow" {
@@ -57,6 +70,9 @@ test "a terrace wall that's measured at its top and its foot makes up no hollow"
   }
 
   expect ledger_of(tab)[3] == 0 and card(tab).1 == 821
+  add_height(tab, "10", "11.2", "0.70")
+  expect marked(tab) == ["0.00 10.50 0.75", "10.00 10.50 0.75", "20.00 10.50 0.75"]
+  expect tab.has_text(css(".panel .alert"), "3 heights are set aside")
 }
 
 test "a height that's set aside doesn't stop the slope from being a guess" {
@@ -68,4 +84,20 @@ test "a height that's set aside doesn't stop the slope from being a guess" {
   expect tab.is_visible(guess)
   add_height(tab, "1", "0", "2")
   expect not tab.is_visible(guess)
+}
+
+test "a survey's order decides, and a height that's corrected or replaced keeps its place in it" {
+  set_time_limit(120s)
+  tab = open_ground(north: 2)
+  tab.click("Paste a survey…")
+  tab.type("East, south and height", "5 5.5 1\n0 0 2\n5 5 3\n20 0 2\n9 9 4")
+  tab.click("Replace the heights")
+  expect marked(tab) == ["5.00 5.00 3.00"]
+  add_height(tab, "5", "5.5", "1.1")
+  expect marked(tab) == ["5.00 5.00 3.00"] and saved_plan(tab).readings.size == 5
+  tab.click("Correct the height at 5.00, 5.50")
+  tab.type("East (m)", "9")
+  tab.type("South (m)", "9.5")
+  tab.click("Save")
+  expect marked(tab) == ["9.00 9.00 4.00"]
 }
