@@ -1,8 +1,11 @@
 // Dug basins on level ground, where no direction is downhill.
+import random { Rng }
+import vectors { vec2 }
 import ./crescent { Crescent }
 import ./grove { Grove }
 import ./harvest { Harvest }
-import ./slopes { dug, four_corners, usual_at }
+import ./plot { Metres, Plot, Point, Spot, to_float }
+import ./slopes { dug, four_corners, notched, plane, usual_at }
 import ./terrain { Terrain }
 
 test "a dug basin on level ground is thirsty, with about 170 L, at every facing" {
@@ -16,4 +19,51 @@ test "a dug basin on level ground is thirsty, with about 170 L, at every facing"
     expect (facing, outcome.verdict, outcome.share.pooled) == (facing, :thirsty, 0)
     expect (outcome.share.held - 170).abs() <= 17
   }
+}
+
+// Whether a point is within `margin` metres of the inside of a crescent's string and tips.
+fn is_by(crescent: Crescent, point: Point, margin: F64) -> Bool {
+  (facing, radius) = (F64(crescent.facing).to_radians(), to_float(crescent.radius))
+  forward = vec2(facing.sin(), -facing.cos())
+  offset = point - crescent.tree.point() + forward * (radius / 2.0)
+  offset.length() <= radius + margin and offset.dot(forward) >= -margin
+}
+
+// They can be anywhere in the plot's first 20 m, so some cross its edge, and some overlap.
+fn draw_dug(edit rng: Rng, id: Int) -> Crescent {
+  crescent = Crescent {
+    id,
+    tree: Spot { east: Metres.units(rng.below(2001)), south: Metres.units(rng.below(2001)) },
+    facing: rng.below(360),
+    radius: Metres.units(150 + rng.below(451)),
+    bank_cm: 10 + rng.below(51),
+    dug_cm: 1 + rng.below(20),
+  }
+
+  if rng.chance(0.2) { notched(crescent, 10 * rng.below(17) - 80, rng.below(2)) } else { crescent }
+}
+
+fn expect_only_its_own_rain(seed: u64) {
+  var rng = random.new(seed)
+  (side, height) = (if rng.chance(0.7) { 20 } else { 51 }, Metres.units(rng.below(300_000)))
+  var plan = plane(Plot { width: side, length: side }, height, height, height)
+  plan.weather.storm.mm = 20 + rng.below(81)
+  terrain = Terrain(plan.plot, plan.readings)
+  crescents = List.filled_by(1 + rng.below(2), i => draw_dug(edit rng, i + 1))
+  grove = Grove(terrain, crescents)
+  harvest = Harvest(grove, plan.weather, 60)
+  margin = 2.0 * terrain.grid.patch_width()
+  for i, tree in grove.trees {
+    if not tree.overlaps.is_empty() { continue }
+    expect tree.catchment.all(it => is_by(tree.crescent, terrain.grid.middle_of(it), margin))
+    expect (harvest.outcomes[i].share.received, harvest.outcomes[i].share.pooled) == (0, 0)
+    expect not tree.may_flood
+  }
+
+  if grove.trees.all(it => it.overlaps.is_empty()) { expect harvest.account.in_hollows == 0 }
+}
+
+test "on any level plot, only the rain that falls in or by a crescent reaches it" (seed: u64) {
+  set_time_limit(120s)
+  for i in 0..5 { expect_only_its_own_rain(seed +% u64(i)) }
 }
