@@ -276,8 +276,10 @@ The earth for a bank can come from inside its curve, which leaves more room for 
   of those lost room at some depth, and a few lost hundreds of litres. Over the edge, nothing is dug
   off the plot, and about 1 in 3,000 lost up to 13 L.
 - On level ground, only the rain that falls inside a crescent, or about a patch from it, runs into
-  its hole. So a dug basin there is usually thirsty. On rough ground a hole can hold water above the
-  rim, which brings the warning of flooding.
+  its hole, whichever way it faces. So a dug basin there is usually thirsty. Two that all but touch
+  can overflow into each other. An undug one may be shown with runoff from further off, but spills
+  it all.
+- On rough ground a hole can hold water above the rim, which brings the warning of flooding.
 - The dug earth goes into the bank. So a crescent's earth to move is its bank's or its hole's,
   whichever is more, both taken as on level ground. The sheet doesn't say where any surplus goes.
 - The depth stays when a crescent is moved, turned or resized. New trees and rows take the newest

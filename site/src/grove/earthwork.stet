@@ -50,6 +50,12 @@ pub fn with_banks(terrain: Terrain, banks: [Bank]) -> Surface {
     ground.cut_outlet(work)
   }
 
+  for work in works {
+    invariant is_bare_elsewhere(terrain, banks, ground.heights)
+
+    ground.close_level_gaps(work)
+  }
+
   Surface { columns: terrain.grid.columns, heights: ground.heights }
 }
 
@@ -73,6 +79,7 @@ pub fn Site.heights_with(self, bank: Bank) -> List<Height> {
   var ground = @ground
   ground.lay(work)
   ground.cut_outlet(work)
+  ground.close_level_gaps(work)
   take ground.heights
 }
 
@@ -143,6 +150,21 @@ fn Ground.part_walls(edit self, work: Earthwork) {
   }
 }
 
+// Rain crosses level ground from patch to patch, and would pour into a dug floor by any gap that's
+// level too, such as its outlet. A micrometre more keeps that out, and still lets the overflow go.
+fn Ground.close_level_gaps(edit self, work: Earthwork) {
+  claim @heights.size == (old @heights).size
+  claim every patch, height in @heights {
+    height == (old @heights)[patch] or is_by(work.terrain, work.bank, patch)
+  }
+
+  level = work.bank.uncut_rim
+  if work.bank.lowest_ground != level { return }
+  for patch in work.around(work.pond.keys()) {
+    if @bare.surface.is_on_plot(patch) and @heights[patch] == level { @heights[patch] += 1 }
+  }
+}
+
 fn Ground.is_others_wall(self, work: Earthwork, patch: Patch) -> Bool {
   @walls.get(patch) is some(rims) and (rims.size > 1 or not work.wall.has(patch))
 }
@@ -184,7 +206,7 @@ pub type Earthwork {
 }
   claim identical(@bare, @terrain.drainage.surface)
   claim every patch, _ in @heights { is_by(@terrain, @bank, patch) }
-  claim every patch in @pond { is_by(@terrain, @bank, patch) }
+  claim every patch in @pond { is_inside(@terrain.grid, @bank, patch) }
   claim every patch in @wall { is_by(@terrain, @bank, patch) }
   claim every method {
     identical(@terrain, old @terrain) and identical(@bank, old @bank)
@@ -278,7 +300,7 @@ fn Earthwork.pond_beside(self, patch: Patch) -> List<Patch> {
 // Sets a patch as far below the rim as gives it its room. Where the bank's side leaves it none, it
 // still gets a film too thin to count, which joins the pond into one and leads it to the tip.
 fn Earthwork.shape_bed(edit self, patch: Patch) {
-  proved require is_by(@terrain, @bank, patch)
+  proved require is_inside(@terrain.grid, @bank, patch)
 
   var ground = @bare.heights[patch]
   is_by_the_wall = @inset(patch) <= wall_inset + 1.0 and @ahead(patch) > 0.0
@@ -315,7 +337,7 @@ fn Earthwork.depth_below(self, patch: Patch, ground: Height, level: Height) -> H
 // A low sill may leave no pond by its notch, or none at all. An outlet is only cut beside a pond,
 // so the nearest patch then gets a film.
 fn Earthwork.lead_to_spillway(edit self, inside: [Patch]) {
-  proved require every patch in inside { is_by(@terrain, @bank, patch) }
+  proved require every patch in inside { is_inside(@terrain.grid, @bank, patch) }
 
   has_pond_by = @pond.keys().any(patch => @from_rim(patch) < 3.0)
   if has_pond_by or not @terrain.plot.covers(@bank.rim.at) { return }

@@ -4,6 +4,7 @@ import vectors { vec2 }
 import ./crescent { Crescent }
 import ./grove { Grove }
 import ./harvest { Harvest }
+import ./layout { Rows, in_rows }
 import ./plot { Metres, Plot, Point, Spot, to_float }
 import ./slopes { dug, four_corners, notched, plane, usual_at }
 import ./terrain { Terrain }
@@ -53,17 +54,35 @@ fn expect_only_its_own_rain(seed: u64) {
   grove = Grove(terrain, crescents)
   harvest = Harvest(grove, plan.weather, 60)
   margin = 2.0 * terrain.grid.patch_width()
-  for i, tree in grove.trees {
-    if not tree.overlaps.is_empty() { continue }
-    expect tree.catchment.all(it => is_by(tree.crescent, terrain.grid.middle_of(it), margin))
-    expect (harvest.outcomes[i].share.received, harvest.outcomes[i].share.pooled) == (0, 0)
-    expect not tree.may_flood
+  for tree in grove.trees {
+    for point in tree.catchment.map(it => terrain.grid.middle_of(it)) {
+      expect crescents.any(it => is_by(it, point, margin))
+    }
   }
 
-  if grove.trees.all(it => it.overlaps.is_empty()) { expect harvest.account.in_hollows == 0 }
+  // Two that all but touch can share the rain between them, and overflow into each other.
+  if crescents is [one, other] {
+    gap = (one.centre() - other.centre()).length() - one.reach() - other.reach()
+    if gap < 2.0 * margin { return }
+  }
+
+  expect harvest.outcomes.all(it => it.share.received == 0 and it.share.pooled == 0)
+  expect harvest.account.in_hollows == 0 and not grove.trees.any(it => it.may_flood)
 }
 
 test "on any level plot, only the rain that falls in or by a crescent reaches it" (seed: u64) {
   set_time_limit(120s)
   for i in 0..5 { expect_only_its_own_rain(seed +% u64(i)) }
+}
+
+test "so it is in rows, however close they're laid out" {
+  set_time_limit(120s)
+  var plan = plane(Plot { width: each(30, 60), length: 45 }, 0, 0, 0)
+  terrain = Terrain(plan.plot, plan.readings)
+  rows = Rows { along: each(6, 8), between: each(4, 7), is_staggered: true }
+  model = Crescent { ..dug(usual_at(0, 0), 10), facing: each(4, 180, 344) }
+  for crescent in in_rows(terrain, model, rows) { plan.plant(crescent) }
+
+  outcomes = Harvest(Grove(terrain, plan.crescents), plan.weather, 60).outcomes
+  expect outcomes.size > 10 and outcomes.all(it => it.verdict == :thirsty and it.share.pooled == 0)
 }
