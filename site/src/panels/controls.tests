@@ -1,7 +1,8 @@
 // Drags the sliders with a real pointer, since typing into one skips what a browser does in a drag.
 import test_tabs { BrowserTab, css }
 import ../grove/crescent { Crescent }
-import ../grove/slopes { four_corners, usual_at }
+import ../grove/slopes { four_corners, notched, usual_at }
+import ../water/storm { Storm }
 import ../pages { open_plan, saved_plan }
 
 with test_tabs
@@ -73,4 +74,65 @@ test "a touch that's interrupted puts its slider back" {
   tab.cancel_touch()
   expect shown(tab, "Radius") == "4.00 m" and tab.value("Radius") == "400"
   expect tab.is_disabled("Undo")
+}
+
+type Ending = let_go | let_go_elsewhere | lift_finger | interrupt
+
+// Wherever a slider's steps allow it, this plan's figure is between two of them.
+fn open_between_steps() -> BrowserTab {
+  var plan = four_corners()
+  plan.plant(notched(Crescent { ..usual_at(10, 15), radius: 2.25, bank_cm: 33 }, 0, 10))
+  plan.weather.storm = Storm { mm: 30, minutes: 65 }
+  plan.weather.need = 475
+  open_plan(plan)
+}
+
+fn slide(tab: BrowserTab, slider: Str, amounts: [Int], ending: Ending) {
+  if ending is :let_go | :let_go_elsewhere {
+    drag(tab, slider, amounts)
+  } else {
+    touch(tab, slider, amounts)
+  }
+
+  if ending == :let_go_elsewhere {
+    tab.point_at(slider, place_of(tab, slider, amounts[amounts.size - 1]), -200.0)
+  }
+
+  match ending {
+    :let_go | :let_go_elsewhere => tab.pointer_up()
+    :lift_finger => tab.finger_up()
+    :interrupt => tab.cancel_touch()
+  }
+}
+
+// Redo shows the plan that was saved, so it would differ from one that was only on show.
+test "however any slide ends, the plan that's shown is the one that's saved" {
+  set_time_limit(120s)
+  (tab, ending) = (open_between_steps(), each(Ending.all))
+  tab.click(each("Open tree 1", "Storm"))
+  (original, at_first) = (saved_plan(tab), tab.texts(css(".slider")))
+  for slider in tab.texts(css(".slider span")) {
+    [start, far] = [tab.value(slider), tab.attribute(slider, "max") else ""].filter_map(
+      it => it.to_int()
+    ) else panic("it has a value and an end")
+    for amounts in [[start, far, start], [start, far, far]] {
+      slide(tab, slider, amounts, ending)
+      seen = tab.texts(css(".slider"))
+      if ending == :interrupt {
+        expect seen == at_first
+      } else if amounts[2] == far {
+        expect seen != at_first
+      }
+
+      expect (slider, saved_plan(tab) == original) == (slider, seen == at_first)
+      if seen != at_first {
+        for step in ["Undo", "Redo"] { tab.click(step) }
+
+        expect tab.texts(css(".slider")) == seen
+        tab.click("Undo")
+      }
+
+      expect saved_plan(tab) == original and tab.is_disabled("Undo")
+    }
+  }
 }
