@@ -16,6 +16,9 @@ It's written in Stet, whose pages are experimental, and has only been tried in C
 It opens on an example with three trees to rescue. For your own hill, choose Plan, then New plot.
 The same menu has the last five plans that a new plot, a file or the example has replaced.
 
+Letting go of a slider saves what it shows, as one step to undo, and an interrupted touch puts it
+back. The slider that plays the storm is no part of the plan, and stays where it's left.
+
 1. **Ground.** Click the map where you measured a height, or paste a whole survey. A spot
    has one height, so a second that's added or pasted there replaces the first. One that's under
    a metre from an earlier one is set aside.

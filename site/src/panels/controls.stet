@@ -2,7 +2,9 @@
 import ../grove/plot { Distance, Spot }
 import ../state/document
 
-// `on.slide` should preview its change, which is kept as one step when the slider is let go.
+// `on.slide` should preview its change, which is kept as one step when the slider is let go. A
+// browser sends no change event for a drag that ends on the step where it began, though an amount
+// that was between two steps has changed. So that event is only relied on for the keys.
 pub view Slider(
   label: Str,
   amount: Int,
@@ -24,6 +26,8 @@ pub view Slider(
       value={amount}
       on.input={on.slide(value)}
       on.change={document.keep_preview()}
+      on.pointerup={document.keep_preview()}
+      on.pointercancel={document.drop_preview()}
     />
     <b>{shown}</b>
   </label>

@@ -136,3 +136,14 @@ test "however any slide ends, the plan that's shown is the one that's saved" {
     }
   }
 }
+
+test "printing in the middle of a slide puts it back, so the sheet has the plan that's saved" {
+  tab = open_card(usual_at(10, 15))
+  drag(tab, "Radius", [250, 400])
+  tab.set_printing(true)
+  tab.set_printing(false)
+  tab.pointer_up()
+  tab.click("Trees")
+  tab.click("Open tree 1")
+  expect shown(tab, "Radius") == "2.50 m" and tab.is_disabled("Undo")
+}

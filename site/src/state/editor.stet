@@ -42,7 +42,9 @@ pub live pattern = Crescent {
   spillway: none,
 }
 
+// Printing can change the step in the middle of a drag, whose end would then never be heard.
 pub fn go_to(next: Step) {
+  document.drop_preview()
   @step = next
   set_placing(false)
 }
