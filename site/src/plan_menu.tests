@@ -91,17 +91,43 @@ test "so can one that's replaced in any way, and then again in another tab" {
   expect saved_plan(first) == mine
 }
 
-test "the menu has the last five plans that were replaced, newest first, and each just once" {
-  set_time_limit(120s)
-  tab = open_tab("/")
-  for width in [11, 12, 13, 14, 15, 16, 14, 17] {
+fn start_plots(tab: BrowserTab, widths: [Int]) {
+  for width in widths {
     tab.click("Plan")
     tab.click("New plot…")
     tab.type("Width, west to east (m)", "{width}")
     tab.click("Replace this plan")
   }
+}
 
+fn earlier_plans(tab: BrowserTab) -> List<Text> {
   tab.click("Plan")
-  expect tab.texts(css(".plan-menu small ~ button"))
-    == [14, 16, 15, 13, 12].map(width => "{width} m by 20 m, 0 trees")
+  listed = tab.texts(css(".plan-menu small ~ button"))
+  tab.press("escape")
+  listed
+}
+
+fn open_earlier(tab: BrowserTab, name: Str) {
+  tab.click("Plan")
+  tab.click(name)
+}
+
+test "the menu has the last five plans that were replaced, newest first, and each just once" {
+  set_time_limit(120s)
+  tab = open_tab("/")
+  start_plots(tab, [11, 12, 13, 14, 15, 16, 14, 17])
+  expect earlier_plans(tab) == [14, 16, 15, 13, 12].map(width => "{width} m by 20 m, 0 trees")
+}
+
+test "opening one of five earlier plans keeps the oldest" {
+  set_time_limit(120s)
+  tab = open_slope([crescent_at(10, 11)])
+  mine = saved_plan(tab)
+  start_plots(tab, [11, 12, 13, 14, 15])
+  open_earlier(tab, "14 m by 20 m, 0 trees")
+  tab.reload()
+  expect earlier_plans(tab)
+    == [15, 13, 12, 11].map(width => "{width} m by 20 m, 0 trees") + ["20 m by 20 m, 1 tree"]
+  open_earlier(tab, "20 m by 20 m, 1 tree")
+  expect saved_plan(tab) == mine
 }
