@@ -1,6 +1,7 @@
 import test_tabs { BrowserTab, css, open_tab }
+import ./grove/samples
 import ./grove/slopes { crescent_at, dug, even_slope }
-import ./pages { ledger_of, open_slope, saved_plan }
+import ./pages { ledger_of, number_in, open_slope, saved_plan }
 
 with test_tabs
 
@@ -130,4 +131,30 @@ test "opening one of five earlier plans keeps the oldest" {
     == [15, 13, 12, 11].map(width => "{width} m by 20 m, 0 trees") + ["20 m by 20 m, 1 tree"]
   open_earlier(tab, "20 m by 20 m, 1 tree")
   expect saved_plan(tab) == mine
+}
+
+// Those of the open plan and the earlier ones, apart from the example, which is always there.
+fn widths_at_hand(tab: BrowserTab) -> List<Int> {
+  open = [saved_plan(tab)].filter(it => it != samples.example()).map(it => Int(it.plot.width))
+  (earlier_plans(tab).map(it => number_in(it)) + open).sorted()
+}
+
+test "whichever earlier plan is opened, and whatever is undone or redone, he still has them all" {
+  set_time_limit(120s)
+  tab = open_tab("/")
+  start_plots(tab, [11, 12, 13, 14, 15, 16])
+  if each(false, true) { open_earlier(tab, "Open the example") }
+  had = widths_at_hand(tab)
+  for at in [0, 3, 2] {
+    open_earlier(tab, earlier_plans(tab)[at])
+    expect widths_at_hand(tab) == had
+  }
+
+  for step in ["Undo", "Undo", "Redo", "Undo", "Undo"] {
+    tab.click(step)
+    expect widths_at_hand(tab) == had
+  }
+
+  tab.reload()
+  expect widths_at_hand(tab) == had
 }

@@ -4,6 +4,7 @@ import storage
 import extra/undo { History }
 import ../grove/plan { Plan }
 import ../grove/samples
+import ./shelf { shelved }
 
 pub const example = samples.example()
 
@@ -12,7 +13,6 @@ var history = History<Plan>.new(max_steps: 200)
 
 // Undo doesn't outlast a reload, so the last few plans that others have replaced are saved too,
 // newest first.
-const max_shelved = 5
 data Shelf is Json { plans: List<Plan> = [] }
 live shelf = storage.slot("shelf", Shelf {})
 
@@ -33,11 +33,9 @@ pub fn change(make_change: fn(edit Plan)) {
 
 pub fn replace_with(opened: Plan) {
   before = copy @saved.value
-  if before != opened and before != example {
-    @shelf.change(it => {
-      it.plans = [before] + it.plans.filter(other => other != before)
-      it.plans.truncate(max_shelved)
-    })
+  if before != opened {
+    closed = if before == example { none } else { some(before) }
+    @shelf.change(it => it.plans = shelved(it.plans, closed, opened))
   }
 
   change(it => it = opened)
