@@ -15,6 +15,7 @@ It's written in Stet, whose pages are experimental, and has only been tried in C
 
 It opens on an example with three trees to rescue. For your own hill, choose Plan, then New plot.
 The same menu has the last five plans that a new plot, a file or the example has replaced.
+Opening one of those swaps it with the plan that you had, and Undo puts the menu back too.
 
 Letting go of a slider saves what it shows, as one step to undo, and an interrupted touch puts it
 back. The slider that plays the storm is no part of the plan, and stays where it's left.

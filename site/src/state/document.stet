@@ -9,12 +9,16 @@ import ./shelf { shelved }
 pub const example = samples.example()
 
 live saved = storage.slot("plan", example, on.outside_change: start_afresh())
-var history = History<Plan>.new(max_steps: 200)
 
 // Undo doesn't outlast a reload, so the last few plans that others have replaced are saved too,
 // newest first.
 data Shelf is Json { plans: List<Plan> = [] }
 live shelf = storage.slot("shelf", Shelf {})
+
+// Opening an earlier plan takes it off the shelf, so Undo has to put the shelf back too.
+data Snapshot { plan: Plan, shelf: Shelf }
+live snapshot = Snapshot { plan: @saved.value, shelf: @shelf.value }
+var history = History<Snapshot>.new(max_steps: 200)
 
 // The plan in the middle of a drag. It's shown, but isn't saved until the drag ends.
 var draft: Plan? = none
@@ -33,12 +37,10 @@ pub fn change(make_change: fn(edit Plan)) {
 
 pub fn replace_with(opened: Plan) {
   before = copy @saved.value
-  if before != opened {
-    closed = if before == example { none } else { some(before) }
-    @shelf.change(it => it.plans = shelved(it.plans, closed, opened))
-  }
-
   change(it => it = opened)
+  if before == opened { return }
+  closed = if before == example { none } else { some(before) }
+  @shelf.change(it => it.plans = shelved(it.plans, closed, opened))
 }
 
 pub fn preview(make_change: fn(edit Plan)) {
@@ -50,7 +52,7 @@ pub fn preview(make_change: fn(edit Plan)) {
 pub fn keep_preview() {
   changed = @draft.take() else return
   if changed == @saved.value { return }
-  @history.record(@saved.value)
+  @history.record(@snapshot)
   @saved.set(changed)
 }
 
@@ -58,14 +60,19 @@ pub fn drop_preview() { @draft = none }
 
 pub fn step_back() {
   drop_preview()
-  var earlier = copy @saved.value
-  if @history.undo(edit earlier) { @saved.set(earlier) }
+  var earlier = copy @snapshot
+  if @history.undo(edit earlier) { restore(earlier) }
 }
 
 pub fn step_forward() {
   drop_preview()
-  var later = copy @saved.value
-  if @history.redo(edit later) { @saved.set(later) }
+  var later = copy @snapshot
+  if @history.redo(edit later) { restore(later) }
+}
+
+fn restore(to: Snapshot) {
+  if to.shelf != @shelf.value { @shelf.set(to.shelf) }
+  @saved.set(to.plan)
 }
 
 // Another tab has changed the plan, and Undo here mustn't erase its work.

@@ -3,7 +3,8 @@ import ../grove/plan { Plan }
 
 const max_shelved = 5
 
-// `closed` is the plan that `opened` replaces. It's none if that needn't be kept.
+// `closed` is the plan that `opened` replaces. It's none if that needn't be kept. If `opened` was
+// on the shelf, the two just swap.
 pub fn shelved(plans: [Plan], closed: Plan?, opened: Plan) -> List<Plan> {
   claim if closed is some(newest) { result.first() == newest }
   claim result.size <= max(plans.size, 5)
@@ -13,8 +14,8 @@ pub fn shelved(plans: [Plan], closed: Plan?, opened: Plan) -> List<Plan> {
     every plan in plans { plan == opened or result.has(plan) }
   }
 
-  newest = closed else return plans
-  var kept = [newest] + plans.filter(it => it != newest)
-  kept.truncate(max_shelved)
+  var kept = plans.filter(it => it != opened and it != closed)
+  if closed is some(newest) { kept.insert(0, newest) }
+  if not plans.has(opened) { kept.truncate(max_shelved) }
   kept
 }
