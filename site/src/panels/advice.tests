@@ -5,8 +5,11 @@ import ../grove/watering { Watering }
 import ../grove/crescent { Crescent, DugCm }
 import ../grove/grove { Grove }
 import ../grove/levelling { Choices, draw_rough_grove, rise_at }
+import ../grove/harvest { Harvest }
 import ../grove/plan { Plan }
-import ../grove/slopes { crescent_at, dug, even_slope, has_string_on, notched, usual_at }
+import ../grove/slopes {
+  crescent_at, dug, even_slope, four_corners, has_string_on, notched, usual_at,
+}
 
 fn remedy(plan: Plan, crescent: Crescent) -> Text {
   terrain = Terrain(plan.plot, plan.readings)
@@ -28,6 +31,27 @@ test "a basin is only told to raise its sill if that's its rim" {
     == "Raise the sill, or remove the spillway."
   expect remedy(even_slope(), notched(usual_at(10, 15), 0, 25))
     == "Make the crescent wider, or dig the floor."
+}
+
+// The litres "at most" on a crescent's card.
+fn room_of(plan: Plan, crescent: Crescent, others: [Crescent] = []) -> Int {
+  grove = Grove(Terrain(plan.plot, plan.readings), [crescent] + others)
+  Harvest(grove, plan.weather, 60).outcomes[0].capacity
+}
+
+test "a bank isn't told to be higher when that would hold less" {
+  (steep, small) =
+    (four_corners(north: 4.8), Crescent { ..usual_at(10, 14), radius: 1.5, bank_cm: 35 })
+  expect room_of(steep, dug(small, 10)) == 425
+  expect remedy(steep, dug(small, 10)) == "Make the crescent wider, or dig the floor deeper."
+  low = Crescent { ..usual_at(10, 15), radius: 2, bank_cm: 20 }
+  expect remedy(four_corners(north: 2.05), low) == "Make the crescent wider, or dig the floor."
+}
+
+test "it still is when that would hold more" {
+  (plan, crescent) = (four_corners(north: 4), usual_at(10.3, 15.4))
+  expect remedy(plan, crescent) == "Make the bank higher."
+  expect [room_of(plan, crescent), room_of(plan, crescent.with_bank(35))] == [352, 523]
 }
 
 fn remedy_at(percent: Int, dug_cm: DugCm) -> Text {
