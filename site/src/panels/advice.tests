@@ -1,6 +1,6 @@
-import random
+import random { Rng }
 import ../grove/hillside { Hillside }
-import ../grove/plot { Metres, Spot }
+import ../grove/plot { Metres, Plot, Spot }
 import ../grove/watering { Watering }
 import ../grove/crescent { Crescent, DugCm }
 import ../grove/grove { Grove }
@@ -8,7 +8,7 @@ import ../grove/levelling { Choices, draw_rough_grove, rise_at }
 import ../grove/harvest { Harvest }
 import ../grove/plan { Plan }
 import ../grove/slopes {
-  crescent_at, dug, even_slope, four_corners, has_string_on, notched, usual_at,
+  crescent_at, dug, even_slope, four_corners, has_string_on, notched, plane, usual_at,
 }
 
 fn remedy(plan: Plan, crescent: Crescent) -> Text {
@@ -113,6 +113,52 @@ test "doing as the card says makes any basin deeper, or else larger" (seed: u64)
   is_by_the_edge = not has_string_on(plan.plot, crescent) or not has_string_on(plan.plot, mended)
   if is_by_the_edge and remedy(plan, mended) != said { return }
   expect when_full(plan, mended) > when_full(plan, crescent)
+}
+
+// Many of these banks are within a step of their tips' height, and many are at a slider's end.
+fn draw_shape(edit rng: Rng, percent: Int) -> Crescent {
+  radius_cm = min(600, 150 + 10 * rng.below(if rng.chance(0.7) { 15 } else { 70 }))
+  crescent = Crescent {
+    ..usual_at(Metres.units(900 + rng.below(201)), Metres.units(900 + rng.below(201))),
+    radius: Metres.units(radius_cm),
+    bank_cm: (percent * radius_cm / 100 + 2 - rng.below(12)).clamp(10, 60),
+    dug_cm: [0, 20, rng.below(21)][rng.below(3)],
+  }.turned([0, rng.below(21) - 10, rng.below(91) - 45][rng.below(3)])
+
+  if rng.chance(0.2) {
+    notched(crescent, 10 * rng.below(17) - 80, crescent.bank_cm - 5)
+  } else {
+    crescent
+  }
+}
+
+// Each change is the next step of its slider. One that's past the slider's end fails its type.
+fn expect_advice_gives_room(seed: u64) {
+  var rng = random.new(seed)
+  (side, percent) = (if rng.chance(0.8) { 20 } else { 51 }, 2 + rng.below(40))
+  top = Metres.units(side * percent)
+  plan = plane(Plot { width: side, length: side }, top, top, 0)
+  crescent = draw_shape(edit rng, percent)
+  (said, room) = (remedy(plan, crescent).lower_ascii(), room_of(plan, crescent))
+  higher = crescent.bank_cm - crescent.bank_cm % 5 + 5
+  is_overtopped = Bank(Terrain(plan.plot, plan.readings), crescent).rim.way == :top
+  expect said.contains("bank higher")
+    == (is_overtopped and higher <= 60 and room_of(plan, crescent.with_bank(higher)) > room)
+  if said.contains("wider") {
+    expect room_of(plan, Crescent { ..crescent, radius: crescent.radius + 0.1 }) > room
+  }
+
+  if said.contains("dig the floor") {
+    expect room_of(plan, dug(crescent, crescent.dug_cm + 1)) > room
+  }
+
+  if said.contains("level them") { expect room_of(plan, followed(said, plan, crescent)) > room }
+  if said.contains("another spot") { expect (crescent.radius, crescent.dug_cm) == (6, 20) }
+}
+
+test "on an even slope, each step that a card advises gives more room" (seed: u64) {
+  set_time_limit(120s)
+  for i in 0..3 { expect_advice_gives_room(seed +% u64(i)) }
 }
 
 test "where it says to dig the floor, each centimetre makes the basin larger" (seed: u64) {
