@@ -212,6 +212,11 @@ The brief leaves these open, so they were decided here.
   best within 30°, and a shallow basin's card says that its tips can't be levelled there, unless
   you've turned them to within 2 cm by hand. Planting, Lay out rows and Level every crescent turn a
   crescent in the same way.
+- A shallow basin that spills over its bank is told to make the bank higher only if the slider's
+  next step, to a multiple of 5 cm, gives it more room. A higher bank is wider too, and can hold
+  less. Otherwise it's told to widen the crescent or dig the floor, as far as their sliders still go.
+  The warning about spilling over the bank stays either way. Nor is a basin told to level its tips
+  if its top or an idle spillway would then leave it no more room.
 - Making a plot smaller removes the trees outside it. Heights outside it still shape the ground.
 
 ## Heights that are close together

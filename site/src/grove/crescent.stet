@@ -17,6 +17,9 @@ pub type Id = Int where 1 <= it <= 999_999
 pub type Radius = Metres where 1.5 <= it <= 6, "Give a radius from 1.5 to 6 m."
 pub type BankCm = Int where 10 <= it <= 60, "Give a height from 10 to 60 cm."
 
+// A bank's slider stops at each multiple of this.
+pub const bank_step_cm = 5
+
 // How far the floor inside a bank is dug below the ground.
 pub const deepest_dig_cm = 20
 pub type DugCm = Int where 0 <= it <= deepest_dig_cm
@@ -94,6 +97,13 @@ pub fn Crescent.with_bank(self, bank_cm: BankCm) -> Crescent {
     @spillway.map(it => Spillway { ..it, sill_cm: min(it.sill_cm, bank_cm - least_notch_cm) })
   Crescent { ..self, bank_cm, spillway }
 }
+
+// It's none if the bank is as high as it goes.
+pub fn Crescent.with_next_bank(self) -> Crescent? {
+  @with_bank(try BankCm.of(@bank_cm - @bank_cm % bank_step_cm + bank_step_cm))
+}
+
+pub fn Crescent.is_widest(self) -> Bool { Radius.of(@radius + 0.01) is none }
 
 // The peg that the curve is drawn round. The tree is halfway from there to the belly.
 pub fn Crescent.centre(self) -> Point { @tree.point() - @forward() * (@reach() / 2.0) }

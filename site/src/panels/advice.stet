@@ -4,8 +4,10 @@ import ../grove/crescent { Crescent, deepest_dig_cm }
 import ../grove/grid { in_metres }
 import ../grove/grove { Tree }
 import ../grove/harvest { Outcome }
+import ../grove/hillside { Hillside }
 import ../grove/layout { Levelling }
 import ../grove/terrain { Terrain }
+import ../grove/watering { Watering }
 import ../words
 
 // Tips that differ by fewer centimetres than this are as level as anyone could dig them.
@@ -17,7 +19,13 @@ const least_fall = 0.005
 // A gap in the bank that's fewer metres than this below the rim lets next to nothing out.
 const least_leak = 0.01
 
-pub fn explain(terrain: Terrain, tree: Tree, outcome: Outcome, need: Int) -> Text {
+pub fn explain(
+  terrain: Terrain,
+  crescents: [Crescent],
+  tree: Tree,
+  outcome: Outcome,
+  need: Int,
+) -> Text {
   short = "It's {words.litres(need - outcome.share.held)} short"
   match outcome.verdict {
     :watered => "It has the {words.litres(need)} that it needs."
@@ -25,7 +33,7 @@ pub fn explain(terrain: Terrain, tree: Tree, outcome: Outcome, need: Int) -> Tex
     :thirsty => "{short}. Too little runs off the ground above it in this storm."
     :shallow => {
       capacity = words.litres(outcome.capacity)
-      "{short}, and its basin can only hold {capacity}. {how_to_deepen(terrain, tree)}"
+      "{short}, and its basin can only hold {capacity}. {how_to_deepen(terrain, crescents, tree)}"
     }
   }
 }
@@ -46,7 +54,7 @@ fn loss(terrain: Terrain, tree: Tree) -> Text {
   "the hatched {area} above it are cut off by {words.trees(tree.rivals.map(it => it.id))}"
 }
 
-fn how_to_deepen(terrain: Terrain, tree: Tree) -> Text {
+fn how_to_deepen(terrain: Terrain, crescents: [Crescent], tree: Tree) -> Text {
   // He's never told to level the tips when Level the tips would change nothing.
   claim if result.contains("level them") {
     layout.levelled(terrain, tree.crescent) != tree.crescent
@@ -62,7 +70,12 @@ fn how_to_deepen(terrain: Terrain, tree: Tree) -> Text {
   best = Levelling(terrain, tree.crescent)
   would_turn = best.crescent != tree.crescent
   tilt = layout.tilt(terrain, tree.crescent).abs()
-  first = before_the_tips(terrain, tree, would_turn)
+
+  // A higher bank is wider too. Once a tip is the rim, its side can take more room than it adds.
+  should_raise = tree.may_breach
+    and tree.crescent.with_next_bank() is some(higher)
+    and gains_by(terrain, crescents, tree, higher)
+  first = before_the_tips(terrain, tree, would_turn, should_raise)
   if best.is_stuck and tilt > layout.level_enough {
     stuck = "Its tips can't be levelled here, so try another spot."
     return if first is some(step) { "{step} {stuck}" } else { stuck }
@@ -70,19 +83,33 @@ fn how_to_deepen(terrain: Terrain, tree: Tree) -> Text {
 
   if first is some(step) { return step }
   tilt_cm = (tilt * 100.0).round().to_int_clamped()
-  if would_turn and tilt_cm >= least_tilt_cm {
-    return "One tip is {tilt_cm} cm below the other, so level them."
+  if would_turn and tilt_cm >= least_tilt_cm and not tree.may_breach {
+    // Levelling can lower the rim instead, if that's then the bank's top or a sill.
+    stays_at_a_tip = Bank(terrain, best.crescent).rim.way == :tip
+    if stays_at_a_tip or gains_by(terrain, crescents, tree, best.crescent) {
+      return "One tip is {tilt_cm} cm below the other, so level them."
+    }
   }
 
-  match tree.crescent.dug_cm {
-    0 => "Make the crescent wider, or dig the floor."
-    crescent.deepest_dig_cm => "Make the crescent wider."
-    else => "Make the crescent wider, or dig the floor deeper."
+  widen_or_dig(tree.crescent)
+}
+
+fn widen_or_dig(shape: Crescent) -> Text {
+  claim result.contains("wider") == (shape.radius < 6) and not result.contains("level them")
+  claim result.contains("dig the floor") == (shape.dug_cm < 20)
+
+  match (shape.is_widest(), shape.dug_cm) {
+    (false, 0) => "Make the crescent wider, or dig the floor."
+    (false, crescent.deepest_dig_cm) => "Make the crescent wider."
+    (false, _) => "Make the crescent wider, or dig the floor deeper."
+    (true, 0) => "To hold more, dig the floor."
+    (true, crescent.deepest_dig_cm) => "It's as wide and as deep as it goes, so try another spot."
+    (true, _) => "To hold more, dig the floor deeper."
   }
 }
 
 // Only the lowest way out matters, so nothing else is worth mending until that has been.
-fn before_the_tips(terrain: Terrain, tree: Tree, would_turn: Bool) -> Text? {
+fn before_the_tips(terrain: Terrain, tree: Tree, would_turn: Bool, should_raise: Bool) -> Text? {
   fall = terrain.spline.fall(tree.crescent.tree.point())
   if fall.length() < least_fall {
     level = "The ground is level here, so water runs out between the tips."
@@ -102,7 +129,14 @@ fn before_the_tips(terrain: Terrain, tree: Tree, would_turn: Bool) -> Text? {
     return "It leaks where its bank is off the plot, so move it further in."
   }
 
-  if tree.may_breach { "Make the bank higher." } else { none }
+  if should_raise { "Make the bank higher." } else { none }
+}
+
+// Whether a tree's basin would have more room with this crescent in place of its own.
+fn gains_by(terrain: Terrain, crescents: [Crescent], tree: Tree, changed: Crescent) -> Bool {
+  hillside = Hillside(terrain, crescents.map(it => if it.id == changed.id { changed } else { it }))
+  room = Watering.brimful(hillside).held_at(:tree(changed.id))
+  terrain.grid.litres(room) > terrain.grid.litres(tree.capacity)
 }
 
 fn leaks_off_the_plot(terrain: Terrain, crescent: Crescent) -> Bool {

@@ -1,7 +1,5 @@
 import random { Rng }
-import ../grove/hillside { Hillside }
 import ../grove/plot { Metres, Plot, Spot }
-import ../grove/watering { Watering }
 import ../grove/crescent { Crescent, DugCm }
 import ../grove/grove { Grove }
 import ../grove/levelling { Choices, draw_rough_grove, rise_at }
@@ -11,9 +9,10 @@ import ../grove/slopes {
   crescent_at, dug, even_slope, four_corners, has_string_on, notched, plane, usual_at,
 }
 
-fn remedy(plan: Plan, crescent: Crescent) -> Text {
+fn remedy(plan: Plan, crescent: Crescent, others: [Crescent] = []) -> Text {
   terrain = Terrain(plan.plot, plan.readings)
-  how_to_deepen(terrain, Grove(terrain, [crescent]).trees[0])
+  crescents = [crescent] + others
+  how_to_deepen(terrain, crescents, Grove(terrain, crescents).trees[0])
 }
 
 test "a basin that leaks over the plot's edge isn't told to be wider" {
@@ -52,6 +51,23 @@ test "it still is when that would hold more" {
   (plan, crescent) = (four_corners(north: 4), usual_at(10.3, 15.4))
   expect remedy(plan, crescent) == "Make the bank higher."
   expect [room_of(plan, crescent), room_of(plan, crescent.with_bank(35))] == [352, 523]
+}
+
+test "tips aren't to be levelled where an idle spillway would then drain the basin" {
+  (plan, low) = (even_slope(percent: 8), Crescent { ..usual_at(10, 10), radius: 2.9, bank_cm: 14 })
+  askew = notched(low, 20, 9).turned(25)
+  expect room_of(plan, askew.turned(-25)) < room_of(plan, askew)
+  expect remedy(plan, askew) == "Make the crescent wider, or dig the floor."
+}
+
+test "a bank isn't told to be higher, or the crescent wider, than its slider goes" {
+  (plan, largest) =
+    (even_slope(percent: 60), Crescent { ..usual_at(10, 10), radius: 6, bank_cm: 60 })
+  expect [0, 19, 20].map(it => remedy(plan, dug(largest, it))) == [
+    "To hold more, dig the floor.",
+    "To hold more, dig the floor deeper.",
+    "It's as wide and as deep as it goes, so try another spot.",
+  ]
 }
 
 fn remedy_at(percent: Int, dug_cm: DugCm) -> Text {
@@ -161,6 +177,28 @@ test "on an even slope, each step that a card advises gives more room" (seed: u6
   for i in 0..3 { expect_advice_gives_room(seed +% u64(i)) }
 }
 
+test "by a neighbour or the edge too, a higher bank is only advised if it gives more room" (
+  seed: u64,
+) {
+  set_time_limit(120s)
+  var rng = random.new(seed)
+  percent = 10 + rng.below(30)
+  plan = even_slope(percent)
+  shape = draw_shape(edit rng, percent)
+  crescent = Crescent {
+    ..shape,
+    tree: plan.plot.moved(shape.tree, rng.below(1000), rng.below(1000)),
+  }
+
+  beside = plan.plot.moved(crescent.tree, rng.below(801) - 400, rng.below(801) - 400)
+  other = Crescent { ..crescent, id: 2, tree: beside }
+  if not remedy(plan, crescent, others: [other]).contains("bank higher") { return }
+  higher = crescent.with_bank(crescent.bank_cm - crescent.bank_cm % 5 + 5)
+  terrain = Terrain(plan.plot, plan.readings)
+  expect Grove(terrain, [higher, other]).trees[0].capacity
+    > Grove(terrain, [crescent, other]).trees[0].capacity
+}
+
 test "where it says to dig the floor, each centimetre makes the basin larger" (seed: u64) {
   set_time_limit(120s)
   var rng = random.new(seed)
@@ -185,7 +223,7 @@ fn expect_only_turns_that_can_be_made(seed: u64) {
   }
 
   for tree in Grove(terrain, plan.crescents).trees {
-    (said, crescent) = (how_to_deepen(terrain, tree), tree.crescent)
+    (said, crescent) = (how_to_deepen(terrain, plan.crescents, tree), tree.crescent)
     if said.contains("level them") or said.contains("turn it round") {
       expect layout.levelled(terrain, crescent) != crescent
     }

@@ -1,7 +1,7 @@
 // The fields that move, turn, size and dig the chosen crescent.
 import icons { Icon }
 import widgets/toasts
-import ../grove/crescent { Crescent, deepest_dig_cm }
+import ../grove/crescent { Crescent, bank_step_cm, deepest_dig_cm }
 import ../grove/plot { Metres, Spot }
 import ../state/editor
 import ../state/results
@@ -45,7 +45,7 @@ pub view CrescentForm(shape: Crescent, children: view()) {
       shown="{shape.bank_cm} cm"
       low={10}
       high={60}
-      step={5}
+      step={bank_step_cm}
       on.slide={editor.try_bank(value)}
     />
     <Slider

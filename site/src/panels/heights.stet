@@ -54,7 +54,14 @@ fn enter(reading: Reading, in_place_of: Reading?) -> Text? {
   none
 }
 
-pub data HeightRow { position: Int, east: Distance, south: Distance, height: Elevation, is_set_aside: Bool }
+pub data HeightRow {
+  position: Int,
+  east: Distance,
+  south: Distance,
+  height: Elevation,
+  is_set_aside: Bool,
+}
+
 pub HeightRow is fields.Fields
 
 pub view HeightList() {
@@ -89,7 +96,9 @@ pub view HeightList() {
     view cell(row, field) {
       at = Spot { east: row.east, south: row.south }
       <HeightCell reading={Reading { at, height: row.height }} field={field}/>
-      if field == "height" and row.is_set_aside { <small class="set-aside muted">"Set aside"</small> }
+      if field == "height" and row.is_set_aside {
+        <small class="set-aside muted">"Set aside"</small>
+      }
     }
   </data_table.Table>
 }

@@ -22,7 +22,7 @@ pub view TreeCard(tree: Tree, outcome: Outcome) {
   <Section shape={tree.crescent}/>
   <CrescentForm shape={tree.crescent}>
     <p class="advice" data-verdict={outcome.verdict.name}>
-      {advice.explain(results.terrain, tree, outcome, results.weather.need)}
+      {advice.explain(results.terrain, results.crescents, tree, outcome, results.weather.need)}
     </p>
     if outcome.verdict == :starved {
       <button class="primary" on.click={editor.share_water(outcome.id)}>
