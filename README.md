@@ -217,6 +217,8 @@ The brief leaves these open, so they were decided here.
   less. Otherwise it's told to widen the crescent or dig the floor, as far as their sliders still go.
   The warning about spilling over the bank stays either way. Nor is a basin told to level its tips
   if its top or an idle spillway would then leave it no more room.
+- The side view is a cut from the centre peg through the belly, and gives the deepest water along
+  it. A crescent that's askew to the slope can be deeper to one side.
 - Making a plot smaller removes the trees outside it. Heights outside it still shape the ground.
 
 ## Heights that are close together

@@ -90,8 +90,8 @@ pub fn Bank.cut_by(self, point: Point) -> Point {
 
 // The metres of water over the floor or the bank's side, behind a bank that's full to `level`.
 pub fn Bank.depth_at(self, terrain: Terrain, point: Point, level: Height) -> F64 {
-  from_top = @inset(point) - top_width / 2.0
-  if from_top <= 0.0 { return 0.0 }
-  side = terrain.height(@line_by(point)) + @crescent.bank_height() - from_top
+  inset = @inset(point)
+  if inset <= top_width / 2.0 { return 0.0 }
+  side = terrain.height(@line_by(point)) + @crescent.rise_at(inset)
   max(0.0, in_metres(level) - max(terrain.height(point) - @crescent.dug_depth(), side))
 }

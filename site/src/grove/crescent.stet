@@ -71,7 +71,12 @@ pub fn Crescent.dug_depth(self) -> F64 { F64(@dug_cm) / 100.0 }
 
 pub fn Crescent.base_width(self) -> F64 { top_width + 2.0 * @bank_height() }
 
-pub fn Crescent.mean_width(self) -> F64 { top_width + @bank_height() }
+fn Crescent.mean_width(self) -> F64 { top_width + @bank_height() }
+
+// How far a bank's top or side is above the ground at its string, at so many metres from there.
+pub fn Crescent.rise_at(self, from_string: F64) -> F64 {
+  @bank_height() - max(0.0, from_string.abs() - top_width / 2.0)
+}
 
 pub fn Crescent.forward(self) -> Point { direction_of(F64(@facing)) }
 
@@ -162,7 +167,7 @@ pub fn Crescent.overlaps(self, other: Crescent) -> Bool {
 }
 
 // How far it is from the centre peg to the bank's inner foot, on level ground.
-pub fn Crescent.floor_radius(self) -> F64 { @reach() - @base_width() / 2.0 }
+fn Crescent.floor_radius(self) -> F64 { @reach() - @base_width() / 2.0 }
 
 // The earth to move, in cubic metres. What's dug from the floor goes into the bank.
 pub fn Crescent.earth(self) -> F64 { max(@bank_earth(), @hole_earth()) }

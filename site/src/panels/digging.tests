@@ -104,9 +104,9 @@ test "the side view has the dug floor, with an upright cut and the bank's side r
 
 test "its pond is as much deeper, and reaches the cut even if it faces uphill" {
   tab = open_card(usual_at(10, 15))
-  expect tab.texts(css(".section text")) == ["9 cm deep"]
+  expect tab.texts(css(".section text")) == ["8 cm deep"]
   tab.type("Dig the floor", "5")
-  expect tab.texts(css(".section text")) == ["14 cm deep"]
+  expect tab.texts(css(".section text")) == ["13 cm deep"]
   tab.type("Facing", "0")
   expect tab.texts(css(".section text")) == ["5 cm deep"]
   shore = rings_of(drawn(tab, ".pool"))[0][0]

@@ -23,14 +23,35 @@ fn ground_at(shape: Crescent, along: F64) -> F64 {
   results.terrain.spline.height(shape.centre() + shape.forward() * along)
 }
 
+// The bank's top or side, which runs on down below the ground.
+fn bank_at(shape: Crescent, along: F64) -> F64 {
+  ground_at(shape, shape.reach()) + shape.rise_at(along - shape.reach())
+}
+
 // The ground once it's dug, from the cut between the tips to where the bank's side runs down to it.
 fn floor_at(shape: Crescent, along: F64) -> F64 {
-  if along < 0.0 { return ground_at(shape, along) }
-  ground_at(shape, along) - (shape.floor_radius() - along).clamp(0.0, shape.dug_depth())
+  ground = ground_at(shape, along)
+  bank_at(shape, along).clamp(ground - shape.dug_depth(), ground)
+}
+
+// Where the bank's side gets `depth` below the ground, on the way from its top to `limit`. On a
+// steep slope it may not get there before that.
+fn foot_of(shape: Crescent, limit: F64, depth: F64 = 0.0) -> F64 {
+  var above = shape.reach(), below = limit
+  for _ in 0..20 {
+    middle = (above + below) / 2.0
+    if bank_at(shape, middle) > ground_at(shape, middle) - depth {
+      above = middle
+    } else {
+      below = middle
+    }
+  }
+
+  below
 }
 
 // Where the bank's side meets the floor.
-fn toe_of(shape: Crescent) -> F64 { shape.floor_radius() - shape.dug_depth() }
+fn toe_of(shape: Crescent) -> F64 { foot_of(shape, 0.0, depth: shape.dug_depth()) }
 
 fn sill_level(shape: Crescent) -> F64? {
   spillway_sill(results.terrain, shape).map(it => in_metres(it.height))
@@ -48,7 +69,7 @@ fn cut_through(shape: Crescent) -> Cut {
   }
 
   if sill_level(shape) is some(level) { heights.push(level) }
-  top = max(heights.max() else 0.0, ground_at(shape, shape.reach()) + shape.bank_height())
+  top = max(heights.max() else 0.0, bank_at(shape, shape.reach()))
   range = max(top - (heights.min() else 0.0), 0.4)
   Cut { shape, start, end, top, pixels_a_metre: (height - sky - 10.0) / range }
 }
@@ -65,7 +86,7 @@ fn Cut.ground_outline(self) -> List<Point> {
   surface = if @shape.is_dug() {
     spread(@start, 0.0).map(along => @on_ground(along))
       + spread(0.0, toe_of(@shape)).map(along => @on_floor(along))
-      + spread(@shape.floor_radius(), @end).map(along => @on_ground(along))
+      + spread(foot_of(@shape, 0.0), @end).map(along => @on_ground(along))
   } else {
     spread(@start, @end).map(along => @on_ground(along))
   }
@@ -74,14 +95,10 @@ fn Cut.ground_outline(self) -> List<Point> {
 }
 
 fn Cut.bank_outline(self) -> List<Point> {
-  (middle, foot) = (@shape.reach(), @shape.base_width() / 2.0)
-  crest = ground_at(@shape, middle) + @shape.bank_height()
-  [
-    @on_ground(middle - foot),
-    @place(middle - top_width / 2.0, crest),
-    @place(middle + top_width / 2.0, crest),
-    @on_ground(middle + foot),
-  ]
+  (middle, inner, outer) = (@shape.reach(), foot_of(@shape, 0.0), foot_of(@shape, @end))
+  [inner, middle - top_width / 2.0, middle + top_width / 2.0, outer].map(
+    along => @place(along, bank_at(@shape, along))
+  ) + [@on_ground(outer), @on_ground(inner)]
 }
 
 pub view Section(shape: Crescent) {
@@ -114,22 +131,19 @@ pub view Section(shape: Crescent) {
   </svg>
 }
 
-// The water reaches back from the bank for as long as the ground is below its level. A dug floor
+// The water reaches back from its deepest for as long as the ground is below its level. A dug floor
 // can be deepest at its cut, so there it's drawn all the way, behind the soil.
 view Pool(cut: Cut, level: F64) {
   shape = cut.shape
-  face = shape.reach() - shape.mean_width() / 2.0
-  bed = if shape.is_dug() {
-    min(ground_at(shape, face) - shape.dug_depth(), floor_at(shape, 0.0))
-  } else {
-    ground_at(shape, face)
-  }
-
+  (deepest, bed) = spread(0.0, toe_of(shape))
+      .map(along => (along, max(floor_at(shape, along), bank_at(shape, along))))
+      .min_by(it => it.1.ordered_bits())
+    else panic("a floor has points")
   depth_cm = ((level - bed) * 100.0).round()
 
   if depth_cm < 1.0 { return }
 
-  from = if shape.is_dug() { 0.0 } else { face }
+  from = if shape.is_dug() { 0.0 } else { deepest }
   shore = if shape.is_dug() and level < ground_at(shape, 0.0) + least_depth {
     0.0
   } else {

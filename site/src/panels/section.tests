@@ -42,14 +42,19 @@ fn earth_at(crescent: Crescent, fall: F64, out: F64) -> F64 {
   max(floor, F64(crescent.bank_cm) / 100.0 - max(0.0, out.abs() - 0.125))
 }
 
-// The drawing's own scales are read from the bank's top, which is 25 cm wide.
+// The drawing's own scales are read from the bank's top, which is 25 cm wide, and from how far
+// that's above the ground's lower end.
 fn expect_drawn_as_built(tab: BrowserTab, crescent: Crescent, fall: F64) {
   (bank, soil) = (drawn(tab, ".section .bank"), drawn(tab, ".soil"))
   crest = rings_of(bank)[0].sorted_by(it => it.y.ordered_bits())[..2]
   (string, across) = ((crest[0].x + crest[1].x) / 2.0, (crest[0].x - crest[1].x).abs() / 0.25)
-  ground = List.filled_by(2560, i => F64(i) / 20.0).first_where(y => encloses(soil, string, y))
-    else panic("there's soil under the bank")
-  up = (ground - crest[0].y) / (F64(crescent.bank_cm) / 100.0)
+  low_end = rings_of(soil)[0]
+      .filter(it => (it.x == 0.0 or it.x == 336.0) and it.y < 128.0)
+      .max_by(it => it.y.ordered_bits())
+    else panic("the ground has two ends")
+  bank_height = F64(crescent.bank_cm) / 100.0
+  up = (low_end.y - crest[0].y) / (bank_height + fall * (low_end.x - string) / across)
+  ground = crest[0].y + bank_height * up
   outs = List.filled_by(
     crescent.radius.units + 40,
     cm => F64(cm) / 100.0 + 0.005 - to_float(crescent.radius),

@@ -102,10 +102,10 @@ test "on level ground, the card says why nothing is held" {
 }
 
 test "the side view has the pond as deep as the ground falls from the tips to the bank" {
-  // The bank's face is 2.7 m below the tips, on a slope of one in ten.
+  // The bank's foot is 2.57 m below the tips, on a slope of one in ten.
   tab = open_slope([Crescent { ..crescent_at(10, 17), radius: 3, bank_cm: 35 }])
   _ = advice_for(tab, 1)
-  expect tab.texts(css(".section text")) == ["27 cm deep"]
+  expect tab.texts(css(".section text")) == ["26 cm deep"]
 
   // The view runs from 1.2 m above the tips to 3.9 m below, so the shore is 79 pixels in.
   expect shapes.rings_of(drawn(tab, ".pool"))[0][0].x.is_near(79.0, 5.0)
