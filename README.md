@@ -76,6 +76,10 @@ These are **proved** of the plan and of the page's advice:
 - A card only says to level the tips when Level the tips would turn that crescent.
 - When a card says to widen a crescent, or that the ground is level, it also says to dig the floor,
   unless that's already 20 cm deep.
+- **A height is set aside just when it's under a metre from an earlier one that's in use.** All the
+  others are in use, and the ground is never fitted to two that are closer than that.
+- **Opening an earlier plan keeps all the others, and the one that it replaces.** That's proved of
+  the new list. Saving that list, and putting it back on Undo, are only tested.
 - Adding or correcting a height leaves those at other spots alone, and never puts two on one spot.
   Pasting a survey replaces them all.
 - Every tree stands on the plot, and has a number of its own. A saved plan or a file is checked for
@@ -85,10 +89,14 @@ These are **only tested**:
 
 - That the whole calculation finishes, and doesn't panic.
 - How much has fallen partway through a storm, and how much of it each soil takes.
+- That a height which is set aside changes no figure. Generated surveys give exactly the same ground
+  with such heights as without.
 - Fitting the ground to your heights, and the height of each patch that a crescent reshapes.
   Generated crescents and slopes are compared with a slow model of the real bank.
-- That on an even slope, digging deeper never gives a basin less room. Generated crescents are tried
-  at every depth. The exceptions are under "Dug floors".
+- That on an even slope, digging deeper never gives less room to a crescent that's clear of the
+  others and the edge. Generated crescents are tried at every depth. See "Dug floors" for the rest.
+- That on level ground, only the rain that falls in or by a dug crescent reaches it. It's tried at
+  every facing, and on generated crescents and plots.
 - Which way down a drop takes, and so the size of each catchment. Generated groves are compared
   with drops that are run down the smooth ground. The margins for both models are below.
 - Which patches are inside a crescent, where a spill goes once it has run into a hollow, and a
@@ -107,10 +115,14 @@ These are **only tested**:
   compared with a slow model of their feet, to within 2 cm.
 - The facing that Level the tips chooses, and when a card says that there's none. Generated
   crescents on rough ground are compared with a slow model.
-- That a shallow basin's advice helps, which is tested on even slopes.
+- That a shallow basin's advice helps, which is tested on even slopes. Each step that was advised
+  for 60,000 lone crescents gave more room. A higher bank is also tried on the whole plan each time,
+  before it's advised.
+- That letting go of a slider saves what it shows. Each is dragged in Chromium, by mouse and finger.
 - That a tree which shares no pond gets no more "From a hollow or shared pond" than has run into its
   basin.
-- Where the pegs go, the earth to move, and all that the page draws, prints and does.
+- Where the pegs go, the earth to move, and all that the page draws, prints and does. The side view
+  is compared with the real bank on generated slopes.
 
 ## How far the litres can be trusted
 
@@ -296,17 +308,17 @@ The earth for a bank can come from inside its curve, which leaves more room for 
 - The depth stays when a crescent is moved, turned or resized. New trees and rows take the newest
   crescent's depth.
 - Where a shallow basin's card says to widen the crescent, or that the ground is level, it also says
-  to dig the floor, unless that's already at 20 cm.
+  to dig the floor, unless that's already at 20 cm. One of 6 m is only told to dig.
 - The side view shows the dug floor. The sheet has a table of the dug floors' depths, and says to
   build the bank from that earth first. The CSV's last column has the depth, or 0 if it's undug.
 
 ## The code
 
 In site/src, water/ has the water's rules, and grove/ has the plan and all that's worked out from it.
-The proofs are in those two, which have no vars or views, and in panels/advice.stet. state/ holds
-the open plan, and map/, panels/, dialogs/ and sheet/ draw it. water/sketch.stet is a quick,
-unproved copy of the flood, on which grove/sharing.stet tries its choices. It's tested against the
-proved one, and no figure that's shown comes from it.
+The proofs are in those two, which have no vars or views, and in panels/advice.stet and
+state/shelf.stet. state/ holds the open plan, and map/, panels/, dialogs/ and sheet/ draw it.
+water/sketch.stet is a quick, unproved copy of the flood, on which grove/sharing.stet tries its
+choices. It's tested against the proved one, and no figure that's shown comes from it.
 
 The page uses Stet's look, data_table, zoomable, undo, uploads, icons, dialog, toasts, tabs, menus,
 tooltips and shortcuts. It leaves data_table's editable grid, so that a height is entered in the

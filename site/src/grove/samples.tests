@@ -6,7 +6,8 @@ import ./stakes
 test "the example opens with the facings, litres, verdicts and earth that it has always had" {
   plan = example()
   grove = Grove(Terrain(plan.plot, plan.readings), plan.crescents)
-  outcomes = Harvest(grove, plan.weather, 60).outcomes
+  Harvest { outcomes, account, .. } = Harvest(grove, plan.weather, 60)
+  expect account.at_trees == 8_580
   expect plan.crescents.map(it => Int(it.facing))
     == [178, 166, 159, 182, 198, 181, 154, 163, 201, 187, 190, 152, 166, 199]
   expect outcomes.map(it => it.share.held)
