@@ -78,8 +78,8 @@ These are **proved** of the plan and of the page's advice:
   unless that's already 20 cm deep.
 - **A height is set aside just when it's under a metre from an earlier one that's in use.** All the
   others are in use, and the ground is never fitted to two that are closer than that.
-- **Opening an earlier plan keeps all the others, and the one that it replaces.** That's proved of
-  the new list. Saving that list, and putting it back on Undo, are only tested.
+- **Opening an earlier plan never loses another from the menu's list.** Adding the plan that you had
+  to that list, saving it, and putting it back on Undo are only tested.
 - Adding or correcting a height leaves those at other spots alone, and never puts two on one spot.
   Pasting a survey replaces them all.
 - Every tree stands on the plot, and has a number of its own. A saved plan or a file is checked for
@@ -224,11 +224,12 @@ The brief leaves these open, so they were decided here.
   best within 30°, and a shallow basin's card says that its tips can't be levelled there, unless
   you've turned them to within 2 cm by hand. Planting, Lay out rows and Level every crescent turn a
   crescent in the same way.
-- A shallow basin that spills over its bank is told to make the bank higher only if the slider's
-  next step, to a multiple of 5 cm, gives it more room. A higher bank is wider too, and can hold
-  less. Otherwise it's told to widen the crescent or dig the floor, as far as their sliders still go.
-  The warning about spilling over the bank stays either way. Nor is a basin told to level its tips
-  if its top or an idle spillway would then leave it no more room.
+- A higher bank is wider too, and can hold less. So a shallow basin that spills over its bank is told
+  to make that higher only if the slider's next step, to a multiple of 5 cm, gives it more room.
+  Otherwise it's told to widen the crescent or dig the floor, or to try another spot if both are at
+  their limits. The warning about spilling over the bank stays either way.
+- A basin isn't told to level its tips if its top or an idle spillway would then be its rim, and
+  leave it no more room.
 - The side view is a cut from the centre peg through the belly, and gives the deepest water along
   it. A crescent that's askew to the slope can be deeper to one side.
 - Making a plot smaller removes the trees outside it. Heights outside it still shape the ground.

@@ -10,9 +10,7 @@ pub fn Survey.new(readings: [Reading]) -> Survey {
   claim result.is_of(readings) and are_a_metre_apart(result.in_use)
 
   var survey = Survey {}
-  for done, reading in readings {
-    invariant survey.is_of(readings[..done]) and are_a_metre_apart(survey.in_use)
-
+  for reading in readings {
     is_close = survey.in_use.any(it => are_within_a_metre(it, reading))
     survey.is_set_aside.push(is_close)
     if not is_close { survey.in_use.push(reading) }
@@ -37,6 +35,8 @@ spec fn Survey.is_of(self, readings: [Reading]) -> Bool {
 
 // This is in whole centimetres, so that exactly a metre is never rounded to less.
 fn are_within_a_metre(a: Reading, b: Reading) -> Bool {
+  claim result == not are_a_metre_apart([a, b])
+
   (east, south) = (a.at.east.units - b.at.east.units, a.at.south.units - b.at.south.units)
   east * east + south * south < 100 * 100
 }
