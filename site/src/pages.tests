@@ -3,7 +3,7 @@ import json
 import test_tabs { BrowserTab, css, open_blank_tab }
 import ./grove/crescent { Crescent }
 import ./grove/plan { Plan }
-import ./grove/slopes { even_slope }
+import ./grove/slopes { slope_needing_300 }
 
 // The path data of every shape that matches, as one path.
 pub fn drawn(tab: BrowserTab, selector: Str) -> Text {
@@ -27,7 +27,7 @@ pub fn ledger_of(tab: BrowserTab) -> List<Int> {
 
 // Opens the page on an even slope (grove/slopes.tests) that has these crescents.
 pub fn open_slope(crescents: [Crescent], percent: Int = 10) -> BrowserTab {
-  var plan = even_slope(percent)
+  var plan = slope_needing_300(percent)
   for crescent in crescents { plan.plant(crescent) }
 
   open_plan(plan)

@@ -1,6 +1,6 @@
 import test_tabs { BrowserTab, css, open_tab }
 import ./grove/samples
-import ./grove/slopes { crescent_at, dug, even_slope }
+import ./grove/slopes { dug, slope_needing_300, small_at }
 import ./pages { ledger_of, number_in, open_slope, saved_plan }
 
 with test_tabs
@@ -12,7 +12,7 @@ fn choose_file(tab: BrowserTab, name: Str, contents: [u8]) {
 }
 
 test "a new plot slopes as its corners say, even with one left out" {
-  tab = open_slope([crescent_at(10, 11)])
+  tab = open_slope([small_at(10, 11)])
   tab.click("Plan")
   tab.click("New plot…")
   tab.type("Width, west to east (m)", "25")
@@ -25,7 +25,7 @@ test "a new plot slopes as its corners say, even with one left out" {
 }
 
 test "a plan that's saved as a file opens again" {
-  tab = open_slope([crescent_at(10, 11)])
+  tab = open_slope([small_at(10, 11)])
   mine = saved_plan(tab)
   tab.click("Plan")
   tab.click("Save as a file")
@@ -46,7 +46,7 @@ test "a file that isn't a plan changes nothing" {
 
 test "a file keeps a dug floor, and one that's dug 21 cm is refused" {
   set_time_limit(120s)
-  tab = open_slope([dug(crescent_at(10, 11), 8)])
+  tab = open_slope([dug(small_at(10, 11), 8)])
   tab.click("Plan")
   tab.click("Save as a file")
   file = tab.downloads()[0].text()
@@ -55,11 +55,11 @@ test "a file keeps a dug floor, and one that's dug 21 cm is refused" {
   choose_file(tab, "mine.json", file.bytes)
   choose_file(tab, "deep.json", file.replace(`"dug_cm":8`, `"dug_cm":21`).bytes)
   expect tab.is_visible("deep.json isn't a plan from this page.")
-  expect saved_plan(tab).crescents == [dug(crescent_at(10, 11), 8)]
+  expect saved_plan(tab).crescents == [dug(small_at(10, 11), 8)]
 }
 
 test "a plan that the example has replaced can still be opened after a reload" {
-  tab = open_slope([crescent_at(10, 11)])
+  tab = open_slope([small_at(10, 11)])
   mine = saved_plan(tab)
   tab.click("Plan")
   tab.click("Open the example")
@@ -73,7 +73,7 @@ type Way = example | file | new_plot
 
 fn replace_the_plan(tab: BrowserTab, way: Way) {
   match way {
-    :file => choose_file(tab, "steep.json", json.encode(even_slope(percent: 30)).bytes)
+    :file => choose_file(tab, "steep.json", json.encode(slope_needing_300(percent: 30)).bytes)
     :example => for label in ["Plan", "Open the example"] { tab.click(label) }
     :new_plot => for label in ["Plan", "New plot…", "Replace this plan"] { tab.click(label) }
   }
@@ -81,7 +81,7 @@ fn replace_the_plan(tab: BrowserTab, way: Way) {
 
 test "so can one that's replaced in any way, and then again in another tab" {
   set_time_limit(120s)
-  first = open_slope([crescent_at(10, 11)])
+  first = open_slope([small_at(10, 11)])
   mine = saved_plan(first)
   replace_the_plan(first, each(Way.all))
   second = open_tab("/")
@@ -122,7 +122,7 @@ test "the menu has the last five plans that were replaced, newest first, and eac
 
 test "opening one of five earlier plans keeps the oldest" {
   set_time_limit(120s)
-  tab = open_slope([crescent_at(10, 11)])
+  tab = open_slope([small_at(10, 11)])
   mine = saved_plan(tab)
   start_plots(tab, [11, 12, 13, 14, 15])
   open_earlier(tab, "14 m by 20 m, 0 trees")

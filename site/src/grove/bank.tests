@@ -1,10 +1,10 @@
-import ./grove { Grove }
 import ./crescent { Position, SillCm }
+import ./grove { Grove }
 import ./harvest { Harvest }
 import ./hillside { Place }
 import ./plan { Elevation, Plan }
 import ./plot { Plot }
-import ./slopes { dug, four_corners, notched, plane, usual_at }
+import ./slopes { dug, notched, plane, slope_needing_450, usual_at }
 
 // The crescent faces straight down a slope that has 0 at its north-west corner.
 fn spills_by(facing: Int, north_east: Elevation, south_west: Elevation) -> Text {
@@ -29,7 +29,7 @@ test spills_by {
 }
 
 test "the overflow from level tips goes to the tree below the western one" {
-  var plan = four_corners()
+  var plan = slope_needing_450()
   plan.weather.soil = :crusted
   for crescent in [usual_at(10, 8), usual_at(6.5, 15), usual_at(13.5, 15)] { plan.plant(crescent) }
 
@@ -47,26 +47,27 @@ fn harvest(take plan: Plan, crescents: [Crescent]) -> Harvest {
 
 test "a basin holds only the room below its spillway's sill, and spills the rest" {
   (position, sill_cm, room) = each((0, 23, 551), (0, 15, 149), (-60, 10, 517))
-  outcome = harvest(four_corners(), [notched(usual_at(10, 15), position, sill_cm)]).outcomes[0]
+  outcome = harvest(slope_needing_450(), [notched(usual_at(10, 15), position, sill_cm)]).outcomes[0]
   expect (outcome.share.held - room).abs() <= 5 and outcome.capacity == outcome.share.held
   expect outcome.share.caught == 1104 and outcome.share.spilled == 1104 - outcome.share.held
   expect outcome.verdict == if room < 450 { :shallow } else { :watered }
 }
 
 test "with a sill on the ground at its belly, it holds nothing" {
-  result = harvest(four_corners(), [notched(usual_at(10, 15), 0, 0)])
+  result = harvest(slope_needing_450(), [notched(usual_at(10, 15), 0, 0)])
   expect (result.outcomes[0].capacity, result.account.ran_off) == (0, 5_600)
 }
 
 // The tips are 25 cm above the belly, and 12.5 cm above a peg that's 60 degrees round.
 test "a sill that's no lower than the tips changes nothing" {
   (position, sill_cm) = each((0, 25), (-60, 15))
-  idle = harvest(four_corners(), [notched(usual_at(10, 15), position, sill_cm)])
-  expect idle == harvest(four_corners(), [usual_at(10, 15)]) and idle.outcomes[0].share.held == 699
+  idle = harvest(slope_needing_450(), [notched(usual_at(10, 15), position, sill_cm)])
+  expect idle == harvest(slope_needing_450(), [usual_at(10, 15)])
+    and idle.outcomes[0].share.held == 699
 }
 
 fn overflow_goes(position: Position, sill_cm: SillCm) -> Place? {
-  var plan = four_corners()
+  var plan = slope_needing_450()
   plan.weather.soil = :crusted
   upper = notched(usual_at(10, 8), position, sill_cm)
   outcomes = harvest(plan, [upper, usual_at(6.5, 15), usual_at(13.5, 15)]).outcomes
@@ -86,7 +87,7 @@ test overflow_goes {
 }
 
 test "a dug floor keeps the water that its tree would have spilled to the one below" {
-  var plan = four_corners()
+  var plan = slope_needing_450()
   plan.weather.soil = :crusted
   lower = [usual_at(6.5, 15), usual_at(13.5, 15)]
   undug = harvest(plan, [usual_at(10, 8)] + lower).outcomes
@@ -101,7 +102,7 @@ test "a dug floor keeps the water that its tree would have spilled to the one be
 // round that.
 test "on level ground, only a dug floor holds anything, whichever way it faces" {
   crescent = usual_at(10, 15).turned(each(0, 45, 90, 180, 250))
-  expect harvest(four_corners(north: 0), [crescent]).outcomes[0].capacity == 0
-  outcome = harvest(four_corners(north: 0), [dug(crescent, 10)]).outcomes[0]
+  expect harvest(slope_needing_450(north: 0), [crescent]).outcomes[0].capacity == 0
+  outcome = harvest(slope_needing_450(north: 0), [dug(crescent, 10)]).outcomes[0]
   expect (outcome.capacity - 644).abs() <= 5 and 137 <= outcome.share.held <= 184
 }

@@ -8,7 +8,7 @@ import ./layout { Rows, in_rows, levelled }
 import ./plan { Plan }
 import ./plot { Metres, Plot, Point, to_float }
 import ./samples { example, usual_crescent }
-import ./slopes { crescent_at, has_string_on, plane, rolling, with_dug_floors }
+import ./slopes { has_string_on, plane, rolling, small_at, with_dug_floors }
 import ./terrain { Terrain }
 
 const drops_a_square_metre = 4
@@ -118,8 +118,8 @@ fn draw_grove(edit rng: Rng, side: Int, is_even: Bool) -> Plan {
 
 test "the model gives the areas that were worked out by hand" {
   var plan = plane(Plot { width: 20, length: 20 }, 2, 2, 0)
-  plan.plant(crescent_at(10, 11))
-  plan.plant(crescent_at(10, 16))
+  plan.plant(small_at(10, 11))
+  plan.plant(small_at(10, 16))
 
   // A strip 4 m by 10 m with half a circle of 2 m, and then the 5 m of that strip between the two.
   areas = compared(plan).map(it => it.modelled)

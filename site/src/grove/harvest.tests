@@ -6,7 +6,7 @@ import ../water/surface { Patch }
 import ./crescent { Bearing, Crescent }
 import ./plan { Plan, Reading }
 import ./plot { Metres, Plot, Spot }
-import ./slopes { Landform, crescent_at, even_slope, fullest, rolling, with_dug_floors }
+import ./slopes { Landform, fullest, rolling, slope_needing_300, small_at, with_dug_floors }
 import ./terrain { Terrain }
 
 fn harvest(take plan: Plan, crescents: [Crescent]) -> Harvest {
@@ -16,12 +16,12 @@ fn harvest(take plan: Plan, crescents: [Crescent]) -> Harvest {
 }
 
 test "a bare slope keeps only what soaks in" {
-  expect harvest(even_slope(), []).account
+  expect harvest(slope_needing_300(), []).account
     == Account { rain: 12_000, soaked: 6_400, at_trees: 0, in_hollows: 0, ran_off: 5_600 }
 }
 
 test "a tree fills its basin from its own ground, and spills the rest" {
-  result = harvest(even_slope(), [crescent_at(10, 11)])
+  result = harvest(slope_needing_300(), [small_at(10, 11)])
   share = result.outcomes[0].share
 
   // 14 mm run off 46.3 m², and the basin has room for 337 litres.
@@ -32,22 +32,22 @@ test "a tree fills its basin from its own ground, and spills the rest" {
 
 test "what one tree spills, the next receives" {
   result =
-    harvest(even_slope(), [Crescent { ..crescent_at(10, 10), facing: 190 }, crescent_at(12.5, 15)])
+    harvest(slope_needing_300(), [Crescent { ..small_at(10, 10), facing: 190 }, small_at(12.5, 15)])
   expect result.outcomes[0].share.spilled > 300
   expect (result.outcomes[0].share.spilled - result.outcomes[1].share.received).abs() <= 1
 }
 
 test "a tree is starved by a wide crescent above it, and watered once that has gone" {
-  wide = Crescent { ..crescent_at(10, 10), radius: 4, bank_cm: 50 }
-  expect harvest(even_slope(), [wide, crescent_at(10, 15)]).outcomes[1].verdict == :starved
-  expect harvest(even_slope(), [crescent_at(10, 15)]).outcomes[0].verdict == :watered
+  wide = Crescent { ..small_at(10, 10), radius: 4, bank_cm: 50 }
+  expect harvest(slope_needing_300(), [wide, small_at(10, 15)]).outcomes[1].verdict == :starved
+  expect harvest(slope_needing_300(), [small_at(10, 15)]).outcomes[0].verdict == :watered
 }
 
 test "the tree above isn't blamed if all that it took still wouldn't be enough" {
   // Alone, the lower tree would get 14 mm off 24.3 m², which is 340 litres. On this slope, it has
   // room for more than it needs.
-  pair = [crescent_at(10, 2.5), crescent_at(10, 5.5)]
-  var plan = even_slope(percent: 12)
+  pair = [small_at(10, 2.5), small_at(10, 5.5)]
+  var plan = slope_needing_300(percent: 12)
   plan.weather.need = 325
   expect harvest(plan, pair).outcomes[1].verdict == :starved
   plan.weather.need = 355
@@ -55,58 +55,58 @@ test "the tree above isn't blamed if all that it took still wouldn't be enough" 
 }
 
 test "nor is it blamed for water that it has passed on" {
-  var plan = even_slope()
+  var plan = slope_needing_300()
   plan.weather.storm.mm = 26
-  lower = harvest(plan, [crescent_at(9, 2.5).turned(40), crescent_at(10.5, 5.5)]).outcomes[1]
+  lower = harvest(plan, [small_at(9, 2.5).turned(40), small_at(10.5, 5.5)]).outcomes[1]
   expect lower.share.received > 300 - lower.share.held and lower.verdict == :thirsty
 }
 
 test "a tree is starved by a bank above that turns its runoff aside, and keeps none" {
-  var plan = even_slope()
+  var plan = slope_needing_300()
   plan.weather.storm.mm = 24
-  backward = Crescent { ..crescent_at(10, 10), radius: 4, facing: 0 }
-  expect harvest(plan, [crescent_at(10, 15)]).outcomes[0].verdict == :watered
-  expect harvest(plan, [backward, crescent_at(10, 15)]).outcomes[1].verdict == :starved
+  backward = Crescent { ..small_at(10, 10), radius: 4, facing: 0 }
+  expect harvest(plan, [small_at(10, 15)]).outcomes[0].verdict == :watered
+  expect harvest(plan, [backward, small_at(10, 15)]).outcomes[1].verdict == :starved
 }
 
 test "no other tree is blamed for runoff that a tree's own bank would turn aside" {
-  var plan = even_slope()
+  var plan = slope_needing_300()
   plan.measure(Reading { at: Spot { east: 3, south: 13 }, height: -0.7 })
   (plan.weather.storm.mm, plan.weather.need) = (19, 400)
-  upper = Crescent { ..crescent_at(10, 6), facing: 188, radius: 2.5, bank_cm: 30 }
-  lower = Crescent { ..crescent_at(6, 15), facing: 120, radius: 2.5, bank_cm: 30 }
+  upper = Crescent { ..small_at(10, 6), facing: 188, radius: 2.5, bank_cm: 30 }
+  lower = Crescent { ..small_at(6, 15), facing: 120, radius: 2.5, bank_cm: 30 }
   expect harvest(plan, [lower]).outcomes[0].verdict == :thirsty
   expect harvest(plan, [upper, lower]).outcomes[1].verdict == :thirsty
 }
 
 test "nobody is blamed for a tree at the top of the plot, or for one that's badly turned" {
   result =
-    harvest(even_slope(), [crescent_at(5, 2), Crescent { ..crescent_at(15, 15), facing: 220 }])
+    harvest(slope_needing_300(), [small_at(5, 2), Crescent { ..small_at(15, 15), facing: 220 }])
   expect result.outcomes.map(it => it.verdict) == [:thirsty, :shallow]
 }
 
 // A metre deep in the middle.
 fn bowl() -> Plan {
-  var plan = even_slope(percent: 0)
+  var plan = slope_needing_300(percent: 0)
   plan.measure(Reading { at: Spot { east: 20, south: 20 }, height: 0 })
   plan.measure(Reading { at: Spot { east: 10, south: 10 }, height: -1 })
   plan
 }
 
 test "a tree in a flooded hollow has water, even if its bank faces uphill" {
-  expect harvest(bowl(), [crescent_at(10, 11.5)]).outcomes[0].verdict == :watered
+  expect harvest(bowl(), [small_at(10, 11.5)]).outcomes[0].verdict == :watered
 }
 
 test "a crooked crescent on the side of a hollow is too shallow, though a deluge would drown it" {
-  outcome = harvest(bowl(), [crescent_at(10, 4).turned(30)]).outcomes[0]
+  outcome = harvest(bowl(), [small_at(10, 4).turned(30)]).outcomes[0]
   expect outcome.verdict == :shallow and outcome.capacity == outcome.share.held
 }
 
 test "trees in one pond pass water to each other, which isn't overflow from above" {
   var plan = bowl()
   plan.weather.storm.mm = 60
-  shares = harvest(plan, [crescent_at(10, 10.5), crescent_at(10, 12).turned(180)]).outcomes
-    .map(it => it.share)
+  shares =
+    harvest(plan, [small_at(10, 10.5), small_at(10, 12).turned(180)]).outcomes.map(it => it.share)
   expect shares.map(it => it.received) == [0, 0] and shares.any(it => it.pooled > 0)
 }
 
@@ -213,7 +213,7 @@ type Offset = Int where 0 <= it <= 1200
 
 fn scattered(places: [(Offset, Offset, Bearing)]) -> List<Crescent> {
   places.map(((east, south, facing)) => {
-    Crescent { ..crescent_at(Metres.units(400 + east), Metres.units(600 + south)), facing }
+    Crescent { ..small_at(Metres.units(400 + east), Metres.units(600 + south)), facing }
   })
 }
 
@@ -222,7 +222,7 @@ test "nor does one in a jumble, in any weather" (
   dip: u8,
   weather: Weather,
 ) {
-  var plan = even_slope()
+  var plan = slope_needing_300()
   plan.weather = weather
   plan.measure(Reading { at: Spot { east: 8, south: 9 }, height: Metres.units(150 - Int(dip)) })
   for crescent in scattered(places) { plan.plant(crescent) }
@@ -247,7 +247,7 @@ test "a tree's overflow from above is what the rims of other trees let down to i
   dip: u8,
   mm: RainMm,
 ) {
-  var plan = even_slope()
+  var plan = slope_needing_300()
   plan.weather.storm.mm = mm
   plan.measure(Reading { at: Spot { east: 8, south: 9 }, height: Metres.units(150 - Int(dip) / 2) })
   for crescent in scattered(places) { plan.plant(crescent) }
@@ -260,7 +260,7 @@ test "so it is where hollows lie between them" (seed: u64) {
   var plan = rolling(edit rng, Plot { width: 20, length: 20 }, 0.06, 0.3 * rng.float())
   plan.weather.storm.mm = 20 + rng.below(81)
   for _ in 0..8 {
-    spot = crescent_at(Metres.units(rng.below(2001)), Metres.units(rng.below(2001)))
+    spot = small_at(Metres.units(rng.below(2001)), Metres.units(rng.below(2001)))
     plan.plant(Crescent { ..spot, facing: rng.below(360) })
   }
 
@@ -271,9 +271,9 @@ test "a tree that's called starved would be watered if it stood alone" (
   places: [(Offset, Offset, Bearing); 6],
 ) {
   crescents = scattered(places).map(it => Crescent { ..it, facing: 178 + it.facing % 5 })
-  for i, outcome in harvest(even_slope(), crescents).outcomes {
+  for i, outcome in harvest(slope_needing_300(), crescents).outcomes {
     if outcome.verdict == :starved {
-      expect harvest(even_slope(), [crescents[i]]).outcomes[0].verdict == :watered
+      expect harvest(slope_needing_300(), [crescents[i]]).outcomes[0].verdict == :watered
     }
   }
 }

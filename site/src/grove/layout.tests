@@ -1,20 +1,20 @@
 import ./plan { Reading }
 import ./plot { Spot }
-import ./slopes { crescent_at, even_slope }
+import ./slopes { slope_needing_300, small_at }
 
 fn places(rows: Rows) -> List<Text> {
-  terrain = Terrain(even_slope().plot, even_slope().readings)
-  in_rows(terrain, crescent_at(0, 0), rows).map(it => "{it.tree.point().x},{it.tree.point().y}")
+  terrain = Terrain(slope_needing_300().plot, slope_needing_300().readings)
+  in_rows(terrain, small_at(0, 0), rows).map(it => "{it.tree.point().x},{it.tree.point().y}")
 }
 
 test "a levelled crescent faces down a slope that falls to the south-east" {
-  var plan = even_slope()
+  var plan = slope_needing_300()
   plan.measure(Reading { at: Spot { east: 20, south: 0 }, height: 0 })
-  expect levelled(Terrain(plan.plot, plan.readings), crescent_at(10, 10)).facing == 135
+  expect levelled(Terrain(plan.plot, plan.readings), small_at(10, 10)).facing == 135
 }
 
 test "on level ground, a crescent is left as it is" {
-  expect levelled(Terrain(even_slope().plot, []), crescent_at(10, 10)) == crescent_at(10, 10)
+  expect levelled(Terrain(slope_needing_300().plot, []), small_at(10, 10)) == small_at(10, 10)
 }
 
 test "staggered rows put each tree below a gap" {

@@ -6,12 +6,12 @@ import ./grove { Grove }
 import ./harvest { Harvest }
 import ./layout { Rows, in_rows }
 import ./plot { Metres, Plot, Point, Spot, to_float }
-import ./slopes { dug, four_corners, notched, plane, usual_at }
+import ./slopes { dug, notched, plane, slope_needing_450, usual_at }
 import ./terrain { Terrain }
 
 test "a dug basin on level ground is thirsty, with about 170 L, at every facing" {
   set_time_limit(120s)
-  plan = four_corners(north: 0)
+  plan = slope_needing_450(north: 0)
   terrain = Terrain(plan.plot, plan.readings)
   crescent = dug(usual_at(10, each(10, 15)), 10)
   for facing in 0..360 {

@@ -1,10 +1,8 @@
-import ./slopes { crescent_at, dug, even_slope, notched, usual_at }
+import ./slopes { dug, notched, slope_needing_300, small_at, usual_at }
 
 fn three_trees() -> Plan {
-  var plan = even_slope()
-  for crescent in [crescent_at(5, 5), crescent_at(15, 5), crescent_at(10, 15)] {
-    plan.plant(crescent)
-  }
+  var plan = slope_needing_300()
+  for crescent in [small_at(5, 5), small_at(15, 5), small_at(10, 15)] { plan.plant(crescent) }
 
   plan
 }
@@ -12,14 +10,14 @@ fn three_trees() -> Plan {
 test "trees keep their numbers when another goes" {
   var plan = three_trees()
   plan.uproot(2)
-  expect plan.plant(crescent_at(1, 1)) == 4
+  expect plan.plant(small_at(1, 1)) == 4
   expect plan.crescents.map(it => Int(it.id)) == [1, 3, 4]
 }
 
 test "a tree can't be planted or moved off the plot" {
   var plan = three_trees()
-  expect plan.plant(crescent_at(20.01, 5)) is none
-  plan.reshape(crescent_at(5, 21))
+  expect plan.plant(small_at(20.01, 5)) is none
+  plan.reshape(small_at(5, 21))
   expect plan == three_trees()
 }
 
@@ -30,13 +28,13 @@ test "a smaller plot loses the trees outside it, and keeps its heights" {
 }
 
 test "measuring a spot again replaces its height" {
-  var plan = even_slope()
+  var plan = slope_needing_300()
   expect plan.measure(Reading { at: Spot { east: 20, south: 0 }, height: 7 }) == 1
   expect plan.readings.map(it => "{it.height}") == ["2.00", "7.00", "0.00"]
 }
 
 test "a plan that was saved with two heights on one spot opens, and either can be corrected" {
-  saved = json.encode(even_slope()).replace(`"east":20.00`, `"east":0.00`)
+  saved = json.encode(slope_needing_300()).replace(`"east":20.00`, `"east":0.00`)
   var plan = json.try_decode<Plan>(saved) else panic("it opens")
   expect plan.readings[0].at == plan.readings[1].at
   expect plan.correct_reading(1, Reading { ..plan.readings[1], height: 7 })
@@ -44,9 +42,9 @@ test "a plan that was saved with two heights on one spot opens, and either can b
 }
 
 test "a full plan takes no more" {
-  var plan = even_slope()
+  var plan = slope_needing_300()
   for step in 0..300 {
-    plan.plant(crescent_at(5, 5))
+    plan.plant(small_at(5, 5))
     plan.measure(Reading { at: Spot { east: Metres.units(step), south: 1 }, height: 1 })
   }
 
@@ -68,13 +66,13 @@ test "a file that the page has written is still read, and written the same" {
   plan = json.decode<Plan>(file)
   expect plan.readings == [Reading { at: Spot { east: 0, south: 19.5 }, height: -1.25 }]
   expect plan.crescents
-    == [Crescent { ..crescent_at(6.25, 11.04), id: 7, facing: 183, radius: 2.55, bank_cm: 30 }]
+    == [Crescent { ..small_at(6.25, 11.04), id: 7, facing: 183, radius: 2.55, bank_cm: 30 }]
   expect json.encode(plan) == file
 }
 
 // The crescent's bank is 30 cm high.
 fn opens_with(spillway: Str) -> Bool {
-  var plan = even_slope()
+  var plan = slope_needing_300()
   plan.plant(notched(usual_at(10, 15), -60, 10))
   (saved, written) = (json.encode(plan), `"spillway":{"position":-60,"sill_cm":10}`)
   expect saved.contains(written) and json.try_decode<Plan>(saved) == plan
@@ -95,7 +93,7 @@ test opens_with {
 }
 
 fn opens_dug(depth: Str) -> Int? {
-  var plan = even_slope()
+  var plan = slope_needing_300()
   plan.plant(dug(usual_at(10, 15), 8))
   (saved, written) = (json.encode(plan), `"dug_cm":8`)
   expect saved.contains(written) and json.try_decode<Plan>(saved) == plan

@@ -4,10 +4,10 @@ import ./layout { levelled }
 import ./plan { Reading }
 import ./plot { Metres, Plot }
 import ./samples { example }
-import ./slopes { dug, four_corners, notched, rolling, usual_at, with_dug_floors }
+import ./slopes { dug, notched, rolling, slope_needing_450, usual_at, with_dug_floors }
 
 fn planted(crescents: [Crescent]) -> Plan {
-  var plan = four_corners()
+  var plan = slope_needing_450()
   for crescent in crescents { plan.plant(crescent) }
 
   plan

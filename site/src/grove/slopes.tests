@@ -1,4 +1,5 @@
-// Ground for the tests. On an even slope, their answers can be worked out by hand.
+// Ground, crescents and plans for the tests. On an even slope, their answers can be worked out by
+// hand.
 import random { Rng }
 import ../water/storm { Storm }
 import ./crescent { Crescent, DugCm, Position, SillCm, Spillway }
@@ -6,7 +7,8 @@ import ./plan { Elevation, Plan, Reading, Weather }
 import ./plot { Distance, Metres, Plot, Spot, to_metres }
 import ./samples { usual_crescent }
 
-// An even slope, from the heights of three corners. Of its storm's 30 mm, 16 soak in and 14 run.
+// An even slope, from the heights of three corners. Of its storm's 30 mm, 16 soak in and 14 run,
+// and a tree needs 300 litres.
 pub fn plane(
   plot: Plot,
   north_west: Elevation,
@@ -21,28 +23,24 @@ pub fn plane(
   plan
 }
 
-// A plot 20 m square that falls to the south.
-pub fn even_slope(percent: Int = 10) -> Plan {
+// A plot 20 m square that falls to the south, and is measured at three corners. On a fall of one
+// in ten, a small crescent has room for the 300 litres that a tree needs.
+pub fn slope_needing_300(percent: Int = 10) -> Plan {
   top = Metres.units(percent * 20)
   plane(Plot { width: 20, length: 20 }, top, top, 0)
 }
 
-// A crescent that faces down such a slope.
-pub fn crescent_at(east: Distance, south: Distance) -> Crescent {
-  Crescent { id: 1, tree: Spot { east, south }, facing: 180, radius: 2, bank_cm: 25 }
-}
-
-// A plot 20 m square that's measured at all four corners, whose trees need 450 litres.
-pub fn four_corners(north: Elevation = 2, south: Elevation = 0) -> Plan {
+// The same plot measured at all four corners, where a tree needs the page's usual 450 litres.
+pub fn slope_needing_450(north: Elevation = 2, south: Elevation = 0) -> Plan {
   var plan = plane(Plot { width: 20, length: 20 }, north, north, south)
   plan.measure(Reading { at: Spot { east: 20, south: 20 }, height: south })
   plan.weather.need = 450
   plan
 }
 
-// The same plot with more heights, each given as east, south and height.
+// That plot with more heights, each given as east, south and height.
 pub fn bumpy(heights: [(Distance, Distance, Elevation)]) -> Plan {
-  var plan = four_corners()
+  var plan = slope_needing_450()
   for (east, south, height) in heights {
     plan.measure(Reading { at: Spot { east, south }, height })
   }
@@ -50,6 +48,12 @@ pub fn bumpy(heights: [(Distance, Distance, Elevation)]) -> Plan {
   plan
 }
 
+// It faces south, with a radius of 2 m and a bank of 25 cm.
+pub fn small_at(east: Distance, south: Distance) -> Crescent {
+  Crescent { id: 1, tree: Spot { east, south }, facing: 180, radius: 2, bank_cm: 25 }
+}
+
+// It faces south, with the page's usual radius of 2.5 m and bank of 30 cm.
 pub fn usual_at(east: Distance, south: Distance) -> Crescent {
   Crescent { ..usual_crescent, tree: Spot { east, south } }
 }
@@ -77,7 +81,7 @@ pub fn has_string_on(plot: Plot, crescent: Crescent) -> Bool {
 // A slope that falls in any direction, measured at 25 spots. Each is up to `bump` metres higher or
 // lower than it would be on even ground.
 pub fn rolling(edit rng: Rng, plot: Plot, slope: F64, bump: F64) -> Plan {
-  var plan = Plan(plot, even_slope().weather)
+  var plan = Plan(plot, slope_needing_300().weather)
   downhill = F64(rng.below(360)).to_radians()
   for i in 0..25 {
     at = Spot {
@@ -107,7 +111,7 @@ fn Landform.centimetres(self, east: Int, south: Int) -> Int {
 
 // A plan at all of its limits: a hectare, with 100 heights and 200 trees.
 pub fn fullest(land: Landform) -> Plan {
-  var plan = Plan(Plot { width: 100, length: 100 }, even_slope().weather)
+  var plan = Plan(Plot { width: 100, length: 100 }, slope_needing_300().weather)
   for i in 0..100 {
     (east, south) = (5 + i % 10 * 10, 5 + i / 10 * 10)
     at = Spot { east: Metres.units(east * 100), south: Metres.units(south * 100) }
@@ -115,7 +119,7 @@ pub fn fullest(land: Landform) -> Plan {
   }
 
   for i in 0..200 {
-    plan.plant(crescent_at(Metres.units(400 + i % 15 * 650), Metres.units(600 + i / 15 * 700)))
+    plan.plant(small_at(Metres.units(400 + i % 15 * 650), Metres.units(600 + i / 15 * 700)))
   }
 
   plan

@@ -1,7 +1,7 @@
 import random
 import vectors { vec2 }
-import ./plot { Metres, Spot }
-import ./slopes { even_slope, fullest, rolling }
+import ./plot { Metres }
+import ./slopes { fullest, rolling, slope_needing_300 }
 
 test "the patches cover the plot exactly" {
   plot = each(Plot { width: 13, length: 10 }, Plot { width: 60, length: 45 })
@@ -13,7 +13,7 @@ test "the patches cover the plot exactly" {
 }
 
 test "rain runs straight down an even slope, and off the bottom" {
-  terrain = Terrain(even_slope().plot, even_slope().readings)
+  terrain = Terrain(slope_needing_300().plot, slope_needing_300().readings)
   end = terrain.drainage.end[terrain.grid.patch_at(vec2(7.1, 3.0))]
   expect terrain.grid.middle_of(end) == vec2(7.125, 20.125)
 }

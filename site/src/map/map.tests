@@ -1,6 +1,6 @@
 import random
 import test_tabs { css, open_tab }
-import ../grove/slopes { crescent_at }
+import ../grove/slopes { small_at }
 import ../pages { drawn, open_slope }
 import ./shapes { encloses, rings_of }
 
@@ -41,7 +41,7 @@ test "overflow is drawn from a tip to the next tree's pond, and from there off t
 }
 
 test "pointing at the ground gives its height, and follows its rain" {
-  tab = open_slope([crescent_at(10, 11)])
+  tab = open_slope([small_at(10, 11)])
   tab.point_at(css("#map"), 9.0, 4.0)
   expect tab.is_visible("9.0 m east, 4.0 m south, 1.60 m high. Rain here runs to tree 1.")
   end = rings_of(drawn(tab, ".drop-path"))[0].last() else panic("a path has an end")
@@ -57,7 +57,7 @@ test "pointing at the ground gives its height, and follows its rain" {
 }
 
 test "a raindrop can be followed with no mouse" {
-  tab = open_slope([crescent_at(10, 11)])
+  tab = open_slope([small_at(10, 11)])
   tab.click("Storm")
   tab.type("Raindrop east (m)", "9")
   tab.type("Raindrop south (m)", "4")
@@ -74,7 +74,7 @@ test "a raindrop can be followed with no mouse" {
 
 test "typing a spot tells all that resting the mouse on it does" {
   set_time_limit(120s)
-  tab = open_slope([crescent_at(10, 11), crescent_at(12, 16).turned(30)])
+  tab = open_slope([small_at(10, 11), small_at(12, 16).turned(30)])
   tab.click("Storm")
   var rng = random.new(1)
   for _ in 0..8 {

@@ -1,40 +1,36 @@
 import random
 import test_tabs { css }
-import ../grove/plot { Distance, Metres }
-import ../grove/slopes { crescent_at }
+import ../grove/plot { Metres }
+import ../grove/slopes { small_at, usual_at }
 import ../pages { click_at, open_slope, pull, saved_plan }
 
 with test_tabs
 
-fn usual_at(east: Distance, south: Distance) -> Crescent {
-  Crescent { ..crescent_at(east, south), radius: 2.5, bank_cm: 30 }
-}
-
 test "a dragged tree shows its water as it goes, and is one step to undo" {
-  tab = open_slope([crescent_at(5, 2)])
+  tab = open_slope([small_at(5, 2)])
   expect tab.is_visible("Tree 1, thirsty")
   pull(tab, (5.5, 2.0), (12.5, 14.0))
-  expect tab.is_visible("Tree 1, watered") and saved_plan(tab).crescents == [crescent_at(5, 2)]
+  expect tab.is_visible("Tree 1, watered") and saved_plan(tab).crescents == [small_at(5, 2)]
   tab.pointer_up()
-  expect saved_plan(tab).crescents == [crescent_at(12, 14)]
+  expect saved_plan(tab).crescents == [small_at(12, 14)]
   tab.click("Undo")
-  expect saved_plan(tab).crescents == [crescent_at(5, 2)] and tab.is_disabled("Undo")
+  expect saved_plan(tab).crescents == [small_at(5, 2)] and tab.is_disabled("Undo")
 }
 
 test "a tree that's dragged past the edge stops at it" {
-  tab = open_slope([crescent_at(5, 5)])
+  tab = open_slope([small_at(5, 5)])
   pull(tab, (5.0, 5.0), (-4.0, 8.0))
   tab.pointer_up()
-  expect saved_plan(tab).crescents == [crescent_at(0, 8)]
+  expect saved_plan(tab).crescents == [small_at(0, 8)]
 }
 
 test "a click chooses a tree without moving it, and its knob turns it" {
-  tab = open_slope([crescent_at(10.04, 10)])
+  tab = open_slope([small_at(10.04, 10)])
   click_at(tab, 10.0, 10.0)
   expect tab.is_visible("Tree 1") and tab.is_disabled("Undo")
   pull(tab, (10.0, 7.7), (16.04, 4.0))
   tab.pointer_up()
-  expect saved_plan(tab).crescents == [crescent_at(10.04, 10).turned(45)]
+  expect saved_plan(tab).crescents == [small_at(10.04, 10).turned(45)]
   click_at(tab, 3.0, 17.0)
   expect tab.count(css(".knob")) == 0 and tab.count(css(".tree")) == 1
 }
@@ -52,7 +48,7 @@ test "clicks plant trees that face downhill, until planting is done" {
 }
 
 test "a finger drags a tree, unless the touch is interrupted" {
-  tab = open_slope([crescent_at(5, 5)])
+  tab = open_slope([small_at(5, 5)])
   tab.finger_down(css("#map"), 5.0, 5.0)
   tab.finger_move(css("#map"), 12.0, 12.0)
   tab.cancel_touch()
@@ -60,7 +56,7 @@ test "a finger drags a tree, unless the touch is interrupted" {
   tab.finger_down(css("#map"), 5.0, 5.0)
   tab.finger_move(css("#map"), 12.0, 12.0)
   tab.finger_up()
-  expect saved_plan(tab).crescents == [crescent_at(12, 12)]
+  expect saved_plan(tab).crescents == [small_at(12, 12)]
 }
 
 test "zoomed in, a drag on the ground pans and plants nothing, and a click still lands true" {
@@ -76,18 +72,18 @@ test "zoomed in, a drag on the ground pans and plants nothing, and a click still
 }
 
 test "the arrow keys move the tree that has the focus" {
-  tab = open_slope([crescent_at(10, 11)])
+  tab = open_slope([small_at(10, 11)])
   click_at(tab, 10.0, 11.0)
   tab.press("left")
   tab.press("shift+down")
-  expect saved_plan(tab).crescents == [crescent_at(9.9, 12)]
+  expect saved_plan(tab).crescents == [small_at(9.9, 12)]
 }
 
 test "they move it by just 10 cm, even if it was measured to the centimetre" {
-  tab = open_slope([crescent_at(6.25, 11.04)])
+  tab = open_slope([small_at(6.25, 11.04)])
   tab.focus(css("#tree-1"))
   tab.press("up")
-  expect saved_plan(tab).crescents == [crescent_at(6.25, 10.94)]
+  expect saved_plan(tab).crescents == [small_at(6.25, 10.94)]
 }
 
 table Arrow | east: Int | south: Int {
@@ -102,7 +98,7 @@ test "each arrow moves any tree its own way and no other, as far as the edge" {
   var rng = random.new(1)
   starts =
     [(0, 1), (1995, 2000), (42, 1937)] + List.filled_by(5, _ => (rng.below(2001), rng.below(2001)))
-  tab = open_slope(starts.map(((x, y)) => crescent_at(Metres.units(x), Metres.units(y))))
+  tab = open_slope(starts.map(((x, y)) => small_at(Metres.units(x), Metres.units(y))))
   for i, start in starts {
     tab.focus(css("#tree-{i + 1}"))
     var x = start.0, y = start.1

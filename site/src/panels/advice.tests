@@ -1,12 +1,12 @@
 import random { Rng }
-import ../grove/plot { Metres, Plot, Spot }
 import ../grove/crescent { Crescent, DugCm }
 import ../grove/grove { Grove }
-import ../grove/levelling { Choices, draw_rough_grove, rise_at }
 import ../grove/harvest { Harvest }
+import ../grove/levelling { Choices, draw_rough_grove, rise_at }
 import ../grove/plan { Plan }
+import ../grove/plot { Metres, Plot, Spot }
 import ../grove/slopes {
-  crescent_at, dug, even_slope, four_corners, has_string_on, notched, plane, usual_at,
+  dug, has_string_on, notched, plane, slope_needing_300, slope_needing_450, small_at, usual_at,
 }
 
 fn remedy(plan: Plan, crescent: Crescent, others: [Crescent] = []) -> Text {
@@ -16,19 +16,19 @@ fn remedy(plan: Plan, crescent: Crescent, others: [Crescent] = []) -> Text {
 }
 
 test "a basin that leaks over the plot's edge isn't told to be wider" {
-  expect remedy(even_slope(), crescent_at(10, 19.8))
+  expect remedy(slope_needing_300(), small_at(10, 19.8))
     == "It leaks where its bank is off the plot, so move it further in."
 }
 
 test "a bank that's overtopped isn't told to level tips that the water never reaches" {
-  low = Crescent { ..crescent_at(10, 10), radius: 3, bank_cm: 15 }
-  expect remedy(even_slope(percent: 20), low.turned(5)) == "Make the bank higher."
+  low = Crescent { ..small_at(10, 10), radius: 3, bank_cm: 15 }
+  expect remedy(slope_needing_300(percent: 20), low.turned(5)) == "Make the bank higher."
 }
 
 test "a basin is only told to raise its sill if that's its rim" {
-  expect remedy(even_slope(), notched(usual_at(10, 15), 0, 15))
+  expect remedy(slope_needing_300(), notched(usual_at(10, 15), 0, 15))
     == "Raise the sill, or remove the spillway."
-  expect remedy(even_slope(), notched(usual_at(10, 15), 0, 25))
+  expect remedy(slope_needing_300(), notched(usual_at(10, 15), 0, 25))
     == "Make the crescent wider, or dig the floor."
 }
 
@@ -40,21 +40,22 @@ fn room_of(plan: Plan, crescent: Crescent, others: [Crescent] = []) -> Int {
 
 test "a bank isn't told to be higher when that would hold less" {
   (steep, small) =
-    (four_corners(north: 4.8), Crescent { ..usual_at(10, 14), radius: 1.5, bank_cm: 35 })
+    (slope_needing_450(north: 4.8), Crescent { ..usual_at(10, 14), radius: 1.5, bank_cm: 35 })
   expect room_of(steep, dug(small, 10)) == 425
   expect remedy(steep, dug(small, 10)) == "Make the crescent wider, or dig the floor deeper."
   low = Crescent { ..usual_at(10, 15), radius: 2, bank_cm: 20 }
-  expect remedy(four_corners(north: 2.05), low) == "Make the crescent wider, or dig the floor."
+  expect remedy(slope_needing_450(north: 2.05), low) == "Make the crescent wider, or dig the floor."
 }
 
 test "it still is when that would hold more" {
-  (plan, crescent) = (four_corners(north: 4), usual_at(10.3, 15.4))
+  (plan, crescent) = (slope_needing_450(north: 4), usual_at(10.3, 15.4))
   expect remedy(plan, crescent) == "Make the bank higher."
   expect [room_of(plan, crescent), room_of(plan, crescent.with_bank(35))] == [352, 523]
 }
 
 test "tips aren't to be levelled where an idle spillway would then drain the basin" {
-  (plan, low) = (even_slope(percent: 8), Crescent { ..usual_at(10, 10), radius: 2.9, bank_cm: 14 })
+  (plan, low) =
+    (slope_needing_300(percent: 8), Crescent { ..usual_at(10, 10), radius: 2.9, bank_cm: 14 })
   askew = notched(low, 20, 9).turned(25)
   expect room_of(plan, askew.turned(-25)) < room_of(plan, askew)
   expect remedy(plan, askew) == "Make the crescent wider, or dig the floor."
@@ -62,7 +63,7 @@ test "tips aren't to be levelled where an idle spillway would then drain the bas
 
 test "a bank isn't told to be higher, or the crescent wider, than its slider goes" {
   (plan, largest) =
-    (even_slope(percent: 60), Crescent { ..usual_at(10, 10), radius: 6, bank_cm: 60 })
+    (slope_needing_300(percent: 60), Crescent { ..usual_at(10, 10), radius: 6, bank_cm: 60 })
   expect [0, 19, 20].map(it => remedy(plan, dug(largest, it))) == [
     "To hold more, dig the floor.",
     "To hold more, dig the floor deeper.",
@@ -71,7 +72,7 @@ test "a bank isn't told to be higher, or the crescent wider, than its slider goe
 }
 
 fn remedy_at(percent: Int, dug_cm: DugCm) -> Text {
-  remedy(even_slope(percent), dug(usual_at(10, 15), dug_cm))
+  remedy(slope_needing_300(percent), dug(usual_at(10, 15), dug_cm))
     .replace("The ground is level here, so water runs out between the tips.", "Level.")
 }
 
@@ -114,10 +115,10 @@ fn when_full(plan: Plan, crescent: Crescent) -> (Int, Int) {
 test "doing as the card says makes any basin deeper, or else larger" (seed: u64) {
   set_time_limit(120s)
   var rng = random.new(seed)
-  plan = even_slope(percent: 3 + rng.below(30))
+  plan = slope_needing_300(percent: 3 + rng.below(30))
   askew = [0, 10, 40, 180][rng.below(4)]
   crescent = Crescent {
-    ..crescent_at(Metres.units(rng.below(2001)), Metres.units(rng.below(2001))),
+    ..small_at(Metres.units(rng.below(2001)), Metres.units(rng.below(2001))),
     radius: Metres.units(150 + rng.below(401)),
     bank_cm: 10 + rng.below(41),
   }.turned(rng.below(2 * askew + 1) - askew)
@@ -183,7 +184,7 @@ test "by a neighbour or the edge too, a higher bank is only advised if it gives 
   set_time_limit(120s)
   var rng = random.new(seed)
   percent = 10 + rng.below(30)
-  plan = even_slope(percent)
+  plan = slope_needing_300(percent)
   shape = draw_shape(edit rng, percent)
   crescent = Crescent {
     ..shape,
@@ -202,9 +203,9 @@ test "by a neighbour or the edge too, a higher bank is only advised if it gives 
 test "where it says to dig the floor, each centimetre makes the basin larger" (seed: u64) {
   set_time_limit(120s)
   var rng = random.new(seed)
-  plan = even_slope(percent: [0, 2, 4, 10][rng.below(4)])
+  plan = slope_needing_300(percent: [0, 2, 4, 10][rng.below(4)])
   crescent = Crescent {
-    ..crescent_at(Metres.units(700 + rng.below(601)), Metres.units(700 + rng.below(601))),
+    ..small_at(Metres.units(700 + rng.below(601)), Metres.units(700 + rng.below(601))),
     radius: Metres.units(150 + rng.below(401)),
     bank_cm: 10 + rng.below(51),
     dug_cm: rng.below(21),

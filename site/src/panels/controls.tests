@@ -1,9 +1,9 @@
 // Drags the sliders with a real pointer, since typing into one skips what a browser does in a drag.
 import test_tabs { BrowserTab, css }
 import ../grove/crescent { Crescent }
-import ../grove/slopes { four_corners, notched, usual_at }
-import ../water/storm { Storm }
+import ../grove/slopes { notched, slope_needing_450, usual_at }
 import ../pages { open_plan, saved_plan }
+import ../water/storm { Storm }
 
 with test_tabs
 
@@ -35,7 +35,7 @@ fn shown(tab: BrowserTab, slider: Str) -> Text {
 }
 
 fn open_card(crescent: Crescent) -> BrowserTab {
-  var plan = four_corners()
+  var plan = slope_needing_450()
   plan.plant(crescent)
   tab = open_plan(plan)
   tab.click("Open tree 1")
@@ -44,7 +44,7 @@ fn open_card(crescent: Crescent) -> BrowserTab {
 
 test "a radius of 2.25 m that's dragged up and back to 2.30 m is saved, as one step" {
   set_time_limit(120s)
-  tab = open_plan(four_corners(north: 1.7))
+  tab = open_plan(slope_needing_450(north: 1.7))
   tab.click("Lay out rows")
   tab.type("Radius (m)", "2.25")
   tab.click("Plant them")
@@ -80,7 +80,7 @@ type Ending = let_go | let_go_elsewhere | lift_finger | interrupt
 
 // Wherever a slider's steps allow it, this plan's figure is between two of them.
 fn open_between_steps() -> BrowserTab {
-  var plan = four_corners()
+  var plan = slope_needing_450()
   plan.plant(notched(Crescent { ..usual_at(10, 15), radius: 2.25, bank_cm: 33 }, 0, 10))
   plan.weather.storm = Storm { mm: 30, minutes: 65 }
   plan.weather.need = 475

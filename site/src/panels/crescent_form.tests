@@ -1,11 +1,11 @@
 import test_tabs { css }
-import ../grove/slopes { bumpy, crescent_at, usual_at }
+import ../grove/slopes { bumpy, small_at, usual_at }
 import ../pages { click_at, open_plan, open_slope, saved_plan }
 
 with test_tabs
 
 test "each field changes the chosen crescent, and no other" {
-  tab = open_slope([crescent_at(5, 5), crescent_at(10, 11)])
+  tab = open_slope([small_at(5, 5), small_at(10, 11)])
   tab.click("Open tree 2")
   tab.type("Facing", "200")
   tab.type("Radius", "310")
@@ -24,11 +24,11 @@ test "each field changes the chosen crescent, and no other" {
     dug_cm: 7,
   }
 
-  expect saved_plan(tab).crescents == [crescent_at(5, 5), changed]
+  expect saved_plan(tab).crescents == [small_at(5, 5), changed]
 }
 
 test "levelling the tips mends a crooked crescent" {
-  tab = open_slope([Crescent { ..crescent_at(10, 11), facing: 215 }])
+  tab = open_slope([Crescent { ..small_at(10, 11), facing: 215 }])
   tab.click("Open tree 1")
   expect tab.texts(css(".verdict")) == ["Shallow"]
   tab.click("Level the tips")
@@ -75,7 +75,7 @@ test "where no facing levels the tips, the card says so" {
 }
 
 test "a position off the plot is turned down, with the reason" {
-  tab = open_slope([crescent_at(10, 11)])
+  tab = open_slope([small_at(10, 11)])
   tab.click("Open tree 1")
   tab.type("East (m)", "25")
   tab.press("enter")
@@ -84,13 +84,13 @@ test "a position off the plot is turned down, with the reason" {
 }
 
 test "every crescent can be levelled at once" {
-  tab = open_slope([crescent_at(5, 11).turned(40), crescent_at(15, 11).turned(170)])
+  tab = open_slope([small_at(5, 11).turned(40), small_at(15, 11).turned(170)])
   tab.click("Level every crescent")
   expect tab.is_visible("2 of 2 trees watered")
 }
 
 test "the card gives a radius to the centimetre, as the sheet does" {
-  tab = open_slope([Crescent { ..crescent_at(10, 11), radius: 2.55 }])
+  tab = open_slope([Crescent { ..small_at(10, 11), radius: 2.55 }])
   tab.click("Open tree 1")
   expect tab.texts(css(".slider b"))[1] == "2.55 m"
 }

@@ -1,14 +1,14 @@
 import test_tabs { BrowserTab, css }
 import ../grove/crescent { Crescent }
 import ../grove/plan { Elevation }
-import ../grove/slopes { dug, four_corners, usual_at }
+import ../grove/slopes { dug, slope_needing_450, usual_at }
 import ../map/shapes { encloses, rings_of }
 import ../pages { click_at, drawn, number_in, open_plan, pull, saved_plan }
 
 with test_tabs
 
 fn open_card(crescent: Crescent, north: Elevation = 0.8) -> BrowserTab {
-  var plan = four_corners(north: north)
+  var plan = slope_needing_450(north: north)
   plan.plant(crescent)
   tab = open_plan(plan)
   tab.click("Open tree 1")
@@ -77,7 +77,7 @@ test "the depth outlasts any change and a reload, goes to the next tree, and is 
 }
 
 test "rows take the newest crescent's depth" {
-  var plan = four_corners()
+  var plan = slope_needing_450()
   for crescent in [dug(usual_at(5, 15), 12), dug(usual_at(15, 15), 8)] { plan.plant(crescent) }
 
   tab = open_plan(plan)

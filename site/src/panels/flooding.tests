@@ -9,7 +9,7 @@ import ../grove/layout { levelled }
 import ../grove/plan { Plan }
 import ../grove/plot { Metres, Plot }
 import ../grove/samples { example }
-import ../grove/slopes { four_corners, notched, rolling, usual_at, with_dug_floors }
+import ../grove/slopes { notched, rolling, slope_needing_450, usual_at, with_dug_floors }
 import ../grove/terrain { Terrain }
 import ../water/surface { Height, Surface }
 import ./advice
@@ -155,7 +155,7 @@ test "on any ground, an idle spillway changes no figure" (seed: u64) {
 }
 
 test "so is one whose largest pond is at its rim, if a higher one reaches into its crescent" {
-  var plan = four_corners()
+  var plan = slope_needing_450()
   plan.plant(usual_at(10, 10))
   plan.plant(Crescent { ..usual_at(10, 12), radius: 4, bank_cm: 50 })
   expect expect_as_modelled(plan) == [2]

@@ -1,12 +1,12 @@
 import test_tabs { BrowserTab, css }
-import ../grove/slopes { crescent_at }
+import ../grove/slopes { small_at }
 import ../map/shapes { encloses }
 import ../pages { click_at, drawn, ledger_of, open_slope, pull, saved_plan }
 
 with test_tabs
 
 fn open_ground() -> BrowserTab {
-  tab = open_slope([crescent_at(5, 11), crescent_at(16, 11)])
+  tab = open_slope([small_at(5, 11), small_at(16, 11)])
   tab.click("Ground")
   tab
 }

@@ -3,7 +3,7 @@ import test_tabs { BrowserTab, css }
 import ../grove/crescent { Crescent }
 import ../grove/plan { Plan }
 import ../grove/plot { Plot }
-import ../grove/slopes { even_slope, plane, usual_at }
+import ../grove/slopes { plane, slope_needing_300, usual_at }
 import ../map/shapes { rings_of }
 import ../pages { drawn, ledger_of, number_in, open_plan }
 
@@ -28,7 +28,7 @@ fn expect_full(tab: BrowserTab, room: Int, verdict: Str, is_warned: Bool = false
 }
 
 test "on a steep slope, the pond stands level with the bank's top" {
-  tab = open_card(even_slope(percent: 20), usual_at(10.3, 15.4))
+  tab = open_card(slope_needing_300(percent: 20), usual_at(10.3, 15.4))
   (surface, top) =
     (rings_of(drawn(tab, ".pool"))[0][0], rings_of(drawn(tab, ".section .bank"))[0][1])
   expect surface.y.is_near(top.y, 0.1)
@@ -36,12 +36,12 @@ test "on a steep slope, the pond stands level with the bank's top" {
 }
 
 test "on a gentle slope, the bank's side takes up room" {
-  expect_full(open_card(even_slope(percent: 6), usual_at(10, 15)), 394, "shallow")
+  expect_full(open_card(slope_needing_300(percent: 6), usual_at(10, 15)), 394, "shallow")
 }
 
 test "a high bank takes up much of a small basin" {
   small = Crescent { ..usual_at(10, 15.3), radius: 2, bank_cm: 50 }
-  expect_full(open_card(even_slope(percent: 5), small), 97, "shallow")
+  expect_full(open_card(slope_needing_300(percent: 5), small), 97, "shallow")
 }
 
 test "on a large plot, a basin holds the same after a small move" {
@@ -58,7 +58,7 @@ test "on a large plot, a basin that lies askew to the sides has all its room" {
 
 test "a basin holds less as it's turned, and the rest runs off" {
   (turn, room, verdict) = each((0, 698, "watered"), (15, 290, "shallow"), (180, 0, "shallow"))
-  tab = open_card(even_slope(), usual_at(10, 15).turned(turn))
+  tab = open_card(slope_needing_300(), usual_at(10, 15).turned(turn))
   expect_full(tab, room, verdict)
   [rain, soaked, at_trees, in_hollows, ran_off] = ledger_of(tab) else panic("it has five figures")
   expect (rain, soaked, at_trees + in_hollows + ran_off) == (12_000, 6_400, 5_600)

@@ -3,14 +3,14 @@ import random
 import test_tabs { BrowserTab, css }
 import ../grove/plan { Elevation }
 import ../grove/plot { Metres, to_float }
-import ../grove/slopes { dug, even_slope, four_corners, usual_at }
+import ../grove/slopes { dug, slope_needing_300, slope_needing_450, usual_at }
 import ../map/shapes { encloses, rings_of }
 import ../pages { drawn, number_in, open_plan }
 
 with test_tabs
 
 fn open_card(north: Elevation, crescent: Crescent) -> BrowserTab {
-  var plan = four_corners(north: north)
+  var plan = slope_needing_450(north: north)
   plan.plant(crescent)
   tab = open_plan(plan)
   tab.click("Open tree 1")
@@ -85,7 +85,7 @@ test "on any even slope, it draws the bank on the sheet, and gives the deepest w
       dug_cm: rng.below(2) * rng.below(21),
     }.turned([0, 0, 180, rng.below(360)][rng.below(4)])
 
-    var plan = even_slope(percent)
+    var plan = slope_needing_300(percent)
     plan.plant(crescent)
     tab.store(:local, "plan", json.encode(plan))
     expect_drawn_as_built(

@@ -1,13 +1,13 @@
 // Heights that are too close to say how the ground lies.
 import test_tabs { BrowserTab, css }
 import ../grove/plan { Elevation }
-import ../grove/slopes { even_slope, four_corners, usual_at }
+import ../grove/slopes { slope_needing_300, slope_needing_450, usual_at }
 import ../pages { ledger_of, number_in, open_plan, saved_plan }
 
 with test_tabs
 
 fn open_ground(north: Elevation) -> BrowserTab {
-  var plan = four_corners(north: north)
+  var plan = slope_needing_450(north: north)
   plan.plant(usual_at(10, 15))
   tab = open_plan(plan)
   tab.click("Ground")
@@ -76,7 +76,7 @@ test "a terrace wall that's measured at its top and its foot makes up no hollow"
 }
 
 test "a height that's set aside doesn't stop the slope from being a guess" {
-  tab = open_plan(even_slope())
+  tab = open_plan(slope_needing_300())
   tab.click("Ground")
   tab.click("Remove the height at 20.00, 0.00")
   guess = "The slope is a guess until there are three heights that aren't in a line."

@@ -3,14 +3,14 @@ import test_tabs { BrowserTab, css, open_tab }
 import ../grove/crescent { Crescent }
 import ../grove/layout { levelled }
 import ../grove/samples { example }
-import ../grove/slopes { four_corners, fullest, notched, usual_at }
+import ../grove/slopes { fullest, notched, slope_needing_450, usual_at }
 import ../grove/terrain { Terrain }
 import ../pages { open_plan, saved_plan }
 
 with test_tabs
 
 fn open_lower(upper: Crescent, lower: Crescent) -> BrowserTab {
-  var plan = four_corners()
+  var plan = slope_needing_450()
   for crescent in [upper, lower] { plan.plant(crescent) }
 
   tab = open_plan(plan)

@@ -3,14 +3,14 @@ import vectors { vec2 }
 import ../grove/crescent { Crescent }
 import ../grove/plan { Elevation }
 import ../grove/plot { Plot }
-import ../grove/slopes { four_corners, notched, plane, usual_at }
+import ../grove/slopes { notched, plane, slope_needing_450, usual_at }
 import ../map/shapes { encloses, rings_of }
 import ../pages { click_at, drawn, open_plan, open_slope, pull, saved_plan }
 
 with test_tabs
 
 fn open_card(crescent: Crescent, north: Elevation = 2) -> BrowserTab {
-  var plan = four_corners(north: north)
+  var plan = slope_needing_450(north: north)
   plan.plant(crescent)
   tab = open_plan(plan)
   tab.click("Open tree 1")
@@ -105,7 +105,7 @@ test "new trees and rows have no spillway" {
 
 // The peg that's 60 degrees to the left is at 12.17, 15, and the one to the right at 7.83, 15.
 test "the map has a notch at the peg, and the overflow leaves through it" {
-  var plan = each(four_corners(), plane(Plot { width: 60, length: 60 }, 6, 6, 0))
+  var plan = each(slope_needing_450(), plane(Plot { width: 60, length: 60 }, 6, 6, 0))
   plan.plant(notched(usual_at(10, 15), -60, 10))
   tab = open_plan(plan)
   bank = drawn(tab, ".tree .bank")

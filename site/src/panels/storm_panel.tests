@@ -1,5 +1,5 @@
 import test_tabs { css }
-import ../grove/slopes { crescent_at }
+import ../grove/slopes { small_at }
 import ../pages { ledger_of, open_slope }
 
 with test_tabs
@@ -20,7 +20,7 @@ test "the storm and the soil decide what soaks into 400 m²" {
 }
 
 test "a tree is judged by the storm and by what it needs" {
-  tab = open_slope([crescent_at(10, 11)])
+  tab = open_slope([small_at(10, 11)])
   tab.click("Storm")
 
   // In the shower, 5.7 mm run off 46.3 m², which is 262 litres.

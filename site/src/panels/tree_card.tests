@@ -1,7 +1,7 @@
 import test_tabs { BrowserTab, css }
 import ../grove/crescent { Crescent }
 import ../grove/plot { Plot }
-import ../grove/slopes { crescent_at, plane }
+import ../grove/slopes { plane, small_at }
 import ../map/shapes { encloses }
 import ../pages { drawn, number_in, open_plan, open_slope }
 
@@ -18,7 +18,7 @@ fn litres_on_card(tab: BrowserTab) -> List<Int> {
 }
 
 test "a lone tree's figures are those worked out by hand" {
-  tab = open_slope([crescent_at(10, 11)])
+  tab = open_slope([small_at(10, 11)])
   expect advice_for(tab, 1) == ["It has the 300 L that it needs."]
   [caught, received, held, spilled] = litres_on_card(tab) else panic("it has four figures")
 
@@ -38,7 +38,7 @@ test "a lone tree's figures are those worked out by hand" {
 }
 
 test "one tree's spill is the next one's overflow from above" {
-  tab = open_slope([crescent_at(10, 10).turned(15), crescent_at(12.5, 15)])
+  tab = open_slope([small_at(10, 10).turned(15), small_at(12.5, 15)])
 
   // The tips are 4 m apart, and so 4 × sin 15° apart down a slope of one in ten.
   expect advice_for(tab, 1)[0].ends_with("One tip is 10 cm below the other, so level them.")
@@ -50,7 +50,7 @@ test "one tree's spill is the next one's overflow from above" {
 
 test "a lone tree has no overflow from above, even if a puddle spills into its basin" {
   var plan = plane(Plot { width: 16, length: 17 }, 0, -0.66, 0.38)
-  plan.plant(Crescent { ..crescent_at(7.66, 13.81), facing: 142, radius: 5.06, bank_cm: 42 })
+  plan.plant(Crescent { ..small_at(7.66, 13.81), facing: 142, radius: 5.06, bank_cm: 42 })
   tab = open_plan(plan)
   _ = advice_for(tab, 1)
   expect tab.texts(css(".figures dt"))[1..3]
@@ -61,10 +61,7 @@ test "a lone tree has no overflow from above, even if a puddle spills into its b
 }
 
 test "a starved tree names the one above, and the ground that it takes is hatched" {
-  tab = open_slope([
-    Crescent { ..crescent_at(10, 10), radius: 4, bank_cm: 50 },
-    crescent_at(10, 15),
-  ])
+  tab = open_slope([Crescent { ..small_at(10, 10), radius: 4, bank_cm: 50 }, small_at(10, 15)])
   said = advice_for(tab, 2)
 
   // Alone it would have 62.3 m², or 62.5 in whole patches, and 15 m² of that are left to it.
@@ -79,10 +76,7 @@ test "a starved tree names the one above, and the ground that it takes is hatche
 }
 
 test "the card warns of a bank that's overtopped, overlapped or over the edge" {
-  tab = open_slope(
-    [crescent_at(3, 10), crescent_at(6, 7), crescent_at(19, 10).turned(180)],
-    percent: 20,
-  )
+  tab = open_slope([small_at(3, 10), small_at(6, 7), small_at(19, 10).turned(180)], percent: 20)
   expect advice_for(tab, 1)[1..]
     == ["When it's full, it spills over the bank and may cut through it. Raise the bank."]
   expect advice_for(tab, 3) == [
@@ -95,7 +89,7 @@ test "the card warns of a bank that's overtopped, overlapped or over the edge" {
 }
 
 test "on level ground, the card says why nothing is held" {
-  tab = open_slope([crescent_at(10, 10)], percent: 0)
+  tab = open_slope([small_at(10, 10)], percent: 0)
   expect advice_for(tab, 1)[0].ends_with(
     "The ground is level here, so water runs out between the tips. To hold more, dig the floor."
   )
@@ -103,7 +97,7 @@ test "on level ground, the card says why nothing is held" {
 
 test "the side view has the pond as deep as the ground falls from the tips to the bank" {
   // The bank's foot is 2.57 m below the tips, on a slope of one in ten.
-  tab = open_slope([Crescent { ..crescent_at(10, 17), radius: 3, bank_cm: 35 }])
+  tab = open_slope([Crescent { ..small_at(10, 17), radius: 3, bank_cm: 35 }])
   _ = advice_for(tab, 1)
   expect tab.texts(css(".section text")) == ["26 cm deep"]
 
@@ -114,7 +108,7 @@ test "the side view has the pond as deep as the ground falls from the tips to th
 }
 
 test "a basin that's half full still gives all that it could hold" {
-  tab = open_slope([crescent_at(10, 3)])
+  tab = open_slope([small_at(10, 3)])
   said = advice_for(tab, 1)
   held = litres_on_card(tab)[2]
   expect said

@@ -3,7 +3,7 @@ import test_tabs { BrowserTab, css, open_tab }
 import ../grove/crescent { Crescent }
 import ../grove/plan { Plan, Reading }
 import ../grove/plot { Spot }
-import ../grove/slopes { bumpy, four_corners, notched, usual_at }
+import ../grove/slopes { bumpy, notched, slope_needing_450, usual_at }
 import ../pages { open_plan, saved_plan }
 
 with test_tabs
@@ -30,7 +30,7 @@ fn on_sheet(tab: BrowserTab) -> List<Text> {
 
 test "a tree in a hollow is warned of flooding, even in a storm that leaves it dry" {
   (mm, label) = each((30, "506 L"), (5, "0 L, thirsty"))
-  var plan = four_corners(north: 0.4, south: 0.2)
+  var plan = slope_needing_450(north: 0.4, south: 0.2)
   plan.measure(Reading { at: Spot { east: 10, south: 10 }, height: 0 })
   plan.weather.storm.mm = mm
   tab = open_with(plan, [Crescent { ..usual_at(10, 13), radius: 2, bank_cm: 50 }])
@@ -40,7 +40,7 @@ test "a tree in a hollow is warned of flooding, even in a storm that leaves it d
 }
 
 test "a tree on an even slope has no warning, even in the largest storm" {
-  var plan = four_corners()
+  var plan = slope_needing_450()
   if each(false, true) {
     (plan.weather.storm.mm, plan.weather.storm.minutes, plan.weather.soil) = (100, 10, :crusted)
   }
@@ -55,14 +55,14 @@ test "the example has no warning of flooding, of the edge or of an overlap" {
 }
 
 test "a bank whose pegs are on the plot is warned if its foot isn't" {
-  tab = open_with(four_corners(), [usual_at(2.7, 15)])
+  tab = open_with(slope_needing_450(), [usual_at(2.7, 15)])
   expect tab.texts(css(".tree-label")) == ["698 L"]
   expect on_card(tab, 1) == [over_the_edge]
   expect on_sheet(tab) == ["Tree 1. {over_the_edge}"]
 }
 
 test "the foot runs as far past the belly as past a tip" {
-  expect on_sheet(open_with(four_corners(), [
+  expect on_sheet(open_with(slope_needing_450(), [
     usual_at(3, 15), usual_at(10, 18.2), usual_at(16, 18.6),
   ])) == ["Tree 3. {over_the_edge}"]
 }
@@ -77,12 +77,12 @@ test "two banks whose strings are apart are both warned if their feet overlap" {
     (usual_at(13, 15), List<Text>()),
     (Crescent { ..usual_at(13, 15), bank_cm: 50 }, both),
   )
-  expect on_sheet(open_with(four_corners(), [usual_at(7, 15), second])) == warned
+  expect on_sheet(open_with(slope_needing_450(), [usual_at(7, 15), second])) == warned
 }
 
 test "rows leave out the crescents whose feet would be off the plot" {
   (along, columns) = each(("7.3", 1), ("7", 3))
-  tab = open_plan(four_corners())
+  tab = open_plan(slope_needing_450())
   tab.click("Lay out rows")
   tab.type("Between trees (m)", along)
   tab.type("Between rows (m)", "7")
@@ -97,7 +97,7 @@ test "rows leave out the crescents whose feet would be off the plot" {
 test "a spillway that's no lower than the tips is warned of, and one that runs isn't" {
   (position, sill_cm, label, warned) =
     each((-60, 15, "699 L", true), (0, 25, "699 L", true), (-60, 10, "517 L", false))
-  tab = open_with(four_corners(), [notched(usual_at(10, 15), position, sill_cm)])
+  tab = open_with(slope_needing_450(), [notched(usual_at(10, 15), position, sill_cm)])
   expect tab.texts(css(".tree-label")) == [label]
   expect on_card(tab, 1).join("") == if warned { too_high } else { "" }
   expect on_sheet(tab).join("") == if warned { "Tree 1. {too_high}" } else { "" }
@@ -105,8 +105,8 @@ test "a spillway that's no lower than the tips is warned of, and one that runs i
 
 test "a spillway that runs keeps the water off the bank's top, and an idle one doesn't" {
   steep = Crescent { ..usual_at(10, 15), bank_cm: 40 }
-  expect on_sheet(open_with(four_corners(north: 4), [notched(steep, 0, 35)])) == []
-  expect on_card(open_with(four_corners(north: 4), [notched(steep, 60, 35)]), 1)
+  expect on_sheet(open_with(slope_needing_450(north: 4), [notched(steep, 0, 35)])) == []
+  expect on_card(open_with(slope_needing_450(north: 4), [notched(steep, 60, 35)]), 1)
     == ["When it's full, it spills over the bank and may cut through it. Raise the bank.", too_high]
 }
 

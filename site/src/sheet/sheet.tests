@@ -1,17 +1,14 @@
 import test_tabs { css, open_tab }
 import ../grove/crescent { Crescent }
 import ../grove/plot { Metres }
-import ../grove/slopes { crescent_at, dug, notched, usual_at }
+import ../grove/slopes { dug, notched, small_at, usual_at }
 import ../map/shapes { encloses }
 import ../pages { drawn, open_slope }
 
 with test_tabs
 
 // The second faces east, so its left tip is to the north, where it's off the plot.
-const two = [
-  crescent_at(5, 11),
-  Crescent { ..crescent_at(14, 2), facing: 90, radius: 3, bank_cm: 40 },
-]
+const two = [small_at(5, 11), Crescent { ..small_at(14, 2), facing: 90, radius: 3, bank_cm: 40 }]
 
 test "the sheet has each peg and the earth, as worked out by hand" {
   tab = open_slope(two)
@@ -41,7 +38,7 @@ test "the download has the same figures" {
 
 test "printing from any step gives the whole sheet, and nothing else" {
   tab = open_slope(
-    List.filled_by(90, i => crescent_at(Metres.units(i % 10 * 200), Metres.units(i / 10 * 200)))
+    List.filled_by(90, i => small_at(Metres.units(i % 10 * 200), Metres.units(i / 10 * 200)))
   )
   expect tab.is_visible("Undo")
   tab.set_printing(true)
@@ -90,7 +87,7 @@ test "every column, spillway and dug floor is printed, on the width of A4" {
     List.filled_by(
       90,
       i => notched(
-        dug(crescent_at(Metres.units(i % 10 * 200), Metres.units(i / 10 * 200)), 12),
+        dug(small_at(Metres.units(i % 10 * 200), Metres.units(i / 10 * 200)), 12),
         80,
         17,
       ),

@@ -1,11 +1,11 @@
 import test_tabs { css, wait }
-import ../grove/slopes { crescent_at }
+import ../grove/slopes { small_at }
 import ../pages { ledger_of, open_slope }
 
 with test_tabs
 
 test "the rain soaks in at first, then fills the basin, and only then overflows" {
-  tab = open_slope([crescent_at(10, 11)])
+  tab = open_slope([small_at(10, 11)])
   tab.type("Minute of the storm", "10")
   expect ledger_of(tab) == [2_000, 2_000, 0, 0, 0] and tab.is_visible("5 mm in 10 min")
   expect tab.count(css(".pond")) == 0 and tab.texts(css(".tree-label")) == ["0 L"]
