@@ -3,7 +3,7 @@ import json
 import test_tabs { BrowserTab, css, open_blank_tab }
 import ./grove/crescent { Crescent }
 import ./grove/plan { Plan }
-import ./grove/slopes { slope_needing_300 }
+import ./grove/slopes { planted, slope_needing_300 }
 
 // The path data of every shape that matches, as one path.
 pub fn drawn(tab: BrowserTab, selector: Str) -> Text {
@@ -25,12 +25,9 @@ pub fn ledger_of(tab: BrowserTab) -> List<Int> {
   tab.texts(css(".ledger dd")).map(it => number_in(it))
 }
 
-// Opens the page on an even slope (grove/slopes.tests) that has these crescents.
+// Opens the page on an even slope with these crescents, where a tree needs 300 litres.
 pub fn open_slope(crescents: [Crescent], percent: Int = 10) -> BrowserTab {
-  var plan = slope_needing_300(percent)
-  for crescent in crescents { plan.plant(crescent) }
-
-  open_plan(plan)
+  open_plan(planted(slope_needing_300(percent), crescents))
 }
 
 pub fn open_plan(plan: Plan) -> BrowserTab {

@@ -1,16 +1,14 @@
 import ./crescent { Position, SillCm }
-import ./grove { Grove }
-import ./harvest { Harvest }
 import ./hillside { Place }
-import ./plan { Elevation, Plan }
+import ./plan { Elevation }
 import ./plot { Plot }
-import ./slopes { dug, notched, plane, slope_needing_450, usual_at }
+import ./slopes { dug, harvest_of, notched, plane, slope_needing_450, terrain_of, usual_at }
 
 // The crescent faces straight down a slope that has 0 at its north-west corner.
 fn spills_by(facing: Int, north_east: Elevation, south_west: Elevation) -> Text {
   plan = plane(Plot { width: 20, length: 20 }, 0, north_east, south_west)
   crescent = Crescent { ..usual_at(10, 10), facing }
-  way = Bank(Terrain(plan.plot, plan.readings), crescent).rim.at - crescent.centre()
+  way = Bank(terrain_of(plan), crescent).rim.at - crescent.centre()
   north_south = if way.y < -1.0 { "N" } else if way.y > 1.0 { "S" } else { "" }
   west_east = if way.x < -1.0 { "W" } else if way.x > 1.0 { "E" } else { "" }
   "{north_south}{west_east}"
@@ -31,38 +29,30 @@ test spills_by {
 test "the overflow from level tips goes to the tree below the western one" {
   var plan = slope_needing_450()
   plan.weather.soil = :crusted
-  for crescent in [usual_at(10, 8), usual_at(6.5, 15), usual_at(13.5, 15)] { plan.plant(crescent) }
-
-  grove = Grove(Terrain(plan.plot, plan.readings), plan.crescents)
-  outcomes = Harvest(grove, plan.weather, 60).outcomes
+  outcomes = harvest_of(plan, [usual_at(10, 8), usual_at(6.5, 15), usual_at(13.5, 15)]).outcomes
   expect outcomes[0].spills_to == :tree(2)
   expect outcomes.map(it => it.share.received) == [0, 310, 0]
 }
 
-fn harvest(take plan: Plan, crescents: [Crescent]) -> Harvest {
-  for crescent in crescents { plan.plant(crescent) }
-
-  Harvest(Grove(Terrain(plan.plot, plan.readings), plan.crescents), plan.weather, 60)
-}
-
 test "a basin holds only the room below its spillway's sill, and spills the rest" {
   (position, sill_cm, room) = each((0, 23, 551), (0, 15, 149), (-60, 10, 517))
-  outcome = harvest(slope_needing_450(), [notched(usual_at(10, 15), position, sill_cm)]).outcomes[0]
+  outcome =
+    harvest_of(slope_needing_450(), [notched(usual_at(10, 15), position, sill_cm)]).outcomes[0]
   expect (outcome.share.held - room).abs() <= 5 and outcome.capacity == outcome.share.held
   expect outcome.share.caught == 1104 and outcome.share.spilled == 1104 - outcome.share.held
   expect outcome.verdict == if room < 450 { :shallow } else { :watered }
 }
 
 test "with a sill on the ground at its belly, it holds nothing" {
-  result = harvest(slope_needing_450(), [notched(usual_at(10, 15), 0, 0)])
+  result = harvest_of(slope_needing_450(), [notched(usual_at(10, 15), 0, 0)])
   expect (result.outcomes[0].capacity, result.account.ran_off) == (0, 5_600)
 }
 
 // The tips are 25 cm above the belly, and 12.5 cm above a peg that's 60 degrees round.
 test "a sill that's no lower than the tips changes nothing" {
   (position, sill_cm) = each((0, 25), (-60, 15))
-  idle = harvest(slope_needing_450(), [notched(usual_at(10, 15), position, sill_cm)])
-  expect idle == harvest(slope_needing_450(), [usual_at(10, 15)])
+  idle = harvest_of(slope_needing_450(), [notched(usual_at(10, 15), position, sill_cm)])
+  expect idle == harvest_of(slope_needing_450(), [usual_at(10, 15)])
     and idle.outcomes[0].share.held == 699
 }
 
@@ -70,7 +60,7 @@ fn overflow_goes(position: Position, sill_cm: SillCm) -> Place? {
   var plan = slope_needing_450()
   plan.weather.soil = :crusted
   upper = notched(usual_at(10, 8), position, sill_cm)
-  outcomes = harvest(plan, [upper, usual_at(6.5, 15), usual_at(13.5, 15)]).outcomes
+  outcomes = harvest_of(plan, [upper, usual_at(6.5, 15), usual_at(13.5, 15)]).outcomes
   for lower in outcomes[1..] {
     sent = if outcomes[0].spills_to == :tree(lower.id) { outcomes[0].share.spilled } else { 0 }
     expect (lower.share.received - sent).abs() <= 1
@@ -90,10 +80,10 @@ test "a dug floor keeps the water that its tree would have spilled to the one be
   var plan = slope_needing_450()
   plan.weather.soil = :crusted
   lower = [usual_at(6.5, 15), usual_at(13.5, 15)]
-  undug = harvest(plan, [usual_at(10, 8)] + lower).outcomes
+  undug = harvest_of(plan, [usual_at(10, 8)] + lower).outcomes
   expect (undug[0].share.held, undug[0].share.spilled, undug[0].spills_to)
     == (699, 310, some(:tree(2)))
-  outcomes = harvest(plan, [dug(usual_at(10, 8), 10)] + lower).outcomes
+  outcomes = harvest_of(plan, [dug(usual_at(10, 8), 10)] + lower).outcomes
   expect (outcomes[0].capacity - 1360).abs() <= 10 and (outcomes[0].share.held - 1009).abs() <= 10
   expect outcomes[0].share.spilled == 0 and outcomes[1].share.received == 0
 }
@@ -102,7 +92,7 @@ test "a dug floor keeps the water that its tree would have spilled to the one be
 // round that.
 test "on level ground, only a dug floor holds anything, whichever way it faces" {
   crescent = usual_at(10, 15).turned(each(0, 45, 90, 180, 250))
-  expect harvest(slope_needing_450(north: 0), [crescent]).outcomes[0].capacity == 0
-  outcome = harvest(slope_needing_450(north: 0), [dug(crescent, 10)]).outcomes[0]
+  expect harvest_of(slope_needing_450(north: 0), [crescent]).outcomes[0].capacity == 0
+  outcome = harvest_of(slope_needing_450(north: 0), [dug(crescent, 10)]).outcomes[0]
   expect (outcome.capacity - 644).abs() <= 5 and 137 <= outcome.share.held <= 184
 }

@@ -8,7 +8,7 @@ import ./layout { Rows, in_rows, levelled }
 import ./plan { Plan }
 import ./plot { Metres, Plot, Point, to_float }
 import ./samples { example, usual_crescent }
-import ./slopes { has_string_on, plane, rolling, small_at, with_dug_floors }
+import ./slopes { has_string_on, plane, planted, rolling, small_at, terrain_of, with_dug_floors }
 import ./terrain { Terrain }
 
 const drops_a_square_metre = 4
@@ -89,7 +89,7 @@ fn Hill.areas(self) -> List<F64> {
 data Catchment { found: F64, modelled: F64 }
 
 fn compared(plan: Plan) -> List<Catchment> {
-  terrain = Terrain(plan.plot, plan.readings)
+  terrain = terrain_of(plan)
   (trees, areas) = (Grove(terrain, plan.crescents).trees, Hill(terrain, plan.crescents).areas())
   List.filled_by(trees.size, i => {
     Catchment { found: terrain.grid.square_metres(trees[i].catchment.size), modelled: areas[i] }
@@ -102,7 +102,7 @@ fn draw_grove(edit rng: Rng, side: Int, is_even: Bool) -> Plan {
   slope = 0.05 + 0.1 * rng.float()
   bump = if is_even { 0.0 } else { slope * F64(side) / 20.0 }
   var plan = rolling(edit rng, Plot { width: side, length: side }, slope, bump)
-  terrain = Terrain(plan.plot, plan.readings)
+  terrain = terrain_of(plan)
   for _ in 0..side * side / 20 {
     tree = plan.plot.nearest_spot(vec2(rng.float(), rng.float()) * F64(side))
     radius = Metres.units(200 + rng.below(101))
@@ -169,19 +169,14 @@ test "in rows, nine in ten are too, or eight in ten on a large plot" {
   var rng = random.new(1), trees = List<Catchment>()
   while trees.size < 500 {
     slope = 0.05 + 0.1 * rng.float()
-    var plan =
-      rolling(edit rng, Plot { width: side, length: side }, slope, slope * F64(side) / 20.0)
+    plan = rolling(edit rng, Plot { width: side, length: side }, slope, slope * F64(side) / 20.0)
     rows = Rows {
       along: Metres.units(600 + rng.below(300)),
       between: Metres.units(600 + rng.below(300)),
       is_staggered: rng.chance(0.5),
     }
 
-    for crescent in in_rows(Terrain(plan.plot, plan.readings), usual_crescent, rows) {
-      plan.plant(crescent)
-    }
-
-    trees += compared(plan)
+    trees += compared(planted(plan, in_rows(terrain_of(plan), usual_crescent, rows)))
   }
 
   expect 10 * trees.count(it => it.found.is_near(it.modelled, it.modelled * margin))

@@ -5,7 +5,7 @@ import vectors { vec2 }
 import ./crescent { Crescent }
 import ./grid { in_metres }
 import ./plot { Metres, Plot, Point, Spot, to_float }
-import ./slopes { notched, rolling }
+import ./slopes { notched, rolling, terrain_of }
 
 // How many metres a point is outside a crescent's string, and behind the line between its tips.
 fn position(crescent: Crescent, point: Point) -> (F64, F64) {
@@ -93,5 +93,5 @@ test "the ground is only reshaped by a crescent, and by no more than its bank or
     for edit crescent in crescents { crescent.dug_cm = rng.below(21) }
   }
 
-  expect_only_the_banks(Terrain(plan.plot, plan.readings), crescents, bump == 0.0)
+  expect_only_the_banks(terrain_of(plan), crescents, bump == 0.0)
 }

@@ -3,11 +3,9 @@
 import random { Rng }
 import vectors { vec2 }
 import ./crescent { Crescent }
-import ./grove { Grove }
 import ./layout { Rows, in_rows }
 import ./plot { Metres, Plot, Point, Spot, to_float, to_metres }
-import ./slopes { rolling }
-import ./terrain { Terrain }
+import ./slopes { grove_of, rolling, terrain_of }
 
 // Within this many metres, either answer will do.
 const margin = 0.02
@@ -130,7 +128,7 @@ test "each tree of a grove is warned of just the edge and the trees that its foo
     plan.plant(draw_crescent(edit rng, east, south))
   }
 
-  for tree in Grove(Terrain(field, plan.readings), plan.crescents).trees {
+  for tree in grove_of(plan).trees {
     expect_as_the_gap_says(tree.crosses_edge, gap_to_the_edge(tree.crescent))
     for other in plan.crescents.filter(it => it != tree.crescent) {
       expect_as_the_gap_says(tree.overlaps.has(other.id), gap_between(tree.crescent, other))
@@ -148,10 +146,10 @@ test "no foot in any rows is off the plot, or on another" (seed: u64) {
     is_staggered: rng.chance(0.5),
   }
 
-  planted = in_rows(Terrain(field, plan.readings), draw_crescent(edit rng, 0, 0), rows)
-  expect not planted.is_empty()
-  for i, crescent in planted {
+  crescents = in_rows(terrain_of(plan), draw_crescent(edit rng, 0, 0), rows)
+  expect not crescents.is_empty()
+  for i, crescent in crescents {
     expect gap_to_the_edge(crescent) >= -margin
-    expect planted[..i].all(it => gap_between(it, crescent) >= -margin)
+    expect crescents[..i].all(it => gap_between(it, crescent) >= -margin)
   }
 }

@@ -9,8 +9,7 @@ import ./grove { Grove }
 import ./harvest { Harvest }
 import ./plot { Metres, Plot, Point, Spot, to_float, to_metres }
 import ./samples { example }
-import ./slopes { dug, notched, plane, usual_at }
-import ./terrain { Terrain }
+import ./slopes { dug, notched, plane, terrain_of, usual_at }
 import ./watering { Watering }
 
 // The north-west corner is at height 0.
@@ -70,32 +69,32 @@ fn model_of(crescent: Crescent, ground: fn(Point) -> F64) -> Model {
 fn expect_as_modelled(site: Site, neighbours: [Crescent] = []) {
   model = site.model()
   plan = plane(site.plot, 0, site.north_east, site.south_west)
-  planted = Grove(Terrain(plan.plot, plan.readings), [site.crescent] + neighbours)
+  grove = Grove(terrain_of(plan), [site.crescent] + neighbours)
   highest = model.rim() + 0.005
   margin = max(model.litres / 10.0, 20.0)
 
   // The runoff begins in the 19th minute, when a stray puddle could be the tree's only water.
   for minute in [19, 60] {
-    result = Harvest(planted, plan.weather, minute)
+    result = Harvest(grove, plan.weather, minute)
     expect F64(result.outcomes[0].capacity).is_near(model.litres, margin)
     expect F64(result.outcomes[0].share.held) <= model.litres + margin
     if result.watering.levels.get(1) is some(level) { expect in_metres(level) <= highest }
   }
 
-  brimful = Watering.brimful(planted.hillside)
+  brimful = Watering.brimful(grove.hillside)
   if brimful.levels.get(1) is some(level) { expect in_metres(level) <= highest }
-  expect not planted.trees[0].may_flood
+  expect not grove.trees[0].may_flood
   if model.sill is some(sill) and sill < min(model.lower_tip, model.lowest_top) + 0.001 {
     if sill > min(model.lower_tip, model.lowest_top) - 0.001 { return }
-    expect not planted.trees[0].may_breach
-    if neighbours.is_empty() { expect_spills_at_the_peg(planted, brimful) }
+    expect not grove.trees[0].may_breach
+    if neighbours.is_empty() { expect_spills_at_the_peg(grove, brimful) }
   } else if model.litres > 0.0 and (model.lowest_top - model.lower_tip).abs() > 0.02 {
-    expect planted.trees[0].may_breach == (model.lowest_top < model.lower_tip)
+    expect grove.trees[0].may_breach == (model.lowest_top < model.lower_tip)
   }
 }
 
-fn expect_spills_at_the_peg(planted: Grove, brimful: Watering) {
-  (crescent, grid) = (planted.trees[0].crescent, planted.hillside.grid)
+fn expect_spills_at_the_peg(grove: Grove, brimful: Watering) {
+  (crescent, grid) = (grove.trees[0].crescent, grove.hillside.grid)
   peg = peg_of(crescent, crescent.spillway else panic("it has a spillway"))
   for spill in brimful.spills_from(1) {
     expect [spill.rim.inside, spill.rim.outside].any(patch => {
@@ -336,10 +335,10 @@ test "nor is a puddle left between its tip and a neighbour's" {
 
 test "the example's uneven ground gets the same bank" {
   plan = example()
-  terrain = Terrain(plan.plot, plan.readings)
-  planted = Grove(terrain, plan.crescents)
-  levels = Watering.brimful(planted.hillside).levels
-  for tree in planted.trees {
+  terrain = terrain_of(plan)
+  grove = Grove(terrain, plan.crescents)
+  levels = Watering.brimful(grove.hillside).levels
+  for tree in grove.trees {
     model = model_of(tree.crescent, point => terrain.spline.height(point))
     level = levels.get(tree.crescent.id) else panic("each of them holds water")
     expect F64(terrain.grid.litres(tree.capacity)).is_near(model.litres, model.litres / 10.0)
@@ -394,10 +393,10 @@ test "so it does between close neighbours" (seed: u64) {
 // The litres "at most" of a site's crescent, at each depth from 0 to 20 cm.
 fn rooms_by_depth(site: Site, older: [Crescent] = [], newer: [Crescent] = []) -> List<Int> {
   plan = plane(site.plot, 0, site.north_east, site.south_west)
-  terrain = Terrain(plan.plot, plan.readings)
+  terrain = terrain_of(plan)
   List.filled_by(21, dug_cm => {
-    planted = Grove(terrain, older + [dug(site.crescent, dug_cm)] + newer)
-    Harvest(planted, plan.weather, 60).outcomes[older.size].capacity
+    grove = Grove(terrain, older + [dug(site.crescent, dug_cm)] + newer)
+    Harvest(grove, plan.weather, 60).outcomes[older.size].capacity
   })
 }
 

@@ -1,12 +1,11 @@
 import random
 import ./plot { Metres, Plot }
-import ./slopes { rolling, slope_needing_300, small_at, with_dug_floors }
+import ./slopes {
+  grove_of, planted, rolling, slope_needing_300, small_at, terrain_of, with_dug_floors,
+}
 
 fn trees(crescents: [Crescent], percent: Int = 10) -> List<Tree> {
-  var plan = slope_needing_300(percent)
-  for crescent in crescents { plan.plant(crescent) }
-
-  Grove(Terrain(plan.plot, plan.readings), plan.crescents).trees
+  grove_of(planted(slope_needing_300(percent), crescents)).trees
 }
 
 test "a tree's rivals are those above it that take its ground, greediest first" {
@@ -47,7 +46,7 @@ test "a tree has lost just the ground that it would also have if it stood alone"
   }
 
   if each(false, true) { plan = with_dug_floors(edit rng, plan) }
-  terrain = Terrain(plan.plot, plan.readings)
+  terrain = terrain_of(plan)
   for tree in Grove(terrain, plan.crescents).trees {
     alone = Hillside(terrain, [tree.crescent]).catchments().get(:tree(tree.crescent.id)) else []
     kept = Set.of(tree.catchment)

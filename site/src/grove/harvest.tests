@@ -6,22 +6,18 @@ import ../water/surface { Patch }
 import ./crescent { Bearing, Crescent }
 import ./plan { Plan, Reading }
 import ./plot { Metres, Plot, Spot }
-import ./slopes { Landform, fullest, rolling, slope_needing_300, small_at, with_dug_floors }
-import ./terrain { Terrain }
-
-fn harvest(take plan: Plan, crescents: [Crescent]) -> Harvest {
-  for crescent in crescents { plan.plant(crescent) }
-
-  Harvest(Grove(Terrain(plan.plot, plan.readings), plan.crescents), plan.weather, 60)
+import ./slopes {
+  Landform, fullest, grove_of, harvest_of, planted, rolling, slope_needing_300, small_at,
+  with_dug_floors,
 }
 
 test "a bare slope keeps only what soaks in" {
-  expect harvest(slope_needing_300(), []).account
+  expect harvest_of(slope_needing_300(), []).account
     == Account { rain: 12_000, soaked: 6_400, at_trees: 0, in_hollows: 0, ran_off: 5_600 }
 }
 
 test "a tree fills its basin from its own ground, and spills the rest" {
-  result = harvest(slope_needing_300(), [small_at(10, 11)])
+  result = harvest_of(slope_needing_300(), [small_at(10, 11)])
   share = result.outcomes[0].share
 
   // 14 mm run off 46.3 m², and the basin has room for 337 litres.
@@ -31,16 +27,18 @@ test "a tree fills its basin from its own ground, and spills the rest" {
 }
 
 test "what one tree spills, the next receives" {
-  result =
-    harvest(slope_needing_300(), [Crescent { ..small_at(10, 10), facing: 190 }, small_at(12.5, 15)])
+  result = harvest_of(slope_needing_300(), [
+    Crescent { ..small_at(10, 10), facing: 190 },
+    small_at(12.5, 15),
+  ])
   expect result.outcomes[0].share.spilled > 300
   expect (result.outcomes[0].share.spilled - result.outcomes[1].share.received).abs() <= 1
 }
 
 test "a tree is starved by a wide crescent above it, and watered once that has gone" {
   wide = Crescent { ..small_at(10, 10), radius: 4, bank_cm: 50 }
-  expect harvest(slope_needing_300(), [wide, small_at(10, 15)]).outcomes[1].verdict == :starved
-  expect harvest(slope_needing_300(), [small_at(10, 15)]).outcomes[0].verdict == :watered
+  expect harvest_of(slope_needing_300(), [wide, small_at(10, 15)]).outcomes[1].verdict == :starved
+  expect harvest_of(slope_needing_300(), [small_at(10, 15)]).outcomes[0].verdict == :watered
 }
 
 test "the tree above isn't blamed if all that it took still wouldn't be enough" {
@@ -49,15 +47,15 @@ test "the tree above isn't blamed if all that it took still wouldn't be enough" 
   pair = [small_at(10, 2.5), small_at(10, 5.5)]
   var plan = slope_needing_300(percent: 12)
   plan.weather.need = 325
-  expect harvest(plan, pair).outcomes[1].verdict == :starved
+  expect harvest_of(plan, pair).outcomes[1].verdict == :starved
   plan.weather.need = 355
-  expect harvest(plan, pair).outcomes[1].verdict == :thirsty
+  expect harvest_of(plan, pair).outcomes[1].verdict == :thirsty
 }
 
 test "nor is it blamed for water that it has passed on" {
   var plan = slope_needing_300()
   plan.weather.storm.mm = 26
-  lower = harvest(plan, [small_at(9, 2.5).turned(40), small_at(10.5, 5.5)]).outcomes[1]
+  lower = harvest_of(plan, [small_at(9, 2.5).turned(40), small_at(10.5, 5.5)]).outcomes[1]
   expect lower.share.received > 300 - lower.share.held and lower.verdict == :thirsty
 }
 
@@ -65,8 +63,8 @@ test "a tree is starved by a bank above that turns its runoff aside, and keeps n
   var plan = slope_needing_300()
   plan.weather.storm.mm = 24
   backward = Crescent { ..small_at(10, 10), radius: 4, facing: 0 }
-  expect harvest(plan, [small_at(10, 15)]).outcomes[0].verdict == :watered
-  expect harvest(plan, [backward, small_at(10, 15)]).outcomes[1].verdict == :starved
+  expect harvest_of(plan, [small_at(10, 15)]).outcomes[0].verdict == :watered
+  expect harvest_of(plan, [backward, small_at(10, 15)]).outcomes[1].verdict == :starved
 }
 
 test "no other tree is blamed for runoff that a tree's own bank would turn aside" {
@@ -75,13 +73,13 @@ test "no other tree is blamed for runoff that a tree's own bank would turn aside
   (plan.weather.storm.mm, plan.weather.need) = (19, 400)
   upper = Crescent { ..small_at(10, 6), facing: 188, radius: 2.5, bank_cm: 30 }
   lower = Crescent { ..small_at(6, 15), facing: 120, radius: 2.5, bank_cm: 30 }
-  expect harvest(plan, [lower]).outcomes[0].verdict == :thirsty
-  expect harvest(plan, [upper, lower]).outcomes[1].verdict == :thirsty
+  expect harvest_of(plan, [lower]).outcomes[0].verdict == :thirsty
+  expect harvest_of(plan, [upper, lower]).outcomes[1].verdict == :thirsty
 }
 
 test "nobody is blamed for a tree at the top of the plot, or for one that's badly turned" {
   result =
-    harvest(slope_needing_300(), [small_at(5, 2), Crescent { ..small_at(15, 15), facing: 220 }])
+    harvest_of(slope_needing_300(), [small_at(5, 2), Crescent { ..small_at(15, 15), facing: 220 }])
   expect result.outcomes.map(it => it.verdict) == [:thirsty, :shallow]
 }
 
@@ -94,24 +92,24 @@ fn bowl() -> Plan {
 }
 
 test "a tree in a flooded hollow has water, even if its bank faces uphill" {
-  expect harvest(bowl(), [small_at(10, 11.5)]).outcomes[0].verdict == :watered
+  expect harvest_of(bowl(), [small_at(10, 11.5)]).outcomes[0].verdict == :watered
 }
 
 test "a crooked crescent on the side of a hollow is too shallow, though a deluge would drown it" {
-  outcome = harvest(bowl(), [small_at(10, 4).turned(30)]).outcomes[0]
+  outcome = harvest_of(bowl(), [small_at(10, 4).turned(30)]).outcomes[0]
   expect outcome.verdict == :shallow and outcome.capacity == outcome.share.held
 }
 
 test "trees in one pond pass water to each other, which isn't overflow from above" {
   var plan = bowl()
   plan.weather.storm.mm = 60
-  shares =
-    harvest(plan, [small_at(10, 10.5), small_at(10, 12).turned(180)]).outcomes.map(it => it.share)
+  shares = harvest_of(plan, [small_at(10, 10.5), small_at(10, 12).turned(180)]).outcomes
+    .map(it => it.share)
   expect shares.map(it => it.received) == [0, 0] and shares.any(it => it.pooled > 0)
 }
 
 test "a natural hollow holds water that no tree gets" {
-  expect harvest(bowl(), []).account
+  expect harvest_of(bowl(), []).account
     == Account { rain: 12_000, soaked: 6_400, at_trees: 0, in_hollows: 5_600, ran_off: 0 }
 }
 
@@ -186,10 +184,10 @@ fn is_name_of(hillside: Hillside, flood: Flood, pit: Patch, place: Place) -> Boo
 
 // Checks what must be true of every tree, whatever the plan.
 fn expect_sound(plan: Plan) {
-  planted = Grove(Terrain(plan.plot, plan.readings), plan.crescents)
-  result = Harvest(planted, plan.weather, plan.weather.storm.minutes)
+  grove = grove_of(plan)
+  result = Harvest(grove, plan.weather, plan.weather.storm.minutes)
   for i, outcome in result.outcomes {
-    expect 0 <= outcome.share.held <= planted.hillside.grid.litres(planted.trees[i].capacity)
+    expect 0 <= outcome.share.held <= grove.hillside.grid.litres(grove.trees[i].capacity)
     expect outcome.share.received >= 0 and outcome.share.spilled >= 0
   }
 
@@ -225,16 +223,14 @@ test "nor does one in a jumble, in any weather" (
   var plan = slope_needing_300()
   plan.weather = weather
   plan.measure(Reading { at: Spot { east: 8, south: 9 }, height: Metres.units(150 - Int(dip)) })
-  for crescent in scattered(places) { plan.plant(crescent) }
-
-  expect_sound(plan)
+  expect_sound(planted(plan, scattered(places)))
 }
 
 fn expect_as_the_basins_say(plan: Plan) {
-  planted = Grove(Terrain(plan.plot, plan.readings), plan.crescents)
-  hillside = planted.hillside
+  grove = grove_of(plan)
+  hillside = grove.hillside
   flood = plan.weather.storm.fall_on(hillside.dry, plan.weather.soil, 60).flood
-  result = Harvest(planted, plan.weather, 60)
+  result = Harvest(grove, plan.weather, 60)
   for outcome in result.outcomes {
     if not keeps_to_itself(hillside, flood, outcome.id) { continue }
     expect_as_the_rims_say(hillside, flood, outcome)
@@ -250,9 +246,7 @@ test "a tree's overflow from above is what the rims of other trees let down to i
   var plan = slope_needing_300()
   plan.weather.storm.mm = mm
   plan.measure(Reading { at: Spot { east: 8, south: 9 }, height: Metres.units(150 - Int(dip) / 2) })
-  for crescent in scattered(places) { plan.plant(crescent) }
-
-  expect_as_the_basins_say(plan)
+  expect_as_the_basins_say(planted(plan, scattered(places)))
 }
 
 test "so it is where hollows lie between them" (seed: u64) {
@@ -271,9 +265,9 @@ test "a tree that's called starved would be watered if it stood alone" (
   places: [(Offset, Offset, Bearing); 6],
 ) {
   crescents = scattered(places).map(it => Crescent { ..it, facing: 178 + it.facing % 5 })
-  for i, outcome in harvest(slope_needing_300(), crescents).outcomes {
+  for i, outcome in harvest_of(slope_needing_300(), crescents).outcomes {
     if outcome.verdict == :starved {
-      expect harvest(slope_needing_300(), [crescents[i]]).outcomes[0].verdict == :watered
+      expect harvest_of(slope_needing_300(), [crescents[i]]).outcomes[0].verdict == :watered
     }
   }
 }

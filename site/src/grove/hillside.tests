@@ -1,17 +1,13 @@
 import vectors { vec2 }
 import ./crescent { Bearing, top_width }
-import ./slopes { slope_needing_300, small_at }
-
-fn built(crescents: [Crescent]) -> Hillside {
-  Hillside(Terrain(slope_needing_300().plot, slope_needing_300().readings), crescents)
-}
+import ./slopes { hillside_with, small_at }
 
 fn Hillside.area(self, place: Place) -> F64 {
   @grid.square_metres(@catchments().get(place)?.size else 0)
 }
 
 test "a crescent catches the strip above it, and nothing beside or below it" {
-  hillside = built([small_at(10, 11)])
+  hillside = hillside_with([small_at(10, 11)])
   points = [vec2(10.0, 0.5), vec2(8.5, 5.0), vec2(7.5, 5.0), vec2(10.0, 13.0)]
   expect points.map(point => hillside.place_of(hillside.grid.patch_at(point)))
     == [:tree(1), :tree(1), :off_plot, :off_plot]
@@ -22,13 +18,13 @@ test "a crescent catches the strip above it, and nothing beside or below it" {
 }
 
 test "a crescent right below another catches only the ground between them" {
-  hillside = built([small_at(10, 11), Crescent { ..small_at(10, 16), id: 2 }])
+  hillside = hillside_with([small_at(10, 11), Crescent { ..small_at(10, 16), id: 2 }])
   expect hillside.area(:tree(2)).is_near(4.0 * 5.0, 0.5)
 }
 
 test "no drop crosses a bank, whichever way that faces" (facing: Bearing) {
   crescent = Crescent { ..small_at(10.1, 10.3), facing, bank_cm: 10 }
-  hillside = built([crescent])
+  hillside = hillside_with([crescent])
   for patch in floor_of(hillside.grid, crescent) {
     is_on_top = hillside.banks[0].inset(hillside.grid.middle_of(patch)) <= top_width / 2.0
     if is_on_top { continue }
@@ -39,7 +35,7 @@ test "no drop crosses a bank, whichever way that faces" (facing: Bearing) {
 }
 
 test "ground that's inside two crescents goes to the newer one" {
-  hillside = built([small_at(10, 10), Crescent { ..small_at(11, 10), id: 2 }])
+  hillside = hillside_with([small_at(10, 10), Crescent { ..small_at(11, 10), id: 2 }])
   holders =
     [8.5, 10.5, 12.5].map(east => hillside.holder_of(hillside.grid.patch_at(vec2(east, 9.6))))
   expect holders == [:tree(1), :tree(2), :tree(2)]

@@ -1,16 +1,16 @@
 import ./plan { Reading }
 import ./plot { Spot }
-import ./slopes { slope_needing_300, small_at }
+import ./slopes { slope_needing_300, small_at, terrain_of }
 
 fn places(rows: Rows) -> List<Text> {
-  terrain = Terrain(slope_needing_300().plot, slope_needing_300().readings)
+  terrain = terrain_of(slope_needing_300())
   in_rows(terrain, small_at(0, 0), rows).map(it => "{it.tree.point().x},{it.tree.point().y}")
 }
 
 test "a levelled crescent faces down a slope that falls to the south-east" {
   var plan = slope_needing_300()
   plan.measure(Reading { at: Spot { east: 20, south: 0 }, height: 0 })
-  expect levelled(Terrain(plan.plot, plan.readings), small_at(10, 10)).facing == 135
+  expect levelled(terrain_of(plan), small_at(10, 10)).facing == 135
 }
 
 test "on level ground, a crescent is left as it is" {

@@ -6,13 +6,12 @@ import ./grove { Grove }
 import ./harvest { Harvest }
 import ./layout { Rows, in_rows }
 import ./plot { Metres, Plot, Point, Spot, to_float }
-import ./slopes { dug, notched, plane, slope_needing_450, usual_at }
-import ./terrain { Terrain }
+import ./slopes { dug, harvest_of, notched, plane, slope_needing_450, terrain_of, usual_at }
 
 test "a dug basin on level ground is thirsty, with about 170 L, at every facing" {
   set_time_limit(120s)
   plan = slope_needing_450(north: 0)
-  terrain = Terrain(plan.plot, plan.readings)
+  terrain = terrain_of(plan)
   crescent = dug(usual_at(10, each(10, 15)), 10)
   for facing in 0..360 {
     grove = Grove(terrain, [Crescent { ..crescent, facing }])
@@ -49,7 +48,7 @@ fn expect_only_its_own_rain(seed: u64) {
   (side, height) = (if rng.chance(0.7) { 20 } else { 51 }, Metres.units(rng.below(300_000)))
   var plan = plane(Plot { width: side, length: side }, height, height, height)
   plan.weather.storm.mm = 20 + rng.below(81)
-  terrain = Terrain(plan.plot, plan.readings)
+  terrain = terrain_of(plan)
   crescents = List.filled_by(1 + rng.below(2), i => draw_dug(edit rng, i + 1))
   grove = Grove(terrain, crescents)
   harvest = Harvest(grove, plan.weather, 60)
@@ -77,12 +76,9 @@ test "on any level plot, only the rain that falls in or by a crescent reaches it
 
 test "so it is in rows, however close they're laid out" {
   set_time_limit(120s)
-  var plan = plane(Plot { width: each(30, 60), length: 45 }, 0, 0, 0)
-  terrain = Terrain(plan.plot, plan.readings)
+  plan = plane(Plot { width: each(30, 60), length: 45 }, 0, 0, 0)
   rows = Rows { along: each(6, 8), between: each(4, 7), is_staggered: true }
   model = Crescent { ..dug(usual_at(0, 0), 10), facing: each(4, 180, 344) }
-  for crescent in in_rows(terrain, model, rows) { plan.plant(crescent) }
-
-  outcomes = Harvest(Grove(terrain, plan.crescents), plan.weather, 60).outcomes
+  outcomes = harvest_of(plan, in_rows(terrain_of(plan), model, rows)).outcomes
   expect outcomes.size > 10 and outcomes.all(it => it.verdict == :thirsty and it.share.pooled == 0)
 }

@@ -6,7 +6,7 @@ import ./crescent { Crescent }
 import ./layout { Rows, in_rows, levelled }
 import ./plan { Plan }
 import ./plot { Metres, Plot, to_float }
-import ./slopes { bumpy, rolling, usual_at }
+import ./slopes { bumpy, rolling, terrain_of, usual_at }
 import ./terrain { Terrain }
 
 // How many metres higher one tip would be than the other, at any facing.
@@ -83,7 +83,7 @@ fn expect_levelled(terrain: Terrain, crescent: Crescent) {
 fn expect_a_grove_levelled(seed: u64) {
   var rng = random.new(seed)
   plan = draw_rough_grove(edit rng)
-  terrain = Terrain(plan.plot, plan.readings)
+  terrain = terrain_of(plan)
   for crescent in plan.crescents {
     turned = levelled(terrain, crescent)
     expect Crescent { ..turned, facing: crescent.facing } == crescent
@@ -104,7 +104,7 @@ test "so is each one in rows" (seed: u64) {
   set_time_limit(120s)
   var rng = random.new(seed)
   plan = draw_rough_grove(edit rng)
-  terrain = Terrain(plan.plot, plan.readings)
+  terrain = terrain_of(plan)
   for crescent in in_rows(terrain, usual_at(0, 0), Rows {
     along: 6,
     between: 6,
@@ -116,7 +116,7 @@ test "so is each one in rows" (seed: u64) {
 
 test "beside a dip, the tips are left within half a centimetre" {
   plan = bumpy([(10, 10, 0.6), (10, 13, 0.7)])
-  terrain = Terrain(plan.plot, plan.readings)
+  terrain = terrain_of(plan)
   facing = levelled(terrain, usual_at(9, 10)).facing
   expect facing == 161 and rise_at(terrain, usual_at(9, 10), F64(facing)).abs() < 0.005
 }

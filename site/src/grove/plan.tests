@@ -1,10 +1,7 @@
-import ./slopes { dug, notched, slope_needing_300, small_at, usual_at }
+import ./slopes { dug, notched, planted, slope_needing_300, small_at, usual_at }
 
 fn three_trees() -> Plan {
-  var plan = slope_needing_300()
-  for crescent in [small_at(5, 5), small_at(15, 5), small_at(10, 15)] { plan.plant(crescent) }
-
-  plan
+  planted(slope_needing_300(), [small_at(5, 5), small_at(15, 5), small_at(10, 15)])
 }
 
 test "trees keep their numbers when another goes" {

@@ -1,11 +1,11 @@
-import ./grove { Grove }
 import ./harvest { Harvest }
+import ./slopes { grove_of }
 import ./stakes
 
 // The example is levelled afresh each time that it's opened, so a change there could move its pegs.
 test "the example opens with the facings, litres, verdicts and earth that it has always had" {
   plan = example()
-  grove = Grove(Terrain(plan.plot, plan.readings), plan.crescents)
+  grove = grove_of(plan)
   Harvest { outcomes, account, .. } = Harvest(grove, plan.weather, 60)
   expect account.at_trees == 8_580
   expect plan.crescents.map(it => Int(it.facing))

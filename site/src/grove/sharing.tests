@@ -4,58 +4,55 @@ import ./layout { levelled }
 import ./plan { Reading }
 import ./plot { Metres, Plot }
 import ./samples { example }
-import ./slopes { dug, notched, rolling, slope_needing_450, usual_at, with_dug_floors }
-
-fn planted(crescents: [Crescent]) -> Plan {
-  var plan = slope_needing_450()
-  for crescent in crescents { plan.plant(crescent) }
-
-  plan
+import ./slopes {
+  dug, notched, planted, rolling, slope_needing_450, terrain_of, usual_at, with_dug_floors,
 }
 
+fn plan_with(crescents: [Crescent]) -> Plan { planted(slope_needing_450(), crescents) }
+
 fn share(edit plan: Plan, starved: Id) -> Id? {
-  shared = try share_water(Terrain(plan.plot, plan.readings), plan, starved)
+  shared = try share_water(terrain_of(plan), plan, starved)
   plan = shared.plan
   shared.giver
 }
 
-fn forecast(plan: Plan) -> Forecast { Forecast(Terrain(plan.plot, plan.readings), plan) }
+fn forecast(plan: Plan) -> Forecast { Forecast(terrain_of(plan), plan) }
 
 test "the tree above gets the lowest sill that leaves it enough" {
-  var plan = planted([usual_at(10, 9), usual_at(10, 14)])
+  var plan = plan_with([usual_at(10, 9), usual_at(10, 14)])
   expect forecast(plan).harvest.outcomes.map(it => it.share.held) == [684, 343]
   expect share(edit plan, 2) == 1
-  expect plan.crescents == planted([notched(usual_at(10, 9), 0, 22), usual_at(10, 14)]).crescents
+  expect plan.crescents == plan_with([notched(usual_at(10, 9), 0, 22), usual_at(10, 14)]).crescents
 
   // The real bank has room for 485 litres, which leaves 542.
   expect forecast(plan).harvest.outcomes.map(it => it.share.held) == [484, 544]
 }
 
 test "a giver's dug floor stays dug, and lets its sill be that much lower" {
-  var plan = planted([dug(usual_at(10, 9), 5), usual_at(10, 14)])
+  var plan = plan_with([dug(usual_at(10, 9), 5), usual_at(10, 14)])
   expect share(edit plan, 2) == 1 and plan.crescents[0] == notched(dug(usual_at(10, 9), 5), 0, 17)
 }
 
 test "nothing changes if the tree above has too little to spare" {
-  var plan = planted([usual_at(10, 6), usual_at(10, 10.5)])
+  var plan = plan_with([usual_at(10, 6), usual_at(10, 10.5)])
   expect forecast(plan).harvest.outcomes.map(it => it.share.held) == [474, 308]
-  expect share(edit plan, 2) is none and plan == planted([usual_at(10, 6), usual_at(10, 10.5)])
+  expect share(edit plan, 2) is none and plan == plan_with([usual_at(10, 6), usual_at(10, 10.5)])
 }
 
 test "nor if it has a spillway already, even an idle one" {
-  var plan = planted([notched(usual_at(10, 9), 0, 25), usual_at(10, 14)])
+  var plan = plan_with([notched(usual_at(10, 9), 0, 25), usual_at(10, 14)])
   expect share(edit plan, 2) is none
 }
 
 test "of two pegs that are as near, the lower-numbered tree's is cut" {
   (first, second, position) =
     each((usual_at(7, 9), usual_at(13, 9), -30), (usual_at(13, 9), usual_at(7, 9), 30))
-  var plan = planted([first, second, usual_at(10, 13)])
+  var plan = plan_with([first, second, usual_at(10, 13)])
   expect share(edit plan, 3) == 1 and plan.crescents[0] == notched(first, position, 19)
 }
 
 test "of two on one tree, the one further left is tried first" {
-  found = choices(planted([usual_at(10.1, 9.3), usual_at(10.1, 14)]), [1], 2)
+  found = choices(plan_with([usual_at(10.1, 9.3), usual_at(10.1, 14)]), [1], 2)
   expect found.map(it => Int(it.1))
     == [0, -10, 10, -20, 20, -30, 30, -40, 40, -50, 50, -60, 60, -70, 70, -80, 80]
 }
@@ -74,7 +71,7 @@ fn can_hold(outcome: Outcome, need: Int) -> Bool {
 
 // The slow model works out the whole grove for every sill of every position, as the cards show it.
 fn slow_share(plan: Plan, starved: Id) -> Crescent? {
-  terrain = Terrain(plan.plot, plan.readings)
+  terrain = terrain_of(plan)
   grove = Grove(terrain, plan.crescents)
   outcomes = Harvest(grove, plan.weather, 60).outcomes
   tree = grove.trees[starved - 1]
@@ -123,7 +120,7 @@ fn draw_grove(edit rng: Rng, may_overlap: Bool, is_dug: Bool) -> (Plan, Id) {
       plan.correct_reading(at, Reading { ..reading, height: reading.height - fall })
     }
 
-    terrain = Terrain(plan.plot, plan.readings)
+    terrain = terrain_of(plan)
     for (east, south) in [(300, 700), (800, 700), (400, 1100), (800, 1300)] {
       spot = usual_at(Metres.units(east + rng.below(200)), Metres.units(south + rng.below(200)))
       crescent = levelled(terrain, Crescent {
@@ -151,7 +148,7 @@ test "among crescents that don't overlap, it makes the same choice as trying eve
   set_time_limit(120s)
   var rng = random.new(u64(each(0..40)))
   (plan, starved) = draw_grove(edit rng, false, each(false, true))
-  shared = share_water(Terrain(plan.plot, plan.readings), plan, starved)
+  shared = share_water(terrain_of(plan), plan, starved)
   expect shared.map(it => it.plan.crescents[it.giver - 1]) == slow_share(plan, starved)
 }
 
@@ -159,7 +156,7 @@ test "in any grove, it leaves no watered tree short, and brings no warning" (see
   set_time_limit(120s)
   var rng = random.new(seed)
   (plan, starved) = draw_grove(edit rng, true, each(false, true))
-  shared = share_water(Terrain(plan.plot, plan.readings), plan, starved) else return
+  shared = share_water(terrain_of(plan), plan, starved) else return
   (was, now) = (forecast(plan), forecast(shared.plan))
   expect was.grove.trees[starved - 1].rivals.any(it => it.id == shared.giver)
   for i, outcome in was.harvest.outcomes {

@@ -3,9 +3,13 @@
 import random { Rng }
 import ../water/storm { Storm }
 import ./crescent { Crescent, DugCm, Position, SillCm, Spillway }
+import ./grove { Grove }
+import ./harvest { Harvest }
+import ./hillside { Hillside }
 import ./plan { Elevation, Plan, Reading, Weather }
 import ./plot { Distance, Metres, Plot, Spot, to_metres }
 import ./samples { usual_crescent }
+import ./terrain { Terrain }
 
 // An even slope, from the heights of three corners. Of its storm's 30 mm, 16 soak in and 14 run,
 // and a tree needs 300 litres.
@@ -63,6 +67,27 @@ pub fn notched(crescent: Crescent, position: Position, sill_cm: SillCm) -> Cresc
 }
 
 pub fn dug(crescent: Crescent, dug_cm: DugCm) -> Crescent { Crescent { ..crescent, dug_cm } }
+
+// The plan numbers the crescents as it plants them.
+pub fn planted(take plan: Plan, crescents: [Crescent]) -> Plan {
+  for crescent in crescents { plan.plant(crescent) }
+
+  plan
+}
+
+pub fn terrain_of(plan: Plan) -> Terrain { Terrain(plan.plot, plan.readings) }
+
+pub fn grove_of(plan: Plan) -> Grove { Grove(terrain_of(plan), plan.crescents) }
+
+// What a plan's whole storm leaves, once these crescents are planted on it.
+pub fn harvest_of(plan: Plan, crescents: [Crescent]) -> Harvest {
+  Harvest(grove_of(planted(plan, crescents)), plan.weather, plan.weather.storm.minutes)
+}
+
+// The banks on a fall of one in ten. These crescents keep the numbers that they're given.
+pub fn hillside_with(crescents: [Crescent]) -> Hillside {
+  Hillside(terrain_of(slope_needing_300()), crescents)
+}
 
 // Most of its floors are dug, each to a depth of its own.
 pub fn with_dug_floors(edit rng: Rng, take plan: Plan) -> Plan {

@@ -1,7 +1,7 @@
 import random
 import vectors { vec2 }
 import ./plot { Metres }
-import ./slopes { fullest, rolling, slope_needing_300 }
+import ./slopes { fullest, rolling, slope_needing_300, terrain_of }
 
 test "the patches cover the plot exactly" {
   plot = each(Plot { width: 13, length: 10 }, Plot { width: 60, length: 45 })
@@ -13,7 +13,7 @@ test "the patches cover the plot exactly" {
 }
 
 test "rain runs straight down an even slope, and off the bottom" {
-  terrain = Terrain(slope_needing_300().plot, slope_needing_300().readings)
+  terrain = terrain_of(slope_needing_300())
   end = terrain.drainage.end[terrain.grid.patch_at(vec2(7.1, 3.0))]
   expect terrain.grid.middle_of(end) == vec2(7.125, 20.125)
 }
@@ -42,6 +42,6 @@ test "wrong heights that are under a metre from earlier ones change no ground" (
     readings.insert(first + rng.below(readings.size - first + 1), Reading { at, height })
   }
 
-  (with_them, without) = (Terrain(plan.plot, readings), Terrain(plan.plot, plan.readings))
+  (with_them, without) = (Terrain(plan.plot, readings), terrain_of(plan))
   expect with_them.overall_fall() == without.overall_fall() and with_them == without
 }

@@ -1,14 +1,9 @@
 import ./crescent { Bearing, Crescent }
 import ./plot { Metres }
-import ./slopes { slope_needing_300, small_at }
-import ./terrain { Terrain }
-
-fn built(crescents: [Crescent]) -> Hillside {
-  Hillside(Terrain(slope_needing_300().plot, slope_needing_300().readings), crescents)
-}
+import ./slopes { hillside_with, small_at }
 
 fn litres_when_full(crescent: Crescent) -> Int {
-  hillside = built([crescent])
+  hillside = hillside_with([crescent])
   hillside.grid.litres(Watering.brimful(hillside).held_at(:tree(1)))
 }
 
@@ -28,7 +23,7 @@ test "a crescent holds less the further it's turned, until a tip is its lowest p
 
 test "overflow goes round the lower tip, to the tree below that" {
   // Turned to the south-west, the upper crescent has its east tip lower.
-  hillside = built([
+  hillside = hillside_with([
     Crescent { ..small_at(10, 10), facing: 190 },
     Crescent { ..small_at(7.5, 15), id: 2 },
     Crescent { ..small_at(12.5, 15), id: 3 },
@@ -42,7 +37,7 @@ test "all the water that's held is held somewhere, however the banks are heaped"
   heap: [(u8, u8, Bearing); 4],
   mm: u8,
 ) {
-  hillside = built(List.filled_by(4, i => {
+  hillside = hillside_with(List.filled_by(4, i => {
     (east, south, facing) = heap[i]
     Crescent {
       ..small_at(Metres.units(2 * Int(east)), Metres.units(900 + Int(south))),

@@ -6,11 +6,12 @@ import ../grove/levelling { Choices, draw_rough_grove, rise_at }
 import ../grove/plan { Plan }
 import ../grove/plot { Metres, Plot, Spot }
 import ../grove/slopes {
-  dug, has_string_on, notched, plane, slope_needing_300, slope_needing_450, small_at, usual_at,
+  dug, has_string_on, notched, plane, slope_needing_300, slope_needing_450, small_at, terrain_of,
+  usual_at,
 }
 
 fn remedy(plan: Plan, crescent: Crescent, others: [Crescent] = []) -> Text {
-  terrain = Terrain(plan.plot, plan.readings)
+  terrain = terrain_of(plan)
   crescents = [crescent] + others
   how_to_deepen(terrain, crescents, Grove(terrain, crescents).trees[0])
 }
@@ -34,7 +35,7 @@ test "a basin is only told to raise its sill if that's its rim" {
 
 // The litres "at most" on a crescent's card.
 fn room_of(plan: Plan, crescent: Crescent, others: [Crescent] = []) -> Int {
-  grove = Grove(Terrain(plan.plot, plan.readings), [crescent] + others)
+  grove = Grove(terrain_of(plan), [crescent] + others)
   Harvest(grove, plan.weather, 60).outcomes[0].capacity
 }
 
@@ -100,13 +101,13 @@ fn followed(said: Str, plan: Plan, crescent: Crescent) -> Crescent {
   }
 
   expect said.ends_with("level them.") or said.ends_with("turn it round.")
-  layout.levelled(Terrain(plan.plot, plan.readings), crescent)
+  layout.levelled(terrain_of(plan), crescent)
 }
 
 // How far a full basin stands above the lowest ground under its bank, which may be off the plot,
 // and then how much it holds.
 fn when_full(plan: Plan, crescent: Crescent) -> (Int, Int) {
-  hillside = Hillside(Terrain(plan.plot, plan.readings), [crescent])
+  hillside = Hillside(terrain_of(plan), [crescent])
   full = Watering.brimful(hillside)
   level = full.levels.get(crescent.id) else return (0, 0)
   (level - hillside.banks[0].lowest_ground, full.held_at(:tree(crescent.id)))
@@ -158,7 +159,7 @@ fn expect_advice_gives_room(seed: u64) {
   crescent = draw_shape(edit rng, percent)
   (said, room) = (remedy(plan, crescent).lower_ascii(), room_of(plan, crescent))
   higher = crescent.bank_cm - crescent.bank_cm % 5 + 5
-  is_overtopped = Bank(Terrain(plan.plot, plan.readings), crescent).rim.way == :top
+  is_overtopped = Bank(terrain_of(plan), crescent).rim.way == :top
   expect said.contains("bank higher")
     == (is_overtopped and higher <= 60 and room_of(plan, crescent.with_bank(higher)) > room)
   if said.contains("wider") {
@@ -195,7 +196,7 @@ test "by a neighbour or the edge too, a higher bank is only advised if it gives 
   other = Crescent { ..crescent, id: 2, tree: beside }
   if not remedy(plan, crescent, others: [other]).contains("bank higher") { return }
   higher = crescent.with_bank(crescent.bank_cm - crescent.bank_cm % 5 + 5)
-  terrain = Terrain(plan.plot, plan.readings)
+  terrain = terrain_of(plan)
   expect Grove(terrain, [higher, other]).trees[0].capacity
     > Grove(terrain, [crescent, other]).trees[0].capacity
 }
@@ -218,7 +219,7 @@ test "where it says to dig the floor, each centimetre makes the basin larger" (s
 fn expect_only_turns_that_can_be_made(seed: u64) {
   var rng = random.new(seed)
   var plan = draw_rough_grove(edit rng)
-  terrain = Terrain(plan.plot, plan.readings)
+  terrain = terrain_of(plan)
   for crescent in copy plan.crescents {
     if rng.chance(0.8) { plan.reshape(layout.levelled(terrain, crescent)) }
   }

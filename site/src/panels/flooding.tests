@@ -9,7 +9,9 @@ import ../grove/layout { levelled }
 import ../grove/plan { Plan }
 import ../grove/plot { Metres, Plot }
 import ../grove/samples { example }
-import ../grove/slopes { notched, rolling, slope_needing_450, usual_at, with_dug_floors }
+import ../grove/slopes {
+  notched, rolling, slope_needing_450, terrain_of, usual_at, with_dug_floors,
+}
 import ../grove/terrain { Terrain }
 import ../water/surface { Height, Surface }
 import ./advice
@@ -43,7 +45,7 @@ fn sill_of(terrain: Terrain, crescent: Crescent) -> Height? {
 
 // Returns the trees that are warned.
 fn expect_as_modelled(plan: Plan) -> ignorable List<Int> {
-  terrain = Terrain(plan.plot, plan.readings)
+  terrain = terrain_of(plan)
   grove = Grove(terrain, plan.crescents)
   surface = grove.hillside.drainage.surface
   levels = deluge(surface)
@@ -73,7 +75,7 @@ fn draw_grove(edit rng: Rng, is_dug: Bool) -> Plan {
   }
 
   var plan = rolling(edit rng, plot, 0.1 * rng.float(), [0.05, 0.2, 1.0][rng.below(3)])
-  terrain = Terrain(plan.plot, plan.readings)
+  terrain = terrain_of(plan)
   for _ in 0..1 + rng.below(8) {
     crescent = Crescent {
       ..usual_at(Metres.units(rng.below(2001)), Metres.units(rng.below(2001))),
@@ -119,7 +121,7 @@ test "a crescent with a spillway and no warning fills to its sill, and spills no
   var rng = random.new(seed)
   uncut = draw_grove(edit rng, each(false, true))
   var plan = with_spillways(edit rng, uncut)
-  terrain = Terrain(plan.plot, plan.readings)
+  terrain = terrain_of(plan)
   (grove, grid) = (Grove(terrain, plan.crescents), terrain.grid)
   for mm in [18, 22, 35, 100] {
     plan.weather.storm.mm = mm
@@ -144,7 +146,7 @@ test "on any ground, an idle spillway changes no figure" (seed: u64) {
   var rng = random.new(seed)
   uncut = draw_grove(edit rng, each(false, true))
   plan = with_spillways(edit rng, uncut)
-  terrain = Terrain(plan.plot, plan.readings)
+  terrain = terrain_of(plan)
   grove = Grove(terrain, plan.crescents)
   without = grove.trees.map(tree => {
     is_idle = advice.warnings(tree).any(it => it.contains("too high to run"))

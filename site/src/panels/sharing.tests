@@ -3,8 +3,7 @@ import test_tabs { BrowserTab, css, open_tab }
 import ../grove/crescent { Crescent }
 import ../grove/layout { levelled }
 import ../grove/samples { example }
-import ../grove/slopes { fullest, notched, slope_needing_450, usual_at }
-import ../grove/terrain { Terrain }
+import ../grove/slopes { fullest, notched, slope_needing_450, terrain_of, usual_at }
 import ../pages { open_plan, saved_plan }
 
 with test_tabs
@@ -61,7 +60,7 @@ test "it rescues the example's two starved trees where they stand, and isn't off
 test "it answers on the fullest plan, for a tree at the bottom of a bowl that dozens cut off" {
   set_time_limit(120s)
   var plan = fullest(:bowl)
-  terrain = Terrain(plan.plot, plan.readings)
+  terrain = terrain_of(plan)
   for crescent in copy plan.crescents {
     plan.reshape(levelled(terrain, Crescent { ..crescent, radius: 2.5, bank_cm: 30 }))
   }
