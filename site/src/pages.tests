@@ -25,6 +25,30 @@ pub fn ledger_of(tab: BrowserTab) -> List<Int> {
   tab.texts(css(".ledger dd")).map(it => number_in(it))
 }
 
+// The figure on a tree's card whose label begins with these words, such as "Earth".
+pub fn figure(tab: BrowserTab, label: Str) -> Text { figure_row(tab, label).1 }
+
+pub data Litres { runoff: Int, from_above: Int, held: Int, at_most: Int, spilled: Int }
+
+// What a card says of a tree whose only water is its runoff and any overflow from above.
+pub fn litres_on_card(tab: BrowserTab) -> Litres {
+  expect not tab.is_visible("From a hollow or shared pond")
+  Litres {
+    runoff: number_in(figure(tab, "Runoff")),
+    from_above: number_in(figure(tab, "Overflow from above")),
+    held: number_in(figure(tab, "Held")),
+    at_most: number_in(figure_row(tab, "Held").0),
+    spilled: number_in(figure(tab, "Spilled")),
+  }
+}
+
+// The whole label, and the figure beside it.
+fn figure_row(tab: BrowserTab, label: Str) -> (Text, Text) {
+  labels = tab.texts(css(".figures dt"))
+  at = labels.find_where(it => it.starts_with(label)) else panic("the card has no such figure")
+  (labels[at], tab.texts(css(".figures dd"))[at])
+}
+
 // Opens the page on an even slope with these crescents, where a tree needs 300 litres.
 pub fn open_slope(crescents: [Crescent], percent: Int = 10) -> BrowserTab {
   open_plan(planted(slope_needing_300(percent), crescents))
@@ -34,6 +58,13 @@ pub fn open_plan(plan: Plan) -> BrowserTab {
   tab = open_blank_tab()
   tab.store(:local, "plan", json.encode(plan))
   tab.visit("/")
+  tab
+}
+
+// Opens the page with these crescents planted, at the card of the last one.
+pub fn open_card(plan: Plan, crescents: [Crescent]) -> BrowserTab {
+  tab = open_plan(planted(plan, crescents))
+  tab.click("Open tree {crescents.size}")
   tab
 }
 

@@ -2,7 +2,7 @@
 import test_tabs { BrowserTab, css }
 import ../grove/crescent { Crescent }
 import ../grove/slopes { notched, slope_needing_450, usual_at }
-import ../pages { open_plan, saved_plan }
+import ../pages { open_card, open_plan, saved_plan }
 import ../water/storm { Storm }
 
 with test_tabs
@@ -34,14 +34,6 @@ fn shown(tab: BrowserTab, slider: Str) -> Text {
   tab.texts(css(`.slider:has([aria-label="` + slider + `"]) b`))[0]
 }
 
-fn open_card(crescent: Crescent) -> BrowserTab {
-  var plan = slope_needing_450()
-  plan.plant(crescent)
-  tab = open_plan(plan)
-  tab.click("Open tree 1")
-  tab
-}
-
 test "a radius of 2.25 m that's dragged up and back to 2.30 m is saved, as one step" {
   set_time_limit(120s)
   tab = open_plan(slope_needing_450(north: 1.7))
@@ -61,14 +53,14 @@ test "a radius of 2.25 m that's dragged up and back to 2.30 m is saved, as one s
 }
 
 test "so is a bank of 33 cm that's dragged up and back to 35 cm" {
-  tab = open_card(Crescent { ..usual_at(10, 15), bank_cm: 33 })
+  tab = open_card(slope_needing_450(), [Crescent { ..usual_at(10, 15), bank_cm: 33 }])
   drag(tab, "Bank height", [35, 50, 35])
   tab.pointer_up()
   expect shown(tab, "Bank height") == "35 cm" and saved_plan(tab).crescents[0].bank_cm == 35
 }
 
 test "a touch that's interrupted puts its slider back" {
-  tab = open_card(Crescent { ..usual_at(10, 15), radius: 4 })
+  tab = open_card(slope_needing_450(), [Crescent { ..usual_at(10, 15), radius: 4 }])
   touch(tab, "Radius", [400, 300])
   expect shown(tab, "Radius") == "3.00 m"
   tab.cancel_touch()
@@ -138,7 +130,7 @@ test "however any slide ends, the plan that's shown is the one that's saved" {
 }
 
 test "printing in the middle of a slide puts it back, so the sheet has the plan that's saved" {
-  tab = open_card(usual_at(10, 15))
+  tab = open_card(slope_needing_450(), [usual_at(10, 15)])
   drag(tab, "Radius", [250, 400])
   tab.set_printing(true)
   tab.set_printing(false)

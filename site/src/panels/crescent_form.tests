@@ -1,12 +1,11 @@
 import test_tabs { css }
-import ../grove/slopes { bumpy, small_at, usual_at }
-import ../pages { click_at, open_plan, open_slope, saved_plan }
+import ../grove/slopes { bumpy, planted, slope_needing_300, small_at, usual_at }
+import ../pages { click_at, open_card, open_plan, open_slope, saved_plan }
 
 with test_tabs
 
 test "each field changes the chosen crescent, and no other" {
-  tab = open_slope([small_at(5, 5), small_at(10, 11)])
-  tab.click("Open tree 2")
+  tab = open_card(slope_needing_300(), [small_at(5, 5), small_at(10, 11)])
   tab.type("Facing", "200")
   tab.type("Radius", "310")
   tab.type("Bank height", "40")
@@ -28,8 +27,7 @@ test "each field changes the chosen crescent, and no other" {
 }
 
 test "levelling the tips mends a crooked crescent" {
-  tab = open_slope([Crescent { ..small_at(10, 11), facing: 215 }])
-  tab.click("Open tree 1")
+  tab = open_card(slope_needing_300(), [Crescent { ..small_at(10, 11), facing: 215 }])
   expect tab.texts(css(".verdict")) == ["Shallow"]
   tab.click("Level the tips")
   expect tab.texts(css(".verdict")) == ["Watered"] and tab.value("Facing") == "180"
@@ -39,10 +37,7 @@ test "levelling the tips mends a crooked crescent" {
 const by_a_dip = bumpy([(10, 10, 0.6), (10, 13, 0.7)])
 
 test "on rough ground, levelling the tips turns a crescent as far as it takes" {
-  var plan = by_a_dip
-  plan.plant(usual_at(9, 10))
-  tab = open_plan(plan)
-  tab.click("Open tree 1")
+  tab = open_card(by_a_dip, [usual_at(9, 10)])
   for facing in ["140", "161", "0"] {
     tab.type("Facing", facing)
     tab.click("Level the tips")
@@ -51,9 +46,7 @@ test "on rough ground, levelling the tips turns a crescent as far as it takes" {
 }
 
 test "so do planting it, and levelling every crescent" {
-  var plan = by_a_dip
-  plan.plant(usual_at(9, 10))
-  tab = open_plan(plan)
+  tab = open_plan(planted(by_a_dip, [usual_at(9, 10)]))
   tab.click("Level every crescent")
   expect saved_plan(tab).crescents.map(it => Int(it.facing)) == [161]
   tab.click("Open tree 1")
@@ -64,10 +57,7 @@ test "so do planting it, and levelling every crescent" {
 }
 
 test "where no facing levels the tips, the card says so" {
-  var plan = bumpy([(8, 13, 1), (9, 11, 0.7)])
-  plan.plant(usual_at(7, 13))
-  tab = open_plan(plan)
-  tab.click("Open tree 1")
+  tab = open_card(bumpy([(8, 13, 1), (9, 11, 0.7)]), [usual_at(7, 13)])
   tab.click("Level the tips")
   expect tab.value("Facing") == "355" and tab.texts(css(".verdict")) == ["Shallow"]
   expect tab.texts(css(".advice"))[0]
@@ -75,8 +65,7 @@ test "where no facing levels the tips, the card says so" {
 }
 
 test "a position off the plot is turned down, with the reason" {
-  tab = open_slope([small_at(10, 11)])
-  tab.click("Open tree 1")
+  tab = open_card(slope_needing_300(), [small_at(10, 11)])
   tab.type("East (m)", "25")
   tab.press("enter")
   expect tab.is_visible("That's off the plot, which is 20 m by 20 m.")
@@ -90,7 +79,6 @@ test "every crescent can be levelled at once" {
 }
 
 test "the card gives a radius to the centimetre, as the sheet does" {
-  tab = open_slope([Crescent { ..small_at(10, 11), radius: 2.55 }])
-  tab.click("Open tree 1")
+  tab = open_card(slope_needing_300(), [Crescent { ..small_at(10, 11), radius: 2.55 }])
   expect tab.texts(css(".slider b"))[1] == "2.55 m"
 }

@@ -1,61 +1,51 @@
-import test_tabs { BrowserTab, css }
+import test_tabs { css }
 import ../grove/crescent { Crescent }
-import ../grove/plan { Elevation }
-import ../grove/slopes { dug, slope_needing_450, usual_at }
+import ../grove/slopes { dug, planted, slope_needing_450, usual_at }
 import ../map/shapes { encloses, rings_of }
-import ../pages { click_at, drawn, number_in, open_plan, pull, saved_plan }
+import ../pages {
+  Litres, click_at, drawn, figure, litres_on_card, open_card, open_plan, pull, saved_plan,
+}
 
 with test_tabs
 
-fn open_card(crescent: Crescent, north: Elevation = 0.8) -> BrowserTab {
-  var plan = slope_needing_450(north: north)
-  plan.plant(crescent)
-  tab = open_plan(plan)
-  tab.click("Open tree 1")
-  tab
-}
-
-// The litres held, the litres at most, and the earth to move.
-fn figures(tab: BrowserTab) -> (Int, Int, Text) {
-  amounts = tab.texts(css(".figures dd"))
-  (number_in(amounts[2]), number_in(tab.texts(css(".figures dt"))[2]), amounts[4])
-}
+const gentle_slope = slope_needing_450(north: 0.8)
 
 test "digging the floor waters a shallow basin's tree, with no more earth to move" {
-  tab = open_card(usual_at(10, 15))
+  tab = open_card(gentle_slope, [usual_at(10, 15)])
   expect (tab.attribute("Dig the floor", "min"), tab.attribute("Dig the floor", "max"))
     == (some("0"), some("20"))
-  expect figures(tab) == (254, 254, "1.30 m³")
-    and tab.texts(css(".verdict, .advice")) == [
-      "Shallow",
-      "It's 196 L short, and its basin can only hold 254 L. Make the crescent wider, or dig the floor.",
-    ]
+  undug = litres_on_card(tab)
+  expect (undug.held, undug.at_most) == (254, 254) and figure(tab, "Earth") == "1.30 m³"
+  expect tab.texts(css(".verdict, .advice")) == [
+    "Shallow",
+    "It's 196 L short, and its basin can only hold 254 L. Make the crescent wider, or dig the floor.",
+  ]
   for (depth, room) in [("5", 588), ("10", 906)] {
     tab.type("Dig the floor", depth)
-    (held, at_most, earth) = figures(tab)
-    expect (held - room).abs() <= 5 and at_most == held and earth == "1.30 m³"
+    Litres { held, at_most, .. } = litres_on_card(tab)
+    expect (held - room).abs() <= 5 and at_most == held and figure(tab, "Earth") == "1.30 m³"
     expect tab.texts(css(".verdict")) == ["Watered"]
   }
 }
 
 test "a wide crescent's hole comes to more earth than its bank" {
-  tab = open_card(Crescent { ..usual_at(10, 15), radius: 4, bank_cm: 20 })
+  tab = open_card(gentle_slope, [Crescent { ..usual_at(10, 15), radius: 4, bank_cm: 20 }])
   for (depth, room, earth) in [("5", 2450, "1.13 m³"), ("10", 3470, "2.06 m³")] {
     tab.type("Dig the floor", depth)
-    expect (figures(tab).1 - room).abs() <= 15 and figures(tab).2 == earth
+    expect (litres_on_card(tab).at_most - room).abs() <= 15 and figure(tab, "Earth") == earth
   }
 }
 
 test "on level ground, a basin can hold just what's dug out" {
-  tab = open_card(usual_at(10, 15), north: 0)
-  expect figures(tab).1 == 0
+  tab = open_card(slope_needing_450(north: 0), [usual_at(10, 15)])
+  expect litres_on_card(tab).at_most == 0
   tab.type("Dig the floor", "10")
-  expect (figures(tab).1 - 644).abs() <= 5 and tab.count(css(".panel .alert")) == 0
+  expect (litres_on_card(tab).at_most - 644).abs() <= 5 and tab.count(css(".panel .alert")) == 0
 }
 
 test "the depth outlasts any change and a reload, goes to the next tree, and is one step" {
   set_time_limit(120s)
-  tab = open_card(usual_at(10, 15))
+  tab = open_card(gentle_slope, [usual_at(10, 15)])
   tab.type("Dig the floor", "8")
   pull(tab, (10.0, 15.0), (12.0, 14.0))
   tab.pointer_up()
@@ -77,10 +67,9 @@ test "the depth outlasts any change and a reload, goes to the next tree, and is 
 }
 
 test "rows take the newest crescent's depth" {
-  var plan = slope_needing_450()
-  for crescent in [dug(usual_at(5, 15), 12), dug(usual_at(15, 15), 8)] { plan.plant(crescent) }
-
-  tab = open_plan(plan)
+  tab = open_plan(planted(slope_needing_450(), [
+    dug(usual_at(5, 15), 12), dug(usual_at(15, 15), 8),
+  ]))
   tab.click("Lay out rows")
   tab.click("Plant them")
   rows = saved_plan(tab).crescents
@@ -90,7 +79,7 @@ test "rows take the newest crescent's depth" {
 // The view runs from 1 m above the tips to 3.3 m below, and 40 cm of height take 56 pixels. So the
 // cut is 78 pixels in, the bank's foot is at 240, and 10 cm lower its side meets the floor at 232.
 test "the side view has the dug floor, with an upright cut and the bank's side running down to it" {
-  tab = open_card(dug(usual_at(10, 15), 10), north: 0)
+  tab = open_card(slope_needing_450(north: 0), [dug(usual_at(10, 15), 10)])
   soil = rings_of(drawn(tab, ".soil"))[0]
   (ground, floor) = (soil[0].y, soil[0].y + 14.0)
   sunk = soil.filter(it => ground < it.y < 128.0)
@@ -103,7 +92,7 @@ test "the side view has the dug floor, with an upright cut and the bank's side r
 }
 
 test "its pond is as much deeper, and reaches the cut even if it faces uphill" {
-  tab = open_card(usual_at(10, 15))
+  tab = open_card(gentle_slope, [usual_at(10, 15)])
   expect tab.texts(css(".section text")) == ["8 cm deep"]
   tab.type("Dig the floor", "5")
   expect tab.texts(css(".section text")) == ["13 cm deep"]

@@ -1,25 +1,18 @@
 import json
 import random
 import test_tabs { BrowserTab, css }
-import ../grove/plan { Elevation }
 import ../grove/plot { Metres, to_float }
 import ../grove/slopes { dug, slope_needing_300, slope_needing_450, usual_at }
 import ../map/shapes { encloses, rings_of }
-import ../pages { drawn, number_in, open_plan }
+import ../pages { drawn, number_in, open_card }
 
 with test_tabs
 
-fn open_card(north: Elevation, crescent: Crescent) -> BrowserTab {
-  var plan = slope_needing_450(north: north)
-  plan.plant(crescent)
-  tab = open_plan(plan)
-  tab.click("Open tree 1")
-  tab
-}
-
 // The bank's side meets the floor 46 cm from the string, and 1 cm above the ground there.
 test "on a steep slope, the water is only as deep as it is at the foot of the bank" {
-  tab = open_card(4.8, dug(Crescent { ..usual_at(10, 14), radius: 1.5, bank_cm: 35 }, 10))
+  tab = open_card(slope_needing_450(north: 4.8), [
+    dug(Crescent { ..usual_at(10, 14), radius: 1.5, bank_cm: 35 }, 10),
+  ])
   expect tab.texts(css(".section text, .advice")) == [
     "34 cm deep",
     "It's 25 L short, and its basin can only hold 425 L. Make the crescent wider, or dig the floor deeper.",
@@ -29,7 +22,7 @@ test "on a steep slope, the water is only as deep as it is at the foot of the ba
 
 // That's 35 cm from the string, and 7 cm above the ground there.
 test "so it is behind an undug one" {
-  tab = open_card(4, usual_at(10.3, 15.4))
+  tab = open_card(slope_needing_450(north: 4), [usual_at(10.3, 15.4)])
   expect tab.texts(css(".section text, .advice"))
     == ["23 cm deep", "It's 98 L short, and its basin can only hold 352 L. Make the bank higher."]
 }
@@ -74,7 +67,7 @@ fn expect_drawn_as_built(tab: BrowserTab, crescent: Crescent, fall: F64) {
 test "on any even slope, it draws the bank on the sheet, and gives the deepest water behind it" {
   set_time_limit(120s)
   var rng = random.new(1)
-  tab = open_card(2, usual_at(10, 10))
+  tab = open_card(slope_needing_450(), [usual_at(10, 10)])
   var pools = 0
   for _ in 0..60 {
     percent = rng.below([10, 30, 80][rng.below(3)])

@@ -1,15 +1,13 @@
 // Heights that are too close to say how the ground lies.
 import test_tabs { BrowserTab, css }
 import ../grove/plan { Elevation }
-import ../grove/slopes { slope_needing_300, slope_needing_450, usual_at }
-import ../pages { ledger_of, number_in, open_plan, saved_plan }
+import ../grove/slopes { planted, slope_needing_300, slope_needing_450, usual_at }
+import ../pages { Litres, ledger_of, litres_on_card, open_plan, saved_plan }
 
 with test_tabs
 
 fn open_ground(north: Elevation) -> BrowserTab {
-  var plan = slope_needing_450(north: north)
-  plan.plant(usual_at(10, 15))
-  tab = open_plan(plan)
+  tab = open_plan(planted(slope_needing_450(north: north), [usual_at(10, 15)]))
   tab.click("Ground")
   tab
 }
@@ -31,8 +29,8 @@ fn card(tab: BrowserTab) -> (Text, Int) {
   tab.click("Trees")
   tab.click("Open tree 1")
   verdict = tab.texts(css(".verdict"))[0]
-  at_most = number_in(tab.texts(css(".figures dt"))[2])
-  expect number_in(tab.texts(css(".figures dd"))[2]) == at_most
+  Litres { held, at_most, .. } = litres_on_card(tab)
+  expect held == at_most
   tab.click("Ground")
   (verdict, at_most)
 }

@@ -1,24 +1,15 @@
 // The Share water button.
-import test_tabs { BrowserTab, css, open_tab }
+import test_tabs { css, open_tab }
 import ../grove/crescent { Crescent }
 import ../grove/layout { levelled }
 import ../grove/samples { example }
 import ../grove/slopes { fullest, notched, slope_needing_450, terrain_of, usual_at }
-import ../pages { open_plan, saved_plan }
+import ../pages { open_card, open_plan, saved_plan }
 
 with test_tabs
 
-fn open_lower(upper: Crescent, lower: Crescent) -> BrowserTab {
-  var plan = slope_needing_450()
-  for crescent in [upper, lower] { plan.plant(crescent) }
-
-  tab = open_plan(plan)
-  tab.click("Open tree 2")
-  tab
-}
-
 test "Share water says which tree got the spillway, and one Undo takes it back" {
-  tab = open_lower(usual_at(10, 9), usual_at(10, 14))
+  tab = open_card(slope_needing_450(), [usual_at(10, 9), usual_at(10, 14)])
   expect tab.texts(css(".tree-label")) == ["684 L", "343 L, starved"]
   tab.click("Share water")
   expect tab.is_visible("Tree 1 now has a spillway, and tree 2 is watered.")
@@ -32,7 +23,7 @@ test "Share water says which tree got the spillway, and one Undo takes it back" 
 }
 
 test "if no spillway would do, it says so and changes nothing" {
-  tab = open_lower(usual_at(10, 6), usual_at(10, 10.5))
+  tab = open_card(slope_needing_450(), [usual_at(10, 6), usual_at(10, 10.5)])
   tab.click("Share water")
   expect tab.is_visible("No one spillway would be enough to water tree 2.")
     and tab.is_disabled("Undo")

@@ -1,28 +1,25 @@
-import test_tabs { BrowserTab, css }
+import test_tabs { css }
 import vectors { vec2 }
 import ../grove/crescent { Crescent }
-import ../grove/plan { Elevation }
 import ../grove/plot { Plot }
-import ../grove/slopes { notched, plane, slope_needing_450, usual_at }
+import ../grove/slopes { notched, plane, slope_needing_300, slope_needing_450, usual_at }
 import ../map/shapes { encloses, rings_of }
-import ../pages { click_at, drawn, open_plan, open_slope, pull, saved_plan }
+import ../pages { click_at, drawn, open_card, open_plan, open_slope, pull, saved_plan }
 
 with test_tabs
 
-fn open_card(crescent: Crescent, north: Elevation = 2) -> BrowserTab {
-  var plan = slope_needing_450(north: north)
-  plan.plant(crescent)
-  tab = open_plan(plan)
-  tab.click("Open tree 1")
-  tab
-}
-
 test "a spillway is added, changed and removed on the card, each as one step" {
-  tab = open_card(usual_at(10, 15))
+  tab = open_card(slope_needing_450(), [usual_at(10, 15)])
   tab.click("Add a spillway")
   expect tab.texts(css(".slider b"))[4..] == ["Belly", "25 cm"]
   tab.type("Sill", "23")
-  expect tab.texts(css(".figures dd")) == ["1,104 L", "0 L", "550 L", "554 L", "1.30 m³"]
+  expect tab.texts(css(".figures div")) == [
+    "Runoff from its 79 m² 1,104 L",
+    "Overflow from above 0 L",
+    "Held, of 550 L at most 550 L",
+    "Spilled off the plot 554 L",
+    "Earth to move 1.30 m³",
+  ]
   tab.type("Sill", "15")
   expect tab.texts(css(".verdict, .advice")) == [
     "Shallow",
@@ -37,7 +34,7 @@ test "a spillway is added, changed and removed on the card, each as one step" {
 }
 
 test "a new spillway saves a steep basin's bank, follows that down, and outlasts a reload" {
-  tab = open_card(Crescent { ..usual_at(10, 15), bank_cm: 40 }, north: 4)
+  tab = open_card(slope_needing_450(north: 4), [Crescent { ..usual_at(10, 15), bank_cm: 40 }])
   expect tab.texts(css(".tree-label")) == ["732 L"] and tab.count(css(".panel .alert")) == 1
   tab.click("Add a spillway")
   expect tab.texts(css(".slider b"))[4..] == ["Belly", "35 cm"]
@@ -67,8 +64,7 @@ test "a spillway keeps its settings when its crescent is moved, turned or resize
 }
 
 test "lowering the bank lowers the sill as far as it must, and Undo raises both" {
-  tab = open_slope([notched(usual_at(10, 15), -60, 18)])
-  tab.click("Open tree 1")
+  tab = open_card(slope_needing_300(), [notched(usual_at(10, 15), -60, 18)])
   tab.type("Bank height", "20")
   expect saved_plan(tab).crescents
     == [notched(Crescent { ..usual_at(10, 15), bank_cm: 20 }, -60, 15)]
@@ -77,8 +73,7 @@ test "lowering the bank lowers the sill as far as it must, and Undo raises both"
 }
 
 test "a bank's slider that's dragged down and back up leaves the sill alone" {
-  tab = open_slope([notched(usual_at(10, 15), -60, 18)])
-  tab.click("Open tree 1")
+  tab = open_card(slope_needing_300(), [notched(usual_at(10, 15), -60, 18)])
   (slider, box) = (css(`[aria-label="Bank height"]`), tab.bounding_box("Bank height"))
   tab.point_at(slider, 0.4 * box.width, box.height / 2.0)
   tab.pointer_down()
@@ -117,13 +112,13 @@ test "the map has a notch at the peg, and the overflow leaves through it" {
 }
 
 test "an idle spillway has its notch too, but the overflow leaves by the western tip" {
-  tab = open_card(notched(usual_at(10, 15), -60, 15))
+  tab = open_card(slope_needing_450(), [notched(usual_at(10, 15), -60, 15)])
   expect not encloses(drawn(tab, ".tree .bank"), 12.17, 15.0)
   expect (rings_of(drawn(tab, ".stream"))[0][0] - vec2(7.5, 13.75)).length() < 0.5
 }
 
 test "the side view marks the sill's level, which a full pond stands at unless it's idle" {
-  tab = open_card(notched(usual_at(10, 15), -60, 10))
+  tab = open_card(slope_needing_450(), [notched(usual_at(10, 15), -60, 10)])
   expect rings_of(drawn(tab, ".sill"))[0][0].y == rings_of(drawn(tab, ".pool"))[0][0].y
 
   // The bank's top is 30 cm above the belly, and this sill is 37.5 cm above it.

@@ -3,7 +3,7 @@ import ../grove/crescent { Crescent }
 import ../grove/plot { Plot }
 import ../grove/slopes { plane, small_at }
 import ../map/shapes { encloses }
-import ../pages { drawn, number_in, open_plan, open_slope }
+import ../pages { Litres, drawn, figure, litres_on_card, number_in, open_card, open_slope }
 
 with test_tabs
 
@@ -12,21 +12,16 @@ fn advice_for(tab: BrowserTab, id: Int) -> List<Text> {
   tab.texts(css(".advice, .panel .alert"))
 }
 
-// Runoff, overflow from above, held and spilled.
-fn litres_on_card(tab: BrowserTab) -> List<Int> {
-  tab.texts(css(".figures dd"))[..4].map(it => number_in(it))
-}
-
 test "a lone tree's figures are those worked out by hand" {
   tab = open_slope([small_at(10, 11)])
   expect advice_for(tab, 1) == ["It has the 300 L that it needs."]
-  [caught, received, held, spilled] = litres_on_card(tab) else panic("it has four figures")
+  Litres { runoff, from_above, held, spilled, .. } = litres_on_card(tab)
 
   // 14 mm run off 46.3 m², or 46.5 in whole patches, and the basin has room for 337 litres.
-  expect (caught - 648).abs() < 10
-    and received == 0
+  expect (runoff - 648).abs() < 10
+    and from_above == 0
     and (held - 337).abs() < 10
-    and spilled == caught - held
+    and spilled == runoff - held
   expect tab.texts(css(".figures dt")) == [
     "Runoff from its 47 m²",
     "Overflow from above",
@@ -34,7 +29,7 @@ test "a lone tree's figures are those worked out by hand" {
     "Spilled off the plot",
     "Earth to move",
   ]
-  expect tab.texts(css(".figures dd")).last() == "0.79 m³"
+  expect figure(tab, "Earth") == "0.79 m³"
 }
 
 test "one tree's spill is the next one's overflow from above" {
@@ -43,21 +38,21 @@ test "one tree's spill is the next one's overflow from above" {
   // The tips are 4 m apart, and so 4 × sin 15° apart down a slope of one in ten.
   expect advice_for(tab, 1)[0].ends_with("One tip is 10 cm below the other, so level them.")
   expect tab.is_visible("Spilled to tree 2")
-  spilled = litres_on_card(tab)[3]
+  spilled = litres_on_card(tab).spilled
   _ = advice_for(tab, 2)
-  expect (litres_on_card(tab)[1] - spilled).abs() <= 1 and spilled > 400
+  expect (litres_on_card(tab).from_above - spilled).abs() <= 1 and spilled > 400
 }
 
 test "a lone tree has no overflow from above, even if a puddle spills into its basin" {
-  var plan = plane(Plot { width: 16, length: 17 }, 0, -0.66, 0.38)
-  plan.plant(Crescent { ..small_at(7.66, 13.81), facing: 142, radius: 5.06, bank_cm: 42 })
-  tab = open_plan(plan)
-  _ = advice_for(tab, 1)
-  expect tab.texts(css(".figures dt"))[1..3]
-    == ["Overflow from above", "From a hollow or shared pond"]
-  [caught, received, pooled, held, spilled] =
-    tab.texts(css(".figures dd"))[..5].map(it => number_in(it)) else panic("it has five figures")
-  expect received == 0 and pooled > 0 and caught + pooled == held + spilled
+  tab = open_card(plane(Plot { width: 16, length: 17 }, 0, -0.66, 0.38), [
+    Crescent { ..small_at(7.66, 13.81), facing: 142, radius: 5.06, bank_cm: 42 },
+  ])
+  (above, hollow) = ("Overflow from above", "From a hollow or shared pond")
+  expect tab.texts(css(".figures dt"))[1..3] == [above, hollow]
+  [runoff, from_above, pooled, held, spilled] = ["Runoff", above, hollow, "Held", "Spilled"].map(
+    it => number_in(figure(tab, it))
+  ) else panic("it has five figures")
+  expect from_above == 0 and pooled > 0 and runoff + pooled == held + spilled
 }
 
 test "a starved tree names the one above, and the ground that it takes is hatched" {
@@ -65,7 +60,7 @@ test "a starved tree names the one above, and the ground that it takes is hatche
   said = advice_for(tab, 2)
 
   // Alone it would have 62.3 m², or 62.5 in whole patches, and 15 m² of that are left to it.
-  short = 300 - litres_on_card(tab)[2]
+  short = 300 - litres_on_card(tab).held
   expect said == [
     "It's {short} L short, since the hatched 48 m² above it are cut off by tree 1. Try Share water, or move it below a gap.",
   ]
@@ -110,11 +105,11 @@ test "the side view has the pond as deep as the ground falls from the tips to th
 test "a basin that's half full still gives all that it could hold" {
   tab = open_slope([small_at(10, 3)])
   said = advice_for(tab, 1)
-  held = litres_on_card(tab)[2]
+  Litres { runoff, from_above, held, at_most, spilled, .. } = litres_on_card(tab)
   expect said
     == ["It's {300 - held} L short. Too little runs off the ground above it in this storm."]
 
   // 14 mm run off 14.3 m², give or take a few patches along the curve, into room for 337 litres.
-  expect (held - 200).abs() <= 3 and litres_on_card(tab) == [held, 0, held, 0]
-  expect (number_in(tab.texts(css(".figures dt"))[2]) - 337).abs() < 10
+  expect (held - 200).abs() <= 3 and (runoff, from_above, spilled) == (held, 0, 0)
+  expect (at_most - 337).abs() < 10
 }

@@ -1,9 +1,9 @@
 // The warnings on a tree's card and on the staking sheet.
 import test_tabs { BrowserTab, css, open_tab }
 import ../grove/crescent { Crescent }
-import ../grove/plan { Plan, Reading }
+import ../grove/plan { Reading }
 import ../grove/plot { Spot }
-import ../grove/slopes { bumpy, notched, slope_needing_450, usual_at }
+import ../grove/slopes { bumpy, notched, planted, slope_needing_450, usual_at }
 import ../pages { open_plan, saved_plan }
 
 with test_tabs
@@ -11,12 +11,6 @@ with test_tabs
 const flooded = "The tree can be flooded, and its litres may be far too high."
 const too_high = "Its spillway is too high to run."
 const over_the_edge = "Its bank crosses the edge of the plot."
-
-fn open_with(take plan: Plan, crescents: [Crescent]) -> BrowserTab {
-  for crescent in crescents { plan.plant(crescent) }
-
-  open_plan(plan)
-}
 
 fn on_card(tab: BrowserTab, id: Int) -> List<Text> {
   tab.focus(css("#tree-{id}"))
@@ -33,7 +27,7 @@ test "a tree in a hollow is warned of flooding, even in a storm that leaves it d
   var plan = slope_needing_450(north: 0.4, south: 0.2)
   plan.measure(Reading { at: Spot { east: 10, south: 10 }, height: 0 })
   plan.weather.storm.mm = mm
-  tab = open_with(plan, [Crescent { ..usual_at(10, 13), radius: 2, bank_cm: 50 }])
+  tab = open_plan(planted(plan, [Crescent { ..usual_at(10, 13), radius: 2, bank_cm: 50 }]))
   expect tab.texts(css(".tree-label")) == [label]
   expect on_card(tab, 1) == [flooded]
   expect on_sheet(tab) == ["Tree 1. {flooded}"]
@@ -45,7 +39,7 @@ test "a tree on an even slope has no warning, even in the largest storm" {
     (plan.weather.storm.mm, plan.weather.storm.minutes, plan.weather.soil) = (100, 10, :crusted)
   }
 
-  tab = open_with(plan, [usual_at(10, 15)])
+  tab = open_plan(planted(plan, [usual_at(10, 15)]))
   expect on_card(tab, 1) == [] and tab.is_visible("Tree 1")
   expect on_sheet(tab) == []
 }
@@ -55,16 +49,16 @@ test "the example has no warning of flooding, of the edge or of an overlap" {
 }
 
 test "a bank whose pegs are on the plot is warned if its foot isn't" {
-  tab = open_with(slope_needing_450(), [usual_at(2.7, 15)])
+  tab = open_plan(planted(slope_needing_450(), [usual_at(2.7, 15)]))
   expect tab.texts(css(".tree-label")) == ["698 L"]
   expect on_card(tab, 1) == [over_the_edge]
   expect on_sheet(tab) == ["Tree 1. {over_the_edge}"]
 }
 
 test "the foot runs as far past the belly as past a tip" {
-  expect on_sheet(open_with(slope_needing_450(), [
+  expect on_sheet(open_plan(planted(slope_needing_450(), [
     usual_at(3, 15), usual_at(10, 18.2), usual_at(16, 18.6),
-  ])) == ["Tree 3. {over_the_edge}"]
+  ]))) == ["Tree 3. {over_the_edge}"]
 }
 
 test "two banks whose strings are apart are both warned if their feet overlap" {
@@ -77,7 +71,7 @@ test "two banks whose strings are apart are both warned if their feet overlap" {
     (usual_at(13, 15), List<Text>()),
     (Crescent { ..usual_at(13, 15), bank_cm: 50 }, both),
   )
-  expect on_sheet(open_with(slope_needing_450(), [usual_at(7, 15), second])) == warned
+  expect on_sheet(open_plan(planted(slope_needing_450(), [usual_at(7, 15), second]))) == warned
 }
 
 test "rows leave out the crescents whose feet would be off the plot" {
@@ -97,7 +91,7 @@ test "rows leave out the crescents whose feet would be off the plot" {
 test "a spillway that's no lower than the tips is warned of, and one that runs isn't" {
   (position, sill_cm, label, warned) =
     each((-60, 15, "699 L", true), (0, 25, "699 L", true), (-60, 10, "517 L", false))
-  tab = open_with(slope_needing_450(), [notched(usual_at(10, 15), position, sill_cm)])
+  tab = open_plan(planted(slope_needing_450(), [notched(usual_at(10, 15), position, sill_cm)]))
   expect tab.texts(css(".tree-label")) == [label]
   expect on_card(tab, 1).join("") == if warned { too_high } else { "" }
   expect on_sheet(tab).join("") == if warned { "Tree 1. {too_high}" } else { "" }
@@ -105,14 +99,14 @@ test "a spillway that's no lower than the tips is warned of, and one that runs i
 
 test "a spillway that runs keeps the water off the bank's top, and an idle one doesn't" {
   steep = Crescent { ..usual_at(10, 15), bank_cm: 40 }
-  expect on_sheet(open_with(slope_needing_450(north: 4), [notched(steep, 0, 35)])) == []
-  expect on_card(open_with(slope_needing_450(north: 4), [notched(steep, 60, 35)]), 1)
+  expect on_sheet(open_plan(planted(slope_needing_450(north: 4), [notched(steep, 0, 35)]))) == []
+  expect on_card(open_plan(planted(slope_needing_450(north: 4), [notched(steep, 60, 35)])), 1)
     == ["When it's full, it spills over the bank and may cut through it. Raise the bank.", too_high]
 }
 
 test "on rough ground, a basin with a way out as low as its sill is warned of that" {
   rough = bumpy([(8, 13, 1), (9, 11, 0.7), (12, 10, 1)])
-  tab = open_with(rough, [notched(Crescent { ..usual_at(9, 12), facing: 0 }, -40, 5)])
+  tab = open_plan(planted(rough, [notched(Crescent { ..usual_at(9, 12), facing: 0 }, -40, 5)]))
   expect on_card(tab, 1)
     == ["Some of its overflow can miss the spillway, and leave by another way."]
 }
