@@ -2,7 +2,7 @@ import random { Rng }
 import ../grove/crescent { Crescent, DugCm }
 import ../grove/grove { Grove }
 import ../grove/harvest { Harvest }
-import ../grove/levelling { Choices, draw_rough_grove, rise_at }
+import ../grove/level_the_tips { Choices, draw_rough_grove, rise_at }
 import ../grove/plan { Plan }
 import ../grove/plot { Metres, Plot, Spot }
 import ../grove/slopes {

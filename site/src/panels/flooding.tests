@@ -4,7 +4,6 @@ import random { Rng }
 import ../grove/crescent { Crescent }
 import ../grove/grid { to_height }
 import ../grove/grove { Grove }
-import ../grove/harvest { Harvest }
 import ../grove/layout { levelled }
 import ../grove/plan { Plan }
 import ../grove/plot { Metres, Plot }
@@ -37,7 +36,7 @@ fn deluge(surface: Surface) -> List<Height> {
   levels
 }
 
-fn sill_of(terrain: Terrain, crescent: Crescent) -> Height? {
+pub fn sill_of(terrain: Terrain, crescent: Crescent) -> Height? {
   spillway = try crescent.spillway
   ground = terrain.spline.height(crescent.on_bank(F64(spillway.position)))
   to_height(ground + F64(spillway.sill_cm) / 100.0)
@@ -66,7 +65,7 @@ fn expect_as_modelled(plan: Plan) -> ignorable List<Int> {
   warned
 }
 
-fn draw_grove(edit rng: Rng, is_dug: Bool) -> Plan {
+pub fn draw_grove(edit rng: Rng, is_dug: Bool) -> Plan {
   // The longer plot has the wider patches.
   plot = if rng.chance(0.8) {
     Plot { width: 20, length: 20 }
@@ -90,7 +89,7 @@ fn draw_grove(edit rng: Rng, is_dug: Bool) -> Plan {
   if is_dug { with_dug_floors(edit rng, plan) } else { plan }
 }
 
-fn with_spillways(edit rng: Rng, take plan: Plan) -> Plan {
+pub fn with_spillways(edit rng: Rng, take plan: Plan) -> Plan {
   for crescent in copy plan.crescents {
     sill_cm = rng.below(if rng.chance(0.5) { 6 } else { crescent.bank_cm - 4 })
     if rng.chance(0.7) {
@@ -107,60 +106,18 @@ test "a tree is warned just when some storm could leave its water above its rim"
   expect_as_modelled(draw_grove(edit rng, each(false, true)))
 }
 
-test "where a spillway runs, that goes by its sill" (seed: u64) {
-  set_time_limit(120s)
-  var rng = random.new(seed)
-  plan = draw_grove(edit rng, each(false, true))
-  expect_as_modelled(with_spillways(edit rng, plan))
-}
-
-test "a crescent with a spillway and no warning fills to its sill, and spills nowhere else" (
-  seed: u64,
-) {
-  set_time_limit(120s)
-  var rng = random.new(seed)
-  uncut = draw_grove(edit rng, each(false, true))
-  var plan = with_spillways(edit rng, uncut)
-  terrain = terrain_of(plan)
-  (grove, grid) = (Grove(terrain, plan.crescents), terrain.grid)
-  for mm in [18, 22, 35, 100] {
-    plan.weather.storm.mm = mm
-    watering = Harvest(grove, plan.weather, 60).watering
-    for tree in grove.trees {
-      (id, peg) = (tree.crescent.id, tree.crescent.spillway_peg() else continue)
-      if not advice.warnings(tree).is_empty() { continue }
-      sill = sill_of(terrain, tree.crescent) else panic("it has a spillway")
-      expect (watering.high_water(grove.hillside).get(id) else sill) <= sill + 10_000
-
-      // A pond that it shares beyond its notch has an outlet of its own.
-      for spill in watering.spills_from(id) {
-        if grove.hillside.place_of(spill.rim.inside) != :tree(id) { continue }
-        expect (grid.middle_of(spill.rim.inside) - peg).length() <= 2.5 * grid.patch_width()
-      }
-    }
-  }
-}
-
-test "on any ground, an idle spillway changes no figure" (seed: u64) {
-  set_time_limit(120s)
-  var rng = random.new(seed)
-  uncut = draw_grove(edit rng, each(false, true))
-  plan = with_spillways(edit rng, uncut)
-  terrain = terrain_of(plan)
-  grove = Grove(terrain, plan.crescents)
-  without = grove.trees.map(tree => {
-    is_idle = advice.warnings(tree).any(it => it.contains("too high to run"))
-    if is_idle { Crescent { ..tree.crescent, spillway: none } } else { tree.crescent }
-  })
-
-  expect Harvest(grove, plan.weather, 60) == Harvest(Grove(terrain, without), plan.weather, 60)
-}
-
 test "so is one whose largest pond is at its rim, if a higher one reaches into its crescent" {
   var plan = slope_needing_450()
   plan.plant(usual_at(10, 10))
   plan.plant(Crescent { ..usual_at(10, 12), radius: 4, bank_cm: 50 })
   expect expect_as_modelled(plan) == [2]
+}
+
+test "where a spillway runs, that goes by its sill" (seed: u64) {
+  set_time_limit(120s)
+  var rng = random.new(seed)
+  plan = draw_grove(edit rng, each(false, true))
+  expect_as_modelled(with_spillways(edit rng, plan))
 }
 
 test "no tree of the example is warned" { expect expect_as_modelled(example()) == [] }

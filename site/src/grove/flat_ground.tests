@@ -8,6 +8,15 @@ import ./layout { Rows, in_rows }
 import ./plot { Metres, Plot, Point, Spot, to_float }
 import ./slopes { dug, harvest_of, notched, plane, slope_needing_450, terrain_of, usual_at }
 
+// 14 mm run off the 9.8 m² inside its string, and off no more than the 3.3 m² that are a patch
+// round that.
+test "on level ground, only a dug floor holds anything, whichever way it faces" {
+  crescent = usual_at(10, 15).turned(each(0, 45, 90, 180, 250))
+  expect harvest_of(slope_needing_450(north: 0), [crescent]).outcomes[0].capacity == 0
+  outcome = harvest_of(slope_needing_450(north: 0), [dug(crescent, 10)]).outcomes[0]
+  expect (outcome.capacity - 644).abs() <= 5 and 137 <= outcome.share.held <= 184
+}
+
 test "a dug basin on level ground is thirsty, with about 170 L, at every facing" {
   set_time_limit(120s)
   plan = slope_needing_450(north: 0)
