@@ -79,7 +79,7 @@ fn replace_the_plan(tab: BrowserTab, way: Way) {
   }
 }
 
-test "so can one that's replaced in any way, and then again in another tab" {
+test "a plan that's replaced in any way, and then again in another tab, can still be opened" {
   set_time_limit(120s)
   first = open_slope([small_at(10, 11)])
   mine = saved_plan(first)

@@ -163,7 +163,7 @@ test "nine catchments in ten are within 15%, or a quarter on a large plot" {
 }
 
 // In rows, the same error can be repeated at every tree.
-test "in rows, nine in ten are too, or eight in ten on a large plot" {
+test "in rows, nine catchments in ten are within 15%, or eight within a quarter on a large plot" {
   set_time_limit(120s)
   (side, margin, in_ten) = each((36, 0.15, 9), (52, 0.25, 8))
   var rng = random.new(1), trees = List<Catchment>()

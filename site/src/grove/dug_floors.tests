@@ -41,7 +41,7 @@ test "a dug floor adds its room, and leaves the rim where it was" (seed: u64) {
   for _ in 0..4 { expect_as_modelled(draw_dug_site(edit rng)) }
 }
 
-test "so it does between close neighbours" (seed: u64) {
+test "between close neighbours, a dug floor adds its room and keeps its rim" (seed: u64) {
   set_time_limit(120s)
   var rng = random.new(seed)
   for _ in 0..4 {
@@ -70,7 +70,7 @@ test "on an even slope, digging deeper never gives a basin less room" (seed: u64
 
 // The sites are fixed, since README.md has a rare exception here, of a few litres. In the first,
 // digging let the water out sooner.
-test "nor does it where the crescent crosses the plot's edge" {
+test "digging deeper gives no less room to these crescents that cross the plot's edge" {
   set_time_limit(120s)
   var rng = random.new(each([9151314438422265857] + List.filled_by(60, seed => u64(seed))))
   var site = draw_dug_site(edit rng)

@@ -83,7 +83,7 @@ test "on any level plot, only the rain that falls in or by a crescent reaches it
   for i in 0..5 { expect_only_its_own_rain(seed +% u64(i)) }
 }
 
-test "so it is in rows, however close they're laid out" {
+test "on level ground, dug basins in rows are all thirsty, however close they're laid out" {
   set_time_limit(120s)
   plan = plane(Plot { width: each(30, 60), length: 45 }, 0, 0, 0)
   rows = Rows { along: each(6, 8), between: each(4, 7), is_staggered: true }

@@ -52,7 +52,7 @@ test "the tree above isn't blamed if all that it took still wouldn't be enough" 
   expect harvest_of(plan, pair).outcomes[1].verdict == :thirsty
 }
 
-test "nor is it blamed for water that it has passed on" {
+test "the tree above isn't blamed for water that it has passed on" {
   var plan = slope_needing_300()
   plan.weather.storm.mm = 26
   lower = harvest_of(plan, [small_at(9, 2.5).turned(40), small_at(10.5, 5.5)]).outcomes[1]
@@ -201,7 +201,7 @@ test "no tree holds more than it can, in the fullest plan on any kind of land" {
   expect_sound(fullest(each(Landform.all)))
 }
 
-test "nor does one whose floor is dug" {
+test "no tree holds more than it can, in the fullest plan with its floors dug" {
   set_time_limit(120s)
   var rng = random.new(1)
   expect_sound(with_dug_floors(edit rng, fullest(each(Landform.all))))
@@ -215,7 +215,7 @@ fn scattered(places: [(Offset, Offset, Bearing)]) -> List<Crescent> {
   })
 }
 
-test "nor does one in a jumble, in any weather" (
+test "no tree in a jumble holds more than it can, in any weather" (
   places: [(Offset, Offset, Bearing); 6],
   dip: u8,
   weather: Weather,
@@ -249,7 +249,7 @@ test "a tree's overflow from above is what the rims of other trees let down to i
   expect_as_the_basins_say(planted(plan, scattered(places)))
 }
 
-test "so it is where hollows lie between them" (seed: u64) {
+test "overflow from above is what the rims let down, even through hollows" (seed: u64) {
   var rng = random.new(seed)
   var plan = rolling(edit rng, Plot { width: 20, length: 20 }, 0.06, 0.3 * rng.float())
   plan.weather.storm.mm = 20 + rng.below(81)

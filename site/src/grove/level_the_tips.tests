@@ -96,11 +96,11 @@ test "a crescent is turned to the level facing that's nearest to downhill, if ne
   expect_a_grove_levelled(seed)
 }
 
-test "so is one whose tips pass through level twice, within a degree either side of it" {
+test "a crescent is levelled where its tips pass through level a degree either side of its facing" {
   expect_a_grove_levelled(15832639482751712301)
 }
 
-test "so is each one in rows" (seed: u64) {
+test "each crescent in rows gets the level facing that's nearest to downhill" (seed: u64) {
   set_time_limit(120s)
   var rng = random.new(seed)
   plan = draw_rough_grove(edit rng)

@@ -51,7 +51,7 @@ test "on a large plot, a close neighbour doesn't dam a basin's overflow" {
   expect_as_modelled(site, neighbours: [neighbour])
 }
 
-test "nor does it give a pond to a crescent that faces across the slope" {
+test "a close neighbour gives no pond to a crescent that faces across the slope" {
   crescent = Crescent {
     id: 1,
     tree: Spot { east: 12.19, south: 9.2 },
@@ -67,7 +67,7 @@ test "nor does it give a pond to a crescent that faces across the slope" {
 
 // These stood 54 mm and 7 mm above their rims. The overflow got below the bank, but then into a
 // corner between two walls.
-test "nor does its wall trap the overflow just past a tip" {
+test "a close neighbour's wall doesn't trap the overflow just past a tip" {
   sideways = Crescent {
     id: 1,
     tree: Spot { east: 30.44, south: 47 },
@@ -108,7 +108,7 @@ test "nor does its wall trap the overflow just past a tip" {
   )
 }
 
-test "nor do any neighbours whose banks are clear of its own" (seed: u64) {
+test "neighbours whose banks are clear of a basin's leave it its room and rim" (seed: u64) {
   set_time_limit(120s)
   var rng = random.new(seed)
   for _ in 0..4 {

@@ -33,13 +33,13 @@ test "a giver's dug floor stays dug, and lets its sill be that much lower" {
   expect share(edit plan, 2) == 1 and plan.crescents[0] == notched(dug(usual_at(10, 9), 5), 0, 17)
 }
 
-test "nothing changes if the tree above has too little to spare" {
+test "no water is shared if the tree above has too little to spare" {
   var plan = plan_with([usual_at(10, 6), usual_at(10, 10.5)])
   expect forecast(plan).harvest.outcomes.map(it => it.share.held) == [474, 308]
   expect share(edit plan, 2) is none and plan == plan_with([usual_at(10, 6), usual_at(10, 10.5)])
 }
 
-test "nor if it has a spillway already, even an idle one" {
+test "no water is shared if the tree above has a spillway already, even an idle one" {
   var plan = plan_with([notched(usual_at(10, 9), 0, 25), usual_at(10, 14)])
   expect share(edit plan, 2) is none
 }
@@ -51,7 +51,7 @@ test "of two pegs that are as near, the lower-numbered tree's is cut" {
   expect share(edit plan, 3) == 1 and plan.crescents[0] == notched(first, position, 19)
 }
 
-test "of two on one tree, the one further left is tried first" {
+test "of two pegs on one bank that are as near, the one further left is tried first" {
   found = choices(plan_with([usual_at(10.1, 9.3), usual_at(10.1, 14)]), [1], 2)
   expect found.map(it => Int(it.1))
     == [0, -10, 10, -20, 20, -30, 30, -40, 40, -50, 50, -60, 60, -70, 70, -80, 80]
@@ -144,7 +144,7 @@ fn draw_grove(edit rng: Rng, may_overlap: Bool, is_dug: Bool) -> (Plan, Id) {
 }
 
 // Each grove takes some hundreds of full calculations, so there are only so many.
-test "among crescents that don't overlap, it makes the same choice as trying every one in full" {
+test "where no crescents overlap, Share water chooses as trying every spillway in full does" {
   set_time_limit(120s)
   var rng = random.new(u64(each(0..40)))
   (plan, starved) = draw_grove(edit rng, false, each(false, true))
@@ -152,7 +152,7 @@ test "among crescents that don't overlap, it makes the same choice as trying eve
   expect shared.map(it => it.plan.crescents[it.giver - 1]) == slow_share(plan, starved)
 }
 
-test "in any grove, it leaves no watered tree short, and brings no warning" (seed: u64) {
+test "in any grove, Share water leaves no watered tree short, and brings no warning" (seed: u64) {
   set_time_limit(120s)
   var rng = random.new(seed)
   (plan, starved) = draw_grove(edit rng, true, each(false, true))

@@ -16,7 +16,7 @@ test "a basin holds only the room below its spillway's sill, and spills the rest
   expect outcome.verdict == if room < 450 { :shallow } else { :watered }
 }
 
-test "with a sill on the ground at its belly, it holds nothing" {
+test "with a sill on the ground at its belly, a basin holds nothing" {
   result = harvest_of(slope_needing_450(), [notched(usual_at(10, 15), 0, 0)])
   expect (result.outcomes[0].capacity, result.account.ran_off) == (0, 5_600)
 }
@@ -61,7 +61,7 @@ test "a spillway that's lower than the rim becomes the rim, and the overflow lea
   }
 }
 
-test "it's still the rim between close neighbours" (seed: u64) {
+test "a low spillway is its basin's rim between close neighbours" (seed: u64) {
   set_time_limit(120s)
   var rng = random.new(seed)
   for _ in 0..4 {
@@ -90,7 +90,7 @@ test "a sill on the ground leaves one pond, which stands no higher" {
   expect_as_modelled(Site { plot, north_east, south_west, crescent })
 }
 
-test "nor is a puddle left between its tip and a neighbour's" {
+test "a sill on the ground leaves no puddle between its bank's tip and a neighbour's" {
   crescent =
     notched(Crescent { ..usual_at(6.11, 45.69), facing: 277, radius: 4.92, bank_cm: 10 }, 20, 0)
   expect_as_modelled(

@@ -15,7 +15,7 @@ test "a height that's set aside sets no other aside, so the order matters" {
   expect set_aside([(10, 10.5), (10, 10), (10, 11.2)]) == [false, true, true]
 }
 
-test "of two on one spot, which only a saved plan can have, the second is set aside" {
+test "of two heights on one spot, which only a saved plan can have, the second is set aside" {
   expect set_aside([(1, 1), (1, 1)]) == [false, true]
 }
 

@@ -79,7 +79,7 @@ test "the arrow keys move the tree that has the focus" {
   expect saved_plan(tab).crescents == [small_at(9.9, 12)]
 }
 
-test "they move it by just 10 cm, even if it was measured to the centimetre" {
+test "an arrow key moves a tree by just 10 cm, even if it was measured to the centimetre" {
   tab = open_slope([small_at(6.25, 11.04)])
   tab.focus(css("#tree-1"))
   tab.press("up")

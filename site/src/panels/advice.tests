@@ -48,7 +48,7 @@ test "a bank isn't told to be higher when that would hold less" {
   expect remedy(slope_needing_450(north: 2.05), low) == "Make the crescent wider, or dig the floor."
 }
 
-test "it still is when that would hold more" {
+test "an overtopped bank is told to be higher when that would hold more" {
   (plan, crescent) = (slope_needing_450(north: 4), usual_at(10.3, 15.4))
   expect remedy(plan, crescent) == "Make the bank higher."
   expect [room_of(plan, crescent), room_of(plan, crescent.with_bank(35))] == [352, 523]
@@ -179,9 +179,7 @@ test "on an even slope, each step that a card advises gives more room" (seed: u6
   for i in 0..3 { expect_advice_gives_room(seed +% u64(i)) }
 }
 
-test "by a neighbour or the edge too, a higher bank is only advised if it gives more room" (
-  seed: u64,
-) {
+test "by a neighbour or the edge, a higher bank is only advised if it gives more room" (seed: u64) {
   set_time_limit(120s)
   var rng = random.new(seed)
   percent = 10 + rng.below(30)
@@ -201,7 +199,7 @@ test "by a neighbour or the edge too, a higher bank is only advised if it gives 
     > Grove(terrain, [crescent, other]).trees[0].capacity
 }
 
-test "where it says to dig the floor, each centimetre makes the basin larger" (seed: u64) {
+test "where a card says to dig the floor, each centimetre makes the basin larger" (seed: u64) {
   set_time_limit(120s)
   var rng = random.new(seed)
   plan = slope_needing_300(percent: [0, 2, 4, 10][rng.below(4)])
@@ -243,6 +241,6 @@ test "on any ground, a card only asks for a turn that Level the tips would make"
   expect_only_turns_that_can_be_made(seed)
 }
 
-test "so one that it has turned the full 90 degrees isn't said to face uphill" {
+test "a crescent that's levelled by turning the full 90 degrees isn't said to face uphill" {
   expect_only_turns_that_can_be_made(12947521471049199418)
 }

@@ -52,7 +52,7 @@ test "a radius of 2.25 m that's dragged up and back to 2.30 m is saved, as one s
   expect shown(tab, "Radius") == "2.30 m"
 }
 
-test "so is a bank of 33 cm that's dragged up and back to 35 cm" {
+test "a bank of 33 cm that's dragged up and back to 35 cm is saved" {
   tab = open_card(slope_needing_450(), [Crescent { ..usual_at(10, 15), bank_cm: 33 }])
   drag(tab, "Bank height", [35, 50, 35])
   tab.pointer_up()

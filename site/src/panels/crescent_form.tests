@@ -45,7 +45,7 @@ test "on rough ground, levelling the tips turns a crescent as far as it takes" {
   }
 }
 
-test "so do planting it, and levelling every crescent" {
+test "on rough ground, planting and Level every crescent turn a crescent as far as it takes" {
   tab = open_plan(planted(by_a_dip, [usual_at(9, 10)]))
   tab.click("Level every crescent")
   expect saved_plan(tab).crescents.map(it => Int(it.facing)) == [161]

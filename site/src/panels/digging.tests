@@ -43,7 +43,7 @@ test "on level ground, a basin can hold just what's dug out" {
   expect (litres_on_card(tab).at_most - 644).abs() <= 5 and tab.count(css(".panel .alert")) == 0
 }
 
-test "the depth outlasts any change and a reload, goes to the next tree, and is one step" {
+test "a floor's depth outlasts any change and a reload, goes to the next tree, and is one step" {
   set_time_limit(120s)
   tab = open_card(gentle_slope, [usual_at(10, 15)])
   tab.type("Dig the floor", "8")
@@ -91,7 +91,7 @@ test "the side view has the dug floor, with an upright cut and the bank's side r
   expect rings_of(drawn(tab, ".soil"))[0].all(it => it.y == ground or it.y == 128.0)
 }
 
-test "its pond is as much deeper, and reaches the cut even if it faces uphill" {
+test "a dug floor's pond is drawn as much deeper, and reaches the cut even if it faces uphill" {
   tab = open_card(gentle_slope, [usual_at(10, 15)])
   expect tab.texts(css(".section text")) == ["8 cm deep"]
   tab.type("Dig the floor", "5")

@@ -106,14 +106,14 @@ test "a tree is warned just when some storm could leave its water above its rim"
   expect_as_modelled(draw_grove(edit rng, each(false, true)))
 }
 
-test "so is one whose largest pond is at its rim, if a higher one reaches into its crescent" {
+test "a tree whose largest pond is at its rim is warned if a higher one reaches into its crescent" {
   var plan = slope_needing_450()
   plan.plant(usual_at(10, 10))
   plan.plant(Crescent { ..usual_at(10, 12), radius: 4, bank_cm: 50 })
   expect expect_as_modelled(plan) == [2]
 }
 
-test "where a spillway runs, that goes by its sill" (seed: u64) {
+test "where a spillway runs, the warning of flooding goes by its sill" (seed: u64) {
   set_time_limit(120s)
   var rng = random.new(seed)
   plan = draw_grove(edit rng, each(false, true))

@@ -20,8 +20,8 @@ test "on a steep slope, the water is only as deep as it is at the foot of the ba
   expect tab.has_text(css(".panel .alert"), "it spills over the bank")
 }
 
-// That's 35 cm from the string, and 7 cm above the ground there.
-test "so it is behind an undug one" {
+// The bank's side meets the ground 35 cm from the string, and 7 cm higher than it is there.
+test "behind an undug bank on a steep slope, the water is only as deep as it is at the foot" {
   tab = open_card(slope_needing_450(north: 4), [usual_at(10.3, 15.4)])
   expect tab.texts(css(".section text, .advice"))
     == ["23 cm deep", "It's 98 L short, and its basin can only hold 352 L. Make the bank higher."]
@@ -64,7 +64,7 @@ fn expect_drawn_as_built(tab: BrowserTab, crescent: Crescent, fall: F64) {
   expect F64(number_in(tab.texts(css(".section text"))[0])).is_near(100.0 * (level - bed), 1.0)
 }
 
-test "on any even slope, it draws the bank on the sheet, and gives the deepest water behind it" {
+test "on any even slope, the side view has the sheet's bank, and the deepest water behind it" {
   set_time_limit(120s)
   var rng = random.new(1)
   tab = open_card(slope_needing_450(), [usual_at(10, 10)])

@@ -22,7 +22,7 @@ test "Share water says which tree got the spillway, and one Undo takes it back" 
   expect saved_plan(tab).crescents[0] == usual_at(10, 9) and tab.is_disabled("Undo")
 }
 
-test "if no spillway would do, it says so and changes nothing" {
+test "if no spillway would do, Share water says so and changes nothing" {
   tab = open_card(slope_needing_450(), [usual_at(10, 6), usual_at(10, 10.5)])
   tab.click("Share water")
   expect tab.is_visible("No one spillway would be enough to water tree 2.")
@@ -30,7 +30,7 @@ test "if no spillway would do, it says so and changes nothing" {
   expect tab.texts(css(".tree-label")) == ["474 L", "308 L, starved"]
 }
 
-test "it rescues the example's two starved trees where they stand, and isn't offered to others" {
+test "Share water rescues the example's starved trees where they stand, and isn't offered to others" {
   set_time_limit(120s)
   tab = open_tab("/")
   tab.click("Open tree 11")
@@ -48,7 +48,7 @@ test "it rescues the example's two starved trees where they stand, and isn't off
   expect tab.count(css(".spillway")) == 2 and tab.count(css(".caution")) == 0
 }
 
-test "it answers on the fullest plan, for a tree at the bottom of a bowl that dozens cut off" {
+test "Share water answers on the fullest plan, for a tree in a bowl that dozens cut off" {
   set_time_limit(120s)
   var plan = fullest(:bowl)
   terrain = terrain_of(plan)

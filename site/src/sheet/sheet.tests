@@ -24,7 +24,7 @@ test "the sheet has each peg and the earth, as worked out by hand" {
   expect tab.count(css(`.centre[cx="12.5"][cy="2"]`)) == 1
 }
 
-test "the download has the same figures" {
+test "the download has the sheet's figures" {
   tab = open_slope(two)
   tab.click("Stakes")
   tab.click("Download CSV")
@@ -118,7 +118,7 @@ test "the sheet has each dug floor's depth, and the hole's earth where that's mo
   expect tab.downloads()[0].text().lines()[1].ends_with(",20,2.06,,,,10")
 }
 
-test "it lists only the dug floors, whose pegs are where they were" {
+test "the sheet lists only the dug floors, whose pegs are where they were" {
   pegs = open_slope(with_spillways)
   pegs.click("Stakes")
   undug = pegs.texts(css(".pin-first tbody tr, .spillways tbody tr"))
