@@ -72,6 +72,13 @@ pub fn saved_plan(tab: BrowserTab) -> Plan {
   json.try_decode<Plan>(tab.stored(:local, "plan") else "") else panic("no plan is saved")
 }
 
+// Goes to the Stakes step, and returns the lines of the file that it downloads.
+pub fn download_csv(tab: BrowserTab) -> List<Text> {
+  tab.click("Stakes")
+  tab.click("Download CSV")
+  tab.downloads()[0].text().lines().map(line => "{line}")
+}
+
 pub fn click_at(tab: BrowserTab, east: F64, south: F64) {
   tab.point_at(css("#map"), east, south)
   tab.pointer_down()

@@ -34,6 +34,31 @@ fn shown(tab: BrowserTab, slider: Str) -> Text {
   tab.texts(css(`.slider:has([aria-label="` + slider + `"]) b`))[0]
 }
 
+// Each slider that's on show, with its two ends and its step.
+fn ranges(tab: BrowserTab) -> List<Text> {
+  tab.texts(css(".slider span")).map(slider => {
+    [low, high, step] = ["min", "max", "step"].filter_map(it => tab.attribute(slider, it))
+      else panic("it has both ends and a step")
+    "{slider}: {low} to {high} by {step}"
+  })
+}
+
+// A radius is in centimetres here, and a position to the left is negative.
+test "each slider has its own ends and step" {
+  tab = open_card(slope_needing_450(), [notched(usual_at(10, 15), 0, 10)])
+  expect ranges(tab) == [
+    "Facing: 0 to 359 by 1",
+    "Radius: 150 to 600 by 10",
+    "Bank height: 10 to 60 by 5",
+    "Dig the floor: 0 to 20 by 1",
+    "Position: -80 to 80 by 10",
+    "Sill: 0 to 25 by 1",
+  ]
+  tab.click("Storm")
+  expect ranges(tab)
+    == ["Rain: 1 to 100 by 1", "Lasting: 10 to 480 by 10", "A tree needs: 50 to 2000 by 50"]
+}
+
 test "a radius of 2.25 m that's dragged up and back to 2.30 m is saved, as one step" {
   set_time_limit(120s)
   tab = open_plan(slope_needing_450(north: 1.7))

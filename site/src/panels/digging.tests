@@ -1,9 +1,10 @@
 import test_tabs { css }
 import ../grove/crescent { Crescent }
-import ../grove/slopes { dug, planted, slope_needing_450, usual_at }
+import ../grove/slopes { dug, notched, planted, slope_needing_450, usual_at }
 import ../map/shapes { encloses, rings_of }
 import ../pages {
-  Litres, click_at, drawn, figure, litres_on_card, open_card, open_plan, pull, saved_plan,
+  Litres, click_at, download_csv, drawn, figure, litres_on_card, open_card, open_plan, pull,
+  saved_plan,
 }
 
 with test_tabs
@@ -101,4 +102,28 @@ test "a dug floor's pond is drawn as much deeper, and reaches the cut even if it
   shore = rings_of(drawn(tab, ".pool"))[0][0]
   expect shore.x.is_near(78.1, 0.1)
     and not encloses(drawn(tab, ".soil"), shore.x + 5.0, shore.y + 3.0)
+}
+
+test "a dug basin with a spillway holds the room below its sill, and little with that on the ground" {
+  tab = open_card(slope_needing_450(), [notched(dug(usual_at(10, 15), 10), -60, 5)])
+  Litres { held, at_most, .. } = litres_on_card(tab)
+  expect (held, at_most) == (792, 792) and tab.texts(css(".verdict, .panel .alert")) == ["Watered"]
+  expect tab.texts(css(".section text")) == ["23 cm deep", "Sill"]
+  expect download_csv(tab)[1].ends_with(",2.50,30,1.30,12.17,15.00,5,10")
+  tab.click("Trees")
+  tab.click("Open tree 1")
+  tab.type("Position", "0")
+  tab.type("Sill", "0")
+  expect litres_on_card(tab).held == 22
+  expect tab.texts(css(".advice"))[0].ends_with(" L. Raise the sill, or remove the spillway.")
+}
+
+test "a dug basin whose bank is off the plot leaks, and is told to move further in" {
+  tab = open_card(slope_needing_450(), [dug(usual_at(10, 19.5), 10)])
+  expect litres_on_card(tab).held == 180
+  expect tab.texts(css(".verdict, .advice, .panel .alert")) == [
+    "Shallow",
+    "It's 270 L short, and its basin can only hold 180 L. It leaks where its bank is off the plot, so move it further in.",
+    "Its bank crosses the edge of the plot.",
+  ]
 }

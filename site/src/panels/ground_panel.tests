@@ -70,12 +70,24 @@ test "a pasted survey replaces the heights, but only once all of it reads" {
   expect tab.is_visible("There are no heights there.")
   tab.type("East, south and height", "0 0 1\n10 0\n0 10 1")
   tab.click("Replace the heights")
-  expect tab.has_text(css("dialog .alert"), "Line 2 needs")
-    and tab.count(css(".peg"), showing: "2.00") == 2
+  expect tab.has_text(
+    css("dialog .alert"),
+    "Line 2 needs two distances from 0 to 100, and a height from -500 to 5000.",
+  ) and tab.count(css(".peg"), showing: "2.00") == 2
   tab.type("East, south and height", "0 0 1\n10 0 0,4\n0 10 1")
   tab.click("Replace the heights")
   expect listed(tab) == ["0.00 0.00 1.00", "10.00 0.00 0.40", "0.00 10.00 1.00"]
   expect tab.is_visible("It falls 6.0% toward 90° E.")
+}
+
+test "a survey's headings aren't read, and a comma in one of its numbers is a decimal mark" {
+  tab = open_ground()
+  tab.click("Paste a survey…")
+  survey = ["South, East, Height", "0 0 1,250", "0 20 1,250", "20 0 0", "20 20 0"]
+  tab.type("East, south and height", survey.join("\n"))
+  tab.click("Replace the heights")
+  expect listed(tab) == ["0.00 0.00 1.25", "20.00 0.00 0.00", "0.00 20.00 1.25", "20.00 20.00 0.00"]
+  expect tab.is_visible("It falls 6.3% toward 90° E.")
 }
 
 test "a height that's corrected onto another's spot doesn't wipe that one out" {

@@ -2,8 +2,9 @@
 import test_tabs { css, open_tab }
 import ../grove/crescent { Crescent }
 import ../grove/layout { levelled }
+import ../grove/plot { Plot }
 import ../grove/samples { example }
-import ../grove/slopes { fullest, notched, slope_needing_450, terrain_of, usual_at }
+import ../grove/slopes { dug, fullest, notched, plane, slope_needing_450, terrain_of, usual_at }
 import ../pages { open_card, open_plan, saved_plan }
 
 with test_tabs
@@ -28,6 +29,16 @@ test "if no spillway would do, Share water says so and changes nothing" {
   expect tab.is_visible("No one spillway would be enough to water tree 2.")
     and tab.is_disabled("Undo")
   expect tab.texts(css(".tree-label")) == ["474 L", "308 L, starved"]
+}
+
+test "Share water gives no spillway to a shallow tree above" {
+  var plan = plane(Plot { width: 20, length: 30 }, 1.2, 1.2, 0)
+  (plan.weather.storm.mm, plan.weather.need) = (28, 450)
+  tab = open_card(plan, [usual_at(10, 10), dug(usual_at(10, 14), 5)])
+  expect tab.texts(css(".tree-label")) == ["254 L, shallow", "236 L, starved"]
+  tab.click("Share water")
+  expect tab.is_visible("No one spillway would be enough to water tree 2.")
+  expect tab.is_disabled("Undo")
 }
 
 test "Share water rescues the example's starved trees where they stand, and isn't offered to others" {

@@ -1,7 +1,7 @@
 import test_tabs { BrowserTab, css }
 import ../grove/crescent { Crescent }
 import ../grove/plot { Plot }
-import ../grove/slopes { plane, small_at }
+import ../grove/slopes { plane, slope_needing_450, small_at, usual_at }
 import ../map/shapes { encloses }
 import ../pages { Litres, drawn, figure, litres_on_card, number_in, open_card, open_slope }
 
@@ -88,6 +88,13 @@ test "on level ground, the card says why nothing is held" {
   expect advice_for(tab, 1)[0].ends_with(
     "The ground is level here, so water runs out between the tips. To hold more, dig the floor."
   )
+}
+
+test "on level ground, the widest crescent is only told to dig" {
+  tab = open_card(slope_needing_450(north: 0), [Crescent { ..usual_at(10, 14), radius: 6 }])
+  expect tab.texts(css(".advice")) == [
+    "It's 450 L short, and its basin can only hold 0 L. The ground is level here, so water runs out between the tips. To hold more, dig the floor.",
+  ]
 }
 
 test "the side view has the pond as deep as the ground falls from the tips to the bank" {

@@ -4,11 +4,12 @@ import ../grove/crescent { Crescent }
 import ../grove/plan { Reading }
 import ../grove/plot { Spot }
 import ../grove/slopes { bumpy, notched, planted, slope_needing_450, usual_at }
-import ../pages { open_plan, saved_plan }
+import ../pages { download_csv, figure, open_card, open_plan, saved_plan }
 
 with test_tabs
 
 const flooded = "The tree can be flooded, and its litres may be far too high."
+const overtopped = "When it's full, it spills over the bank and may cut through it. Raise the bank."
 const too_high = "Its spillway is too high to run."
 const over_the_edge = "Its bank crosses the edge of the plot."
 
@@ -31,6 +32,24 @@ test "a tree in a hollow is warned of flooding, even in a storm that leaves it d
   expect tab.texts(css(".tree-label")) == [label]
   expect on_card(tab, 1) == [flooded]
   expect on_sheet(tab) == ["Tree 1. {flooded}"]
+}
+
+test "a flooded tree counts as watered, and the download has its figures but not its warning" {
+  var plan = slope_needing_450(north: 1, south: 1)
+  plan.measure(Reading { at: Spot { east: 10, south: 10 }, height: 0 })
+  tab = open_card(plan, [usual_at(10, 10)])
+  expect tab.texts(css(".verdict")) == ["Watered"] and figure(tab, "Held") == "3,251 L"
+  expect on_card(tab, 1) == [flooded]
+  expect on_sheet(tab) == ["Tree 1. {flooded}"]
+  expect download_csv(tab)[1..]
+    == ["1,10.00,10.00,10.00,8.75,12.50,8.75,10.00,11.25,7.50,8.75,2.50,30,1.30,,,,0"]
+}
+
+test "a bank that's overtopped is warned to be raised, even at its highest" {
+  var plan = slope_needing_450(north: 3)
+  plan.weather.need = 2000
+  tab = open_card(plan, [Crescent { ..usual_at(10, 14), radius: 4.5, bank_cm: 60 }])
+  expect tab.texts(css(".tree-label")) == ["1,965 L, thirsty"] and on_card(tab, 1) == [overtopped]
 }
 
 test "a tree on an even slope has no warning, even in the largest storm" {
@@ -101,7 +120,7 @@ test "a spillway that runs keeps the water off the bank's top, and an idle one d
   steep = Crescent { ..usual_at(10, 15), bank_cm: 40 }
   expect on_sheet(open_plan(planted(slope_needing_450(north: 4), [notched(steep, 0, 35)]))) == []
   expect on_card(open_plan(planted(slope_needing_450(north: 4), [notched(steep, 60, 35)])), 1)
-    == ["When it's full, it spills over the bank and may cut through it. Raise the bank.", too_high]
+    == [overtopped, too_high]
 }
 
 test "on rough ground, a basin with a way out as low as its sill is warned of that" {

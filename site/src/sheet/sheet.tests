@@ -3,7 +3,7 @@ import ../grove/crescent { Crescent }
 import ../grove/plot { Metres }
 import ../grove/slopes { dug, notched, small_at, usual_at }
 import ../map/shapes { encloses }
-import ../pages { drawn, open_slope }
+import ../pages { download_csv, drawn, open_slope }
 
 with test_tabs
 
@@ -24,15 +24,14 @@ test "the sheet has each peg and the earth, as worked out by hand" {
   expect tab.count(css(`.centre[cx="12.5"][cy="2"]`)) == 1
 }
 
+const csv_headings = "Tree,Tree east (m),Tree south (m),Centre east (m),Centre south (m),"
+  + "Left tip east (m),Left tip south (m),Belly east (m),Belly south (m),"
+  + "Right tip east (m),Right tip south (m),Radius (m),Bank height (cm),Earth (m3),"
+  + "Spillway east (m),Spillway south (m),Sill (cm),Floor dug (cm)"
+
 test "the download has the sheet's figures" {
-  tab = open_slope(two)
-  tab.click("Stakes")
-  tab.click("Download CSV")
-  lines = tab.downloads()[0].text().lines()
-  expect lines[0].starts_with("Tree,Tree east (m),Tree south (m),Centre east (m),")
-  expect lines[0].ends_with(
-    ",Right tip south (m),Radius (m),Bank height (cm),Earth (m3),Spillway east (m),Spillway south (m),Sill (cm),Floor dug (cm)"
-  )
+  lines = download_csv(open_slope(two))
+  expect lines[0] == csv_headings
   expect lines[2] == "2,14.00,2.00,12.50,2.00,12.50,-1.00,15.50,2.00,12.50,5.00,3.00,40,2.45,,,,0"
 }
 
@@ -52,7 +51,7 @@ test "a plan with no trees has an empty sheet that says so" {
   tab = open_slope([])
   tab.click("Stakes")
   expect tab.is_visible("Plant some trees, and their pegs will be listed here.")
-  expect tab.is_visible("0.00 m³ of earth to move")
+  expect tab.is_visible("0.00 m³ of earth to move") and download_csv(tab) == [csv_headings]
 }
 
 const with_spillways = [
@@ -70,8 +69,7 @@ test "the sheet has each spillway's peg and sill, marks it, and says how to cut 
     and encloses(marks, 12.25, 15.05)
     and encloses(marks, 15.0, 7.35)
   expect tab.has_text(css(".panel ol"), "Line its floor and sides with stones")
-  tab.click("Download CSV")
-  lines = tab.downloads()[0].text().lines()
+  lines = download_csv(tab)
   expect lines[1].ends_with(",30,1.30,12.17,15.00,10,0") and lines[2].ends_with(",30,1.30,,,,0")
 }
 
@@ -114,8 +112,7 @@ test "the sheet has each dug floor's depth, and the hole's earth where that's mo
   ]
   expect tab.texts(css(".total")) == ["Earth to move for 1 crescent: 2.06 m³"]
   expect tab.has_text(css(".panel ol"), "Build the bank from that earth first")
-  tab.click("Download CSV")
-  expect tab.downloads()[0].text().lines()[1].ends_with(",20,2.06,,,,10")
+  expect download_csv(tab)[1].ends_with(",20,2.06,,,,10")
 }
 
 test "the sheet lists only the dug floors, whose pegs are where they were" {
