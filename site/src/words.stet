@@ -2,6 +2,7 @@
 import ./grove/crescent { Id, Position }
 import ./grove/harvest { Verdict }
 import ./grove/hillside { Place }
+import ./grove/plot { Metres, to_float }
 
 pub fn litres(amount: Int) -> Text { "{amount.with_commas()} L" }
 
@@ -10,6 +11,11 @@ pub fn area(square_metres: F64) -> Text {
 }
 
 pub fn earth(cubic_metres: F64) -> Text { "{cubic_metres.to_fixed(2)} m³" }
+
+// The two ends of a limit, with no more decimals than they need.
+pub fn range(low: Metres, high: Metres) -> Text { "{to_float(low)} to {to_float(high)}" }
+
+expect range(1.5, 6) == "1.5 to 6"
 
 pub fn minutes(total: Int) -> Text {
   if total < 60 { return "{total} min" }

@@ -1,9 +1,11 @@
 // Takes a whole survey at once.
 import widgets/dialog
 import ../grove/field_notes
-import ../grove/plan { max_readings }
+import ../grove/plan { highest_elevation, lowest_elevation, max_readings }
+import ../grove/plot { furthest_distance }
 import ../state/document
 import ../state/editor
+import ../words
 
 pub view PasteHeightsDialog(on.close) {
   var text = ""
@@ -40,7 +42,9 @@ pub view PasteHeightsDialog(on.close) {
 // Returns what's wrong, if anything is, and then leaves the plan alone.
 fn replace_heights(text: Str) -> Text? {
   readings = field_notes.read(text) catch bad {
-    return "Line {bad.number} needs two distances from 0 to 100, and a height from -500 to 5000."
+    distances = words.range(0, furthest_distance)
+    heights = words.range(lowest_elevation, highest_elevation)
+    return "Line {bad.number} needs two distances from {distances}, and a height from {heights}."
   }
 
   if readings.is_empty() { return "There are no heights there." }

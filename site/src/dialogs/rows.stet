@@ -1,11 +1,18 @@
 // Fills the plot with rows of trees.
 import widgets/dialog
-import ../grove/crescent { BankCm, Crescent, Radius }
-import ../grove/layout { Rows, Spacing }
+import ../grove/crescent {
+  BankCm, Crescent, Radius, highest_bank_cm, largest_radius, lowest_bank_cm, smallest_radius,
+}
+import ../grove/layout { Rows, Spacing, closest_spacing, widest_spacing }
 import ../grove/plan { max_trees }
 import ../state/document
 import ../state/editor
 import ../state/results
+import ../words
+
+const allowed_sizes = "Give spacings of {words.range(closest_spacing, widest_spacing)} m, "
+  + "a radius of {words.range(smallest_radius, largest_radius)} m, "
+  + "and a bank of {lowest_bank_cm} to {highest_bank_cm} cm."
 
 pub view RowsDialog(on.close) {
   var along: Spacing? = 8
@@ -69,8 +76,7 @@ fn propose(
 }
 
 fn describe(proposed: Int?) -> Text {
-  count = proposed
-    else return "Give spacings of 3 to 30 m, a radius of 1.5 to 6 m, and a bank of 10 to 60 cm."
+  count = proposed else return allowed_sizes
   if count == 0 { return "There's no room for a crescent of that size." }
   if count > max_trees {
     return "That's {count} trees, and a plan has room for {max_trees}."

@@ -14,8 +14,19 @@ pub const notch_width = 0.5
 const touching = 0.005
 
 pub type Id = Int where 1 <= it <= 999_999
-pub type Radius = Metres where 1.5 <= it <= 6, "Give a radius from 1.5 to 6 m."
-pub type BankCm = Int where 10 <= it <= 60, "Give a height from 10 to 60 cm."
+
+// A type's message can't name a constant, so it has to be changed along with its limits.
+pub const smallest_radius: Metres = 1.5
+pub const largest_radius: Metres = 6
+
+pub type Radius = Metres
+  where smallest_radius <= it <= largest_radius, "Give a radius from 1.5 to 6 m."
+
+pub const lowest_bank_cm = 10
+pub const highest_bank_cm = 60
+
+pub type BankCm = Int
+  where lowest_bank_cm <= it <= highest_bank_cm, "Give a height from 10 to 60 cm."
 
 // A bank's slider stops at each multiple of this.
 pub const bank_step_cm = 5
@@ -25,16 +36,21 @@ pub const deepest_dig_cm = 20
 pub type DugCm = Int where 0 <= it <= deepest_dig_cm
 
 // Degrees clockwise from north.
-pub type Bearing = Int where 0 <= it < 360
+pub const last_bearing = 359
+pub type Bearing = Int where 0 <= it <= last_bearing
 
 // Degrees to the right of the belly, so that those to its left are negative.
-pub type Position = Int where -80 <= it <= 80 and it % 10 == 0
+pub const furthest_position = 80
+pub const position_step = 10
 
-// Centimetres above the ground at a spillway's peg.
-pub type SillCm = Int where 0 <= it <= 55
+pub type Position = Int
+  where -furthest_position <= it <= furthest_position and it % position_step == 0
 
 // A sill is at least this many centimetres below the top of its bank.
 const least_notch_cm = 5
+
+// Centimetres above the ground at a spillway's peg.
+pub type SillCm = Int where 0 <= it <= highest_bank_cm - least_notch_cm
 
 // A notch in the bank, which lets a basin's surplus out.
 pub data Spillway is Json { position: Position, sill_cm: SillCm }
@@ -108,7 +124,7 @@ pub fn Crescent.with_next_bank(self) -> Crescent? {
   @with_bank(try BankCm.of(@bank_cm - @bank_cm % bank_step_cm + bank_step_cm))
 }
 
-pub fn Crescent.is_widest(self) -> Bool { Radius.of(@radius + 0.01) is none }
+pub fn Crescent.is_widest(self) -> Bool { @radius == largest_radius }
 
 // The peg that the curve is drawn round. The tree is halfway from there to the belly.
 pub fn Crescent.centre(self) -> Point { @tree.point() - @forward() * (@reach() / 2.0) }

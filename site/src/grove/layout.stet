@@ -7,7 +7,11 @@ import ./terrain { Terrain }
 // Tips that differ by no more than this many metres are level enough.
 pub const level_enough = 0.02
 
-pub type Spacing = Metres where 3 <= it <= 30, "Give a distance from 3 to 30 m."
+pub const closest_spacing: Metres = 3
+pub const widest_spacing: Metres = 30
+
+pub type Spacing = Metres
+  where closest_spacing <= it <= widest_spacing, "Give a distance from 3 to 30 m."
 
 // `along` is the distance between the trees of a row, and `between` that between rows.
 pub data Rows { along: Spacing, between: Spacing, is_staggered: Bool }

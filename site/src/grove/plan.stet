@@ -8,8 +8,16 @@ import ./plot { Metres, Plot, Spot }
 pub const max_trees = 200
 pub const max_readings = 100
 
-pub type Elevation = Metres where -500 <= it <= 5000, "Give a height from -500 to 5000 m."
-pub type Need = Int where 50 <= it <= 2000
+pub const lowest_elevation: Metres = -500
+pub const highest_elevation: Metres = 5000
+
+pub type Elevation = Metres
+  where lowest_elevation <= it <= highest_elevation, "Give a height from -500 to 5000 m."
+
+// In litres.
+pub const least_need = 50
+pub const most_need = 2000
+pub type Need = Int where least_need <= it <= most_need
 
 // A height that was measured on the ground.
 pub data Reading is Json { at: Spot, height: Elevation }

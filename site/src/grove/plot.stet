@@ -4,7 +4,9 @@ import vectors { Vec2, vec2 }
 
 pub type Metres = Decimal(2)
 pub type Side = Int where 10 <= it <= 100, "Give a whole number from 10 to 100 m."
-pub type Distance = Metres where 0 <= it <= 100, "Give a distance from 0 to 100 m."
+
+pub const furthest_distance: Metres = 100
+pub type Distance = Metres where 0 <= it <= furthest_distance, "Give a distance from 0 to 100 m."
 
 // A position to calculate with, in metres. `x` runs east and `y` south, as they do on the map.
 pub type Point = Vec2<F64>

@@ -4,7 +4,7 @@
 import ../water/sketch { Sketch, Store }
 import ../water/surface { Height, Patch }
 import ./bank { Bank, spillway_sill }
-import ./crescent { Crescent, Id, Position, Spillway }
+import ./crescent { Crescent, Id, Position, Spillway, furthest_position, position_step }
 import ./earthwork { Earthwork, Site }
 import ./grid { to_height }
 import ./grove { Grove, flood_margin, is_at_notch }
@@ -114,7 +114,7 @@ fn choices(plan: Plan, givers: [Id], starved: Id) -> List<(Id, Position)> {
   var found = List<(Int, Id, Position)>()
   for crescent in plan.crescents {
     if not givers.has(crescent.id) { continue }
-    for position in -80..=80 by 10 {
+    for position in -furthest_position..=furthest_position by position_step {
       away = (crescent.on_bank(F64(position)) - tree).length()
       found.push((to_height(away), crescent.id, position))
     }

@@ -1,7 +1,10 @@
 // The fields that move, turn, size and dig the chosen crescent.
 import icons { Icon }
 import widgets/toasts
-import ../grove/crescent { Crescent, bank_step_cm, deepest_dig_cm }
+import ../grove/crescent {
+  Crescent, bank_step_cm, deepest_dig_cm, highest_bank_cm, largest_radius, last_bearing,
+  lowest_bank_cm, smallest_radius,
+}
 import ../grove/plot { Metres, Spot }
 import ../state/editor
 import ../state/results
@@ -27,15 +30,15 @@ pub view CrescentForm(shape: Crescent, children: view()) {
       amount={shape.facing}
       shown={words.bearing(shape.facing)}
       low={0}
-      high={359}
+      high={last_bearing}
       on.slide={editor.try_shape(Crescent { ..shape, facing: value })}
     />
     <Slider
       label="Radius"
       amount={shape.radius.units}
       shown="{shape.radius} m"
-      low={150}
-      high={600}
+      low={smallest_radius.units}
+      high={largest_radius.units}
       step={10}
       on.slide={editor.try_shape(Crescent { ..shape, radius: Metres.units(value) })}
     />
@@ -43,8 +46,8 @@ pub view CrescentForm(shape: Crescent, children: view()) {
       label="Bank height"
       amount={shape.bank_cm}
       shown="{shape.bank_cm} cm"
-      low={10}
-      high={60}
+      low={lowest_bank_cm}
+      high={highest_bank_cm}
       step={bank_step_cm}
       on.slide={editor.try_bank(value)}
     />

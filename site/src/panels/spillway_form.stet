@@ -1,6 +1,6 @@
 // The controls that add, change and remove the chosen crescent's spillway.
 import icons { Icon }
-import ../grove/crescent { Crescent, Spillway }
+import ../grove/crescent { Crescent, Spillway, furthest_position, position_step }
 import ../state/editor
 import ../words
 import ./controls { Slider }
@@ -30,9 +30,9 @@ pub view SpillwayForm(shape: Crescent) {
         label="Position"
         amount={spillway.position}
         shown={words.position(spillway.position)}
-        low={-80}
-        high={80}
-        step={10}
+        low={-furthest_position}
+        high={furthest_position}
+        step={position_step}
         on.slide={try_spillway(Spillway { ..spillway, position: value })}
       />
       <Slider

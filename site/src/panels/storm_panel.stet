@@ -1,8 +1,9 @@
 // The side panel for the storm, the soil and what a tree needs.
+import ../grove/plan { least_need, most_need }
 import ../map/probe { DropFields }
 import ../state/document
 import ../state/results
-import ../water/storm { Soil, Storm }
+import ../water/storm { Soil, Storm, fewest_minutes, least_rain_mm, most_minutes, most_rain_mm }
 import ../words
 import ./controls { Slider }
 import ./tree_list { Tally }
@@ -22,8 +23,8 @@ pub view StormPanel() {
     label="A tree needs"
     amount={results.weather.need}
     shown={words.litres(results.weather.need)}
-    low={50}
-    high={2000}
+    low={least_need}
+    high={most_need}
     step={50}
     on.slide={document.preview(it => it.weather.need = value)}
   />
@@ -51,16 +52,16 @@ view StormChoice(chosen: Storm) {
       label="Rain"
       amount={chosen.mm}
       shown="{chosen.mm} mm"
-      low={1}
-      high={100}
+      low={least_rain_mm}
+      high={most_rain_mm}
       on.slide={document.preview(it => it.weather.storm.mm = value)}
     />
     <Slider
       label="Lasting"
       amount={chosen.minutes}
       shown={words.minutes(chosen.minutes)}
-      low={10}
-      high={480}
+      low={fewest_minutes}
+      high={most_minutes}
       step={10}
       on.slide={document.preview(it => it.weather.storm.minutes = value)}
     />

@@ -12,8 +12,13 @@ pub table Soil | label: Str        | first_mm: Size | mm_an_hour: Size {
 
 Soil is Json
 
-pub type RainMm = Int where 1 <= it <= 100
-pub type Minutes = Int where 10 <= it <= 480
+pub const least_rain_mm = 1
+pub const most_rain_mm = 100
+pub type RainMm = Int where least_rain_mm <= it <= most_rain_mm
+
+pub const fewest_minutes = 10
+pub const most_minutes = 480
+pub type Minutes = Int where fewest_minutes <= it <= most_minutes
 
 // The rain is steady from start to finish.
 pub data Storm is Json { mm: RainMm, minutes: Minutes }
