@@ -1,6 +1,6 @@
 // The bank that the staking sheet has the grower build, as it stands on the ground.
 import vectors { vec2 }
-import ../water/surface { Height }
+import ../water/surface { Height, centimetre }
 import ./crescent { Crescent, top_width }
 import ./grid { in_metres, to_height }
 import ./plot { Point }
@@ -59,7 +59,7 @@ pub fn Bank.new(terrain: Terrain, crescent: Crescent) -> Bank {
 
 pub fn spillway_sill(terrain: Terrain, crescent: Crescent) -> Sill? {
   (at, sill_cm) = (try crescent.spillway_peg(), try crescent.spillway?.sill_cm)
-  Sill { at, height: to_height(terrain.spline.height(at)) + sill_cm * 10_000, way: :spillway }
+  Sill { at, height: to_height(terrain.spline.height(at)) + sill_cm * centimetre, way: :spillway }
 }
 
 // Whether the bank alone holds any. It's false if that faces uphill, or stands on level ground.

@@ -87,6 +87,9 @@ pub fn Crescent.dug_depth(self) -> F64 { F64(@dug_cm) / 100.0 }
 
 pub fn Crescent.base_width(self) -> F64 { top_width + 2.0 * @bank_height() }
 
+// How far each foot of the bank is from its string, on level ground.
+pub fn Crescent.half_base(self) -> F64 { @base_width() / 2.0 }
+
 fn Crescent.mean_width(self) -> F64 { top_width + @bank_height() }
 
 // How far a bank's top or side is above the ground at its string, at so many metres from there.
@@ -155,7 +158,7 @@ pub fn Crescent.encloses(self, point: Point) -> Bool {
 }
 
 // A crescent covers a half disc about its centre peg, out to its bank's foot on level ground.
-fn Crescent.foot_radius(self) -> F64 { @reach() + @base_width() / 2.0 }
+fn Crescent.foot_radius(self) -> F64 { @reach() + @half_base() }
 
 // How far that half disc gets in one direction, from the plot's north-west corner.
 fn Crescent.extent(self, way: Point) -> F64 {
@@ -183,7 +186,7 @@ pub fn Crescent.overlaps(self, other: Crescent) -> Bool {
 }
 
 // How far it is from the centre peg to the bank's inner foot, on level ground.
-fn Crescent.floor_radius(self) -> F64 { @reach() - @base_width() / 2.0 }
+fn Crescent.floor_radius(self) -> F64 { @reach() - @half_base() }
 
 // The earth to move, in cubic metres. What's dug from the floor goes into the bank.
 pub fn Crescent.earth(self) -> F64 { max(@bank_earth(), @hole_earth()) }

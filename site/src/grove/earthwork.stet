@@ -1,7 +1,7 @@
 // Builds the banks out of patches. A patch can be wider than a bank, or even than its pond, so its
 // height isn't read off at its middle. It's chosen to give the basin the real bank's room and rim.
 import ../water/drainage { Drainage }
-import ../water/surface { Height, Patch, Surface }
+import ../water/surface { Height, Patch, Surface, centimetre }
 import ./bank { Bank }
 import ./crescent { Crescent }
 import ./grid { Grid, to_height }
@@ -271,7 +271,7 @@ fn Earthwork.is_dug(self, patch: Patch) -> Bool {
     and @inset(patch) > wall_inset
 }
 
-fn Earthwork.dug(self) -> Height { @bank.crescent.dug_cm * 10_000 }
+fn Earthwork.dug(self) -> Height { @bank.crescent.dug_cm * centimetre }
 
 // The mean depth of water over a patch, in a basin that's full to `level`. It only has to be
 // sampled by the shore, the bank or a dug floor's cut.

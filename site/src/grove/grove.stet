@@ -1,7 +1,7 @@
 // What can be said of each tree before any rain falls: what drains to it, what its basin can hold,
 // and which of the trees above stand in its way.
 import ../water/drainage { step_down }
-import ../water/surface { Height, Patch, Volume }
+import ../water/surface { Height, Patch, Volume, centimetre }
 import ./bank { Bank }
 import ./crescent { Crescent, Id }
 import ./earthwork { with_banks }
@@ -11,7 +11,7 @@ import ./terrain { Terrain }
 import ./watering { Watering }
 
 // A basin isn't flooded until its water is a centimetre above its rim.
-pub const flood_margin: Height = 10_000
+pub const flood_margin: Height = centimetre
 
 // An outlet is cut within this many patches of its spillway's peg, unless something's in the way.
 const notch_reach = 2.5

@@ -2,7 +2,7 @@
 // can be thousands of choices, so each is tried on a sketch, and the full calculation has the last
 // word.
 import ../water/sketch { Sketch, Store }
-import ../water/surface { Height, Patch }
+import ../water/surface { Height, Patch, centimetre }
 import ./bank { Bank, spillway_sill }
 import ./crescent { Crescent, Id, Position, Spillway, furthest_position, position_step }
 import ./earthwork { Earthwork, Site }
@@ -12,8 +12,6 @@ import ./harvest { Harvest }
 import ./hillside { Hillside }
 import ./plan { Plan, Weather }
 import ./terrain { Terrain }
-
-const centimetre: Height = 10_000
 
 // How a plan turns out, once its storm is over.
 data Forecast { grove: Grove, harvest: Harvest }

@@ -3,6 +3,7 @@
 import ../grove/plot { Distance, Point, Spot }
 import ../state/editor
 import ../state/results
+import ../water/surface { centimetre }
 import ../words
 import ./ground
 import ./outline
@@ -77,7 +78,7 @@ fn legend() -> Text {
     return "Tinted ground drains to the tree below it. Blue lines are overflow."
   }
 
-  "Contours are {ground.contours.interval / 10_000} cm apart, and paler ground is higher."
+  "Contours are {ground.contours.interval / centimetre} cm apart, and paler ground is higher."
 }
 
 fn describe(point: Point) -> Text {

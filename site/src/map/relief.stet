@@ -1,6 +1,6 @@
 // The ground as a stack of contours, like a model that's cut from card.
 import ../grove/terrain { Terrain }
-import ../water/surface { Height }
+import ../water/surface { Height, centimetre }
 import ./outline
 
 const most_layers = 20
@@ -13,7 +13,7 @@ pub data Relief { interval: Height, layers: List<Layer> }
 pub fn Relief.new(terrain: Terrain) -> Relief {
   heights = terrain.drainage.surface.heights
   (low, high) = (heights.min() else 0, heights.max() else 0)
-  interval = round_step(max((high - low) / most_layers, 20_000))
+  interval = round_step(max((high - low) / most_layers, 2 * centimetre))
   first = low.floor_div(interval) + 1
   count = max(0, high.ceil_div(interval) - first)
   layers = List.filled_by(count, i => {

@@ -11,7 +11,7 @@ import ./pointer
 const leaves_in_ring = 10
 
 pub view Bank(shape: Crescent) {
-  foot = shape.base_width() / 2.0
+  foot = shape.half_base()
 
   <path class="shadow" d={sliver(shape, -foot, foot)} transform="translate(0.08 0.14)"/>
   <path class="bank" d={sliver(shape, -foot, foot)}/>
@@ -105,7 +105,7 @@ pub view Sapling(shape: Crescent, unit: F64) {
 
 // Marks the chosen crescent, and gives it a knob on its uphill side to turn it by.
 pub view Knob(shape: Crescent, unit: F64) {
-  (centre, foot) = (shape.centre(), shape.base_width() / 2.0)
+  (centre, foot) = (shape.centre(), shape.half_base())
   at = centre - shape.forward() * (34.0 * unit)
 
   <path class="chosen" d={sliver(shape, -foot, foot)}/>
@@ -131,7 +131,7 @@ pub view TreeLabel(shape: Crescent, outcome: Outcome, unit: F64) {
   <g
     class="tree-label"
     data-verdict={playback.state_of(outcome)}
-    transform="translate({shape.tree.point().x} {foot + shape.base_width() / 2.0}) scale({size})"
+    transform="translate({shape.tree.point().x} {foot + shape.half_base()}) scale({size})"
   >
     <text y="14">"{words.litres(outcome.share.held)}{tag(playback.verdict_so_far(outcome))}"</text>
   </g>

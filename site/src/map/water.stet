@@ -95,7 +95,7 @@ fn stream(land: Hillside, spill: Spill) -> Text {
   bank = land.banks.first_where(
     it => spill.from.has(it.crescent.id) and is_at_notch(land.grid, it, spill.rim.inside)
   ) else return outline.along_patches(land.grid, course)
-  (peg, foot) = (bank.rim.at, bank.crescent.base_width() / 2.0)
+  (peg, foot) = (bank.rim.at, bank.crescent.half_base())
   outward = (peg - bank.centre) * (foot / bank.crescent.reach())
   points = course.map(patch => land.grid.middle_of(patch))
   clear = points.find_where(

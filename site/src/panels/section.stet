@@ -62,7 +62,7 @@ fn spread(from: F64, to: F64) -> List<F64> {
 }
 
 fn cut_through(shape: Crescent) -> Cut {
-  (start, end) = (-0.4 * shape.reach(), 1.15 * shape.reach() + shape.base_width() / 2.0)
+  (start, end) = (-0.4 * shape.reach(), 1.15 * shape.reach() + shape.half_base())
   var heights = spread(start, end).map(along => ground_at(shape, along))
   if shape.is_dug() {
     heights += spread(0.0, toe_of(shape)).map(along => floor_at(shape, along))

@@ -2,6 +2,7 @@
 
 // Heights and depths are whole micrometres, so that no sum of water is ever rounded.
 pub type Height = Int
+pub const centimetre: Height = 10_000
 
 // A quantity of water, given as the depth that it would have on a single patch.
 pub type Volume = Int
