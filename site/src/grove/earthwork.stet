@@ -1,6 +1,5 @@
-// Builds the banks out of patches. A patch can be wider than a bank, or even than its pond, so its
-// height isn't read off at its middle. It's chosen to give the basin the real bank's room and rim.
-import ../water/drainage { Drainage }
+// Builds one crescent out of patches. A patch can be wider than a bank, or even than its pond, so
+// its height isn't read off at its middle. It's chosen to give the basin its real room and rim.
 import ../water/surface { Height, Patch, Surface, centimetre }
 import ./bank { Bank }
 import ./crescent { Crescent }
@@ -16,193 +15,21 @@ spec fn is_inside(grid: Grid, bank: Bank, patch: Patch) -> Bool {
     and bank.inset(grid.middle_of(patch)) / grid.patch_width() > wall_inset
 }
 
-spec fn is_by(terrain: Terrain, bank: Bank, patch: Patch) -> Bool {
+pub spec fn is_by(terrain: Terrain, bank: Bank, patch: Patch) -> Bool {
   any other: Patch {
     is_inside(terrain.grid, bank, other)
       and (other == patch or terrain.drainage.surface.touches(other, patch))
   }
 }
 
-// The ground is as it was fitted, except inside a crescent or one patch from there.
-pub spec fn is_bare_elsewhere(terrain: Terrain, banks: [Bank], heights: [Height]) -> Bool {
-  bare = terrain.drainage.surface.heights
-  heights.size == bare.size and every patch, height in heights {
-    height == bare[patch] or any bank in banks { is_by(terrain, bank, patch) }
-  }
-}
-
-// The ground with its banks on it. Where they overlap, the higher one counts, except that a dug
-// floor goes through all but a wall.
-pub fn with_banks(terrain: Terrain, banks: [Bank]) -> Surface {
-  claim terrain.grid.is_grid_of(result) and is_bare_elsewhere(terrain, banks, result.heights)
-
-  works = banks.map(bank => Earthwork(terrain, bank))
-  var ground = Ground { bare: terrain.drainage, heights: terrain.drainage.surface.heights }
-  for work in works {
-    invariant is_bare_elsewhere(terrain, banks, ground.heights)
-
-    ground.lay(work)
-  }
-
-  for work in works {
-    invariant is_bare_elsewhere(terrain, banks, ground.heights)
-
-    ground.cut_outlet(work)
-  }
-
-  for work in works {
-    invariant is_bare_elsewhere(terrain, banks, ground.heights)
-
-    ground.close_level_gaps(work)
-  }
-
-  Surface { columns: terrain.grid.columns, heights: ground.heights }
-}
-
-// The ground where one bank is to be tried in many forms, with its neighbours laid just once.
-pub type Site { terrain: read Terrain, ground: Ground }
-
-pub fn Site.new(terrain: Terrain, works: [Earthwork], is_neighbour: fn(Bank) -> Bool) -> Site {
-  from terrain
-
-  var ground = Ground { bare: terrain.drainage, heights: terrain.drainage.surface.heights }
-  for work in works {
-    if is_neighbour(work.bank) { ground.lay(work) }
-  }
-
-  Site { terrain, ground }
-}
-
-// The neighbours' outlets aren't cut, so this is only good for comparing one form with another.
-pub fn Site.heights_with(self, bank: Bank) -> List<Height> {
-  work = Earthwork(@terrain, bank)
-  var ground = @ground
-  ground.lay(work)
-  ground.cut_outlet(work)
-  ground.close_level_gaps(work)
-  take ground.heights
-}
-
-// All the earthworks together. `walls` has the rims of those whose wall is on each patch, and
-// `dug` has the lowest floor that's dug there.
-type Ground {
-  bare: read Drainage,
-  heights: List<Height>,
-  walls: Map<Patch, List<Height>> = Map(),
-  ponds: Set<Patch> = Set(),
-  built: Set<Patch> = Set(),
-  dug: Map<Patch, Height> = Map(),
-}
-
-fn Ground.lay(edit self, work: Earthwork) {
-  claim @heights.size == (old @heights).size
-  claim every patch, height in @heights {
-    height == (old @heights)[patch] or work.heights.has(patch)
-  }
-
-  for patch, height in work.heights {
-    if not @built.has(patch) or height > @heights[patch] { @heights[patch] = height }
-    @built.add(patch)
-  }
-
-  for patch in work.wall { @walls.get_or_insert(patch, []).push(work.bank.rim.height) }
-
-  for patch in work.pond { @ponds.add(patch) }
-
-  for patch, height in work.heights {
-    if work.is_dug(patch) { @dug[patch] = min(height, @dug.get(patch) else height) }
-    if @dug.get(patch) is some(floor) and not @walls.has(patch) { @heights[patch] = floor }
-  }
-}
-
-// Lowers a wall to its rim at one patch, as near as can be to where the real bank spills. Two walls
-// can meet where their banks don't, so it has to be a patch from which the water gets away.
-fn Ground.cut_outlet(edit self, work: Earthwork) {
-  claim @heights.size == (old @heights).size
-  claim every patch, height in @heights { height == (old @heights)[patch] or work.wall.has(patch) }
-
-  rim = work.bank.rim
-  places = work.wall.keys()
-    .filter(patch => not @is_others_wall(work, patch) and not work.pond_beside(patch).is_empty())
-    .sorted_by(patch => work.from_rim(patch).ordered_bits())
-  outlet = places.first_where(patch => @leads_away(work, patch))
-  if outlet is some(patch) {
-    @heights[patch] = rim.height
-  } else {
-    if places.first() is some(nearest) { @heights[nearest] = rim.height }
-    @part_walls(work)
-  }
-}
-
-// Too small a pond may have no such patch. Then its wall makes way wherever it touches another,
-// as far as it can without draining either pond.
-fn Ground.part_walls(edit self, work: Earthwork) {
-  claim @heights.size == (old @heights).size
-  claim every patch, height in @heights { height == (old @heights)[patch] or work.wall.has(patch) }
-
-  for patch in work.wall {
-    if not @bare.surface.neighbours(patch).any(it => @is_others_wall(work, it)) { continue }
-    if not work.pond_beside(patch).is_empty() {
-      @heights[patch] = @walls.get(patch)?.max() else panic("every wall is listed")
-    } else if not @is_others_wall(work, patch) {
-      @heights[patch] = @bare.surface.heights[patch]
-    }
-  }
-}
-
-// Rain crosses level ground from patch to patch, and would pour into a dug floor by any gap that's
-// level too, such as its outlet. A micrometre more keeps that out, and still lets the overflow go.
-fn Ground.close_level_gaps(edit self, work: Earthwork) {
-  claim @heights.size == (old @heights).size
-  claim every patch, height in @heights {
-    height == (old @heights)[patch] or is_by(work.terrain, work.bank, patch)
-  }
-
-  level = work.bank.uncut_rim
-  if work.bank.lowest_ground != level { return }
-  for patch in work.around(work.pond.keys()) {
-    if @bare.surface.is_on_plot(patch) and @heights[patch] == level { @heights[patch] += 1 }
-  }
-}
-
-fn Ground.is_others_wall(self, work: Earthwork, patch: Patch) -> Bool {
-  @walls.get(patch) is some(rims) and (rims.size > 1 or not work.wall.has(patch))
-}
-
-// Whether overflow could get off the plot, or into another basin, without rising to the rim again.
-// Getting below the bank isn't enough, since a neighbour's wall may dam it there.
-fn Ground.leads_away(self, work: Earthwork, outlet: Patch) -> Bool {
-  var trail: List<Patch> = [outlet], seen = Set.of([outlet])
-  while trail.last() is some(patch) {
-    if not @bare.surface.is_on_plot(patch) { return true }
-    if patch != outlet and (@ponds.has(patch) or @bare.next[patch] == patch) { return true }
-
-    // It goes by the lowest way that it hasn't tried, and turns back from a dead end.
-    var lowest = patch, height = work.bank.rim.height
-    for other in @bare.surface.neighbours(patch) {
-      is_open = @heights[other] < height and not seen.has(other) and not work.pond.has(other)
-      if is_open { (lowest, height) = (other, @heights[other]) }
-    }
-
-    if lowest == patch {
-      _ = trail.pop()
-    } else {
-      seen.add(lowest)
-      trail.push(lowest)
-    }
-  }
-
-  false
-}
-
 // `heights` has the patches that one bank changes, and `pond` those that its full basin covers.
 pub type Earthwork {
-  terrain: read Terrain,
+  pub readonly terrain: read Terrain,
   bare: Frozen<Surface>,
-  bank: Bank,
-  heights: Map<Patch, Height> = Map(),
-  pond: Set<Patch> = Set(),
-  wall: Set<Patch> = Set(),
+  pub readonly bank: Bank,
+  pub readonly heights: Map<Patch, Height> = Map(),
+  pub readonly pond: Set<Patch> = Set(),
+  pub readonly wall: Set<Patch> = Set(),
 }
   claim identical(@bare, @terrain.drainage.surface)
   claim every patch, _ in @heights { is_by(@terrain, @bank, patch) }
@@ -250,7 +77,7 @@ fn Earthwork.ahead(self, patch: Patch) -> F64 {
   @bank.ahead(@terrain.grid.middle_of(patch)) / @terrain.grid.patch_width()
 }
 
-fn Earthwork.from_rim(self, patch: Patch) -> F64 {
+pub fn Earthwork.from_rim(self, patch: Patch) -> F64 {
   (@terrain.grid.middle_of(patch) - @bank.rim.at).length() / @terrain.grid.patch_width()
 }
 
@@ -264,7 +91,7 @@ fn Earthwork.ground_at_cut(self, patch: Patch) -> Height {
   to_height(@terrain.height(@bank.cut_by(@terrain.grid.middle_of(patch))))
 }
 
-fn Earthwork.is_dug(self, patch: Patch) -> Bool {
+pub fn Earthwork.is_dug(self, patch: Patch) -> Bool {
   @bank.crescent.is_dug()
     and @bare.is_on_plot(patch)
     and @ahead(patch) >= 0.0
@@ -293,7 +120,7 @@ fn Earthwork.room(self, patch: Patch, level: Height) -> Height {
   to_height(@terrain.grid.mean_over(patch, point => @bank.depth_at(@terrain, point, level)))
 }
 
-fn Earthwork.pond_beside(self, patch: Patch) -> List<Patch> {
+pub fn Earthwork.pond_beside(self, patch: Patch) -> List<Patch> {
   @bare.neighbours(patch).filter(other => @pond.has(other))
 }
 
@@ -347,7 +174,7 @@ fn Earthwork.lead_to_spillway(edit self, inside: [Patch]) {
 }
 
 // It takes in all eight neighbours of each patch, or water would slip between two corners.
-fn Earthwork.around(self, patches: [Patch]) -> List<Patch> {
+pub fn Earthwork.around(self, patches: [Patch]) -> List<Patch> {
   claim every patch in result {
     any other in patches { @bare.touches(other, patch) }
   }

@@ -3,8 +3,8 @@
 import ../water/drainage { step_down }
 import ../water/surface { Height, Patch, Volume, centimetre }
 import ./bank { Bank }
+import ./built_ground { with_banks }
 import ./crescent { Crescent, Id }
-import ./earthwork { with_banks }
 import ./grid { Grid }
 import ./hillside { Hillside, Place, floor_of }
 import ./terrain { Terrain }

@@ -3,8 +3,8 @@ import ../water/drainage { Drainage }
 import ../water/flood { Flood }
 import ../water/surface { Patch }
 import ./bank { Bank }
+import ./built_ground { is_bare_elsewhere, with_banks }
 import ./crescent { Crescent, Id }
-import ./earthwork { is_bare_elsewhere, with_banks }
 import ./grid { Grid }
 import ./plot { Plot }
 import ./terrain { Terrain }

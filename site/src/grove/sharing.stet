@@ -5,13 +5,14 @@ import ../water/sketch { Sketch, Store }
 import ../water/surface { Height, Patch, centimetre }
 import ./bank { Bank, spillway_sill }
 import ./crescent { Crescent, Id, Position, Spillway, furthest_position, position_step }
-import ./earthwork { Earthwork, Site }
+import ./earthwork { Earthwork }
 import ./grid { to_height }
 import ./grove { Grove, flood_margin, is_at_notch }
 import ./harvest { Harvest }
 import ./hillside { Hillside }
 import ./plan { Plan, Weather }
 import ./terrain { Terrain }
+import ./trial_site { Site }
 
 // How a plan turns out, once its storm is over.
 data Forecast { grove: Grove, harvest: Harvest }
