@@ -73,8 +73,12 @@ pub fn Ground.lay(edit self, work: Earthwork) {
 
   for patch in work.pond { @ponds.add(patch) }
 
-  for patch, height in work.heights {
-    if work.is_dug(patch) { @floors[patch] = min(height, @floors.get(patch) else height) }
+  for patch in work.floor {
+    height = work.height(patch)
+    @floors[patch] = min(height, @floors.get(patch) else height)
+  }
+
+  for patch, _ in work.heights {
     if @floors.get(patch) is some(floor) and not @walls.has(patch) { @heights[patch] = floor }
   }
 }

@@ -1,13 +1,24 @@
 // Builds one crescent out of patches. A patch can be wider than a bank, or even than its pond, so
 // its height isn't read off at its middle. It's chosen to give the basin its real room and rim.
+// This file has the plain basin. What a dug floor or a spillway adds to that is in its own part.
 import ../water/surface { Height, Patch, Surface, centimetre }
 import ./bank { Bank }
 import ./crescent { Crescent }
 import ./grid { Grid, to_height }
 import ./terrain { Terrain }
 
+part earthwork/dug_floor, earthwork/spillway
+
 // A wall begins this many patches inside the string. On average, the rain then parts at the string.
 const wall_inset = 1.0 / 3.0
+
+// Patches that touch are at most √2 patches apart. So only those within this many of a line can
+// have a neighbour across it, and the rest needn't be searched.
+const neighbour_reach = 1.5
+
+// A film is this many times shallower than the water would be on the ground there. That's too thin
+// to count, but it still falls as the ground does.
+const film_scale = 1000
 
 // Whether a patch's middle is inside a bank's string, and less than a patch behind its tips.
 spec fn is_inside(grid: Grid, bank: Bank, patch: Patch) -> Bool {
@@ -22,7 +33,8 @@ pub spec fn is_by(terrain: Terrain, bank: Bank, patch: Patch) -> Bool {
   }
 }
 
-// `heights` has the patches that one bank changes, and `pond` those that its full basin covers.
+// `heights` has the patches that one bank changes, `pond` those that its full basin covers, and
+// `floor` those that are dug.
 pub type Earthwork {
   pub readonly terrain: read Terrain,
   bare: Frozen<Surface>,
@@ -30,14 +42,20 @@ pub type Earthwork {
   pub readonly heights: Map<Patch, Height> = Map(),
   pub readonly pond: Set<Patch> = Set(),
   pub readonly wall: Set<Patch> = Set(),
+  pub readonly floor: List<Patch> = [],
 }
   claim identical(@bare, @terrain.drainage.surface)
   claim every patch, _ in @heights { is_by(@terrain, @bank, patch) }
   claim every patch in @pond { is_inside(@terrain.grid, @bank, patch) }
   claim every patch in @wall { is_by(@terrain, @bank, patch) }
+  claim every patch in @floor { is_inside(@terrain.grid, @bank, patch) }
   claim every method {
     identical(@terrain, old @terrain) and identical(@bank, old @bank)
   }
+
+// The patches that a pond could cover. `dry` has those that it leaves above the rim, each with the
+// ground that its water would have stood on.
+data Bed { patches: List<Patch>, dry: List<(Patch, Height)> }
 
 pub fn Earthwork.new(terrain: Terrain, bank: Bank) -> Earthwork {
   claim identical(result.terrain, terrain) and identical(result.bank, bank)
@@ -48,22 +66,12 @@ pub fn Earthwork.new(terrain: Terrain, bank: Bank) -> Earthwork {
   inside = terrain.grid.patches_round(bank.centre, bank.crescent.reach())
     .filter(patch => work.ahead(patch) > -1.0 and work.inset(patch) > wall_inset)
 
-  // A dug floor stops at that line, so that its deepest patch is one that's inside the crescent.
   is_dug = bank.crescent.is_dug()
-  bed = inside.filter(patch => not is_dug or work.ahead(patch) >= 0.0)
-  if is_dug or bank.holds_water() {
-    for patch in bed { work.shape_bed(patch) }
-  }
+  bed = if is_dug { work.dig_floor(inside) } else { work.shape_undug_bed(inside) }
+  wall = work.wall_round(inside)
+  if bank.rim.way == :spillway { work.wall_in_with_spillway(bed, wall) } else { work.wall_in(wall) }
 
-  if bank.rim.way == :spillway { work.lead_to_spillway(bed) }
-  for patch in work.wall_round(inside) { work.raise_wall(patch) }
-
-  if is_dug {
-    for patch in work.lip_behind(bed) { work.raise_lip(patch) }
-
-    if not bank.crescent.is_within(terrain.plot) { work.raise_gaps(bed) }
-  }
-
+  if is_dug { work.close_floor() }
   work.fill_puddles(inside)
   work
 }
@@ -81,38 +89,22 @@ pub fn Earthwork.from_rim(self, patch: Patch) -> F64 {
   (@terrain.grid.middle_of(patch) - @bank.rim.at).length() / @terrain.grid.patch_width()
 }
 
-fn Earthwork.height(self, patch: Patch) -> Height { @heights.get(patch) else @bare.heights[patch] }
+pub fn Earthwork.height(self, patch: Patch) -> Height {
+  @heights.get(patch) else @bare.heights[patch]
+}
 
 fn Earthwork.ground_at_string(self, patch: Patch) -> Height {
   to_height(@terrain.height(@bank.line_by(@terrain.grid.middle_of(patch))))
 }
 
-fn Earthwork.ground_at_cut(self, patch: Patch) -> Height {
-  to_height(@terrain.height(@bank.cut_by(@terrain.grid.middle_of(patch))))
-}
-
-pub fn Earthwork.is_dug(self, patch: Patch) -> Bool {
-  @bank.crescent.is_dug()
-    and @bare.is_on_plot(patch)
-    and @ahead(patch) >= 0.0
-    and @inset(patch) > wall_inset
-}
-
-fn Earthwork.dug(self) -> Height { @bank.crescent.dug_cm * centimetre }
-
 // The mean depth of water over a patch, in a basin that's full to `level`. It only has to be
 // sampled by the shore, the bank or a dug floor's cut.
 fn Earthwork.room(self, patch: Patch, level: Height) -> Height {
   if not @bare.is_on_plot(patch) { return 0 }
-  depth = level - (@bare.heights[patch] - @dug())
-  wet_round = @bare.neighbours(patch).count(other => @bare.heights[other] - @dug() < level)
+  depth = level - (@bare.heights[patch] - @floor_depth())
+  wet_round = @bare.neighbours(patch).count(other => @bare.heights[other] - @floor_depth() < level)
   if depth <= 0 and wet_round == 0 { return 0 }
-  if @bank.crescent.is_dug() and @ahead(patch) < 1.0 {
-    return to_height(@terrain.grid.mean_past(patch, @bank.centre, @bank.forward, point => {
-      @bank.depth_at(@terrain, point, level)
-    }))
-  }
-
+  if @is_by_the_cut(patch) { return @room_by_the_cut(patch, level) }
   side_width = @bank.crescent.base_width() + 2.0 * @bank.crescent.dug_depth()
   is_clear =
     @bank.inset(@terrain.grid.middle_of(patch)) > side_width + @terrain.grid.patch_width() / 2.0
@@ -124,53 +116,54 @@ pub fn Earthwork.pond_beside(self, patch: Patch) -> List<Patch> {
   @bare.neighbours(patch).filter(other => @pond.has(other))
 }
 
-// Sets a patch as far below the rim as gives it its room. Where the bank's side leaves it none, it
-// still gets a film too thin to count, which joins the pond into one and leads it to the tip.
-fn Earthwork.shape_bed(edit self, patch: Patch) {
-  proved require is_inside(@terrain.grid, @bank, patch)
-
-  var ground = @bare.heights[patch]
-  is_by_the_wall = @inset(patch) <= wall_inset + 1.0 and @ahead(patch) > 0.0
-  if is_by_the_wall { ground = min(ground, @ground_at_string(patch)) }
-  is_by_the_cut = @bank.crescent.is_dug() and @ahead(patch) < 1.0
-  if is_by_the_cut { ground = min(ground, @ground_at_cut(patch)) }
-  ground -= @dug()
-  depth = @depth_below(patch, ground, @bank.rim.height)
-  if depth > 0 {
-    @heights[patch] = @bank.rim.height - depth
-    @pond.add(patch)
-    return
-  }
-
-  // What a spillway leaves dry keeps its shape, so that the rain still parts there as it did.
-  drained = if @bank.rim.way == :spillway {
-    @depth_below(patch, ground, @bank.uncut_rim)
-  } else {
-    0
-  }
-
-  if drained > 0 {
-    @heights[patch] = max(@bank.uncut_rim - drained, @bank.rim.height + 1)
-  } else if @bank.crescent.is_dug() {
-    @heights[patch] = max(ground, @bank.rim.height + 1)
-  }
-}
-
-fn Earthwork.depth_below(self, patch: Patch, ground: Height, level: Height) -> Height {
-  film = (level - ground).ceil_div(1000)
-  max(@room(patch, level), film)
-}
-
-// A low sill may leave no pond by its notch, or none at all. An outlet is only cut beside a pond,
-// so the nearest patch then gets a film.
-fn Earthwork.lead_to_spillway(edit self, inside: [Patch]) {
+// A bank that faces uphill, or stands on level ground, leaves its bed as it is.
+fn Earthwork.shape_undug_bed(edit self, inside: [Patch]) -> Bed {
   proved require every patch in inside { is_inside(@terrain.grid, @bank, patch) }
 
-  has_pond_by = @pond.keys().any(patch => @from_rim(patch) < 3.0)
-  if has_pond_by or not @terrain.plot.covers(@bank.rim.at) { return }
-  nearest = inside.min_by(patch => @from_rim(patch).ordered_bits()) else return
-  @heights[nearest] = @bank.rim.height - 1
-  @pond.add(nearest)
+  dry = if @bank.holds_water() {
+    @shape_pond(inside.map(it => (it, @ground_under(it))))
+  } else {
+    []
+  }
+
+  Bed { patches: inside, dry }
+}
+
+// A pond by the wall can be narrower than a patch, so the ground there is taken to be as low as it
+// is at the string.
+fn Earthwork.ground_under(self, patch: Patch) -> Height {
+  is_by_the_wall = @inset(patch) <= wall_inset + 1.0 and @ahead(patch) > 0.0
+  if is_by_the_wall {
+    min(@bare.heights[patch], @ground_at_string(patch))
+  } else {
+    @bare.heights[patch]
+  }
+}
+
+// Sets each patch as far below the rim as gives it its room, and returns those that stay dry.
+fn Earthwork.shape_pond(edit self, bed: [(Patch, Height)]) -> List<(Patch, Height)> {
+  proved require every it in bed { is_inside(@terrain.grid, @bank, it.0) }
+  claim every it in result { bed.has(it) }
+
+  var dry = List<(Patch, Height)>()
+  for (patch, ground) in bed {
+    depth = @depth_below(patch, ground, @bank.rim.height)
+    if depth > 0 {
+      @heights[patch] = @bank.rim.height - depth
+      @pond.add(patch)
+    } else {
+      dry.push((patch, ground))
+    }
+  }
+
+  dry
+}
+
+// Where the bank's side leaves a patch no room, it still gets a film, which joins the pond into one
+// and leads it to the tip. That's rounded up, so that any ground below the level has some.
+fn Earthwork.depth_below(self, patch: Patch, ground: Height, level: Height) -> Height {
+  film = (level - ground).ceil_div(film_scale)
+  max(@room(patch, level), film)
 }
 
 // It takes in all eight neighbours of each patch, or water would slip between two corners.
@@ -197,70 +190,31 @@ fn Earthwork.wall_round(self, inside: [Patch]) -> List<Patch> {
     any other in inside { @bare.touches(other, patch) }
   }
 
-  @around(inside.filter(patch => @inset(patch) < wall_inset + 1.5)).filter(patch => {
+  @around(inside.filter(patch => @inset(patch) < wall_inset + neighbour_reach)).filter(patch => {
     @inset(patch) <= wall_inset
       and @terrain.plot.covers(@bank.line_by(@terrain.grid.middle_of(patch)))
   })
+}
+
+// Past a tip there's no real bank, so the wall only goes on there while it has the pond beside it.
+fn Earthwork.wall_in(edit self, wall: [Patch]) {
+  proved require every patch in wall { is_by(@terrain, @bank, patch) }
+
+  for patch in wall {
+    if @ahead(patch) >= 0.0 or not @pond_beside(patch).is_empty() { @raise_wall(patch) }
+  }
 }
 
 fn Earthwork.raise_wall(edit self, patch: Patch) {
   proved require is_by(@terrain, @bank, patch)
 
   ground = max(@bare.heights[patch], @ground_at_string(patch))
-  is_past_tip = @ahead(patch) < 0.0
-
-  // Behind a low sill, a puddle left just past a tip would stand far above the rim.
-  if is_past_tip and @pond_beside(patch).is_empty() and @bank.rim.way != :spillway { return }
 
   // Even just past a tip, the pond mustn't find a way out that's as low as its outlet.
-  rise = if is_past_tip { 0 } else { to_height(@bank.crescent.bank_height()) }
+  rise = if @ahead(patch) < 0.0 { 0 } else { to_height(@bank.crescent.bank_height()) }
   @heights[patch] = max(ground + rise, @bank.rim.height + 1)
   @wall.add(patch)
   @give_room_to_pond(patch)
-}
-
-// The patches just behind a dug floor's cut. They have a gap wherever that's off the plot.
-fn Earthwork.lip_behind(self, bed: [Patch]) -> List<Patch> {
-  claim every patch in result {
-    any other in bed { @bare.touches(other, patch) }
-  }
-
-  @around(bed.filter(patch => @ahead(patch) < 1.5)).filter(patch => {
-    @ahead(patch) < 0.0
-      and @inset(patch) > wall_inset
-      and @terrain.plot.covers(@bank.cut_by(@terrain.grid.middle_of(patch)))
-  })
-}
-
-// Where the ground falls away behind the cut, it's the top of the cut that holds the water in.
-fn Earthwork.raise_lip(edit self, patch: Patch) {
-  proved require is_by(@terrain, @bank, patch)
-
-  (ground, top) = (@bare.heights[patch], @ground_at_cut(patch))
-  if top >= ground { @heights[patch] = top + 1 }
-
-  // A pond there may not reach the bank, so its outlet can be cut in the lip.
-  if top > ground and top >= @bank.rim.height { @wall.add(patch) }
-  @give_room_to_pond(patch)
-}
-
-// Nothing is dug off the plot. So water that leaks through a gap at the edge has to rise as far as
-// it did before, unless the rim is out there and lower still.
-fn Earthwork.raise_gaps(edit self, bed: [Patch]) {
-  proved require every patch in bed { is_inside(@terrain.grid, @bank, patch) }
-
-  undug = Earthwork(@terrain, Bank { ..@bank, crescent: Crescent { ..@bank.crescent, dug_cm: 0 } })
-  floor = Set.of(bed)
-  for patch in @around(bed) {
-    if floor.has(patch) or @wall.has(patch) { continue }
-    ways_in = @bare.neighbours(patch).filter(it => floor.has(it))
-    sill = ways_in.map(it => undug.height(it)).min() else panic("it's beside the bed")
-    if sill > @height(patch) { @heights[patch] = sill }
-    is_open = not @bare.is_on_plot(patch) and not @terrain.plot.covers(@bank.rim.at)
-    if is_open and not @pond_beside(patch).is_empty() {
-      @heights[patch] = min(@height(patch), @bank.rim.height)
-    }
-  }
 }
 
 // A wall or a lip holds no water, so any room in its patch goes to the pond beside it.

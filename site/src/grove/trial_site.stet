@@ -21,7 +21,7 @@ pub fn Site.new(terrain: Terrain, works: [Earthwork], is_neighbour: fn(Bank) -> 
 // The neighbours' outlets aren't cut, so this is only good for comparing one form with another.
 pub fn Site.heights_with(self, bank: Bank) -> List<Height> {
   work = Earthwork(@terrain, bank)
-  var ground = @ground
+  var ground = copy @ground
   ground.lay(work)
   ground.cut_outlet(work)
   ground.close_level_gaps(work)
