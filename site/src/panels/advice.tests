@@ -1,7 +1,10 @@
 import random { Rng }
+import ../grove/bank { Bank }
 import ../grove/crescent { Crescent, DugCm }
 import ../grove/grove { Grove }
 import ../grove/harvest { Harvest }
+import ../grove/hillside { Hillside }
+import ../grove/layout
 import ../grove/level_the_tips { Choices, draw_rough_grove, rise_at }
 import ../grove/plan { Plan }
 import ../grove/plot { Metres, Plot, Spot }
@@ -9,27 +12,47 @@ import ../grove/slopes {
   dug, has_string_on, notched, plane, slope_needing_300, slope_needing_450, small_at, terrain_of,
   usual_at,
 }
+import ../grove/watering { Watering }
 
-fn remedy(plan: Plan, crescent: Crescent, others: [Crescent] = []) -> Text {
+// The claims in grove/remedy.stet stop at the choice of remedy, so this has the words of every one.
+test in_words {
+  :raise_sill            => "Raise the sill, or remove the spillway."
+  :level_ground(none)    => "The ground is level here, so water runs out between the tips."
+  :level_ground(:begin)  => "The ground is level here, so water runs out between the tips. To hold more, dig the floor."
+  :level_ground(:deepen) => "The ground is level here, so water runs out between the tips. To hold more, dig the floor deeper."
+  :turn_round            => "It faces uphill, so turn it round."
+  :move_in               => "It leaks where its bank is off the plot, so move it further in."
+  :raise_bank            => "Make the bank higher."
+  :stuck_tips            => "Its tips can't be levelled here, so try another spot."
+  :level_tips(7)         => "One tip is 7 cm below the other, so level them."
+  :widen(none)           => "Make the crescent wider."
+  :widen(:begin)         => "Make the crescent wider, or dig the floor."
+  :widen(:deepen)        => "Make the crescent wider, or dig the floor deeper."
+  :at_widest(none)       => "It's as wide and as deep as it goes, so try another spot."
+  :at_widest(:begin)     => "To hold more, dig the floor."
+  :at_widest(:deepen)    => "To hold more, dig the floor deeper."
+}
+
+fn shallow_advice(plan: Plan, crescent: Crescent, others: [Crescent] = []) -> Text {
   terrain = terrain_of(plan)
   crescents = [crescent] + others
-  how_to_deepen(terrain, crescents, Grove(terrain, crescents).trees[0])
+  how_to_hold_more(terrain, crescents, Grove(terrain, crescents).trees[0])
 }
 
 test "a basin that leaks over the plot's edge isn't told to be wider" {
-  expect remedy(slope_needing_300(), small_at(10, 19.8))
+  expect shallow_advice(slope_needing_300(), small_at(10, 19.8))
     == "It leaks where its bank is off the plot, so move it further in."
 }
 
 test "a bank that's overtopped isn't told to level tips that the water never reaches" {
   low = Crescent { ..small_at(10, 10), radius: 3, bank_cm: 15 }
-  expect remedy(slope_needing_300(percent: 20), low.turned(5)) == "Make the bank higher."
+  expect shallow_advice(slope_needing_300(percent: 20), low.turned(5)) == "Make the bank higher."
 }
 
 test "a basin is only told to raise its sill if that's its rim" {
-  expect remedy(slope_needing_300(), notched(usual_at(10, 15), 0, 15))
+  expect shallow_advice(slope_needing_300(), notched(usual_at(10, 15), 0, 15))
     == "Raise the sill, or remove the spillway."
-  expect remedy(slope_needing_300(), notched(usual_at(10, 15), 0, 25))
+  expect shallow_advice(slope_needing_300(), notched(usual_at(10, 15), 0, 25))
     == "Make the crescent wider, or dig the floor."
 }
 
@@ -43,14 +66,16 @@ test "a bank isn't told to be higher when that would hold less" {
   (steep, small) =
     (slope_needing_450(north: 4.8), Crescent { ..usual_at(10, 14), radius: 1.5, bank_cm: 35 })
   expect room_of(steep, dug(small, 10)) == 425
-  expect remedy(steep, dug(small, 10)) == "Make the crescent wider, or dig the floor deeper."
+  expect shallow_advice(steep, dug(small, 10))
+    == "Make the crescent wider, or dig the floor deeper."
   low = Crescent { ..usual_at(10, 15), radius: 2, bank_cm: 20 }
-  expect remedy(slope_needing_450(north: 2.05), low) == "Make the crescent wider, or dig the floor."
+  expect shallow_advice(slope_needing_450(north: 2.05), low)
+    == "Make the crescent wider, or dig the floor."
 }
 
 test "an overtopped bank is told to be higher when that would hold more" {
   (plan, crescent) = (slope_needing_450(north: 4), usual_at(10.3, 15.4))
-  expect remedy(plan, crescent) == "Make the bank higher."
+  expect shallow_advice(plan, crescent) == "Make the bank higher."
   expect [room_of(plan, crescent), room_of(plan, crescent.with_bank(35))] == [352, 523]
 }
 
@@ -59,26 +84,26 @@ test "tips aren't to be levelled where an idle spillway would then drain the bas
     (slope_needing_300(percent: 8), Crescent { ..usual_at(10, 10), radius: 2.9, bank_cm: 14 })
   askew = notched(low, 20, 9).turned(25)
   expect room_of(plan, askew.turned(-25)) < room_of(plan, askew)
-  expect remedy(plan, askew) == "Make the crescent wider, or dig the floor."
+  expect shallow_advice(plan, askew) == "Make the crescent wider, or dig the floor."
 }
 
 test "a bank isn't told to be higher, or the crescent wider, than its slider goes" {
   (plan, largest) =
     (slope_needing_300(percent: 60), Crescent { ..usual_at(10, 10), radius: 6, bank_cm: 60 })
-  expect [0, 19, 20].map(it => remedy(plan, dug(largest, it))) == [
+  expect [0, 19, 20].map(it => shallow_advice(plan, dug(largest, it))) == [
     "To hold more, dig the floor.",
     "To hold more, dig the floor deeper.",
     "It's as wide and as deep as it goes, so try another spot.",
   ]
 }
 
-fn remedy_at(percent: Int, dug_cm: DugCm) -> Text {
-  remedy(slope_needing_300(percent), dug(usual_at(10, 15), dug_cm))
+fn advice_at(percent: Int, dug_cm: DugCm) -> Text {
+  shallow_advice(slope_needing_300(percent), dug(usual_at(10, 15), dug_cm))
     .replace("The ground is level here, so water runs out between the tips.", "Level.")
 }
 
 // A card says to dig the floor until that's as deep as it goes.
-test remedy_at {
+test advice_at {
   4, 0  => "Make the crescent wider, or dig the floor."
   4, 19 => "Make the crescent wider, or dig the floor deeper."
   4, 20 => "Make the crescent wider."
@@ -124,12 +149,12 @@ test "doing as the card says makes any basin deeper, or else larger" (seed: u64)
     bank_cm: 10 + rng.below(41),
   }.turned(rng.below(2 * askew + 1) - askew)
 
-  said = remedy(plan, crescent)
+  said = shallow_advice(plan, crescent)
   mended = followed(said, plan, crescent)
 
   // By the edge, it can take two steps, such as turning it round and then moving it in.
   is_by_the_edge = not has_string_on(plan.plot, crescent) or not has_string_on(plan.plot, mended)
-  if is_by_the_edge and remedy(plan, mended) != said { return }
+  if is_by_the_edge and shallow_advice(plan, mended) != said { return }
   expect when_full(plan, mended) > when_full(plan, crescent)
 }
 
@@ -157,7 +182,7 @@ fn expect_advice_gives_room(seed: u64) {
   top = Metres.units(side * percent)
   plan = plane(Plot { width: side, length: side }, top, top, 0)
   crescent = draw_shape(edit rng, percent)
-  (said, room) = (remedy(plan, crescent).lower_ascii(), room_of(plan, crescent))
+  (said, room) = (shallow_advice(plan, crescent).lower_ascii(), room_of(plan, crescent))
   higher = crescent.bank_cm - crescent.bank_cm % 5 + 5
   is_overtopped = Bank(terrain_of(plan), crescent).rim.way == :top
   expect said.contains("bank higher")
@@ -192,7 +217,7 @@ test "by a neighbour or the edge, a higher bank is only advised if it gives more
 
   beside = plan.plot.moved(crescent.tree, rng.below(801) - 400, rng.below(801) - 400)
   other = Crescent { ..crescent, id: 2, tree: beside }
-  if not remedy(plan, crescent, others: [other]).contains("bank higher") { return }
+  if not shallow_advice(plan, crescent, others: [other]).contains("bank higher") { return }
   higher = crescent.with_bank(crescent.bank_cm - crescent.bank_cm % 5 + 5)
   terrain = terrain_of(plan)
   expect Grove(terrain, [higher, other]).trees[0].capacity
@@ -210,7 +235,7 @@ test "where a card says to dig the floor, each centimetre makes the basin larger
     dug_cm: rng.below(21),
   }
 
-  if not remedy(plan, crescent).contains("dig the floor") { return }
+  if not shallow_advice(plan, crescent).contains("dig the floor") { return }
   expect when_full(plan, dug(crescent, crescent.dug_cm + 1)).1 > when_full(plan, crescent).1
 }
 
@@ -223,7 +248,7 @@ fn expect_only_turns_that_can_be_made(seed: u64) {
   }
 
   for tree in Grove(terrain, plan.crescents).trees {
-    (said, crescent) = (how_to_deepen(terrain, plan.crescents, tree), tree.crescent)
+    (said, crescent) = (how_to_hold_more(terrain, plan.crescents, tree), tree.crescent)
     if said.contains("level them") or said.contains("turn it round") {
       expect layout.levelled(terrain, crescent) != crescent
     }
