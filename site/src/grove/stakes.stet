@@ -3,6 +3,7 @@ import csv
 import fields
 import ./crescent { Crescent, DugCm, Position, Spillway }
 import ./plot { Metres, Point, to_metres }
+import ./samples { usual_crescent }
 
 pub const barrow_litres = 60
 
@@ -72,30 +73,35 @@ pub fn barrow_loads(earth: CubicMetres) -> Int { (earth.units * 10).ceil_div(bar
 
 pub fn to_csv(crescents: [Crescent]) -> Text {
   var out = csv.Writer.for_programs(',')
-  var header: List<Text> = ["Tree"]
-  for peg in ["Tree", "Centre", "Left tip", "Belly", "Right tip"] {
-    header += ["{peg} east (m)", "{peg} south (m)"]
-  }
 
-  header += ["Radius (m)", "Bank height (cm)", "Earth (m3)"]
-  out.write_row(header + ["Spillway east (m)", "Spillway south (m)", "Sill (cm)", "Floor dug (cm)"])
-  for crescent in crescents {
-    out.write_row(Staking(crescent).cells() + notch_cells(crescent) + ["{crescent.dug_cm}"])
-  }
+  // Any crescent gives the same headings, and a plan with none still needs them.
+  out.write_row(csv_row(usual_crescent).map(((heading, _)) => heading))
+  for crescent in crescents { out.write_row(csv_row(crescent).map(((_, cell)) => cell)) }
 
   out.take_text()
 }
 
-fn Staking.cells(self) -> List<Text> {
-  var cells: List<Text> = ["{@id}"]
-  for peg in [@tree, @centre, @left_tip, @belly, @right_tip] {
-    cells += ["{peg.east}", "{peg.south}"]
-  }
-
-  cells + ["{@radius}", "{@bank_cm}", "{@earth}"]
-}
-
-fn notch_cells(crescent: Crescent) -> List<Text> {
-  notch = notch_of(crescent) else return ["", "", ""]
-  ["{notch.peg.east}", "{notch.peg.south}", "{notch.sill_cm}"]
+// Each heading, with this crescent's cell below it.
+fn csv_row(crescent: Crescent) -> List<(Literal, Text)> {
+  (staking, notch) = (Staking(crescent), notch_of(crescent))
+  [
+    ("Tree", "{staking.id}"),
+    ("Tree east (m)", "{staking.tree.east}"),
+    ("Tree south (m)", "{staking.tree.south}"),
+    ("Centre east (m)", "{staking.centre.east}"),
+    ("Centre south (m)", "{staking.centre.south}"),
+    ("Left tip east (m)", "{staking.left_tip.east}"),
+    ("Left tip south (m)", "{staking.left_tip.south}"),
+    ("Belly east (m)", "{staking.belly.east}"),
+    ("Belly south (m)", "{staking.belly.south}"),
+    ("Right tip east (m)", "{staking.right_tip.east}"),
+    ("Right tip south (m)", "{staking.right_tip.south}"),
+    ("Radius (m)", "{staking.radius}"),
+    ("Bank height (cm)", "{staking.bank_cm}"),
+    ("Earth (m3)", "{staking.earth}"),
+    ("Spillway east (m)", notch.map(it => "{it.peg.east}") else ""),
+    ("Spillway south (m)", notch.map(it => "{it.peg.south}") else ""),
+    ("Sill (cm)", notch.map(it => "{it.sill_cm}") else ""),
+    ("Floor dug (cm)", "{staking.dug_cm}"),
+  ]
 }

@@ -1,4 +1,5 @@
 // The sheet that's printed and taken up the hill.
+import fields
 import vectors { vec2 }
 import extra/data_table
 import ../grove/crescent { notch_width }
@@ -115,7 +116,7 @@ view PegPlan() {
 view PegTable() {
   live rows = results.crescents.map(it => Staking(it))
   live columns = [
-    data_table.column("id", "No.", width: 48),
+    number_column(),
     peg_column("tree", "Tree"),
     peg_column("centre", "Centre peg"),
     peg_column("left_tip", "Left tip"),
@@ -127,25 +128,13 @@ view PegTable() {
   ]
   live table = data_table.table(@rows, row => "{row.id}", @columns, is_paged: false)
 
-  <data_table.Table
+  <WholeTable
     table={@table}
     label="Pegs"
     empty="Plant some trees, and their pegs will be listed here."
-    cards={false}
+    cell={PegCell}
     class="pegs pin-first"
-  >
-    // Left to itself, the table draws only the rows in view, and a printout could miss the rest.
-    view body() {
-      for index, position in @table.positions key position {
-        row = @table.row_at(position) else continue
-        <data_table.TableRow table={@table} index={index} row={row} cell={PegCell}/>
-      }
-    }
-  </data_table.Table>
-}
-
-fn peg_column(field: Str, label: Str) -> data_table.Column {
-  data_table.column(field, label, width: 94, numeric: true, has_data: false)
+  />
 }
 
 view PegCell(row: Staking, field: Text) {
@@ -158,7 +147,6 @@ view PegCell(row: Staking, field: Text) {
     "right_tip" => "{row.right_tip.text()}"
     "radius" => "{row.radius} m"
     "bank_cm" => "{row.bank_cm} cm"
-    "dug_cm" => "{row.dug_cm} cm"
     else => "{row.earth} m³"
   }
 }
@@ -166,26 +154,26 @@ view PegCell(row: Staking, field: Text) {
 // Floors and spillways have tables to themselves, since the pegs' one fills the width of the paper.
 view FloorTable() {
   live columns = [
-    data_table.column("id", "No.", width: 48),
+    number_column(),
     data_table.column("dug_cm", "Floor dug", sortable: false, width: 94),
   ]
   live table = data_table.table(@dug_floors, row => "{row.id}", @columns, is_paged: false)
 
   <h3>"Dug floors"</h3>
   <p class="key">"Each depth is measured down from the ground as it was."</p>
-  <data_table.Table table={@table} label="Dug floors" cards={false} class="pegs floors">
-    view body() {
-      for index, position in @table.positions key position {
-        row = @table.row_at(position) else continue
-        <data_table.TableRow table={@table} index={index} row={row} cell={PegCell}/>
-      }
-    }
-  </data_table.Table>
+  <WholeTable table={@table} label="Dug floors" cell={FloorCell} class="pegs floors"/>
+}
+
+view FloorCell(row: Staking, field: Text) {
+  match field {
+    "id" => "{row.id}"
+    else => "{row.dug_cm} cm"
+  }
 }
 
 view SpillwayTable() {
   live columns = [
-    data_table.column("id", "No.", width: 48),
+    number_column(),
     data_table.column("position", "Position", sortable: false, width: 94),
     peg_column("peg", "Spillway peg"),
     data_table.column("sill_cm", "Sill", sortable: false, width: 62),
@@ -196,21 +184,38 @@ view SpillwayTable() {
   <p class="key">
     "Each is a triangle on the plan. Its sill is measured from the ground at its peg."
   </p>
-  <data_table.Table table={@table} label="Spillways" cards={false} class="pegs spillways">
-    view body() {
-      for index, position in @table.positions key position {
-        row = @table.row_at(position) else continue
-        <data_table.TableRow table={@table} index={index} row={row} cell={NotchCell}/>
-      }
-    }
-  </data_table.Table>
+  <WholeTable table={@table} label="Spillways" cell={SpillwayCell} class="pegs spillways"/>
 }
 
-view NotchCell(row: Notch, field: Text) {
+view SpillwayCell(row: Notch, field: Text) {
   match field {
     "id" => "{row.id}"
     "position" => "{words.position(row.position)}"
     "peg" => "{row.peg.text()}"
     else => "{row.sill_cm} cm"
   }
+}
+
+fn number_column() -> data_table.Column { data_table.column("id", "No.", width: 48) }
+
+fn peg_column(field: Str, label: Str) -> data_table.Column {
+  data_table.column(field, label, width: 94, numeric: true, has_data: false)
+}
+
+// Left to itself, a table draws only the rows in view, and a printout could miss the rest.
+view WholeTable<T: fields.Fields + Owned + Copy>(
+  table: data_table.table<T>,
+  label: Str,
+  cell: view(T, Text),
+  empty: Str = "",
+  ...div,
+) {
+  <data_table.Table table={table} label={label} empty={empty} cards={false} ...>
+    view body() {
+      for index, position in table.positions key position {
+        row = table.row_at(position) else continue
+        <data_table.TableRow table={table} index={index} row={row} cell={cell}/>
+      }
+    }
+  </data_table.Table>
 }

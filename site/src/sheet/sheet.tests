@@ -1,11 +1,15 @@
-import test_tabs { css, open_tab }
+import test_tabs { BrowserTab, css, open_tab }
 import ../grove/crescent { Crescent }
 import ../grove/plot { Metres }
-import ../grove/slopes { dug, notched, small_at, usual_at }
+import ../grove/slopes { dug, notched, slope_needing_300, small_at, usual_at }
 import ../map/shapes { encloses }
-import ../pages { download_csv, drawn, open_slope }
+import ../pages { download_csv, drawn, open_card, open_slope }
 
 with test_tabs
+
+fn rows_in(tab: BrowserTab, selector: Str) -> List<Text> {
+  tab.texts(css("{selector} tbody tr")).filter(row => not row.is_empty())
+}
 
 // The second faces east, so its left tip is to the north, where it's off the plot.
 const two = [small_at(5, 11), Crescent { ..small_at(14, 2), facing: 90, radius: 3, bank_cm: 40 }]
@@ -13,7 +17,7 @@ const two = [small_at(5, 11), Crescent { ..small_at(14, 2), facing: 90, radius: 
 test "the sheet has each peg and the earth, as worked out by hand" {
   tab = open_slope(two)
   tab.click("Stakes")
-  expect tab.texts(css("tbody tr")).filter(row => not row.is_empty()) == [
+  expect rows_in(tab, ".paper") == [
     "1 5.00, 11.00 5.00, 10.00 7.00, 10.00 5.00, 12.00 3.00, 10.00 2.00 m 25 cm 0.79 m³",
     "2 14.00, 2.00 12.50, 2.00 12.50, -1.00 15.50, 2.00 12.50, 5.00 3.00 m 40 cm 2.45 m³",
   ]
@@ -61,7 +65,7 @@ const with_spillways = [
 test "the sheet has each spillway's peg and sill, marks it, and says how to cut it" {
   tab = open_slope(with_spillways)
   tab.click("Stakes")
-  expect tab.texts(css(".spillways tbody tr")).filter(row => not row.is_empty())
+  expect rows_in(tab, ".spillways")
     == ["1 60° left 12.17, 15.00 10 cm", "3 Belly 15.00, 7.25 23 cm"]
   expect tab.texts(css(".total")) == ["Earth to move for 3 crescents: 3.90 m³"]
   marks = drawn(tab, ".spillway")
@@ -106,7 +110,7 @@ test "every column, spillway and dug floor is printed, on the width of A4" {
 test "the sheet has each dug floor's depth, and the hole's earth where that's more" {
   tab = open_slope([dug(Crescent { ..usual_at(10, 15), radius: 4, bank_cm: 20 }, 10)], percent: 4)
   tab.click("Stakes")
-  expect tab.texts(css("tbody tr")).filter(row => not row.is_empty()) == [
+  expect rows_in(tab, ".paper") == [
     "1 10.00, 15.00 10.00, 13.00 14.00, 13.00 10.00, 17.00 6.00, 13.00 4.00 m 20 cm 2.06 m³",
     "1 10 cm",
   ]
@@ -123,8 +127,7 @@ test "the sheet lists only the dug floors, whose pegs are where they were" {
   tab = open_slope([dug(with_spillways[0], 5), with_spillways[1], dug(with_spillways[2], 10)])
   tab.click("Stakes")
   expect tab.texts(css(".pin-first tbody tr, .spillways tbody tr")) == undug and undug.size >= 5
-  expect tab.texts(css(".floors tbody tr")).filter(row => not row.is_empty())
-    == ["1 5 cm", "3 10 cm"]
+  expect rows_in(tab, ".floors") == ["1 5 cm", "3 10 cm"]
 }
 
 test "the example's sheet says nothing of digging floors" {
@@ -132,4 +135,15 @@ test "the example's sheet says nothing of digging floors" {
   tab.click("Stakes")
   expect tab.is_visible("18.20 m³ of earth to move")
   expect not ["floor", "dug"].any(word => tab.screen().lower_ascii().contains(word))
+}
+
+test "a table on the sheet follows its own order, and an Undo" {
+  tab = open_card(slope_needing_300(), [dug(usual_at(4, 6), 5), dug(usual_at(15, 6), 10)])
+  tab.type("Dig the floor", "12")
+  tab.click("Stakes")
+  for _ in 0..2 { tab.click(css(".floors th button", text: "No.")) }
+
+  expect rows_in(tab, ".floors") == ["2 12 cm", "1 5 cm"]
+  tab.click("Undo")
+  expect rows_in(tab, ".floors") == ["2 10 cm", "1 5 cm"]
 }
