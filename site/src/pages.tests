@@ -25,6 +25,11 @@ pub fn ledger_of(tab: BrowserTab) -> List<Int> {
   tab.texts(css(".ledger dd")).map(it => number_in(it))
 }
 
+// The rows of the tables in some part of the page.
+pub fn rows_in(tab: BrowserTab, selector: Str) -> List<Text> {
+  tab.texts(css("{selector} tbody tr")).filter(row => not row.is_empty())
+}
+
 // The figure on a tree's card whose label begins with these words, such as "Earth".
 pub fn figure(tab: BrowserTab, label: Str) -> Text { figure_row(tab, label).1 }
 

@@ -1,7 +1,7 @@
 import test_tabs { BrowserTab, css }
 import ../grove/slopes { small_at }
 import ../map/shapes { encloses }
-import ../pages { click_at, drawn, ledger_of, open_slope, pull, saved_plan }
+import ../pages { click_at, drawn, ledger_of, open_slope, pull, rows_in, saved_plan }
 
 with test_tabs
 
@@ -11,9 +11,7 @@ fn open_ground() -> BrowserTab {
   tab
 }
 
-fn listed(tab: BrowserTab) -> List<Text> {
-  tab.texts(css("tbody tr")).filter(row => not row.is_empty())
-}
+fn listed(tab: BrowserTab) -> List<Text> { rows_in(tab, ".panel") }
 
 test "a click on the map and a typed height raise a knoll there" {
   tab = open_ground()

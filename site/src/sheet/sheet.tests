@@ -1,15 +1,11 @@
-import test_tabs { BrowserTab, css, open_tab }
+import test_tabs { css, open_tab }
 import ../grove/crescent { Crescent }
 import ../grove/plot { Metres }
 import ../grove/slopes { dug, notched, slope_needing_300, small_at, usual_at }
 import ../map/shapes { encloses }
-import ../pages { download_csv, drawn, open_card, open_slope }
+import ../pages { download_csv, drawn, open_card, open_slope, rows_in }
 
 with test_tabs
-
-fn rows_in(tab: BrowserTab, selector: Str) -> List<Text> {
-  tab.texts(css("{selector} tbody tr")).filter(row => not row.is_empty())
-}
 
 // The second faces east, so its left tip is to the north, where it's off the plot.
 const two = [small_at(5, 11), Crescent { ..small_at(14, 2), facing: 90, radius: 3, bank_cm: 40 }]
