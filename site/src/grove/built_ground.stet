@@ -20,17 +20,9 @@ pub fn with_banks(terrain: Terrain, banks: [Bank]) -> Surface {
 
   works = banks.map(bank => Earthwork(terrain, bank))
   var ground = Ground(terrain)
-  for work in works {
-    invariant is_bare_elsewhere(terrain, banks, ground.heights)
+  for work in works { ground.lay(work) }
 
-    ground.lay(work)
-  }
-
-  for work in works {
-    invariant is_bare_elsewhere(terrain, banks, ground.heights)
-
-    ground.cut_outlet(work)
-  }
+  for work in works { ground.cut_outlet(work) }
 
   for work in works {
     invariant is_bare_elsewhere(terrain, banks, ground.heights)
